@@ -1,0 +1,54 @@
+// What the coordinator supplies: a plan, which is read from JSON, and people, who are read from
+// CSV.
+
+import csv
+import json { Json }
+import unicode
+import ./timing { Count, Positive, Timing }
+
+pub type Label = Text where is_label(it), "can't be blank, or contain a control character"
+
+// A line break or an escape in a name would corrupt the list that's printed.
+fn is_label(text: Str) -> Bool {
+  not unicode.trim(text).is_empty() and not text.bytes.any(byte => byte < ' ' or byte == 0x7f)
+}
+
+// One credit. Someone who's credited for two roles is two of these, with different ids.
+pub data Person { id: Label, name: Label, section: Label, role: Label, weeks: Count }
+
+pub Person is csv.Csv
+
+// Heights in pixels. A size is the height of the type, and a gap is the space above it.
+pub data Style {
+  name_size: Positive = 24,
+  name_gap: Count = 10,
+  role_size: Positive = 20,
+  role_gap: Count = 24,
+  section_size: Positive = 32,
+  section_gap: Count = 64,
+}
+
+pub type Layouts = List<Positive> where it.size > 0, "needs at least one column count"
+
+// A department or an outside studio.
+pub data Section {
+  name: Label,
+  columns: Layouts = [1],       // the permitted numbers of columns, in any order
+  allowance: Count? = none,     // the most lines of names that it may have
+  name_size: Positive? = none,  // in place of the style's
+}
+
+pub data Plan {
+  timing: Timing,
+  style: Style = Style {},
+  sections: List<Section>,  // in running order
+}
+
+pub Plan is Json
+
+// An unknown field is refused, since a misspelled allowance would otherwise be ignored.
+pub fn read_plan(source: [u8]) -> Plan { json.decode_strict<Plan>(source) }
+
+pub fn read_people(source: Str) -> List<Person> {
+  csv.decode<Person>(source, ',', csv.RecordOptions { trim_cells: true })
+}

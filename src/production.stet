@@ -1,0 +1,73 @@
+// A plan and its people, once they've been checked against each other. The rest of the library
+// refers to a person, a role or a section by its position here.
+
+import ./plan { Person, Plan, Section }
+import ./timing { Positive }
+
+// The people of one section who share a heading, in the order that they were listed.
+pub data Role { title: Text, section: Size, people: List<Size> }
+
+pub type Production {
+  pub readonly plan: Plan,
+  pub readonly people: List<Person>,
+  pub readonly roles: List<Role> = [],    // in order of their first appearance
+  pub readonly role_of: List<Size> = [],  // for each person
+  people_by_id: Map<Text, Size>,
+  sections_by_name: Map<Text, Size>,
+}
+
+pub type Mistake =
+  | repeated_id(Text)
+  | repeated_section(Text)
+  | unknown_section(Text)
+  | type_taller_than_screen(Int)
+
+pub Mistake is Shown {
+  fn text(self) -> Text {
+    match self {
+      :repeated_id(id) => "two people have the id \"{id}\""
+      :repeated_section(name) => "two sections are named \"{name}\""
+      :unknown_section(name) => "the plan has no section named \"{name}\""
+      :type_taller_than_screen(size) => "type of {size} pixels is taller than the screen"
+    }
+  }
+}
+
+pub fn Production.new(take plan: Plan, take people: List<Person>) -> Production {
+  check_sizes(plan)
+
+  var people_by_id = Map<Text, Size>(), sections_by_name = Map<Text, Size>()
+  for at, section in plan.sections {
+    if sections_by_name.has(section.name) { fail Mistake.repeated_section(section.name) }
+    sections_by_name[section.name] = at
+  }
+
+  var roles = List<Role>(), role_of = List<Size>(), roles_by_title = Map<(Size, Text), Size>()
+  for at, person in people {
+    if people_by_id.has(person.id) { fail Mistake.repeated_id(person.id) }
+    people_by_id[person.id] = at
+
+    section = sections_by_name.get(person.section) else fail Mistake.unknown_section(person.section)
+    role = roles_by_title.get_or_insert((section, person.role), roles.size)
+    if role == roles.size { roles.push(Role { title: person.role, section, people: [] }) }
+    roles[role].people.push(at)
+    role_of.push(role)
+  }
+
+  Production { plan, people, roles, role_of, people_by_id, sections_by_name }
+}
+
+fn check_sizes(plan: Plan) {
+  var sizes: List<Positive> = [plan.style.name_size, plan.style.role_size, plan.style.section_size]
+  sizes.append(plan.sections.filter_map(section => section.name_size))
+  for size in sizes {
+    if size > plan.timing.screen_height { fail Mistake.type_taller_than_screen(size) }
+  }
+}
+
+pub fn Production.section_of(self, person: Size) -> Size { @roles[@role_of[person]].section }
+
+// The size of a section's names, unless a promise makes one larger.
+pub fn Production.name_size(self, section: Size) -> Positive {
+  @plan.sections[section].name_size else @plan.style.name_size
+}

@@ -1,0 +1,28 @@
+// Small productions for tests, with round numbers: the screen is 100 pixels tall, the roll moves
+// one pixel a frame, and every line and heading is 10 pixels tall. So a roll of n lines and
+// headings takes 100 + 10 n frames.
+
+import ./plan { Label, Person, Plan, Section, Style }
+import ./timing { Count, Timing }
+
+pub const style = Style {
+  name_size: 8,
+  name_gap: 2,
+  role_size: 6,
+  role_gap: 4,
+  section_size: 9,
+  section_gap: 1,
+}
+
+pub fn plan_of(frames: Count, take sections: List<Section>) -> Plan {
+  Plan { timing: Timing { frames, max_pixels_per_second: 24, screen_height: 100 }, style, sections }
+}
+
+pub fn person(
+  take id: Label,
+  take section: Label,
+  weeks: Count = 1,
+  take role: Label = "Artist",
+) -> Person {
+  Person { name: "Name of {id}", id, section, role, weeks }
+}
