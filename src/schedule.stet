@@ -1,0 +1,106 @@
+// Gives frames to cards and lines. The cards come first, one after another, and then the roll
+// scrolls up from below the screen until its last line has left.
+
+import json { Json }
+import ./timing { Count, Positive, Speed, Timing }
+
+// A person as they're shown, in type that's `size` pixels tall.
+pub data Name { id: Text, name: Text, role: Text, section: Text, size: Positive }
+
+pub data Heading { title: Text }
+
+// Names that are read from left to right. The last row of a role may have fewer than its columns.
+pub data Row { columns: Positive, names: List<Name> }
+
+pub type Content = section(Heading) | role(Heading) | names(Row)
+
+pub Content is Json { tag = :member("kind") }
+
+pub data UntimedCard { name: Name, frames: Positive }
+pub data UntimedLine { content: Content, gap: Count, size: Positive }
+
+// Frames count from 0. A card or a line is on screen from `start` up to, but not including, `end`.
+pub data Card { start: Int, end: Int, name: Name }
+
+// `top` is the distance in pixels from the top of the roll to the top of the line's type.
+pub data Line { start: Int, end: Int, top: Int, size: Positive, content: Content }
+
+pub data Schedule {
+  frames: Int,
+  pixels_per_frame: Int,  // 0 if there's no roll
+  cards: List<Card>,
+  roll: List<Line>,
+}
+
+// Nothing is on screen outside the allotted frames.
+pub spec fn Schedule.is_in_time(self, timing: Timing) -> Bool {
+  @frames <= timing.frames
+    and (every card in @cards { 0 <= card.start < card.end <= @frames })
+    and (every line in @roll { 0 <= line.start < line.end <= @frames })
+}
+
+// The roll is within the reading limit, and each line has the frames to cross the whole screen.
+pub spec fn Schedule.is_readable(self, timing: Timing) -> Bool {
+  timing.is_readable(@pixels_per_frame) and every line in @roll {
+    (line.end - line.start) * @pixels_per_frame >= timing.screen_height + line.size
+  }
+}
+
+pub fn schedule(timing: Timing, cards: [UntimedCard], lines: [UntimedLine]) -> Schedule {
+  require frames_of(cards) <= timing.frames
+  require height_of(lines) <= timing.room(frames_of(cards))
+  claim result.is_in_time(timing) and result.is_readable(timing)
+
+  card_frames = frames_of(cards)
+  if lines.is_empty() {
+    return Schedule { frames: card_frames, pixels_per_frame: 0, cards: time_cards(cards), roll: [] }
+  }
+
+  height = height_of(lines)
+  speed = timing.slowest_speed(card_frames, height)
+  Schedule {
+    frames: card_frames + timing.frames_to_clear(height, speed),
+    pixels_per_frame: speed,
+    cards: time_cards(cards),
+    roll: time_lines(timing, lines, card_frames, speed),
+  }
+}
+
+fn frames_of(cards: [UntimedCard]) -> Int { cards.sum(card => card.frames) }
+
+fn height_of(lines: [UntimedLine]) -> Int { lines.sum(line => line.gap + line.size) }
+
+fn time_cards(cards: [UntimedCard]) -> List<Card> {
+  claim every card in result { 0 <= card.start < card.end <= frames_of(cards) }
+
+  var timed = List<Card>(), start = 0
+  for card in cards {
+    timed.push(Card { start, end: start + card.frames, name: card.name })
+    start += card.frames
+  }
+
+  timed
+}
+
+fn time_lines(timing: Timing, lines: [UntimedLine], first_frame: Size, speed: Speed) -> List<Line> {
+  claim every line in result {
+    first_frame <= line.start < line.end
+      and (line.end - first_frame - 1) * speed < height_of(lines) + timing.screen_height
+      and (line.end - line.start) * speed >= timing.screen_height + line.size
+  }
+
+  var timed = List<Line>(), bottom = 0
+  for line in lines {
+    top = bottom + line.gap
+    bottom = top + line.size
+    timed.push(Line {
+      start: first_frame + top / speed,
+      end: first_frame + timing.frames_to_clear(bottom, speed),
+      top,
+      size: line.size,
+      content: line.content,
+    })
+  }
+
+  timed
+}
