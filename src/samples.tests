@@ -3,6 +3,7 @@
 // headings takes 100 + 10 n frames.
 
 import ./plan { Label, Person, Plan, Section, Style }
+import ./schedule { Content }
 import ./timing { Count, Timing }
 
 pub const style = Style {
@@ -25,4 +26,15 @@ pub fn person(
   take role: Label = "Artist",
 ) -> Person {
   Person { name: "Name of {id}", id, section, role, weeks }
+}
+
+// A roll in brief, such as "ART / Artist: / a b / c".
+pub fn outline(contents: [Content]) -> Text { contents.map(outline_of_line).join(" / ") }
+
+fn outline_of_line(content: Content) -> Text {
+  match content {
+    :section(heading) => heading.title.upper_ascii()
+    :role(heading) => "{heading.title}:"
+    :names(row) => row.names.map(name => name.id).join(" ")
+  }
 }

@@ -1,0 +1,146 @@
+// Keeps track of who has a seat in the roll, and how tall that makes it. Seats are counted in each
+// section's tightest layout, so that nobody is turned away for the sake of a looser one.
+
+import ./production { Production }
+import ./schedule { Heading, Name, Row, UntimedLine }
+import ./timing { Positive }
+
+// People of one role who are next to each other in the running order, and share lines.
+pub data Run { role: Size, size: Positive, people: List<Size> }
+
+pub table Obstacle | text: Str {
+  no_room          | "there's no room in the running time"
+  over_allowance   | "the line allowance doesn't stretch to it"
+}
+
+pub type Roll {
+  production: read Production,
+  runs: List<Run>,  // in running order
+  room: Size,
+  tightest: List<Positive>,              // for each section
+  run_of: List<Size?>,                   // for each person
+  is_seated: List<Bool>,                 // for each person
+  seat_counts: List<Size>,               // for each run
+  has_heading: List<Bool>,               // for each role
+  pub readonly line_counts: List<Size>,  // for each section, without headings
+  pub readonly height: Int = 0,
+}
+  claim @height <= @room
+
+// An empty roll that may grow to `room` pixels.
+pub fn Roll.new(production: Production, take runs: List<Run>, room: Size) -> Roll {
+  var run_of = List<Size?>.filled(production.people.size, none)
+  for at, run in runs {
+    for person in run.people { run_of[person] = at }
+  }
+
+  Roll {
+    production,
+    room,
+    tightest: production.plan.sections.map(
+      section => section.columns.max() else panic("no layout")
+    ),
+    run_of,
+    is_seated: List.filled(production.people.size, false),
+    seat_counts: List.filled(runs.size, Size(0)),
+    has_heading: List.filled(production.roles.size, false),
+    line_counts: List.filled(production.plan.sections.size, Size(0)),
+    runs,
+  }
+}
+
+// Whether someone belongs in the roll, and has no seat yet.
+pub fn Roll.is_waiting(self, person: Size) -> Bool {
+  @run_of[person] is not none and not @is_seated[person]
+}
+
+// What keeps a waiting person from a seat, if anything does.
+pub fn Roll.obstacle(self, person: Size) -> Obstacle? {
+  if not @needs_new_line(person) { return none }
+
+  section = @production.section_of(person)
+  if @production.plan.sections[section].allowance is some(most) and @line_counts[section] >= most {
+    return :over_allowance
+  }
+
+  if @height + @new_line_height(person) > @room { :no_room } else { none }
+}
+
+// Gives a seat to someone who's waiting, or returns why they can't have one.
+pub fn Roll.seat(edit self, person: Size) -> Obstacle? {
+  if not @is_waiting(person) { return none }
+  if @obstacle(person) is some(obstacle) { return obstacle }
+
+  if @needs_new_line(person) {
+    @height += @new_line_height(person)
+    @has_heading[@production.role_of[person]] = true
+    @line_counts[@production.section_of(person)] += 1
+  }
+
+  @seat_counts[@run_at(person)] += 1
+  @is_seated[person] = true
+  none
+}
+
+fn Roll.run_at(self, person: Size) -> Size { @run_of[person] else panic("they aren't in the roll") }
+
+fn Roll.needs_new_line(self, person: Size) -> Bool {
+  @seat_counts[@run_at(person)] % @tightest[@production.section_of(person)] == 0
+}
+
+// A role's or a section's first line brings its heading with it.
+fn Roll.new_line_height(self, person: Size) -> Int {
+  style = @production.plan.style
+  var height = style.name_gap + @runs[@run_at(person)].size
+  if not @has_heading[@production.role_of[person]] { height += style.role_gap + style.role_size }
+  if @line_counts[@production.section_of(person)] == 0 {
+    height += style.section_gap + style.section_size
+  }
+
+  height
+}
+
+// Sets the seated people under their headings, with `columns` for each section.
+pub fn Roll.lines(self, columns: [Positive]) -> List<UntimedLine> {
+  style = @production.plan.style
+  var lines = List<UntimedLine>(), last_section: Size? = none, last_role: Size? = none
+  for run in @runs {
+    seated = run.people.filter(person => @is_seated[person])
+    if seated.is_empty() { continue }
+
+    role = @production.roles[run.role]
+    if last_section != role.section {
+      heading = Heading { title: @production.plan.sections[role.section].name }
+      lines.push(UntimedLine {
+        content: :section(heading),
+        gap: style.section_gap,
+        size: style.section_size,
+      })
+    }
+
+    if last_role != run.role {
+      heading = Heading { title: role.title }
+      lines.push(UntimedLine {
+        content: :role(heading),
+        gap: style.role_gap,
+        size: style.role_size,
+      })
+    }
+
+    for people in seated.chunks(columns[role.section]) {
+      names = people.map(person => name_of(@production, person, run.size))
+      row = Row { columns: columns[role.section], names }
+      lines.push(UntimedLine { content: :names(row), gap: style.name_gap, size: run.size })
+    }
+
+    last_section = role.section
+    last_role = run.role
+  }
+
+  lines
+}
+
+pub fn name_of(production: Production, at: Size, size: Positive) -> Name {
+  person = production.people[at]
+  Name { id: person.id, name: person.name, role: person.role, section: person.section, size }
+}
