@@ -10,8 +10,10 @@ pub data Role { title: Text, section: Size, people: List<Size> }
 pub type Production {
   pub readonly plan: Plan,
   pub readonly people: List<Person>,
-  pub readonly roles: List<Role> = [],    // in order of their first appearance
-  pub readonly role_of: List<Size> = [],  // for each person
+  pub readonly roles: List<Role>,    // in order of their first appearance
+  pub readonly role_of: List<Size>,  // for each person
+  // most weeks first, and ties in the order that they were listed
+  pub readonly by_weeks: List<Size>,
   people_by_id: Map<Text, Size>,
   sections_by_name: Map<Text, Size>,
 }
@@ -34,6 +36,8 @@ pub Mistake is Shown {
 }
 
 pub fn Production.new(take plan: Plan, take people: List<Person>) -> Production {
+  claim if succeeds { result.plan == old plan and result.people == old people }
+
   check_sizes(plan)
 
   var people_by_id = Map<Text, Size>(), sections_by_name = Map<Text, Size>()
@@ -54,7 +58,8 @@ pub fn Production.new(take plan: Plan, take people: List<Person>) -> Production 
     role_of.push(role)
   }
 
-  Production { plan, people, roles, role_of, people_by_id, sections_by_name }
+  by_weeks = List<Size>.filled_by(people.size, at => at).sorted_by(at => -people[at].weeks)
+  Production { plan, people, roles, role_of, by_weeks, people_by_id, sections_by_name }
 }
 
 fn check_sizes(plan: Plan) {

@@ -17,12 +17,12 @@ pub type Roll {
   production: read Production,
   runs: List<Run>,  // in running order
   room: Size,
-  tightest: List<Positive>,              // for each section
-  run_of: List<Size?>,                   // for each person
-  is_seated: List<Bool>,                 // for each person
-  seat_counts: List<Size>,               // for each run
-  has_heading: List<Bool>,               // for each role
-  pub readonly line_counts: List<Size>,  // for each section, without headings
+  pub readonly tightest: List<Positive>,  // for each section
+  run_of: List<Size?>,                    // for each person
+  is_seated: List<Bool>,                  // for each person
+  seat_counts: List<Size>,                // for each run
+  has_heading: List<Bool>,                // for each role
+  pub readonly line_counts: List<Size>,   // for each section, without headings
   pub readonly height: Int = 0,
 }
   claim @height <= @room

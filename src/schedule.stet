@@ -46,6 +46,25 @@ pub spec fn Schedule.is_readable(self, timing: Timing) -> Bool {
   }
 }
 
+pub spec fn Schedule.shows(self, id: Text) -> Bool {
+  (any card in @cards { card.name.id == id }) or any line in @roll {
+    line.content is :names(row) and any name in row.names { name.id == id }
+  }
+}
+
+pub fn Schedule.shown_ids(self) -> Set<Text> {
+  claim every id: Text { result.has(id) == @shows(id) }
+
+  var ids = Set<Text>()
+  for card in @cards { ids.add(card.name.id) }
+  for line in @roll {
+    :names(row) = line.content else continue
+    for name in row.names { ids.add(name.id) }
+  }
+
+  ids
+}
+
 pub fn schedule(timing: Timing, cards: [UntimedCard], lines: [UntimedLine]) -> Schedule {
   require frames_of(cards) <= timing.frames
   require height_of(lines) <= timing.room(frames_of(cards))

@@ -1,0 +1,52 @@
+import ./plan { Section }
+import ./samples { outline, person, plan_of }
+
+fn Credits.outline(self) -> Text { outline(@schedule.roll.map(line => line.content)) }
+
+fn Credits.omitted(self) -> List<(Text, Obstacle)> {
+  @omissions.map(omission => (omission.person.id, omission.reason))
+}
+
+const art = Section { name: "Art" }
+
+test "sections are in the plan's order, and names in the order that they were listed" {
+  credits = allocate(plan_of(1000, [Section { name: "Story" }, Section { name: "Empty" }, art]), [
+    person("a", "Art", 1),
+    person("b", "Story"),
+    person("c", "Art", 50),
+  ])
+  expect credits.outline() == "STORY / Artist: / b / ART / Artist: / a / c"
+  expect credits.schedule.frames == 170 and credits.omissions.is_empty()
+}
+
+test "those with the fewest weeks are left out, and a tie goes to whoever was listed first" {
+  people = [
+    person("a", "Art", 1),
+    person("b", "Art", 5),
+    person("c", "Art", 9),
+    person("d", "Art", 5),
+  ]
+  credits = allocate(plan_of(each(140, 149), [art]), people)
+  expect credits.outline() == "ART / Artist: / b / c"
+  expect credits.omitted() == [("d", :no_room), ("a", :no_room)]
+}
+
+test "someone who needs a heading is passed over for someone who only needs a line" {
+  people = [person("a", "Art", 9), person("b", "Art", 5, "Lead"), person("c", "Art", 1)]
+  expect allocate(plan_of(140, [art]), people).omitted() == [("b", :no_room)]
+}
+
+test "a vendor's allowance holds however much time there is" {
+  credits = allocate(plan_of(9000, [Section { name: "Fx", columns: [2], allowance: 1 }]), [
+    person("a", "Fx", 1),
+    person("b", "Fx", 2),
+    person("c", "Fx", 3),
+  ])
+  expect credits.outline() == "FX / Artist: / b c"
+  expect credits.omitted() == [("a", :over_allowance)]
+}
+
+test "with too few frames for one line, everyone is on the omissions list" {
+  credits = allocate(plan_of(each(0, 129), [art]), [person("a", "Art")])
+  expect credits.schedule.frames == 0 and credits.omitted() == [("a", :no_room)]
+}
