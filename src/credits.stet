@@ -6,6 +6,7 @@ import ./plan { Person, Plan }
 import ./production { Production }
 import ./roll { Obstacle, Roll, Run }
 import ./schedule { Schedule, schedule }
+import ./tighten { choose_columns }
 
 pub data Omission { person: Person, reason: Obstacle }
 
@@ -36,7 +37,7 @@ pub fn allocate(plan: Plan, people: [Person]) -> Credits {
   var roll = Roll.new(production, runs, plan.timing.room(0))
   award(production, edit roll)
 
-  timed = schedule(plan.timing, [], roll.lines(roll.tightest))
+  timed = schedule(plan.timing, [], roll.lines(choose_columns(production, roll)))
   Credits { omissions: find_omissions(people, roll, timed), schedule: timed }
 }
 

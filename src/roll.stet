@@ -16,13 +16,13 @@ pub table Obstacle | text: Str {
 pub type Roll {
   production: read Production,
   runs: List<Run>,  // in running order
-  room: Size,
-  pub readonly tightest: List<Positive>,  // for each section
-  run_of: List<Size?>,                    // for each person
-  is_seated: List<Bool>,                  // for each person
-  seat_counts: List<Size>,                // for each run
-  has_heading: List<Bool>,                // for each role
-  pub readonly line_counts: List<Size>,   // for each section, without headings
+  pub readonly room: Size,
+  tightest: List<Positive>,              // for each section
+  run_of: List<Size?>,                   // for each person
+  is_seated: List<Bool>,                 // for each person
+  seat_counts: List<Size>,               // for each run
+  has_heading: List<Bool>,               // for each role
+  pub readonly line_counts: List<Size>,  // for each section, without headings
   pub readonly height: Int = 0,
 }
   claim @height <= @room
@@ -98,6 +98,21 @@ fn Roll.new_line_height(self, person: Size) -> Int {
   }
 
   height
+}
+
+pub data Extent { lines: Int, height: Int }
+
+// The space that a section's seated names would take in so many columns, without their headings.
+pub fn Roll.names_extent(self, section: Size, columns: Positive) -> Extent {
+  var extent = Extent { lines: 0, height: 0 }
+  for at, run in @runs {
+    if @production.roles[run.role].section != section { continue }
+    lines = @seat_counts[at].ceil_div(columns)
+    extent.lines += lines
+    extent.height += lines * (@production.plan.style.name_gap + run.size)
+  }
+
+  extent
 }
 
 // Sets the seated people under their headings, with `columns` for each section.
