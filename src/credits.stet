@@ -1,6 +1,7 @@
 // The library's entry point, which shares the running time of the credits among a production's
 // people.
 
+import json { Json }
 import ./award { award }
 import ./plan { Person, Plan }
 import ./production { Production }
@@ -14,6 +15,8 @@ pub data Credits {
   schedule: Schedule,
   omissions: List<Omission>,  // most weeks first
 }
+
+pub Credits is Json
 
 // Fails with a `production.Mistake` if the plan and the people don't match up.
 pub fn allocate(plan: Plan, people: [Person]) -> Credits {

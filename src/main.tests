@@ -1,0 +1,86 @@
+import server/scenarios { CommandResult, run_command }
+
+const plan_json = `
+  {
+    "timing": {"frames": 450, "max_pixels_per_second": 80},
+    "sections": [{"name": "Fx", "columns": [1, 2], "allowance": 1}]
+  }
+  `
+
+const people_csv = """
+  id,name,section,role,weeks
+  a,Ann Lee,Fx,Artist,40
+  b,Bo Diaz,Fx,Artist,1
+  z,Zoë Ito,Fx,Artist,12
+  """
+
+fn with_files(plan: Str, people: Str, scene: fn()) {
+  scenarios.run(main, autostart: false, files: [("plan", plan), ("people", people)], scene)
+}
+
+test "the producer's report" with scenarios {
+  with_files(plan_json, people_csv, () => {
+    stdout = """
+      Running time  00:00:17:10, 418 of 450 frames
+      Scroll speed  3 pixels a frame, of at most 3
+      Credited      2 of 3
+
+      Left out:
+      b  Bo Diaz  Fx  Artist  1 week  the line allowance doesn't stretch to it
+
+      Credit list:
+      00:00:00:21  00:00:16:08  32 px  Fx
+      00:00:01:16  00:00:16:23  20 px    Artist
+      00:00:02:02  00:00:17:10  24 px      Ann Lee | Zoë Ito
+
+      """
+    expect run_command("plan people") == CommandResult { stdout }
+  })
+}
+
+test "the same credits as JSON" with scenarios {
+  with_files(plan_json, people_csv, () => {
+    doc = json.parse(run_command("plan people --json").stdout)
+    expect doc.at("schedule").at("frames").int() == 418
+
+    line = doc.at("schedule").at("roll").item(2)
+    expect (line.at("start").int(), line.at("end").int(), line.at("top").int()) == (50, 418, 150)
+    expect line.at("content").at("kind").text() == "names"
+    expect line.at("content").at("names").item(1).json()
+      == `{"id":"z","name":"Zoë Ito","role":"Artist","section":"Fx","size":24}`
+
+    omitted = doc.at("omissions").item(0)
+    expect omitted.at("person").at("id").text() == "b"
+    expect omitted.at("reason").text() == "over_allowance"
+  })
+}
+
+fn refusal(message: Str) -> CommandResult {
+  CommandResult { exit_code: 2, stderr: "credits: {message}\n" }
+}
+
+test "a missing file is named" with scenarios {
+  with_files(plan_json, people_csv, () => {
+    expect run_command("plan x") == refusal(`"x": no such file or folder`)
+  })
+}
+
+test "a mistake in the plan is located" with scenarios {
+  with_files(plan_json.replace("450", "-1"), people_csv, () => {
+    expect run_command("plan people")
+      == refusal(`in the plan, "timing.frames": must be 0 to 1000000`)
+  })
+}
+
+test "a mistake in the people is located" with scenarios {
+  with_files(plan_json, people_csv.replace("40", "many"), () => {
+    expect run_command("plan people")
+      == refusal("in the people, weeks: must be a whole number, on line 2")
+  })
+}
+
+test "a person in an unknown section is refused, and not dropped" with scenarios {
+  with_files(plan_json, people_csv + "\nc,Cy,Sound,Mixer,3", () => {
+    expect run_command("plan people") == refusal(`the plan has no section named "Sound"`)
+  })
+}

@@ -1,0 +1,74 @@
+// The credits as text for the producer, with what needs a decision ahead of the list itself.
+
+import unicode
+import ./credits { Credits, Omission }
+import ./schedule { Content, Schedule }
+import ./timing { FrameRate, Timing }
+
+pub fn report(credits: Credits, timing: Timing) -> Text {
+  [
+    summary(credits, timing),
+    omissions_table(credits.omissions),
+    credit_list(credits.schedule, timing.frame_rate),
+  ].join("\n")
+}
+
+fn summary(credits: Credits, timing: Timing) -> Text {
+  frames = credits.schedule.frames
+  speed = credits.schedule.pixels_per_frame
+  credited = credits.schedule.shown_ids().size
+  """
+    Running time  {timecode(frames, timing.frame_rate)}, {frames} of {timing.frames} frames
+    Scroll speed  {speed.with_noun("pixel", "pixels")} a frame, of at most {timing.top_speed()}
+    Credited      {credited} of {credited + credits.omissions.size}
+
+    """
+}
+
+fn omissions_table(omissions: [Omission]) -> Text {
+  var rows = List<List<Text>>()
+  for omitted in omissions {
+    person = omitted.person
+    weeks = person.weeks.with_noun("week", "weeks")
+    rows.push([person.id, person.name, person.section, person.role, weeks, omitted.reason.text])
+  }
+
+  titled("Left out", rows)
+}
+
+fn credit_list(timed: Schedule, rate: FrameRate) -> Text {
+  var rows = List<List<Text>>()
+  for card in timed.cards {
+    text = "[card] {card.name.role}: {card.name.name}"
+    rows.push([timecode(card.start, rate), timecode(card.end, rate), "{card.name.size} px", text])
+  }
+
+  for line in timed.roll {
+    text = line_text(line.content)
+    rows.push([timecode(line.start, rate), timecode(line.end, rate), "{line.size} px", text])
+  }
+
+  titled("Credit list", rows)
+}
+
+fn line_text(content: Content) -> Text {
+  match content {
+    :section(heading) => heading.title
+    :role(heading) => "  {heading.title}"
+    :names(row) => "    " + row.names.map(name => name.name).join(" | ")
+  }
+}
+
+fn titled(title: Str, rows: [List<Text>]) -> Text {
+  if rows.is_empty() { "{title}: none\n" } else { "{title}:\n{unicode.format_table(rows, [])}" }
+}
+
+// Non-drop-frame timecode, which counts 23.976 frames a second as 24.
+fn timecode(frame: Int, rate: FrameRate) -> Text {
+  base = rate.frames.ceil_div(rate.seconds)
+  seconds = frame / base
+  [seconds / 3600, seconds / 60 % 60, seconds % 60, frame % base].map(n => n.zero_pad(2)).join(":")
+}
+
+expect timecode(10_079, FrameRate { frames: 24 }) == "00:06:59:23"
+expect timecode(86_425, FrameRate { frames: 24_000, seconds: 1001 }) == "01:00:01:01"
