@@ -1,9 +1,40 @@
-// Awards the room in the roll. Someone who doesn't fit is passed over, and the room is still
-// offered to those behind them, who may fit in a line that's already open.
+// Awards the room in the roll by the plan's policy. Someone who doesn't fit is passed over, and the
+// room is still offered to those behind them, who may fit in a line that's already open.
 
 import ./production { Production }
 import ./roll { Roll }
 
 pub fn award(production: Production, edit roll: Roll) {
-  for person in production.by_weeks { _ = roll.seat(person) }
+  match production.plan.policy {
+    :most_weeks => for person in production.by_weeks { _ = roll.seat(person) }
+    :proportional => award_in_proportion(production, edit roll)
+  }
+}
+
+// A section's case for the next line. `weeks` is the total for all of its people.
+data Bid { section: Size, weeks: Int, lines: Size }
+
+// The Sainte-Laguë method, which favors neither large nor small sections: the next line goes to the
+// highest weeks / (2 lines + 1). A tie goes to the section that's listed first.
+fn outbids(a: Bid, b: Bid) -> Bool {
+  lead = i128(a.weeks) * (2 * b.lines + 1) - i128(b.weeks) * (2 * a.lines + 1)
+  lead > 0 or (lead == 0 and a.section < b.section)
+}
+
+fn award_in_proportion(production: Production, edit roll: Roll) {
+  var queues = List.filled(production.plan.sections.size, Deque<Size>())
+  for person in production.by_weeks { queues[production.section_of(person)].push_back(person) }
+
+  var bids = Heap<Bid>()
+  for section, queue in queues {
+    var weeks = 0
+    for person in queue { weeks += production.people[person].weeks }
+    bids.push(Bid { section, weeks, lines: roll.line_counts[section] }, outbids)
+  }
+
+  while bids.pop(outbids) is some(bid) {
+    person = queues[bid.section].pop_front() else continue
+    _ = roll.seat(person)
+    bids.push(Bid { ..bid, lines: roll.line_counts[bid.section] }, outbids)
+  }
 }

@@ -38,9 +38,15 @@ pub data Section {
   name_size: Positive? = none,  // in place of the style's
 }
 
+// Who gets the lines that no promise needs.
+pub type Policy =
+  | proportional  // sections share them by their total weeks, and each seats its longest-serving
+  | most_weeks    // the longest-serving people in the whole production
+
 pub data Plan {
   timing: Timing,
   style: Style = Style {},
+  policy: Policy = :proportional,
   sections: List<Section>,  // in running order
 }
 
