@@ -65,6 +65,18 @@ pub fn Schedule.shown_ids(self) -> Set<Text> {
   ids
 }
 
+// Every name, in the order that the audience reads them.
+pub fn Schedule.names(self) -> List<read Name> {
+  var names = List<read Name>()
+  for card in @cards { names.push(card.name) }
+  for line in @roll {
+    :names(row) = line.content else continue
+    for name in row.names { names.push(name) }
+  }
+
+  names
+}
+
 pub fn schedule(timing: Timing, cards: [UntimedCard], lines: [UntimedLine]) -> Schedule {
   require frames_of(cards) <= timing.frames
   require height_of(lines) <= timing.room(frames_of(cards))

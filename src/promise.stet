@@ -1,0 +1,59 @@
+// The kinds of contractual promise, and what it means to keep each one. A promise is judged by the
+// finished list alone, and shares no code with the steps that secure it.
+
+import json { Json }
+import ./plan { Label }
+import ./schedule { Schedule }
+import ./timing { Positive }
+
+// A `person` is an id.
+pub data Holder { person: Label }
+pub data SoloCard { person: Label, frames: Positive = 72 }
+
+pub type Promise =
+  | credit(Holder)       // appears somewhere
+  | solo_card(SoloCard)  // is alone on a card for at least so many frames
+  | own_line(Holder)     // shares a line with nobody
+
+pub Promise is Json { tag = :member("kind") }
+
+// The ids of the people who have to be in the credits, beginning with the promise's holder.
+pub fn Promise.people(self) -> List<Str> {
+  match self {
+    :credit(terms) | :own_line(terms) => [terms.person]
+    :solo_card(terms) => [terms.person]
+  }
+}
+
+pub Promise is Shown {
+  fn text(self) -> Text {
+    match self {
+      :credit(terms) => "a credit for {terms.person}"
+      :solo_card(terms) => "a solo card of {terms.frames} frames for {terms.person}"
+      :own_line(terms) => "a line alone for {terms.person}"
+    }
+  }
+}
+
+pub fn Promise.is_kept(self, timed: Schedule) -> Bool {
+  match self {
+    :credit(terms) => position(timed, terms.person) is not none
+    :solo_card(terms) => card_frames(timed, terms.person) >= terms.frames
+    :own_line(terms) => card_frames(timed, terms.person) > 0 or has_own_line(timed, terms.person)
+  }
+}
+
+// How many names the audience sees before this one.
+fn position(timed: Schedule, id: Str) -> Size? { timed.names().find_where(name => name.id == id) }
+
+fn card_frames(timed: Schedule, id: Str) -> Int {
+  card = timed.cards.first_where(each => each.name.id == id) else return 0
+  card.end - card.start
+}
+
+// The last name of a role may be alone in one of several columns, which doesn't count.
+fn has_own_line(timed: Schedule, id: Str) -> Bool {
+  timed.roll.any(line => {
+    line.content is :names(row) and row.columns == 1 and row.names is [name] and name.id == id
+  })
+}

@@ -1,0 +1,35 @@
+import ./schedule { Card, Line, Name, Row }
+
+fn name(take id: Text, size: Positive = 8, take section: Text = "Art") -> Name {
+  Name { id, name: "Someone", role: "Artist", section, size }
+}
+
+fn line(columns: Positive, take names: List<Name>) -> Line {
+  Line { start: 0, end: 1, top: 0, size: 8, content: :names(Row { columns, names }) }
+}
+
+// A list that was made by hand, so that the judgments are tested apart from the planner.
+const timed = Schedule {
+  frames: 500,
+  pixels_per_frame: 1,
+  cards: [Card { start: 10, end: 60, name: name("card", 20) }],
+  roll: [
+    line(1, [name("alone", 20)]),
+    line(2, [name("left"), name("right")]),
+    line(2, [name("last")]),
+    line(1, [name("fx", 9, "Fx")]),
+  ],
+}
+
+// The people for whom a promise is kept, out of those in the list and one who isn't.
+fn kept_for(promise_to: fn(Label) -> Promise) -> Text {
+  ids: List<Label> = ["card", "alone", "left", "right", "last", "fx", "absent"]
+  ids.filter(id => promise_to(id).is_kept(timed)).join(" ")
+}
+
+test "placement is judged by where a name is" {
+  expect kept_for(person => :credit(Holder { person })) == "card alone left right last fx"
+  expect kept_for(person => :own_line(Holder { person })) == "card alone fx"
+  expect kept_for(person => :solo_card(SoloCard { person, frames: 50 })) == "card"
+  expect kept_for(person => :solo_card(SoloCard { person, frames: 51 })) == ""
+}
