@@ -3,25 +3,43 @@
 
 import json { Json }
 import ./award { award }
+import ./obstacle { Obstacle, Refusal }
 import ./plan { Person, Plan }
 import ./production { Production }
-import ./roll { Obstacle, Roll, Run }
+import ./promise { Promise }
+import ./roll { Roll }
 import ./schedule { Schedule, schedule }
+import ./secure { find_refusals, secure }
 import ./tighten { choose_columns }
 
 pub data Omission { person: Person, reason: Obstacle }
 
+// A promise that isn't kept. Promises are numbered from 1, as the plan lists them.
+pub data Conflict { number: Int, promise: Promise, reason: Obstacle }
+
 pub data Credits {
   schedule: Schedule,
+  conflicts: List<Conflict>,
   omissions: List<Omission>,  // most weeks first
 }
 
 pub Credits is Json
 
+spec fn are_kept_or_reported(promises: [Promise], timed: Schedule, conflicts: [Conflict]) -> Bool {
+  every at, promise in promises {
+    promise.is_kept(timed)
+      != any conflict in conflicts { conflict.number == at + 1 and conflict.promise == promise }
+  }
+}
+
 // Fails with a `production.Mistake` if the plan and the people don't match up.
 pub fn allocate(plan: Plan, people: [Person]) -> Credits {
   claim if succeeds { result.schedule.is_in_time(plan.timing) }
   claim if succeeds { result.schedule.is_readable(plan.timing) }
+  claim if succeeds {
+    are_kept_or_reported(plan.promises, result.schedule, result.conflicts)
+  }
+
   claim if succeeds {
     every person in people {
       result.schedule.shows(person.id)
@@ -30,21 +48,38 @@ pub fn allocate(plan: Plan, people: [Person]) -> Credits {
   }
 
   production = Production.new(plan, people)
-  var runs = List<Run>()
-  for at, role in production.roles {
-    runs.push(Run { role: at, size: production.name_size(role.section), people: role.people })
+  refusals = find_refusals(production)
+  var reserved = secure(production, refusals)
+  award(production, edit reserved.roll)
+
+  lines = reserved.roll.lines(choose_columns(production, reserved.roll))
+  timed = schedule(plan.timing, reserved.cards, lines)
+  Credits {
+    conflicts: find_conflicts(plan.promises, refusals, timed),
+    omissions: find_omissions(people, reserved.roll, timed),
+    schedule: timed,
   }
-
-  runs.sort_by(run => production.roles[run.role].section)
-
-  var roll = Roll.new(production, runs, plan.timing.room(0))
-  award(production, edit roll)
-
-  timed = schedule(plan.timing, [], roll.lines(choose_columns(production, roll)))
-  Credits { omissions: find_omissions(people, roll, timed), schedule: timed }
 }
 
-// This goes by what the finished list shows, so that no slip in an earlier step can hide someone.
+// This goes by what the finished list shows, and takes only the reasons from the earlier steps.
+fn find_conflicts(
+  promises: [Promise],
+  refusals: Map<Size, Refusal>,
+  timed: Schedule,
+) -> List<Conflict> {
+  claim are_kept_or_reported(promises, timed, result)
+
+  var conflicts = List<Conflict>()
+  for at, promise in promises {
+    if promise.is_kept(timed) { continue }
+    refusal = refusals.get(at) else panic("a promise was accepted and then broken")
+    conflicts.push(Conflict { number: at + 1, promise, reason: refusal.reason })
+  }
+
+  conflicts
+}
+
+// This too goes by the finished list, so that no slip in an earlier step can hide someone.
 fn find_omissions(people: [Person], roll: Roll, timed: Schedule) -> List<Omission> {
   claim every person in people {
     timed.shows(person.id) != any omitted in result { omitted.person == person }

@@ -17,6 +17,7 @@ data Options {
 
 Options is cli.Cli { plan as "PLAN", people as "PEOPLE" }
 
+const has_conflicts: u8 = 1
 const bad_input: u8 = 2
 const output_lost: u8 = 3
 
@@ -47,5 +48,5 @@ fn main() -> u8 {
   output = if options.json { json.encode(credits) + "\n" } else { report(credits, plan.timing) }
   io.write_stdout(output) catch e { return stop(output_lost, "the output is incomplete: {e}") }
 
-  0
+  if credits.conflicts.is_empty() { 0 } else { has_conflicts }
 }

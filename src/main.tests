@@ -25,8 +25,10 @@ test "the producer's report" with scenarios {
       Scroll speed  3 pixels a frame, of at most 3
       Credited      2 of 3
 
+      Conflicts: none
+
       Left out:
-      b  Bo Diaz  Fx  Artist  1 week  the line allowance doesn't stretch to it
+      b  Bo Diaz  Fx  Artist  1 week  the section's line allowance is used up
 
       Credit list:
       00:00:00:21  00:00:16:08  32 px  Fx
@@ -52,6 +54,25 @@ test "the same credits as JSON" with scenarios {
     omitted = doc.at("omissions").item(0)
     expect omitted.at("person").at("id").text() == "b"
     expect omitted.at("reason").text() == "over_allowance"
+  })
+}
+
+test "a conflict is reported beside the list, and the exit code says so" with scenarios {
+  promises = `
+    "promises": [
+      {"kind": "solo_card", "person": "a", "frames": 24},
+      {"kind": "solo_card", "person": "b", "frames": 450}
+    ],
+    "sections"
+    `
+  with_files(plan_json.replace(`"sections"`, promises), people_csv, () => {
+    run = run_command("plan people")
+    expect run.exit_code == 1
+    expect run.stdout.contains(
+      "promise 2  a solo card of 450 frames for b  there's no room in the running time\n"
+    )
+    expect run.stdout.contains("00:00:00:00  00:00:01:00  48 px  [card] Artist: Ann Lee\n")
+    expect run.stdout.contains("Bo Diaz | Zoë Ito\n")
   })
 }
 

@@ -4,6 +4,7 @@
 import csv
 import json { Json }
 import unicode
+import ./promise { Promise }
 import ./timing { Count, Positive, Timing }
 
 pub type Label = Text where is_label(it), "can't be blank, or contain a control character"
@@ -26,6 +27,7 @@ pub data Style {
   role_gap: Count = 24,
   section_size: Positive = 32,
   section_gap: Count = 64,
+  card_size: Positive = 48,
 }
 
 pub type Layouts = List<Positive> where it.size > 0, "needs at least one column count"
@@ -47,7 +49,8 @@ pub data Plan {
   timing: Timing,
   style: Style = Style {},
   policy: Policy = :proportional,
-  sections: List<Section>,  // in running order
+  sections: List<Section>,       // in running order
+  promises: List<Promise> = [],  // the most binding first
 }
 
 pub Plan is Json

@@ -10,10 +10,9 @@ pub data Role { title: Text, section: Size, people: List<Size> }
 pub type Production {
   pub readonly plan: Plan,
   pub readonly people: List<Person>,
-  pub readonly roles: List<Role>,    // in order of their first appearance
-  pub readonly role_of: List<Size>,  // for each person
-  // most weeks first, and ties in the order that they were listed
-  pub readonly by_weeks: List<Size>,
+  pub readonly roles: List<Role>,     // in order of their first appearance
+  pub readonly role_of: List<Size>,   // for each person
+  pub readonly by_weeks: List<Size>,  // most weeks first, and then as listed
   people_by_id: Map<Text, Size>,
   sections_by_name: Map<Text, Size>,
 }
@@ -22,6 +21,7 @@ pub type Mistake =
   | repeated_id(Text)
   | repeated_section(Text)
   | unknown_section(Text)
+  | unknown_person(Text)
   | type_taller_than_screen(Int)
 
 pub Mistake is Shown {
@@ -30,6 +30,7 @@ pub Mistake is Shown {
       :repeated_id(id) => "two people have the id \"{id}\""
       :repeated_section(name) => "two sections are named \"{name}\""
       :unknown_section(name) => "the plan has no section named \"{name}\""
+      :unknown_person(id) => "a promise names \"{id}\", but nobody has that id"
       :type_taller_than_screen(size) => "type of {size} pixels is taller than the screen"
     }
   }
@@ -58,16 +59,32 @@ pub fn Production.new(take plan: Plan, take people: List<Person>) -> Production 
     role_of.push(role)
   }
 
+  for promise in plan.promises {
+    for id in promise.people() {
+      if not people_by_id.has(id) { fail Mistake.unknown_person(id) }
+    }
+  }
+
   by_weeks = List<Size>.filled_by(people.size, at => at).sorted_by(at => -people[at].weeks)
   Production { plan, people, roles, role_of, by_weeks, people_by_id, sections_by_name }
 }
 
 fn check_sizes(plan: Plan) {
-  var sizes: List<Positive> = [plan.style.name_size, plan.style.role_size, plan.style.section_size]
+  style = plan.style
+  var sizes: List<Positive> = [
+    style.name_size,
+    style.role_size,
+    style.section_size,
+    style.card_size,
+  ]
   sizes.append(plan.sections.filter_map(section => section.name_size))
   for size in sizes {
     if size > plan.timing.screen_height { fail Mistake.type_taller_than_screen(size) }
   }
+}
+
+pub fn Production.person_at(self, id: Str) -> Size {
+  @people_by_id.get(id) else panic("the ids in promises were checked")
 }
 
 pub fn Production.section_of(self, person: Size) -> Size { @roles[@role_of[person]].section }

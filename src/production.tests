@@ -1,4 +1,4 @@
-import ./samples { person, plan_of }
+import ./samples { credit, person, plan_of }
 
 const two_sections =
   plan_of(500, [Section { name: "Story" }, Section { name: "Art", name_size: 7 }])
@@ -29,6 +29,12 @@ test "people and sections have to match up" {
     plan_of(500, [Section { name: "Art" }, Section { name: "Art" }]),
     [],
   ) fails :repeated_section("Art")
+}
+
+test "a promise to someone who wasn't submitted is refused" {
+  expect Production.new(Plan { ..two_sections, promises: [credit("b")] }, [
+    person("a", "Art"),
+  ]) fails :unknown_person("b")
 }
 
 test "type has to fit on the screen" {

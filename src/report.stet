@@ -1,13 +1,14 @@
 // The credits as text for the producer, with what needs a decision ahead of the list itself.
 
 import unicode
-import ./credits { Credits, Omission }
+import ./credits { Conflict, Credits, Omission }
 import ./schedule { Content, Schedule }
 import ./timing { FrameRate, Timing }
 
 pub fn report(credits: Credits, timing: Timing) -> Text {
   [
     summary(credits, timing),
+    conflicts_table(credits.conflicts),
     omissions_table(credits.omissions),
     credit_list(credits.schedule, timing.frame_rate),
   ].join("\n")
@@ -23,6 +24,15 @@ fn summary(credits: Credits, timing: Timing) -> Text {
     Credited      {credited} of {credited + credits.omissions.size}
 
     """
+}
+
+fn conflicts_table(conflicts: [Conflict]) -> Text {
+  var rows = List<List<Text>>()
+  for conflict in conflicts {
+    rows.push(["promise {conflict.number}", conflict.promise.text(), conflict.reason.text])
+  }
+
+  titled("Conflicts", rows)
 }
 
 fn omissions_table(omissions: [Omission]) -> Text {

@@ -1,16 +1,17 @@
 // Keeps track of who has a seat in the roll, and how tall that makes it. Seats are counted in each
 // section's tightest layout, so that nobody is turned away for the sake of a looser one.
 
+import ./obstacle { Obstacle }
 import ./production { Production }
 import ./schedule { Heading, Name, Row, UntimedLine }
 import ./timing { Positive }
 
-// People of one role who are next to each other in the running order, and share lines.
-pub data Run { role: Size, size: Positive, people: List<Size> }
+// People of one role who are next to each other in the running order, and share lines, or one
+// person who has a line alone.
+pub data Run { role: Size, size: Positive, people: List<Size>, is_own_line: Bool = false }
 
-pub table Obstacle | text: Str {
-  no_room          | "there's no room in the running time"
-  over_allowance   | "the line allowance doesn't stretch to it"
+fn Run.columns(self, of_section: Positive) -> Positive {
+  if @is_own_line { 1 } else { of_section }
 }
 
 pub type Roll {
@@ -142,9 +143,10 @@ pub fn Roll.lines(self, columns: [Positive]) -> List<UntimedLine> {
       })
     }
 
-    for people in seated.chunks(columns[role.section]) {
+    run_columns = run.columns(columns[role.section])
+    for people in seated.chunks(run_columns) {
       names = people.map(person => name_of(@production, person, run.size))
-      row = Row { columns: columns[role.section], names }
+      row = Row { columns: run_columns, names }
       lines.push(UntimedLine { content: :names(row), gap: style.name_gap, size: run.size })
     }
 

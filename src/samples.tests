@@ -3,8 +3,9 @@
 // headings takes 100 + 10 n frames.
 
 import ./plan { Label, Person, Plan, Section, Style }
+import ./promise { Holder, Promise, SoloCard }
 import ./schedule { Content }
-import ./timing { Count, Timing }
+import ./timing { Count, Positive, Timing }
 
 pub const style = Style {
   name_size: 8,
@@ -13,6 +14,7 @@ pub const style = Style {
   role_gap: 4,
   section_size: 9,
   section_gap: 1,
+  card_size: 18,
 }
 
 pub fn plan_of(frames: Count, take sections: List<Section>) -> Plan {
@@ -26,6 +28,13 @@ pub fn person(
   take role: Label = "Artist",
 ) -> Person {
   Person { name: "Name of {id}", id, section, role, weeks }
+}
+
+pub fn credit(take id: Label) -> Promise { :credit(Holder { person: id }) }
+pub fn own_line(take id: Label) -> Promise { :own_line(Holder { person: id }) }
+
+pub fn card(take id: Label, frames: Positive = 50) -> Promise {
+  :solo_card(SoloCard { person: id, frames })
 }
 
 // A roll in brief, such as "ART / Artist: / a b / c".

@@ -1,0 +1,8 @@
+// Why a person has no seat, or a promise can't be kept.
+
+pub table Obstacle | text: Str {
+  no_room          | "there's no room in the running time"
+  over_allowance   | "the section's line allowance is used up"
+}
+
+pub data Refusal { reason: Obstacle }

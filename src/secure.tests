@@ -1,0 +1,71 @@
+import ./credits { Credits, allocate }
+import ./obstacle { Obstacle }
+import ./plan { Plan, Section }
+import ./promise { Promise }
+import ./samples { card, credit, outline, own_line, person, plan_of }
+import ./timing { Count }
+
+// Art has four people in two columns, and Fx has two people and one line. Weeks fall from a to y.
+fn with_promises(frames: Count, take promises: List<Promise>) -> Credits {
+  sections = [Section { name: "Art", columns: [2] }, Section { name: "Fx", allowance: 1 }]
+  allocate(Plan { ..plan_of(frames, sections), promises, policy: :most_weeks }, [
+    person("a", "Art", 9),
+    person("b", "Art", 8),
+    person("c", "Art", 7),
+    person("d", "Art", 6),
+    person("x", "Fx", 2),
+    person("y", "Fx", 1),
+  ])
+}
+
+fn Credits.rows(self) -> Text {
+  outline(@schedule.roll.map(line => line.content).filter(content => content is :names(_)))
+}
+
+fn Credits.cards(self) -> List<(Text, Int)> {
+  @schedule.cards.map(each => (each.name.id, each.end - each.start))
+}
+
+fn Credits.refused(self) -> List<(Int, Obstacle)> {
+  @conflicts.map(conflict => (conflict.number, conflict.reason))
+}
+
+test "a promised credit comes before longer service" {
+  credits = with_promises(160, [credit("d"), credit("y")])
+  expect credits.rows() == "a d / y" and credits.conflicts.is_empty()
+}
+
+test "cards are in the order of their promises, and take time from the roll" {
+  credits = with_promises(229, [card("d", 20), card("a", 30), card("d", 60), own_line("a")])
+  expect credits.cards() == [("d", 60), ("a", 30)]
+  expect credits.rows() == "b c" and credits.conflicts.is_empty()
+}
+
+test "a line alone heads its role" {
+  expect with_promises(999, [own_line("c")]).rows() == "c / a b / d / x"
+}
+
+test "of two promises that don't both fit, the later is the conflict" {
+  credits = with_promises(100, [card("a", 60), card("b", 60), card("c", 40)])
+  expect credits.cards() == [("a", 60), ("c", 40)] and credits.refused() == [(2, :no_room)]
+}
+
+test "a promise doesn't stretch an allowance" {
+  credits = with_promises(999, [credit("y"), credit("x")])
+  expect credits.rows() == "a b / c d / y" and credits.refused() == [(2, :over_allowance)]
+}
+
+test "someone whose card is refused still gets a credit ahead of the policy" {
+  credits = with_promises(130, [card("y", 131)])
+  expect credits.rows() == "y" and credits.refused() == [(1, :no_room)]
+}
+
+test "a card frees a line for an earlier promise, ahead of a later one" {
+  credits = with_promises(180, [credit("x"), credit("y"), card("x", 50), card("a", 50)])
+  expect credits.rows() == "y" and credits.refused() == [(4, :no_room)]
+}
+
+test "promises that only fit all together are all kept" {
+  credits = with_promises(130, [credit("a"), credit("b"), card("a"), card("b")])
+  expect credits.cards() == [("a", 50), ("b", 50)] and credits.conflicts.is_empty()
+}
