@@ -1,8 +1,9 @@
 // Why a person has no seat, or a promise can't be kept.
 
-pub table Obstacle | text: Str {
-  no_room          | "there's no room in the running time"
-  over_allowance   | "the section's line allowance is used up"
+pub table Obstacle   | text: Str {
+  no_room            | "there's no room in the running time"
+  over_allowance     | "the section's line allowance is used up"
+  taller_than_screen | "the type would be taller than the screen"
 }
 
 pub data Refusal { reason: Obstacle }

@@ -9,19 +9,26 @@ import ./timing { Positive }
 // A `person` is an id.
 pub data Holder { person: Label }
 pub data SoloCard { person: Label, frames: Positive = 72 }
+pub data MinSize { person: Label, size: Positive }
+pub data Pair { person: Label, other: Label } where person != other, "needs two different people"
 
 pub type Promise =
   | credit(Holder)       // appears somewhere
   | solo_card(SoloCard)  // is alone on a card for at least so many frames
   | own_line(Holder)     // shares a line with nobody
+  | min_size(MinSize)    // has type of at least so many pixels
+  | as_large_as(Pair)    // has type no smaller than the other's
 
 pub Promise is Json { tag = :member("kind") }
 
-// The ids of the people who have to be in the credits, beginning with the promise's holder.
+// The ids of the people who have to be in the credits, beginning with the promise's holder. A
+// comparison means nothing unless both people are there.
 pub fn Promise.people(self) -> List<Str> {
   match self {
     :credit(terms) | :own_line(terms) => [terms.person]
     :solo_card(terms) => [terms.person]
+    :min_size(terms) => [terms.person]
+    :as_large_as(terms) => [terms.person, terms.other]
   }
 }
 
@@ -31,6 +38,8 @@ pub Promise is Shown {
       :credit(terms) => "a credit for {terms.person}"
       :solo_card(terms) => "a solo card of {terms.frames} frames for {terms.person}"
       :own_line(terms) => "a line alone for {terms.person}"
+      :min_size(terms) => "type of at least {terms.size} pixels for {terms.person}"
+      :as_large_as(terms) => "type for {terms.person} as large as for {terms.other}"
     }
   }
 }
@@ -40,11 +49,19 @@ pub fn Promise.is_kept(self, timed: Schedule) -> Bool {
     :credit(terms) => position(timed, terms.person) is not none
     :solo_card(terms) => card_frames(timed, terms.person) >= terms.frames
     :own_line(terms) => card_frames(timed, terms.person) > 0 or has_own_line(timed, terms.person)
+    :min_size(terms) => type_size(timed, terms.person) is some(size) and size >= terms.size
+    :as_large_as(terms) => type_size(timed, terms.person) is some(size)
+      and type_size(timed, terms.other) is some(other)
+      and size >= other
   }
 }
 
 // How many names the audience sees before this one.
 fn position(timed: Schedule, id: Str) -> Size? { timed.names().find_where(name => name.id == id) }
+
+fn type_size(timed: Schedule, id: Str) -> Int? {
+  timed.names().first_where(name => name.id == id)?.size
+}
 
 fn card_frames(timed: Schedule, id: Str) -> Int {
   card = timed.cards.first_where(each => each.name.id == id) else return 0

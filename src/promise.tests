@@ -33,3 +33,10 @@ test "placement is judged by where a name is" {
   expect kept_for(person => :solo_card(SoloCard { person, frames: 50 })) == "card"
   expect kept_for(person => :solo_card(SoloCard { person, frames: 51 })) == ""
 }
+
+test "size is judged by the type that's shown" {
+  expect kept_for(person => :min_size(MinSize { person, size: 9 })) == "card alone fx"
+  expect Promise.as_large_as(Pair { person: "alone", other: "card" }).is_kept(timed)
+  expect not Promise.as_large_as(Pair { person: "left", other: "fx" }).is_kept(timed)
+  expect not Promise.as_large_as(Pair { person: "card", other: "absent" }).is_kept(timed)
+}

@@ -3,7 +3,7 @@
 // headings takes 100 + 10 n frames.
 
 import ./plan { Label, Person, Plan, Section, Style }
-import ./promise { Holder, Promise, SoloCard }
+import ./promise { Holder, MinSize, Pair, Promise, SoloCard }
 import ./schedule { Content }
 import ./timing { Count, Positive, Timing }
 
@@ -35,6 +35,14 @@ pub fn own_line(take id: Label) -> Promise { :own_line(Holder { person: id }) }
 
 pub fn card(take id: Label, frames: Positive = 50) -> Promise {
   :solo_card(SoloCard { person: id, frames })
+}
+
+pub fn min_size(take id: Label, size: Positive) -> Promise {
+  :min_size(MinSize { person: id, size })
+}
+
+pub fn as_large_as(take id: Label, take other: Label) -> Promise {
+  :as_large_as(Pair { person: id, other })
 }
 
 // A roll in brief, such as "ART / Artist: / a b / c".

@@ -2,7 +2,7 @@ import ./credits { Credits, allocate }
 import ./obstacle { Obstacle }
 import ./plan { Plan, Section }
 import ./promise { Promise }
-import ./samples { card, credit, outline, own_line, person, plan_of }
+import ./samples { as_large_as, card, credit, min_size, outline, own_line, person, plan_of }
 import ./timing { Count }
 
 // Art has four people in two columns, and Fx has two people and one line. Weeks fall from a to y.
@@ -24,6 +24,10 @@ fn Credits.rows(self) -> Text {
 
 fn Credits.cards(self) -> List<(Text, Int)> {
   @schedule.cards.map(each => (each.name.id, each.end - each.start))
+}
+
+fn Credits.sizes(self) -> Text {
+  @schedule.names().map(name => "{name.id}={name.size}").join(" ")
 }
 
 fn Credits.refused(self) -> List<(Int, Obstacle)> {
@@ -68,4 +72,29 @@ test "a card frees a line for an earlier promise, ahead of a later one" {
 test "promises that only fit all together are all kept" {
   credits = with_promises(130, [credit("a"), credit("b"), card("a"), card("b")])
   expect credits.cards() == [("a", 50), ("b", 50)] and credits.conflicts.is_empty()
+}
+
+test "larger type takes a line alone, and type that's large enough stays as it is" {
+  credits = with_promises(999, [min_size("b", 12), min_size("c", 8), min_size("d", 3)])
+  expect credits.rows() == "b / a c / d / x" and credits.sizes() == "b=12 a=8 c=8 d=8 x=8"
+}
+
+test "size follows a chain of promises back to a card" {
+  credits = with_promises(999, [as_large_as("y", "c"), as_large_as("c", "a"), card("a")])
+  expect credits.sizes() == "a=18 c=18 b=8 d=8 y=18" and credits.conflicts.is_empty()
+}
+
+test "two people who are promised each other's size are equal" {
+  credits = with_promises(999, [as_large_as("a", "b"), as_large_as("b", "a"), min_size("a", 30)])
+  expect credits.sizes() == "a=30 b=30 c=8 d=8 x=8" and credits.conflicts.is_empty()
+}
+
+test "one person's larger type is refused if there's no room for the other to match it" {
+  credits = with_promises(163, [as_large_as("d", "c"), min_size("c", 20)])
+  expect credits.refused() == [(2, :no_room)] and credits.sizes() == "a=8 b=8 c=8 d=8"
+}
+
+test "type can fill the screen, but no more" {
+  credits = with_promises(999, [min_size("a", 101), min_size("b", 100)])
+  expect credits.refused() == [(1, :taller_than_screen)]
 }
