@@ -2,6 +2,7 @@
 // there's time for that is decided later.
 
 import ./obstacle { Refusal }
+import ./order { Precedence, put_in_order }
 import ./production { Production }
 import ./roll { Run, name_of }
 import ./schedule { UntimedCard }
@@ -11,42 +12,68 @@ import ./timing { Positive }
 // Everyone is on one card or in one run, whether or not they'll get a seat.
 pub data Arrangement { cards: List<UntimedCard>, runs: List<Run> }
 
+// `promise` is the first that asks for the card.
+data CardDemand { frames: Positive, promise: Size }
+
 // What the promises ask for, by kind. People are positions in the production's list.
 data Demands {
-  card_frames: Map<Size, Positive> = Map(),  // in the order of their promises
+  cards: Map<Size, CardDemand> = Map(),  // in the order of their promises
   own_lines: Set<Size> = Set(),
   min_sizes: List<(Size, Positive)> = [],
   parities: List<Parity> = [],
+  precedences: List<Precedence> = [],
+}
+
+data Rules {
+  sections: List<Precedence> = [],
+  roles: List<Precedence> = [],   // within a section
+  people: List<Precedence> = [],  // within a role, or among the cards
 }
 
 // `promises` are positions in the plan's list.
 pub fn arrange(production: Production, promises: [Size]) -> Arrangement {
   demands = find_demands(production, promises)
   sizes = type_sizes(production, demands)
-  cards = demands.card_frames.map((person, frames) => {
-    UntimedCard { name: name_of(production, person, sizes[person]), frames }
-  })
+  rules = rules_by_level(production, demands)
 
-  var runs = List<Run>()
-  for at, role in production.roles {
-    usual_size = production.name_size(role.section)
-    var sharing = List<Size>()
-    for person in role.people {
-      if demands.card_frames.has(person) { continue }
+  // Larger type wouldn't fit in a column.
+  var is_alone = List.filled_by(
+    sizes.size,
+    person => sizes[person] > production.name_size(production.section_of(person)),
+  )
+  for person in demands.own_lines { is_alone[person] = true }
 
-      // Larger type wouldn't fit in a column.
-      if demands.own_lines.has(person) or sizes[person] > usual_size {
-        runs.push(Run { role: at, size: sizes[person], people: [person], is_own_line: true })
-      } else {
-        sharing.push(person)
-      }
+  // Lines alone head their role, so that everyone who has no promise is in its last run.
+  favored = demands.cards.keys()
+    + List<Size>.filled_by(sizes.size, person => person).filter(person => is_alone[person])
+  var cards = List<UntimedCard>(), runs = List<Run>()
+  var runs_by_role = List.filled(production.roles.size, List<Run>())
+  for person in put_in_order(sizes.size, rules.people, favored) {
+    size = sizes[person]
+    if demands.cards.get(person) is some(card) {
+      cards.push(UntimedCard { name: name_of(production, person, size), frames: card.frames })
+    } else {
+      role = production.role_of[person]
+      join(edit runs_by_role[role], Run {
+        role,
+        size,
+        people: [person],
+        is_own_line: is_alone[person],
+      })
     }
-
-    runs.push(Run { role: at, size: usual_size, people: sharing })
   }
 
-  runs.sort_by(run => production.roles[run.role].section)
+  for role in running_order(production, rules) { runs.extend(runs_by_role[role]) }
   Arrangement { cards, runs }
+}
+
+// Adds a run to a role's, as part of the last one if they can share lines.
+fn join(edit runs: List<Run>, take run: Run) {
+  if not run.is_own_line and runs.last() is some(last) and not last.is_own_line {
+    runs[runs.size - 1].people.extend(run.people)
+  } else {
+    runs.push(run)
+  }
 }
 
 fn find_demands(production: Production, promises: [Size]) -> Demands {
@@ -55,8 +82,9 @@ fn find_demands(production: Production, promises: [Size]) -> Demands {
     match production.plan.promises[at] {
       :credit(_) => {}
       :solo_card(terms) => {
-        edit frames = demands.card_frames.get_or_insert(production.person_at(terms.person), 1)
-        frames = max(frames, terms.frames)
+        person = production.person_at(terms.person)
+        edit card = demands.cards.get_or_insert(person, CardDemand { frames: 1, promise: at })
+        card.frames = max(card.frames, terms.frames)
       }
       :own_line(terms) => demands.own_lines.add(production.person_at(terms.person))
       :min_size(terms) => demands.min_sizes.push((production.person_at(terms.person), terms.size))
@@ -64,6 +92,19 @@ fn find_demands(production: Production, promises: [Size]) -> Demands {
         person: production.person_at(terms.person),
         other: production.person_at(terms.other),
       })
+      :before(terms) => demands.precedences.push(Precedence {
+        earlier: production.person_at(terms.person),
+        later: production.person_at(terms.other),
+        promise: at,
+      })
+      :first_in_section(terms) => {
+        earlier = production.person_at(terms.person)
+        for later in production.members[production.section_of(earlier)] {
+          if later != earlier {
+            demands.precedences.push(Precedence { earlier, later, promise: at })
+          }
+        }
+      }
     }
   }
 
@@ -72,7 +113,7 @@ fn find_demands(production: Production, promises: [Size]) -> Demands {
 
 fn type_sizes(production: Production, demands: Demands) -> List<Positive> {
   var sizes = production.role_of.map(role => production.name_size(production.roles[role].section))
-  for person, _ in demands.card_frames { sizes[person] = production.plan.style.card_size }
+  for person, _ in demands.cards { sizes[person] = production.plan.style.card_size }
   for (person, size) in demands.min_sizes {
     if size > production.plan.timing.screen_height { fail Refusal { reason: :taller_than_screen } }
     sizes[person] = max(sizes[person], size)
@@ -80,4 +121,55 @@ fn type_sizes(production: Production, demands: Demands) -> List<Positive> {
 
   raise_to_parity(edit sizes, demands.parities)
   sizes
+}
+
+// Sections and roles are never split, so to put one person ahead of another may move a whole one.
+fn rules_by_level(production: Production, demands: Demands) -> Rules {
+  var rules = Rules {}
+  for rule in demands.precedences {
+    // Cards come before the roll, and nobody is given a card that they weren't promised.
+    match (demands.cards.get(rule.earlier), demands.cards.get(rule.later)) {
+      (some(_), some(_)) => rules.people.push(rule)
+      (some(_), none) => {}
+      (none, some(card)) => fail Refusal {
+        reason: :out_of_order,
+        promises: [rule.promise, card.promise],
+      }
+      (none, none) => rules.add_within_roll(production, rule)
+    }
+  }
+
+  rules
+}
+
+fn Rules.add_within_roll(edit self, production: Production, rule: Precedence) {
+  of_roles = Precedence {
+    ..rule,
+    earlier: production.role_of[rule.earlier],
+    later: production.role_of[rule.later],
+  }
+
+  of_sections = Precedence {
+    ..rule,
+    earlier: production.section_of(rule.earlier),
+    later: production.section_of(rule.later),
+  }
+
+  if of_sections.earlier != of_sections.later {
+    @sections.push(of_sections)
+  } else if of_roles.earlier != of_roles.later {
+    @roles.push(of_roles)
+  } else {
+    @people.push(rule)
+  }
+}
+
+// Returns the roles, section by section.
+fn running_order(production: Production, rules: Rules) -> List<Size> {
+  var by_section = List.filled(production.plan.sections.size, List<Size>())
+  for role in put_in_order(production.roles.size, rules.roles) {
+    by_section[production.roles[role].section].push(role)
+  }
+
+  put_in_order(by_section.size, rules.sections).flat_map(section => by_section[section])
 }

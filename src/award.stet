@@ -11,8 +11,9 @@ pub fn award(production: Production, edit roll: Roll) {
   }
 }
 
-// A section's case for the next line. `weeks` is the total for all of its people.
-data Bid { section: Size, weeks: Int, lines: Size }
+// A section's case for the next line. `weeks` is the total for all of its people, and `offered`
+// counts those who have had their turn.
+data Bid { section: Size, weeks: Int, lines: Size, offered: Size = 0 }
 
 // The Sainte-Laguë method, which favors neither large nor small sections: the next line goes to the
 // highest weeks / (2 lines + 1). A tie goes to the section that's listed first.
@@ -22,19 +23,18 @@ fn outbids(a: Bid, b: Bid) -> Bool {
 }
 
 fn award_in_proportion(production: Production, edit roll: Roll) {
-  var queues = List.filled(production.plan.sections.size, Deque<Size>())
-  for person in production.by_weeks { queues[production.section_of(person)].push_back(person) }
-
   var bids = Heap<Bid>()
-  for section, queue in queues {
-    var weeks = 0
-    for person in queue { weeks += production.people[person].weeks }
+  for section, members in production.members {
+    weeks = members.sum(person => production.people[person].weeks)
     bids.push(Bid { section, weeks, lines: roll.line_counts[section] }, outbids)
   }
 
   while bids.pop(outbids) is some(bid) {
-    person = queues[bid.section].pop_front() else continue
+    person = production.members[bid.section].get(bid.offered) else continue
     _ = roll.seat(person)
-    bids.push(Bid { ..bid, lines: roll.line_counts[bid.section] }, outbids)
+    bids.push(
+      Bid { ..bid, lines: roll.line_counts[bid.section], offered: bid.offered + 1 },
+      outbids,
+    )
   }
 }

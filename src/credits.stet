@@ -14,8 +14,9 @@ import ./tighten { choose_columns }
 
 pub data Omission { person: Person, reason: Obstacle }
 
-// A promise that isn't kept. Promises are numbered from 1, as the plan lists them.
-pub data Conflict { number: Int, promise: Promise, reason: Obstacle }
+// A promise that isn't kept. Promises are numbered from 1, as the plan lists them. If the
+// reason is :out_of_order, `rivals` has the numbers of the promises that it contradicts.
+pub data Conflict { number: Int, promise: Promise, reason: Obstacle, rivals: List<Int> }
 
 pub data Credits {
   schedule: Schedule,
@@ -73,7 +74,8 @@ fn find_conflicts(
   for at, promise in promises {
     if promise.is_kept(timed) { continue }
     refusal = refusals.get(at) else panic("a promise was accepted and then broken")
-    conflicts.push(Conflict { number: at + 1, promise, reason: refusal.reason })
+    rivals = refusal.promises.filter(other => other != at).map(other => other + 1).sorted()
+    conflicts.push(Conflict { number: at + 1, promise, reason: refusal.reason, rivals })
   }
 
   conflicts

@@ -61,7 +61,8 @@ test "a conflict is reported beside the list, and the exit code says so" with sc
   promises = `
     "promises": [
       {"kind": "solo_card", "person": "a", "frames": 24},
-      {"kind": "solo_card", "person": "b", "frames": 450}
+      {"kind": "solo_card", "person": "b", "frames": 450},
+      {"kind": "before", "person": "z", "other": "a"}
     ],
     "sections"
     `
@@ -71,6 +72,7 @@ test "a conflict is reported beside the list, and the exit code says so" with sc
     expect run.stdout.contains(
       "promise 2  a solo card of 450 frames for b  there's no room in the running time\n"
     )
+    expect run.stdout.contains("the order contradicts a promise that's kept (promise 1)\n")
     expect run.stdout.contains("00:00:00:00  00:00:01:00  48 px  [card] Artist: Ann Lee\n")
     expect run.stdout.contains("Bo Diaz | Zoë Ito\n")
   })

@@ -4,7 +4,7 @@ pub table Obstacle   | text: Str {
   no_room            | "there's no room in the running time"
   over_allowance     | "the section's line allowance is used up"
   taller_than_screen | "the type would be taller than the screen"
-  out_of_order       | "the order contradicts another promise"
+  out_of_order       | "the order contradicts a promise that's kept"
 }
 
 // If the order is the obstacle, `promises` are the positions of those that contradict each other.

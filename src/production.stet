@@ -4,15 +4,16 @@
 import ./plan { Person, Plan, Section }
 import ./timing { Positive }
 
-// The people of one section who share a heading, in the order that they were listed.
-pub data Role { title: Text, section: Size, people: List<Size> }
+// A heading within a section.
+pub data Role { title: Text, section: Size }
 
 pub type Production {
   pub readonly plan: Plan,
   pub readonly people: List<Person>,
-  pub readonly roles: List<Role>,     // in order of their first appearance
-  pub readonly role_of: List<Size>,   // for each person
-  pub readonly by_weeks: List<Size>,  // most weeks first, and then as listed
+  pub readonly roles: List<Role>,          // in order of their first appearance
+  pub readonly role_of: List<Size>,        // for each person
+  pub readonly by_weeks: List<Size>,       // most weeks first, and then as listed
+  pub readonly members: List<List<Size>>,  // for each section, in the same order
   people_by_id: Map<Text, Size>,
   sections_by_name: Map<Text, Size>,
 }
@@ -54,8 +55,7 @@ pub fn Production.new(take plan: Plan, take people: List<Person>) -> Production 
 
     section = sections_by_name.get(person.section) else fail Mistake.unknown_section(person.section)
     role = roles_by_title.get_or_insert((section, person.role), roles.size)
-    if role == roles.size { roles.push(Role { title: person.role, section, people: [] }) }
-    roles[role].people.push(at)
+    if role == roles.size { roles.push(Role { title: person.role, section }) }
     role_of.push(role)
   }
 
@@ -66,7 +66,10 @@ pub fn Production.new(take plan: Plan, take people: List<Person>) -> Production 
   }
 
   by_weeks = List<Size>.filled_by(people.size, at => at).sorted_by(at => -people[at].weeks)
-  Production { plan, people, roles, role_of, by_weeks, people_by_id, sections_by_name }
+  var members = List.filled(plan.sections.size, List<Size>())
+  for person in by_weeks { members[roles[role_of[person]].section].push(person) }
+
+  Production { plan, people, roles, role_of, by_weeks, members, people_by_id, sections_by_name }
 }
 
 fn check_sizes(plan: Plan) {

@@ -11,10 +11,11 @@ test "people are grouped by section and role" {
     person("d", "Art"),
   ])
   expect production.roles == [
-    Role { title: "Artist", section: 1, people: [0, 3] },
-    Role { title: "Artist", section: 0, people: [1] },
-    Role { title: "Lead", section: 1, people: [2] },
+    Role { title: "Artist", section: 1 },
+    Role { title: "Artist", section: 0 },
+    Role { title: "Lead", section: 1 },
   ]
+  expect production.role_of == [0, 1, 2, 0] and production.members == [[1], [0, 2, 3]]
   expect production.section_of(1) == 0 and production.section_of(2) == 1
   expect production.name_size(0) == 8 and production.name_size(1) == 7
 }

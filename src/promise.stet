@@ -13,11 +13,13 @@ pub data MinSize { person: Label, size: Positive }
 pub data Pair { person: Label, other: Label } where person != other, "needs two different people"
 
 pub type Promise =
-  | credit(Holder)       // appears somewhere
-  | solo_card(SoloCard)  // is alone on a card for at least so many frames
-  | own_line(Holder)     // shares a line with nobody
-  | min_size(MinSize)    // has type of at least so many pixels
-  | as_large_as(Pair)    // has type no smaller than the other's
+  | credit(Holder)            // appears somewhere
+  | solo_card(SoloCard)       // is alone on a card for at least so many frames
+  | own_line(Holder)          // shares a line with nobody
+  | min_size(MinSize)         // has type of at least so many pixels
+  | as_large_as(Pair)         // has type no smaller than the other's
+  | before(Pair)              // is read before the other
+  | first_in_section(Holder)  // is read before everyone else in their section
 
 pub Promise is Json { tag = :member("kind") }
 
@@ -25,10 +27,10 @@ pub Promise is Json { tag = :member("kind") }
 // comparison means nothing unless both people are there.
 pub fn Promise.people(self) -> List<Str> {
   match self {
-    :credit(terms) | :own_line(terms) => [terms.person]
+    :credit(terms) | :own_line(terms) | :first_in_section(terms) => [terms.person]
     :solo_card(terms) => [terms.person]
     :min_size(terms) => [terms.person]
-    :as_large_as(terms) => [terms.person, terms.other]
+    :as_large_as(terms) | :before(terms) => [terms.person, terms.other]
   }
 }
 
@@ -40,6 +42,8 @@ pub Promise is Shown {
       :own_line(terms) => "a line alone for {terms.person}"
       :min_size(terms) => "type of at least {terms.size} pixels for {terms.person}"
       :as_large_as(terms) => "type for {terms.person} as large as for {terms.other}"
+      :before(terms) => "{terms.person} before {terms.other}"
+      :first_in_section(terms) => "{terms.person} first in their section"
     }
   }
 }
@@ -53,11 +57,21 @@ pub fn Promise.is_kept(self, timed: Schedule) -> Bool {
     :as_large_as(terms) => type_size(timed, terms.person) is some(size)
       and type_size(timed, terms.other) is some(other)
       and size >= other
+    :before(terms) => position(timed, terms.person) is some(at)
+      and position(timed, terms.other) is some(other)
+      and at < other
+    :first_in_section(terms) => leads_section(timed, terms.person)
   }
 }
 
 // How many names the audience sees before this one.
 fn position(timed: Schedule, id: Str) -> Size? { timed.names().find_where(name => name.id == id) }
+
+fn leads_section(timed: Schedule, id: Str) -> Bool {
+  names = timed.names()
+  at = names.find_where(name => name.id == id) else return false
+  names[..at].all(name => name.section != names[at].section)
+}
 
 fn type_size(timed: Schedule, id: Str) -> Int? {
   timed.names().first_where(name => name.id == id)?.size

@@ -40,3 +40,11 @@ test "size is judged by the type that's shown" {
   expect not Promise.as_large_as(Pair { person: "left", other: "fx" }).is_kept(timed)
   expect not Promise.as_large_as(Pair { person: "card", other: "absent" }).is_kept(timed)
 }
+
+test "order is judged from the cards down the roll, and from left to right" {
+  expect kept_for(person => :before(Pair { person, other: "unlisted" })) == ""
+  expect Promise.before(Pair { person: "card", other: "alone" }).is_kept(timed)
+  expect Promise.before(Pair { person: "left", other: "right" }).is_kept(timed)
+  expect not Promise.before(Pair { person: "last", other: "right" }).is_kept(timed)
+  expect kept_for(person => :first_in_section(Holder { person })) == "card fx"
+}

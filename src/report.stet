@@ -29,7 +29,12 @@ fn summary(credits: Credits, timing: Timing) -> Text {
 fn conflicts_table(conflicts: [Conflict]) -> Text {
   var rows = List<List<Text>>()
   for conflict in conflicts {
-    rows.push(["promise {conflict.number}", conflict.promise.text(), conflict.reason.text])
+    var reason: Text = conflict.reason.text
+    if not conflict.rivals.is_empty() {
+      reason.add(" (" + conflict.rivals.map(number => "promise {number}").join(", ") + ")")
+    }
+
+    rows.push(["promise {conflict.number}", conflict.promise.text(), reason])
   }
 
   titled("Conflicts", rows)

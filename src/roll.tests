@@ -17,8 +17,11 @@ fn studio() -> Production {
 }
 
 fn empty_roll(production: Production, room: Size) -> Roll {
-  var runs = List<Run>()
-  for at, role in production.roles { runs.push(Run { role: at, size: 8, people: role.people }) }
+  runs: List<Run> = [
+    Run { role: 0, size: 8, people: [0, 1, 2] },
+    Run { role: 1, size: 8, people: [3] },
+    Run { role: 2, size: 8, people: [4, 5] },
+  ]
   Roll.new(production, runs, room)
 }
 

@@ -45,6 +45,9 @@ pub fn as_large_as(take id: Label, take other: Label) -> Promise {
   :as_large_as(Pair { person: id, other })
 }
 
+pub fn before(take id: Label, take other: Label) -> Promise { :before(Pair { person: id, other }) }
+pub fn first(take id: Label) -> Promise { :first_in_section(Holder { person: id }) }
+
 // A roll in brief, such as "ART / Artist: / a b / c".
 pub fn outline(contents: [Content]) -> Text { contents.map(outline_of_line).join(" / ") }
 
