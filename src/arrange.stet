@@ -80,7 +80,7 @@ fn find_demands(production: Production, promises: [Size]) -> Demands {
   var demands = Demands {}
   for at in promises {
     match production.plan.promises[at] {
-      :credit(_) => {}
+      :credit(_) | :min_lines(_) => {}
       :solo_card(terms) => {
         person = production.person_at(terms.person)
         edit card = demands.cards.get_or_insert(person, CardDemand { frames: 1, promise: at })

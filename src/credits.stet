@@ -26,9 +26,14 @@ pub data Credits {
 
 pub Credits is Json
 
-spec fn are_kept_or_reported(promises: [Promise], timed: Schedule, conflicts: [Conflict]) -> Bool {
+spec fn are_kept_or_reported(
+  promises: [Promise],
+  people: [Person],
+  timed: Schedule,
+  conflicts: [Conflict],
+) -> Bool {
   every at, promise in promises {
-    promise.is_kept(timed)
+    promise.is_kept(timed, people)
       != any conflict in conflicts { conflict.number == at + 1 and conflict.promise == promise }
   }
 }
@@ -38,7 +43,7 @@ pub fn allocate(plan: Plan, people: [Person]) -> Credits {
   claim if succeeds { result.schedule.is_in_time(plan.timing) }
   claim if succeeds { result.schedule.is_readable(plan.timing) }
   claim if succeeds {
-    are_kept_or_reported(plan.promises, result.schedule, result.conflicts)
+    are_kept_or_reported(plan.promises, people, result.schedule, result.conflicts)
   }
 
   claim if succeeds {
@@ -56,7 +61,7 @@ pub fn allocate(plan: Plan, people: [Person]) -> Credits {
   lines = reserved.roll.lines(choose_columns(production, reserved.roll))
   timed = schedule(plan.timing, reserved.cards, lines)
   Credits {
-    conflicts: find_conflicts(plan.promises, refusals, timed),
+    conflicts: find_conflicts(plan.promises, people, refusals, timed),
     omissions: find_omissions(people, reserved.roll, timed),
     schedule: timed,
   }
@@ -65,14 +70,15 @@ pub fn allocate(plan: Plan, people: [Person]) -> Credits {
 // This goes by what the finished list shows, and takes only the reasons from the earlier steps.
 fn find_conflicts(
   promises: [Promise],
+  people: [Person],
   refusals: Map<Size, Refusal>,
   timed: Schedule,
 ) -> List<Conflict> {
-  claim are_kept_or_reported(promises, timed, result)
+  claim are_kept_or_reported(promises, people, timed, result)
 
   var conflicts = List<Conflict>()
   for at, promise in promises {
-    if promise.is_kept(timed) { continue }
+    if promise.is_kept(timed, people) { continue }
     refusal = refusals.get(at) else panic("a promise was accepted and then broken")
     rivals = refusal.promises.filter(other => other != at).map(other => other + 1).sorted()
     conflicts.push(Conflict { number: at + 1, promise, reason: refusal.reason, rivals })

@@ -63,6 +63,10 @@ pub fn Production.new(take plan: Plan, take people: List<Person>) -> Production 
     for id in promise.people() {
       if not people_by_id.has(id) { fail Mistake.unknown_person(id) }
     }
+
+    if promise is :min_lines(terms) and not sections_by_name.has(terms.section) {
+      fail Mistake.unknown_section(terms.section)
+    }
   }
 
   by_weeks = List<Size>.filled_by(people.size, at => at).sorted_by(at => -people[at].weeks)
@@ -88,6 +92,10 @@ fn check_sizes(plan: Plan) {
 
 pub fn Production.person_at(self, id: Str) -> Size {
   @people_by_id.get(id) else panic("the ids in promises were checked")
+}
+
+pub fn Production.section_at(self, name: Str) -> Size {
+  @sections_by_name.get(name) else panic("the sections in promises were checked")
 }
 
 pub fn Production.section_of(self, person: Size) -> Size { @roles[@role_of[person]].section }

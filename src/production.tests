@@ -1,4 +1,4 @@
-import ./samples { credit, person, plan_of }
+import ./samples { credit, min_lines, person, plan_of }
 
 const two_sections =
   plan_of(500, [Section { name: "Story" }, Section { name: "Art", name_size: 7 }])
@@ -32,10 +32,14 @@ test "people and sections have to match up" {
   ) fails :repeated_section("Art")
 }
 
-test "a promise to someone who wasn't submitted is refused" {
+test "a promise to an unknown person or section is refused" {
   expect Production.new(Plan { ..two_sections, promises: [credit("b")] }, [
     person("a", "Art"),
   ]) fails :unknown_person("b")
+  expect Production.new(
+    Plan { ..two_sections, promises: [min_lines("Sound", 1)] },
+    [],
+  ) fails :unknown_section("Sound")
 }
 
 test "type has to fit on the screen" {

@@ -2,7 +2,7 @@
 // finished list alone, and shares no code with the steps that secure it.
 
 import json { Json }
-import ./plan { Label }
+import ./plan { Label, Person }
 import ./schedule { Schedule }
 import ./timing { Positive }
 
@@ -10,6 +10,7 @@ import ./timing { Positive }
 pub data Holder { person: Label }
 pub data SoloCard { person: Label, frames: Positive = 72 }
 pub data MinSize { person: Label, size: Positive }
+pub data MinLines { section: Label, lines: Positive }
 pub data Pair { person: Label, other: Label } where person != other, "needs two different people"
 
 pub type Promise =
@@ -20,6 +21,7 @@ pub type Promise =
   | as_large_as(Pair)         // has type no smaller than the other's
   | before(Pair)              // is read before the other
   | first_in_section(Holder)  // is read before everyone else in their section
+  | min_lines(MinLines)       // a section has so many lines of names, or else nobody left out
 
 pub Promise is Json { tag = :member("kind") }
 
@@ -31,6 +33,7 @@ pub fn Promise.people(self) -> List<Str> {
     :solo_card(terms) => [terms.person]
     :min_size(terms) => [terms.person]
     :as_large_as(terms) | :before(terms) => [terms.person, terms.other]
+    :min_lines(_) => []
   }
 }
 
@@ -44,11 +47,12 @@ pub Promise is Shown {
       :as_large_as(terms) => "type for {terms.person} as large as for {terms.other}"
       :before(terms) => "{terms.person} before {terms.other}"
       :first_in_section(terms) => "{terms.person} first in their section"
+      :min_lines(terms) => "{terms.lines.with_noun("line", "lines")} for {terms.section}"
     }
   }
 }
 
-pub fn Promise.is_kept(self, timed: Schedule) -> Bool {
+pub fn Promise.is_kept(self, timed: Schedule, people: [Person]) -> Bool {
   match self {
     :credit(terms) => position(timed, terms.person) is not none
     :solo_card(terms) => card_frames(timed, terms.person) >= terms.frames
@@ -61,6 +65,8 @@ pub fn Promise.is_kept(self, timed: Schedule) -> Bool {
       and position(timed, terms.other) is some(other)
       and at < other
     :first_in_section(terms) => leads_section(timed, terms.person)
+    :min_lines(terms) => line_count(timed, terms.section) >= terms.lines
+      or shows_everyone(timed, people, terms.section)
   }
 }
 
@@ -87,4 +93,15 @@ fn has_own_line(timed: Schedule, id: Str) -> Bool {
   timed.roll.any(line => {
     line.content is :names(row) and row.columns == 1 and row.names is [name] and name.id == id
   })
+}
+
+fn line_count(timed: Schedule, section: Str) -> Int {
+  timed.roll.count(line => {
+    line.content is :names(row) and row.names.any(name => name.section == section)
+  })
+}
+
+fn shows_everyone(timed: Schedule, people: [Person], section: Str) -> Bool {
+  shown = timed.shown_ids()
+  people.all(person => person.section != section or shown.has(person.id))
 }

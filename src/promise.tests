@@ -1,3 +1,4 @@
+import ./samples
 import ./schedule { Card, Line, Name, Row }
 
 fn name(take id: Text, size: Positive = 8, take section: Text = "Art") -> Name {
@@ -24,7 +25,7 @@ const timed = Schedule {
 // The people for whom a promise is kept, out of those in the list and one who isn't.
 fn kept_for(promise_to: fn(Label) -> Promise) -> Text {
   ids: List<Label> = ["card", "alone", "left", "right", "last", "fx", "absent"]
-  ids.filter(id => promise_to(id).is_kept(timed)).join(" ")
+  ids.filter(id => promise_to(id).is_kept(timed, [])).join(" ")
 }
 
 test "placement is judged by where a name is" {
@@ -36,15 +37,26 @@ test "placement is judged by where a name is" {
 
 test "size is judged by the type that's shown" {
   expect kept_for(person => :min_size(MinSize { person, size: 9 })) == "card alone fx"
-  expect Promise.as_large_as(Pair { person: "alone", other: "card" }).is_kept(timed)
-  expect not Promise.as_large_as(Pair { person: "left", other: "fx" }).is_kept(timed)
-  expect not Promise.as_large_as(Pair { person: "card", other: "absent" }).is_kept(timed)
+  expect Promise.as_large_as(Pair { person: "alone", other: "card" }).is_kept(timed, [])
+  expect not Promise.as_large_as(Pair { person: "left", other: "fx" }).is_kept(timed, [])
+  expect not Promise.as_large_as(Pair { person: "card", other: "absent" }).is_kept(timed, [])
 }
 
 test "order is judged from the cards down the roll, and from left to right" {
   expect kept_for(person => :before(Pair { person, other: "unlisted" })) == ""
-  expect Promise.before(Pair { person: "card", other: "alone" }).is_kept(timed)
-  expect Promise.before(Pair { person: "left", other: "right" }).is_kept(timed)
-  expect not Promise.before(Pair { person: "last", other: "right" }).is_kept(timed)
+  expect Promise.before(Pair { person: "card", other: "alone" }).is_kept(timed, [])
+  expect Promise.before(Pair { person: "left", other: "right" }).is_kept(timed, [])
+  expect not Promise.before(Pair { person: "last", other: "right" }).is_kept(timed, [])
   expect kept_for(person => :first_in_section(Holder { person })) == "card fx"
+}
+
+test "a section's lines are counted without its cards, unless nobody is left out" {
+  everyone = [
+    samples.person("card", "Art"),
+    samples.person("absent", "Art"),
+    samples.person("fx", "Fx"),
+  ]
+  expect samples.min_lines("Art", 3).is_kept(timed, everyone)
+  expect not samples.min_lines("Art", 4).is_kept(timed, everyone)
+  expect samples.min_lines("Fx", 4).is_kept(timed, everyone)
 }

@@ -3,7 +3,7 @@
 // headings takes 100 + 10 n frames.
 
 import ./plan { Label, Person, Plan, Section, Style }
-import ./promise { Holder, MinSize, Pair, Promise, SoloCard }
+import ./promise { Holder, MinLines, MinSize, Pair, Promise, SoloCard }
 import ./schedule { Content }
 import ./timing { Count, Positive, Timing }
 
@@ -47,6 +47,10 @@ pub fn as_large_as(take id: Label, take other: Label) -> Promise {
 
 pub fn before(take id: Label, take other: Label) -> Promise { :before(Pair { person: id, other }) }
 pub fn first(take id: Label) -> Promise { :first_in_section(Holder { person: id }) }
+
+pub fn min_lines(take section: Label, lines: Positive) -> Promise {
+  :min_lines(MinLines { section, lines })
+}
 
 // A roll in brief, such as "ART / Artist: / a b / c".
 pub fn outline(contents: [Content]) -> Text { contents.map(outline_of_line).join(" / ") }

@@ -2,7 +2,7 @@
 // be kept, one that's listed earlier wins.
 
 import ./arrange { Arrangement, arrange }
-import ./obstacle { Refusal }
+import ./obstacle { Obstacle, Refusal }
 import ./production { Production }
 import ./roll { Roll }
 import ./schedule { UntimedCard }
@@ -71,5 +71,23 @@ fn reserve(production: Production, promises: [Size]) -> Reservation {
     }
   }
 
+  // These come last, since the people who were promised a seat count toward their section's lines.
+  for at in promises {
+    if production.plan.promises[at] is :min_lines(terms) {
+      reserve_lines(production, edit roll, production.section_at(terms.section), terms.lines)
+    }
+  }
+
   Reservation { cards, roll }
+}
+
+// Seats a section's longest-serving people until it has so many lines, or has nobody left to seat.
+fn reserve_lines(production: Production, edit roll: Roll, section: Size, lines: Int) {
+  var obstacle: Obstacle? = none
+  for person in production.members[section] {
+    if roll.line_counts[section] >= lines { return }
+    if roll.seat(person) is some(reason) { obstacle = reason }
+  }
+
+  if roll.line_counts[section] < lines and obstacle is some(reason) { fail Refusal { reason } }
 }

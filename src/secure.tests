@@ -2,7 +2,9 @@ import ./credits { Credits, allocate }
 import ./obstacle { Obstacle }
 import ./plan { Plan, Section }
 import ./promise { Promise }
-import ./samples { as_large_as, card, credit, min_size, outline, own_line, person, plan_of }
+import ./samples {
+  as_large_as, card, credit, min_lines, min_size, outline, own_line, person, plan_of,
+}
 import ./timing { Count }
 
 // Art has four people in two columns, and Fx has two people and one line. Weeks fall from a to y.
@@ -97,4 +99,19 @@ test "one person's larger type is refused if there's no room for the other to ma
 test "type can fill the screen, but no more" {
   credits = with_promises(999, [min_size("a", 101), min_size("b", 100)])
   expect credits.refused() == [(1, :taller_than_screen)]
+}
+
+test "promised lines go to a section's longest-serving, ahead of the policy" {
+  expect with_promises(160, []).rows() == "a b / c d"
+  expect with_promises(160, [min_lines("Fx", 1)]).rows() == "a b / x"
+  expect with_promises(160, [min_lines("Fx", 1), credit("y")]).rows() == "a b / y"
+}
+
+test "promised lines aren't needed once everyone in the section is credited" {
+  expect with_promises(140, [min_lines("Art", 9)]).conflicts.is_empty()
+  expect with_promises(139, [min_lines("Art", 9)]).refused() == [(1, :no_room)]
+}
+
+test "promised lines can't exceed an allowance" {
+  expect with_promises(999, [min_lines("Fx", 2)]).refused() == [(1, :over_allowance)]
 }
