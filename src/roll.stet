@@ -22,7 +22,7 @@ pub type Roll {
   run_of: List<Size?>,                   // for each person
   is_seated: List<Bool>,                 // for each person
   seat_counts: List<Size>,               // for each run
-  has_heading: List<Bool>,               // for each role
+  pub readonly has_heading: List<Bool>,  // for each role
   pub readonly line_counts: List<Size>,  // for each section, without headings
   pub readonly height: Int = 0,
 }

@@ -9,27 +9,34 @@ import ./schedule { UntimedCard }
 
 pub data Reservation { cards: List<UntimedCard>, roll: Roll }
 
+// Who fills the lines that a section was promised. Weeks are fairer, but every role that they bring
+// in takes a heading, so they may not fit where the fewest headings would.
+type Filling = by_weeks | fewest_headings
+
 // Returns the promises that have to give way, by their positions in the plan's list.
 pub fn find_refusals(production: Production) -> Map<Size, Refusal> {
   all = List<Size>.filled_by(production.plan.promises.size, at => at)
   var refusals = Map<Size, Refusal>()
   if refusal_of(production, all) is none { return refusals }
 
-  var accepted = List<Size>(), untried = all.reversed()
+  var accepted = List<Size>(), untried = all.reversed(), are_refusals_stale = false
   while untried.pop() is some(next) {
     trial = (accepted + [next]).sorted()
+    var gave_card = false
     if refusal_of(production, trial) is some(refusal) {
       refusals[next] = refusal
-      continue
+    } else {
+      accepted = trial
+      are_refusals_stale = not refusals.is_empty()
+      gave_card = production.plan.promises[next] is :solo_card(_)
     }
 
-    accepted = trial
-
-    // A card takes its holder out of the roll, which can clear the way for a promise that was
-    // refused. Those are tried again, ahead of any that's listed later.
-    if production.plan.promises[next] is :solo_card(_) {
+    // One promise can clear the way for another that was refused. A card often does, by taking its
+    // holder out of the roll, so then the refused ones go ahead of any that's listed later.
+    if are_refusals_stale and (gave_card or untried.is_empty()) {
       untried.append(refusals.keys().sorted().reversed())
       refusals.clear()
+      are_refusals_stale = false
     }
   }
 
@@ -40,7 +47,11 @@ pub fn find_refusals(production: Production) -> Map<Size, Refusal> {
 pub fn secure(production: Production, refusals: Map<Size, Refusal>) -> Reservation {
   var accepted = List<Size>.filled_by(production.plan.promises.size, at => at)
   accepted.retain(at => not refusals.has(at))
-  var reservation = reserve(production, accepted) catch _ { panic("these promises fitted before") }
+  var reservation = reserve(production, accepted, :by_weeks) catch _ {
+    reserve(production, accepted, :fewest_headings) catch _ {
+      panic("these promises fitted before")
+    }
+  }
 
   // Losing a card or a line shouldn't cost someone their credit too, so they come before the
   // policy.
@@ -54,11 +65,11 @@ pub fn secure(production: Production, refusals: Map<Size, Refusal>) -> Reservati
 }
 
 fn refusal_of(production: Production, promises: [Size]) -> Refusal? {
-  _ = reserve(production, promises) catch refusal { return refusal }
+  _ = reserve(production, promises, :fewest_headings) catch refusal { return refusal }
   none
 }
 
-fn reserve(production: Production, promises: [Size]) -> Reservation {
+fn reserve(production: Production, promises: [Size], filling: Filling) -> Reservation {
   Arrangement { cards, runs } = arrange(production, promises)
   timing = production.plan.timing
   card_frames = cards.sum(card => card.frames)
@@ -74,17 +85,37 @@ fn reserve(production: Production, promises: [Size]) -> Reservation {
   // These come last, since the people who were promised a seat count toward their section's lines.
   for at in promises {
     if production.plan.promises[at] is :min_lines(terms) {
-      reserve_lines(production, edit roll, production.section_at(terms.section), terms.lines)
+      section = production.section_at(terms.section)
+      queue = queue_for_lines(production, roll, section, filling)
+      reserve_lines(edit roll, section, queue, terms.lines)
     }
   }
 
   Reservation { cards, roll }
 }
 
-// Seats a section's longest-serving people until it has so many lines, or has nobody left to seat.
-fn reserve_lines(production: Production, edit roll: Roll, section: Size, lines: Int) {
+fn queue_for_lines(
+  production: Production,
+  roll: Roll,
+  section: Size,
+  filling: Filling,
+) -> List<Size> {
+  waiting = production.members[section].filter(person => roll.is_waiting(person))
+  if filling is :by_weeks { return waiting }
+
+  // The roles that already have a heading come first, and then the largest.
+  var role_sizes = List.filled(production.roles.size, 0)
+  for person in waiting { role_sizes[production.role_of[person]] += 1 }
+  waiting.sorted_by(person => {
+    role = production.role_of[person]
+    (not roll.has_heading[role], -role_sizes[role], role)
+  })
+}
+
+// Seats people from the queue until their section has so many lines, or nobody is left to seat.
+fn reserve_lines(edit roll: Roll, section: Size, queue: [Size], lines: Int) {
   var obstacle: Obstacle? = none
-  for person in production.members[section] {
+  for person in queue {
     if roll.line_counts[section] >= lines { return }
     if roll.seat(person) is some(reason) { obstacle = reason }
   }

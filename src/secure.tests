@@ -115,3 +115,26 @@ test "promised lines aren't needed once everyone in the section is credited" {
 test "promised lines can't exceed an allowance" {
   expect with_promises(999, [min_lines("Fx", 2)]).refused() == [(1, :over_allowance)]
 }
+
+// The lead has the most weeks, but shares a role with nobody.
+fn with_two_roles(frames: Count, take promises: List<Promise>) -> Credits {
+  allocate(Plan { ..plan_of(frames, [Section { name: "Fx", columns: [2] }]), promises }, [
+    person("l", "Fx", 9, "Lead"),
+    person("x", "Fx", 3),
+    person("y", "Fx", 2),
+    person("z", "Fx", 1),
+  ])
+}
+
+test "promised lines are filled from fewer roles if that's the only way that they fit" {
+  expect with_two_roles(150, [min_lines("Fx", 2)]).rows() == "l / x y"
+
+  credits = with_two_roles(149, [min_lines("Fx", 2)])
+  expect credits.rows() == "x y / z" and credits.conflicts.is_empty()
+}
+
+test "a refused promise is kept if later ones clear the way for it" {
+  promises: List<Promise> = [min_lines("Fx", 3), own_line("x"), own_line("y"), card("l", 999)]
+  credits = with_two_roles(150, promises)
+  expect credits.rows() == "x / y / z" and credits.refused() == [(4, :no_room)]
+}
