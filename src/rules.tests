@@ -1,0 +1,230 @@
+// Checks the rules in NOTES.md on random productions, which are small and crowded so that their
+// promises collide. The checks read only the plan and the result.
+
+import random
+import ./credits { Credits, allocate }
+import ./plan { Label, Person, Plan, Policy, Section }
+import ./promise { Promise }
+import ./samples
+import ./schedule { Row }
+import ./timing { Count, Positive, Timing }
+
+const section_names: List<Label> = ["Art", "Fx", "Sound"]
+const role_names: List<Label> = ["Artist", "Lead"]
+
+data Case { plan: Plan, people: List<Person> }
+
+fn draw(edit rng: random.Rng, low: Count, high: Count) -> Count { low + rng.below(high - low + 1) }
+
+fn random_case(edit rng: random.Rng) -> Case {
+  var people = List<Person>(), sections = List<Section>(), promises = List<Promise>()
+  for n in 0..draw(edit rng, 2, 20) {
+    section = section_names[rng.below(3)]
+    people.push(samples.person("p{n}", section, draw(edit rng, 0, 4), role_names[rng.below(2)]))
+  }
+
+  for name in section_names {
+    sections.push(Section {
+      name,
+      columns: [draw(edit rng, 1, 2), draw(edit rng, 1, 4)],
+      allowance: if rng.below(3) == 0 { draw(edit rng, 0, 3) } else { none },
+      name_size: if rng.below(3) == 0 { draw(edit rng, 4, 20) } else { none },
+    })
+  }
+
+  for _ in 0..rng.below(9) { promises.push(random_promise(edit rng, min(people.size, 6))) }
+
+  timing = Timing {
+    frames: draw(edit rng, 0, 300),
+    max_pixels_per_second: draw(edit rng, 24, 80),
+    screen_height: 100,
+  }
+
+  policy = Policy.all[rng.below(2)]
+  Case { plan: Plan { timing, style: samples.style, policy, sections, promises }, people }
+}
+
+fn random_promise(edit rng: random.Rng, among: Size) -> Promise {
+  holder = rng.below(among)
+  id: Label = "p{holder}"
+  other: Label = "p{(holder + 1 + rng.below(among - 1)) % among}"
+  match rng.below(9) {
+    0 => samples.credit(id)
+    1 => samples.card(id, draw(edit rng, 1, 60))
+    2 => samples.own_line(id)
+    3 => samples.min_size(id, draw(edit rng, 1, 105))
+    4 => samples.as_large_as(id, other)
+    5 => samples.first(id)
+    6 => samples.min_lines(section_names[rng.below(3)], draw(edit rng, 1, 4))
+    else => samples.before(id, other)
+  }
+}
+
+fn for_each_case(seed: u64, check: fn(Case, Credits)) {
+  var rng = random.new(seed)
+  for _ in 0..20 {
+    case = random_case(edit rng)
+    credits = allocate(case.plan, case.people) catch e { panic("the case is valid, but {e}") }
+    check(case, credits)
+  }
+}
+
+fn rows_of(credits: Credits, section: Str) -> List<Row> {
+  credits.schedule.roll.filter_map(line => {
+    if line.content is :names(row) and row.names[0].section == section { row } else { none }
+  })
+}
+
+test "everyone is listed exactly once, under their own headings" (seed: u64) {
+  for_each_case(seed, (case, credits) => {
+    var listed = credits.schedule.cards.map(card => card.name.id)
+    var headings = List<(Text, Text)>(), section = "", role = ""
+    for line in credits.schedule.roll {
+      match line.content {
+        :section(heading) => (section, role) = (heading.title, "")
+        :role(heading) => {
+          role = heading.title
+          expect not headings.has((section, role))
+          headings.push((section, role))
+        }
+        :names(row) => for name in row.names {
+          expect case.people.any(
+            person => (person.id, person.name, person.section, person.role)
+              == (name.id, name.name, section, role)
+          )
+          listed.push(name.id)
+        }
+      }
+    }
+
+    for omitted in credits.omissions { listed.push(omitted.person.id) }
+    expect listed.sorted() == case.people.map(person => "{person.id}").sorted()
+  })
+}
+
+test "nothing overlaps, and the last line is gone when the credits end" (seed: u64) {
+  for_each_case(seed, (case, credits) => {
+    timed = credits.schedule
+    var frame = 0, bottom = 0
+    for card in timed.cards {
+      expect card.start == frame
+      frame = card.end
+    }
+
+    for line in timed.roll {
+      expect line.top >= bottom and line.start >= frame
+      if line.content is :names(row) { expect row.names.all(name => name.size == line.size) }
+      bottom = line.top + line.size
+    }
+
+    expect frame <= timed.frames <= case.plan.timing.frames
+    expect timed.pixels_per_frame * 24 <= case.plan.timing.max_pixels_per_second
+    expect bottom == 0 or (timed.frames - frame) * timed.pixels_per_frame >= bottom + 100
+  })
+}
+
+test "sections keep to their allowances and layouts" (seed: u64) {
+  for_each_case(seed, (case, credits) => {
+    for section in case.plan.sections {
+      rows = rows_of(credits, section.name)
+      if section.allowance is some(most) { expect rows.size <= most }
+      for row in rows {
+        expect row.names.size <= row.columns
+        if section.columns.has(row.columns) { continue }
+
+        // Only a promise gives someone a line alone in a section that has no such layout.
+        expect row.columns == 1 and is_promised(case, row.names[0].id)
+      }
+    }
+  })
+}
+
+fn is_promised(case: Case, id: Str) -> Bool {
+  case.plan.promises.any(promise => promise.people().has(id))
+}
+
+test "nobody is left out for a colleague who has fewer weeks and no promise" (seed: u64) {
+  for_each_case(seed, (case, credits) => {
+    for omitted in credits.omissions {
+      for other in case.people {
+        if (other.section, other.role) != (omitted.person.section, omitted.person.role) { continue }
+        is_credited = credits.omissions.all(each => each.person.id != other.id)
+        if is_credited and not is_promised(case, other.id) {
+          expect other.weeks >= omitted.person.weeks
+        }
+      }
+    }
+  })
+}
+
+// The lines and pixels that a section would take at its tightest, with one more person at the end
+// of their role. Names that are next to each other share lines, unless they were given one alone.
+fn extent_with(case: Case, credits: Credits, section: Section, extra: Person) -> (Int, Int) {
+  columns = section.columns.max() else 1
+  usual_size = section.name_size else 8
+  var lines = 0, height = 0
+  for role in role_names {
+    var sizes = List<Int>(), free = 0
+    for row in rows_of(credits, section.name).filter(each => each.names[0].role == role) {
+      for name in row.names {
+        is_alone = name.size > usual_size or has_own_line(case, credits, name.id)
+        if is_alone or free == 0 { sizes.push(name.size) }
+        free = if is_alone { 0 } else if free == 0 { columns - 1 } else { free - 1 }
+      }
+    }
+
+    if (extra.section, extra.role) == (section.name, role) and free == 0 { sizes.push(usual_size) }
+    if not sizes.is_empty() { height += 10 + sizes.sum(size => size + 2) }
+    lines += sizes.size
+  }
+
+  (lines, if lines == 0 { 0 } else { 10 + height })
+}
+
+fn has_own_line(case: Case, credits: Credits, id: Str) -> Bool {
+  promise = samples.own_line(id)
+  case.plan.promises.has(promise) and credits.conflicts.all(conflict => conflict.promise != promise)
+}
+
+test "nobody who's left out would fit, even with every section at its tightest" (seed: u64) {
+  for_each_case(seed, (case, credits) => {
+    roll_frames = case.plan.timing.frames - (credits.schedule.cards.last()?.end else 0)
+    room = roll_frames * (case.plan.timing.max_pixels_per_second / 24) - 100
+    for omitted in credits.omissions {
+      var height = 0, is_over_allowance = false
+      for section in case.plan.sections {
+        (lines, pixels) = extent_with(case, credits, section, omitted.person)
+        height += pixels
+        if section.allowance is some(most) and lines > most { is_over_allowance = true }
+      }
+
+      expect omitted.reason == if is_over_allowance { :over_allowance } else { :no_room }
+      expect is_over_allowance or height > room
+    }
+  })
+}
+
+test "a conflict is real: it doesn't go away when only the kept promises are beside it" (
+  seed: u64,
+) {
+  for_each_case(seed, (case, credits) => {
+    // Promises are secured at the tightest layouts. A looser one can add up to a section's promised
+    // lines by chance, with no more of its people, which the planner doesn't aim for.
+    sections =
+      case.plan.sections.map(each => Section { ..each, columns: [each.columns.max() else 1] })
+    for conflict in credits.conflicts {
+      var promises = List<Promise>()
+      for at, promise in case.plan.promises {
+        if at + 1 == conflict.number or credits.conflicts.all(each => each.number != at + 1) {
+          promises.push(promise)
+        }
+      }
+
+      again = allocate(Plan { ..case.plan, sections, promises }, case.people) catch e {
+        panic("{e}")
+      }
+
+      expect not again.conflicts.is_empty()
+    }
+  })
+}
