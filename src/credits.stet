@@ -11,6 +11,7 @@ import ./roll { Roll }
 import ./schedule { Schedule, schedule }
 import ./secure { find_refusals, secure }
 import ./tighten { choose_columns }
+import ./timing { Positive }
 
 pub data Omission { person: Person, reason: Obstacle }
 
@@ -18,8 +19,12 @@ pub data Omission { person: Person, reason: Obstacle }
 // reason is :out_of_order, `rivals` has the numbers of the promises that it contradicts.
 pub data Conflict { number: Int, promise: Promise, reason: Obstacle, rivals: List<Int> }
 
+// What a section was given. `lines` counts its lines of names, and `credited` includes its cards.
+pub data Share { section: Text, columns: Int, lines: Int, credited: Int, submitted: Int }
+
 pub data Credits {
   schedule: Schedule,
+  shares: List<Share>,  // in the plan's order
   conflicts: List<Conflict>,
   omissions: List<Omission>,  // most weeks first
 }
@@ -58,13 +63,24 @@ pub fn allocate(plan: Plan, people: [Person]) -> Credits {
   var reserved = secure(production, refusals)
   award(production, edit reserved.roll)
 
-  lines = reserved.roll.lines(choose_columns(production, reserved.roll))
-  timed = schedule(plan.timing, reserved.cards, lines)
+  columns = choose_columns(production, reserved.roll)
+  timed = schedule(plan.timing, reserved.cards, reserved.roll.lines(columns))
   Credits {
+    shares: find_shares(production, reserved.roll, columns),
     conflicts: find_conflicts(plan.promises, people, refusals, timed),
     omissions: find_omissions(people, reserved.roll, timed),
     schedule: timed,
   }
+}
+
+fn find_shares(production: Production, roll: Roll, columns: [Positive]) -> List<Share> {
+  List.filled_by(columns.size, at => Share {
+    section: production.plan.sections[at].name,
+    columns: columns[at],
+    lines: roll.names_extent(at, columns[at]).lines,
+    credited: production.members[at].count(person => not roll.is_waiting(person)),
+    submitted: production.members[at].size,
+  })
 }
 
 // This goes by what the finished list shows, and takes only the reasons from the earlier steps.

@@ -30,6 +30,9 @@ test "the producer's report" with scenarios {
       Left out:
       b  Bo Diaz  Fx  Artist  1 week  the section's line allowance is used up
 
+      Sections:
+      Fx  2 of 3 credited  1 line  2 columns
+
       Credit list:
       00:00:00:21  00:00:16:08  32 px  Fx
       00:00:01:16  00:00:16:23  20 px    Artist

@@ -1,7 +1,7 @@
 // The credits as text for the producer, with what needs a decision ahead of the list itself.
 
 import unicode
-import ./credits { Conflict, Credits, Omission }
+import ./credits { Conflict, Credits, Omission, Share }
 import ./schedule { Content, Schedule }
 import ./timing { FrameRate, Timing }
 
@@ -10,6 +10,7 @@ pub fn report(credits: Credits, timing: Timing) -> Text {
     summary(credits, timing),
     conflicts_table(credits.conflicts),
     omissions_table(credits.omissions),
+    shares_table(credits.shares),
     credit_list(credits.schedule, timing.frame_rate),
   ].join("\n")
 }
@@ -49,6 +50,20 @@ fn omissions_table(omissions: [Omission]) -> Text {
   }
 
   titled("Left out", rows)
+}
+
+fn shares_table(shares: [Share]) -> Text {
+  var rows = List<List<Text>>()
+  for share in shares {
+    rows.push([
+      share.section,
+      "{share.credited} of {share.submitted} credited",
+      share.lines.with_noun("line", "lines"),
+      share.columns.with_noun("column", "columns"),
+    ])
+  }
+
+  titled("Sections", rows)
 }
 
 fn credit_list(timed: Schedule, rate: FrameRate) -> Text {

@@ -123,6 +123,19 @@ test "nothing overlaps, and the last line is gone when the credits end" (seed: u
   })
 }
 
+test "each section's share agrees with the list" (seed: u64) {
+  for_each_case(seed, (case, credits) => {
+    expect credits.shares.size == case.plan.sections.size
+    for share in credits.shares {
+      rows = rows_of(credits, share.section)
+      expect share.lines == rows.size
+        and rows.all(row => row.columns == 1 or row.columns == share.columns)
+      expect share.credited == credits.schedule.names().count(name => name.section == share.section)
+      expect share.submitted == case.people.count(person => person.section == share.section)
+    }
+  })
+}
+
 test "sections keep to their allowances and layouts" (seed: u64) {
   for_each_case(seed, (case, credits) => {
     for section in case.plan.sections {
