@@ -77,7 +77,7 @@ fn join(edit runs: List<Run>, take run: Run) {
 }
 
 fn find_demands(production: Production, promises: [Size]) -> Demands {
-  var demands = Demands {}
+  var demands = Demands {}, leaders = List<(Size, Size)>()
   for at in promises {
     match production.plan.promises[at] {
       :credit(_) | :min_lines(_) => {}
@@ -97,13 +97,15 @@ fn find_demands(production: Production, promises: [Size]) -> Demands {
         later: production.person_at(terms.other),
         promise: at,
       })
-      :first_in_section(terms) => {
-        earlier = production.person_at(terms.person)
-        for later in production.members[production.section_of(earlier)] {
-          if later != earlier {
-            demands.precedences.push(Precedence { earlier, later, promise: at })
-          }
-        }
+      :first_in_section(terms) => leaders.push((production.person_at(terms.person), at))
+    }
+  }
+
+  // A card isn't under a section's heading, so this has to wait until all of the cards are known.
+  for (earlier, promise) in leaders {
+    for later in production.members[production.section_of(earlier)] {
+      if later != earlier and not demands.cards.has(later) {
+        demands.precedences.push(Precedence { earlier, later, promise })
       }
     }
   }

@@ -56,5 +56,9 @@ test "a section isn't split to keep a promise" {
 
 test "nobody in the roll can come before a card" {
   expect with_promises([card("a"), before("b", "a")]).rivalries() == [(2, [1])]
-  expect with_promises([first("b"), card("a")]).rivalries() == [(2, [1])]
+}
+
+test "a colleague's card doesn't take away first position" {
+  credits = with_promises([first("b"), card("a"), first("a")])
+  expect credits.order() == "a b c l x y" and credits.conflicts.is_empty()
 }

@@ -20,7 +20,7 @@ pub type Promise =
   | min_size(MinSize)         // has type of at least so many pixels
   | as_large_as(Pair)         // has type no smaller than the other's
   | before(Pair)              // is read before the other
-  | first_in_section(Holder)  // is read before everyone else in their section
+  | first_in_section(Holder)  // has a card, or the first name under their section's heading
   | min_lines(MinLines)       // a section has so many lines of names, or else nobody left out
 
 pub Promise is Json { tag = :member("kind") }
@@ -76,7 +76,8 @@ fn position(timed: Schedule, id: Str) -> Size? { timed.names().find_where(name =
 fn leads_section(timed: Schedule, id: Str) -> Bool {
   names = timed.names()
   at = names.find_where(name => name.id == id) else return false
-  names[..at].all(name => name.section != names[at].section)
+  at < timed.cards.size
+    or names[timed.cards.size..at].all(name => name.section != names[at].section)
 }
 
 fn type_size(timed: Schedule, id: Str) -> Int? {

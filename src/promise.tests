@@ -47,7 +47,7 @@ test "order is judged from the cards down the roll, and from left to right" {
   expect Promise.before(Pair { person: "card", other: "alone" }).is_kept(timed, [])
   expect Promise.before(Pair { person: "left", other: "right" }).is_kept(timed, [])
   expect not Promise.before(Pair { person: "last", other: "right" }).is_kept(timed, [])
-  expect kept_for(person => :first_in_section(Holder { person })) == "card fx"
+  expect kept_for(person => :first_in_section(Holder { person })) == "card alone fx"
 }
 
 test "a section's lines are counted without its cards, unless nobody is left out" {
