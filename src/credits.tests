@@ -1,5 +1,6 @@
 import ./plan { Section }
 import ./samples { outline, person, plan_of }
+import ./timing { FrameRate, Timing }
 
 fn Credits.outline(self) -> Text { outline(@schedule.roll.map(line => line.content)) }
 
@@ -49,4 +50,24 @@ test "a vendor's allowance holds however much time there is" {
 test "with too few frames for one line, everyone is on the omissions list" {
   credits = allocate(plan_of(each(0, 129), [art]), [person("a", "Art")])
   expect credits.schedule.frames == 0 and credits.omitted() == [("a", :no_room)]
+}
+
+test "the largest numbers don't overflow" {
+  most = 1_000_000
+  timing = Timing {
+    frames: most,
+    max_pixels_per_second: most,
+    frame_rate: FrameRate { frames: each(1, most), seconds: most },
+    screen_height: most,
+  }
+
+  sections = [Section { name: "Art", columns: [1, most], allowance: most, name_size: most }]
+  credits =
+    allocate(Plan { timing, sections }, [person("a", "Art", most), person("b", "Art", most)])
+  expect credits.outline() == "ART / Artist: / a / b"
+}
+
+test "nobody at all makes empty credits" {
+  credits = allocate(plan_of(500, []), [])
+  expect credits.schedule.frames == 0 and credits.omissions.is_empty()
 }

@@ -17,7 +17,7 @@ fn Run.columns(self, of_section: Positive) -> Positive {
 pub type Roll {
   production: read Production,
   runs: List<Run>,  // in running order
-  pub readonly room: Size,
+  pub readonly room: Int,
   tightest: List<Positive>,              // for each section
   run_of: List<Size?>,                   // for each person
   is_seated: List<Bool>,                 // for each person
@@ -29,7 +29,9 @@ pub type Roll {
   claim @height <= @room
 
 // An empty roll that may grow to `room` pixels.
-pub fn Roll.new(production: Production, take runs: List<Run>, room: Size) -> Roll {
+pub fn Roll.new(production: Production, take runs: List<Run>, room: Int) -> Roll {
+  require room >= 0
+
   var run_of = List<Size?>.filled(production.people.size, none)
   for at, run in runs {
     for person in run.people { run_of[person] = at }

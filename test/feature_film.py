@@ -1,0 +1,124 @@
+#!/usr/bin/env python3
+"""Runs the built program on a whole feature: 1,400 names in seven minutes.
+
+Give a number, such as 10, to multiply the names, sections, promises and running time.
+"""
+import csv
+import json
+import os
+import random
+import subprocess
+import sys
+import time
+
+SCALE = int(sys.argv[1]) if len(sys.argv) > 1 else 1
+rng = random.Random(7)
+
+departments = [{"name": f"Department {n}", "columns": [1, 2, 3], "name_size": 30} for n in range(20 * SCALE)]
+vendors = [{"name": f"Studio {n}", "columns": [2, 3, 4], "allowance": 10} for n in range(5 * SCALE)]
+sections = departments + vendors
+people = [
+    {
+        "id": f"p{n}",
+        "name": f"Person {n}",
+        "section": rng.choice(sections)["name"],
+        "role": f"Role {rng.randrange(6)}",
+        "weeks": rng.randrange(1, 200),
+    }
+    for n in range(1400 * SCALE)
+]
+
+
+def random_promise(kind, person):
+    promise = {"kind": kind, "person": person["id"]}
+    if kind in ("before", "as_large_as"):
+        promise["other"] = rng.choice([other for other in people[: 100 * SCALE] if other != person])["id"]
+    if kind == "min_size":
+        promise["size"] = rng.randrange(24, 61)
+    return promise
+
+
+def readings(schedule):
+    """Returns each id's position, size, frames on a card and whether it's alone."""
+    seen = [(card["name"], card["end"] - card["start"], True) for card in schedule["cards"]]
+    for line in schedule["roll"]:
+        row = line["content"]
+        seen += [(name, 0, row["columns"] == 1) for name in row.get("names", [])]
+    by_id = {
+        name["id"]: {**name, "at": at, "card": card, "alone": alone}
+        for at, (name, card, alone) in enumerate(seen)
+    }
+    assert len(by_id) == len(seen), "someone is credited twice"
+    return by_id
+
+
+def is_kept(promise, shown, lines):
+    if promise["kind"] == "min_lines":
+        members = [person for person in people if person["section"] == promise["section"]]
+        return lines[promise["section"]] >= promise["lines"] or all(m["id"] in shown for m in members)
+
+    holder, other = shown.get(promise["person"]), shown.get(promise.get("other"))
+    if not holder or ("other" in promise and not other):
+        return False
+    return {
+        "credit": lambda: True,
+        "solo_card": lambda: holder["card"] >= 72,
+        "own_line": lambda: holder["alone"],
+        "min_size": lambda: holder["size"] >= promise["size"],
+        "as_large_as": lambda: holder["size"] >= other["size"],
+        "before": lambda: holder["at"] < other["at"],
+        "first_in_section": lambda: holder["card"] > 0
+        or holder is next(n for n in shown.values() if n["section"] == holder["section"] and not n["card"]),
+    }[promise["kind"]]()
+
+
+def check(title, promises, policy):
+    timing = {"frames": 10080 * SCALE, "max_pixels_per_second": 80}
+    with open("plan.json", "w") as file:
+        json.dump({"timing": timing, "policy": policy, "sections": sections, "promises": promises}, file)
+
+    began = time.monotonic()
+    run = subprocess.run([os.environ["PROGRAM"], "plan.json", "people.csv", "--json"], capture_output=True)
+    seconds = time.monotonic() - began
+    assert run.stderr == b"", run.stderr
+    credits = json.loads(run.stdout)
+    schedule = credits["schedule"]
+    assert run.returncode == (1 if credits["conflicts"] else 0)
+
+    assert schedule["roll"][-1]["end"] == schedule["frames"] <= timing["frames"]
+    assert schedule["pixels_per_frame"] * 24 <= timing["max_pixels_per_second"]
+
+    shown = readings(schedule)
+    omitted = [omission["person"]["id"] for omission in credits["omissions"]]
+    assert sorted([*shown, *omitted]) == sorted(person["id"] for person in people)
+
+    # The film is too full for everyone, so there can't be time left for a role heading and a line.
+    assert any(omission["reason"] == "no_room" for omission in credits["omissions"])
+    assert (timing["frames"] - schedule["frames"]) * 3 < 44 + 40
+
+    lines = {section["name"]: 0 for section in sections}
+    for line in schedule["roll"]:
+        if line["content"]["kind"] == "names":
+            lines[line["content"]["names"][0]["section"]] += 1
+    assert all(lines[vendor["name"]] <= vendor["allowance"] for vendor in vendors)
+
+    broken = [at + 1 for at, promise in enumerate(promises) if not is_kept(promise, shown, lines)]
+    assert broken == [conflict["number"] for conflict in credits["conflicts"]]
+    print(f"{title}: {len(shown)} credited, {len(broken)} of {len(promises)} promises in conflict, {seconds:.2f} s")
+
+
+with open("people.csv", "w", newline="") as file:
+    writer = csv.DictWriter(file, people[0].keys())
+    writer.writeheader()
+    writer.writerows(people)
+
+KINDS = ["credit", "own_line", "min_size", "as_large_as", "before", "first_in_section"]
+usual = [random_promise("solo_card", person) for person in people[: 12 * SCALE]]
+usual += [{"kind": "min_lines", "section": vendor["name"], "lines": 8} for vendor in vendors]
+usual += [random_promise(rng.choice(KINDS), person) for person in people[: 150 * SCALE]]
+crowded = [random_promise(rng.choice(KINDS), person) for person in people]
+crowded += [random_promise("solo_card", person) for person in people[:: 50]]
+
+check("usual contracts, in proportion", usual, "proportional")
+check("usual contracts, by most weeks", usual, "most_weeks")
+check("a promise for everyone", crowded, "proportional")
