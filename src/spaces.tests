@@ -1,0 +1,93 @@
+import ./credits { Credits, allocate }
+import ./obstacle { Obstacle }
+import ./plan { Label, Layouts, Plan, Section }
+import ./promise { Promise }
+import ./samples { before, credit, first, min_size, outline, own_line, person }
+import ./timing { Count, Timing }
+
+// A vendor with five people, in the default style.
+fn lantern(
+  take promises: List<Promise>,
+  allowance: Count? = none,
+  frames: Count = 1000,
+  take columns: Layouts = [3],
+  take role_of_di: Label = "Artist",
+) -> Credits {
+  plan = Plan {
+    timing: Timing { frames, max_pixels_per_second: 96 },
+    sections: [Section { name: "Lantern FX", columns, allowance }],
+    promises,
+  }
+
+  allocate(plan, [
+    person("Ann", "Lantern FX", 50),
+    person("Bob", "Lantern FX", 40),
+    person("Cy", "Lantern FX", 30),
+    person("Di", "Lantern FX", 20, role_of_di),
+    person("Ed", "Lantern FX", 10),
+  ])
+}
+
+fn Credits.rows(self) -> Text {
+  outline(@schedule.roll.map(line => line.content).filter(content => content is :names(_)))
+}
+
+fn Credits.omitted(self) -> List<(Text, Obstacle)> {
+  @omissions.map(omission => (omission.person.id, omission.reason))
+}
+
+fn Credits.refused(self) -> List<(Int, Obstacle)> {
+  @conflicts.map(conflict => (conflict.number, conflict.reason))
+}
+
+test "spaces ahead of a line alone are filled when the allowance is used up" {
+  credits = lantern([first("Ann"), own_line("Bob")], allowance: 2)
+  expect credits.rows() == "Ann Cy Di / Bob" and credits.conflicts.is_empty()
+  expect credits.omitted() == [("Ed", :over_allowance)]
+}
+
+test "spaces ahead of a line alone are filled when time runs short" {
+  credits = lantern([before("Ann", "Bob"), own_line("Bob")], frames: 322)
+  expect credits.rows() == "Ann Cy Di / Bob" and credits.conflicts.is_empty()
+  expect credits.schedule.frames == 322 and credits.schedule.pixels_per_frame == 4
+  expect credits.omitted() == [("Ed", :no_room)]
+}
+
+test "a space is room for a promised credit" {
+  credits = lantern([own_line("Bob"), credit("Ed"), first("Ann")], allowance: 2)
+  expect credits.rows() == "Ann Cy Ed / Bob" and credits.conflicts.is_empty()
+  expect credits.omitted() == [("Di", :over_allowance)]
+}
+
+test "someone who has to follow the line alone is passed over" {
+  credits = lantern([own_line("Bob"), before("Ann", "Bob"), before("Bob", "Cy")])
+  expect credits.rows() == "Ann Di Ed / Bob / Cy"
+  expect credits.conflicts.is_empty() and credits.omissions.is_empty()
+}
+
+test "a promise that's in conflict keeps nobody from a space" {
+  credits = lantern([own_line("Bob"), before("Ann", "Bob"), before("Bob", "Cy")], allowance: 2)
+  expect credits.rows() == "Ann Cy Di / Bob" and credits.refused() == [(3, :over_allowance)]
+  expect credits.omitted() == [("Ed", :over_allowance)]
+}
+
+test "spaces ahead of larger type are filled, in a loose layout and with time to spare" {
+  credits = lantern([first("Ann"), min_size("Bob", 48)], columns: [2, 3])
+  expect credits.rows() == "Ann Cy / Bob / Di Ed" and credits.shares[0].columns == 2
+  expect credits.conflicts.is_empty() and credits.omissions.is_empty()
+}
+
+test "a space doesn't go to another role" {
+  credits = lantern([first("Ann"), own_line("Bob")], allowance: 2, role_of_di: "Coordinator")
+  expect credits.rows() == "Ann Cy Ed / Bob" and credits.conflicts.is_empty()
+  expect credits.omitted() == [("Di", :over_allowance)]
+}
+
+test "filling a space saves the line between two lines alone" {
+  credits = lantern(
+    [own_line("Bob"), own_line("Di"), before("Ann", "Bob"), before("Cy", "Di")],
+    allowance: 3,
+  )
+  expect credits.rows() == "Ann Cy Ed / Bob / Di"
+  expect credits.conflicts.is_empty() and credits.omissions.is_empty()
+}
