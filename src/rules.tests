@@ -1,12 +1,15 @@
 // Checks the rules in NOTES.md on random productions, which are small and crowded so that their
-// promises collide. The checks read only the plan and the result.
+// promises collide. The checks go by the plan, the result and the model in model.tests.
 
 import random
 import ./credits { Credits, allocate }
+import ./model { Model }
 import ./plan { Label, Person, Plan, Policy, Section }
+import ./production { Production }
 import ./promise { Promise }
 import ./samples
 import ./schedule { Row }
+import ./secure { find_refusals }
 import ./timing { Count, Positive, Timing }
 
 const section_names: List<Label> = ["Art", "Fx", "Sound"]
@@ -44,10 +47,13 @@ fn random_case(edit rng: random.Rng) -> Case {
   Case { plan: Plan { timing, style: samples.style, policy, sections, promises }, people }
 }
 
-fn random_promise(edit rng: random.Rng, among: Size) -> Promise {
+fn random_pair(edit rng: random.Rng, among: Size) -> (Label, Label) {
   holder = rng.below(among)
-  id: Label = "p{holder}"
-  other: Label = "p{(holder + 1 + rng.below(among - 1)) % among}"
+  ("p{holder}", "p{(holder + 1 + rng.below(among - 1)) % among}")
+}
+
+fn random_promise(edit rng: random.Rng, among: Size) -> Promise {
+  (id, other) = random_pair(edit rng, among)
   match rng.below(9) {
     0 => samples.credit(id)
     1 => samples.card(id, draw(edit rng, 1, 60))
@@ -60,10 +66,39 @@ fn random_promise(edit rng: random.Rng, among: Size) -> Promise {
   }
 }
 
+// Most of the people are in one role, where promises put shared lines ahead of lines alone.
+fn interleaved_case(edit rng: random.Rng) -> Case {
+  var case = random_case(edit rng)
+  among = min(case.people.size, draw(edit rng, 3, 9))
+  for at, edit person in case.people {
+    if at < among or rng.below(3) == 0 { (person.section, person.role) = ("Art", "Artist") }
+  }
+
+  case.plan.timing.frames = draw(edit rng, 60, 240)
+  case.plan.sections[0].columns = [draw(edit rng, 1, 3), draw(edit rng, 2, 4)]
+  case.plan.sections[0].allowance = if rng.below(2) == 0 { draw(edit rng, 2, 6) } else { none }
+  case.plan.promises.truncate(3)
+  for _ in 0..draw(edit rng, 1, 3) {
+    (id, other) = random_pair(edit rng, among)
+    case.plan.promises.push(samples.own_line(id))
+    case.plan.promises.push(samples.before(other, id))
+
+    (earlier, later) = random_pair(edit rng, among)
+    if rng.below(2) == 0 { case.plan.promises.push(samples.before(earlier, later)) }
+  }
+
+  if rng.below(2) == 0 {
+    case.plan.promises.push(samples.min_lines("Art", draw(edit rng, 2, 7)))
+  }
+
+  rng.shuffle(edit case.plan.promises)
+  case
+}
+
 fn for_each_case(seed: u64, check: fn(Case, Credits)) {
   var rng = random.new(seed)
-  for _ in 0..20 {
-    case = random_case(edit rng)
+  for n in 0..40 {
+    case = if n < 20 { random_case(edit rng) } else { interleaved_case(edit rng) }
     credits = allocate(case.plan, case.people) catch e { panic("the case is valid, but {e}") }
     check(case, credits)
   }
@@ -170,49 +205,64 @@ test "nobody is left out for a colleague who has fewer weeks and no promise" (se
   })
 }
 
-// The lines and pixels that a section would take at its tightest, with one more person at the end
-// of their role. Names that are next to each other share lines, unless they were given one alone.
-fn extent_with(case: Case, credits: Credits, section: Section, extra: Person) -> (Int, Int) {
-  columns = section.columns.max() else 1
-  usual_size = section.name_size else 8
-  var lines = 0, height = 0
-  for role in role_names {
-    var sizes = List<Int>(), free = 0
-    for row in rows_of(credits, section.name).filter(each => each.names[0].role == role) {
-      for name in row.names {
-        is_alone = name.size > usual_size or has_own_line(case, credits, name.id)
-        if is_alone or free == 0 { sizes.push(name.size) }
-        free = if is_alone { 0 } else if free == 0 { columns - 1 } else { free - 1 }
+test "nobody is left out while a line of their role has an empty space" (seed: u64) {
+  for_each_case(seed, (_, credits) => {
+    for omitted in credits.omissions {
+      for row in rows_of(credits, omitted.person.section) {
+        if row.names[0].role == omitted.person.role { expect row.names.size == row.columns }
       }
     }
-
-    if (extra.section, extra.role) == (section.name, role) and free == 0 { sizes.push(usual_size) }
-    if not sizes.is_empty() { height += 10 + sizes.sum(size => size + 2) }
-    lines += sizes.size
-  }
-
-  (lines, if lines == 0 { 0 } else { 10 + height })
+  })
 }
 
-fn has_own_line(case: Case, credits: Credits, id: Str) -> Bool {
-  promise = samples.own_line(id)
-  case.plan.promises.has(promise) and credits.conflicts.all(conflict => conflict.promise != promise)
+// A model of the promises that were accepted, and of the one with that `number` too. One that was
+// refused may be kept by chance, but has no say in the order.
+fn model_of(case: Case, number: Int? = none) -> Model {
+  production = Production.new(case.plan, case.people) catch e { panic("{e}") }
+  refusals = find_refusals(production)
+  var promises = List<Promise>()
+  for at, promise in case.plan.promises {
+    if not refusals.has(at) or number == at + 1 { promises.push(promise) }
+  }
+
+  Model.new(Plan { ..case.plan, promises }, case.people)
+}
+
+test "each space goes to the first later name that may stand there" (seed: u64) {
+  for_each_case(seed, (case, credits) => {
+    model = model_of(case)
+    credited = credits.schedule.shown_ids()
+    for at, section in case.plan.sections {
+      rows = rows_of(credits, section.name).map(row => row.names)
+      expect rows == model.rows(section, credited, credits.shares[at].columns)
+    }
+  })
 }
 
 test "nobody who's left out would fit, even with every section at its tightest" (seed: u64) {
   for_each_case(seed, (case, credits) => {
-    roll_frames = case.plan.timing.frames - (credits.schedule.cards.last()?.end else 0)
-    room = roll_frames * (case.plan.timing.max_pixels_per_second / 24) - 100
+    model = model_of(case)
     for omitted in credits.omissions {
-      var height = 0, is_over_allowance = false
+      var credited = credits.schedule.shown_ids(), height = 0, is_over_allowance = false
+      credited.add(omitted.person.id)
       for section in case.plan.sections {
-        (lines, pixels) = extent_with(case, credits, section, omitted.person)
-        height += pixels
-        if section.allowance is some(most) and lines > most { is_over_allowance = true }
+        extent = model.extent(section, credited)
+        height += extent.height
+        if section.allowance is some(most) and extent.lines > most { is_over_allowance = true }
       }
 
       expect omitted.reason == if is_over_allowance { :over_allowance } else { :no_room }
-      expect is_over_allowance or height > room
+      expect is_over_allowance or not model.has_time_for(height)
+    }
+  })
+}
+
+test "no promise is a conflict for want of room that some choice of people leaves" (seed: u64) {
+  for_each_case(seed, (case, credits) => {
+    for conflict in credits.conflicts {
+      if conflict.reason is :no_room | :over_allowance {
+        expect not model_of(case, conflict.number).can_keep_promises()
+      }
     }
   })
 }

@@ -1,0 +1,114 @@
+// A slow, plain account of how names are set in lines, written from the rules and for plans in the
+// samples' style. All that it takes from the library is the order and size of the names in a single
+// column, where there are no spaces to fill.
+
+import ./credits { allocate }
+import ./plan { Person, Plan, Section }
+import ./schedule { Name }
+import ./timing { Timing }
+
+// `names` has everyone without a card, in order. All of the plan's promises are to be kept.
+pub data Model { plan: Plan, names: List<Name>, card_frames: Int }
+
+pub fn Model.new(take plan: Plan, people: [Person]) -> Model {
+  endless = Plan {
+    ..plan,
+    timing: Timing { ..plan.timing, frames: 1_000_000 },
+    sections: plan.sections.map(section => Section { ..section, columns: [1], allowance: none }),
+  }
+
+  credits = allocate(endless, people) catch e { panic("the case is valid, but {e}") }
+  expect credits.conflicts.is_empty() and credits.omissions.is_empty()
+
+  cards = credits.schedule.cards
+  names = credits.schedule.names()[cards.size..].map(name => Name { ..name })
+  Model { plan, names, card_frames: cards.last()?.end else 0 }
+}
+
+// The lines of a section in which the `credited` ids have seats. Each line takes the next name, and
+// then the first ones after it that may stand beside it.
+pub fn Model.rows(self, section: Section, credited: Set<Text>, columns: Int) -> List<List<Name>> {
+  var rest = @names.filter(name => name.section == section.name and credited.has(name.id))
+  var rows = List<List<Name>>()
+  while not rest.is_empty() {
+    var row: List<Name> = [rest.remove(0)]
+    while row.size < columns and not @is_alone(section, row[0]) {
+      next = rest.find_where(name => {
+        name.role == row[0].role
+          and not @is_alone(section, name)
+          and not rest.any(other => @is_promised_ahead(other, name))
+      }) else break
+      row.push(rest.remove(next))
+    }
+
+    rows.push(row)
+  }
+
+  rows
+}
+
+fn Model.is_alone(self, section: Section, name: Name) -> Bool {
+  name.size > (section.name_size else 8)
+    or @plan.promises.any(promise => promise is :own_line(terms) and terms.person == name.id)
+}
+
+fn Model.is_promised_ahead(self, a: Name, b: Name) -> Bool {
+  @plan.promises.any(
+    promise => promise is :before(terms) and terms.person == a.id and terms.other == b.id
+  )
+}
+
+pub data Extent { lines: Int, height: Int }
+
+// The lines of names and the pixels that a section takes at its tightest.
+pub fn Model.extent(self, section: Section, credited: Set<Text>) -> Extent {
+  rows = @rows(section, credited, section.columns.max() else 1)
+  headings = if rows.is_empty() { 0 } else { 1 + rows.chunks_by(row => row[0].role).size }
+  Extent { lines: rows.size, height: 10 * headings + rows.sum(row => row[0].size + 2) }
+}
+
+pub fn Model.has_time_for(self, height: Int) -> Bool {
+  roll_frames = @plan.timing.frames - @card_frames
+  roll_frames >= 0
+    and (height == 0 or height + 100 <= roll_frames * (@plan.timing.max_pixels_per_second / 24))
+}
+
+// Whether any choice of people keeps all of the promises, within the allowances and the time.
+pub fn Model.can_keep_promises(self) -> Bool {
+  var height = 0
+  for section in @plan.sections {
+    heights = @casts(section).filter_map(credited => @height_if_allowed(section, credited))
+    height += heights.min() else return false
+  }
+
+  @has_time_for(height)
+}
+
+// Everyone who has a promise, with each possible number of the others from each role.
+fn Model.casts(self, section: Section) -> List<Set<Text>> {
+  promised = Set.of(@plan.promises.flat_map(promise => promise.people().map(id => "{id}")))
+  others = @names.filter(name => name.section == section.name and not promised.has(name.id))
+  var casts: List<Set<Text>> = [promised]
+  for role in others.chunks_by(name => name.role) {
+    casts = casts.flat_map(cast => List<Set<Text>>.filled_by(
+      role.size + 1,
+      count => cast.union(Set.of(role[..count].map(name => name.id))),
+    ))
+  }
+
+  casts
+}
+
+fn Model.height_if_allowed(self, section: Section, credited: Set<Text>) -> Int? {
+  extent = @extent(section, credited)
+  if section.allowance is some(most) and extent.lines > most { return none }
+  if extent.lines < @lines_owed(section, credited) { none } else { extent.height }
+}
+
+// The lines that a section was promised, unless nobody there is left out.
+fn Model.lines_owed(self, section: Section, credited: Set<Text>) -> Int {
+  if @names.all(name => name.section != section.name or credited.has(name.id)) { return 0 }
+  @plan.promises.filter_map(promise => {
+    if promise is :min_lines(terms) and terms.section == section.name { terms.lines } else { none }
+  }).max() else 0
+}
