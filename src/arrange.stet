@@ -10,7 +10,11 @@ import ./sizes { Parity, raise_to_parity }
 import ./timing { Positive }
 
 // Everyone is on one card or in one run, whether or not they'll get a seat.
-pub data Arrangement { cards: List<UntimedCard>, runs: List<Run> }
+pub data Arrangement {
+  cards: List<UntimedCard>,
+  runs: List<Run>,
+  rules: List<Precedence>,  // within a role, or among the cards
+}
 
 // `promise` is the first that asks for the card.
 data CardDemand { frames: Positive, promise: Size }
@@ -64,7 +68,7 @@ pub fn arrange(production: Production, promises: [Size]) -> Arrangement {
   }
 
   for role in running_order(production, rules) { runs.extend(runs_by_role[role]) }
-  Arrangement { cards, runs }
+  Arrangement { cards, runs, rules: rules.people }
 }
 
 // Adds a run to a role's, as part of the last one if they can share lines.

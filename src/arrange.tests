@@ -36,7 +36,7 @@ test "first position moves both the name and its role" {
 test "a name can be promised a place ahead of a line alone" {
   credits = with_promises([own_line("a"), before("c", "a")])
   expect outline(credits.schedule.roll.map(line => line.content))
-    == "ART / Lead: / l / Artist: / c / a / b / FX / Artist: / x y"
+    == "ART / Lead: / l / Artist: / c b / a / FX / Artist: / x y"
 }
 
 test "cards are reordered, whichever promise is listed first" {

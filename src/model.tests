@@ -38,6 +38,7 @@ pub fn Model.rows(self, section: Section, credited: Set<Text>, columns: Int) -> 
           and not @is_alone(section, name)
           and not rest.any(other => @is_promised_ahead(other, name))
       }) else break
+
       row.push(rest.remove(next))
     }
 
@@ -90,10 +91,12 @@ fn Model.casts(self, section: Section) -> List<Set<Text>> {
   others = @names.filter(name => name.section == section.name and not promised.has(name.id))
   var casts: List<Set<Text>> = [promised]
   for role in others.chunks_by(name => name.role) {
-    casts = casts.flat_map(cast => List<Set<Text>>.filled_by(
-      role.size + 1,
-      count => cast.union(Set.of(role[..count].map(name => name.id))),
-    ))
+    casts = casts.flat_map(
+      cast => List<Set<Text>>.filled_by(
+        role.size + 1,
+        count => cast.union(Set.of(role[..count].map(name => name.id))),
+      )
+    )
   }
 
   casts
@@ -108,7 +111,14 @@ fn Model.height_if_allowed(self, section: Section, credited: Set<Text>) -> Int? 
 // The lines that a section was promised, unless nobody there is left out.
 fn Model.lines_owed(self, section: Section, credited: Set<Text>) -> Int {
   if @names.all(name => name.section != section.name or credited.has(name.id)) { return 0 }
-  @plan.promises.filter_map(promise => {
-    if promise is :min_lines(terms) and terms.section == section.name { terms.lines } else { none }
-  }).max() else 0
+  @plan.promises
+      .filter_map(promise => {
+        if promise is :min_lines(terms) and terms.section == section.name {
+          terms.lines
+        } else {
+          none
+        }
+      })
+      .max()
+    else 0
 }

@@ -2,8 +2,10 @@
 // section's tightest layout, so that nobody is turned away for the sake of a looser one.
 
 import ./obstacle { Obstacle }
+import ./order { Precedence }
 import ./production { Production }
 import ./schedule { Heading, Name, Row, UntimedLine }
+import ./spaces { fill_spaces }
 import ./timing { Positive }
 
 // People of one role who are next to each other in the running order, and share lines, or one
@@ -14,28 +16,39 @@ fn Run.columns(self, of_section: Positive) -> Positive {
   if @is_own_line { 1 } else { of_section }
 }
 
+pub fn Run.has_space(self, columns: Positive) -> Bool { @people.size % @columns(columns) != 0 }
+
 pub type Roll {
   production: read Production,
-  runs: List<Run>,  // in running order
+  runs: List<Run>,  // in running order, before any spaces are filled
   pub readonly room: Int,
   tightest: List<Positive>,              // for each section
   run_of: List<Size?>,                   // for each person
   is_seated: List<Bool>,                 // for each person
-  seat_counts: List<Size>,               // for each run
+  leaders: List<List<Size>>,             // for each person, those who have to be ahead in the role
+  spaces: List<Size>,                    // for each role, the empty ones in all of its lines
   pub readonly has_heading: List<Bool>,  // for each role
   pub readonly line_counts: List<Size>,  // for each section, without headings
   pub readonly height: Int = 0,
 }
   claim @height <= @room
 
-// An empty roll that may grow to `room` pixels.
-pub fn Roll.new(production: Production, take runs: List<Run>, room: Int) -> Roll {
+// An empty roll that may grow to `room` pixels. `rules` are the promises of order within roles.
+pub fn Roll.new(
+  production: Production,
+  take runs: List<Run>,
+  room: Int,
+  rules: [Precedence] = [],
+) -> Roll {
   require room >= 0
 
   var run_of = List<Size?>.filled(production.people.size, none)
   for at, run in runs {
     for person in run.people { run_of[person] = at }
   }
+
+  var leaders = List.filled(production.people.size, List<Size>())
+  for rule in rules { leaders[rule.later].push(rule.earlier) }
 
   Roll {
     production,
@@ -45,7 +58,8 @@ pub fn Roll.new(production: Production, take runs: List<Run>, room: Int) -> Roll
     ),
     run_of,
     is_seated: List.filled(production.people.size, false),
-    seat_counts: List.filled(runs.size, Size(0)),
+    leaders,
+    spaces: List.filled(production.roles.size, Size(0)),
     has_heading: List.filled(production.roles.size, false),
     line_counts: List.filled(production.plan.sections.size, Size(0)),
     runs,
@@ -59,36 +73,70 @@ pub fn Roll.is_waiting(self, person: Size) -> Bool {
 
 // What keeps a waiting person from a seat, if anything does.
 pub fn Roll.obstacle(self, person: Size) -> Obstacle? {
-  if not @needs_new_line(person) { return none }
+  if @needs_new_line(person) { @obstacle_to_line(person) } else { none }
+}
 
+// Gives a seat to someone who's waiting, or returns why they can't have one. Any space in their
+// role will do, so those who are bound by a promise of order have to go through `seat_promised`.
+pub fn Roll.seat(edit self, person: Size) -> Obstacle? {
+  if not @is_waiting(person) { return none }
+  if @needs_new_line(person) and @add_line(person) is some(obstacle) { return obstacle }
+
+  @spaces[@production.role_of[person]] -= 1
+  @is_seated[person] = true
+  none
+}
+
+// Seats everyone who has a promise in an empty roll, or returns why they don't all fit. Their order
+// can keep them out of some spaces, and so cost more lines, whose spaces anyone else may then take.
+pub fn Roll.seat_promised(edit self, people: [Size]) -> Obstacle? {
+  for person in people {
+    if @seat(person) is some(obstacle) { return obstacle }
+  }
+
+  for person in @runs.chunks_by(run => run.role).flat_map(runs => @extra_line_starters(runs)) {
+    if @add_line(person) is some(obstacle) { return obstacle }
+  }
+
+  none
+}
+
+// The first name of each shared line that one role needs beyond those that its seats would fill.
+fn Roll.extra_line_starters(self, runs: [Run]) -> List<Size> {
+  if runs.count(run => not run.is_own_line) < 2 { return [] }
+
+  columns = @tightest[@section_of(runs[0])]
+  shared = @shown_runs(runs, columns).filter(run => not run.is_own_line)
+  starters = shared.flat_map(run => run.people.chunks(columns).map(line => line[0]))
+  starters[shared.sum(run => run.people.size).ceil_div(columns)..]
+}
+
+fn Roll.run_at(self, person: Size) -> Size { @run_of[person] else panic("they aren't in the roll") }
+
+fn Roll.needs_new_line(self, person: Size) -> Bool {
+  @runs[@run_at(person)].is_own_line or @spaces[@production.role_of[person]] == 0
+}
+
+// Adds an empty line of the kind that this person takes, or returns why there can't be one.
+fn Roll.add_line(edit self, person: Size) -> Obstacle? {
+  if @obstacle_to_line(person) is some(obstacle) { return obstacle }
+
+  role = @production.role_of[person]
+  section = @production.section_of(person)
+  @height += @new_line_height(person)
+  @has_heading[role] = true
+  @line_counts[section] += 1
+  @spaces[role] += @runs[@run_at(person)].columns(@tightest[section])
+  none
+}
+
+fn Roll.obstacle_to_line(self, person: Size) -> Obstacle? {
   section = @production.section_of(person)
   if @production.plan.sections[section].allowance is some(most) and @line_counts[section] >= most {
     return :over_allowance
   }
 
   if @height + @new_line_height(person) > @room { :no_room } else { none }
-}
-
-// Gives a seat to someone who's waiting, or returns why they can't have one.
-pub fn Roll.seat(edit self, person: Size) -> Obstacle? {
-  if not @is_waiting(person) { return none }
-  if @obstacle(person) is some(obstacle) { return obstacle }
-
-  if @needs_new_line(person) {
-    @height += @new_line_height(person)
-    @has_heading[@production.role_of[person]] = true
-    @line_counts[@production.section_of(person)] += 1
-  }
-
-  @seat_counts[@run_at(person)] += 1
-  @is_seated[person] = true
-  none
-}
-
-fn Roll.run_at(self, person: Size) -> Size { @run_of[person] else panic("they aren't in the roll") }
-
-fn Roll.needs_new_line(self, person: Size) -> Bool {
-  @seat_counts[@run_at(person)] % @tightest[@production.section_of(person)] == 0
 }
 
 // A role's or a section's first line brings its heading with it.
@@ -103,14 +151,21 @@ fn Roll.new_line_height(self, person: Size) -> Int {
   height
 }
 
+// Those of the runs' people who have seats, as they're shown in so many columns.
+fn Roll.shown_runs(self, runs: [Run], columns: Positive) -> List<Run> {
+  seated = runs.map(run => Run { ..run, people: run.people.filter(person => @is_seated[person]) })
+  fill_spaces(seated, columns, @leaders)
+}
+
+fn Roll.section_of(self, run: Run) -> Size { @production.roles[run.role].section }
+
 pub data Extent { lines: Int, height: Int }
 
 // The space that a section's seated names would take in so many columns, without their headings.
 pub fn Roll.names_extent(self, section: Size, columns: Positive) -> Extent {
   var extent = Extent { lines: 0, height: 0 }
-  for at, run in @runs {
-    if @production.roles[run.role].section != section { continue }
-    lines = @seat_counts[at].ceil_div(columns)
+  for run in @shown_runs(@runs.filter(each => @section_of(each) == section), columns) {
+    lines = run.people.size.ceil_div(columns)
     extent.lines += lines
     extent.height += lines * (@production.plan.style.name_gap + run.size)
   }
@@ -121,10 +176,12 @@ pub fn Roll.names_extent(self, section: Size, columns: Positive) -> Extent {
 // Sets the seated people under their headings, with `columns` for each section.
 pub fn Roll.lines(self, columns: [Positive]) -> List<UntimedLine> {
   style = @production.plan.style
+  shown = @runs
+    .chunks_by(run => @section_of(run))
+    .flat_map(runs => @shown_runs(runs, columns[@section_of(runs[0])]))
   var lines = List<UntimedLine>(), last_section: Size? = none, last_role: Size? = none
-  for run in @runs {
-    seated = run.people.filter(person => @is_seated[person])
-    if seated.is_empty() { continue }
+  for run in shown {
+    if run.people.is_empty() { continue }
 
     role = @production.roles[run.role]
     if last_section != role.section {
@@ -146,7 +203,7 @@ pub fn Roll.lines(self, columns: [Positive]) -> List<UntimedLine> {
     }
 
     run_columns = run.columns(columns[role.section])
-    for people in seated.chunks(run_columns) {
+    for people in run.people.chunks(run_columns) {
       names = people.map(person => name_of(@production, person, run.size))
       row = Row { columns: run_columns, names }
       lines.push(UntimedLine { content: :names(row), gap: style.name_gap, size: run.size })

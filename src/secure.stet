@@ -70,17 +70,18 @@ fn refusal_of(production: Production, promises: [Size]) -> Refusal? {
 }
 
 fn reserve(production: Production, promises: [Size], filling: Filling) -> Reservation {
-  Arrangement { cards, runs } = arrange(production, promises)
+  Arrangement { cards, runs, rules } = arrange(production, promises)
   timing = production.plan.timing
   card_frames = cards.sum(card => card.frames)
   if card_frames > timing.frames { fail Refusal { reason: :no_room } }
 
-  var roll = Roll.new(production, runs, timing.room(card_frames))
+  var roll = Roll.new(production, runs, timing.room(card_frames), rules)
+  var promised = List<Size>()
   for at in promises {
-    for id in production.plan.promises[at].people() {
-      if roll.seat(production.person_at(id)) is some(reason) { fail Refusal { reason } }
-    }
+    for id in production.plan.promises[at].people() { promised.push(production.person_at(id)) }
   }
+
+  if roll.seat_promised(promised) is some(reason) { fail Refusal { reason } }
 
   // These come last, since the people who were promised a seat count toward their section's lines.
   for at in promises {
