@@ -61,11 +61,19 @@ fn Model.is_promised_ahead(self, a: Name, b: Name) -> Bool {
 
 pub data Extent { lines: Int, height: Int }
 
-// The lines of names and the pixels that a section takes at its tightest.
+// The lines of names and the pixels that a section takes at its tightest. Filling spaces doesn't
+// take it below the lines that it's owed.
 pub fn Model.extent(self, section: Section, credited: Set<Text>) -> Extent {
-  rows = @rows(section, credited, section.columns.max() else 1)
+  columns = section.columns.max() else 1
+  rows = @rows(section, credited, columns)
+  unfilled = @names
+    .filter(name => name.section == section.name and credited.has(name.id))
+    .chunks_by(name => (name.role, if @is_alone(section, name) { name.id } else { "" }))
+    .sum(names => names.size.ceil_div(columns))
+  lines = max(rows.size, min(unfilled, @lines_owed(section, credited)))
   headings = if rows.is_empty() { 0 } else { 1 + rows.chunks_by(row => row[0].role).size }
-  Extent { lines: rows.size, height: 10 * headings + rows.sum(row => row[0].size + 2) }
+  held_height = (lines - rows.size) * ((section.name_size else 8) + 2)
+  Extent { lines, height: 10 * headings + rows.sum(row => row[0].size + 2) + held_height }
 }
 
 pub fn Model.has_time_for(self, height: Int) -> Bool {
@@ -109,7 +117,7 @@ fn Model.height_if_allowed(self, section: Section, credited: Set<Text>) -> Int? 
 }
 
 // The lines that a section was promised, unless nobody there is left out.
-fn Model.lines_owed(self, section: Section, credited: Set<Text>) -> Int {
+pub fn Model.lines_owed(self, section: Section, credited: Set<Text>) -> Int {
   if @names.all(name => name.section != section.name or credited.has(name.id)) { return 0 }
   @plan.promises
       .filter_map(promise => {

@@ -29,6 +29,7 @@ pub type Roll {
   spaces: List<Size>,                    // for each role, the empty ones in all of its lines
   pub readonly has_heading: List<Bool>,  // for each role
   pub readonly line_counts: List<Size>,  // for each section, without headings
+  pub readonly held_lines: List<Size>,   // those of them that filling spaces would save
   pub readonly height: Int = 0,
 }
   claim @height <= @room
@@ -62,6 +63,7 @@ pub fn Roll.new(
     spaces: List.filled(production.roles.size, Size(0)),
     has_heading: List.filled(production.roles.size, false),
     line_counts: List.filled(production.plan.sections.size, Size(0)),
+    held_lines: List.filled(production.plan.sections.size, Size(0)),
     runs,
   }
 }
@@ -105,10 +107,39 @@ pub fn Roll.seat_promised(edit self, people: [Size]) -> Obstacle? {
 fn Roll.extra_line_starters(self, runs: [Run]) -> List<Size> {
   if runs.count(run => not run.is_own_line) < 2 { return [] }
 
-  columns = @tightest[@section_of(runs[0])]
-  shared = @shown_runs(runs, columns).filter(run => not run.is_own_line)
+  section = @section_of(runs[0])
+  columns = @tightest[section]
+  shared = @shown_runs(section, runs, columns).filter(run => not run.is_own_line)
   starters = shared.flat_map(run => run.people.chunks(columns).map(line => line[0]))
   starters[shared.sum(run => run.people.size).ceil_div(columns)..]
+}
+
+// Brings a section up to so many lines with the people that it has, by leaving some spaces
+// unfilled. Returns false if there aren't enough such spaces, or the lines don't fit.
+pub fn Roll.hold_lines(edit self, section: Size, lines: Size) -> Bool {
+  unfilled =
+    @seated_runs(@runs_in(section)).sum(run => run.people.size.ceil_div(@tightest[section]))
+  if lines > unfilled { return false }
+  if @production.plan.sections[section].allowance is some(most) and lines > most { return false }
+
+  added = lines - @line_counts[section]
+  height = @height + added * @shared_line_height(section)
+  if height > @room { return false }
+
+  @height = height
+  @line_counts[section] = lines
+  @held_lines[section] += added
+  true
+}
+
+pub fn Roll.release_lines(edit self, section: Size) {
+  @height -= @held_lines[section] * @shared_line_height(section)
+  @line_counts[section] -= @held_lines[section]
+  @held_lines[section] = 0
+}
+
+fn Roll.shared_line_height(self, section: Size) -> Size {
+  @production.plan.style.name_gap + @production.name_size(section)
 }
 
 fn Roll.run_at(self, person: Size) -> Size { @run_of[person] else panic("they aren't in the roll") }
@@ -117,7 +148,8 @@ fn Roll.needs_new_line(self, person: Size) -> Bool {
   @runs[@run_at(person)].is_own_line or @spaces[@production.role_of[person]] == 0
 }
 
-// Adds an empty line of the kind that this person takes, or returns why there can't be one.
+// Adds an empty line of the kind that this person takes, or returns why there can't be one. It
+// takes the place of a held line, if the section has any.
 fn Roll.add_line(edit self, person: Size) -> Obstacle? {
   if @obstacle_to_line(person) is some(obstacle) { return obstacle }
 
@@ -125,14 +157,15 @@ fn Roll.add_line(edit self, person: Size) -> Obstacle? {
   section = @production.section_of(person)
   @height += @new_line_height(person)
   @has_heading[role] = true
-  @line_counts[section] += 1
+  if @held_lines[section] > 0 { @held_lines[section] -= 1 } else { @line_counts[section] += 1 }
   @spaces[role] += @runs[@run_at(person)].columns(@tightest[section])
   none
 }
 
 fn Roll.obstacle_to_line(self, person: Size) -> Obstacle? {
   section = @production.section_of(person)
-  if @production.plan.sections[section].allowance is some(most) and @line_counts[section] >= most {
+  lines = @line_counts[section] - @held_lines[section]
+  if @production.plan.sections[section].allowance is some(most) and lines >= most {
     return :over_allowance
   }
 
@@ -142,19 +175,26 @@ fn Roll.obstacle_to_line(self, person: Size) -> Obstacle? {
 // A role's or a section's first line brings its heading with it.
 fn Roll.new_line_height(self, person: Size) -> Int {
   style = @production.plan.style
+  section = @production.section_of(person)
   var height = style.name_gap + @runs[@run_at(person)].size
+  if @held_lines[section] > 0 { height -= @shared_line_height(section) }
   if not @has_heading[@production.role_of[person]] { height += style.role_gap + style.role_size }
-  if @line_counts[@production.section_of(person)] == 0 {
-    height += style.section_gap + style.section_size
-  }
-
+  if @line_counts[section] == 0 { height += style.section_gap + style.section_size }
   height
 }
 
-// Those of the runs' people who have seats, as they're shown in so many columns.
-fn Roll.shown_runs(self, runs: [Run], columns: Positive) -> List<Run> {
-  seated = runs.map(run => Run { ..run, people: run.people.filter(person => @is_seated[person]) })
-  fill_spaces(seated, columns, @leaders)
+// Runs of one section, as they're shown in so many columns.
+fn Roll.shown_runs(self, section: Size, runs: [Run], columns: Positive) -> List<Run> {
+  min_lines = if @held_lines[section] > 0 { @line_counts[section] } else { 0 }
+  fill_spaces(@seated_runs(runs), columns, @leaders, min_lines)
+}
+
+fn Roll.seated_runs(self, runs: [Run]) -> List<Run> {
+  runs.map(run => Run { ..run, people: run.people.filter(person => @is_seated[person]) })
+}
+
+fn Roll.runs_in(self, section: Size) -> List<Run> {
+  @runs.filter(run => @section_of(run) == section)
 }
 
 fn Roll.section_of(self, run: Run) -> Size { @production.roles[run.role].section }
@@ -164,7 +204,7 @@ pub data Extent { lines: Int, height: Int }
 // The space that a section's seated names would take in so many columns, without their headings.
 pub fn Roll.names_extent(self, section: Size, columns: Positive) -> Extent {
   var extent = Extent { lines: 0, height: 0 }
-  for run in @shown_runs(@runs.filter(each => @section_of(each) == section), columns) {
+  for run in @shown_runs(section, @runs_in(section), columns) {
     lines = run.people.size.ceil_div(columns)
     extent.lines += lines
     extent.height += lines * (@production.plan.style.name_gap + run.size)
@@ -176,9 +216,11 @@ pub fn Roll.names_extent(self, section: Size, columns: Positive) -> Extent {
 // Sets the seated people under their headings, with `columns` for each section.
 pub fn Roll.lines(self, columns: [Positive]) -> List<UntimedLine> {
   style = @production.plan.style
-  shown = @runs
-    .chunks_by(run => @section_of(run))
-    .flat_map(runs => @shown_runs(runs, columns[@section_of(runs[0])]))
+  shown = @runs.chunks_by(run => @section_of(run)).flat_map(runs => {
+    section = @section_of(runs[0])
+    @shown_runs(section, runs, columns[section])
+  })
+
   var lines = List<UntimedLine>(), last_section: Size? = none, last_role: Size? = none
   for run in shown {
     if run.people.is_empty() { continue }

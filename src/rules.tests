@@ -95,10 +95,50 @@ fn interleaved_case(edit rng: random.Rng) -> Case {
   case
 }
 
+// Two sections are promised about as many lines as their artists take with no spaces filled, and
+// there's about enough time for that. Anyone else there would need a heading of their own.
+fn owed_lines_case(edit rng: random.Rng) -> Case {
+  var people = List<Person>(), sections = List<Section>(), promises = List<Promise>(), frames = 100
+  for name in section_names[..2] {
+    pairs = draw(edit rng, 1, 4)
+    for n in 0..=2 * pairs { people.push(samples.person("{name}{n}", name)) }
+    for n in 0..pairs {
+      promises.push(samples.own_line("{name}{2 * n + 1}"))
+      promises.push(samples.before("{name}{2 * n}", "{name}{2 * n + 1}"))
+    }
+
+    for n in 0..draw(edit rng, 1, 3) {
+      role: Label = "Role {rng.below(3)}"
+      people.push(samples.person("{name} extra {n}", name, draw(edit rng, 0, 4), role))
+    }
+
+    lines = draw(edit rng, 2 * pairs, 2 * pairs + 2)
+    for _ in 0..rng.below(2) {
+      promises.push(samples.min_lines(name, draw(edit rng, 2, lines)))
+    }
+
+    promises.push(samples.min_lines(name, lines))
+    sections.push(Section {
+      name,
+      columns: [draw(edit rng, 1, 3), draw(edit rng, 2, 5)],
+      allowance: if rng.below(3) == 0 { draw(edit rng, lines - 1, lines) } else { none },
+    })
+
+    frames += 10 * (lines + draw(edit rng, 1, 3))
+  }
+
+  Case { plan: Plan { ..samples.plan_of(frames, sections), promises }, people }
+}
+
 fn for_each_case(seed: u64, check: fn(Case, Credits)) {
   var rng = random.new(seed)
-  for n in 0..40 {
-    case = if n < 20 { random_case(edit rng) } else { interleaved_case(edit rng) }
+  for n in 0..45 {
+    case = match n {
+      0..=19 => random_case(edit rng)
+      20..=39 => interleaved_case(edit rng)
+      else => owed_lines_case(edit rng)
+    }
+
     credits = allocate(case.plan, case.people) catch e { panic("the case is valid, but {e}") }
     check(case, credits)
   }
@@ -234,7 +274,9 @@ test "each space goes to the first later name that may stand there" (seed: u64) 
     credited = credits.schedule.shown_ids()
     for at, section in case.plan.sections {
       rows = rows_of(credits, section.name).map(row => row.names)
-      expect rows == model.rows(section, credited, credits.shares[at].columns)
+      filled = model.rows(section, credited, credits.shares[at].columns)
+      owed = model.lines_owed(section, credited)
+      expect if filled.size >= owed { rows == filled } else { rows.size == owed }
     }
   })
 }

@@ -10,7 +10,8 @@ import ./schedule { UntimedCard }
 pub data Reservation { cards: List<UntimedCard>, roll: Roll }
 
 // Who fills the lines that a section was promised. Weeks are fairer, but every role that they bring
-// in takes a heading, so they may not fit where the fewest headings would.
+// in takes a heading, so they may not fit where the fewest headings would. The fewest of all
+// come from holding lines: keeping those that filling spaces would save.
 type Filling = by_weeks | fewest_headings
 
 // Returns the promises that have to give way, by their positions in the plan's list.
@@ -53,6 +54,11 @@ pub fn secure(production: Production, refusals: Map<Size, Refusal>) -> Reservati
     }
   }
 
+  // Holding lines is the last resort.
+  for section in 0..production.plan.sections.size {
+    fill_held_lines(production, edit reservation.roll, section, reservation.roll.room)
+  }
+
   // Losing a card or a line shouldn't cost someone their credit too, so they come before the
   // policy.
   for at, promise in production.plan.promises {
@@ -88,7 +94,17 @@ fn reserve(production: Production, promises: [Size], filling: Filling) -> Reserv
     if production.plan.promises[at] is :min_lines(terms) {
       section = production.section_at(terms.section)
       queue = queue_for_lines(production, roll, section, filling)
-      reserve_lines(edit roll, section, queue, terms.lines)
+      reserve_lines(
+        production,
+        edit roll,
+        section,
+        queue,
+        terms.lines,
+        may_hold: filling is :fewest_headings,
+      )
+
+      // Crediting everyone keeps the promise too, and may take less room.
+      fill_held_lines(production, edit roll, section, roll.height)
     }
   }
 
@@ -114,12 +130,49 @@ fn queue_for_lines(
 }
 
 // Seats people from the queue until their section has so many lines, or nobody is left to seat.
-fn reserve_lines(edit roll: Roll, section: Size, queue: [Size], lines: Int) {
+// With `may_hold`, it holds the rest of the lines if that saves bringing in a heading.
+fn reserve_lines(
+  production: Production,
+  edit roll: Roll,
+  section: Size,
+  queue: [Size],
+  lines: Size,
+  may_hold: Bool,
+) {
+  if roll.line_counts[section] < lines { roll.release_lines(section) }
+
   var obstacle: Obstacle? = none
   for person in queue {
     if roll.line_counts[section] >= lines { return }
+    needs_heading = not roll.has_heading[production.role_of[person]]
+    if may_hold and needs_heading and obstacle is none and roll.hold_lines(section, lines) {
+      return
+    }
+
     if roll.seat(person) is some(reason) { obstacle = reason }
   }
 
   if roll.line_counts[section] < lines and obstacle is some(reason) { fail Refusal { reason } }
+}
+
+// Seats more of a section's people in place of its held lines, if the roll stays within
+// `max_height`.
+fn fill_held_lines(production: Production, edit roll: Roll, section: Size, max_height: Int) {
+  if roll.held_lines[section] == 0 { return }
+
+  var filled = copy roll
+  filled.release_lines(section)
+  queue = queue_for_lines(production, filled, section, :fewest_headings)
+  reserve_lines(
+    production,
+    edit filled,
+    section,
+    queue,
+    roll.line_counts[section],
+    may_hold: false,
+  ) catch _ {
+    return
+  }
+
+  if filled.height <= max_height { roll = filled }
 }

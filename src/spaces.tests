@@ -2,8 +2,8 @@ import ./credits { Credits, allocate }
 import ./obstacle { Obstacle }
 import ./plan { Label, Layouts, Plan, Section }
 import ./promise { Promise }
-import ./samples { before, credit, first, min_size, outline, own_line, person }
-import ./timing { Count, Timing }
+import ./samples { before, credit, first, min_lines, min_size, outline, own_line, person, plan_of }
+import ./timing { Count, Positive, Timing }
 
 // A vendor with five people, in the default style.
 fn lantern(
@@ -90,4 +90,47 @@ test "filling a space saves the line between two lines alone" {
   )
   expect credits.rows() == "Ann Cy Ed / Bob / Di"
   expect credits.conflicts.is_empty() and credits.omissions.is_empty()
+}
+
+// Unfilled, the artists take five lines, "a / b / c / d / e", and filled they take three. The
+// section's other roles have one person each.
+fn with_promised_lines(frames: Count, lines: Positive, roles: [Label]) -> Credits {
+  var people = ["a", "b", "c", "d", "e"].map(id => person(id, "Fx", 9))
+  for role in roles { people.push(person(role, "Fx", 1, role)) }
+
+  promises: List<Promise> = [
+    own_line("b"),
+    own_line("d"),
+    before("a", "b"),
+    before("c", "d"),
+    min_lines("Fx", lines),
+  ]
+  allocate(Plan { ..plan_of(frames, [Section { name: "Fx", columns: [3] }]), promises }, people)
+}
+
+test "promised lines go to more people, when filling spaces has saved some" {
+  credits = with_promised_lines(190, 5, ["x", "y", "z"])
+  expect credits.rows() == "a c e / b / d / x / y" and credits.conflicts.is_empty()
+}
+
+test "a name is passed over if nobody else fits in the promised line that it would give up" {
+  for (frames, lines, rows) in [
+    (160, 4, "a c / b / d / e"),
+    (170, 5, "a / b / c / d / e"),
+    (180, 5, "a c / b / d / e / x"),
+  ] {
+    credits = with_promised_lines(frames, lines, ["x", "y", "z"])
+    expect credits.rows() == rows and credits.conflicts.is_empty()
+    expect credits.omissions.all(omission => omission.reason is :no_room)
+  }
+}
+
+test "nobody is passed over for promised lines once the whole section fits" {
+  credits = with_promised_lines(170, 5, ["x"])
+  expect credits.rows() == "a c e / b / d / x" and credits.conflicts.is_empty()
+}
+
+test "nobody is passed over for promised lines that are in conflict" {
+  credits = with_promised_lines(169, 5, ["x", "y"])
+  expect credits.rows() == "a c e / b / d" and credits.refused() == [(5, :no_room)]
 }
