@@ -102,6 +102,10 @@ def check(title, promises, policy):
             lines[line["content"]["names"][0]["section"]] += 1
     assert all(lines[vendor["name"]] <= vendor["allowance"] for vendor in vendors)
 
+    rows = [line["content"] for line in schedule["roll"] if line["content"]["kind"] == "names"]
+    with_space = {(row["names"][0]["section"], row["names"][0]["role"]) for row in rows if len(row["names"]) < row["columns"]}
+    assert all(person["id"] in shown for person in people if (person["section"], person["role"]) in with_space)
+
     broken = [at + 1 for at, promise in enumerate(promises) if not is_kept(promise, shown, lines)]
     assert broken == [conflict["number"] for conflict in credits["conflicts"]]
     print(f"{title}: {len(shown)} credited, {len(broken)} of {len(promises)} promises in conflict, {seconds:.2f} s")
