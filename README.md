@@ -57,8 +57,11 @@ who's credited for two roles has two rows, with different ids.
 | `first_in_section` | `person` | The first name under their section's heading, or a card |
 | `min_lines` | `section`, `lines` | At least that many lines of names, or else nobody there is left out |
 
+Where a promise puts a shared line ahead of a line alone, the role's later names move up to fill it,
+as in "Ann | Cy | Di / Bob", unless that would break a promise.
+
 Widths aren't measured, so permit only as many columns as a section's names fit in.
-[NOTES.md](NOTES.md) has the finer rules, and the questions that the spec left open.
+[NOTES.md](NOTES.md) has the finer rules.
 
 ## Use the library
 
@@ -93,7 +96,9 @@ These are **checked on every call**, which panics if a bug ever breaks one:
 
 The rest is **only tested**, with examples, random crowded productions and a whole feature:
 allowances, column layouts, the policies, that nobody is shown twice, that a conflict couldn't have
-been kept beside the other promises, which inputs are refused, and reading and printing.
+been kept beside the other promises, which inputs are refused, and reading and printing. The
+filling of empty spaces, and the room that it gives to people and promises, is tested against a slow
+model in src/model.tests.
 
-A feature of 1,400 names takes about 0.02 s, or 0.3 s if everyone has a promise and half of those
+A feature of 1,400 names takes about 0.03 s, or 0.5 s if everyone has a promise and half of those
 conflict. When there are conflicts, the time grows with the names times the promises.

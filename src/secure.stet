@@ -10,8 +10,8 @@ import ./schedule { UntimedCard }
 pub data Reservation { cards: List<UntimedCard>, roll: Roll }
 
 // Who fills the lines that a section was promised. Weeks are fairer, but every role that they bring
-// in takes a heading, so they may not fit where the fewest headings would. The fewest of all
-// come from holding lines: keeping those that filling spaces would save.
+// in takes a heading, so they may not fit where the fewest headings would. To save a heading,
+// `fewest_headings` may also hold lines: keep those that filling spaces would otherwise save.
 type Filling = by_weeks | fewest_headings
 
 // Returns the promises that have to give way, by their positions in the plan's list.
