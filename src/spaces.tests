@@ -134,3 +134,20 @@ test "nobody is passed over for promised lines that are in conflict" {
   credits = with_promised_lines(169, 5, ["x", "y"])
   expect credits.rows() == "a c e / b / d" and credits.refused() == [(5, :no_room)]
 }
+
+test "lines held for one promise are given up when another needs the whole section credited" {
+  var people = ["a", "b", "c", "d", "e", "f", "g"].map(id => person(id, "Fx"))
+  people.append([person("x", "Fx", role: "Lead"), person("y", "Fx", role: "Runner")])
+
+  var promises = List<Promise>()
+  for (ahead, alone) in [("a", "b"), ("c", "d"), ("e", "f")] {
+    promises.append([own_line(alone), before(ahead, alone)])
+  }
+
+  // The larger type would fit beside seven lines of artists, but not beside everyone.
+  promises.append([min_lines("Fx", 7), min_lines("Fx", 9), min_size("b", 18)])
+
+  plan = Plan { ..plan_of(200, [Section { name: "Fx", columns: [4] }]), promises }
+  credits = allocate(plan, people)
+  expect credits.rows() == "a c e g / b / d / f / x / y" and credits.refused() == [(9, :no_room)]
+}
