@@ -1,28 +1,17 @@
 // A slow, plain account of how names are set in lines, written from the rules and for plans in the
-// samples' style. All that it takes from the library is the order and size of the names in a single
-// column, where there are no spaces to fill.
+// samples' style. The order and size of the names come from lineup.tests, and not from the library.
 
-import ./credits { allocate }
+import ./lineup { Lineup, is_alone }
 import ./plan { Person, Plan, Section }
 import ./schedule { Name }
-import ./timing { Timing }
 
 // `names` has everyone without a card, in order. All of the plan's promises are to be kept.
-pub data Model { plan: Plan, names: List<Name>, card_frames: Int }
+pub data Model { plan: Plan, cards: List<(Name, Int)>, names: List<Name> }
 
+// Fails if no order or no size keeps the promises.
 pub fn Model.new(take plan: Plan, people: [Person]) -> Model {
-  endless = Plan {
-    ..plan,
-    timing: Timing { ..plan.timing, frames: 1_000_000 },
-    sections: plan.sections.map(section => Section { ..section, columns: [1], allowance: none }),
-  }
-
-  credits = allocate(endless, people) catch e { panic("the case is valid, but {e}") }
-  expect credits.conflicts.is_empty() and credits.omissions.is_empty()
-
-  cards = credits.schedule.cards
-  names = credits.schedule.names()[cards.size..].map(name => Name { ..name })
-  Model { plan, names, card_frames: cards.last()?.end else 0 }
+  Lineup { cards, names } = Lineup.new(plan, people)
+  Model { plan, cards, names }
 }
 
 // The lines of a section in which the `credited` ids have seats. Each line takes the next name, and
@@ -32,10 +21,10 @@ pub fn Model.rows(self, section: Section, credited: Set<Text>, columns: Int) -> 
   var rows = List<List<Name>>()
   while not rest.is_empty() {
     var row: List<Name> = [rest.remove(0)]
-    while row.size < columns and not @is_alone(section, row[0]) {
+    while row.size < columns and not is_alone(@plan, row[0]) {
       next = rest.find_where(name => {
         name.role == row[0].role
-          and not @is_alone(section, name)
+          and not is_alone(@plan, name)
           and not rest.any(other => @is_promised_ahead(other, name))
       }) else break
 
@@ -46,11 +35,6 @@ pub fn Model.rows(self, section: Section, credited: Set<Text>, columns: Int) -> 
   }
 
   rows
-}
-
-fn Model.is_alone(self, section: Section, name: Name) -> Bool {
-  name.size > (section.name_size else 8)
-    or @plan.promises.any(promise => promise is :own_line(terms) and terms.person == name.id)
 }
 
 fn Model.is_promised_ahead(self, a: Name, b: Name) -> Bool {
@@ -68,7 +52,7 @@ pub fn Model.extent(self, section: Section, credited: Set<Text>) -> Extent {
   rows = @rows(section, credited, columns)
   unfilled = @names
     .filter(name => name.section == section.name and credited.has(name.id))
-    .chunks_by(name => (name.role, if @is_alone(section, name) { name.id } else { "" }))
+    .chunks_by(name => (name.role, if is_alone(@plan, name) { name.id } else { "" }))
     .sum(names => names.size.ceil_div(columns))
   lines = max(rows.size, min(unfilled, @lines_owed(section, credited)))
   headings = if rows.is_empty() { 0 } else { 1 + rows.chunks_by(row => row[0].role).size }
@@ -77,7 +61,7 @@ pub fn Model.extent(self, section: Section, credited: Set<Text>) -> Extent {
 }
 
 pub fn Model.has_time_for(self, height: Int) -> Bool {
-  roll_frames = @plan.timing.frames - @card_frames
+  roll_frames = @plan.timing.frames - @cards.sum(card => card.1)
   roll_frames >= 0
     and (height == 0 or height + 100 <= roll_frames * (@plan.timing.max_pixels_per_second / 24))
 }

@@ -255,17 +255,58 @@ test "nobody is left out while a line of their role has an empty space" (seed: u
   })
 }
 
-// A model of the promises that were accepted, and of the one with that `number` too. One that was
-// refused may be kept by chance, but has no say in the order.
-fn model_of(case: Case, number: Int? = none) -> Model {
-  production = Production.new(case.plan, case.people) catch e { panic("{e}") }
-  refusals = find_refusals(production)
+// The plan with only the promises whose numbers pass the test.
+fn Case.plan_with(self, is_included: fn(Int) -> Bool) -> Plan {
   var promises = List<Promise>()
-  for at, promise in case.plan.promises {
-    if not refusals.has(at) or number == at + 1 { promises.push(promise) }
+  for at, promise in @plan.promises {
+    if is_included(at + 1) { promises.push(promise) }
   }
 
-  Model.new(Plan { ..case.plan, promises }, case.people)
+  Plan { ..@plan, promises }
+}
+
+// The numbers of the promises that the library set out to keep. One that was refused may be kept by
+// chance, but has no say in the order.
+fn Case.accepted(self) -> List<Int> {
+  production = Production.new(@plan, @people) catch e { panic("{e}") }
+  refusals = find_refusals(production)
+  List<Int>
+    .filled_by(@plan.promises.size, at => at + 1)
+    .filter(number => not refusals.has(number - 1))
+}
+
+fn model_of(case: Case) -> Model {
+  accepted = case.accepted()
+  Model.new(case.plan_with(number => accepted.has(number)), case.people) catch refusal {
+    panic("the promises were accepted, but {refusal.reason.text}")
+  }
+}
+
+// Whether the model finds an order, sizes and a choice of people that keep all of these promises.
+fn Case.could_keep(self, numbers: [Int]) -> Bool {
+  model = Model.new(@plan_with(number => numbers.has(number)), @people) catch _ { return false }
+  model.can_keep_promises()
+}
+
+test "cards have the model's order, lengths and sizes" (seed: u64) {
+  for_each_case(seed, (case, credits) => {
+    expect credits.schedule.cards.map(card => (card.name, card.end - card.start))
+      == model_of(case).cards
+  })
+}
+
+test "sections and roles are in the model's order" (seed: u64) {
+  for_each_case(seed, (case, credits) => {
+    credited = credits.schedule.shown_ids()
+    var expected = model_of(case).names
+      .filter(name => credited.has(name.id))
+      .map(name => (name.section, name.role))
+    var shown =
+      credits.schedule.names()[credits.schedule.cards.size..].map(name => (name.section, name.role))
+    expected.dedup()
+    shown.dedup()
+    expect shown == expected
+  })
 }
 
 test "each space goes to the first later name that may stand there" (seed: u64) {
@@ -299,12 +340,33 @@ test "nobody who's left out would fit, even with every section at its tightest" 
   })
 }
 
-test "no promise is a conflict for want of room that some choice of people leaves" (seed: u64) {
+test "the model can't keep a conflict beside the accepted promises, and for the reason given" (
+  seed: u64,
+) {
   for_each_case(seed, (case, credits) => {
+    accepted = case.accepted()
     for conflict in credits.conflicts {
-      if conflict.reason is :no_room | :over_allowance {
-        expect not model_of(case, conflict.number).can_keep_promises()
+      plan = case.plan_with(number => number == conflict.number or accepted.has(number))
+      model = Model.new(plan, case.people) catch refusal {
+        expect conflict.reason == refusal.reason
+        continue
       }
+
+      expect conflict.reason is :no_room | :over_allowance
+      expect not model.can_keep_promises()
+    }
+  })
+}
+
+test "the earlier promise wins: a conflict can't be kept even if all the later ones give way" (
+  seed: u64,
+) {
+  for_each_case(seed, (case, credits) => {
+    accepted = case.accepted()
+    for conflict in credits.conflicts {
+      expect not case.could_keep(
+        accepted.filter(number => number < conflict.number) + [conflict.number]
+      )
     }
   })
 }
