@@ -2,7 +2,11 @@
 
 ## Open questions
 
-None.
+- Should a promise that's tried again displace a later one that was accepted meanwhile? Today it
+  doesn't. Say that (1) X and (2) Y are promised credits at a vendor with one line, (3) A and (4) X
+  are promised cards, and there's time for two cards, or for one and a line. Promise 2 gives way to
+  1, and when X's card frees the line, A's card has taken the time. So 2 is the conflict, though it
+  could be kept in place of 3. Finding every such trade would take a search among sets of promises.
 
 ## Rules that must always hold
 

@@ -130,12 +130,34 @@ fn owed_lines_case(edit rng: random.Rng) -> Case {
   Case { plan: Plan { ..samples.plan_of(frames, sections), promises }, people }
 }
 
+// A few people have many promises, and short cards that can clear the way for the others.
+fn contested_case(edit rng: random.Rng) -> Case {
+  var case = random_case(edit rng)
+  case.people.truncate(draw(edit rng, 3, 7))
+  case.plan.timing.frames = draw(edit rng, 100, 220)
+  case.plan.timing.max_pixels_per_second = 24
+  case.plan.promises.clear()
+  for _ in 0..draw(edit rng, 4, 10) {
+    (id, _) = random_pair(edit rng, case.people.size)
+    case.plan.promises.push(
+      if rng.below(3) == 0 {
+        samples.card(id, draw(edit rng, 1, 30))
+      } else {
+        random_promise(edit rng, case.people.size)
+      }
+    )
+  }
+
+  case
+}
+
 fn for_each_case(seed: u64, check: fn(Case, Credits)) {
   var rng = random.new(seed)
-  for n in 0..45 {
+  for n in 0..60 {
     case = match n {
       0..=19 => random_case(edit rng)
       20..=39 => interleaved_case(edit rng)
+      40..=54 => contested_case(edit rng)
       else => owed_lines_case(edit rng)
     }
 

@@ -138,3 +138,10 @@ test "a refused promise is kept if later ones clear the way for it" {
   credits = with_two_roles(150, promises)
   expect credits.rows() == "x / y / z" and credits.refused() == [(4, :no_room)]
 }
+
+// NOTES.md has this as an open question, since the second promise could be kept in place of the
+// third.
+test "a promise that's tried again doesn't displace a later one that was accepted meanwhile" {
+  credits = with_promises(180, [credit("x"), credit("y"), card("a", 50), card("x", 50)])
+  expect credits.cards() == [("a", 50), ("x", 50)] and credits.refused() == [(2, :no_room)]
+}
