@@ -1,6 +1,7 @@
 import ./credits { allocate }
 import ./plan { Person, Plan, Policy, Section }
-import ./samples { person, plan_of }
+import ./promise { Promise }
+import ./samples { min_lines, person, plan_of }
 import ./timing { Count }
 
 // Art has 12 people of 50 weeks, and Fx has 10 of 20, so Art did three quarters of the work.
@@ -36,4 +37,37 @@ test "a share is counted in lines, so more columns credit more people" {
 test "by most weeks, a section of short stays can get nothing" {
   expect credited(:most_weeks, 8) == (10, 0)
   expect credited(:most_weeks, 14) == (12, 2)
+}
+
+type Weeks = Count where 1 <= it <= 60
+type Team = List<Weeks> where 1 <= it.size <= 8
+type Lines = Count where it <= 24
+
+// This doesn't follow the method's steps. It says what's fair of the outcome, in any method that
+// rounds each share to the nearest line.
+test "no line could move to another section and leave their shares closer" (
+  teams: [Team; 3],
+  lines: Lines,
+) {
+  var people = List<Person>(), sections = List<Section>(), promises = List<Promise>()
+  for at, team in teams {
+    sections.push(Section { name: "S{at}" })
+    for n, weeks in team { people.push(person("{at} {n}", "S{at}", weeks)) }
+
+    // A first line costs two headings as well, so each section is promised one.
+    promises.push(min_lines("S{at}", 1))
+  }
+
+  shares = allocate(Plan { ..plan_of(190 + 10 * lines, sections), promises }, people).shares
+  expect shares.sum(share => share.lines) == min(3 + lines, people.size)
+  for giver, gives in shares {
+    for taker, takes in shares {
+      if giver == taker or gives.lines == 1 or takes.credited == takes.submitted { continue }
+
+      // The gap between their lines for each week, over a common denominator.
+      (a, b) = (teams[giver].sum(weeks => Int(weeks)), teams[taker].sum(weeks => Int(weeks)))
+      expect (gives.lines * b - takes.lines * a).abs()
+        <= ((gives.lines - 1) * b - (takes.lines + 1) * a).abs()
+    }
+  }
 }

@@ -2,6 +2,7 @@
 // samples' style. The order and size of the names come from lineup.tests, and not from the library.
 
 import ./lineup { Lineup, is_alone }
+import ./obstacle { Obstacle }
 import ./plan { Person, Plan, Section }
 import ./schedule { Name }
 
@@ -60,7 +61,19 @@ pub fn Model.extent(self, section: Section, credited: Set<Text>) -> Extent {
   Extent { lines, height: 10 * headings + rows.sum(row => row[0].size + 2) + held_height }
 }
 
-pub fn Model.has_time_for(self, height: Int) -> Bool {
+// Why the `credited` ids don't all fit, even with every section at its tightest.
+pub fn Model.obstacle(self, credited: Set<Text>) -> Obstacle? {
+  var height = 0
+  for section in @plan.sections {
+    extent = @extent(section, credited)
+    if section.allowance is some(most) and extent.lines > most { return :over_allowance }
+    height += extent.height
+  }
+
+  if @has_time_for(height) { none } else { :no_room }
+}
+
+fn Model.has_time_for(self, height: Int) -> Bool {
   roll_frames = @plan.timing.frames - @cards.sum(card => card.1)
   roll_frames >= 0
     and (height == 0 or height + 100 <= roll_frames * (@plan.timing.max_pixels_per_second / 24))

@@ -9,6 +9,7 @@ import ./production { Production }
 import ./promise { Promise }
 import ./samples
 import ./schedule { Row }
+import ./seating { seat_by_policy }
 import ./secure { find_refusals }
 import ./timing { Count, Positive, Timing }
 
@@ -348,16 +349,19 @@ test "nobody who's left out would fit, even with every section at its tightest" 
   for_each_case(seed, (case, credits) => {
     model = model_of(case)
     for omitted in credits.omissions {
-      var credited = credits.schedule.shown_ids(), height = 0, is_over_allowance = false
+      var credited = credits.schedule.shown_ids()
       credited.add(omitted.person.id)
-      for section in case.plan.sections {
-        extent = model.extent(section, credited)
-        height += extent.height
-        if section.allowance is some(most) and extent.lines > most { is_over_allowance = true }
-      }
+      expect omitted.reason == model.obstacle(credited)
+    }
+  })
+}
 
-      expect omitted.reason == if is_over_allowance { :over_allowance } else { :no_room }
-      expect is_over_allowance or not model.has_time_for(height)
+test "the policy credits exactly the people that the model does" (seed: u64) {
+  for_each_case(seed, (case, credits) => {
+    accepted = case.accepted()
+    refused = case.plan_with(number => not accepted.has(number)).promises
+    if seat_by_policy(model_of(case), case.people, refused) is some(credited) {
+      expect credits.schedule.shown_ids() == credited
     }
   })
 }

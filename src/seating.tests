@@ -1,0 +1,78 @@
+// A slow, plain account of who gets the seats in the roll, written from the rules. Each offer of a
+// seat is decided by setting the whole roll again in the model's lines.
+
+import ./model { Model }
+import ./plan { Person, Section }
+import ./promise { Promise }
+
+// `model` has the accepted promises, apart from those of lines, so that it fills every space.
+data Seating { model: Model, people: List<Person>, credited: Set<Text> }
+
+// The ids of those who are credited, or none if promised lines can't be filled by weeks. `refused`
+// are the promises that the model doesn't have.
+pub fn seat_by_policy(model: Model, people: [Person], refused: [Promise]) -> Set<Text>? {
+  promises = model.plan.promises
+  var seating = Seating {
+    model,
+    people: people.sorted_by(person => -person.weeks),
+    credited: Set.of(promises.flat_map(promise => promise.people().map(id => "{id}"))),
+  }
+
+  seating.model.plan.promises.retain(promise => promise is not :min_lines(_))
+  for promise in promises {
+    if promise is :min_lines(terms) and not seating.fill_lines(terms.section, terms.lines) {
+      return none
+    }
+  }
+
+  for promise in refused {
+    if promise.people().first() is some(holder) { seating.offer(holder) }
+  }
+
+  match model.plan.policy {
+    :most_weeks => for person in copy seating.people { seating.offer(person.id) }
+    :proportional => seating.share_in_proportion()
+  }
+
+  seating.credited
+}
+
+fn Seating.offer(edit self, id: Str) {
+  if @credited.has(id) { return }
+
+  @credited.add(id)
+  if @model.obstacle(@credited) is not none { _ = @credited.swap_remove(id) }
+}
+
+fn Seating.members(self, section: Str) -> List<Person> {
+  @people.filter(person => person.section == section)
+}
+
+fn Seating.lines(self, name: Str) -> Int {
+  section = @model.plan.sections.first_where(each => each.name == name) else panic("no {name}")
+  @model.extent(section, @credited).lines
+}
+
+fn Seating.fill_lines(edit self, section: Str, lines: Int) -> Bool {
+  members = @members(section)
+  for person in members {
+    if @lines(section) < lines { @offer(person.id) }
+  }
+
+  @lines(section) >= lines or members.all(person => @credited.has(person.id))
+}
+
+// The next offer goes to the section with the most weeks for each line, counting half a line more
+// than it has, and within that section to whoever has the most weeks.
+fn Seating.share_in_proportion(edit self) {
+  var queues = @model.plan.sections.map(section => @members(section.name))
+  loop {
+    queues.retain(queue => not queue.is_empty())
+    at = queues.find_min_by(queue => {
+      weeks = @members(queue[0].section).sum(person => person.weeks)
+      -F64(weeks) / (F64(@lines(queue[0].section)) + 0.5)
+    }) else return
+
+    @offer(queues[at].remove(0).id)
+  }
+}
