@@ -52,7 +52,47 @@ pub Promise is Shown {
   }
 }
 
+// What each promise means, in the words of README.md. `is_kept` is proved to agree with it.
+pub spec fn Promise.is_honored(self, timed: Schedule, people: [Person]) -> Bool {
+  names = timed.reading()
+  match self {
+    :credit(terms) => timed.shows(terms.person)
+    :solo_card(terms) => is_on_card(timed, terms.person, terms.frames)
+    :own_line(terms) => is_on_card(timed, terms.person, 1) or is_on_line_alone(timed, terms.person)
+    :min_size(terms) => any name in names { name.id == terms.person and name.size >= terms.size }
+    :as_large_as(terms) => any name in names {
+      name.id == terms.person
+        and any other in names { other.id == terms.other and name.size >= other.size }
+    }
+    :before(terms) => any at, name in names {
+      name.id == terms.other and any ahead in 0..at { names[ahead].id == terms.person }
+    }
+    :first_in_section(terms) => any at, name in names {
+      name.id == terms.person
+        and every ahead in timed.cards.size..at { names[ahead].section != name.section }
+    }
+    :min_lines(terms) => timed.lines_of(terms.section) >= terms.lines
+      or every person in people { person.section != terms.section or timed.shows(person.id) }
+  }
+}
+
+spec fn is_on_card(timed: Schedule, id: Str, frames: Int) -> Bool {
+  any card in timed.cards { card.name.id == id and card.end - card.start >= frames }
+}
+
+spec fn is_on_line_alone(timed: Schedule, id: Str) -> Bool {
+  any line in timed.roll {
+    line.content is :names(row)
+      and row.columns == 1
+      and row.names.size == 1
+      and row.names[0].id == id
+  }
+}
+
 pub fn Promise.is_kept(self, timed: Schedule, people: [Person]) -> Bool {
+  claim if result { @is_honored(timed, people) }
+  claim if timed.shows_nobody_twice() and @is_honored(timed, people) { result }
+
   match self {
     :credit(terms) => position(timed, terms.person) is not none
     :solo_card(terms) => card_frames(timed, terms.person) >= terms.frames

@@ -46,27 +46,43 @@ pub spec fn Schedule.is_readable(self, timing: Timing) -> Bool {
   }
 }
 
-pub spec fn Schedule.shows(self, id: Text) -> Bool {
-  (any card in @cards { card.name.id == id }) or any line in @roll {
-    line.content is :names(row) and any name in row.names { name.id == id }
+pub spec fn Content.shown(self) -> [Name] {
+  if self is :names(row) { row.names } else { [] }
+}
+
+// Every name, in the order that the audience reads them: the cards, and then each row from left to
+// right.
+pub spec fn Schedule.reading(self) -> [Name] {
+  @cards.map(card => card.name) + @roll.flat_map(line => line.content.shown())
+}
+
+pub spec fn Schedule.shows(self, id: Str) -> Bool {
+  any name in @reading() { name.id == id }
+}
+
+pub spec fn Schedule.shows_nobody_twice(self) -> Bool {
+  names = @reading()
+  every later in 0..names.size {
+    every earlier in 0..later { names[earlier].id != names[later].id }
   }
+}
+
+// A section's lines of names. Headings and cards don't count.
+pub spec fn Schedule.lines_of(self, section: Str) -> Int {
+  @roll.count(line => any name in line.content.shown() { name.section == section })
 }
 
 pub fn Schedule.shown_ids(self) -> Set<Text> {
   claim every id: Text { result.has(id) == @shows(id) }
 
   var ids = Set<Text>()
-  for card in @cards { ids.add(card.name.id) }
-  for line in @roll {
-    :names(row) = line.content else continue
-    for name in row.names { ids.add(name.id) }
-  }
-
+  for name in @names() { ids.add(name.id) }
   ids
 }
 
-// Every name, in the order that the audience reads them.
 pub fn Schedule.names(self) -> List<read Name> {
+  claim result == @reading()
+
   var names = List<read Name>()
   for card in @cards { names.push(card.name) }
   for line in @roll {
