@@ -5,7 +5,7 @@ import json { Json }
 import ./award { award }
 import ./obstacle { Obstacle, Refusal }
 import ./plan { Person, Plan }
-import ./production { Production }
+import ./production { Production, is_valid }
 import ./promise { Promise }
 import ./roll { Roll }
 import ./schedule { Schedule, schedule }
@@ -45,6 +45,7 @@ spec fn are_kept_or_reported(
 
 // Fails with a `production.Mistake` if the plan and the people don't match up.
 pub fn allocate(plan: Plan, people: [Person]) -> Credits {
+  claim succeeds == is_valid(plan, people)
   claim if succeeds { result.schedule.is_in_time(plan.timing) }
   claim if succeeds { result.schedule.is_readable(plan.timing) }
   claim if succeeds {

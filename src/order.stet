@@ -10,17 +10,33 @@ type Progress = unseen | waiting | placed
 // An item that's waiting for those ahead of it. `followed` counts the rules that it has looked at.
 data Visit { item: Size, followed: Size = 0 }
 
+// The list has each item from 0 up to `count`, once.
+pub spec fn is_each_once(items: [Size], count: Int) -> Bool {
+  (every item in items { item < count })
+    and every item in 0..count { items.count(each => each == item) == 1 }
+}
+
 // Orders the items from 0 up to `count`, with the `favored` ones first. An item moves only to get
 // ahead of one that it has to precede. If the rules form a loop, this fails with its promises.
 pub fn put_in_order(count: Size, rules: [Precedence], favored: [Size] = []) -> List<Size> {
+  claim if succeeds { is_each_once(result, count) }
+
   var rules_for = List.filled(count, List<Precedence>())
   for rule in rules { rules_for[rule.later].push(rule) }
 
   var order = List<Size>(), progress = List.filled(count, Progress.unseen), path = List<Visit>()
-  for start in favored + List<Size>.filled_by(count, item => item) {
+  starts = favored + List<Size>.filled_by(count, item => item)
+  for at, start in starts {
+    invariant path.is_empty() and progress.size == count and lists_placed(order, progress)
+    invariant every done in 0..at { starts[done] < count and progress[starts[done]] is :placed }
+
     if progress[start] is :placed { continue }
     path.push(Visit { item: start })
     while path.pop() is some(visit) {
+      invariant progress.size == count and lists_placed(order, progress) and is_open(path, progress)
+      invariant every done in 0..at { starts[done] < count and progress[starts[done]] is :placed }
+      invariant if path.is_empty() { progress[start] is :placed } else { path[0].item == start }
+
       rule = rules_for[visit.item].get(visit.followed) else {
         progress[visit.item] = :placed
         order.push(visit.item)
@@ -37,7 +53,22 @@ pub fn put_in_order(count: Size, rules: [Precedence], favored: [Size] = []) -> L
     }
   }
 
+  prove every item in 0..count { starts[favored.size + item] == item }
   order
+}
+
+spec fn lists_placed(order: [Size], progress: [Progress]) -> Bool {
+  (every item in order { item < progress.size })
+    and every item, state in progress { order.count(each => each == item) == Int(state is :placed) }
+}
+
+// No item on the path is placed or repeated, and each is waiting for the next.
+spec fn is_open(path: [Visit], progress: [Progress]) -> Bool {
+  every at, visit in path {
+    visit.item < progress.size and progress[visit.item] is not :placed and every below in 0..at {
+      path[below].item != visit.item and progress.get(path[below].item) == :waiting
+    }
+  }
 }
 
 // The end of the path has led back to `repeated`.

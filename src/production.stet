@@ -17,6 +17,18 @@ pub type Production {
   people_by_id: Map<Text, Size>,
   sections_by_name: Map<Text, Size>,
 }
+  // An id stands for one person, and a name for one section.
+  claim every at, person in @people { @people_by_id.get(person.id) == at }
+  claim every id, at in @people_by_id { at < @people.size and @people[at].id == id }
+  claim every at, section in @plan.sections { @sections_by_name.get(section.name) == at }
+  // Each person's role has their own title and section.
+  claim every role in @roles { role.section < @plan.sections.size }
+  claim @role_of.size == @people.size and every at, person in @people {
+    @roles.get(@role_of[at]) is some(role)
+      and role.title == person.role
+      and @plan.sections.get(role.section) is some(section)
+      and section.name == person.section
+  }
 
 pub type Mistake =
   | repeated_id(Text)
@@ -37,19 +49,67 @@ pub Mistake is Shown {
   }
 }
 
+// The plan and the people match up, and all of the type fits on the screen.
+pub spec fn is_valid(plan: Plan, people: [Person]) -> Bool {
+  (every later in 0..people.size {
+    every earlier in 0..later { people[earlier].id != people[later].id }
+  })
+    and (every later in 0..plan.sections.size {
+      every earlier in 0..later { plan.sections[earlier].name != plan.sections[later].name }
+    })
+    and (every person in people { has_section(plan, person.section) })
+    and (every promise in plan.promises {
+      (every id in promise.people() {
+        any person in people { person.id == id }
+      }) and if promise is :min_lines(terms) { has_section(plan, terms.section) }
+    })
+    and type_fits_screen(plan)
+}
+
+spec fn has_section(plan: Plan, name: Str) -> Bool {
+  any section in plan.sections { section.name == name }
+}
+
+spec fn type_fits_screen(plan: Plan) -> Bool {
+  style = plan.style
+  tallest = max(max(style.name_size, style.card_size), max(style.role_size, style.section_size))
+  tallest <= plan.timing.screen_height
+    and every section in plan.sections { (section.name_size else 0) <= plan.timing.screen_height }
+}
+
 pub fn Production.new(take plan: Plan, take people: List<Person>) -> Production {
   claim if succeeds { result.plan == old plan and result.people == old people }
+  claim succeeds == is_valid(old plan, old people)
 
   check_sizes(plan)
 
   var people_by_id = Map<Text, Size>(), sections_by_name = Map<Text, Size>()
   for at, section in plan.sections {
+    invariant every name, found in sections_by_name {
+      found < at and plan.sections[found].name == name
+    }
+
+    invariant every done in 0..at { sections_by_name.get(plan.sections[done].name) == done }
+
     if sections_by_name.has(section.name) { fail Mistake.repeated_section(section.name) }
     sections_by_name[section.name] = at
   }
 
   var roles = List<Role>(), role_of = List<Size>(), roles_by_title = Map<(Size, Text), Size>()
   for at, person in people {
+    invariant every id, found in people_by_id { found < at and people[found].id == id }
+    invariant every done in 0..at { people_by_id.get(people[done].id) == done }
+    invariant every role in roles { role.section < plan.sections.size }
+    invariant every key, role in roles_by_title {
+      role < roles.size and roles[role].section == key.0 and roles[role].title == key.1
+    }
+
+    invariant role_of.size == at and every done in 0..at {
+      role_of[done] < roles.size
+        and roles[role_of[done]].title == people[done].role
+        and plan.sections[roles[role_of[done]].section].name == people[done].section
+    }
+
     if people_by_id.has(person.id) { fail Mistake.repeated_id(person.id) }
     people_by_id[person.id] = at
 
@@ -77,6 +137,8 @@ pub fn Production.new(take plan: Plan, take people: List<Person>) -> Production 
 }
 
 fn check_sizes(plan: Plan) {
+  claim succeeds == type_fits_screen(plan)
+
   style = plan.style
   var sizes: List<Positive> = [
     style.name_size,
