@@ -4,15 +4,16 @@
 import ./obstacle { Refusal }
 import ./order { Precedence, put_in_order }
 import ./production { Production }
-import ./roll { Run, name_of }
+import ./running_order { RunningOrder }
 import ./schedule { UntimedCard }
 import ./sizes { Parity, raise_to_parity }
 import ./timing { Positive }
+import ./typeset { name_of }
 
 // Everyone is on one card or in one run, whether or not they'll get a seat.
 pub data Arrangement {
   cards: List<UntimedCard>,
-  runs: List<Run>,
+  order: RunningOrder,
   rules: List<Precedence>,  // within a role, or among the cards
 }
 
@@ -50,34 +51,21 @@ pub fn arrange(production: Production, promises: [Size]) -> Arrangement {
   // Lines alone head their role, so that everyone who has no promise is in its last run.
   favored = demands.cards.keys()
     + List<Size>.filled_by(sizes.size, person => person).filter(person => is_alone[person])
-  var cards = List<UntimedCard>(), runs = List<Run>()
-  var runs_by_role = List.filled(production.roles.size, List<Run>())
-  for person in put_in_order(sizes.size, rules.people, favored) {
+  people = put_in_order(sizes.size, rules.people, favored)
+  roles = put_in_order(production.roles.size, rules.roles)
+  sections = put_in_order(production.plan.sections.size, rules.sections)
+
+  var cards = List<UntimedCard>(), order = RunningOrder.new(production, sections, roles)
+  for person in people {
     size = sizes[person]
     if demands.cards.get(person) is some(card) {
       cards.push(UntimedCard { name: name_of(production, person, size), frames: card.frames })
     } else {
-      role = production.role_of[person]
-      join(edit runs_by_role[role], Run {
-        role,
-        size,
-        people: [person],
-        is_own_line: is_alone[person],
-      })
+      order.add(person, size, is_alone[person])
     }
   }
 
-  for role in running_order(production, rules) { runs.extend(runs_by_role[role]) }
-  Arrangement { cards, runs, rules: rules.people }
-}
-
-// Adds a run to a role's, as part of the last one if they can share lines.
-fn join(edit runs: List<Run>, take run: Run) {
-  if not run.is_own_line and runs.last() is some(last) and not last.is_own_line {
-    runs[runs.size - 1].people.extend(run.people)
-  } else {
-    runs.push(run)
-  }
+  Arrangement { cards, order, rules: rules.people }
 }
 
 fn find_demands(production: Production, promises: [Size]) -> Demands {
@@ -168,14 +156,4 @@ fn Rules.add_within_roll(edit self, production: Production, rule: Precedence) {
   } else {
     @people.push(rule)
   }
-}
-
-// Returns the roles, section by section.
-fn running_order(production: Production, rules: Rules) -> List<Size> {
-  var by_section = List.filled(production.plan.sections.size, List<Size>())
-  for role in put_in_order(production.roles.size, rules.roles) {
-    by_section[production.roles[role].section].push(role)
-  }
-
-  put_in_order(by_section.size, rules.sections).flat_map(section => by_section[section])
 }

@@ -12,6 +12,7 @@ import ./schedule { Schedule, schedule }
 import ./secure { find_refusals, secure }
 import ./tighten { choose_columns }
 import ./timing { Positive }
+import ./typeset { typeset }
 
 pub data Omission { person: Person, reason: Obstacle }
 
@@ -65,7 +66,7 @@ pub fn allocate(plan: Plan, people: [Person]) -> Credits {
   award(production, edit reserved.roll)
 
   columns = choose_columns(production, reserved.roll)
-  timed = schedule(plan.timing, reserved.cards, reserved.roll.lines(columns))
+  timed = schedule(plan.timing, reserved.cards, typeset(reserved.roll, columns))
   Credits {
     shares: find_shares(production, reserved.roll, columns),
     conflicts: find_conflicts(plan.promises, people, refusals, timed),
@@ -78,7 +79,7 @@ fn find_shares(production: Production, roll: Roll, columns: [Positive]) -> List<
   List.filled_by(columns.size, at => Share {
     section: production.plan.sections[at].name,
     columns: columns[at],
-    lines: roll.names_extent(at, columns[at]).lines,
+    lines: roll.shown_lines(at, columns[at]),
     credited: production.members[at].count(person => not roll.is_waiting(person)),
     submitted: production.members[at].size,
   })

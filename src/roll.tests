@@ -1,5 +1,7 @@
 import ./plan { Section }
+import ./production { Production }
 import ./samples { outline, person, plan_of }
+import ./typeset { typeset }
 
 // Art has three artists and a lead, and then a vendor has two artists and one line.
 fn studio() -> Production {
@@ -17,12 +19,9 @@ fn studio() -> Production {
 }
 
 fn empty_roll(production: Production, room: Size) -> Roll {
-  runs: List<Run> = [
-    Run { role: 0, size: 8, people: [0, 1, 2] },
-    Run { role: 1, size: 8, people: [3] },
-    Run { role: 2, size: 8, people: [4, 5] },
-  ]
-  Roll.new(production, runs, room)
+  var order = RunningOrder.new(production, [0, 1], [0, 1, 2])
+  for at in 0..6 { order.add(at, 8, false) }
+  Roll.new(order, room)
 }
 
 test "a seat costs a line and its headings, or nothing in a line that has space" {
@@ -34,7 +33,7 @@ test "a seat costs a line and its headings, or nothing in a line that has space"
   }
 
   expect heights == [30, 30, 40, 60, 90]
-  expect roll.lines([2, 1]).sum(line => line.gap + line.size) == 90
+  expect typeset(roll, [2, 1]).sum(line => line.gap + line.size) == 90
 }
 
 test "a full roll refuses a new line, and still fills an open one" {
@@ -58,6 +57,6 @@ test "lines are in running order, with no heading for a role that has nobody" {
   production = studio()
   var roll = empty_roll(production, 1000)
   for at in [5, 2, 1, 0] { expect roll.seat(at) is none }
-  expect outline(roll.lines([2, 1]).map(line => line.content))
+  expect outline(typeset(roll, [2, 1]).map(line => line.content))
     == "ART / Artist: / a b / c / FX / Artist: / f"
 }

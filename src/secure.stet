@@ -76,12 +76,12 @@ fn refusal_of(production: Production, promises: [Size]) -> Refusal? {
 }
 
 fn reserve(production: Production, promises: [Size], filling: Filling) -> Reservation {
-  Arrangement { cards, runs, rules } = arrange(production, promises)
+  Arrangement { cards, order, rules } = arrange(production, promises)
   timing = production.plan.timing
   card_frames = cards.sum(card => card.frames)
   if card_frames > timing.frames { fail Refusal { reason: :no_room } }
 
-  var roll = Roll.new(production, runs, timing.room(card_frames), rules)
+  var roll = Roll.new(order, timing.room(card_frames), rules)
   var promised = List<Size>()
   for at in promises {
     for id in production.plan.promises[at].people() { promised.push(production.person_at(id)) }
@@ -125,7 +125,7 @@ fn queue_for_lines(
   for person in waiting { role_sizes[production.role_of[person]] += 1 }
   waiting.sorted_by(person => {
     role = production.role_of[person]
-    (not roll.has_heading[role], -role_sizes[role], role)
+    (not roll.has_heading(role), -role_sizes[role], role)
   })
 }
 
@@ -144,7 +144,7 @@ fn reserve_lines(
   var obstacle: Obstacle? = none
   for person in queue {
     if roll.line_counts[section] >= lines { return }
-    needs_heading = not roll.has_heading[production.role_of[person]]
+    needs_heading = not roll.has_heading(production.role_of[person])
     if may_hold and needs_heading and obstacle is none and roll.hold_lines(section, lines) {
       return
     }

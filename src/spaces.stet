@@ -1,41 +1,58 @@
 // Fills the empty spaces in shared lines that a promise of order has put ahead of a line alone.
 
-import ./roll { Run }
+import ./running_order { Run }
 import ./timing { Positive }
 
-// Moves each name up to the first space in its role that it may take, which can leave a run empty.
-// `leaders` has, for each person, those in their role who were promised a place ahead of them. A
-// name also stays where it is if moving it would leave fewer than `min_lines`.
+// Moves each name of a role up to the first space that it may take, which can leave a run empty.
+// `leaders` has, for each person, those in their role who were promised a place ahead of them. Each
+// line that this saves comes out of `spare_lines`, and once those are gone, a name stays where it
+// is if moving it would save another.
 pub fn fill_spaces(
   runs: [Run],
   columns: Positive,
   leaders: [List<Size>],
-  min_lines: Size,
+  edit spare_lines: Size,
 ) -> List<Run> {
-  var lines = runs.sum(run => run.people.size.ceil_div(columns))
-  var filled = List<Run>(), run_of = Map<Size, Size>()
-  var open = List<Size>()  // this role's earlier runs that still have a space, in order
-  for at, run in runs {
-    if at > 0 and runs[at - 1].role != run.role { open.clear() }
-    filled.push(Run { ..run, people: [] })
-    var staying = run.people.size
-    for person in run.people {
-      earliest = leaders[person].map(leader => run_of[leader]).max() else 0
-      next = open.partition_point(each => each < earliest)
-      saves_line = (staying - 1) % columns == 0
-      moves = not run.is_own_line and next < open.size and not (saves_line and lines <= min_lines)
-      target = if moves { open[next] } else { at }
-      filled[target].people.push(person)
-      run_of[person] = target
-      if not moves { continue }
+  var filler = Filler { columns, spare_lines }
+  for run in runs { filler.add(run, leaders) }
+  spare_lines = filler.spare_lines
+  filler.runs
+}
 
+type Filler {
+  columns: Positive,
+  spare_lines: Size,
+  runs: List<Run> = [],
+  run_of: Map<Size, Size> = Map(),
+  open: List<Size> = [],  // the runs that still have a space, in order
+}
+
+fn Filler.add(edit self, run: Run, leaders: [List<Size>]) {
+  var rest = Run { ..run, people: [] }, staying = run.people.size
+  for person in run.people {
+    saves_line = (staying - 1) % @columns == 0
+    may_move = not run.is_own_line and not (saves_line and @spare_lines == 0)
+    if may_move and @move_up(person, leaders[person]) {
       staying -= 1
-      if saves_line { lines -= 1 }
-      if not filled[target].has_space(columns) { _ = open.remove(next) }
+      if saves_line { @spare_lines -= 1 }
+    } else {
+      rest.people.push(person)
+      @run_of[person] = @runs.size
     }
-
-    if filled[at].has_space(columns) { open.push(at) }
   }
 
-  filled
+  if rest.has_space(@columns) { @open.push(@runs.size) }
+  @runs.push(rest)
+}
+
+// Returns false if every space is ahead of one of their leaders.
+fn Filler.move_up(edit self, person: Size, leaders: [Size]) -> Bool {
+  earliest = leaders.map(leader => @run_of[leader]).max() else 0
+  next = @open.partition_point(each => each < earliest)
+  target = @open.get(next) else return false
+
+  @runs[target].people.push(person)
+  @run_of[person] = target
+  if not @runs[target].has_space(@columns) { _ = @open.remove(next) }
+  true
 }

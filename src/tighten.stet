@@ -5,6 +5,7 @@ import ./production { Production }
 import ./roll { Roll }
 import ./timing { Positive }
 
+// `height` counts each line of names as a shared one, since the rest is the same in every layout.
 data Layout { columns: Positive, height: Int }
 
 // Returns the number of columns for each section.
@@ -32,9 +33,9 @@ fn useful_layouts(production: Production, roll: Roll, at: Size) -> List<Layout> 
   section = production.plan.sections[at]
   var layouts = List<Layout>()
   for columns in section.columns.sorted() {
-    extent = roll.names_extent(at, columns)
-    if section.allowance is some(most) and extent.lines > most { continue }
-    layouts.push(Layout { columns, height: extent.height })
+    lines = roll.shown_lines(at, columns)
+    if section.allowance is some(most) and lines > most { continue }
+    layouts.push(Layout { columns, height: lines * roll.shared_line_height(at) })
   }
 
   layouts.dedup_by(layout => layout.height)
