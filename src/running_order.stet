@@ -15,7 +15,19 @@ pub fn Run.has_space(self, columns: Positive) -> Bool { @people.size % @columns(
 
 pub fn Run.lines(self, columns: Positive) -> Size { @people.size.ceil_div(@columns(columns)) }
 
-pub fn count_lines(runs: [Run], columns: Positive) -> Int { runs.sum(run => run.lines(columns)) }
+pub fn count_lines(runs: [Run], columns: Positive) -> Int {
+  claim result == lines_in(runs, columns)
+
+  runs.sum(run => run.lines(columns))
+}
+
+pub spec fn lines_in(runs: [Run], columns: Positive) -> Int { runs.sum(run => run.lines(columns)) }
+
+pub spec fn times_in(runs: [Run], person: Size) -> Int {
+  runs.sum(run => run.people.count(each => each == person))
+}
+
+pub spec fn headcount(runs: [Run]) -> Int { runs.sum(run => run.people.size) }
 
 // The runs are as they stand before any spaces are filled.
 pub type RunningOrder {

@@ -1,6 +1,9 @@
 // Fills the empty spaces in shared lines that a promise of order has put ahead of a line alone.
 
-import ./running_order { Run }
+part proofs/spaces
+
+import ./packing { Packing, pack }
+import ./running_order { Run, lines_in, headcount, times_in }
 import ./timing { Positive }
 
 // Moves each name of a role up to the first space that it may take, which can leave a run empty.
@@ -13,10 +16,45 @@ pub fn fill_spaces(
   leaders: [List<Size>],
   edit spare_lines: Size,
 ) -> List<Run> {
+  claim is_refilled(result, runs)
+  claim lines_in(result, columns) == lines_in(runs, columns) - (old spare_lines - spare_lines)
+  claim spare_lines <= old spare_lines
+  claim if spare_lines > 0 or old spare_lines >= lines_in(runs, columns) {
+    lines_in(result, columns) == pack(runs, columns, leaders).lines
+  }
+
   var filler = Filler { columns, spare_lines }
-  for run in runs { filler.add(run, leaders) }
+  for at, run in runs {
+    invariant filler.columns == columns and is_refilled(filler.runs, runs[..at])
+    invariant filler.spare_lines <= spare_lines
+    invariant lines_in(filler.runs, columns)
+      == lines_in(runs[..at], columns) - (spare_lines - filler.spare_lines)
+    invariant if filler.spare_lines > 0 or spare_lines >= lines_in(runs, columns) {
+      filler.follows(pack(runs[..at], columns, leaders), 0, 1)
+    }
+
+    prove lines_in(runs, columns) >= lines_in(runs[..at], columns) + run.lines(columns)
+    prove lines_in(filler.runs, columns) >= 0
+    filler.add(run, leaders, proof_only(pack(runs[..at], columns, leaders)))
+  }
+
   spare_lines = filler.spare_lines
   filler.runs
+}
+
+// The same people are in the same runs, except that they may have moved between shared ones.
+pub spec fn is_refilled(filled: [Run], runs: [Run]) -> Bool {
+  has_same_runs(filled, runs)
+    and headcount(filled) == headcount(runs)
+    and every person: Size { times_in(filled, person) == times_in(runs, person) }
+}
+
+pub spec fn has_same_runs(filled: [Run], runs: [Run]) -> Bool {
+  filled.size == runs.size and every at, run in runs {
+    filled[at].size == run.size
+      and filled[at].is_own_line == run.is_own_line
+      and if run.is_own_line { filled[at].people == run.people }
+  }
 }
 
 type Filler {
@@ -24,15 +62,68 @@ type Filler {
   spare_lines: Size,
   runs: List<Run> = [],
   run_of: Map<Size, Size> = Map(),
-  open: List<Size> = [],  // the runs that still have a space, in order
+  open: List<Size> = [],
 }
+  // `open` has the runs that still have a space, in order.
+  claim every at in @open { at < @runs.size and @runs[at].has_space(@columns) }
+  claim every at, run in @runs {
+    if run.has_space(@columns) { @open.has(at) }
+  }
+  claim every later in 0..@open.size {
+    every earlier in 0..later { @open[earlier] < @open[later] }
+  }
 
-fn Filler.add(edit self, run: Run, leaders: [List<Size>]) {
+fn Filler.add(edit self, run: Run, leaders: [List<Size>], start: ProofOnly<Packing>) {
+  claim @columns == old @columns and @spare_lines <= old @spare_lines
+  claim has_same_runs(@runs, old @runs + [run])
+  claim headcount(@runs) == headcount(old @runs) + run.people.size
+  claim every person: Size {
+    times_in(@runs, person)
+      == times_in(old @runs, person) + run.people.count(each => each == person)
+  }
+
+  claim lines_in(@runs, @columns)
+    == lines_in(old @runs, @columns) + run.lines(@columns) - (old @spare_lines - @spare_lines)
+  claim if (old self).follows(start, 0, 1)
+      and (@spare_lines > 0 or old @spare_lines >= run.lines(@columns)) {
+    @follows(start.with_run(run, @columns, leaders), 0, 1)
+  }
+
   var rest = Run { ..run, people: [] }, staying = run.people.size
-  for person in run.people {
+  spec width = run.columns(@columns)
+  for at, person in run.people {
+    invariant @columns == old @columns and @spare_lines <= old @spare_lines
+    invariant rest.size == run.size and rest.is_own_line == run.is_own_line
+    invariant if run.is_own_line { rest.people == run.people[..at] }
+    invariant has_same_runs(@runs, old @runs)
+    invariant staying == rest.people.size + run.people.size - at
+    invariant headcount(@runs) + rest.people.size == headcount(old @runs) + at
+    invariant every other: Size {
+      times_in(@runs, other) + rest.people.count(each => each == other)
+        == times_in(old @runs, other) + run.people[..at].count(each => each == other)
+    }
+
+    invariant lines_in(@runs, @columns) == lines_in(old @runs, @columns)
+    invariant staying.ceil_div(width) == run.lines(@columns) - (old @spare_lines - @spare_lines)
+    invariant if (old self).follows(start, 0, 1)
+        and (@spare_lines > 0 or old @spare_lines >= run.lines(@columns)) {
+      @follows(
+        start.with_people(run.people[..at], run.is_own_line, @columns, leaders),
+        rest.people.size,
+        width,
+      )
+    }
+
+    spec packed = start.with_people(run.people[..at], run.is_own_line, @columns, leaders)
+    prove identical(
+      start.with_people(run.people[..at + 1], run.is_own_line, @columns, leaders),
+      packed.with_person(person, run.is_own_line, @columns, leaders.get(person) else []),
+    )
+    proof one_more(staying - 1, width)
+    proof one_more(rest.people.size, width)
     saves_line = (staying - 1) % @columns == 0
     may_move = not run.is_own_line and not (saves_line and @spare_lines == 0)
-    if may_move and @move_up(person, leaders[person]) {
+    if may_move and @move_up(person, leaders[person], proof_only(packed)) {
       staying -= 1
       if saves_line { @spare_lines -= 1 }
     } else {
@@ -46,11 +137,45 @@ fn Filler.add(edit self, run: Run, leaders: [List<Size>]) {
 }
 
 // Returns false if every space is ahead of one of their leaders.
-fn Filler.move_up(edit self, person: Size, leaders: [Size]) -> Bool {
+fn Filler.move_up(edit self, person: Size, leaders: [Size], packed: ProofOnly<Packing>) -> Bool {
+  claim result or identical(self, old self)
+  claim @columns == old @columns and @spare_lines == old @spare_lines
+  claim has_same_runs(@runs, old @runs)
+  claim headcount(@runs) == headcount(old @runs) + Int(result)
+  claim every other: Size {
+    times_in(@runs, other) == times_in(old @runs, other) + Int(result and other == person)
+  }
+
+  claim lines_in(@runs, @columns) == lines_in(old @runs, @columns)
+  claim if (old self).has_places_of(packed) {
+    result == (packed.first_space(leaders, @runs.size) < @runs.size)
+      and if result {
+        @has_places_of(packed.with_person(person, false, @columns, leaders))
+      }
+  }
+
   earliest = leaders.map(leader => @run_of[leader]).max() else 0
   next = @open.partition_point(each => each < earliest)
+  prove every run in @runs {
+    (spaces_in(run.people.size, run.columns(@columns)) > 0) == run.has_space(@columns)
+  } by {
+    one_more(run.people.size, run.columns(@columns))
+  }
+
+  prove if @has_places_of(packed) {
+    every at in 0..@runs.size {
+      packed.has_space_for(leaders, at) == (at >= earliest and @runs[at].has_space(@columns))
+    }
+  }
+
+  prove every at in @open { at < earliest or (next < @open.size and at >= @open[next]) }
+  prove if @has_places_of(packed) {
+    packed.first_space(leaders, @runs.size) == (@open.get(next) else @runs.size)
+  }
+
   target = @open.get(next) else return false
 
+  proof one_more(@runs[target].people.size, @columns)
   @runs[target].people.push(person)
   @run_of[person] = target
   if not @runs[target].has_space(@columns) { _ = @open.remove(next) }

@@ -1,0 +1,195 @@
+part of packing
+
+spec fn Packing.is_sound(self, columns: Positive) -> Bool {
+  0 <= @own_spaces < columns and every count in @spaces { count >= 0 }
+}
+
+proof fn run_adds_up(
+  start: Packing,
+  people: [Size],
+  is_own_line: Bool,
+  columns: Positive,
+  leaders: [List<Size>],
+) {
+  require start.is_sound(columns)
+
+  spec packed = start.with_people(people, is_own_line, columns, leaders)
+  claim packed.is_sound(columns) and packed.spaces.sum() <= start.spaces.sum()
+  claim if is_own_line { packed.own_spaces == start.own_spaces }
+  claim (packed.lines - start.lines) * columns
+    == (if is_own_line { people.size * columns } else { people.size })
+      + packed.spaces.sum()
+      + packed.own_spaces
+      - start.spaces.sum()
+      - start.own_spaces
+
+  decreases people.size
+
+  if people.size > 0 {
+    run_adds_up(start, people[..people.size - 1], is_own_line, columns, leaders)
+  }
+}
+
+proof fn is_not_placed(runs: [Run], person: Size, columns: Positive, leaders: [List<Size>]) {
+  require every run in runs { not run.people.has(person) }
+  claim pack(runs, columns, leaders).place_of(person) == 0
+
+  if runs.last() is some(run) {
+    earlier = runs[..runs.size - 1]
+    is_not_placed(earlier, person, columns, leaders)
+    keeps_place(
+      pack(earlier, columns, leaders),
+      run.people,
+      person,
+      run.is_own_line,
+      columns,
+      leaders,
+    )
+  }
+}
+
+proof fn keeps_place(
+  start: Packing,
+  people: [Size],
+  person: Size,
+  is_own_line: Bool,
+  columns: Positive,
+  leaders: [List<Size>],
+) {
+  require not people.has(person)
+  claim start.with_people(people, is_own_line, columns, leaders).place_of(person)
+    == start.place_of(person)
+  decreases people.size
+
+  if people.size > 0 {
+    keeps_place(start, people[..people.size - 1], person, is_own_line, columns, leaders)
+  }
+}
+
+// The first run that has a space for anyone, or else the current one.
+spec fn Packing.front(self) -> Int { @first_space([], @spaces.size) }
+
+// `fuller` has packed the same names as `plain`, and some that have no leaders. Those went to the
+// front, so the two only differ up to there.
+spec fn is_in_step(fuller: Packing, plain: Packing, front: Int) -> Bool {
+  fuller.spaces.size == plain.spaces.size
+    and 0 <= front <= plain.spaces.size
+    and (every at in 0..plain.spaces.size {
+      if at < front {
+        fuller.spaces[at] == 0
+      } else if at == front {
+        fuller.spaces[at] <= plain.spaces[at]
+      } else {
+        fuller.spaces[at] == plain.spaces[at]
+      }
+    })
+    and (every person: Size {
+      max(fuller.place_of(person), front) == max(plain.place_of(person), front)
+    })
+    and if front < plain.spaces.size {
+      fuller.lines == plain.lines and fuller.own_spaces == plain.own_spaces
+    } else {
+      fuller.lines > plain.lines
+        or (fuller.lines == plain.lines and fuller.own_spaces <= plain.own_spaces)
+    }
+}
+
+proof fn keeps_in_step(
+  start: Packing,
+  people: [Size],
+  extra: Size,
+  columns: Positive,
+  leaders: [List<Size>],
+) {
+  require start.is_sound(columns)
+    and start.place_of(extra) == 0
+    and (leaders.get(extra) else []).is_empty()
+
+  spec fuller = start.with_people(people, false, columns, leaders)
+  spec plain = start.with_people(people.filter(each => each != extra), false, columns, leaders)
+  claim is_in_step(fuller, plain, fuller.front())
+
+  decreases people.size
+
+  if people.last() is some(person) {
+    earlier = people[..people.size - 1]
+    others = earlier.filter(each => each != extra)
+    keeps_in_step(start, earlier, extra, columns, leaders)
+    run_adds_up(start, earlier, false, columns, leaders)
+    run_adds_up(start, others, false, columns, leaders)
+    run_adds_up(start, people, false, columns, leaders)
+    keeps_place(start, others, extra, false, columns, leaders)
+    was_fuller = start.with_people(earlier, false, columns, leaders)
+    was_plain = start.with_people(others, false, columns, leaders)
+    if person == extra {
+      prove people.filter(each => each != extra) == others
+      extra_step(was_fuller, was_plain, extra, columns, leaders.get(extra) else [])
+    } else {
+      prove people.filter(each => each != extra) == others + [person]
+      prove identical(
+        plain,
+        was_plain.with_person(person, false, columns, leaders.get(person) else []),
+      )
+      shared_step(was_fuller, was_plain, person, columns, leaders.get(person) else [])
+    }
+
+    move_front(fuller, plain, was_fuller.front(), columns)
+  } else {
+    prove start.front() == start.first_space([], start.spaces.size)
+    prove every at in 0..start.front() { not start.has_space_for([], at) and start.spaces[at] == 0 }
+  }
+}
+
+proof fn extra_step(
+  fuller: Packing,
+  plain: Packing,
+  extra: Size,
+  columns: Positive,
+  leaders: [Size],
+) {
+  require fuller.is_sound(columns)
+    and plain.is_sound(columns)
+    and is_in_step(fuller, plain, fuller.front())
+  require plain.place_of(extra) == 0 and leaders.is_empty()
+  claim is_in_step(fuller.with_person(extra, false, columns, leaders), plain, fuller.front())
+
+  prove fuller.first_space(leaders, fuller.spaces.size) == fuller.front()
+}
+
+proof fn shared_step(
+  fuller: Packing,
+  plain: Packing,
+  person: Size,
+  columns: Positive,
+  leaders: [Size],
+) {
+  require fuller.is_sound(columns)
+    and plain.is_sound(columns)
+    and is_in_step(fuller, plain, fuller.front())
+  claim is_in_step(
+    fuller.with_person(person, false, columns, leaders),
+    plain.with_person(person, false, columns, leaders),
+    fuller.front(),
+  )
+
+  (front, end) = (fuller.front(), fuller.spaces.size)
+  (a, b) = (fuller.first_space(leaders, end), plain.first_space(leaders, end))
+  prove every at in front..end {
+    fuller.has_space_for(leaders, at) == plain.has_space_for(leaders, at)
+  }
+
+  prove a >= front
+  prove if b < front and front < end { fuller.has_space_for(leaders, front) }
+  prove a == max(b, front)
+}
+
+proof fn move_front(fuller: Packing, plain: Packing, front: Int, columns: Positive) {
+  require fuller.is_sound(columns) and is_in_step(fuller, plain, front)
+  claim is_in_step(fuller, plain, fuller.front())
+
+  prove every at in 0..fuller.front() {
+    not fuller.has_space_for([], at) and fuller.spaces[at] == 0
+  }
+
+  prove front <= fuller.front()
+}
