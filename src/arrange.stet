@@ -2,7 +2,7 @@
 // there's time for that is decided later.
 
 import ./obstacle { Refusal }
-import ./order { Precedence, put_in_order }
+import ./order { Precedence, is_next_once, put_in_order }
 import ./production { Production }
 import ./running_order { RunningOrder }
 import ./schedule { UntimedCard }
@@ -17,6 +17,14 @@ pub data Arrangement {
   rules: List<Precedence>,  // within a role, or among the cards
 }
 
+// The cards are for just those people who aren't in the running order, with one for each.
+pub spec fn are_the_rest(cards: [UntimedCard], order: RunningOrder) -> Bool {
+  people = order.production.people
+  (every card in cards { card.name.is_among(people) }) and every at, person in people {
+    cards.count(card => card.name.id == person.id) == Int(order.run_of[at] is none)
+  }
+}
+
 // `promise` is the first that asks for the card.
 data CardDemand { frames: Positive, promise: Size }
 
@@ -29,6 +37,13 @@ data Demands {
   precedences: List<Precedence> = [],
 }
 
+// Each demand for a line alone or a size comes from a promise to that person.
+spec fn Demands.are_promised(self, production: Production) -> Bool {
+  (every person in @own_lines { production.may_stand_alone(person) })
+    and (every demand in @min_sizes { production.may_stand_alone(demand.0) })
+    and every parity in @parities { production.may_stand_alone(parity.person) }
+}
+
 data Rules {
   sections: List<Precedence> = [],
   roles: List<Precedence> = [],   // within a section
@@ -37,16 +52,13 @@ data Rules {
 
 // `promises` are positions in the plan's list.
 pub fn arrange(production: Production, promises: [Size]) -> Arrangement {
+  claim if succeeds { identical(result.order.production, production) }
+  claim if succeeds { are_the_rest(result.cards, result.order) }
+
   demands = find_demands(production, promises)
   sizes = type_sizes(production, demands)
   rules = rules_by_level(production, demands)
-
-  // Larger type wouldn't fit in a column.
-  var is_alone = List.filled_by(
-    sizes.size,
-    person => sizes[person] > production.name_size(production.section_of(person)),
-  )
-  for person in demands.own_lines { is_alone[person] = true }
+  is_alone = find_lines_alone(production, demands, sizes)
 
   // Lines alone head their role, so that everyone who has no promise is in its last run.
   favored = demands.cards.keys()
@@ -56,11 +68,21 @@ pub fn arrange(production: Production, promises: [Size]) -> Arrangement {
   sections = put_in_order(production.plan.sections.size, rules.sections)
 
   var cards = List<UntimedCard>(), order = RunningOrder.new(production, sections, roles)
-  for person in people {
+  for done, person in people {
+    invariant identical(order.production, production)
+    invariant every card in cards { card.name.is_among(production.people) }
+    invariant every at, each in production.people {
+      cards.count(card => card.name.id == each.id) + Int(order.run_of[at] is not none)
+        == people[..done].count(other => other == at)
+    }
+
+    proof is_next_once(people, done, sizes.size)
     size = sizes[person]
     if demands.cards.get(person) is some(card) {
       cards.push(UntimedCard { name: name_of(production, person, size), frames: card.frames })
     } else {
+      prove if is_alone[person] { production.may_stand_alone(person) }
+      prove is_alone[person] or size == production.name_size(production.section_of(person))
       order.add(person, size, is_alone[person])
     }
   }
@@ -68,7 +90,25 @@ pub fn arrange(production: Production, promises: [Size]) -> Arrangement {
   Arrangement { cards, order, rules: rules.people }
 }
 
+// Whether each person would have a line alone. Larger type wouldn't fit in a column.
+fn find_lines_alone(production: Production, demands: Demands, sizes: [Positive]) -> List<Bool> {
+  claim result.size == sizes.size and every person, size in sizes {
+    result[person]
+      == (demands.own_lines.has(person)
+        or size > production.name_size(production.section_of(person)))
+  }
+
+  var is_alone = List.filled_by(
+    sizes.size,
+    person => sizes[person] > production.name_size(production.section_of(person)),
+  )
+  for person in demands.own_lines { is_alone[person] = true }
+  is_alone
+}
+
 fn find_demands(production: Production, promises: [Size]) -> Demands {
+  claim result.are_promised(production)
+
   var demands = Demands {}, leaders = List<(Size, Size)>()
   for at in promises {
     match production.plan.promises[at] {
@@ -106,6 +146,21 @@ fn find_demands(production: Production, promises: [Size]) -> Demands {
 }
 
 fn type_sizes(production: Production, demands: Demands) -> List<Positive> {
+  proved require demands.are_promised(production)
+  claim if succeeds {
+    result.size == production.people.size and every person, size in result {
+      demands.cards.has(person)
+        or production.may_stand_alone(person)
+        or size == production.name_size(production.section_of(person))
+    }
+  }
+
+  claim if succeeds {
+    every person, size in result {
+      demands.cards.has(person) or size >= production.name_size(production.section_of(person))
+    }
+  }
+
   var sizes = production.role_of.map(role => production.name_size(production.roles[role].section))
   for person, _ in demands.cards { sizes[person] = production.plan.style.card_size }
   for (person, size) in demands.min_sizes {

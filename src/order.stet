@@ -16,6 +16,15 @@ pub spec fn is_each_once(items: [Size], count: Int) -> Bool {
     and every item in 0..count { items.count(each => each == item) == 1 }
 }
 
+pub proof fn is_next_once(items: [Size], at: Size, count: Int) {
+  require is_each_once(items, count) and at < items.size
+  claim items[at] < count and items[..at].count(each => each == items[at]) == 0
+
+  item = items[at]
+  prove items.count(each => each == item) == 1
+  prove items == items[..at] + [item] + items[at + 1..]
+}
+
 // Orders the items from 0 up to `count`, with the `favored` ones first. An item moves only to get
 // ahead of one that it has to precede. If the rules form a loop, this fails with its promises.
 pub fn put_in_order(count: Size, rules: [Precedence], favored: [Size] = []) -> List<Size> {

@@ -138,6 +138,11 @@ pub proof fn one_more_name(
   fuller = start.with_people(more[last].people, false, columns, leaders)
   run_adds_up(start, more[last].people, false, columns, leaders)
   prove pack(more, columns, leaders).lines == fuller.lines and fuller.lines >= lines
+  prove if fuller.lines != lines {
+    fuller.front() == last and every count in fuller.spaces { count == 0 }
+  }
+
+  prove if fuller.lines != lines { fuller.spaces.sum() == 0 }
   prove fuller.lines == lines or pack(more, columns, leaders).spaces.sum() < columns
   prove fuller.lines * columns > places_taken(runs, columns)
   prove fuller.lines == lines or (fuller.lines - 1) * columns <= places_taken(runs, columns)

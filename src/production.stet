@@ -153,11 +153,18 @@ fn check_sizes(plan: Plan) {
 }
 
 pub fn Production.person_at(self, id: Str) -> Size {
+  claim result < @people.size and @people[result].id == id
+
   @people_by_id.get(id) else panic("the ids in promises were checked")
 }
 
 pub fn Production.section_at(self, name: Str) -> Size {
   @sections_by_name.get(name) else panic("the sections in promises were checked")
+}
+
+pub spec fn Production.may_stand_alone(self, person: Size) -> Bool {
+  @people.get(person) is some(holder)
+    and any promise in @plan.promises { promise.may_set_apart(holder.id) }
 }
 
 pub fn Production.section_of(self, person: Size) -> Size { @roles[@role_of[person]].section }

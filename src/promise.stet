@@ -37,6 +37,16 @@ pub fn Promise.people(self) -> List<Str> {
   }
 }
 
+// Whether a promise can give this person a line alone. Type above the section's size takes one too.
+pub spec fn Promise.may_set_apart(self, id: Str) -> Bool {
+  match self {
+    :own_line(terms) => terms.person == id
+    :min_size(terms) => terms.person == id
+    :as_large_as(terms) => terms.person == id
+    else => false
+  }
+}
+
 pub Promise is Shown {
   fn text(self) -> Text {
     match self {

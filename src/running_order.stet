@@ -1,5 +1,6 @@
 // Where each person would stand in the roll, whether or not they'll get a seat.
 
+import ./order { is_each_once }
 import ./production { Production }
 import ./timing { Positive }
 
@@ -37,6 +38,42 @@ pub type RunningOrder {
   pub readonly runs: List<List<Run>>,    // for each role
   pub readonly run_of: List<Size?>,      // for each person, among their role's
 }
+  // Each section is there once, and each role once, in its own section.
+  claim is_each_once(@sections, @production.plan.sections.size)
+  claim @roles.size == @production.plan.sections.size and every section, roles in @roles {
+    every role in roles {
+      role < @production.roles.size and @production.roles[role].section == section
+    }
+  }
+  claim every at, role in @production.roles {
+    @roles.get(role.section) is some(roles) and roles.count(each => each == at) == 1
+  }
+  // A person is in one run at most, which is in their own role.
+  claim @runs.size == @production.roles.size and @run_of.size == @production.people.size
+  claim every role, runs in @runs {
+    every at, run in runs {
+      every person in run.people {
+        person < @run_of.size and @production.role_of.get(person) == role and @run_of[person] == at
+      }
+    }
+  }
+  claim every person, role in @production.role_of {
+    if @run_of.get(person) is some(some(at)) {
+      @runs.get(role) is some(runs)
+        and at < runs.size
+        and runs[at].people.count(each => each == person) == 1
+    }
+  }
+  // A line alone comes from a promise, and shared lines are in their section's type.
+  claim every role, runs in @runs {
+    every run in runs {
+      if run.is_own_line {
+        every person in run.people { @production.may_stand_alone(person) }
+      } else {
+        run.size == @production.name_size(@production.roles[role].section)
+      }
+    }
+  }
 
 // Has the sections and roles in the given orders, and no people yet.
 pub fn RunningOrder.new(
@@ -44,8 +81,19 @@ pub fn RunningOrder.new(
   take sections: List<Size>,
   roles: [Size],
 ) -> RunningOrder {
+  proved require is_each_once(sections, production.plan.sections.size)
+  proved require is_each_once(roles, production.roles.size)
+  claim identical(result.production, production) and every at in result.run_of { at is none }
+
   var by_section = List.filled(production.plan.sections.size, List<Size>())
-  for role in roles { by_section[production.roles[role].section].push(role) }
+  for done, role in roles {
+    invariant by_section.size == production.plan.sections.size
+    invariant every section, listed in by_section {
+      listed == roles[..done].filter(each => production.roles[each].section == section)
+    }
+
+    by_section[production.roles[role].section].push(role)
+  }
 
   RunningOrder {
     production,
@@ -58,6 +106,18 @@ pub fn RunningOrder.new(
 
 // Puts someone at the end of their role, in its last run if they can share its lines.
 pub fn RunningOrder.add(edit self, person: Size, size: Positive, is_own_line: Bool) {
+  proved require person < @run_of.size and @run_of[person] is none
+  proved require if is_own_line {
+    @production.may_stand_alone(person)
+  } else {
+    size == @production.name_size(@production.section_of(person))
+  }
+
+  claim identical(@production, old @production)
+  claim every other, at in @run_of {
+    if other == person { at is not none } else { at == (old @run_of)[other] }
+  }
+
   edit runs = @runs[@production.role_of[person]]
   if not is_own_line and runs.last() is some(last) and not last.is_own_line {
     runs[runs.size - 1].people.push(person)

@@ -2,10 +2,21 @@
 // scrolls up from below the screen until its last line has left.
 
 import json { Json }
+import ./plan { Person }
 import ./timing { Count, Positive, Speed, Timing }
 
 // A person as they're shown, in type that's `size` pixels tall.
 pub data Name { id: Text, name: Text, role: Text, section: Text, size: Positive }
+
+// The name is one of these people's, with their own role and section.
+pub spec fn Name.is_among(self, people: [Person]) -> Bool {
+  any person in people {
+    person.id == @id
+      and person.name == @name
+      and person.role == @role
+      and person.section == @section
+  }
+}
 
 pub data Heading { title: Text }
 

@@ -59,6 +59,8 @@ fn add_run(edit lines: List<UntimedLine>, production: Production, run: Run, colu
 }
 
 pub fn name_of(production: Production, at: Size, size: Positive) -> Name {
+  claim result.is_among(production.people)
+
   person = production.people[at]
   Name { id: person.id, name: person.name, role: person.role, section: person.section, size }
 }
