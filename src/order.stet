@@ -16,6 +16,14 @@ pub spec fn is_each_once(items: [Size], count: Int) -> Bool {
     and every item in 0..count { items.count(each => each == item) == 1 }
 }
 
+// Two sums differ by just one item's worth, if that item is in the list once.
+pub proof fn sum_differs_once(items: [Size], item: Size, f: fn(Size) -> Int, g: fn(Size) -> Int) {
+  require every each in items { each == item or f(each) == g(each) }
+  claim items.sum(f) - items.sum(g) == items.count(each => each == item) * (f(item) - g(item))
+
+  if items.size > 0 { sum_differs_once(items[..items.size - 1], item, f, g) }
+}
+
 pub proof fn is_next_once(items: [Size], at: Size, count: Int) {
   require is_each_once(items, count) and at < items.size
   claim items[at] < count and items[..at].count(each => each == items[at]) == 0

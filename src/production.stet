@@ -173,3 +173,12 @@ pub fn Production.section_of(self, person: Size) -> Size { @roles[@role_of[perso
 pub fn Production.name_size(self, section: Size) -> Positive {
   @plan.sections[section].name_size else @plan.style.name_size
 }
+
+// The same for proofs, and the height of a line of such names with the gap above it.
+pub spec fn Production.type_size(self, section: Int) -> Int {
+  @plan.sections.get(section)?.name_size else @plan.style.name_size
+}
+
+pub spec fn Production.line_height(self, section: Int) -> Int {
+  @plan.style.name_gap + @type_size(section)
+}

@@ -1,9 +1,12 @@
 // Keeps track of who has a seat in the roll, and how tall that makes it. Seats are counted in each
 // section's tightest layout, so that nobody is turned away for the sake of a looser one.
 
+part proofs/roll
+
 import ./obstacle { Obstacle }
-import ./order { Precedence }
-import ./running_order { Run, RunningOrder, count_lines }
+import ./order { Precedence, sum_differs_once }
+import ./packing { one_more_name, pack, places_add_up, places_taken }
+import ./running_order { Run, RunningOrder, count_lines, lines_in }
 import ./spaces { fill_spaces }
 import ./timing { Positive }
 
@@ -19,15 +22,53 @@ pub type Roll {
   pub readonly held_lines: List<Size>,   // those of them that filling spaces would save
   pub readonly height: Int = 0,
 }
+  claim @has_an_entry_for_each()
+  claim every person, is_seated in @is_seated {
+    if is_seated { @order.run_of[person] is not none }
+  }
+  // The counts agree with each other, and with who's seated.
+  claim every role, lines in @role_lines {
+    lines * @width(role)
+      == places_taken(@order.seated(role, @is_seated), @width(role)) + @spaces[role]
+  }
+  claim every section, lines in @line_counts {
+    lines == @counts().lines_in_roles(@order, section) + @held_lines[section]
+  }
+  claim every section, held in @held_lines {
+    held == 0
+      or @line_counts[section] <= lines_unfilled(@order, @is_seated, section, @tightest[section])
+  }
+  claim @height == @counts().height(@order)
+  // They're within the running time and the allowances.
   claim @height <= @room
+  claim every at, section in @order.production.plan.sections {
+    if section.allowance is some(most) { @line_counts[at] <= most }
+  }
+
+// Each role has just the lines that its seated names are packed into, and whoever is still waiting
+// can take any of its spaces.
+pub spec fn Roll.is_settled(self) -> Bool {
+  (every role in 0..@role_lines.size { @role_lines[role] == @packed_lines(role) })
+    and every person, is_seated in @is_seated { is_seated or not @is_bound(person) }
+}
 
 // An empty roll that may grow to `room` pixels. `rules` are the promises of order within roles.
 pub fn Roll.new(take order: RunningOrder, room: Int, rules: [Precedence] = []) -> Roll {
   require room >= 0
+  claim identical(result.order, old order) and result.room == room and result.is_dense()
 
   production = order.production
   var leaders = List.filled(production.people.size, List<Size>())
-  for rule in rules { leaders[rule.later].push(rule.earlier) }
+  for rule in rules {
+    // No space is ahead of a role's first run.
+    if order.run_of[rule.earlier] != 0 { leaders[rule.later].push(rule.earlier) }
+  }
+
+  proof empty_adds_up(order, Counts {
+    is_seated: List.filled(production.people.size, false),
+    role_lines: List.filled(production.roles.size, Size(0)),
+    line_counts: List.filled(production.plan.sections.size, Size(0)),
+  })
 
   Roll {
     room,
@@ -58,40 +99,121 @@ pub fn Roll.obstacle(self, person: Size) -> Obstacle? {
   if run.is_own_line or @spaces[role] == 0 { @obstacle_to_line(role, run.size) } else { none }
 }
 
+// Whether someone is in the roll, and may be kept out of a space in their role.
+fn Roll.is_bound(self, person: Size) -> Bool {
+  at = @order.run_of[person] else return false
+  runs = @order.runs[@order.production.role_of[person]]
+  at < runs.size - 1 or runs[at].is_own_line or not @leaders[person].is_empty()
+}
+
 // Gives a seat to someone who's waiting, or returns why they can't have one. Any space in their
 // role will do, so those who are bound by a promise of order have to go through `seat_promised`.
 pub fn Roll.seat(edit self, person: Size) -> Obstacle? {
+  claim if (old self).is_settled() { @is_settled() }
+  claim if (old self).is_dense() { @is_dense() }
+  claim result is not none or not @is_waiting(person)
+  claim every other, was_seated in old @is_seated {
+    if was_seated { @is_seated[other] }
+  }
+
   at = @order.run_of[person] else return none
   if @is_seated[person] { return none }
   if @obstacle(person) is some(obstacle) { return obstacle }
 
+  spec before = self
   role = @order.production.role_of[person]
   run = @order.runs[role][at]
-  (size, is_own_line) = (run.size, run.is_own_line)
-  if is_own_line or @spaces[role] == 0 { @add_line(role, size) }
+  if run.is_own_line or @spaces[role] == 0 { @add_line(role) }
+  @take_place(person, role, at)
+  prove if before.is_settled() { @is_settled() } by {
+    stays_settled(before, self, person, role, at)
+  }
 
-  @spaces[role] -= if is_own_line { @tightest[@section_of(role)] } else { 1 }
-  @is_seated[person] = true
   none
+}
+
+// Seats someone in a line that's there already, which grows if their type is larger.
+fn Roll.take_place(edit self, person: Size, role: Size, at: Size) {
+  proved require person < @is_seated.size and not @is_seated[person]
+  proved require @order.production.role_of[person] == role and @order.run_of[person] == at
+  proved require @height
+      + @order.runs[role][at].size
+      - @order.production.type_size(@section_of(role))
+    <= @room
+  claim identical(@is_seated, (old @is_seated).with_item_at(person, true))
+  claim every other, spaces in @spaces {
+    spaces
+      == (old @spaces)[other]
+        - if other != role {
+          0
+        } else if @order.runs[role][at].is_own_line {
+          @width(role)
+        } else {
+          1
+        }
+  }
+
+  spec before = @counts()
+  (section, run) = (@section_of(role), @order.runs[role][at])
+  proof seat_adds_up(@order, @is_seated, person, role, at, @tightest[section])
+  @height += run.size - @order.production.name_size(section)
+  @spaces[role] -= if run.is_own_line { @tightest[section] } else { 1 }
+  @is_seated[person] = true
+  proof only_role_changed(@order, before, @counts(), role, section)
 }
 
 // Seats everyone who has a promise in an empty roll, or returns why they don't all fit. Their order
 // can keep them out of some spaces, and so cost more lines, whose spaces anyone else may then take.
 pub fn Roll.seat_promised(edit self, people: [Size]) -> Obstacle? {
+  proved require @is_dense()
+  claim result is not none or @is_settled()
+
   for person in people {
+    invariant @is_dense()
+
     if @seat(person) is some(obstacle) { return obstacle }
   }
 
-  for role in @order.sections.flat_map(section => @order.roles[section]) {
-    if @add_extra_lines(role) is some(obstacle) { return obstacle }
+  // Only a promise binds someone, so this should seat nobody. With it, the count of lines is right
+  // for any running order.
+  for person in 0..@is_seated.size {
+    invariant @is_dense() and every done in 0..person { @is_seated[done] or not @is_bound(done) }
+
+    if @is_bound(person) and @seat(person) is some(obstacle) { return obstacle }
+  }
+
+  prove every role in 0..@role_lines.size {
+    @role_lines[role] <= @packed_lines(role)
+      and (@is_interleaved(role) or @role_lines[role] == @packed_lines(role))
+  } by {
+    dense_is_least(self, role)
+  }
+
+  roles = @order.all_roles()
+  for at, role in roles {
+    invariant every other in 0..@role_lines.size {
+      @role_lines[other] <= @packed_lines(other)
+        and (@role_lines[other] == @packed_lines(other)
+          or (@is_interleaved(other) and not roles[..at].has(other)))
+    }
+
+    if @is_interleaved(role) and @add_extra_lines(role) is some(obstacle) { return obstacle }
   }
 
   none
 }
 
+// Whether a role has shared lines on both sides of a line alone.
+fn Roll.is_interleaved(self, role: Size) -> Bool {
+  @order.runs[role].count(run => not run.is_own_line) > 1
+}
+
 // Adds the shared lines that a role needs beyond those that its seats would fill.
 fn Roll.add_extra_lines(edit self, role: Size) -> Obstacle? {
-  if @order.runs[role].count(run => not run.is_own_line) < 2 { return none }
+  claim if result is none {
+    @role_lines
+      == (old @role_lines).with_item_at(role, max((old @role_lines)[role], @packed_lines(role)))
+  }
 
   section = @section_of(role)
   (columns, size) = (@tightest[section], @order.production.name_size(section))
@@ -99,8 +221,11 @@ fn Roll.add_extra_lines(edit self, role: Size) -> Obstacle? {
   var spare_lines: Size = count_lines(runs, columns)
   needed = count_lines(fill_spaces(runs, columns, @leaders, edit spare_lines), columns)
   while @role_lines[role] < needed {
+    invariant @role_lines == (old @role_lines).with_item_at(role, @role_lines[role])
+    invariant (old @role_lines)[role] <= @role_lines[role] <= max((old @role_lines)[role], needed)
+
     if @obstacle_to_line(role, size) is some(obstacle) { return obstacle }
-    @add_line(role, size)
+    @add_line(role)
   }
 
   none
@@ -109,6 +234,11 @@ fn Roll.add_extra_lines(edit self, role: Size) -> Obstacle? {
 // Brings a section up to so many lines with the people that it has, by leaving some spaces
 // unfilled. Returns false if there aren't enough such spaces, or the lines don't fit.
 pub fn Roll.hold_lines(edit self, section: Size, lines: Size) -> Bool {
+  require lines > @line_counts[section]
+  claim if (old self).is_settled() { @is_settled() }
+
+  proof no_seats_without_lines(self, section, @tightest[section])
+  spec before = @counts()
   if lines > @unfilled_lines(section, @tightest[section]) { return false }
   if @order.production.plan.sections[section].allowance is some(most) and lines > most {
     return false
@@ -121,29 +251,41 @@ pub fn Roll.hold_lines(edit self, section: Size, lines: Size) -> Bool {
   @height = height
   @line_counts[section] = lines
   @held_lines[section] += added
+  proof only_lines_changed(@order, before, @counts(), section)
   true
 }
 
 pub fn Roll.release_lines(edit self, section: Size) {
+  require section < @held_lines.size
+  claim if (old self).is_settled() { @is_settled() }
+
+  proof no_seats_without_lines(self, section, @tightest[section])
+  spec before = @counts()
   @height -= @held_lines[section] * @shared_line_height(section)
   @line_counts[section] -= @held_lines[section]
   @held_lines[section] = 0
+  proof only_lines_changed(@order, before, @counts(), section)
 }
 
 pub fn Roll.shared_line_height(self, section: Size) -> Size {
   @order.production.plan.style.name_gap + @order.production.name_size(section)
 }
 
-// Adds an empty line for type of this size. It takes the place of a held line, if the section has
-// any.
-fn Roll.add_line(edit self, role: Size, size: Positive) {
-  require @obstacle_to_line(role, size) is none
+// Adds an empty line to a role. It takes the place of a held line, if the section has any.
+fn Roll.add_line(edit self, role: Size) {
+  spec name_size = old @order.production.name_size(@section_of(role))
+  proved require role < @role_lines.size and @obstacle_to_line(role, name_size) is none
+  claim @height == old @height + (old self).new_line_height(role, name_size)
+  claim @role_lines == (old @role_lines).with_item_at(role, (old @role_lines)[role] + 1)
+  claim @spaces == (old @spaces).with_item_at(role, (old @spaces)[role] + @width(role))
 
+  spec before = @counts()
   section = @section_of(role)
-  @height += @new_line_height(role, size)
+  @height += @new_line_height(role, @order.production.name_size(section))
   @role_lines[role] += 1
   if @held_lines[section] > 0 { @held_lines[section] -= 1 } else { @line_counts[section] += 1 }
   @spaces[role] += @tightest[section]
+  proof only_role_changed(@order, before, @counts(), role, section)
 }
 
 fn Roll.obstacle_to_line(self, role: Size, size: Positive) -> Obstacle? {
@@ -185,10 +327,14 @@ pub fn Roll.shown_lines(self, section: Size, columns: Positive) -> Int {
 }
 
 fn Roll.unfilled_lines(self, section: Size, columns: Positive) -> Int {
+  claim result == lines_unfilled(@order, @is_seated, section, columns)
+
   @order.roles[section].sum(role => count_lines(@seated_runs(role), columns))
 }
 
 fn Roll.seated_runs(self, role: Size) -> List<Run> {
+  claim identical(result, @order.seated(role, @is_seated))
+
   @order.runs[role].map(run => Run {
     ..run,
     people: run.people.filter(person => @is_seated[person]),

@@ -16,6 +16,11 @@ pub fn Run.has_space(self, columns: Positive) -> Bool { @people.size % @columns(
 
 pub fn Run.lines(self, columns: Positive) -> Size { @people.size.ceil_div(@columns(columns)) }
 
+// The run without those who have no seat.
+pub spec fn Run.with_only(self, is_seated: [Bool]) -> Run {
+  Run { ..self, people: @people.filter(person => is_seated.get(person) == true) }
+}
+
 pub fn count_lines(runs: [Run], columns: Positive) -> Int {
   claim result == lines_in(runs, columns)
 
@@ -68,12 +73,19 @@ pub type RunningOrder {
   claim every role, runs in @runs {
     every run in runs {
       if run.is_own_line {
-        every person in run.people { @production.may_stand_alone(person) }
+        run.size >= @production.type_size(@production.roles[role].section)
+          and every person in run.people { @production.may_stand_alone(person) }
       } else {
-        run.size == @production.name_size(@production.roles[role].section)
+        run.size == @production.type_size(@production.roles[role].section)
       }
     }
   }
+
+pub spec fn RunningOrder.roles_in(self, section: Int) -> [Size] { @roles.get(section) else [] }
+
+pub spec fn RunningOrder.seated(self, role: Int, is_seated: [Bool]) -> [Run] {
+  (@runs.get(role) else []).map(run => run.with_only(is_seated))
+}
 
 // Has the sections and roles in the given orders, and no people yet.
 pub fn RunningOrder.new(
@@ -104,13 +116,34 @@ pub fn RunningOrder.new(
   }
 }
 
+pub fn RunningOrder.all_roles(self) -> List<Size> {
+  claim every role in 0..@runs.size { result.has(role) }
+
+  var all = List<Size>()
+  for at, section in @sections {
+    invariant every done in 0..at {
+      every role in @roles[@sections[done]] { all.has(role) }
+    }
+
+    all.extend(@roles[section])
+  }
+
+  prove every role in @production.roles {
+    @sections.count(each => each == role.section) == 1 and @sections.has(role.section)
+  }
+
+  prove every at, role in @production.roles { @roles[role.section].has(at) and all.has(at) }
+  all
+}
+
 // Puts someone at the end of their role, in its last run if they can share its lines.
 pub fn RunningOrder.add(edit self, person: Size, size: Positive, is_own_line: Bool) {
   proved require person < @run_of.size and @run_of[person] is none
   proved require if is_own_line {
     @production.may_stand_alone(person)
+      and size >= @production.type_size(@production.section_of(person))
   } else {
-    size == @production.name_size(@production.section_of(person))
+    size == @production.type_size(@production.section_of(person))
   }
 
   claim identical(@production, old @production)

@@ -1,0 +1,380 @@
+part of roll
+
+spec fn Roll.has_an_entry_for_each(self) -> Bool {
+  production = @order.production
+  (sections, roles) = (production.plan.sections, production.roles)
+  @is_seated.size == production.people.size
+    and @leaders.size == production.people.size
+    and @spaces.size == roles.size
+    and @role_lines.size == roles.size
+    and @line_counts.size == sections.size
+    and @held_lines.size == sections.size
+    and @tightest.size == sections.size
+    and every at, section in sections { section.columns.has(@tightest[at]) }
+}
+
+// How many columns a role's seats are counted in.
+spec fn Roll.width(self, role: Int) -> Positive {
+  section = @order.production.roles.get(role)?.section else return 1
+  @tightest.get(section) else 1
+}
+
+spec fn Roll.packed_lines(self, role: Int) -> Int {
+  pack(@order.seated(role, @is_seated), @width(role), @leaders).lines
+}
+
+// No role has a line more than its seats would fill.
+pub spec fn Roll.is_dense(self) -> Bool {
+  every role, spaces in @spaces { spaces < @width(role) }
+}
+
+// What the height depends on. Lemmas take this, since a Roll's claims don't hold in mid-change.
+pub spec data Counts { is_seated: [Bool], role_lines: [Size], line_counts: [Size] }
+
+pub spec fn Roll.counts(self) -> Counts {
+  Counts { is_seated: @is_seated, role_lines: @role_lines, line_counts: @line_counts }
+}
+
+spec fn Counts.height(self, order: RunningOrder) -> Int {
+  order.sections.sum(section => @section_height(order, section))
+}
+
+pub spec fn Counts.section_height(self, order: RunningOrder, section: Size) -> Int {
+  style = order.production.plan.style
+  lines = @line_counts.get(section) else 0
+  (if lines > 0 { style.section_gap + style.section_size } else { 0 })
+    + lines * order.production.line_height(section)
+    + order.roles_in(section).sum(role => @overhead(order, section, role))
+}
+
+// A role's heading, and the height that its larger type adds to its lines.
+pub spec fn Counts.overhead(self, order: RunningOrder, section: Int, role: Size) -> Int {
+  style = order.production.plan.style
+  (if @lines_of(role) > 0 { style.role_gap + style.role_size } else { 0 })
+    + growth(order.seated(role, @is_seated), order.production.type_size(section))
+}
+
+pub spec fn growth(runs: [Run], name_size: Int) -> Int {
+  runs.sum(run => run.people.size * (run.size - name_size))
+}
+
+spec fn Counts.lines_of(self, role: Size) -> Int { @role_lines.get(role) else 0 }
+
+spec fn Counts.lines_in_roles(self, order: RunningOrder, section: Int) -> Int {
+  order.roles_in(section).sum(role => @lines_of(role))
+}
+
+spec fn lines_unfilled(
+  order: RunningOrder,
+  is_seated: [Bool],
+  section: Int,
+  columns: Positive,
+) -> Int {
+  order.roles_in(section).sum(role => lines_in(order.seated(role, is_seated), columns))
+}
+
+proof fn empty_adds_up(order: RunningOrder, counts: Counts) {
+  require every is_seated in counts.is_seated { not is_seated }
+  require (every lines in counts.role_lines { lines == 0 })
+    and every lines in counts.line_counts { lines == 0 }
+  claim counts.height(order) == 0
+  claim every section in 0..order.roles.size { counts.lines_in_roles(order, section) == 0 }
+  claim every role in 0..order.runs.size {
+    every run in order.seated(role, counts.is_seated) { run.people.is_empty() }
+  }
+
+  prove every role in 0..order.runs.size {
+    every run in order.seated(role, counts.is_seated) { run.people.is_empty() }
+  }
+
+  prove every section, roles in order.roles {
+    every role in roles { counts.overhead(order, section, role) == 0 }
+  }
+
+  prove every section in order.sections { counts.section_height(order, section) == 0 }
+}
+
+proof fn only_section_changed(order: RunningOrder, was: Counts, now: Counts, section: Size) {
+  require section < order.roles.size
+  require every other in order.sections {
+    other == section or now.section_height(order, other) == was.section_height(order, other)
+  }
+
+  claim now.height(order) - was.height(order)
+    == now.section_height(order, section) - was.section_height(order, section)
+
+  sum_differs_once(
+    order.sections,
+    section,
+    each => now.section_height(order, each),
+    each => was.section_height(order, each),
+  )
+  prove order.sections.count(each => each == section) == 1
+}
+
+proof fn only_lines_changed(order: RunningOrder, was: Counts, now: Counts, section: Size) {
+  require section < order.roles.size
+    and identical(now.is_seated, was.is_seated)
+    and identical(now.role_lines, was.role_lines)
+  require every other in 0..order.roles.size {
+    other == section or now.line_counts.get(other) == was.line_counts.get(other)
+  }
+
+  spec lines_was = was.line_counts.get(section) else 0
+  spec lines_now = now.line_counts.get(section) else 0
+
+  require (lines_was > 0) == (lines_now > 0)
+
+  claim now.height(order) - was.height(order)
+    == (lines_now - lines_was) * order.production.line_height(section)
+
+  prove every other, roles in order.roles {
+    roles.sum(each => now.overhead(order, other, each))
+      == roles.sum(each => was.overhead(order, other, each))
+  } by {
+    sum_same(
+      roles,
+      each => now.overhead(order, other, each),
+      each => was.overhead(order, other, each),
+    )
+  }
+
+  only_section_changed(order, was, now, section)
+}
+
+// A role without lines has nobody seated, so a section holds no lines unless it has others.
+proof fn no_seats_without_lines(roll: Roll, section: Size, columns: Positive) {
+  require section < roll.line_counts.size
+
+  spec unfilled = lines_unfilled(roll.order, roll.is_seated, section, columns)
+  claim every role in roll.order.roles[section] {
+    if not roll.has_heading(role) {
+      every run in roll.order.seated(role, roll.is_seated) { run.people.is_empty() }
+    }
+  }
+
+  claim if roll.line_counts[section] == roll.held_lines[section] {
+    unfilled == 0 and every role in roll.order.roles[section] { not roll.has_heading(role) }
+  }
+
+  prove every role in roll.order.roles[section] {
+    if not roll.has_heading(role) {
+      every run in roll.order.seated(role, roll.is_seated) { run.people.is_empty() }
+    }
+  } by {
+    no_places_taken(roll.order.seated(role, roll.is_seated), roll.width(role))
+  }
+
+  if roll.line_counts[section] == roll.held_lines[section] {
+    prove every role in roll.order.roles[section] { roll.counts().lines_of(role) == 0 }
+    prove every role in roll.order.roles[section] {
+      lines_in(roll.order.seated(role, roll.is_seated), columns) == 0
+    }
+  }
+}
+
+proof fn no_places_taken(runs: [Run], columns: Positive) {
+  claim if places_taken(runs, columns) <= 0 {
+    every run in runs { run.people.is_empty() }
+  }
+}
+
+proof fn only_role_changed(
+  order: RunningOrder,
+  was: Counts,
+  now: Counts,
+  role: Size,
+  section: Size,
+) {
+  require role < order.runs.size and section == order.production.roles[role].section
+  require every other in 0..order.runs.size {
+    other == role
+      or (identical(order.seated(other, now.is_seated), order.seated(other, was.is_seated))
+        and now.lines_of(other) == was.lines_of(other))
+  }
+
+  require every other in 0..order.roles.size {
+    other == section or now.line_counts.get(other) == was.line_counts.get(other)
+  }
+
+  spec style = order.production.plan.style
+  spec lines_was = was.line_counts.get(section) else 0
+  spec lines_now = now.line_counts.get(section) else 0
+  claim now.height(order) - was.height(order)
+    == now.overhead(order, section, role)
+      - was.overhead(order, section, role)
+      + (lines_now - lines_was) * order.production.line_height(section)
+      + (if lines_now > 0 { style.section_gap + style.section_size } else { 0 })
+      - (if lines_was > 0 { style.section_gap + style.section_size } else { 0 })
+  claim every other in 0..order.roles.size {
+    now.lines_in_roles(order, other) - was.lines_in_roles(order, other)
+      == if other == section { now.lines_of(role) - was.lines_of(role) } else { 0 }
+  }
+
+  prove every other, roles in order.roles {
+    roles.count(each => each == role) == Int(other == section)
+  }
+
+  prove every other, roles in order.roles {
+    now.lines_in_roles(order, other) - was.lines_in_roles(order, other)
+      == if other == section { now.lines_of(role) - was.lines_of(role) } else { 0 }
+  } by {
+    sum_differs_once(roles, role, each => now.lines_of(each), each => was.lines_of(each))
+  }
+
+  prove every other, roles in order.roles {
+    roles.sum(each => now.overhead(order, other, each))
+        - roles.sum(each => was.overhead(order, other, each))
+      == if other == section {
+        now.overhead(order, section, role) - was.overhead(order, section, role)
+      } else {
+        0
+      }
+  } by {
+    sum_differs_once(
+      roles,
+      role,
+      each => now.overhead(order, other, each),
+      each => was.overhead(order, other, each),
+    )
+  }
+
+  only_section_changed(order, was, now, section)
+}
+
+// Seating someone adds them to their own run, and changes no other.
+proof fn one_more_seat(order: RunningOrder, is_seated: [Bool], person: Size, role: Size, at: Size) {
+  require is_seated.size == order.run_of.size and person < is_seated.size and not is_seated[person]
+  require order.production.role_of[person] == role and order.run_of[person] == at
+
+  spec seats = is_seated.with_item_at(person, true)
+  spec was = order.seated(role, is_seated)
+  spec now = order.seated(role, seats)
+  claim every other in 0..order.runs.size {
+    other == role or identical(order.seated(other, seats), order.seated(other, is_seated))
+  }
+
+  claim at < was.size and at < now.size and identical(now, was.with_item_at(at, now[at]))
+  claim now[at].people.size == was[at].people.size + 1
+  claim was[at].people == now[at].people.filter(each => each != person)
+
+  prove every other, runs in order.runs {
+    every place, run in runs {
+      if other != role or place != at { identical(run.with_only(seats), run.with_only(is_seated)) }
+    }
+  } by {
+    one_more_in_run(run, is_seated, person)
+  }
+
+  one_more_in_run(order.runs[role][at], is_seated, person)
+}
+
+proof fn one_more_in_run(run: Run, is_seated: [Bool], person: Size) {
+  require person < is_seated.size and not is_seated[person]
+
+  spec was = run.with_only(is_seated).people
+  spec now = run.with_only(is_seated.with_item_at(person, true)).people
+  claim now.size == was.size + run.people.count(each => each == person)
+  claim was == now.filter(each => each != person)
+  claim run.people.has(person) or now == was
+
+  decreases run.people.size
+
+  if run.people.size > 0 {
+    one_more_in_run(Run { ..run, people: run.people[..run.people.size - 1] }, is_seated, person)
+  }
+}
+
+// What one more seat does to each sum over the seated runs.
+proof fn seat_adds_up(
+  order: RunningOrder,
+  is_seated: [Bool],
+  person: Size,
+  role: Size,
+  at: Size,
+  columns: Positive,
+) {
+  require is_seated.size == order.run_of.size and person < is_seated.size and not is_seated[person]
+  require order.production.role_of[person] == role and order.run_of[person] == at
+
+  spec seats = is_seated.with_item_at(person, true)
+  spec run = order.runs[role][at]
+  spec section = order.production.roles[role].section
+  spec size = order.production.type_size(section)
+  claim every other in 0..order.runs.size {
+    other == role or identical(order.seated(other, seats), order.seated(other, is_seated))
+  }
+
+  claim places_taken(order.seated(role, seats), columns)
+    == places_taken(order.seated(role, is_seated), columns)
+      + (if run.is_own_line { columns } else { 1 })
+  claim growth(order.seated(role, seats), size)
+    == growth(order.seated(role, is_seated), size) + run.size - size
+  claim every other in 0..order.roles.size {
+    every width: Positive {
+      lines_unfilled(order, seats, other, width) >= lines_unfilled(order, is_seated, other, width)
+    }
+  }
+
+  one_more_seat(order, is_seated, person, role, at)
+  prove every width: Positive {
+    lines_in(order.seated(role, seats), width) >= lines_in(order.seated(role, is_seated), width)
+  }
+
+  prove every other in 0..order.roles.size {
+    every width: Positive {
+      lines_unfilled(order, seats, other, width) >= lines_unfilled(order, is_seated, other, width)
+    }
+  } by {
+    sum_le(
+      order.roles_in(other),
+      each => lines_in(order.seated(each, is_seated), width),
+      each => lines_in(order.seated(each, seats), width),
+    )
+  }
+}
+
+proof fn stays_settled(was: Roll, now: Roll, person: Size, role: Size, at: Size) {
+  require was.is_settled()
+    and identical(now.order, was.order)
+    and identical(now.leaders, was.leaders)
+    and identical(now.tightest, was.tightest)
+  require person < was.is_seated.size
+    and not was.is_seated[person]
+    and identical(now.is_seated, was.is_seated.with_item_at(person, true))
+  require was.order.production.role_of[person] == role and was.order.run_of[person] == at
+  require every other, lines in now.role_lines {
+    lines == was.role_lines[other] + Int(other == role and was.spaces[role] == 0)
+  }
+
+  claim now.is_settled()
+
+  order = was.order
+  (runs, more) = (order.seated(role, was.is_seated), order.seated(role, now.is_seated))
+  one_more_seat(order, was.is_seated, person, role, at)
+  prove not was.is_bound(person)
+  prove at == runs.size - 1 and not runs[at].is_own_line and identical(runs[..at], more[..at])
+  prove every earlier in 0..at {
+    not order.runs[role][earlier].people.has(person) and not runs[earlier].people.has(person)
+  }
+
+  one_more_name(runs, more, person, was.width(role), was.leaders)
+  prove now.role_lines[role] == now.packed_lines(role)
+  prove every other in 0..now.role_lines.size { now.role_lines[other] == now.packed_lines(other) }
+}
+
+// Packing never beats a dense count, and only falls short of it around a line alone.
+proof fn dense_is_least(roll: Roll, role: Size) {
+  require roll.is_dense() and role < roll.role_lines.size
+  claim roll.role_lines[role] <= roll.packed_lines(role)
+  claim roll.is_interleaved(role) or roll.role_lines[role] == roll.packed_lines(role)
+
+  (runs, width) = (roll.order.seated(role, roll.is_seated), roll.width(role))
+  places_add_up(runs, width, roll.leaders)
+  spaces = pack(runs, width, roll.leaders).spaces.sum()
+  prove spaces >= 0
+  prove runs.count(run => not run.is_own_line)
+    == roll.order.runs[role].count(run => not run.is_own_line)
+  prove roll.is_interleaved(role) or spaces < width
+  prove (roll.role_lines[role] - roll.packed_lines(role)) * width == roll.spaces[role] - spaces
+}
