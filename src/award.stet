@@ -5,6 +5,8 @@ import ./production { Production }
 import ./roll { Roll }
 
 pub fn award(production: Production, edit roll: Roll) {
+  claim roll.follows_from(old roll)
+
   match production.plan.policy {
     :most_weeks => for person in production.by_weeks { _ = roll.seat(person) }
     :proportional => award_in_proportion(production, edit roll)

@@ -7,11 +7,10 @@ import ./obstacle { Obstacle, Refusal }
 import ./plan { Person, Plan }
 import ./production { Production, is_valid }
 import ./promise { Promise }
-import ./roll { Roll }
+import ./roll { Layout, Roll }
 import ./schedule { Schedule, schedule }
 import ./secure { find_refusals, secure }
-import ./tighten { choose_columns }
-import ./timing { Positive }
+import ./tighten { choose_layouts }
 import ./typeset { typeset }
 
 pub data Omission { person: Person, reason: Obstacle }
@@ -65,21 +64,21 @@ pub fn allocate(plan: Plan, people: [Person]) -> Credits {
   var reserved = secure(production, refusals)
   award(production, edit reserved.roll)
 
-  columns = choose_columns(production, reserved.roll)
-  timed = schedule(plan.timing, reserved.cards, typeset(reserved.roll, columns))
+  layouts = choose_layouts(reserved.roll)
+  timed = schedule(plan.timing, reserved.cards, typeset(reserved.roll, layouts))
   Credits {
-    shares: find_shares(production, reserved.roll, columns),
+    shares: find_shares(production, reserved.roll, layouts),
     conflicts: find_conflicts(plan.promises, people, refusals, timed),
     omissions: find_omissions(people, reserved.roll, timed),
     schedule: timed,
   }
 }
 
-fn find_shares(production: Production, roll: Roll, columns: [Positive]) -> List<Share> {
-  List.filled_by(columns.size, at => Share {
+fn find_shares(production: Production, roll: Roll, layouts: [Layout]) -> List<Share> {
+  List.filled_by(layouts.size, at => Share {
     section: production.plan.sections[at].name,
-    columns: columns[at],
-    lines: roll.shown_lines(at, columns[at]),
+    columns: layouts[at].columns,
+    lines: layouts[at].lines,
     credited: production.members[at].count(person => not roll.is_waiting(person)),
     submitted: production.members[at].size,
   })

@@ -7,19 +7,19 @@ import ./obstacle { Obstacle }
 import ./order { Precedence, sum_differs_once }
 import ./packing { one_more_name, pack, places_add_up, places_taken }
 import ./running_order { Run, RunningOrder, count_lines, lines_in }
-import ./spaces { fill_spaces }
+import ./spaces { fill_spaces, is_refilled }
 import ./timing { Positive }
 
 pub type Roll {
   pub readonly order: RunningOrder,
   pub readonly room: Int,
-  tightest: List<Positive>,              // for each section
-  is_seated: List<Bool>,                 // for each person
-  leaders: List<List<Size>>,             // for each person, those who have to be ahead in the role
-  spaces: List<Size>,                    // for each role, the empty ones in all of its lines
-  role_lines: List<Size>,                // for each role, without its heading
-  pub readonly line_counts: List<Size>,  // for each section, without headings
-  pub readonly held_lines: List<Size>,   // those of them that filling spaces would save
+  pub readonly tightest: List<Positive>,  // for each section
+  pub readonly is_seated: List<Bool>,     // for each person
+  leaders: List<List<Size>>,              // for each person, those who have to be ahead in the role
+  spaces: List<Size>,                     // for each role, the empty ones in all of its lines
+  role_lines: List<Size>,                 // for each role, without its heading
+  pub readonly line_counts: List<Size>,   // for each section, without headings
+  pub readonly held_lines: List<Size>,    // those of them that filling spaces would save
   pub readonly height: Int = 0,
 }
   claim @has_an_entry_for_each()
@@ -50,6 +50,13 @@ pub type Roll {
 pub spec fn Roll.is_settled(self) -> Bool {
   (every role in 0..@role_lines.size { @role_lines[role] == @packed_lines(role) })
     and every person, is_seated in @is_seated { is_seated or not @is_bound(person) }
+}
+
+// What stays as it was when seats are given and lines are held.
+pub spec fn Roll.follows_from(self, earlier: Roll) -> Bool {
+  identical(@order, earlier.order)
+    and @room == earlier.room
+    and if earlier.is_settled() { @is_settled() }
 }
 
 // An empty roll that may grow to `room` pixels. `rules` are the promises of order within roles.
@@ -309,21 +316,71 @@ fn Roll.new_line_height(self, role: Size, size: Positive) -> Int {
   height
 }
 
-// The runs of each of a section's roles, as they're shown in so many columns.
-pub fn Roll.shown_runs(self, section: Size, columns: Positive) -> List<List<Run>> {
-  min_lines = if @held_lines[section] > 0 { @line_counts[section] } else { 0 }
-  var spare_lines: Size = max(@unfilled_lines(section, columns) - min_lines, 0)
-  var shown = List<List<Run>>()
-  for role in @order.roles[section] {
-    shown.push(fill_spaces(@seated_runs(role), columns, @leaders, edit spare_lines))
-  }
+// A section's seated names in so many columns, with their spaces filled. It has the runs of each
+// role, and their lines without the headings.
+pub data Layout { columns: Positive, roles: List<List<Run>>, lines: Int }
 
-  shown
+pub spec fn Roll.has_layout(self, section: Int, layout: Layout) -> Bool {
+  roles = @order.roles_in(section)
+  layout.roles.size == roles.size
+    and (every at, role in roles {
+      is_refilled(layout.roles[at], @order.seated(role, @is_seated))
+    })
+    and layout.lines == layout.roles.sum(runs => lines_in(runs, layout.columns))
 }
 
-// The lines that a section's seated names would take in so many columns, without their headings.
-pub fn Roll.shown_lines(self, section: Size, columns: Positive) -> Int {
-  @shown_runs(section, columns).sum(runs => count_lines(runs, columns))
+// The roll's height with a layout for each section.
+pub spec fn Roll.height_in(self, layouts: [Layout]) -> Int {
+  @height + @order.sections.sum(section => if layouts.get(section) is some(layout) {
+    @excess(section, layout)
+  } else {
+    0
+  })
+}
+
+// How much taller a layout makes a section than it was counted.
+pub spec fn Roll.excess(self, section: Int, layout: Layout) -> Int {
+  (layout.lines - (@line_counts.get(section) else 0)) * @order.production.line_height(section)
+}
+
+pub fn Roll.lay_out(self, section: Size, columns: Positive) -> Layout {
+  claim result.columns == columns and @has_layout(section, result)
+
+  // The tightest layout takes exactly the lines that were counted.
+  claim if @is_settled() and columns == @tightest[section] { result.lines == @line_counts[section] }
+
+  min_lines = if @held_lines[section] > 0 { @line_counts[section] } else { 0 }
+  var spare_lines: Size = max(@unfilled_lines(section, columns) - min_lines, 0)
+  var layout = Layout { columns, roles: [], lines: 0 }
+  spec spare_at_first = spare_lines
+  roles = @order.roles[section]
+  for at, role in roles {
+    invariant layout.columns == columns
+      and layout.roles.size == at
+      and spare_lines <= spare_at_first
+    invariant every done in 0..at {
+      is_refilled(layout.roles[done], @order.seated(roles[done], @is_seated))
+    }
+
+    invariant layout.lines == layout.roles.sum(runs => lines_in(runs, columns))
+      and layout.lines >= 0
+    invariant layout.lines + spare_at_first - spare_lines
+      == roles[..at].sum(each => lines_in(@order.seated(each, @is_seated), columns))
+    invariant if @is_settled()
+        and columns == @tightest[section]
+        and (spare_lines > 0 or min_lines == 0) {
+      layout.lines == roles[..at].sum(each => @counts().lines_of(each))
+    }
+
+    prove roles[..at + 1].sum(each => lines_in(@order.seated(each, @is_seated), columns))
+      <= lines_unfilled(@order, @is_seated, section, columns)
+    prove @width(role) == @tightest[section]
+    runs = fill_spaces(@seated_runs(role), columns, @leaders, edit spare_lines)
+    layout.lines += count_lines(runs, columns)
+    layout.roles.push(runs)
+  }
+
+  layout
 }
 
 fn Roll.unfilled_lines(self, section: Size, columns: Positive) -> Int {

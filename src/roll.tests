@@ -33,7 +33,8 @@ test "a seat costs a line and its headings, or nothing in a line that has space"
   }
 
   expect heights == [30, 30, 40, 60, 90]
-  expect typeset(roll, [2, 1]).sum(line => line.gap + line.size) == 90
+  expect typeset(roll, [roll.lay_out(0, 2), roll.lay_out(1, 1)]).sum(line => line.gap + line.size)
+    == 90
 }
 
 test "a full roll refuses a new line, and still fills an open one" {
@@ -57,6 +58,6 @@ test "lines are in running order, with no heading for a role that has nobody" {
   production = studio()
   var roll = empty_roll(production, 1000)
   for at in [5, 2, 1, 0] { expect roll.seat(at) is none }
-  expect outline(typeset(roll, [2, 1]).map(line => line.content))
+  expect outline(typeset(roll, [roll.lay_out(0, 2), roll.lay_out(1, 1)]).map(line => line.content))
     == "ART / Artist: / a b / c / FX / Artist: / f"
 }

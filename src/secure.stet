@@ -1,13 +1,24 @@
 // Decides which promises can be kept, and reserves their cards and seats. Where promises can't all
 // be kept, one that's listed earlier wins.
 
-import ./arrange { Arrangement, arrange }
+import ./arrange { Arrangement, are_the_rest, arrange }
 import ./obstacle { Obstacle, Refusal }
 import ./production { Production }
 import ./roll { Roll }
 import ./schedule { UntimedCard }
 
 pub data Reservation { cards: List<UntimedCard>, roll: Roll }
+
+// Everyone has a card or a place in the roll, and the roll's room is the time that the cards leave.
+pub spec fn Reservation.is_for(self, production: Production) -> Bool {
+  timing = production.plan.timing
+  card_frames = @cards.sum(card => card.frames)
+  identical(@roll.order.production, production)
+    and are_the_rest(@cards, @roll.order)
+    and @roll.is_settled()
+    and card_frames <= timing.frames
+    and @roll.room == timing.room(card_frames)
+}
 
 // Who fills the lines that a section was promised. Weeks are fairer, but every role that they bring
 // in takes a heading, so they may not fit where the fewest headings would. To save a heading,
@@ -46,6 +57,8 @@ pub fn find_refusals(production: Production) -> Map<Size, Refusal> {
 
 // Reserves what the promises need, apart from those that `find_refusals` returned.
 pub fn secure(production: Production, refusals: Map<Size, Refusal>) -> Reservation {
+  claim result.is_for(production)
+
   var accepted = List<Size>.filled_by(production.plan.promises.size, at => at)
   accepted.retain(at => not refusals.has(at))
   var reservation = reserve(production, accepted, :by_weeks) catch _ {
@@ -76,6 +89,8 @@ fn refusal_of(production: Production, promises: [Size]) -> Refusal? {
 }
 
 fn reserve(production: Production, promises: [Size], filling: Filling) -> Reservation {
+  claim if succeeds { result.is_for(production) }
+
   Arrangement { cards, order, rules } = arrange(production, promises)
   timing = production.plan.timing
   card_frames = cards.sum(card => card.frames)
@@ -139,6 +154,8 @@ fn reserve_lines(
   lines: Size,
   may_hold: Bool,
 ) {
+  claim roll.follows_from(old roll)
+
   if roll.line_counts[section] < lines { roll.release_lines(section) }
 
   var obstacle: Obstacle? = none
@@ -158,6 +175,8 @@ fn reserve_lines(
 // Seats more of a section's people in place of its held lines, if the roll stays within
 // `max_height`.
 fn fill_held_lines(production: Production, edit roll: Roll, section: Size, max_height: Int) {
+  claim roll.follows_from(old roll)
+
   if roll.held_lines[section] == 0 { return }
 
   var filled = copy roll

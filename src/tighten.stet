@@ -1,47 +1,110 @@
 // Chooses each section's columns, once it's known who has a seat. Every section starts as loose as
 // it may be, and the one that saves the most is tightened, a step at a time, until the roll fits.
 
-import ./production { Production }
-import ./roll { Roll }
-import ./timing { Positive }
+import ./order { sum_differs_once }
+import ./roll { Layout, Roll }
 
-// `height` counts each line of names as a shared one, since the rest is the same in every layout.
-data Layout { columns: Positive, height: Int }
+// The layout is one that the section permits, and keeps it within its allowance. It has no fewer
+// lines than the roll counted, since those may have been promised.
+pub spec fn is_usable(roll: Roll, at: Int, layout: Layout) -> Bool {
+  roll.order.production.plan.sections.get(at) is some(section)
+    and roll.has_layout(at, layout)
+    and section.columns.has(layout.columns)
+    and layout.lines >= roll.line_counts[at]
+    and if section.allowance is some(most) { layout.lines <= most }
+}
 
-// Returns the number of columns for each section.
-pub fn choose_columns(production: Production, roll: Roll) -> List<Positive> {
-  var choices = List<List<Layout>>.filled_by(
-    production.plan.sections.size,
-    section => useful_layouts(production, roll, section),
-  )
+// Returns a layout for each section.
+pub fn choose_layouts(roll: Roll) -> List<Layout> {
+  proved require roll.is_settled()
+  claim result.size == roll.line_counts.size
+    and every at, layout in result { is_usable(roll, at, layout) }
+  claim roll.height <= roll.height_in(result) <= roll.room
 
-  // The roll's height is for the tightest layouts, so this loop ends by the time it reaches them.
-  var height =
-    roll.height + choices.sum(layouts => layouts[0].height - layouts[layouts.size - 1].height)
-  while height > roll.room {
-    section = choices.find_max_by(layouts => next_saving(layouts)) else panic("an empty roll fits")
-    height -= next_saving(choices[section])
-    _ = choices[section].remove(0)
+  var choices =
+    List<List<Layout>>.filled_by(roll.line_counts.size, section => useful_layouts(roll, section))
+  var height = roll.height
+  for at, section in roll.order.sections {
+    invariant height
+      == roll.height + roll.order.sections[..at].sum(each => loosest_excess(roll, choices, each))
+
+    height += (choices[section][0].lines - roll.line_counts[section])
+      * roll.shared_line_height(section)
   }
 
-  choices.map(layouts => layouts[0].columns)
+  while height > roll.room {
+    invariant choices.size == roll.line_counts.size
+      and every at, layouts in choices { are_useful(roll, at, layouts) }
+    invariant height
+      == roll.height + roll.order.sections.sum(each => loosest_excess(roll, choices, each))
+
+    savings = List<Int>.filled_by(choices.size, at => next_saving(roll, at, choices[at]))
+
+    // The roll's height is for the tightest layouts, so some section can still be tightened.
+    prove any each in roll.order.sections { loosest_excess(roll, choices, each) > 0 }
+    prove any at in 0..savings.size { savings[at] > 0 }
+    section = savings.find_max_by(saving => saving) else panic("an empty roll fits")
+    prove choices[section].size > 1
+
+    spec before = choices
+    height -= savings[section]
+    _ = choices[section].remove(0)
+    proof sum_differs_once(
+      roll.order.sections,
+      section,
+      each => loosest_excess(roll, choices, each),
+      each => loosest_excess(roll, before, each),
+    )
+    prove roll.order.sections.count(each => each == section) == 1
+  }
+
+  chosen = choices.map(layouts => layouts[0])
+  prove every each in roll.order.sections {
+    roll.excess(each, chosen[each]) == loosest_excess(roll, choices, each)
+      and loosest_excess(roll, choices, each) >= 0
+  }
+
+  chosen
+}
+
+spec fn loosest_excess(roll: Roll, choices: [List<Layout>], section: Size) -> Int {
+  if choices.get(section)?.first() is some(layout) { roll.excess(section, layout) } else { 0 }
+}
+
+// Each layout takes fewer lines than the one before it, and the last takes those that were counted.
+spec fn are_useful(roll: Roll, at: Int, layouts: [Layout]) -> Bool {
+  (every layout in layouts { is_usable(roll, at, layout) })
+    and (every next in 1..layouts.size { layouts[next].lines < layouts[next - 1].lines })
+    and layouts.last() is some(last)
+    and roll.line_counts.get(at) == last.lines
 }
 
 // The permitted layouts that keep a section within its allowance, loosest first, and without those
 // that save nothing over a looser one.
-fn useful_layouts(production: Production, roll: Roll, at: Size) -> List<Layout> {
-  section = production.plan.sections[at]
+fn useful_layouts(roll: Roll, at: Size) -> List<Layout> {
+  claim if roll.is_settled() { are_useful(roll, at, result) }
+
+  section = roll.order.production.plan.sections[at]
+  permitted = section.columns.sorted()
   var layouts = List<Layout>()
-  for columns in section.columns.sorted() {
-    lines = roll.shown_lines(at, columns)
-    if section.allowance is some(most) and lines > most { continue }
-    layouts.push(Layout { columns, height: lines * roll.shared_line_height(at) })
+  for done, columns in permitted {
+    invariant every layout in layouts { is_usable(roll, at, layout) }
+    invariant every next in 1..layouts.size { layouts[next].lines < layouts[next - 1].lines }
+    invariant if roll.is_settled() and permitted[..done].has(roll.tightest[at]) {
+      layouts.last() is some(last) and last.lines == roll.line_counts[at]
+    }
+
+    layout = roll.lay_out(at, columns)
+    if layout.lines < roll.line_counts[at] { continue }
+    if section.allowance is some(most) and layout.lines > most { continue }
+    if layouts.last() is some(looser) and layout.lines >= looser.lines { continue }
+    layouts.push(layout)
   }
 
-  layouts.dedup_by(layout => layout.height)
   layouts
 }
 
-fn next_saving(layouts: [Layout]) -> Int {
-  if layouts.size > 1 { layouts[0].height - layouts[1].height } else { 0 }
+fn next_saving(roll: Roll, section: Size, layouts: [Layout]) -> Int {
+  if layouts.size < 2 { return 0 }
+  (layouts[0].lines - layouts[1].lines) * roll.shared_line_height(section)
 }

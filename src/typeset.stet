@@ -1,19 +1,19 @@
 // Sets the people who have seats in rows, under their headings.
 
 import ./production { Production }
-import ./roll { Roll }
+import ./roll { Layout, Roll }
 import ./running_order { Run }
 import ./schedule { Heading, Name, Row, UntimedLine }
 import ./timing { Positive }
 
-// `columns` is for each section.
-pub fn typeset(roll: Roll, columns: [Positive]) -> List<UntimedLine> {
+// `layouts` has one for each section.
+pub fn typeset(roll: Roll, layouts: [Layout]) -> List<UntimedLine> {
   var lines = List<UntimedLine>()
-  for section in roll.order.sections { add_section(edit lines, roll, section, columns[section]) }
+  for section in roll.order.sections { add_section(edit lines, roll, section, layouts[section]) }
   lines
 }
 
-fn add_section(edit lines: List<UntimedLine>, roll: Roll, section: Size, columns: Positive) {
+fn add_section(edit lines: List<UntimedLine>, roll: Roll, section: Size, layout: Layout) {
   if roll.line_counts[section] == 0 { return }
 
   production = roll.order.production
@@ -25,9 +25,8 @@ fn add_section(edit lines: List<UntimedLine>, roll: Roll, section: Size, columns
     size: style.section_size,
   })
 
-  shown = roll.shown_runs(section, columns)
   for at, role in roll.order.roles[section] {
-    add_role(edit lines, production, role, shown[at], columns)
+    add_role(edit lines, production, role, layout.roles[at], layout.columns)
   }
 }
 
