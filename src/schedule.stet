@@ -105,16 +105,16 @@ pub fn Schedule.names(self) -> List<read Name> {
 }
 
 pub fn schedule(timing: Timing, cards: [UntimedCard], lines: [UntimedLine]) -> Schedule {
-  require frames_of(cards) <= timing.frames
-  require height_of(lines) <= timing.room(frames_of(cards))
+  proved require frames_of(cards) <= timing.frames
+  proved require height_of(lines) <= timing.room(frames_of(cards))
   claim result.is_in_time(timing) and result.is_readable(timing)
 
-  card_frames = frames_of(cards)
+  card_frames = cards.sum(card => card.frames)
   if lines.is_empty() {
     return Schedule { frames: card_frames, pixels_per_frame: 0, cards: time_cards(cards), roll: [] }
   }
 
-  height = height_of(lines)
+  height = lines.sum(line => line.gap + line.size)
   speed = timing.slowest_speed(card_frames, height)
   Schedule {
     frames: card_frames + timing.frames_to_clear(height, speed),
@@ -124,9 +124,9 @@ pub fn schedule(timing: Timing, cards: [UntimedCard], lines: [UntimedLine]) -> S
   }
 }
 
-fn frames_of(cards: [UntimedCard]) -> Int { cards.sum(card => card.frames) }
+pub spec fn frames_of(cards: [UntimedCard]) -> Int { cards.sum(card => card.frames) }
 
-fn height_of(lines: [UntimedLine]) -> Int { lines.sum(line => line.gap + line.size) }
+pub spec fn height_of(lines: [UntimedLine]) -> Int { lines.sum(line => line.gap + line.size) }
 
 fn time_cards(cards: [UntimedCard]) -> List<Card> {
   claim every card in result { 0 <= card.start < card.end <= frames_of(cards) }

@@ -5,14 +5,14 @@ import ./arrange { Arrangement, are_the_rest, arrange }
 import ./obstacle { Obstacle, Refusal }
 import ./production { Production }
 import ./roll { Roll }
-import ./schedule { UntimedCard }
+import ./schedule { UntimedCard, frames_of }
 
 pub data Reservation { cards: List<UntimedCard>, roll: Roll }
 
 // Everyone has a card or a place in the roll, and the roll's room is the time that the cards leave.
 pub spec fn Reservation.is_for(self, production: Production) -> Bool {
   timing = production.plan.timing
-  card_frames = @cards.sum(card => card.frames)
+  card_frames = frames_of(@cards)
   identical(@roll.order.production, production)
     and are_the_rest(@cards, @roll.order)
     and @roll.is_settled()

@@ -54,7 +54,7 @@ pub fn Timing.frames_to_clear(self, height: Size, speed: Speed) -> Int {
 
 // The slowest speed at which a roll ends in time.
 pub fn Timing.slowest_speed(self, card_frames: Size, height: Size) -> Speed {
-  require card_frames <= @frames and 0 < height <= @room(card_frames)
+  proved require card_frames <= @frames and 0 < height <= @room(card_frames)
   claim @is_readable(result)
   claim card_frames + @frames_to_clear(height, result) <= @frames
   claim (result - 1) * (@frames - card_frames) < height + @screen_height
