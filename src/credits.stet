@@ -3,14 +3,17 @@
 
 import json { Json }
 import ./award { award }
+import ./listing {
+  are_under_own_headings, has_permitted_rows, keeps_allowances, lines_for, names_in,
+}
 import ./obstacle { Obstacle, Refusal }
 import ./plan { Person, Plan }
 import ./production { Production, is_valid }
 import ./promise { Promise }
 import ./roll { Layout, Roll }
-import ./schedule { Schedule, schedule }
-import ./secure { find_refusals, secure }
-import ./tighten { choose_layouts }
+import ./schedule { Schedule, contents_of, schedule }
+import ./secure { Reservation, find_refusals, secure }
+import ./tighten { choose_layouts, is_usable }
 import ./typeset { typeset }
 
 pub data Omission { person: Person, reason: Obstacle }
@@ -31,6 +34,11 @@ pub data Credits {
 
 pub Credits is Json
 
+// Each name is a submitted person's, with their own role and section.
+spec fn shows_only(timed: Schedule, people: [Person]) -> Bool {
+  every name in timed.reading() { name.is_among(people) }
+}
+
 spec fn are_kept_or_reported(
   promises: [Promise],
   people: [Person],
@@ -38,7 +46,7 @@ spec fn are_kept_or_reported(
   conflicts: [Conflict],
 ) -> Bool {
   every at, promise in promises {
-    promise.is_kept(timed, people)
+    promise.is_honored(timed, people)
       != any conflict in conflicts { conflict.number == at + 1 and conflict.promise == promise }
   }
 }
@@ -48,6 +56,14 @@ pub fn allocate(plan: Plan, people: [Person]) -> Credits {
   claim succeeds == is_valid(plan, people)
   claim if succeeds { result.schedule.is_in_time(plan.timing) }
   claim if succeeds { result.schedule.is_readable(plan.timing) }
+  claim if succeeds { result.schedule.has_no_overlap() }
+  claim if succeeds {
+    shows_only(result.schedule, people) and result.schedule.shows_nobody_twice()
+  }
+
+  claim if succeeds { are_under_own_headings(result.schedule.contents()) }
+  claim if succeeds { keeps_allowances(result.schedule.contents(), plan) }
+  claim if succeeds { has_permitted_rows(result.schedule.contents(), plan) }
   claim if succeeds {
     are_kept_or_reported(plan.promises, people, result.schedule, result.conflicts)
   }
@@ -65,12 +81,61 @@ pub fn allocate(plan: Plan, people: [Person]) -> Credits {
   award(production, edit reserved.roll)
 
   layouts = choose_layouts(reserved.roll)
-  timed = schedule(plan.timing, reserved.cards, typeset(reserved.roll, layouts))
+  timed = time_credits(production, reserved, layouts)
   Credits {
     shares: find_shares(production, reserved.roll, layouts),
     conflicts: find_conflicts(plan.promises, people, refusals, timed),
     omissions: find_omissions(people, reserved.roll, timed),
     schedule: timed,
+  }
+}
+
+fn time_credits(production: Production, reserved: Reservation, layouts: [Layout]) -> Schedule {
+  proved require reserved.is_for(production)
+    and reserved.roll.height_in(layouts) <= reserved.roll.room
+  proved require layouts.size == production.plan.sections.size
+    and every at, layout in layouts { is_usable(reserved.roll, at, layout) }
+  claim result.is_in_time(production.plan.timing)
+    and result.is_readable(production.plan.timing)
+    and result.has_no_overlap()
+  claim shows_only(result, production.people) and result.shows_nobody_twice()
+  claim are_under_own_headings(result.contents())
+    and has_permitted_rows(result.contents(), production.plan)
+  claim every at, section in production.plan.sections {
+    lines_for(result.contents(), section.name) == layouts[at].lines
+  }
+
+  claim every at, person in production.people {
+    result.shows(person.id) != reserved.roll.is_waiting(at)
+  }
+
+  lines = typeset(reserved.roll, layouts)
+  timed = schedule(production.plan.timing, reserved.cards, lines)
+  prove timed.reading() == reserved.cards.map(card => card.name) + names_in(contents_of(lines))
+  prove every name in names_in(contents_of(lines)) { name.is_among(production.people) }
+  prove every at, person in production.people {
+    timed.reading().count(name => name.id == person.id) == Int(not reserved.roll.is_waiting(at))
+  }
+
+  proof none_twice(timed, production.people)
+  timed
+}
+
+proof fn none_twice(timed: Schedule, people: [Person]) {
+  spec names = timed.reading()
+
+  require shows_only(timed, people)
+    and every person in people { names.count(name => name.id == person.id) <= 1 }
+
+  claim timed.shows_nobody_twice()
+
+  prove every later in 0..names.size {
+    every earlier in 0..later { names[earlier].id != names[later].id }
+  } by {
+    id = names[later].id
+    prove names.count(name => name.id == id) <= 1
+    prove names == names[..later] + [names[later]] + names[later + 1..]
+    prove names[..later].count(name => name.id == id) == 0
   }
 }
 
@@ -91,6 +156,7 @@ fn find_conflicts(
   refusals: Map<Size, Refusal>,
   timed: Schedule,
 ) -> List<Conflict> {
+  proved require timed.shows_nobody_twice()
   claim are_kept_or_reported(promises, people, timed, result)
 
   var conflicts = List<Conflict>()

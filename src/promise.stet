@@ -2,6 +2,7 @@
 // finished list alone, and shares no code with the steps that secure it.
 
 import json { Json }
+import ./listing { lines_for }
 import ./plan { Label, Person }
 import ./schedule { Schedule }
 import ./timing { Positive }
@@ -81,7 +82,7 @@ pub spec fn Promise.is_honored(self, timed: Schedule, people: [Person]) -> Bool 
       name.id == terms.person
         and every ahead in timed.cards.size..at { names[ahead].section != name.section }
     }
-    :min_lines(terms) => timed.lines_of(terms.section) >= terms.lines
+    :min_lines(terms) => lines_for(timed.contents(), terms.section) >= terms.lines
       or every person in people { person.section != terms.section or timed.shows(person.id) }
   }
 }

@@ -2,6 +2,7 @@
 // scrolls up from below the screen until its last line has left.
 
 import json { Json }
+import ./listing { names_in }
 import ./plan { Person }
 import ./timing { Count, Positive, Speed, Timing }
 
@@ -57,14 +58,25 @@ pub spec fn Schedule.is_readable(self, timing: Timing) -> Bool {
   }
 }
 
+// Each card has the screen to itself, and each line is below the one before it.
+pub spec fn Schedule.has_no_overlap(self) -> Bool {
+  (every at in 1..@cards.size { @cards[at - 1].end <= @cards[at].start })
+    and (every card in @cards {
+      every line in @roll { card.end <= line.start }
+    })
+    and every at in 1..@roll.size { @roll[at - 1].top + @roll[at - 1].size <= @roll[at].top }
+}
+
 pub spec fn Content.shown(self) -> [Name] {
   if self is :names(row) { row.names } else { [] }
 }
 
+pub spec fn Schedule.contents(self) -> [Content] { @roll.map(line => line.content) }
+
 // Every name, in the order that the audience reads them: the cards, and then each row from left to
 // right.
 pub spec fn Schedule.reading(self) -> [Name] {
-  @cards.map(card => card.name) + @roll.flat_map(line => line.content.shown())
+  @cards.map(card => card.name) + names_in(@contents())
 }
 
 pub spec fn Schedule.shows(self, id: Str) -> Bool {
@@ -76,11 +88,6 @@ pub spec fn Schedule.shows_nobody_twice(self) -> Bool {
   every later in 0..names.size {
     every earlier in 0..later { names[earlier].id != names[later].id }
   }
-}
-
-// A section's lines of names. Headings and cards don't count.
-pub spec fn Schedule.lines_of(self, section: Str) -> Int {
-  @roll.count(line => any name in line.content.shown() { name.section == section })
 }
 
 pub fn Schedule.shown_ids(self) -> Set<Text> {
@@ -108,6 +115,10 @@ pub fn schedule(timing: Timing, cards: [UntimedCard], lines: [UntimedLine]) -> S
   proved require frames_of(cards) <= timing.frames
   proved require height_of(lines) <= timing.room(frames_of(cards))
   claim result.is_in_time(timing) and result.is_readable(timing)
+  claim result.has_no_overlap()
+  claim result.cards.map(card => card.name) == cards.map(card => card.name)
+  claim result.contents() == contents_of(lines)
+  claim every at, line in result.roll { line.size == lines[at].size }
 
   card_frames = cards.sum(card => card.frames)
   if lines.is_empty() {
@@ -124,12 +135,16 @@ pub fn schedule(timing: Timing, cards: [UntimedCard], lines: [UntimedLine]) -> S
   }
 }
 
+pub spec fn contents_of(lines: [UntimedLine]) -> [Content] { lines.map(line => line.content) }
+
 pub spec fn frames_of(cards: [UntimedCard]) -> Int { cards.sum(card => card.frames) }
 
 pub spec fn height_of(lines: [UntimedLine]) -> Int { lines.sum(line => line.gap + line.size) }
 
 fn time_cards(cards: [UntimedCard]) -> List<Card> {
   claim every card in result { 0 <= card.start < card.end <= frames_of(cards) }
+  claim every at in 1..result.size { result[at - 1].end == result[at].start }
+  claim result.map(card => card.name) == cards.map(card => card.name)
 
   var timed = List<Card>(), start = 0
   for card in cards {
@@ -145,6 +160,11 @@ fn time_lines(timing: Timing, lines: [UntimedLine], first_frame: Size, speed: Sp
     first_frame <= line.start < line.end
       and (line.end - first_frame - 1) * speed < height_of(lines) + timing.screen_height
       and (line.end - line.start) * speed >= timing.screen_height + line.size
+  }
+
+  claim every at in 1..result.size { result[at - 1].top + result[at - 1].size <= result[at].top }
+  claim result.size == lines.size and every at, line in result {
+    line.content == lines[at].content and line.size == lines[at].size
   }
 
   var timed = List<Line>(), bottom = 0

@@ -2,19 +2,49 @@
 
 part proofs/typeset
 
+import ./listing {
+  are_under_own_headings, has_permitted_rows, is_headed, is_permitted, keeps_allowances,
+  latest_role, latest_section, lines_for, names_in,
+}
+import ./order { is_next_once }
 import ./production { Production }
-import ./roll { Layout, Roll, growth }
-import ./running_order { Run, headcount, lines_in }
-import ./schedule { Heading, Name, Row, UntimedLine, height_of }
+import ./roll { Layout, Roll, growth, no_seats_without_lines }
+import ./running_order { Run, headcount, lines_in, times_in }
+import ./schedule { Heading, Name, Row, UntimedLine, contents_of, height_of }
 import ./spaces { has_same_runs }
 import ./tighten { is_usable }
 import ./timing { Positive }
+
+// Each name is a submitted person's, under their own headings, in a row that's permitted and as
+// tall as their type.
+pub spec fn is_well_set(lines: [UntimedLine], production: Production) -> Bool {
+  (every line in lines {
+    every name in line.content.shown() {
+      name.is_among(production.people) and name.size == line.size
+    }
+  })
+    and are_under_own_headings(contents_of(lines))
+    and has_permitted_rows(contents_of(lines), production.plan)
+}
+
+pub spec fn times_shown(lines: [UntimedLine], id: Str) -> Int {
+  names_in(contents_of(lines)).count(name => name.id == id)
+}
 
 // `layouts` has one for each section.
 pub fn typeset(roll: Roll, layouts: [Layout]) -> List<UntimedLine> {
   proved require layouts.size == roll.line_counts.size
     and every at, layout in layouts { is_usable(roll, at, layout) }
   claim height_of(result) == roll.height_in(layouts)
+  spec production = roll.order.production
+  claim is_well_set(result, production)
+  claim every at, person in production.people {
+    times_shown(result, person.id) == Int(roll.is_seated[at])
+  }
+
+  claim every at, section in production.plan.sections {
+    lines_for(contents_of(result), section.name) == layouts[at].lines
+  }
 
   var lines = List<UntimedLine>()
   sections = roll.order.sections
@@ -27,6 +57,21 @@ pub fn typeset(roll: Roll, layouts: [Layout]) -> List<UntimedLine> {
           0
         })
 
+    invariant is_well_set(lines, production)
+    invariant every index, person in production.people {
+      times_shown(lines, person.id)
+        == if roll.is_seated[index] {
+          sections[..at].count(each => each == production.section_of(index))
+        } else {
+          0
+        }
+    }
+
+    invariant every index, listed in production.plan.sections {
+      lines_for(contents_of(lines), listed.name)
+        == sections[..at].count(each => each == index) * layouts[index].lines
+    }
+
     add_section(edit lines, roll, section, layouts[section])
   }
 
@@ -34,17 +79,25 @@ pub fn typeset(roll: Roll, layouts: [Layout]) -> List<UntimedLine> {
 }
 
 fn add_section(edit lines: List<UntimedLine>, roll: Roll, section: Size, layout: Layout) {
-  proved require is_usable(roll, section, layout)
+  proved require is_usable(roll, section, layout) and is_well_set(lines, roll.order.production)
   claim height_of(lines)
     == height_of(old lines)
       + roll.counts().section_height(roll.order, section)
       + roll.excess(section, layout)
+  claim is_well_set(lines, roll.order.production)
+  claim every at, person in roll.order.production.people {
+    times_shown(lines, person.id)
+      == times_shown(old lines, person.id)
+        + Int(roll.is_seated[at] and roll.order.production.section_of(at) == section)
+  }
+
+  claim adds_lines(lines, old lines, roll.order.production, section, layout.lines)
 
   production = roll.order.production
   style = production.plan.style
   if roll.line_counts[section] > 0 {
     heading = Heading { title: production.plan.sections[section].name }
-    lines.push(UntimedLine {
+    add_line(edit lines, production, UntimedLine {
       content: :section(heading),
       gap: style.section_gap,
       size: style.section_size,
@@ -60,17 +113,43 @@ fn add_section(edit lines: List<UntimedLine>, roll: Roll, section: Size, layout:
           section
         )
         + roles[..at].sum(each => roll.counts().overhead(roll.order, section, each))
+    invariant is_well_set(lines, production)
+    invariant latest_section(contents_of(lines)) == latest_section(contents_of(headed))
+    invariant every index, person in production.people {
+      times_shown(lines, person.id)
+        == times_shown(old lines, person.id)
+          + if roll.is_seated[index] {
+            roles[..at].count(each => each == production.role_of[index])
+          } else {
+            0
+          }
+    }
+
+    invariant adds_lines(
+      lines,
+      old lines,
+      production,
+      section,
+      layout.roles[..at].sum(runs => lines_in(runs, layout.columns)),
+    )
 
     proof fits_its_role(roll, section, layout, at)
-    if roll.has_heading(role) { add_role_heading(edit lines, production, role) }
+    proof has_its_people(roll, section, layout, at)
+    if roll.has_heading(role) {
+      heading = Heading { title: production.roles[role].title }
+      add_line(edit lines, production, UntimedLine {
+        content: :role(heading),
+        gap: style.role_gap,
+        size: style.role_size,
+      })
+    }
+
     add_runs(edit lines, production, role, layout.roles[at], layout.columns)
   }
-}
 
-fn add_role_heading(edit lines: List<UntimedLine>, production: Production, role: Size) {
-  style = production.plan.style
-  heading = Heading { title: production.roles[role].title }
-  lines.push(UntimedLine { content: :role(heading), gap: style.role_gap, size: style.role_size })
+  prove every index, role in production.role_of {
+    roles.count(each => each == role) == Int(production.section_of(index) == section)
+  }
 }
 
 fn add_runs(
@@ -80,40 +159,127 @@ fn add_runs(
   runs: [Run],
   columns: Positive,
 ) {
-  proved require role < production.roles.size
+  proved require role < production.roles.size and is_well_set(lines, production)
   spec section = production.roles[role].section
   proved require every run in runs { run.is_own_line or run.size == production.type_size(section) }
+  proved require every run in runs {
+    belongs(run, production, role, columns)
+      and (run.people.is_empty() or is_under(lines, production, role))
+  }
+
   claim height_of(lines)
     == height_of(old lines)
       + lines_in(runs, columns) * production.line_height(section)
       + growth(runs, production.type_size(section))
+  claim is_well_set(lines, production) and has_same_headings(lines, old lines)
+  claim every at, person in production.people {
+    times_shown(lines, person.id) == times_shown(old lines, person.id) + times_in(runs, at)
+  }
+
+  claim adds_lines(lines, old lines, production, section, lines_in(runs, columns))
 
   for at, run in runs {
     invariant height_of(lines)
       == height_of(old lines)
         + lines_in(runs[..at], columns) * production.line_height(section)
         + growth(runs[..at], production.type_size(section))
+    invariant is_well_set(lines, production) and has_same_headings(lines, old lines)
+    invariant every index, person in production.people {
+      times_shown(lines, person.id)
+        == times_shown(old lines, person.id) + times_in(runs[..at], index)
+    }
 
-    add_rows(edit lines, production, run, columns)
+    invariant adds_lines(lines, old lines, production, section, lines_in(runs[..at], columns))
+
+    add_rows(edit lines, production, proof_only(role), run, columns)
   }
 }
 
-fn add_rows(edit lines: List<UntimedLine>, production: Production, run: Run, columns: Positive) {
+fn add_rows(
+  edit lines: List<UntimedLine>,
+  production: Production,
+  role: ProofOnly<Size>,
+  run: Run,
+  columns: Positive,
+) {
+  proved require role < production.roles.size and is_well_set(lines, production)
+  proved require belongs(run, production, role, columns)
+    and (run.people.is_empty() or is_under(lines, production, role))
+  spec section = production.roles[role].section
   claim height_of(lines)
     == height_of(old lines) + run.lines(columns) * (production.plan.style.name_gap + run.size)
+  claim is_well_set(lines, production) and has_same_headings(lines, old lines)
+  claim every at, person in production.people {
+    times_shown(lines, person.id)
+      == times_shown(old lines, person.id) + run.people.count(each => each == at)
+  }
+
+  claim adds_lines(lines, old lines, production, section, run.lines(columns))
 
   width = run.columns(columns)
   for at in 0..run.lines(columns) {
     invariant height_of(lines)
       == height_of(old lines) + at * (production.plan.style.name_gap + run.size)
+    invariant is_well_set(lines, production) and has_same_headings(lines, old lines)
+    invariant every index, person in production.people {
+      times_shown(lines, person.id)
+        == times_shown(old lines, person.id)
+          + run.people[..min(at * width, run.people.size)].count(each => each == index)
+    }
 
+    invariant adds_lines(lines, old lines, production, section, at)
+
+    prove at * width < run.people.size
     people = run.people[at * width..].first_items(width)
-    row = Row { columns: width, names: people.map(person => name_of(production, person, run.size)) }
-    lines.push(UntimedLine {
+    prove run.people[..min((at + 1) * width, run.people.size)] == run.people[..at * width] + people
+    row = row_of(production, role, Run { ..run, people }, columns)
+    add_line(edit lines, production, UntimedLine {
       content: :names(row),
       gap: production.plan.style.name_gap,
       size: run.size,
     })
+  }
+}
+
+// `run` has one line's people.
+fn row_of(production: Production, role: ProofOnly<Size>, run: Run, columns: Positive) -> Row {
+  proved require role < production.roles.size and belongs(run, production, role, columns)
+  proved require 1 <= run.people.size <= run.columns(columns)
+  claim is_permitted(result, production.plan)
+  claim every name in result.names {
+    name.is_among(production.people)
+      and name.size == run.size
+      and name.role == production.roles[role].title
+      and name.section == production.plan.sections[production.roles[role].section].name
+  }
+
+  claim every at, person in production.people {
+    result.names.count(name => name.id == person.id) == run.people.count(each => each == at)
+  }
+
+  Row {
+    columns: run.columns(columns),
+    names: run.people.map(person => name_of(production, person, run.size)),
+  }
+}
+
+fn add_line(edit lines: List<UntimedLine>, production: Production, take line: UntimedLine) {
+  proved require is_well_set(lines, production)
+  proved require if line.content is :names(row) {
+    is_permitted(row, production.plan) and every name in row.names {
+      name.is_among(production.people)
+        and name.size == line.size
+        and is_headed(contents_of(lines), name.section, name.role)
+    }
+  }
+
+  claim identical(lines, old lines + [old line]) and is_well_set(lines, production)
+  claim identical(contents_of(lines), contents_of(old lines) + [old line.content])
+
+  lines.push(line)
+  prove identical(contents_of(lines), contents_of(old lines) + [old line.content])
+  prove every at in 0..lines.size {
+    identical(contents_of(lines)[..at], contents_of(old lines)[..at])
   }
 }
 

@@ -143,7 +143,7 @@ proof fn only_lines_changed(order: RunningOrder, was: Counts, now: Counts, secti
 }
 
 // A role without lines has nobody seated, so a section holds no lines unless it has others.
-proof fn no_seats_without_lines(roll: Roll, section: Size, columns: Positive) {
+pub proof fn no_seats_without_lines(roll: Roll, section: Size, columns: Positive) {
   require section < roll.line_counts.size
 
   spec unfilled = lines_unfilled(roll.order, roll.is_seated, section, columns)

@@ -1,5 +1,114 @@
 part of typeset
 
+// The run is of that role's people, in columns that their section permits or on a promised line.
+spec fn belongs(run: Run, production: Production, role: Size, columns: Positive) -> Bool {
+  production.roles.get(role) is some(heading)
+    and production.plan.sections[heading.section].columns.has(columns)
+    and every person in run.people {
+      production.role_of.get(person) == role
+        and if run.is_own_line { production.may_stand_alone(person) }
+    }
+}
+
+spec fn is_under(lines: [UntimedLine], production: Production, role: Size) -> Bool {
+  production.roles.get(role) is some(heading)
+    and is_headed(contents_of(lines), production.plan.sections[heading.section].name, heading.title)
+}
+
+spec fn has_same_headings(lines: [UntimedLine], earlier: [UntimedLine]) -> Bool {
+  latest_section(contents_of(lines)) == latest_section(contents_of(earlier))
+    and latest_role(contents_of(lines)) == latest_role(contents_of(earlier))
+}
+
+// One section has so many more lines of names, and the others have no more.
+spec fn adds_lines(
+  lines: [UntimedLine],
+  earlier: [UntimedLine],
+  production: Production,
+  section: Size,
+  added: Int,
+) -> Bool {
+  every at, listed in production.plan.sections {
+    lines_for(contents_of(lines), listed.name)
+      == lines_for(contents_of(earlier), listed.name) + if at == section { added } else { 0 }
+  }
+}
+
+// A role's runs in a layout have each of its seated people once, and nobody else.
+proof fn has_its_people(roll: Roll, section: Size, layout: Layout, at: Size) {
+  require is_usable(roll, section, layout) and at < layout.roles.size
+
+  spec production = roll.order.production
+  spec role = roll.order.roles[section][at]
+  spec runs = layout.roles[at]
+  claim every person, is_seated in roll.is_seated {
+    times_in(runs, person) == Int(is_seated and production.role_of[person] == role)
+  }
+
+  claim every run in runs { belongs(run, production, role, layout.columns) }
+  claim every run in runs {
+    run.people.is_empty() or (roll.has_heading(role) and roll.line_counts[section] > 0)
+  }
+
+  seated = roll.order.seated(role, roll.is_seated)
+  prove every person: Size {
+    times_in(runs, person)
+      == Int(roll.is_seated.get(person) == true and production.role_of.get(person) == role)
+  } by {
+    times_seated(roll, role, person)
+  }
+
+  prove every index, run in runs {
+    every person in run.people { times_in(runs, person) > 0 }
+  } by {
+    is_counted(runs, index, person)
+  }
+
+  prove has_same_runs(runs, seated)
+  prove every index, run in runs {
+    if run.is_own_line {
+      every person in run.people {
+        roll.order.runs[role][index].people.has(person) and production.may_stand_alone(person)
+      }
+    }
+  }
+
+  no_seats_without_lines(roll, section, layout.columns)
+  prove roll.has_heading(role) or headcount(seated) == 0
+  prove every run in runs { run.people.size <= headcount(runs) }
+}
+
+proof fn is_counted(runs: [Run], at: Size, person: Size) {
+  require at < runs.size and runs[at].people.has(person)
+  claim times_in(runs, person) > 0
+}
+
+proof fn times_seated(roll: Roll, role: Size, person: Size) {
+  require role < roll.order.runs.size
+
+  spec is_here =
+    roll.is_seated.get(person) == true and roll.order.production.role_of.get(person) == role
+  spec seated = roll.order.seated(role, roll.is_seated)
+  claim times_in(seated, person) == Int(is_here)
+
+  prove every at, run in seated {
+    run.people.count(each => each == person) == Int(is_here and roll.order.run_of[person] == at)
+  } by {
+    times_kept(roll.order.runs[role][at], roll.is_seated, person)
+  }
+
+  if is_here and roll.order.run_of[person] is some(at) {
+    prove every run in seated.without(at) { run.people.count(each => each == person) == 0 }
+    prove times_in(seated.without(at), person) == 0
+    sum_without(seated, at, run => run.people.count(each => each == person))
+  }
+}
+
+proof fn times_kept(run: Run, is_seated: [Bool], person: Size) {
+  claim run.with_only(is_seated).people.count(each => each == person)
+    == if is_seated.get(person) == true { run.people.count(each => each == person) } else { 0 }
+}
+
 // What a layout's runs keep of the running order's.
 proof fn fits_its_role(roll: Roll, section: Size, layout: Layout, at: Size) {
   require is_usable(roll, section, layout) and at < layout.roles.size

@@ -1,0 +1,64 @@
+// For claims only: what has to be true of the roll's headings and rows, whatever their timing.
+
+import ./plan { Plan }
+import ./schedule { Content, Heading, Name, Row }
+
+pub spec fn names_in(contents: [Content]) -> [Name] {
+  contents.flat_map(content => content.shown())
+}
+
+// A section's lines of names. Headings and cards don't count.
+pub spec fn lines_for(contents: [Content], section: Str) -> Int {
+  contents.count(content => any name in content.shown() { name.section == section })
+}
+
+pub spec fn keeps_allowances(contents: [Content], plan: Plan) -> Bool {
+  every section in plan.sections {
+    if section.allowance is some(most) { lines_for(contents, section.name) <= most }
+  }
+}
+
+pub spec fn has_permitted_rows(contents: [Content], plan: Plan) -> Bool {
+  every content in contents {
+    if content is :names(row) { is_permitted(row, plan) }
+  }
+}
+
+// The row has columns that its section permits, or is a line alone for someone with a promise that
+// can give them one. It has a name, and no more names than columns.
+pub spec fn is_permitted(row: Row, plan: Plan) -> Bool {
+  1 <= row.names.size <= row.columns and every name in row.names {
+    (any section in plan.sections {
+      section.name == name.section and section.columns.has(row.columns)
+    }) or (row.columns == 1 and any promise in plan.promises { promise.may_set_apart(name.id) })
+  }
+}
+
+pub spec fn are_under_own_headings(contents: [Content]) -> Bool {
+  every at, content in contents {
+    every name in content.shown() { is_headed(contents[..at], name.section, name.role) }
+  }
+}
+
+// The latest headings are this section's, and then this role's.
+pub spec fn is_headed(contents: [Content], section: Str, role: Str) -> Bool {
+  latest_section(contents) is some(of_section)
+    and of_section.title == section
+    and latest_role(contents) is some(of_role)
+    and of_role.title == role
+}
+
+pub spec fn latest_section(contents: [Content]) -> Heading? {
+  last = contents.last() else return none
+  if last is :section(heading) { heading } else { latest_section(contents[..contents.size - 1]) }
+}
+
+// A section's heading ends the role before it.
+pub spec fn latest_role(contents: [Content]) -> Heading? {
+  last = contents.last() else return none
+  match last {
+    :section(_) => none
+    :role(heading) => heading
+    :names(_) => latest_role(contents[..contents.size - 1])
+  }
+}
