@@ -82,7 +82,7 @@ pub fn arrange(production: Production, promises: [Size]) -> Arrangement {
       cards.push(UntimedCard { name: name_of(production, person, size), frames: card.frames })
     } else {
       prove if is_alone[person] { production.may_stand_alone(person) }
-      prove is_alone[person] or size == production.name_size(production.section_of(person))
+      prove is_alone[person] or size == production.type_size(production.section_of(person))
       order.add(person, size, is_alone[person])
     }
   }
@@ -95,7 +95,7 @@ fn find_lines_alone(production: Production, demands: Demands, sizes: [Positive])
   claim result.size == sizes.size and every person, size in sizes {
     result[person]
       == (demands.own_lines.has(person)
-        or size > production.name_size(production.section_of(person)))
+        or size > production.type_size(production.section_of(person)))
   }
 
   var is_alone = List.filled_by(
@@ -151,13 +151,13 @@ fn type_sizes(production: Production, demands: Demands) -> List<Positive> {
     result.size == production.people.size and every person, size in result {
       demands.cards.has(person)
         or production.may_stand_alone(person)
-        or size == production.name_size(production.section_of(person))
+        or size == production.type_size(production.section_of(person))
     }
   }
 
   claim if succeeds {
     every person, size in result {
-      demands.cards.has(person) or size >= production.name_size(production.section_of(person))
+      demands.cards.has(person) or size >= production.type_size(production.section_of(person))
     }
   }
 

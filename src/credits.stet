@@ -10,8 +10,8 @@ import ./obstacle { Obstacle, Refusal }
 import ./plan { Person, Plan }
 import ./production { Production, is_valid }
 import ./promise { Promise }
-import ./roll { Layout, Roll }
-import ./schedule { Schedule, contents_of, schedule }
+import ./roll { Layout, Roll, obstacle_is_real }
+import ./schedule { Schedule, contents_of, frames_of, schedule }
 import ./secure { Reservation, find_refusals, secure }
 import ./tighten { choose_layouts, is_usable }
 import ./typeset { typeset }
@@ -51,6 +51,22 @@ spec fn are_kept_or_reported(
   }
 }
 
+// Their section has all the lines of its allowance, or there's no time left for a line of theirs
+// with its headings.
+spec fn Omission.is_forced(self, plan: Plan, timed: Schedule) -> Bool {
+  any section in plan.sections {
+    section.name == @person.section and match @reason {
+      :over_allowance =>
+        section.allowance is some(most) and lines_for(timed.contents(), section.name) == most
+      :no_room => not timed.has_time_for(
+        plan.timing,
+        plan.style.headed_line(section.name_size else plan.style.name_size),
+      )
+      :taller_than_screen | :out_of_order => false
+    }
+  }
+}
+
 // Fails with a `production.Mistake` if the plan and the people don't match up.
 pub fn allocate(plan: Plan, people: [Person]) -> Credits {
   claim succeeds == is_valid(plan, people)
@@ -75,6 +91,12 @@ pub fn allocate(plan: Plan, people: [Person]) -> Credits {
     }
   }
 
+  claim if succeeds {
+    every omitted in result.omissions {
+      people.has(omitted.person) and omitted.is_forced(plan, result.schedule)
+    }
+  }
+
   production = Production.new(plan, people)
   refusals = find_refusals(production)
   var reserved = secure(production, refusals)
@@ -82,6 +104,14 @@ pub fn allocate(plan: Plan, people: [Person]) -> Credits {
 
   layouts = choose_layouts(reserved.roll)
   timed = time_credits(production, reserved, layouts)
+  prove every at, person in people {
+    if reserved.roll.is_waiting(at) and reserved.roll.obstacle(at) is some(reason) {
+      Omission { person, reason }.is_forced(plan, timed)
+    }
+  } by {
+    obstacle_is_real(reserved.roll, at)
+  }
+
   Credits {
     shares: find_shares(production, reserved.roll, layouts),
     conflicts: find_conflicts(plan.promises, people, refusals, timed),
@@ -98,6 +128,8 @@ fn time_credits(production: Production, reserved: Reservation, layouts: [Layout]
   claim result.is_in_time(production.plan.timing)
     and result.is_readable(production.plan.timing)
     and result.has_no_overlap()
+  claim result.card_frames() == frames_of(reserved.cards)
+    and result.roll_height() == reserved.roll.height_in(layouts)
   claim shows_only(result, production.people) and result.shows_nobody_twice()
   claim are_under_own_headings(result.contents())
     and has_permitted_rows(result.contents(), production.plan)
@@ -172,6 +204,17 @@ fn find_conflicts(
 
 // This too goes by the finished list, so that no slip in an earlier step can hide someone.
 fn find_omissions(people: [Person], roll: Roll, timed: Schedule) -> List<Omission> {
+  proved require roll.is_settled() and people.size == roll.is_seated.size
+  proved require every at, person in people {
+    timed.shows(person.id) != roll.is_waiting(at) and roll.has_had_turn(at)
+  }
+
+  claim every omitted in result {
+    any at, person in people {
+      omitted.person == person and roll.is_waiting(at) and roll.obstacle(at) == omitted.reason
+    }
+  }
+
   claim every person in people {
     timed.shows(person.id) != any omitted in result { omitted.person == person }
   }
@@ -180,7 +223,11 @@ fn find_omissions(people: [Person], roll: Roll, timed: Schedule) -> List<Omissio
   var omissions = List<Omission>()
   for at, person in people {
     if shown.has(person.id) { continue }
-    reason = roll.obstacle(at) else panic("someone was left out though there's room for them")
+    reason = roll.obstacle(at) else {
+      prove false  // They had their turn, so this can't be reached.
+      panic("someone was left out though there's room for them")
+    }
+
     omissions.push(Omission { person, reason })
   }
 

@@ -30,6 +30,11 @@ pub data Style {
   card_size: Positive = 48,
 }
 
+// The height of a line of names in type of this size, with both of its headings.
+pub spec fn Style.headed_line(self, size: Int) -> Int {
+  @section_gap + @section_size + @role_gap + @role_size + @name_gap + size
+}
+
 pub type Layouts = List<Positive> where it.size > 0, "needs at least one column count"
 
 // A department or an outside studio.

@@ -21,6 +21,13 @@ pub type Production {
   claim every at, person in @people { @people_by_id.get(person.id) == at }
   claim every id, at in @people_by_id { at < @people.size and @people[at].id == id }
   claim every at, section in @plan.sections { @sections_by_name.get(section.name) == at }
+  // The queues have everyone, so that nobody misses their turn.
+  claim @members.size == @plan.sections.size and every at, role in @role_of {
+    @by_weeks.has(at)
+      and @roles.get(role) is some(heading)
+      and @members.get(heading.section) is some(queue)
+      and queue.has(at)
+  }
   // Each person's role has their own title and section.
   claim every role in @roles { role.section < @plan.sections.size }
   claim @role_of.size == @people.size and every at, person in @people {
@@ -131,7 +138,13 @@ pub fn Production.new(take plan: Plan, take people: List<Person>) -> Production 
 
   by_weeks = List<Size>.filled_by(people.size, at => at).sorted_by(at => -people[at].weeks)
   var members = List.filled(plan.sections.size, List<Size>())
-  for person in by_weeks { members[roles[role_of[person]].section].push(person) }
+  prove every at in 0..people.size { by_weeks.has(at) }
+  for at, person in by_weeks {
+    invariant members.size == plan.sections.size
+    invariant every done in by_weeks[..at] { members[roles[role_of[done]].section].has(done) }
+
+    members[roles[role_of[person]].section].push(person)
+  }
 
   Production { plan, people, roles, role_of, by_weeks, members, people_by_id, sections_by_name }
 }

@@ -99,8 +99,18 @@ pub fn Roll.is_waiting(self, person: Size) -> Bool {
 
 pub fn Roll.has_heading(self, role: Size) -> Bool { @role_lines[role] > 0 }
 
+// They have a card or a seat, or else their role has no space, and no line can be added to it.
+pub spec fn Roll.has_had_turn(self, person: Size) -> Bool {
+  not @is_waiting(person)
+    or (@order.production.role_of.get(person) is some(role)
+      and @spaces[role] == 0
+      and @is_full_for(role))
+}
+
 // What keeps a waiting person from a seat, if anything does.
 pub fn Roll.obstacle(self, person: Size) -> Obstacle? {
+  claim if @is_settled() and @is_waiting(person) and @has_had_turn(person) { result is not none }
+
   role = @order.production.role_of[person]
   run = @order.runs[role][@order.run_of[person] else panic("they aren't in the roll")]
   if run.is_own_line or @spaces[role] == 0 { @obstacle_to_line(role, run.size) } else { none }
@@ -119,6 +129,14 @@ pub fn Roll.seat(edit self, person: Size) -> Obstacle? {
   claim if (old self).is_settled() { @is_settled() }
   claim if (old self).is_dense() { @is_dense() }
   claim result is not none or not @is_waiting(person)
+
+  // A settled roll only gets fuller, so an obstacle never goes away.
+  claim if (old self).is_settled() {
+    every other in 0..@is_seated.size {
+      if other == person or (old self).has_had_turn(other) { @has_had_turn(other) }
+    }
+  }
+
   claim every other, was_seated in old @is_seated {
     if was_seated { @is_seated[other] }
   }
@@ -132,6 +150,14 @@ pub fn Roll.seat(edit self, person: Size) -> Obstacle? {
   run = @order.runs[role][at]
   if run.is_own_line or @spaces[role] == 0 { @add_line(role) }
   @take_place(person, role, at)
+  prove if before.is_settled() {
+    every other in 0..@is_seated.size {
+      if before.has_had_turn(other) { @has_had_turn(other) }
+    }
+  } by {
+    cases before.spaces[role] == 0
+  }
+
   prove if before.is_settled() { @is_settled() } by {
     stays_settled(before, self, person, role, at)
   }
@@ -145,7 +171,7 @@ fn Roll.take_place(edit self, person: Size, role: Size, at: Size) {
   proved require @order.production.role_of[person] == role and @order.run_of[person] == at
   proved require @height
       + @order.runs[role][at].size
-      - @order.production.type_size(@section_of(role))
+      - @order.production.type_size(@order.production.roles[role].section)
     <= @room
   claim identical(@is_seated, (old @is_seated).with_item_at(person, true))
   claim every other, spaces in @spaces {
@@ -280,10 +306,13 @@ pub fn Roll.shared_line_height(self, section: Size) -> Size {
 
 // Adds an empty line to a role. It takes the place of a held line, if the section has any.
 fn Roll.add_line(edit self, role: Size) {
-  spec name_size = old @order.production.name_size(@section_of(role))
-  proved require role < @role_lines.size and @obstacle_to_line(role, name_size) is none
-  claim @height == old @height + (old self).new_line_height(role, name_size)
+  proved require role < @role_lines.size and not @is_full_for(role)
+  claim @height == old @height + (old self).line_cost(role)
   claim @role_lines == (old @role_lines).with_item_at(role, (old @role_lines)[role] + 1)
+  claim every other in 0..@role_lines.size {
+    if (old self).is_full_for(other) { @is_full_for(other) }
+  }
+
   claim @spaces == (old @spaces).with_item_at(role, (old @spaces)[role] + @width(role))
 
   spec before = @counts()

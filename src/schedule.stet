@@ -58,6 +58,18 @@ pub spec fn Schedule.is_readable(self, timing: Timing) -> Bool {
   }
 }
 
+// Whether the roll could be so many pixels taller, and still end in time at the reading limit.
+pub spec fn Schedule.has_time_for(self, timing: Timing, pixels: Int) -> Bool {
+  @roll_height() + pixels + timing.screen_height
+    <= (timing.frames - @card_frames()) * timing.top_speed()
+}
+
+pub spec fn Schedule.card_frames(self) -> Int { @cards.last()?.end else 0 }
+
+pub spec fn Schedule.roll_height(self) -> Int {
+  if @roll.last() is some(line) { line.top + line.size } else { 0 }
+}
+
 // Each card has the screen to itself, and each line is below the one before it.
 pub spec fn Schedule.has_no_overlap(self) -> Bool {
   (every at in 1..@cards.size { @cards[at - 1].end <= @cards[at].start })
@@ -116,6 +128,7 @@ pub fn schedule(timing: Timing, cards: [UntimedCard], lines: [UntimedLine]) -> S
   proved require height_of(lines) <= timing.room(frames_of(cards))
   claim result.is_in_time(timing) and result.is_readable(timing)
   claim result.has_no_overlap()
+  claim result.card_frames() == frames_of(cards) and result.roll_height() == height_of(lines)
   claim result.cards.map(card => card.name) == cards.map(card => card.name)
   claim result.contents() == contents_of(lines)
   claim every at, line in result.roll { line.size == lines[at].size }
@@ -144,6 +157,7 @@ pub spec fn height_of(lines: [UntimedLine]) -> Int { lines.sum(line => line.gap 
 fn time_cards(cards: [UntimedCard]) -> List<Card> {
   claim every card in result { 0 <= card.start < card.end <= frames_of(cards) }
   claim every at in 1..result.size { result[at - 1].end == result[at].start }
+  claim (result.last()?.end else 0) == frames_of(cards)
   claim result.map(card => card.name) == cards.map(card => card.name)
 
   var timed = List<Card>(), start = 0
@@ -166,6 +180,8 @@ fn time_lines(timing: Timing, lines: [UntimedLine], first_frame: Size, speed: Sp
   claim result.size == lines.size and every at, line in result {
     line.content == lines[at].content and line.size == lines[at].size
   }
+
+  claim if result.last() is some(last) { last.top + last.size == height_of(lines) }
 
   var timed = List<Line>(), bottom = 0
   for line in lines {

@@ -23,6 +23,23 @@ spec fn Roll.packed_lines(self, role: Int) -> Int {
   pack(@order.seated(role, @is_seated), @width(role), @leaders).lines
 }
 
+// The height that one more shared line would add.
+spec fn Roll.line_cost(self, role: Size) -> Int {
+  production = @order.production
+  style = production.plan.style
+  section = production.roles.get(role)?.section else return 0
+  (if @held_lines[section] > 0 { 0 } else { production.line_height(section) })
+    + (if @role_lines[role] > 0 { 0 } else { style.role_gap + style.role_size })
+    + if @line_counts[section] > 0 { 0 } else { style.section_gap + style.section_size }
+}
+
+spec fn Roll.is_full_for(self, role: Size) -> Bool {
+  section = @order.production.roles.get(role)?.section else return false
+  @height + @line_cost(role) > @room
+    or (@order.production.plan.sections[section].allowance is some(most)
+      and @line_counts[section] - @held_lines[section] >= most)
+}
+
 // No role has a line more than its seats would fill.
 pub spec fn Roll.is_dense(self) -> Bool {
   every role, spaces in @spaces { spaces < @width(role) }
@@ -377,4 +394,21 @@ proof fn dense_is_least(roll: Roll, role: Size) {
     == roll.order.runs[role].count(run => not run.is_own_line)
   prove roll.is_interleaved(role) or spaces < width
   prove (roll.role_lines[role] - roll.packed_lines(role)) * width == roll.spaces[role] - spaces
+}
+
+pub proof fn obstacle_is_real(roll: Roll, person: Size) {
+  require roll.is_settled() and person < roll.is_seated.size and roll.is_waiting(person)
+
+  spec production = roll.order.production
+  spec section = production.section_of(person)
+  claim match roll.obstacle(person) {
+    none => true
+    some(:over_allowance) =>
+      production.plan.sections[section].allowance == roll.line_counts[section]
+    some(:no_room) =>
+      roll.height + production.plan.style.headed_line(production.type_size(section)) > roll.room
+    else => false
+  }
+
+  prove not roll.is_bound(person)
 }
