@@ -1,11 +1,12 @@
 // Works out where each person would go, and in what type, if a set of promises were kept. Whether
 // there's time for that is decided later.
 
+import ./causes { has_grounds, largest_type, longest_card }
 import ./obstacle { Refusal }
-import ./order { Precedence, is_next_once, put_in_order }
+import ./order { Precedence, is_next_once, put_in_order, sum_in_any_order }
 import ./production { Production }
 import ./running_order { RunningOrder }
-import ./schedule { UntimedCard }
+import ./schedule { UntimedCard, frames_of }
 import ./sizes { Parity, raise_to_parity }
 import ./timing { Positive }
 import ./typeset { name_of }
@@ -37,11 +38,25 @@ data Demands {
   precedences: List<Precedence> = [],
 }
 
-// Each demand for a line alone or a size comes from a promise to that person.
+// Each demand comes from a promise in the plan.
 spec fn Demands.are_promised(self, production: Production) -> Bool {
+  plan = production.plan
   (every person in @own_lines { production.may_stand_alone(person) })
-    and (every demand in @min_sizes { production.may_stand_alone(demand.0) })
-    and every parity in @parities { production.may_stand_alone(parity.person) }
+    and (every demand in @min_sizes {
+      production.may_stand_alone(demand.0)
+        and any promise in plan.promises { promise is :min_size(terms) and terms.size == demand.1 }
+    })
+    and (every parity in @parities { production.may_stand_alone(parity.person) })
+    and (every person, card in @cards { card.frames <= card_owed(production, person) })
+    and (@precedences.is_empty() or has_grounds(:out_of_order, plan, production.people))
+}
+
+spec fn card_owed(production: Production, person: Int) -> Int {
+  if production.people.get(person) is some(holder) {
+    longest_card(production.plan.promises, holder.id)
+  } else {
+    0
+  }
 }
 
 data Rules {
@@ -54,6 +69,14 @@ data Rules {
 pub fn arrange(production: Production, promises: [Size]) -> Arrangement {
   claim if succeeds { identical(result.order.production, production) }
   claim if succeeds { are_the_rest(result.cards, result.order) }
+  claim if succeeds {
+    frames_of(result.cards)
+      <= production.people.sum(person => longest_card(production.plan.promises, person.id))
+  }
+
+  claim if fails refusal {
+    has_grounds(refusal.reason, production.plan, production.people)
+  }
 
   demands = find_demands(production, promises)
   sizes = type_sizes(production, demands)
@@ -70,6 +93,7 @@ pub fn arrange(production: Production, promises: [Size]) -> Arrangement {
   var cards = List<UntimedCard>(), order = RunningOrder.new(production, sections, roles)
   for done, person in people {
     invariant identical(order.production, production)
+    invariant frames_of(cards) <= people[..done].sum(each => card_owed(production, each))
     invariant every card in cards { card.name.is_among(production.people) }
     invariant every at, each in production.people {
       cards.count(card => card.name.id == each.id) + Int(order.run_of[at] is not none)
@@ -87,6 +111,9 @@ pub fn arrange(production: Production, promises: [Size]) -> Arrangement {
     }
   }
 
+  proof sum_in_any_order(people, sizes.size, each => card_owed(production, each))
+  prove range_list(0, sizes.size).sum(each => card_owed(production, each))
+    == production.people.sum(person => longest_card(production.plan.promises, person.id))
   Arrangement { cards, order, rules: rules.people }
 }
 
@@ -111,6 +138,9 @@ fn find_demands(production: Production, promises: [Size]) -> Demands {
 
   var demands = Demands {}, leaders = List<(Size, Size)>()
   for at in promises {
+    invariant demands.are_promised(production)
+    invariant leaders.is_empty() or has_grounds(:out_of_order, production.plan, production.people)
+
     match production.plan.promises[at] {
       :credit(_) | :min_lines(_) => {}
       :solo_card(terms) => {
@@ -147,6 +177,14 @@ fn find_demands(production: Production, promises: [Size]) -> Demands {
 
 fn type_sizes(production: Production, demands: Demands) -> List<Positive> {
   proved require demands.are_promised(production)
+  claim if fails refusal {
+    has_grounds(refusal.reason, production.plan, production.people)
+  }
+
+  claim if succeeds {
+    every size in result { size <= largest_type(production.plan) }
+  }
+
   claim if succeeds {
     result.size == production.people.size and every person, size in result {
       demands.cards.has(person)
@@ -174,6 +212,14 @@ fn type_sizes(production: Production, demands: Demands) -> List<Positive> {
 
 // Sections and roles are never split, so to put one person ahead of another may move a whole one.
 fn rules_by_level(production: Production, demands: Demands) -> Rules {
+  claim if fails refusal {
+    refusal.reason is :out_of_order and not demands.precedences.is_empty()
+  }
+
+  claim if succeeds and demands.precedences.is_empty() {
+    result.sections.is_empty() and result.roles.is_empty() and result.people.is_empty()
+  }
+
   var rules = Rules {}
   for rule in demands.precedences {
     // Cards come before the roll, and nobody is given a card that they weren't promised.

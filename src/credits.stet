@@ -3,6 +3,7 @@
 
 import json { Json }
 import ./award { award }
+import ./causes { has_grounds }
 import ./listing {
   are_under_own_headings, has_permitted_rows, keeps_allowances, lines_for, names_in,
 }
@@ -95,6 +96,10 @@ pub fn allocate(plan: Plan, people: [Person]) -> Credits {
     every omitted in result.omissions {
       people.has(omitted.person) and omitted.is_forced(plan, result.schedule)
     }
+  }
+
+  claim if succeeds {
+    every conflict in result.conflicts { has_grounds(conflict.reason, plan, people) }
   }
 
   production = Production.new(plan, people)
@@ -190,6 +195,9 @@ fn find_conflicts(
 ) -> List<Conflict> {
   proved require timed.shows_nobody_twice()
   claim are_kept_or_reported(promises, people, timed, result)
+  claim every conflict in result {
+    any _, refusal in refusals { refusal.reason == conflict.reason }
+  }
 
   var conflicts = List<Conflict>()
   for at, promise in promises {

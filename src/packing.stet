@@ -3,7 +3,7 @@
 
 part proofs/packing
 
-import ./running_order { Run }
+import ./running_order { Run, headcount }
 import ./timing { Positive }
 
 pub spec data Place { run: Int }
@@ -18,6 +18,7 @@ pub spec data Packing {
 
 pub spec fn pack(runs: [Run], columns: Positive, leaders: [List<Size>]) -> Packing {
   claim result.spaces.size == runs.size and result.own_spaces == 0
+  claim result.lines <= headcount(runs)
 
   run = runs.last()
     else return Packing { spaces: [], own_spaces: 0, lines: 0, run_of: SpecMap<Size, Place>() }
@@ -37,6 +38,7 @@ pub spec fn Packing.with_people(
   leaders: [List<Size>],
 ) -> Packing {
   claim result.spaces.size == @spaces.size
+  claim result.lines <= @lines + people.size
   decreases people.size
 
   person = people.last() else return self

@@ -3,10 +3,11 @@
 
 part proofs/roll
 
+import ./causes { ample_height, has_grounds, largest_type }
 import ./obstacle { Obstacle }
-import ./order { Precedence, sum_differs_once }
+import ./order { Precedence, is_there_once, sum_differs_once }
 import ./packing { one_more_name, pack, places_add_up, places_taken }
-import ./running_order { Run, RunningOrder, count_lines, lines_in }
+import ./running_order { Run, RunningOrder, count_lines, headcount, lines_in }
 import ./spaces { fill_spaces, is_refilled }
 import ./timing { Positive }
 
@@ -39,6 +40,7 @@ pub type Roll {
       or @line_counts[section] <= lines_unfilled(@order, @is_seated, section, @tightest[section])
   }
   claim @height == @counts().height(@order)
+  claim @is_seated.count(is_seated => is_seated) == seats_in(@order, @is_seated)
   // They're within the running time and the allowances.
   claim @height <= @room
   claim every at, section in @order.production.plan.sections {
@@ -50,6 +52,16 @@ pub type Roll {
 pub spec fn Roll.is_settled(self) -> Bool {
   (every role in 0..@role_lines.size { @role_lines[role] == @packed_lines(role) })
     and every person, is_seated in @is_seated { is_seated or not @is_bound(person) }
+}
+
+// What a refusal for this reason says about the plan or the room.
+pub spec fn Roll.is_short_of(self, reason: Obstacle) -> Bool {
+  production = @order.production
+  if reason is :no_room {
+    @room < ample_height(production.plan, production.people.size)
+  } else {
+    has_grounds(reason, production.plan, production.people)
+  }
 }
 
 // What stays as it was when seats are given and lines are held.
@@ -129,6 +141,9 @@ pub fn Roll.seat(edit self, person: Size) -> Obstacle? {
   claim if (old self).is_settled() { @is_settled() }
   claim if (old self).is_dense() { @is_dense() }
   claim result is not none or not @is_waiting(person)
+  claim if ((old self).is_settled() or (old self).is_dense()) and result is some(reason) {
+    @is_short_of(reason)
+  }
 
   // A settled roll only gets fuller, so an obstacle never goes away.
   claim if (old self).is_settled() {
@@ -143,7 +158,16 @@ pub fn Roll.seat(edit self, person: Size) -> Obstacle? {
 
   at = @order.run_of[person] else return none
   if @is_seated[person] { return none }
-  if @obstacle(person) is some(obstacle) { return obstacle }
+  if @obstacle(person) is some(obstacle) {
+    prove if @is_dense() { @is_lean() } by {
+      prove every each in 0..@role_lines.size { @role_lines[each] <= @packed_lines(each) } by {
+        dense_is_least(self, each)
+      }
+    }
+
+    proof is_below_ample(self)
+    return obstacle
+  }
 
   spec before = self
   role = @order.production.role_of[person]
@@ -188,6 +212,7 @@ fn Roll.take_place(edit self, person: Size, role: Size, at: Size) {
 
   spec before = @counts()
   (section, run) = (@section_of(role), @order.runs[role][at])
+  proof seat_is_counted(@order, @is_seated, person, role, at)
   proof seat_adds_up(@order, @is_seated, person, role, at, @tightest[section])
   @height += run.size - @order.production.name_size(section)
   @spaces[role] -= if run.is_own_line { @tightest[section] } else { 1 }
@@ -200,6 +225,7 @@ fn Roll.take_place(edit self, person: Size, role: Size, at: Size) {
 pub fn Roll.seat_promised(edit self, people: [Size]) -> Obstacle? {
   proved require @is_dense()
   claim result is not none or @is_settled()
+  claim if result is some(reason) { @is_short_of(reason) }
 
   for person in people {
     invariant @is_dense()
@@ -243,6 +269,8 @@ fn Roll.is_interleaved(self, role: Size) -> Bool {
 
 // Adds the shared lines that a role needs beyond those that its seats would fill.
 fn Roll.add_extra_lines(edit self, role: Size) -> Obstacle? {
+  proved require @is_lean()
+  claim if result is some(reason) { @is_short_of(reason) }
   claim if result is none {
     @role_lines
       == (old @role_lines).with_item_at(role, max((old @role_lines)[role], @packed_lines(role)))
@@ -257,6 +285,8 @@ fn Roll.add_extra_lines(edit self, role: Size) -> Obstacle? {
     invariant @role_lines == (old @role_lines).with_item_at(role, @role_lines[role])
     invariant (old @role_lines)[role] <= @role_lines[role] <= max((old @role_lines)[role], needed)
 
+    prove @is_lean()
+    proof is_below_ample(self)
     if @obstacle_to_line(role, size) is some(obstacle) { return obstacle }
     @add_line(role)
   }

@@ -1,5 +1,6 @@
 // Where each person would stand in the roll, whether or not they'll get a seat.
 
+import ./causes { largest_type }
 import ./order { is_each_once }
 import ./production { Production }
 import ./timing { Positive }
@@ -80,6 +81,9 @@ pub type RunningOrder {
       }
     }
   }
+  claim every runs in @runs {
+    every run in runs { run.size <= largest_type(@production.plan) }
+  }
 
 pub spec fn RunningOrder.roles_in(self, section: Int) -> [Size] { @roles.get(section) else [] }
 
@@ -139,6 +143,7 @@ pub fn RunningOrder.all_roles(self) -> List<Size> {
 // Puts someone at the end of their role, in its last run if they can share its lines.
 pub fn RunningOrder.add(edit self, person: Size, size: Positive, is_own_line: Bool) {
   proved require person < @run_of.size and @run_of[person] is none
+  proved require size <= largest_type(@production.plan)
   proved require if is_own_line {
     @production.may_stand_alone(person)
       and size >= @production.type_size(@production.section_of(person))

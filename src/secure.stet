@@ -2,6 +2,7 @@
 // be kept, one that's listed earlier wins.
 
 import ./arrange { Arrangement, are_the_rest, arrange }
+import ./causes { ample_height, has_grounds }
 import ./obstacle { Obstacle, Refusal }
 import ./production { Production }
 import ./roll { Roll }
@@ -27,6 +28,10 @@ type Filling = by_weeks | fewest_headings
 
 // Returns the promises that have to give way, by their positions in the plan's list.
 pub fn find_refusals(production: Production) -> Map<Size, Refusal> {
+  claim every _, refusal in result {
+    has_grounds(refusal.reason, production.plan, production.people)
+  }
+
   all = List<Size>.filled_by(production.plan.promises.size, at => at)
   var refusals = Map<Size, Refusal>()
   if refusal_of(production, all) is none { return refusals }
@@ -84,12 +89,19 @@ pub fn secure(production: Production, refusals: Map<Size, Refusal>) -> Reservati
 }
 
 fn refusal_of(production: Production, promises: [Size]) -> Refusal? {
+  claim if result is some(refusal) {
+    has_grounds(refusal.reason, production.plan, production.people)
+  }
+
   _ = reserve(production, promises, :fewest_headings) catch refusal { return refusal }
   none
 }
 
 fn reserve(production: Production, promises: [Size], filling: Filling) -> Reservation {
   claim if succeeds { result.is_for(production) }
+  claim if fails refusal {
+    has_grounds(refusal.reason, production.plan, production.people)
+  }
 
   Arrangement { cards, order, rules } = arrange(production, promises)
   timing = production.plan.timing
@@ -155,6 +167,7 @@ fn reserve_lines(
   may_hold: Bool,
 ) {
   claim roll.follows_from(old roll)
+  claim if (old roll).is_settled() and fails refusal { roll.is_short_of(refusal.reason) }
 
   if roll.line_counts[section] < lines { roll.release_lines(section) }
 

@@ -34,10 +34,12 @@ pub fn raise_to_parity(edit sizes: List<Positive>, parities: [Parity]) {
   }
 }
 
-// No size has fallen, and none has risen without a parity that asks for it.
+// Each size is one of the given ones. None has fallen, and none has risen without a parity that
+// asks for it.
 pub spec fn is_raised(sizes: [Positive], given: [Positive], parities: [Parity]) -> Bool {
   sizes.size == given.size and every person, size in sizes {
-    size == given[person] or (size > given[person] and has_parity(parities, person))
+    given.has(size)
+      and (size == given[person] or (size > given[person] and has_parity(parities, person)))
   }
 }
 

@@ -95,6 +95,7 @@ proof fn empty_adds_up(order: RunningOrder, counts: Counts) {
   require (every lines in counts.role_lines { lines == 0 })
     and every lines in counts.line_counts { lines == 0 }
   claim counts.height(order) == 0
+  claim seats_in(order, counts.is_seated) == 0
   claim every section in 0..order.roles.size { counts.lines_in_roles(order, section) == 0 }
   claim every role in 0..order.runs.size {
     every run in order.seated(role, counts.is_seated) { run.people.is_empty() }
@@ -109,6 +110,11 @@ proof fn empty_adds_up(order: RunningOrder, counts: Counts) {
   }
 
   prove every section in order.sections { counts.section_height(order, section) == 0 }
+  prove every roles in order.roles {
+    every role in roles { headcount(order.seated(role, counts.is_seated)) == 0 }
+  }
+
+  prove every section in order.sections { seats_in_section(order, counts.is_seated, section) == 0 }
 }
 
 proof fn only_section_changed(order: RunningOrder, was: Counts, now: Counts, section: Size) {
@@ -411,4 +417,140 @@ pub proof fn obstacle_is_real(roll: Roll, person: Size) {
   }
 
   prove not roll.is_bound(person)
+}
+
+spec fn seats_in(order: RunningOrder, is_seated: [Bool]) -> Int {
+  order.sections.sum(section => seats_in_section(order, is_seated, section))
+}
+
+spec fn seats_in_section(order: RunningOrder, is_seated: [Bool], section: Int) -> Int {
+  order.roles_in(section).sum(role => headcount(order.seated(role, is_seated)))
+}
+
+proof fn seat_is_counted(
+  order: RunningOrder,
+  is_seated: [Bool],
+  person: Size,
+  role: Size,
+  at: Size,
+) {
+  require is_seated.size == order.run_of.size and person < is_seated.size and not is_seated[person]
+  require order.production.role_of[person] == role and order.run_of[person] == at
+
+  claim seats_in(order, is_seated.with_item_at(person, true)) == seats_in(order, is_seated) + 1
+
+  seats = is_seated.with_item_at(person, true)
+  section = order.production.roles[role].section
+  is_there_once(order.sections, order.production.plan.sections.size, section)
+  one_more_seat(order, is_seated, person, role, at)
+  prove headcount(order.seated(role, seats)) == headcount(order.seated(role, is_seated)) + 1
+  prove every other, roles in order.roles {
+    roles.count(each => each == role) == Int(other == section)
+  }
+
+  prove every other, roles in order.roles {
+    seats_in_section(order, seats, other)
+      == seats_in_section(order, is_seated, other) + Int(other == section)
+  } by {
+    sum_differs_once(
+      roles,
+      role,
+      each => headcount(order.seated(each, seats)),
+      each => headcount(order.seated(each, is_seated)),
+    )
+  }
+
+  sum_differs_once(
+    order.sections,
+    section,
+    each => seats_in_section(order, seats, each),
+    each => seats_in_section(order, is_seated, each),
+  )
+}
+
+// No role has more lines than its names are packed into.
+spec fn Roll.is_lean(self) -> Bool {
+  every role, lines in @role_lines { lines <= @packed_lines(role) }
+}
+
+// Each seat accounts for a line and its headings at most, which leaves the ample height one more.
+proof fn is_below_ample(roll: Roll) {
+  spec plan = roll.order.production.plan
+  spec most = plan.style.headed_line(largest_type(plan))
+  claim if roll.is_lean() {
+    roll.height + most <= ample_height(plan, roll.order.production.people.size)
+  }
+
+  if roll.is_lean() {
+    order = roll.order
+    prove every section in order.sections {
+      roll.counts().section_height(order, section)
+        <= most * seats_in_section(order, roll.is_seated, section)
+    } by {
+      section_is_below_ample(roll, section)
+    }
+
+    sum_within(
+      order.sections,
+      section => roll.counts().section_height(order, section),
+      section => seats_in_section(order, roll.is_seated, section),
+      most,
+    )
+    prove roll.height <= most * seats_in(order, roll.is_seated)
+    prove seats_in(order, roll.is_seated) <= order.production.people.size and most >= 0
+  }
+}
+
+proof fn section_is_below_ample(roll: Roll, section: Size) {
+  require roll.is_lean() and section < roll.line_counts.size
+
+  spec order = roll.order
+  spec plan = order.production.plan
+  spec seats = seats_in_section(order, roll.is_seated, section)
+  claim roll.counts().section_height(order, section)
+    <= plan.style.headed_line(largest_type(plan)) * seats
+
+  roles = order.roles[section]
+  size = order.production.type_size(section)
+  most_overhead = plan.style.role_gap + plan.style.role_size + largest_type(plan) - size
+  prove size <= largest_type(plan)
+  prove every role in roles {
+    roll.counts().lines_of(role) <= headcount(order.seated(role, roll.is_seated))
+      and lines_in(order.seated(role, roll.is_seated), roll.tightest[section])
+        <= headcount(order.seated(role, roll.is_seated))
+      and roll.counts().overhead(order, section, role)
+        <= most_overhead * headcount(order.seated(role, roll.is_seated))
+  } by {
+    runs = order.seated(role, roll.is_seated)
+    prove roll.counts().lines_of(role) <= roll.packed_lines(role)
+      and roll.packed_lines(role) <= headcount(runs)
+    runs_within(runs, size, largest_type(plan), roll.tightest[section])
+  }
+
+  sum_within(
+    roles,
+    role => roll.counts().overhead(order, section, role),
+    role => headcount(order.seated(role, roll.is_seated)),
+    most_overhead,
+  )
+  prove roll.counts().lines_in_roles(order, section) <= seats
+  prove lines_unfilled(order, roll.is_seated, section, roll.tightest[section]) <= seats
+  prove roll.line_counts[section] <= seats
+  prove roll.line_counts[section] * order.production.line_height(section)
+    <= seats * order.production.line_height(section)
+}
+
+proof fn runs_within(runs: [Run], size: Int, largest: Int, columns: Positive) {
+  require every run in runs { run.size <= largest }
+  claim growth(runs, size) <= (largest - size) * headcount(runs)
+    and lines_in(runs, columns) <= headcount(runs)
+
+  if runs.size > 0 { runs_within(runs[..runs.size - 1], size, largest, columns) }
+}
+
+proof fn sum_within(items: [Size], f: fn(Size) -> Int, g: fn(Size) -> Int, factor: Int) {
+  require every item in items { f(item) <= factor * g(item) }
+  claim items.sum(f) <= factor * items.sum(g)
+
+  if items.size > 0 { sum_within(items[..items.size - 1], f, g, factor) }
 }
