@@ -35,9 +35,11 @@ pub data Credits {
 
 pub Credits is Json
 
-// Each name is a submitted person's, with their own role and section.
+// Each name is a submitted person's, with their own role and section, and is as tall as its line.
 spec fn shows_only(timed: Schedule, people: [Person]) -> Bool {
-  every name in timed.reading() { name.is_among(people) }
+  (every name in timed.reading() { name.is_among(people) }) and every line in timed.roll {
+    every name in line.content.shown() { name.size == line.size }
+  }
 }
 
 spec fn are_kept_or_reported(
@@ -46,10 +48,10 @@ spec fn are_kept_or_reported(
   timed: Schedule,
   conflicts: [Conflict],
 ) -> Bool {
-  every at, promise in promises {
+  (every at, promise in promises {
     promise.is_honored(timed, people)
       != any conflict in conflicts { conflict.number == at + 1 and conflict.promise == promise }
-  }
+  }) and every conflict in conflicts { promises.get(conflict.number - 1) == conflict.promise }
 }
 
 // Their section has all the lines of its allowance, or there's no time left for a line of theirs
@@ -72,6 +74,7 @@ spec fn Omission.is_forced(self, plan: Plan, timed: Schedule) -> Bool {
 pub fn allocate(plan: Plan, people: [Person]) -> Credits {
   claim succeeds == is_valid(plan, people)
   claim if succeeds { result.schedule.is_in_time(plan.timing) }
+  claim if succeeds { result.schedule.scrolls_clear(plan.timing) }
   claim if succeeds { result.schedule.is_readable(plan.timing) }
   claim if succeeds { result.schedule.has_no_overlap() }
   claim if succeeds {
@@ -135,6 +138,7 @@ fn time_credits(production: Production, reserved: Reservation, layouts: [Layout]
     and result.has_no_overlap()
   claim result.card_frames() == frames_of(reserved.cards)
     and result.roll_height() == reserved.roll.height_in(layouts)
+  claim result.scrolls_clear(production.plan.timing)
   claim shows_only(result, production.people) and result.shows_nobody_twice()
   claim are_under_own_headings(result.contents())
     and has_permitted_rows(result.contents(), production.plan)

@@ -58,6 +58,15 @@ pub spec fn Schedule.is_readable(self, timing: Timing) -> Bool {
   }
 }
 
+// The roll starts below the screen when the cards end, and each line has left the top by its `end`.
+pub spec fn Schedule.scrolls_clear(self, timing: Timing) -> Bool {
+  every line in @roll {
+    line.top >= 0
+      and (line.end - @card_frames()) * @pixels_per_frame
+        >= line.top + line.size + timing.screen_height
+  }
+}
+
 // Whether the roll could be so many pixels taller, and still end in time at the reading limit.
 pub spec fn Schedule.has_time_for(self, timing: Timing, pixels: Int) -> Bool {
   @roll_height() + pixels + timing.screen_height
@@ -127,7 +136,7 @@ pub fn schedule(timing: Timing, cards: [UntimedCard], lines: [UntimedLine]) -> S
   proved require frames_of(cards) <= timing.frames
   proved require height_of(lines) <= timing.room(frames_of(cards))
   claim result.is_in_time(timing) and result.is_readable(timing)
-  claim result.has_no_overlap()
+  claim result.scrolls_clear(timing) and result.has_no_overlap()
   claim result.card_frames() == frames_of(cards) and result.roll_height() == height_of(lines)
   claim result.cards.map(card => card.name) == cards.map(card => card.name)
   claim result.contents() == contents_of(lines)
@@ -182,6 +191,10 @@ fn time_lines(timing: Timing, lines: [UntimedLine], first_frame: Size, speed: Sp
   }
 
   claim if result.last() is some(last) { last.top + last.size == height_of(lines) }
+  claim every line in result {
+    line.top >= 0
+      and (line.end - first_frame) * speed >= line.top + line.size + timing.screen_height
+  }
 
   var timed = List<Line>(), bottom = 0
   for line in lines {
