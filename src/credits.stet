@@ -169,15 +169,6 @@ proof fn none_twice(timed: Schedule, people: [Person]) {
     and every person in people { names.count(name => name.id == person.id) <= 1 }
 
   claim timed.shows_nobody_twice()
-
-  prove every later in 0..names.size {
-    every earlier in 0..later { names[earlier].id != names[later].id }
-  } by {
-    id = names[later].id
-    prove names.count(name => name.id == id) <= 1
-    prove names == names[..later] + [names[later]] + names[later + 1..]
-    prove names[..later].count(name => name.id == id) == 0
-  }
 }
 
 fn find_shares(production: Production, roll: Roll, layouts: [Layout]) -> List<Share> {

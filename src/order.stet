@@ -21,7 +21,6 @@ pub proof fn sum_in_any_order(items: [Size], count: Int, f: fn(Int) -> Int) {
   claim items.sum(item => f(item)) == range_list(0, count).sum(f)
 
   sum_below(items, count, f)
-  prove items.sum(item => f(item)) == items.sum(item => if item < count { f(item) } else { 0 })
 }
 
 proof fn sum_below(items: [Size], end: Int, f: fn(Int) -> Int) {
@@ -60,7 +59,6 @@ pub proof fn is_next_once(items: [Size], at: Size, count: Int) {
 
   item = items[at]
   prove items.count(each => each == item) == 1
-  prove items == items[..at] + [item] + items[at + 1..]
 }
 
 // Orders the items from 0 up to `count`, with the `favored` ones first. An item moves only to get
@@ -82,7 +80,6 @@ pub fn put_in_order(count: Size, rules: [Precedence], favored: [Size] = []) -> L
     path.push(Visit { item: start })
     while path.pop() is some(visit) {
       invariant progress.size == count and lists_placed(order, progress) and is_open(path, progress)
-      invariant every done in 0..at { starts[done] < count and progress[starts[done]] is :placed }
       invariant if path.is_empty() { progress[start] is :placed } else { path[0].item == start }
 
       rule = rules_for[visit.item].get(visit.followed) else {
@@ -101,7 +98,6 @@ pub fn put_in_order(count: Size, rules: [Precedence], favored: [Size] = []) -> L
     }
   }
 
-  prove every item in 0..count { starts[favored.size + item] == item }
   order
 }
 

@@ -136,6 +136,9 @@ pub fn Production.new(take plan: Plan, take people: List<Person>) -> Production 
     }
   }
 
+  // This step keeps the proof quick.
+  prove is_valid(plan, people)
+
   by_weeks = List<Size>.filled_by(people.size, at => at).sorted_by(at => -people[at].weeks)
   var members = List.filled(plan.sections.size, List<Size>())
   prove every at in 0..people.size { by_weeks.has(at) }

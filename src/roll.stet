@@ -285,7 +285,6 @@ fn Roll.add_extra_lines(edit self, role: Size) -> Obstacle? {
     invariant @role_lines == (old @role_lines).with_item_at(role, @role_lines[role])
     invariant (old @role_lines)[role] <= @role_lines[role] <= max((old @role_lines)[role], needed)
 
-    prove @is_lean()
     proof is_below_ample(self)
     if @obstacle_to_line(role, size) is some(obstacle) { return obstacle }
     @add_line(role)

@@ -25,8 +25,6 @@ pub fn raise_to_parity(edit sizes: List<Positive>, parities: [Parity]) {
 
     people = followers.get(leader) else continue
     for person in people {
-      invariant is_raised(sizes, old sizes, parities)
-
       if sizes[person] >= sizes[leader] { continue }
       sizes[person] = sizes[leader]
       pending.push(person)

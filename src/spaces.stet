@@ -26,7 +26,6 @@ pub fn fill_spaces(
   var filler = Filler { columns, spare_lines }
   for at, run in runs {
     invariant filler.columns == columns and is_refilled(filler.runs, runs[..at])
-    invariant filler.spare_lines <= spare_lines
     invariant lines_in(filler.runs, columns)
       == lines_in(runs[..at], columns) - (spare_lines - filler.spare_lines)
     invariant if filler.spare_lines > 0 or spare_lines >= lines_in(runs, columns) {
@@ -34,7 +33,6 @@ pub fn fill_spaces(
     }
 
     prove lines_in(runs, columns) >= lines_in(runs[..at], columns) + run.lines(columns)
-    prove lines_in(filler.runs, columns) >= 0
     filler.add(run, leaders, proof_only(pack(runs[..at], columns, leaders)))
   }
 

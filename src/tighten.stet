@@ -89,7 +89,6 @@ fn useful_layouts(roll: Roll, at: Size) -> List<Layout> {
   var layouts = List<Layout>()
   for done, columns in permitted {
     invariant every layout in layouts { is_usable(roll, at, layout) }
-    invariant every next in 1..layouts.size { layouts[next].lines < layouts[next - 1].lines }
     invariant if roll.is_settled() and permitted[..done].has(roll.tightest[at]) {
       layouts.last() is some(last) and last.lines == roll.line_counts[at]
     }

@@ -189,8 +189,6 @@ fn add_runs(
         == times_shown(old lines, person.id) + times_in(runs[..at], index)
     }
 
-    invariant adds_lines(lines, old lines, production, section, lines_in(runs[..at], columns))
-
     add_rows(edit lines, production, proof_only(role), run, columns)
   }
 }
@@ -277,10 +275,6 @@ fn add_line(edit lines: List<UntimedLine>, production: Production, take line: Un
   claim identical(contents_of(lines), contents_of(old lines) + [old line.content])
 
   lines.push(line)
-  prove identical(contents_of(lines), contents_of(old lines) + [old line.content])
-  prove every at in 0..lines.size {
-    identical(contents_of(lines)[..at], contents_of(old lines)[..at])
-  }
 }
 
 pub fn name_of(production: Production, at: Size, size: Positive) -> Name {

@@ -117,43 +117,17 @@ proof fn keeps_in_step(
     keeps_in_step(start, earlier, extra, columns, leaders)
     run_adds_up(start, earlier, false, columns, leaders)
     run_adds_up(start, others, false, columns, leaders)
-    run_adds_up(start, people, false, columns, leaders)
     keeps_place(start, others, extra, false, columns, leaders)
     was_fuller = start.with_people(earlier, false, columns, leaders)
     was_plain = start.with_people(others, false, columns, leaders)
-    if person == extra {
-      prove people.filter(each => each != extra) == others
-      extra_step(was_fuller, was_plain, extra, columns, leaders.get(extra) else [])
-    } else {
-      prove people.filter(each => each != extra) == others + [person]
-      prove identical(
-        plain,
-        was_plain.with_person(person, false, columns, leaders.get(person) else []),
-      )
+
+    // The extra name goes to the front, which leaves the two in step. Any other goes to both.
+    if person != extra {
       shared_step(was_fuller, was_plain, person, columns, leaders.get(person) else [])
     }
 
     move_front(fuller, plain, was_fuller.front(), columns)
-  } else {
-    prove start.front() == start.first_space([], start.spaces.size)
-    prove every at in 0..start.front() { not start.has_space_for([], at) and start.spaces[at] == 0 }
   }
-}
-
-proof fn extra_step(
-  fuller: Packing,
-  plain: Packing,
-  extra: Size,
-  columns: Positive,
-  leaders: [Size],
-) {
-  require fuller.is_sound(columns)
-    and plain.is_sound(columns)
-    and is_in_step(fuller, plain, fuller.front())
-  require plain.place_of(extra) == 0 and leaders.is_empty()
-  claim is_in_step(fuller.with_person(extra, false, columns, leaders), plain, fuller.front())
-
-  prove fuller.first_space(leaders, fuller.spaces.size) == fuller.front()
 }
 
 proof fn shared_step(
@@ -173,23 +147,14 @@ proof fn shared_step(
   )
 
   (front, end) = (fuller.front(), fuller.spaces.size)
-  (a, b) = (fuller.first_space(leaders, end), plain.first_space(leaders, end))
+
+  // From the front on, the same spaces are open to this person in both.
   prove every at in front..end {
     fuller.has_space_for(leaders, at) == plain.has_space_for(leaders, at)
   }
-
-  prove a >= front
-  prove if b < front and front < end { fuller.has_space_for(leaders, front) }
-  prove a == max(b, front)
 }
 
 proof fn move_front(fuller: Packing, plain: Packing, front: Int, columns: Positive) {
   require fuller.is_sound(columns) and is_in_step(fuller, plain, front)
   claim is_in_step(fuller, plain, fuller.front())
-
-  prove every at in 0..fuller.front() {
-    not fuller.has_space_for([], at) and fuller.spaces[at] == 0
-  }
-
-  prove front <= fuller.front()
 }

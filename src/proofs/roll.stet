@@ -108,13 +108,6 @@ proof fn empty_adds_up(order: RunningOrder, counts: Counts) {
   prove every section, roles in order.roles {
     every role in roles { counts.overhead(order, section, role) == 0 }
   }
-
-  prove every section in order.sections { counts.section_height(order, section) == 0 }
-  prove every roles in order.roles {
-    every role in roles { headcount(order.seated(role, counts.is_seated)) == 0 }
-  }
-
-  prove every section in order.sections { seats_in_section(order, counts.is_seated, section) == 0 }
 }
 
 proof fn only_section_changed(order: RunningOrder, was: Counts, now: Counts, section: Size) {
@@ -151,17 +144,6 @@ proof fn only_lines_changed(order: RunningOrder, was: Counts, now: Counts, secti
   claim now.height(order) - was.height(order)
     == (lines_now - lines_was) * order.production.line_height(section)
 
-  prove every other, roles in order.roles {
-    roles.sum(each => now.overhead(order, other, each))
-      == roles.sum(each => was.overhead(order, other, each))
-  } by {
-    sum_same(
-      roles,
-      each => now.overhead(order, other, each),
-      each => was.overhead(order, other, each),
-    )
-  }
-
   only_section_changed(order, was, now, section)
 }
 
@@ -180,25 +162,11 @@ pub proof fn no_seats_without_lines(roll: Roll, section: Size, columns: Positive
     unfilled == 0 and every role in roll.order.roles[section] { not roll.has_heading(role) }
   }
 
-  prove every role in roll.order.roles[section] {
-    if not roll.has_heading(role) {
-      every run in roll.order.seated(role, roll.is_seated) { run.people.is_empty() }
-    }
-  } by {
-    no_places_taken(roll.order.seated(role, roll.is_seated), roll.width(role))
-  }
-
   if roll.line_counts[section] == roll.held_lines[section] {
     prove every role in roll.order.roles[section] { roll.counts().lines_of(role) == 0 }
     prove every role in roll.order.roles[section] {
       lines_in(roll.order.seated(role, roll.is_seated), columns) == 0
     }
-  }
-}
-
-proof fn no_places_taken(runs: [Run], columns: Positive) {
-  claim if places_taken(runs, columns) <= 0 {
-    every run in runs { run.people.is_empty() }
   }
 }
 
@@ -398,7 +366,6 @@ proof fn dense_is_least(roll: Roll, role: Size) {
   prove spaces >= 0
   prove runs.count(run => not run.is_own_line)
     == roll.order.runs[role].count(run => not run.is_own_line)
-  prove roll.is_interleaved(role) or spaces < width
   prove (roll.role_lines[role] - roll.packed_lines(role)) * width == roll.spaces[role] - spaces
 }
 
@@ -415,8 +382,6 @@ pub proof fn obstacle_is_real(roll: Roll, person: Size) {
       roll.height + production.plan.style.headed_line(production.type_size(section)) > roll.room
     else => false
   }
-
-  prove not roll.is_bound(person)
 }
 
 spec fn seats_in(order: RunningOrder, is_seated: [Bool]) -> Int {
@@ -443,10 +408,6 @@ proof fn seat_is_counted(
   section = order.production.roles[role].section
   is_there_once(order.sections, order.production.plan.sections.size, section)
   one_more_seat(order, is_seated, person, role, at)
-  prove headcount(order.seated(role, seats)) == headcount(order.seated(role, is_seated)) + 1
-  prove every other, roles in order.roles {
-    roles.count(each => each == role) == Int(other == section)
-  }
 
   prove every other, roles in order.roles {
     seats_in_section(order, seats, other)
@@ -496,8 +457,6 @@ proof fn is_below_ample(roll: Roll) {
       section => seats_in_section(order, roll.is_seated, section),
       most,
     )
-    prove roll.height <= most * seats_in(order, roll.is_seated)
-    prove seats_in(order, roll.is_seated) <= order.production.people.size and most >= 0
   }
 }
 
@@ -513,7 +472,6 @@ proof fn section_is_below_ample(roll: Roll, section: Size) {
   roles = order.roles[section]
   size = order.production.type_size(section)
   most_overhead = plan.style.role_gap + plan.style.role_size + largest_type(plan) - size
-  prove size <= largest_type(plan)
   prove every role in roles {
     roll.counts().lines_of(role) <= headcount(order.seated(role, roll.is_seated))
       and lines_in(order.seated(role, roll.is_seated), roll.tightest[section])

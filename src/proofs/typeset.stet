@@ -98,9 +98,7 @@ proof fn times_seated(roll: Roll, role: Size, person: Size) {
   }
 
   if is_here and roll.order.run_of[person] is some(at) {
-    prove every run in seated.without(at) { run.people.count(each => each == person) == 0 }
     prove times_in(seated.without(at), person) == 0
-    sum_without(seated, at, run => run.people.count(each => each == person))
   }
 }
 
@@ -123,16 +121,4 @@ proof fn fits_its_role(roll: Roll, section: Size, layout: Layout, at: Size) {
   claim growth(runs, size) == growth(seated, size)
 
   prove has_same_runs(runs, seated)
-  prove every run in seated { run.is_own_line or run.size == size }
-  same_growth(runs, seated, size)
-}
-
-proof fn same_growth(runs: [Run], seated: [Run], size: Int) {
-  require has_same_runs(runs, seated)
-    and every run in seated { run.is_own_line or run.size == size }
-  claim growth(runs, size) == growth(seated, size)
-
-  if runs.size > 0 {
-    same_growth(runs[..runs.size - 1], seated[..runs.size - 1], size)
-  }
 }
