@@ -28,6 +28,7 @@ pub spec fn ample_height(plan: Plan, people: Int) -> Int {
   (people + 1) * plan.style.headed_line(largest_type(plan))
 }
 
+// The frames of the longest card that this person was promised, or 0.
 pub spec fn longest_card(promises: [Promise], id: Str) -> Int {
   claim result >= 0
   claim every promise in promises {
@@ -43,6 +44,7 @@ pub spec fn longest_card(promises: [Promise], id: Str) -> Int {
   }
 }
 
+// The largest size that the plan gives to any name, card or promise.
 pub spec fn largest_type(plan: Plan) -> Int {
   opaque
 

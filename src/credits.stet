@@ -1,6 +1,8 @@
 // The library's entry point, which shares the running time of the credits among a production's
 // people.
 
+part proofs/credits
+
 import json { Json }
 import ./award { award }
 import ./causes { has_grounds }
@@ -73,21 +75,30 @@ spec fn Omission.is_forced(self, plan: Plan, timed: Schedule) -> Bool {
 // Fails with a `production.Mistake` if the plan and the people don't match up.
 pub fn allocate(plan: Plan, people: [Person]) -> Credits {
   claim succeeds == is_valid(plan, people)
+
+  // The credits end within their frames, and never scroll faster than the reading limit.
   claim if succeeds { result.schedule.is_in_time(plan.timing) }
   claim if succeeds { result.schedule.scrolls_clear(plan.timing) }
   claim if succeeds { result.schedule.is_readable(plan.timing) }
   claim if succeeds { result.schedule.has_no_overlap() }
+
+  // Only submitted people are shown, once each, and under their own headings.
   claim if succeeds {
     shows_only(result.schedule, people) and result.schedule.shows_nobody_twice()
   }
 
   claim if succeeds { are_under_own_headings(result.schedule.contents()) }
+
+  // No section has more lines than its allowance, or columns that it doesn't permit.
   claim if succeeds { keeps_allowances(result.schedule.contents(), plan) }
   claim if succeeds { has_permitted_rows(result.schedule.contents(), plan) }
+
+  // Each promise is kept, or else reported as a conflict.
   claim if succeeds {
     are_kept_or_reported(plan.promises, people, result.schedule, result.conflicts)
   }
 
+  // Everyone is in the credits or on the omissions list, and never on both.
   claim if succeeds {
     every person in people {
       result.schedule.shows(person.id)
@@ -95,12 +106,15 @@ pub fn allocate(plan: Plan, people: [Person]) -> Credits {
     }
   }
 
+  // Nobody is left out until the time or their allowance has run out.
   claim if succeeds {
     every omitted in result.omissions {
       people.has(omitted.person) and omitted.is_forced(plan, result.schedule)
     }
   }
 
+  // A conflict has grounds for its reason. That only a refused promise can be a conflict is checked
+  // on every call, in `find_conflicts`.
   claim if succeeds {
     every conflict in result.conflicts { has_grounds(conflict.reason, plan, people) }
   }
@@ -160,15 +174,6 @@ fn time_credits(production: Production, reserved: Reservation, layouts: [Layout]
 
   proof none_twice(timed, production.people)
   timed
-}
-
-proof fn none_twice(timed: Schedule, people: [Person]) {
-  spec names = timed.reading()
-
-  require shows_only(timed, people)
-    and every person in people { names.count(name => name.id == person.id) <= 1 }
-
-  claim timed.shows_nobody_twice()
 }
 
 fn find_shares(production: Production, roll: Roll, layouts: [Layout]) -> List<Share> {

@@ -1,5 +1,7 @@
 // Puts sections, roles or people in an order that keeps promises.
 
+part proofs/order
+
 import ./obstacle { Refusal }
 
 // A promise, by its position in the plan's list, needs one item ahead of another.
@@ -14,51 +16,6 @@ data Visit { item: Size, followed: Size = 0 }
 pub spec fn is_each_once(items: [Size], count: Int) -> Bool {
   (every item in items { item < count })
     and every item in 0..count { items.count(each => each == item) == 1 }
-}
-
-pub proof fn sum_in_any_order(items: [Size], count: Int, f: fn(Int) -> Int) {
-  require is_each_once(items, count) and count >= 0
-  claim items.sum(item => f(item)) == range_list(0, count).sum(f)
-
-  sum_below(items, count, f)
-}
-
-proof fn sum_below(items: [Size], end: Int, f: fn(Int) -> Int) {
-  require end >= 0 and every item in 0..end { items.count(each => each == item) == 1 }
-  claim items.sum(item => if item < end { f(item) } else { 0 }) == range_list(0, end).sum(f)
-  decreases end
-
-  if end > 0 {
-    sum_below(items, end - 1, f)
-    prove items.count(each => each == end - 1) == 1
-    sum_differs_once(
-      items,
-      end - 1,
-      item => if item < end { f(item) } else { 0 },
-      item => if item < end - 1 { f(item) } else { 0 },
-    )
-  }
-}
-
-// Two sums differ by just one item's worth, if that item is in the list once.
-pub proof fn sum_differs_once(items: [Size], item: Size, f: fn(Size) -> Int, g: fn(Size) -> Int) {
-  require every each in items { each == item or f(each) == g(each) }
-  claim items.sum(f) - items.sum(g) == items.count(each => each == item) * (f(item) - g(item))
-
-  if items.size > 0 { sum_differs_once(items[..items.size - 1], item, f, g) }
-}
-
-pub proof fn is_there_once(items: [Size], count: Int, item: Size) {
-  require is_each_once(items, count) and item < count
-  claim items.count(each => each == item) == 1
-}
-
-pub proof fn is_next_once(items: [Size], at: Size, count: Int) {
-  require is_each_once(items, count) and at < items.size
-  claim items[at] < count and items[..at].count(each => each == items[at]) == 0
-
-  item = items[at]
-  prove items.count(each => each == item) == 1
 }
 
 // Orders the items from 0 up to `count`, with the `favored` ones first. An item moves only to get
@@ -99,20 +56,6 @@ pub fn put_in_order(count: Size, rules: [Precedence], favored: [Size] = []) -> L
   }
 
   order
-}
-
-spec fn lists_placed(order: [Size], progress: [Progress]) -> Bool {
-  (every item in order { item < progress.size })
-    and every item, state in progress { order.count(each => each == item) == Int(state is :placed) }
-}
-
-// No item on the path is placed or repeated, and each is waiting for the next.
-spec fn is_open(path: [Visit], progress: [Progress]) -> Bool {
-  every at, visit in path {
-    visit.item < progress.size and progress[visit.item] is not :placed and every below in 0..at {
-      path[below].item != visit.item and progress.get(path[below].item) == :waiting
-    }
-  }
 }
 
 // The end of the path has led back to `repeated`.

@@ -2,6 +2,7 @@
 // refers to a person, a role or a section by its position here.
 
 import ./plan { Person, Plan, Section }
+import ./promise { Promise }
 import ./timing { Positive }
 
 // A heading within a section.
@@ -65,12 +66,14 @@ pub spec fn is_valid(plan: Plan, people: [Person]) -> Bool {
       every earlier in 0..later { plan.sections[earlier].name != plan.sections[later].name }
     })
     and (every person in people { has_section(plan, person.section) })
-    and (every promise in plan.promises {
-      (every id in promise.people() {
-        any person in people { person.id == id }
-      }) and if promise is :min_lines(terms) { has_section(plan, terms.section) }
-    })
+    and (every promise in plan.promises { has_known_parties(promise, plan, people) })
     and type_fits_screen(plan)
+}
+
+spec fn has_known_parties(promise: Promise, plan: Plan, people: [Person]) -> Bool {
+  (every id in promise.people() {
+    any person in people { person.id == id }
+  }) and if promise is :min_lines(terms) { has_section(plan, terms.section) }
 }
 
 spec fn has_section(plan: Plan, name: Str) -> Bool {
@@ -126,7 +129,9 @@ pub fn Production.new(take plan: Plan, take people: List<Person>) -> Production 
     role_of.push(role)
   }
 
-  for promise in plan.promises {
+  for at, promise in plan.promises {
+    invariant every done in 0..at { has_known_parties(plan.promises[done], plan, people) }
+
     for id in promise.people() {
       if not people_by_id.has(id) { fail Mistake.unknown_person(id) }
     }
@@ -190,11 +195,12 @@ pub fn Production.name_size(self, section: Size) -> Positive {
   @plan.sections[section].name_size else @plan.style.name_size
 }
 
-// The same for proofs, and the height of a line of such names with the gap above it.
+// The same for claims, with a value for any section.
 pub spec fn Production.type_size(self, section: Int) -> Int {
   @plan.sections.get(section)?.name_size else @plan.style.name_size
 }
 
+// A shared line of names, with the gap above it.
 pub spec fn Production.line_height(self, section: Int) -> Int {
   @plan.style.name_gap + @type_size(section)
 }

@@ -152,6 +152,7 @@ pub fn Roll.seat(edit self, person: Size) -> Obstacle? {
     }
   }
 
+  // Nobody loses a seat.
   claim every other, was_seated in old @is_seated {
     if was_seated { @is_seated[other] }
   }
@@ -233,8 +234,9 @@ pub fn Roll.seat_promised(edit self, people: [Size]) -> Obstacle? {
     if @seat(person) is some(obstacle) { return obstacle }
   }
 
-  // Only a promise binds someone, so this should seat nobody. With it, the count of lines is right
-  // for any running order.
+  // Only a promise binds someone, so they're all seated by now. Going over them here makes the
+  // count of lines right for any running order, so that its proof needn't rest on how that was
+  // sorted.
   for person in 0..@is_seated.size {
     invariant @is_dense() and every done in 0..person { @is_seated[done] or not @is_bound(done) }
 

@@ -3,7 +3,7 @@
 part proofs/spaces
 
 import ./packing { Packing, pack }
-import ./running_order { Run, lines_in, headcount, times_in }
+import ./running_order { Run, headcount, lines_in, times_in }
 import ./timing { Positive }
 
 // Moves each name of a role up to the first space that it may take, which can leave a run empty.
@@ -71,6 +71,7 @@ type Filler {
     every earlier in 0..later { @open[earlier] < @open[later] }
   }
 
+// Adds the next run, without those of its people who move up. `start` is the packing so far.
 fn Filler.add(edit self, run: Run, leaders: [List<Size>], start: ProofOnly<Packing>) {
   claim @columns == old @columns and @spare_lines <= old @spare_lines
   claim has_same_runs(@runs, old @runs + [run])

@@ -1,12 +1,13 @@
-// Sets the people who have seats in rows, under their headings.
+// Sets the people who have seats in rows, under their headings. Each function claims the same four
+// things of the lines that it adds: their height, that they're well set, who's shown in them, and
+// which section they count toward.
 
 part proofs/typeset
 
 import ./listing {
-  are_under_own_headings, has_permitted_rows, is_headed, is_permitted, keeps_allowances,
-  latest_role, latest_section, lines_for, names_in,
+  are_under_own_headings, has_permitted_rows, is_headed, is_permitted, latest_role, latest_section,
+  lines_for, names_in,
 }
-import ./order { is_next_once }
 import ./production { Production }
 import ./roll { Layout, Roll, growth, no_seats_without_lines }
 import ./running_order { Run, headcount, lines_in, times_in }
