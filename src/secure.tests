@@ -1,6 +1,7 @@
+import random
 import ./credits { Credits, allocate }
 import ./obstacle { Obstacle }
-import ./plan { Plan, Section }
+import ./plan { Label, Plan, Section }
 import ./promise { Promise }
 import ./samples {
   as_large_as, card, credit, min_lines, min_size, outline, own_line, person, plan_of,
@@ -144,4 +145,24 @@ test "a refused promise is kept if later ones clear the way for it" {
 test "a promise that's tried again doesn't displace a later one that was accepted meanwhile" {
   credits = with_promises(180, [credit("x"), credit("y"), card("a", 50), card("x", 50)])
   expect credits.cards() == [("a", 50), ("x", 50)] and credits.refused() == [(2, :no_room)]
+}
+
+type Allowance = Count where it <= 4
+
+test "lines that later cards free go to the earliest promises that gave way" (
+  seed: u64,
+  has_card: [Bool; 6],
+  allowance: Allowance,
+) {
+  var ids: List<Label> = ["a", "b", "c", "d", "e", "f"], rng = random.new(seed)
+  people = ids.map(id => person(id, "Fx"))
+  holders =
+    people.filter(each => ids.find(each.id) is some(at) and has_card[at]).map(each => each.id)
+  rng.shuffle(edit ids)
+
+  promises = ids.map(id => credit(id)) + holders.map(id => card(id))
+  plan = Plan { ..plan_of(9999, [Section { name: "Fx", allowance }]), promises }
+  losers = ids.filter(id => not holders.has(id))
+  expect allocate(plan, people).conflicts.map(conflict => conflict.promise)
+    == losers[min(allowance, losers.size)..].map(id => credit(id))
 }
