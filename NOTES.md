@@ -20,6 +20,7 @@
    they could take without breaking a kept promise.
 7. No promise is reported as a conflict for want of a line that filling empty spaces would save.
 8. Filling a space never breaks a kept promise, an allowance or the running time.
+9. Only people who were submitted are shown, once each, and under their own section and role.
 
 ## Other rules
 

@@ -80,25 +80,55 @@ fn left_out(plan_json: Str, people_csv: Str) -> List<Text> {
 
 ## What's proved, and what's tested
 
-These are **proved** of every result that `allocate` returns:
+These are **proved** of `allocate`, for every plan and list of people. They're its claims in
+[src/credits.stet](src/credits.stet).
 
+- It refuses its input only for a repeated id or section name, an unknown person or section, or a
+  style or section whose names, headings or cards are taller than the screen. It refuses all of
+  those.
+- The cards and the roll fit in the allotted frames. Each card has the screen to itself, no line
+  overlaps the one above it, and the last has scrolled off by the end. No check at run time is
+  behind this: the count that gives out seats is proved to match the lines that are set.
 - The roll is never faster than the reading limit, and each line has the frames to cross the whole
   screen at that speed.
+- A promise is listed as a conflict exactly when the finished list doesn't keep it, by the table
+  above.
 - Every submitted person is in the credits or on the omissions list, and never on both.
-- A promise is listed as a conflict exactly when the finished list fails that promise's check. The
-  eight checks, in src/promise.stet, are only tested.
+- Each name that's shown is a submitted person's, and is shown once. In the roll it's under their
+  own section's and role's headings.
+- No section has more lines of names than its allowance, and no row has more names than columns. A
+  row has columns that its section permits, or is a line alone for someone who has a promise of a
+  line alone or of size. That a promise of size needed that line is only tested.
+- Someone is left out only if their section shows every line of its allowance, or the finished list
+  has no time left for one more line of theirs with a section's and a role's heading. That they
+  wouldn't fit without those headings, in an empty space or in more columns is only tested.
 
-These are **checked on every call**, which panics if a bug ever breaks one:
+The proofs are about calls that return, and don't rule out every panic. They stop at the `Credits`
+value, so reading the files, the report and the JSON aren't covered.
 
-- The cards and the roll fit in the allotted frames. Given that check, it's proved that no card or
-  line is on screen after them.
-- A promise that was accepted is kept, and nobody is left out whom the roll's own count has room for.
+This is **checked on every call**, which panics if a bug ever breaks it: a promise that the library
+accepted fits when it's reserved, and is kept in the finished list. Given that check, it's proved
+that a conflict has some grounds for its reason: the plan has an allowance, a promise of order, or a
+promised size that's taller than the screen, or else it lacks the time for every promised card and a
+roll with a line for everyone and one to spare, each in the plan's largest type and with headings of
+its own. That rules out refusing promises for nothing, but says little about a crowded film.
 
-The rest is **only tested**, with examples, random crowded productions and a whole feature:
-allowances, column layouts, the policies, that nobody is shown twice, that a conflict couldn't have
-been kept beside the other promises, which inputs are refused, and reading and printing. The
-filling of empty spaces, and the room that it gives to people and promises, is tested against a slow
-model in src/model.tests.
+The rest is **only tested**, with examples and a whole feature, and on small random productions
+against a slow model that's written from the rules (src/lineup.tests, src/model.tests and
+src/seating.tests):
+
+- The order and sizes of names, the cards' lengths, and who takes each empty space.
+- Who each policy credits. Where promised lines can't be filled by weeks, the choice of people has
+  only examples.
+- That a conflict couldn't have been kept. The model is told which promises the library accepted,
+  and fails to keep the conflict beside those, and also beside just the earlier ones. It tries every
+  number of people from each role, but only in each section's tightest columns and in the one order
+  that NOTES.md gives. So it doesn't show that no other order or looser layout would keep the
+  promise, or that none of the later promises could be traded for it (see the open question in
+  NOTES.md).
+
+The gaps between lines, how far each section is tightened, the roll's speed, the rivals of a
+conflict, the sections' shares, and reading and printing are tested without that model.
 
 A feature of 1,400 names takes about 0.03 s, or 0.5 s if everyone has a promise and half of those
 conflict. When there are conflicts, the time grows with the names times the promises.
