@@ -4,7 +4,7 @@ import ./obstacle { Obstacle }
 import ./plan { Label, Plan, Section }
 import ./promise { Promise }
 import ./samples {
-  as_large_as, card, credit, min_lines, min_size, outline, own_line, person, plan_of,
+  as_large_as, before, card, credit, min_lines, min_size, outline, own_line, person, plan_of,
 }
 import ./timing { Count }
 
@@ -140,11 +140,33 @@ test "a refused promise is kept if later ones clear the way for it" {
   expect credits.rows() == "x / y / z" and credits.refused() == [(4, :no_room)]
 }
 
-// NOTES.md has this as an open question, since the second promise could be kept in place of the
-// third.
-test "a promise that's tried again doesn't displace a later one that was accepted meanwhile" {
+test "a promise that needs a later card is ahead of the promises between them" {
   credits = with_promises(180, [credit("x"), credit("y"), card("a", 50), card("x", 50)])
-  expect credits.cards() == [("a", 50), ("x", 50)] and credits.refused() == [(2, :no_room)]
+  expect credits.cards() == [("x", 50)] and credits.rows() == "y"
+  expect credits.refused() == [(3, :no_room)]
+}
+
+test "a card that has to follow a later card doesn't give way to a later promise of order" {
+  credits = with_promises(999, [before("a", "b"), card("b"), before("c", "b"), card("a")])
+  expect credits.cards() == [("a", 50), ("b", 50)]
+  expect credits.conflicts.map(conflict => (conflict.number, conflict.rivals)) == [(3, [2])]
+}
+
+// Either card alone would take the other holder's type up to a line of their own.
+test "two cards that need each other aren't lost to an unrelated conflict" {
+  promises: List<Promise> = [
+    credit("c"),
+    as_large_as("a", "b"),
+    as_large_as("b", "a"),
+    card("a"),
+    card("b"),
+    min_size("z", 101),
+  ]
+  sections = [Section { name: "Fx", columns: [3], allowance: 1 }, Section { name: "Art" }]
+  people = [person("a", "Fx"), person("b", "Fx"), person("c", "Fx"), person("z", "Art")]
+  credits = allocate(Plan { ..plan_of(999, sections), promises }, people)
+  expect credits.cards() == [("a", 50), ("b", 50)]
+  expect credits.refused() == [(6, :taller_than_screen)]
 }
 
 type Allowance = Count where it <= 4
