@@ -152,13 +152,33 @@ fn contested_case(edit rng: random.Rng) -> Case {
   case
 }
 
+// Promises of cards are mixed with those that a card can help or hinder, and room is often short.
+fn dependent_cards_case(edit rng: random.Rng) -> Case {
+  var case = contested_case(edit rng)
+  case.plan.sections[0].allowance = draw(edit rng, 1, 2)
+  case.plan.promises.truncate(2)
+  for _ in 0..draw(edit rng, 2, 5) {
+    (id, other) = random_pair(edit rng, case.people.size)
+    case.plan.promises.push(samples.card(id, draw(edit rng, 1, 45)))
+    case.plan.promises.push(match rng.below(3) {
+      0 => samples.before(other, id)
+      1 => samples.as_large_as(other, id)
+      else => samples.credit(other)
+    })
+  }
+
+  rng.shuffle(edit case.plan.promises)
+  case
+}
+
 fn for_each_case(seed: u64, check: fn(Case, Credits)) {
   var rng = random.new(seed)
-  for n in 0..60 {
+  for n in 0..70 {
     case = match n {
       0..=19 => random_case(edit rng)
       20..=39 => interleaved_case(edit rng)
       40..=54 => contested_case(edit rng)
+      55..=64 => dependent_cards_case(edit rng)
       else => owed_lines_case(edit rng)
     }
 
@@ -384,15 +404,25 @@ test "the model can't keep a conflict beside the accepted promises, and for the 
   })
 }
 
-test "the earlier promise wins: a conflict can't be kept even if all the later ones give way" (
-  seed: u64,
-) {
+fn subsets(items: [Int]) -> List<List<Int>> {
+  var all: List<List<Int>> = [[]]
+  for item in items { all.append(all.map(subset => subset + [item])) }
+  all
+}
+
+test "the earlier promise wins: no choice among the later cards would keep a conflict" (seed: u64) {
   for_each_case(seed, (case, credits) => {
     accepted = case.accepted()
     for conflict in credits.conflicts {
-      expect not case.could_keep(
-        accepted.filter(number => number < conflict.number) + [conflict.number]
-      )
+      earlier = accepted.filter(number => number < conflict.number)
+      var later_cards = List<Int>()
+      for at, promise in case.plan.promises {
+        if at + 1 > conflict.number and promise is :solo_card(_) { later_cards.push(at + 1) }
+      }
+
+      for cards in subsets(later_cards) {
+        expect not case.could_keep(earlier + [conflict.number] + cards)
+      }
     }
   })
 }
