@@ -2,11 +2,11 @@
 
 ## Open questions
 
-- Should a promise that's tried again displace a later one that was accepted meanwhile? Today it
-  doesn't. Say that (1) X and (2) Y are promised credits at a vendor with one line, (3) A and (4) X
-  are promised cards, and there's time for two cards, or for one and a line. Promise 2 gives way to
-  1, and when X's card frees the line, A's card has taken the time. So 2 is the conflict, though it
-  could be kept in place of 3. Finding every such trade would take a search among sets of promises.
+- How hard should the library look for a way to keep a promise? It counts on later cards, and tries
+  every choice among up to six that might help. It doesn't count on other later promises. So if a
+  vendor's promised lines only fit once two later promises give its people lines alone, a promise
+  that's listed between them can take the time first. Finding every such trade would take a search
+  among all sets of promises.
 
 ## Rules that must always hold
 
@@ -39,7 +39,8 @@
   credited. Filling it never reorders lines alone, and roles never share a line.
 - Someone whose promise is in conflict is still offered a plain credit, ahead of the policy.
 - A promise never stretches an allowance. It's a conflict instead.
-- A promise that had to give way is tried again when a later one clears the way for it.
+- A promise that can only be kept with the help of later cards is kept with them, ahead of the
+  promises that are listed in between. One that had to give way is tried again at the end.
 - Promised lines are filled by weeks. If the role headings for that don't fit, they're filled from as
   few roles as possible. Names are never spread over fewer columns just to reach the number.
 - Promised lines that filling spaces saves go to more of the section's people. Only if their role

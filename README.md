@@ -121,14 +121,14 @@ src/seating.tests):
 - Who each policy credits. Where promised lines can't be filled by weeks, the choice of people has
   only examples.
 - That a conflict couldn't have been kept. The model is told which promises the library accepted,
-  and fails to keep the conflict beside those, and also beside just the earlier ones. It tries every
-  number of people from each role, but only in each section's tightest columns and in the one order
-  that NOTES.md gives. So it doesn't show that no other order or looser layout would keep the
-  promise, or that none of the later promises could be traded for it (see the open question in
-  NOTES.md).
+  and fails to keep the conflict beside those, and also beside just the earlier ones with any choice
+  of the later cards. It tries every number of people from each role, but only in each section's
+  tightest columns and in the one order that NOTES.md gives. Another order, a looser layout or some
+  other choice of later promises can sometimes keep a conflict (see the open questions in NOTES.md).
 
 The gaps between lines, how far each section is tightened, the roll's speed, the rivals of a
 conflict, the sections' shares, and reading and printing are tested without that model.
 
-A feature of 1,400 names takes about 0.03 s, or 0.5 s if everyone has a promise and half of those
-conflict. When there are conflicts, the time grows with the names times the promises.
+A feature of 1,400 names takes about 0.03 s, or 1 s if everyone has a promise and half of those
+conflict. When there are conflicts, the time grows with the names times the promises. Hundreds of
+conflicts can take several seconds if they're listed ahead of many cards that might clear their way.

@@ -8,4 +8,5 @@ pub table Obstacle   | text: Str {
 }
 
 // If the order is the obstacle, `promises` are the positions of those that contradict each other.
-pub data Refusal { reason: Obstacle, promises: List<Size> = [] }
+// If a line couldn't be added, `section` is the position of the one that needed it.
+pub data Refusal { reason: Obstacle, promises: List<Size> = [], section: Size? = none }

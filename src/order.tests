@@ -16,6 +16,7 @@ test "a loop is reported without the promises that only lead to it" {
   expect put_in_order(4, rules_of([(1, 0), (2, 1), (3, 2), (1, 3)])) fails Refusal {
     reason: :out_of_order,
     promises: [1, 2, 3],
+    section: none,
   }
 }
 

@@ -4,7 +4,7 @@
 part proofs/roll
 
 import ./causes { ample_height, has_grounds, largest_type }
-import ./obstacle { Obstacle }
+import ./obstacle { Obstacle, Refusal }
 import ./order { Precedence, is_there_once, sum_differs_once }
 import ./packing { one_more_name, pack, places_add_up, places_taken }
 import ./running_order { Run, RunningOrder, count_lines, headcount, lines_in }
@@ -223,15 +223,17 @@ fn Roll.take_place(edit self, person: Size, role: Size, at: Size) {
 
 // Seats everyone who has a promise in an empty roll, or returns why they don't all fit. Their order
 // can keep them out of some spaces, and so cost more lines, whose spaces anyone else may then take.
-pub fn Roll.seat_promised(edit self, people: [Size]) -> Obstacle? {
+pub fn Roll.seat_promised(edit self, people: [Size]) -> Refusal? {
   proved require @is_dense()
   claim result is not none or @is_settled()
-  claim if result is some(reason) { @is_short_of(reason) }
+  claim if result is some(refusal) { @is_short_of(refusal.reason) }
 
   for person in people {
     invariant @is_dense()
 
-    if @seat(person) is some(obstacle) { return obstacle }
+    if @seat(person) is some(reason) {
+      return Refusal { reason, section: @order.production.section_of(person) }
+    }
   }
 
   // Only a promise binds someone, so they're all seated by now. Going over them here makes the
@@ -240,7 +242,9 @@ pub fn Roll.seat_promised(edit self, people: [Size]) -> Obstacle? {
   for person in 0..@is_seated.size {
     invariant @is_dense() and every done in 0..person { @is_seated[done] or not @is_bound(done) }
 
-    if @is_bound(person) and @seat(person) is some(obstacle) { return obstacle }
+    if @is_bound(person) and @seat(person) is some(reason) {
+      return Refusal { reason, section: @order.production.section_of(person) }
+    }
   }
 
   prove every role in 0..@role_lines.size {
@@ -258,7 +262,9 @@ pub fn Roll.seat_promised(edit self, people: [Size]) -> Obstacle? {
           or (@is_interleaved(other) and not roles[..at].has(other)))
     }
 
-    if @is_interleaved(role) and @add_extra_lines(role) is some(obstacle) { return obstacle }
+    if @is_interleaved(role) and @add_extra_lines(role) is some(reason) {
+      return Refusal { reason, section: @section_of(role) }
+    }
   }
 
   none

@@ -5,6 +5,7 @@ import ./arrange { Arrangement, are_the_rest, arrange }
 import ./causes { ample_height, has_grounds }
 import ./obstacle { Obstacle, Refusal }
 import ./production { Production }
+import ./relief { CardPromise, helpful_cards, promised_cards }
 import ./roll { Roll }
 import ./schedule { UntimedCard, frames_of }
 
@@ -33,32 +34,76 @@ pub fn find_refusals(production: Production) -> Map<Size, Refusal> {
   }
 
   all = List<Size>.filled_by(production.plan.promises.size, at => at)
-  var refusals = Map<Size, Refusal>()
-  if refusal_of(production, all) is none { return refusals }
+  if refusal_of(production, all) is none { return Map() }
 
-  var accepted = List<Size>(), untried = all.reversed(), are_refusals_stale = false
-  while untried.pop() is some(next) {
-    trial = (accepted + [next]).sorted()
-    var gave_card = false
-    if refusal_of(production, trial) is some(refusal) {
-      refusals[next] = refusal
-    } else {
+  // The refused ones are tried again beside all of the rest. That gives each its reason, and keeps
+  // any whose way was cleared by something other than a card.
+  var accepted = accept_in_order(production)
+  loop {
+    var refusals = Map<Size, Refusal>()
+    count = accepted.size
+    for next in all {
+      if accepted.has(next) { continue }
+      trial = with_promise(accepted, next)
+      if refusal_of(production, trial) is some(refusal) {
+        refusals[next] = refusal
+      } else {
+        accepted = trial
+      }
+    }
+
+    if accepted.size == count { return refusals }
+  }
+}
+
+// Accepts each promise that fits beside the earlier ones, if need be with the help of later cards.
+fn accept_in_order(production: Production) -> List<Size> {
+  cards = promised_cards(production)
+
+  // These always fit together. Any that come after `next` are cards that the others count on.
+  var accepted = List<Size>()
+  for next in 0..production.plan.promises.size {
+    if accepted.has(next) { continue }
+    trial = with_promise(accepted, next)
+    if trial.last() != next and refusal_of(production, trial) is none {
       accepted = trial
-      are_refusals_stale = not refusals.is_empty()
-      gave_card = production.plan.promises[next] is :solo_card(_)
+      continue
     }
 
-    // One promise can clear the way for another that was refused. A card often does, by taking its
-    // holder out of the roll, so then the refused ones go ahead of any that's listed later.
-    if are_refusals_stale and (gave_card or untried.is_empty()) {
-      untried.append(refusals.keys().sorted().reversed())
-      refusals.clear()
-      are_refusals_stale = false
-    }
+    var tries_left = max_tries
+    so_far = trial.filter(at => at <= next)
+    later_cards = cards.filter(card => card.promise > next)
+    accepted = fit_with_cards(production, so_far, later_cards, edit tries_left) else continue
   }
 
-  refusals
+  accepted
 }
+
+// Each card that might help doubles the search, so it stops at every choice among six.
+const max_tries = 64
+
+// Returns the promises with as many of the cards as it took to make them fit.
+fn fit_with_cards(
+  production: Production,
+  promises: [Size],
+  cards: [CardPromise],
+  edit tries_left: Int,
+) -> List<Size>? {
+  tries_left -= 1
+  refusal = refusal_of(production, promises) else return copy promises
+
+  var untried = copy cards
+  for card in helpful_cards(production, promises, refusal, cards) {
+    if tries_left == 0 { break }
+    untried.retain(other => other != card)
+    trial = with_promise(promises, card.promise)
+    if fit_with_cards(production, trial, untried, edit tries_left) is some(found) { return found }
+  }
+
+  none
+}
+
+fn with_promise(promises: [Size], added: Size) -> List<Size> { (promises + [added]).sorted() }
 
 // Reserves what the promises need, apart from those that `find_refusals` returned.
 pub fn secure(production: Production, refusals: Map<Size, Refusal>) -> Reservation {
@@ -114,7 +159,7 @@ fn reserve(production: Production, promises: [Size], filling: Filling) -> Reserv
     for id in production.plan.promises[at].people() { promised.push(production.person_at(id)) }
   }
 
-  if roll.seat_promised(promised) is some(reason) { fail Refusal { reason } }
+  if roll.seat_promised(promised) is some(refusal) { fail refusal }
 
   // These come last, since the people who were promised a seat count toward their section's lines.
   for at in promises {
@@ -182,7 +227,9 @@ fn reserve_lines(
     if roll.seat(person) is some(reason) { obstacle = reason }
   }
 
-  if roll.line_counts[section] < lines and obstacle is some(reason) { fail Refusal { reason } }
+  if roll.line_counts[section] < lines and obstacle is some(reason) {
+    fail Refusal { reason, section }
+  }
 }
 
 // Seats more of a section's people in place of its held lines, if the roll stays within

@@ -188,3 +188,11 @@ test "lines that later cards free go to the earliest promises that gave way" (
   expect allocate(plan, people).conflicts.map(conflict => conflict.promise)
     == losers[min(allowance, losers.size)..].map(id => credit(id))
 }
+
+test "with far too many cards to try every choice, those that are needed are still found" {
+  people = List.filled_by(60, n => person("p{n}", "Fx"))
+  promises = people.map(each => credit(each.id)) + people[..50].map(each => card(each.id))
+  plan = Plan { ..plan_of(9999, [Section { name: "Fx", allowance: 2 }]), promises }
+  expect allocate(plan, people).conflicts.map(conflict => conflict.promise)
+    == people[52..].map(each => credit(each.id))
+}
