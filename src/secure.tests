@@ -134,6 +134,25 @@ test "promised lines are filled from fewer roles if that's the only way that the
   expect credits.rows() == "x y / z" and credits.conflicts.is_empty()
 }
 
+test "a section's promised lines go by weeks, even if another section's can't" {
+  var people: List<plan.Person> = [
+    person("s", "Fx", 90, "Supervisor"),
+    person("x", "Fx", 2),
+    person("y", "Fx", 1),
+  ]
+  for id in ["a", "b", "c"] {
+    people.append([person(id, "Art"), person("lead {id}", "Art", 9, "Lead {id}")])
+  }
+
+  var promises: List<Promise> = [min_lines("Fx", 2), min_lines("Art", 3)]
+  if each(false, true) { promises.reverse() }
+
+  // There's time for the supervisor's heading, but not for two more in Art.
+  sections = [Section { name: "Fx", allowance: 2 }, Section { name: "Art", allowance: 3 }]
+  credits = allocate(Plan { ..plan_of(200, sections), promises }, people)
+  expect credits.rows() == "s / x / a / b / c" and credits.conflicts.is_empty()
+}
+
 test "a refused promise is kept if later ones clear the way for it" {
   promises: List<Promise> = [min_lines("Fx", 3), own_line("x"), own_line("y"), card("l", 999)]
   credits = with_two_roles(150, promises)
