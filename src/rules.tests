@@ -9,7 +9,7 @@ import ./production { Production }
 import ./promise { Promise }
 import ./samples
 import ./schedule { Row }
-import ./seating { seat_by_policy }
+import ./seating { longest_serving, seat_by_policy }
 import ./secure { find_refusals }
 import ./timing { Count, Positive, Timing }
 
@@ -131,6 +131,31 @@ fn owed_lines_case(edit rng: random.Rng) -> Case {
   Case { plan: Plan { ..samples.plan_of(frames, sections), promises }, people }
 }
 
+// Every section is promised lines, and has more roles than there may be time to give headings.
+fn vendors_case(edit rng: random.Rng) -> Case {
+  var people = List<Person>(), sections = List<Section>(), promises = List<Promise>(), frames = 100
+  for name in section_names {
+    for n in 0..draw(edit rng, 3, 8) {
+      role: Label = if rng.below(2) == 0 { "Artist" } else { "Role {rng.below(3)}" }
+      people.push(samples.person("{name}{n}", name, draw(edit rng, 0, 9), role))
+    }
+
+    lines = draw(edit rng, 1, 4)
+    promises.push(samples.min_lines(name, lines))
+    if rng.below(3) == 0 { promises.push(samples.credit("{name}0")) }
+    sections.push(Section {
+      name,
+      columns: [draw(edit rng, 1, 2)],
+      allowance: if rng.below(3) == 0 { none } else { lines },
+    })
+
+    frames += 10 * (lines + draw(edit rng, 2, 3))
+  }
+
+  rng.shuffle(edit promises)
+  Case { plan: Plan { ..samples.plan_of(frames, sections), promises }, people }
+}
+
 // A few people have many promises, and short cards that can clear the way for the others.
 fn contested_case(edit rng: random.Rng) -> Case {
   var case = random_case(edit rng)
@@ -173,12 +198,13 @@ fn dependent_cards_case(edit rng: random.Rng) -> Case {
 
 fn for_each_case(seed: u64, check: fn(Case, Credits)) {
   var rng = random.new(seed)
-  for n in 0..70 {
+  for n in 0..80 {
     case = match n {
       0..=19 => random_case(edit rng)
       20..=39 => interleaved_case(edit rng)
       40..=54 => contested_case(edit rng)
       55..=64 => dependent_cards_case(edit rng)
+      65..=74 => vendors_case(edit rng)
       else => owed_lines_case(edit rng)
     }
 
@@ -382,6 +408,23 @@ test "the policy credits exactly the people that the model does" (seed: u64) {
     refused = case.plan_with(number => not accepted.has(number)).promises
     if seat_by_policy(model_of(case), case.people, refused) is some(credited) {
       expect credits.schedule.shown_ids() == credited
+    }
+  })
+}
+
+test "promised lines have a section's longest-serving, unless they don't fit beside the others" (
+  seed: u64,
+) {
+  for_each_case(seed, (case, credits) => {
+    model = model_of(case)
+    credited = credits.schedule.shown_ids()
+    for section in case.plan.sections {
+      deserving = longest_serving(model, case.people, section)
+      if credited.has_all(deserving) { continue }
+
+      members = case.people.filter(person => person.section == section.name)
+      others = credited.difference(Set.of(members.map(person => "{person.id}")))
+      expect model.obstacle(others.union(deserving)) == :no_room
     }
   })
 }

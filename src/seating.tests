@@ -8,18 +8,31 @@ import ./promise { Promise }
 // `model` has the accepted promises, apart from those of lines, so that it fills every space.
 data Seating { model: Model, people: List<Person>, credited: Set<Text> }
 
-// The ids of those who are credited, or none if promised lines can't be filled by weeks. `refused`
-// are the promises that the model doesn't have.
-pub fn seat_by_policy(model: Model, people: [Person], refused: [Promise]) -> Set<Text>? {
-  promises = model.plan.promises
+// Seats just those whom a promise names.
+fn Seating.new(model: Model, people: [Person]) -> Seating {
   var seating = Seating {
     model,
     people: people.sorted_by(person => -person.weeks),
-    credited: Set.of(promises.flat_map(promise => promise.people().map(id => "{id}"))),
+    credited: Set.of(model.plan.promises.flat_map(promise => promise.people().map(id => "{id}"))),
   }
 
   seating.model.plan.promises.retain(promise => promise is not :min_lines(_))
-  for promise in promises {
+  seating
+}
+
+// The ids of those who'd be in a section's promised lines if there were time for any headings.
+pub fn longest_serving(model: Model, people: [Person], section: Section) -> Set<Text> {
+  var seating = Seating.new(model, people)
+  seating.model.plan.timing.frames = 1_000_000
+  _ = seating.fill_lines(section.name, model.lines_owed(section, Set()))
+  Set.of(seating.members(section.name).map(person => "{person.id}")).intersection(seating.credited)
+}
+
+// The ids of those who are credited, or none if promised lines can't be filled by weeks. `refused`
+// are the promises that the model doesn't have.
+pub fn seat_by_policy(model: Model, people: [Person], refused: [Promise]) -> Set<Text>? {
+  var seating = Seating.new(model, people)
+  for promise in model.plan.promises {
     if promise is :min_lines(terms) and not seating.fill_lines(terms.section, terms.lines) {
       return none
     }
