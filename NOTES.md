@@ -42,7 +42,8 @@
 - A promise that can only be kept with the help of later cards is kept with them, ahead of the
   promises that are listed in between. One that had to give way is tried again at the end.
 - Promised lines are filled by weeks. If the role headings for that don't fit, they're filled from as
-  few roles as possible. Names are never spread over fewer columns just to reach the number.
+  few roles as possible. That's decided for each promise, the earliest first. Names are never spread
+  over fewer columns just to reach the number.
 - Promised lines that filling spaces saves go to more of the section's people. Only if their role
   headings don't fit is a name passed over for a space, so that its line keeps the promise.
 - Someone who doesn't fit is passed over, and someone with fewer weeks in another role may then take

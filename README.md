@@ -118,8 +118,8 @@ against a slow model that's written from the rules (src/lineup.tests, src/model.
 src/seating.tests):
 
 - The order and sizes of names, the cards' lengths, and who takes each empty space.
-- Who each policy credits. Where promised lines can't be filled by weeks, the choice of people has
-  only examples.
+- Who each policy credits, and that promised lines go by weeks wherever that fits. Where it doesn't,
+  the choice of people has only examples.
 - That a conflict couldn't have been kept. The model is told which promises the library accepted,
   and fails to keep the conflict beside those, and also beside just the earlier ones with any choice
   of the later cards. It tries every number of people from each role, but only in each section's

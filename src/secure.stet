@@ -111,10 +111,15 @@ pub fn secure(production: Production, refusals: Map<Size, Refusal>) -> Reservati
 
   var accepted = List<Size>.filled_by(production.plan.promises.size, at => at)
   accepted.retain(at => not refusals.has(at))
-  var reservation = reserve(production, accepted, :by_weeks) catch _ {
-    reserve(production, accepted, :fewest_headings) catch _ {
-      panic("these promises fitted before")
-    }
+  var reservation = reserve(production, accepted) catch _ { panic("these promises fitted before") }
+
+  // Each promise of lines in turn is filled by weeks, if the rest still fit.
+  var by_weeks = List<Size>()
+  for at in accepted {
+    if production.plan.promises[at] is not :min_lines(_) { continue }
+    trial = with_promise(by_weeks, at)
+    reservation = reserve(production, accepted, trial) catch _ { continue }
+    by_weeks = trial
   }
 
   // Holding lines is the last resort.
@@ -138,11 +143,12 @@ fn refusal_of(production: Production, promises: [Size]) -> Refusal? {
     has_grounds(refusal.reason, production.plan, production.people)
   }
 
-  _ = reserve(production, promises, :fewest_headings) catch refusal { return refusal }
+  _ = reserve(production, promises) catch refusal { return refusal }
   none
 }
 
-fn reserve(production: Production, promises: [Size], filling: Filling) -> Reservation {
+// `by_weeks` are the promises of lines to fill that way. The others take the least room.
+fn reserve(production: Production, promises: [Size], by_weeks: [Size] = []) -> Reservation {
   claim if succeeds { result.is_for(production) }
   claim if fails refusal {
     has_grounds(refusal.reason, production.plan, production.people)
@@ -165,6 +171,7 @@ fn reserve(production: Production, promises: [Size], filling: Filling) -> Reserv
   for at in promises {
     if production.plan.promises[at] is :min_lines(terms) {
       section = production.section_at(terms.section)
+      filling: Filling = if by_weeks.has(at) { :by_weeks } else { :fewest_headings }
       queue = queue_for_lines(production, roll, section, filling)
       reserve_lines(
         production,
