@@ -62,3 +62,29 @@ test "a colleague's card doesn't take away first position" {
   credits = with_promises([first("b"), card("a"), first("a")])
   expect credits.order() == "a b c l x y" and credits.conflicts.is_empty()
 }
+
+test "names and cards that move ahead of the same person keep their own order" {
+  moves: List<Promise> = [before("c", "a"), before("b", "a")]
+  expect with_promises(moves).order() == "l b c a x y"
+  expect with_promises(moves + [card("a"), card("b"), card("c")]).order() == "b c a l x y"
+}
+
+test "sections that move ahead of the same one keep the plan's order" {
+  sections = ["Art", "Story", "Sound"].map(name => Section { name })
+  plan = Plan { ..plan_of(999, sections), promises: [before("m", "a"), before("s", "a")] }
+  people = [person("a", "Art"), person("s", "Story"), person("m", "Sound")]
+  expect allocate(plan, people).order() == "s m a"
+}
+
+test "no line is wasted on a name that no promise puts ahead of a line alone" {
+  promises: List<Promise> = [
+    own_line("b"),
+    own_line("c"),
+    before("a", "b"),
+    before("c", "d"),
+    before("d", "b"),
+  ]
+  plan = Plan { ..plan_of(999, [Section { name: "Fx", columns: [3], allowance: 3 }]), promises }
+  credits = allocate(plan, ["a", "b", "c", "d"].map(id => person(id, "Fx")))
+  expect credits.order() == "c a d b" and credits.conflicts.is_empty()
+}
