@@ -125,22 +125,32 @@ fn roll_order(plan: Plan, names: [Name], pairs: [(Person, Person)]) -> List<Text
   ids
 }
 
-// Each item once and in turn, but after those that have to be ahead of it.
+// Each item once and in turn, but after those that have to be ahead of it, which also go in turn.
 fn in_order(items: [Text], pairs: [(Text, Text)]) -> List<Text> {
   among = pairs.filter(((a, b)) => a != b and items.has(a) and items.has(b))
   var order = List<Text>()
-  for item in items { place(item, among, edit order, items.size) }
+  for item in items { place(item, items, among, edit order) }
   order
 }
 
-// A chain that's longer than the list has come back on itself.
-fn place(item: Text, pairs: [(Text, Text)], edit order: List<Text>, longest_chain: Int) {
+fn place(item: Text, items: [Text], pairs: [(Text, Text)], edit order: List<Text>) {
   if order.has(item) { return }
-  if longest_chain == 0 { fail Refusal { reason: :out_of_order } }
 
-  for (earlier, later) in pairs {
-    if later == item { place(earlier, pairs, edit order, longest_chain - 1) }
+  ahead = all_ahead_of(item, pairs)
+  if ahead.has(item) { fail Refusal { reason: :out_of_order } }
+  for other in items {
+    if ahead.has(other) { place(other, items, pairs, edit order) }
   }
 
   order.push(item)
+}
+
+// Those that have to be ahead of an item, directly or through others.
+fn all_ahead_of(item: Text, pairs: [(Text, Text)]) -> List<Text> {
+  var ahead = List<Text>()
+  loop {
+    next = pairs.first_where(((a, b)) => (b == item or ahead.has(b)) and not ahead.has(a))
+      else return ahead
+    ahead.push(next.0)
+  }
 }

@@ -40,3 +40,19 @@ test "the order keeps every rule, or else there really is a loop" (pairs: Pairs)
     expect order.find(rule.earlier) is some(at) and order[at + 1..].has(rule.later)
   }
 }
+
+type Favored = List<Item> where it.size <= 3
+
+test "neighbors are in their usual order, unless a rule is between those two" (
+  pairs: Pairs,
+  favored: Favored,
+) {
+  rules = rules_of(pairs.map(((earlier, later)) => (Size(earlier), Size(later))))
+  usual = favored.map(item => Size(item)) + [0, 1, 2, 3, 4]
+  order = put_in_order(5, rules, usual[..favored.size]) catch _ { return }
+  for at in 1..5 {
+    (a, b) = (order[at - 1], order[at])
+    expect usual.first_where(item => item == a or item == b) == a
+      or rules.any(rule => rule.earlier == a and rule.later == b)
+  }
+}
