@@ -28,7 +28,7 @@
   `min_lines` promise. Headings and cards count toward neither.
 - When two promises can't both be kept, the one that's listed later gives way.
 - A promise of order may move a whole role or department. It never splits one, and never gives
-  someone a card.
+  someone a card. Those that move ahead of the same one keep their own order as far as they can.
 - A promise that compares two people guarantees both of them a credit.
 - The reading limit is in pixels a second.
 - The coordinator chooses which of the two policies awards the remaining lines.

@@ -7,11 +7,6 @@ import ./obstacle { Refusal }
 // A promise, by its position in the plan's list, needs one item ahead of another.
 pub data Precedence { earlier: Size, later: Size, promise: Size }
 
-type Progress = unseen | waiting | placed
-
-// An item that's waiting for those ahead of it. `followed` counts the rules that it has looked at.
-data Visit { item: Size, followed: Size = 0 }
-
 // The list has each item from 0 up to `count`, once.
 pub spec fn is_each_once(items: [Size], count: Int) -> Bool {
   (every item in items { item < count })
@@ -19,49 +14,63 @@ pub spec fn is_each_once(items: [Size], count: Int) -> Bool {
 }
 
 // Orders the items from 0 up to `count`, with the `favored` ones first. An item moves only to get
-// ahead of one that it has to precede. If the rules form a loop, this fails with its promises.
+// ahead of one that it has to precede, and those that move keep their own order as far as they can.
+// If the rules form a loop, this fails with its promises.
 pub fn put_in_order(count: Size, rules: [Precedence], favored: [Size] = []) -> List<Size> {
   claim if succeeds { is_each_once(result, count) }
   claim if fails refusal { refusal.reason is :out_of_order and not rules.is_empty() }
 
-  var rules_for = List.filled(count, List<Precedence>())
-  for rule in rules { rules_for[rule.later].push(rule) }
+  var rank = List<Int>.filled_by(count, item => favored.size + item)
+  for at, item in reverse favored { rank[item] = at }
 
-  var order = List<Size>(), progress = List.filled(count, Progress.unseen), path = List<Visit>()
-  starts = favored + List<Size>.filled_by(count, item => item)
-  for at, start in starts {
-    invariant path.is_empty() and progress.size == count and lists_placed(order, progress)
-    invariant every done in 0..at { starts[done] < count and progress[starts[done]] is :placed }
+  // `followers` counts each item's rules whose later item has no place yet.
+  var leaders = List.filled(count, List<Size>()), followers = List.filled(count, Size(0))
+  for rule in rules {
+    leaders[rule.later].push(rule.earlier)
+    followers[rule.earlier] += 1
+  }
 
-    if progress[start] is :placed { continue }
-    path.push(Visit { item: start })
-    while path.pop() is some(visit) {
-      invariant progress.size == count and lists_placed(order, progress) and is_open(path, progress)
-      invariant if path.is_empty() { progress[start] is :placed } else { path[0].item == start }
+  // The order is built from its end, each time with the last item that needn't precede any other.
+  var backward = List<Size>()
+  var ready = List<Size>.filled_by(count, item => item).filter(item => followers[item] == 0)
+  ready.sort_by(item => rank[item])
+  while ready.pop() is some(item) {
+    invariant has_free_items(backward + ready, followers) and followers.size == count
 
-      rule = rules_for[visit.item].get(visit.followed) else {
-        progress[visit.item] = :placed
-        order.push(visit.item)
-        continue
-      }
+    backward.push(item)
+    for leader in leaders[item] {
+      invariant has_free_items(backward + ready, followers) and followers.size == count
 
-      progress[visit.item] = :waiting
-      path.push(Visit { ..visit, followed: visit.followed + 1 })
-      match progress[rule.earlier] {
-        :unseen => path.push(Visit { item: rule.earlier })
-        :waiting => fail contradiction(path, rule.earlier, rules_for)
-        :placed => {}
+      followers[leader] -= 1
+      if followers[leader] == 0 {
+        ready.insert(ready.partition_point(other => rank[other] < rank[leader]), leader)
       }
     }
   }
 
-  order
+  if followers.any(left => left > 0) {
+    fail contradiction(rules.filter(rule => followers[rule.later] > 0))
+  }
+
+  backward.reversed()
 }
 
-// The end of the path has led back to `repeated`.
-fn contradiction(path: [Visit], repeated: Size, rules_for: [List<Precedence>]) -> Refusal {
-  from =
-    path.find_where(visit => visit.item == repeated) else panic("waiting items are on the path")
-  promises = path[from..].map(visit => rules_for[visit.item][visit.followed - 1].promise)
-  Refusal { reason: :out_of_order, promises }
+// The later item of each rule is the earlier one of another, so following them leads into a loop.
+fn contradiction(rules: [Precedence]) -> Refusal {
+  claim result.reason is :out_of_order and not rules.is_empty()
+
+  var rule_from = Map<Size, Precedence>()
+  for rule in reverse rules { rule_from[rule.earlier] = rule }
+
+  var item = rules[0].later, path = List<Size>(), step_at = Map<Size, Size>()
+  loop {
+    if step_at.get(item) is some(start) {
+      return Refusal { reason: :out_of_order, promises: path[start..].reversed() }
+    }
+
+    rule = rule_from.get(item) else panic("an item without a place has a follower without one")
+    step_at[item] = path.size
+    path.push(rule.promise)
+    item = rule.later
+  }
 }

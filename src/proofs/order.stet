@@ -45,16 +45,8 @@ pub proof fn is_next_once(items: [Size], at: Size, count: Int) {
   prove items.count(each => each == item) == 1
 }
 
-spec fn lists_placed(order: [Size], progress: [Progress]) -> Bool {
-  (every item in order { item < progress.size })
-    and every item, state in progress { order.count(each => each == item) == Int(state is :placed) }
-}
-
-// No item on the path is placed or repeated, and each is waiting for the next.
-spec fn is_open(path: [Visit], progress: [Progress]) -> Bool {
-  every at, visit in path {
-    visit.item < progress.size and progress[visit.item] is not :placed and every below in 0..at {
-      path[below].item != visit.item and progress.get(path[below].item) == :waiting
-    }
-  }
+// The list has just the items with no followers, once each.
+spec fn has_free_items(items: [Size], followers: [Size]) -> Bool {
+  (every item in items { item < followers.size })
+    and every item, left in followers { items.count(each => each == item) == Int(left == 0) }
 }
