@@ -32,3 +32,20 @@ test "a vendor is tightened to fit its allowance, even with time to spare" {
   expect laid_out(999, Section { name: "Art", columns: [1, 2, 3], allowance: 3 })
     == "s / t / a b / c d / e f"
 }
+
+// Art saves one line with a third column, and three more with a fourth. Story saves two with a
+// second.
+test "a section isn't left tight when a later step in another has made room for it" {
+  var people = ["s", "t", "u", "v"].map(id => person(id, "Story"))
+  for role, size in [4, 4, 4, 3] {
+    for n in 0..size {
+      people.push(person("{role} {n}", "Art", role: "Role {role}"))
+    }
+  }
+
+  sections = [
+    Section { name: "Story", columns: [1, 2] },
+    Section { name: "Art", columns: [2, 3, 4] },
+  ]
+  expect allocate(plan_of(250, sections), people).shares.map(share => share.columns) == [1, 4]
+}
