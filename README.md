@@ -126,8 +126,9 @@ src/seating.tests):
   tightest columns and in the one order that NOTES.md gives. Another order, a looser layout or some
   other choice of later promises can sometimes keep a conflict (see the open questions in NOTES.md).
 
-The gaps between lines, how far each section is tightened, the roll's speed, the rivals of a
-conflict, the sections' shares, and reading and printing are tested without that model.
+That no section has more columns than it needs, the gaps between lines, the frame at which each comes
+on screen, the roll's speed, the rivals of a conflict, the sections' shares, and reading and printing
+are tested without that model.
 
 A feature of 1,400 names takes about 0.03 s, or 1 s if everyone has a promise and half of those
 conflict. When there are conflicts, the time grows with the names times the promises. Hundreds of

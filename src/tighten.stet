@@ -1,7 +1,8 @@
 // Chooses each section's columns, once it's known who has a seat. Every section starts as loose as
 // it may be, and the one that saves the most is tightened, a step at a time, until the roll fits.
+// The last step may save more than was needed, so sections then get back what there's room for.
 
-import ./order { sum_differs_once }
+import ./order { is_there_once, sum_differs_once }
 import ./roll { Layout, Roll }
 
 // The layout is one that the section permits, and keeps it within its allowance. It has no fewer
@@ -14,22 +15,34 @@ pub spec fn is_usable(roll: Roll, at: Int, layout: Layout) -> Bool {
     and if section.allowance is some(most) { layout.lines <= most }
 }
 
+// Each section has a usable layout, and the roll fits with them.
+pub spec fn fits_with(roll: Roll, layouts: [Layout]) -> Bool {
+  layouts.size == roll.line_counts.size
+    and (every at, layout in layouts { is_usable(roll, at, layout) })
+    and roll.height_in(layouts) <= roll.room
+}
+
 // Returns a layout for each section.
 pub fn choose_layouts(roll: Roll) -> List<Layout> {
   proved require roll.is_settled()
-  claim result.size == roll.line_counts.size
-    and every at, layout in result { is_usable(roll, at, layout) }
-  claim roll.height <= roll.height_in(result) <= roll.room
+  claim fits_with(roll, result) and roll.height <= roll.height_in(result)
 
-  var choices =
+  choices =
     List<List<Layout>>.filled_by(roll.line_counts.size, section => useful_layouts(roll, section))
-  var height = roll.height
-  for at, section in roll.order.sections {
-    invariant height
-      == roll.height + roll.order.sections[..at].sum(each => loosest_excess(roll, choices, each))
+  var layouts = tighten(roll, choices)
+  loosen(roll, choices, edit layouts)
+  layouts
+}
 
-    height += (choices[section][0].lines - roll.line_counts[section])
-      * roll.shared_line_height(section)
+fn tighten(roll: Roll, take choices: List<List<Layout>>) -> List<Layout> {
+  proved require choices.size == roll.line_counts.size
+    and every at, layouts in choices { are_useful(roll, at, layouts) }
+  claim fits_with(roll, result)
+
+  loosest = choices.map(layouts => layouts[0])
+  var height = height_with(roll, loosest)
+  prove every each in roll.order.sections {
+    chosen_excess(roll, loosest, each) == loosest_excess(roll, choices, each)
   }
 
   while height > roll.room {
@@ -65,6 +78,65 @@ pub fn choose_layouts(roll: Roll) -> List<Layout> {
   }
 
   chosen
+}
+
+// Gives each section in turn the loosest of its choices that there's room for.
+fn loosen(roll: Roll, choices: [List<Layout>], edit layouts: List<Layout>) {
+  proved require choices.size == roll.line_counts.size
+    and every at, useful in choices { are_useful(roll, at, useful) }
+  proved require fits_with(roll, layouts)
+  claim fits_with(roll, layouts)
+
+  var height = height_with(roll, layouts)
+  for section, useful in choices {
+    invariant fits_with(roll, layouts) and height == roll.height_in(layouts)
+
+    (lines, line_height) = (layouts[section].lines, roll.shared_line_height(section))
+    loosest = useful.first_where(
+      layout => height + (layout.lines - lines) * line_height <= roll.room
+    ) else panic("the layout that it has is one of them")
+
+    spec before = layouts
+    height += (loosest.lines - lines) * line_height
+    layouts[section] = loosest
+    proof one_layout_changed(roll, before, layouts, section)
+  }
+}
+
+proof fn one_layout_changed(roll: Roll, before: [Layout], after: [Layout], section: Size) {
+  require before.size == roll.line_counts.size
+    and after.size == before.size
+    and section < before.size
+  require every at in 0..before.size { at == section or after[at].lines == before[at].lines }
+  claim roll.height_in(after) - roll.height_in(before)
+    == (after[section].lines - before[section].lines) * roll.order.production.line_height(section)
+
+  is_there_once(roll.order.sections, before.size, section)
+  sum_differs_once(
+    roll.order.sections,
+    section,
+    each => chosen_excess(roll, after, each),
+    each => chosen_excess(roll, before, each),
+  )
+}
+
+fn height_with(roll: Roll, layouts: [Layout]) -> Int {
+  claim result == roll.height_in(layouts)
+
+  var height = roll.height
+  for at, section in roll.order.sections {
+    invariant height
+      == roll.height + roll.order.sections[..at].sum(each => chosen_excess(roll, layouts, each))
+
+    height += (layouts[section].lines - roll.line_counts[section])
+      * roll.shared_line_height(section)
+  }
+
+  height
+}
+
+spec fn chosen_excess(roll: Roll, layouts: [Layout], section: Size) -> Int {
+  if layouts.get(section) is some(layout) { roll.excess(section, layout) } else { 0 }
 }
 
 spec fn loosest_excess(roll: Roll, choices: [List<Layout>], section: Size) -> Int {
