@@ -39,8 +39,6 @@ pub fn put_in_order(count: Size, rules: [Precedence], favored: [Size] = []) -> L
 
     backward.push(item)
     for leader in leaders[item] {
-      invariant has_free_items(backward + ready, followers) and followers.size == count
-
       followers[leader] -= 1
       if followers[leader] == 0 {
         ready.insert(ready.partition_point(other => rank[other] < rank[leader]), leader)

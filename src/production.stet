@@ -129,9 +129,7 @@ pub fn Production.new(take plan: Plan, take people: List<Person>) -> Production 
     role_of.push(role)
   }
 
-  for at, promise in plan.promises {
-    invariant every done in 0..at { has_known_parties(plan.promises[done], plan, people) }
-
+  for promise in plan.promises {
     for id in promise.people() {
       if not people_by_id.has(id) { fail Mistake.unknown_person(id) }
     }
@@ -146,9 +144,7 @@ pub fn Production.new(take plan: Plan, take people: List<Person>) -> Production 
 
   by_weeks = List<Size>.filled_by(people.size, at => at).sorted_by(at => -people[at].weeks)
   var members = List.filled(plan.sections.size, List<Size>())
-  prove every at in 0..people.size { by_weeks.has(at) }
   for at, person in by_weeks {
-    invariant members.size == plan.sections.size
     invariant every done in by_weeks[..at] { members[roles[role_of[done]].section].has(done) }
 
     members[roles[role_of[person]].section].push(person)

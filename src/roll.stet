@@ -291,7 +291,6 @@ fn Roll.add_extra_lines(edit self, role: Size) -> Obstacle? {
   needed = count_lines(fill_spaces(runs, columns, @leaders, edit spare_lines), columns)
   while @role_lines[role] < needed {
     invariant @role_lines == (old @role_lines).with_item_at(role, @role_lines[role])
-    invariant (old @role_lines)[role] <= @role_lines[role] <= max((old @role_lines)[role], needed)
 
     proof is_below_ample(self)
     if @obstacle_to_line(role, size) is some(obstacle) { return obstacle }

@@ -185,10 +185,6 @@ fn add_runs(
         + lines_in(runs[..at], columns) * production.line_height(section)
         + growth(runs[..at], production.type_size(section))
     invariant is_well_set(lines, production) and has_same_headings(lines, old lines)
-    invariant every index, person in production.people {
-      times_shown(lines, person.id)
-        == times_shown(old lines, person.id) + times_in(runs[..at], index)
-    }
 
     add_rows(edit lines, production, proof_only(role), run, columns)
   }

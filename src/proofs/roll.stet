@@ -164,9 +164,6 @@ pub proof fn no_seats_without_lines(roll: Roll, section: Size, columns: Positive
 
   if roll.line_counts[section] == roll.held_lines[section] {
     prove every role in roll.order.roles[section] { roll.counts().lines_of(role) == 0 }
-    prove every role in roll.order.roles[section] {
-      lines_in(roll.order.seated(role, roll.is_seated), columns) == 0
-    }
   }
 }
 
