@@ -7,6 +7,17 @@
   vendor's promised lines only fit once two later promises give its people lines alone, a promise
   that's listed between them can take the time first. Finding every such trade would take a search
   among all sets of promises.
+- May lines alone change places to keep a promise? Today they don't. Say that B and C have lines
+  alone, A is before B, and C is before D, at a vendor with three columns and three lines. The last
+  promise is a conflict, though "C / A | D / B" would keep them all.
+- May a section have fewer columns to keep a promise of lines? Today it doesn't. With three roles of
+  three people, columns of 1 or 3, and time for one role's heading and three lines, a promise of
+  three lines is a conflict, though one role in one column would keep it.
+- Should a section whose promise of lines is in conflict still get as many as it can? Today it has
+  only what the policy gives it. A vendor that's promised three lines and allowed two can get none.
+- When only some of the role headings for a promise of lines fit, should those be used? Today it may
+  go straight to the fewest roles. Then a vendor's longest-serving can be left out for its allowance,
+  while there's time for their heading.
 
 ## Rules that must always hold
 
