@@ -1,12 +1,12 @@
 import random
 import ./credits { Credits, allocate }
 import ./obstacle { Obstacle }
-import ./plan { Label, Plan, Section }
+import ./plan { Label, Person, Plan, Section }
 import ./promise { Promise }
 import ./samples {
   as_large_as, before, card, credit, min_lines, min_size, outline, own_line, person, plan_of,
 }
-import ./timing { Count }
+import ./timing { Count, Timing }
 
 // Art has four people in two columns, and Fx has two people and one line. Weeks fall from a to y.
 fn with_promises(frames: Count, take promises: List<Promise>) -> Credits {
@@ -135,7 +135,7 @@ test "promised lines are filled from fewer roles if that's the only way that the
 }
 
 test "a section's promised lines go by weeks, even if another section's can't" {
-  var people: List<plan.Person> = [
+  var people: List<Person> = [
     person("s", "Fx", 90, "Supervisor"),
     person("x", "Fx", 2),
     person("y", "Fx", 1),
@@ -214,4 +214,67 @@ test "with far too many cards to try every choice, those that are needed are sti
   plan = Plan { ..plan_of(9999, [Section { name: "Fx", allowance: 2 }]), promises }
   expect allocate(plan, people).conflicts.map(conflict => conflict.promise)
     == people[52..].map(each => credit(each.id))
+}
+
+fn in_default_style(
+  frames: Count,
+  take sections: List<Section>,
+  take promises: List<Promise>,
+  people: [Person],
+) -> Credits {
+  timing = Timing { frames, max_pixels_per_second: 96 }
+  allocate(Plan { timing, sections, promises }, people)
+}
+
+// Lantern is promised three lines, and the policy would give all of the room to Story.
+fn story_and_lantern(frames: Count, allowance: Count?, later: [Promise] = []) -> Credits {
+  sections = [Section { name: "Story" }, Section { name: "Lantern", allowance }]
+  in_default_style(frames, sections, [min_lines("Lantern", 3)] + later, [
+    person("Ann", "Story", 90),
+    person("Bob", "Story", 80),
+    person("Cy", "Story", 70),
+    person("Di", "Story", 60),
+    person("Ed", "Story", 50),
+    person("Vi", "Lantern", 9),
+    person("Wu", "Lantern", 8),
+    person("Xi", "Lantern", 7),
+  ])
+}
+
+test "a vendor that's promised more than its allowance still gets its allowance" {
+  credits = story_and_lantern(375, allowance: 2)
+  expect credits.rows() == "Ann / Bob / Vi / Wu" and credits.schedule.frames == 374
+  expect credits.refused() == [(1, :over_allowance)]
+}
+
+test "a vendor that's promised more than there's time for gets the time that there is" {
+  credits = story_and_lantern(330, allowance: none)
+  expect credits.rows() == "Vi / Wu" and credits.schedule.frames == 322
+  expect credits.refused() == [(1, :no_room)]
+}
+
+test "someone whose own promise is in conflict comes before lines that are" {
+  credits = story_and_lantern(365, allowance: 2, later: [min_size("Ed", 2000)])
+  expect credits.rows() == "Ed / Vi" and credits.schedule.frames == 357
+  expect credits.refused() == [(1, :over_allowance), (2, :taller_than_screen)]
+}
+
+test "sections whose lines are in conflict go in the order of their promises" {
+  (art, fx) = (min_lines("Art", 2), min_lines("Fx", 2))
+  expect with_promises(139, [art, fx]).rows() == "a b"
+  expect with_promises(139, [fx, art]).rows() == "x"
+}
+
+test "lines in conflict pass over someone whose heading doesn't fit" {
+  sections = [Section { name: "Art" }, Section { name: "Fx" }]
+  plan = Plan { ..plan_of(170, sections), promises: [credit("a"), min_lines("Fx", 3)] }
+  credits = allocate(plan, [
+    person("a", "Art", 90),
+    person("b", "Art", 80),
+    person("x", "Fx", 3),
+    person("l", "Fx", 2, "Lead"),
+    person("y", "Fx", 1),
+    person("z", "Fx", 1),
+  ])
+  expect credits.rows() == "a / x / y" and credits.refused() == [(2, :no_room)]
 }
