@@ -156,6 +156,28 @@ fn vendors_case(edit rng: random.Rng) -> Case {
   Case { plan: Plan { ..samples.plan_of(frames, sections), promises }, people }
 }
 
+// The vendors are promised more than their allowances or the time can give, and compete with a
+// department that the policy favors.
+fn overpromised_case(edit rng: random.Rng) -> Case {
+  var case = if rng.below(3) == 0 { owed_lines_case(edit rng) } else { vendors_case(edit rng) }
+  for section in case.plan.sections {
+    if rng.below(2) == 0 {
+      case.plan.promises.retain(
+        promise => not (promise is :min_lines(terms) and terms.section == section.name)
+      )
+    }
+
+    case.plan.promises.push(samples.min_lines(section.name, draw(edit rng, 2, 9)))
+  }
+
+  case.plan.sections.push(Section { name: "Story" })
+  for n in 0..4 { case.people.push(samples.person("Story{n}", "Story", 50)) }
+  if rng.below(2) == 0 { case.plan.promises.push(samples.min_size("Story3", 101)) }
+
+  rng.shuffle(edit case.plan.promises)
+  case
+}
+
 // A few people have many promises, and short cards that can clear the way for the others.
 fn contested_case(edit rng: random.Rng) -> Case {
   var case = random_case(edit rng)
@@ -198,14 +220,15 @@ fn dependent_cards_case(edit rng: random.Rng) -> Case {
 
 fn for_each_case(seed: u64, check: fn(Case, Credits)) {
   var rng = random.new(seed)
-  for n in 0..80 {
+  for n in 0..85 {
     case = match n {
       0..=19 => random_case(edit rng)
       20..=39 => interleaved_case(edit rng)
       40..=54 => contested_case(edit rng)
       55..=64 => dependent_cards_case(edit rng)
       65..=74 => vendors_case(edit rng)
-      else => owed_lines_case(edit rng)
+      75..=79 => owed_lines_case(edit rng)
+      else => overpromised_case(edit rng)
     }
 
     credits = allocate(case.plan, case.people) catch e { panic("the case is valid, but {e}") }
@@ -425,6 +448,26 @@ test "promised lines have a section's longest-serving, unless they don't fit bes
       members = case.people.filter(person => person.section == section.name)
       others = credited.difference(Set.of(members.map(person => "{person.id}")))
       expect model.obstacle(others.union(deserving)) == :no_room
+    }
+  })
+}
+
+fn is_promised_lines(case: Case, section: Str) -> Bool {
+  case.plan.promises.any(promise => promise is :min_lines(terms) and terms.section == section)
+}
+
+test "the policy takes no room that could have gone toward a section's promised lines" (seed: u64) {
+  for_each_case(seed, (case, credits) => {
+    for conflict in credits.conflicts {
+      :min_lines(terms) = conflict.promise else continue
+      model = model_of(case)
+      not_by_policy = credits.schedule.names()
+        .filter(name => is_promised(case, name.id) or is_promised_lines(case, name.section))
+        .map(name => name.id)
+      for omitted in credits.omissions {
+        if omitted.person.section != terms.section { continue }
+        expect model.obstacle(Set.of(not_by_policy + ["{omitted.person.id}"])) is not none
+      }
     }
   })
 }

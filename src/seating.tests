@@ -42,6 +42,10 @@ pub fn seat_by_policy(model: Model, people: [Person], refused: [Promise]) -> Set
     if promise.people().first() is some(holder) { seating.offer(holder) }
   }
 
+  for promise in refused {
+    if promise is :min_lines(terms) { _ = seating.fill_lines(terms.section, terms.lines) }
+  }
+
   match model.plan.policy {
     :most_weeks => for person in copy seating.people { seating.offer(person.id) }
     :proportional => seating.share_in_proportion()
