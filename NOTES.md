@@ -13,8 +13,6 @@
 - May a section have fewer columns to keep a promise of lines? Today it doesn't. With three roles of
   three people, columns of 1 or 3, and time for one role's heading and three lines, a promise of
   three lines is a conflict, though one role in one column would keep it.
-- Should a section whose promise of lines is in conflict still get as many as it can? Today it has
-  only what the policy gives it. A vendor that's promised three lines and allowed two can get none.
 - When only some of the role headings for a promise of lines fit, should those be used? Today it may
   go straight to the fewest roles. Then a vendor's longest-serving can be left out for its allowance,
   while there's time for their heading.
@@ -32,6 +30,9 @@
 7. No promise is reported as a conflict for want of a line that filling empty spaces would save.
 8. Filling a space never breaks a kept promise, an allowance or the running time.
 9. Only people who were submitted are shown, once each, and under their own section and role.
+10. Meeting part of a promise never breaks a kept promise, an allowance or the running time.
+11. The policy gives nobody room that a section needed, and could have used, toward its promised
+    lines.
 
 ## Other rules
 
@@ -49,6 +50,10 @@
 - Such a space counts as room for promises and for seats, and the policy still decides who's
   credited. Filling it never reorders lines alone, and roles never share a line.
 - Someone whose promise is in conflict is still offered a plain credit, ahead of the policy.
+- When a promise of lines is in conflict, its section's people are offered credits, longest-serving
+  first, until it has those lines or all have had their turn. That comes after kept promises and
+  those plain credits, and ahead of the policy. Several such sections go in the order of their
+  promises.
 - A promise never stretches an allowance. It's a conflict instead.
 - A promise that can only be kept with the help of later cards is kept with them, ahead of the
   promises that are listed in between. One that had to give way is tried again at the end.

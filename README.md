@@ -57,6 +57,9 @@ who's credited for two roles has two rows, with different ids.
 | `first_in_section` | `person` | The first name under their section's heading, or a card |
 | `min_lines` | `section`, `lines` | At least that many lines of names, or else nobody there is left out |
 
+A promise of lines that can't be kept is reported as a conflict, but is still met as far as the time
+and the allowance permit, ahead of the policy.
+
 Where a promise puts a shared line ahead of a line alone, the role's later names move up to fill it,
 as in "Ann | Cy | Di / Bob", unless that would break a promise.
 

@@ -105,7 +105,8 @@ fn fit_with_cards(
 
 fn with_promise(promises: [Size], added: Size) -> List<Size> { (promises + [added]).sorted() }
 
-// Reserves what the promises need, apart from those that `find_refusals` returned.
+// Reserves what the accepted promises need, and then what can be done for those that
+// `find_refusals` returned.
 pub fn secure(production: Production, refusals: Map<Size, Refusal>) -> Reservation {
   claim result.is_for(production)
 
@@ -135,7 +136,25 @@ pub fn secure(production: Production, refusals: Map<Size, Refusal>) -> Reservati
     }
   }
 
+  // Lines that can't all be given are still given as far as they can be.
+  for at, promise in production.plan.promises {
+    if refusals.has(at) and promise is :min_lines(terms) {
+      section = production.section_at(terms.section)
+      offer_lines(production, edit reservation.roll, section, terms.lines)
+    }
+  }
+
   reservation
+}
+
+// Offers seats to a section's people, longest-serving first, until it has so many lines.
+fn offer_lines(production: Production, edit roll: Roll, section: Size, lines: Size) {
+  claim roll.follows_from(old roll)
+
+  for person in production.members[section] {
+    if roll.line_counts[section] >= lines { return }
+    _ = roll.seat(person)
+  }
 }
 
 fn refusal_of(production: Production, promises: [Size]) -> Refusal? {
