@@ -278,3 +278,53 @@ test "lines in conflict pass over someone whose heading doesn't fit" {
   ])
   expect credits.rows() == "a / x / y" and credits.refused() == [(2, :no_room)]
 }
+
+// The longest-serving have roles of their own. Each id ends with `mark`.
+fn crew(section: Label, mark: Str = "") -> List<Person> {
+  [
+    person("Sue{mark}", section, 90, "Supervisor"),
+    person("Pat{mark}", section, 80, "Producer"),
+    person("Ann{mark}", section, 3),
+    person("Bob{mark}", section, 2),
+    person("Cy{mark}", section, 1),
+  ]
+}
+
+const lantern = Section { name: "Lantern", allowance: 3 }
+
+test "promised lines go by weeks as far as there's time for the headings" {
+  for (frames, rows, used) in [
+    (341, "Ann / Bob / Cy", 331),
+    (342, "Sue / Ann / Bob", 342),
+    (352, "Sue / Ann / Bob", 342),
+    (353, "Sue / Pat / Ann", 353),
+  ] {
+    credits = in_default_style(frames, [lantern], [min_lines("Lantern", 3)], crew("Lantern"))
+    expect credits.rows() == rows and credits.schedule.frames == used
+    expect credits.conflicts.is_empty()
+  }
+}
+
+test "the next in weeks is tried when someone's heading would cost a promised line" {
+  var people = crew("Lantern")
+  people.append([
+    person("Quin", "Lantern", 70, "Producer"),
+    person("Ray", "Lantern", 60, "Producer"),
+    person("Di", "Lantern", 1),
+  ])
+
+  credits = in_default_style(331, [lantern], [min_lines("Lantern", 3)], people)
+  expect credits.rows() == "Pat / Quin / Ray" and credits.schedule.frames == 331
+  expect credits.conflicts.is_empty()
+}
+
+test "the earliest promise of lines has first choice of the time for headings" {
+  credits = in_default_style(
+    424,
+    [lantern, Section { name: "Kite", allowance: 3 }],
+    [min_lines("Kite", 3), min_lines("Lantern", 3)],
+    crew("Lantern") + crew("Kite", " K"),
+  )
+  expect credits.rows() == "Sue / Ann / Bob / Sue K / Pat K / Ann K"
+  expect credits.schedule.frames == 424 and credits.conflicts.is_empty()
+}
