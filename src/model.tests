@@ -44,6 +44,11 @@ fn Model.is_promised_ahead(self, a: Name, b: Name) -> Bool {
   )
 }
 
+// The lines of a section at its tightest, with every space filled.
+pub fn Model.filled_lines(self, section: Section, credited: Set<Text>) -> Int {
+  @rows(section, credited, section.columns.max() else 1).size
+}
+
 pub data Extent { lines: Int, height: Int }
 
 // The lines of names and the pixels that a section takes at its tightest. Filling spaces doesn't
@@ -79,22 +84,23 @@ fn Model.has_time_for(self, height: Int) -> Bool {
     and (height == 0 or height + 100 <= roll_frames * (@plan.timing.max_pixels_per_second / 24))
 }
 
-// Whether any choice of people keeps all of the promises, within the allowances and the time.
-pub fn Model.can_keep_promises(self) -> Bool {
+// Whether any choice of people that includes the `given` ids keeps all of the promises, within the
+// allowances and the time.
+pub fn Model.can_keep_promises(self, given: [Text] = []) -> Bool {
   var height = 0
   for section in @plan.sections {
-    heights = @casts(section).filter_map(credited => @height_if_allowed(section, credited))
+    heights = @casts(section, given).filter_map(credited => @height_if_allowed(section, credited))
     height += heights.min() else return false
   }
 
   @has_time_for(height)
 }
 
-// Everyone who has a promise, with each possible number of the others from each role.
-fn Model.casts(self, section: Section) -> List<Set<Text>> {
-  promised = Set.of(@plan.promises.flat_map(promise => promise.people().map(id => "{id}")))
-  others = @names.filter(name => name.section == section.name and not promised.has(name.id))
-  var casts: List<Set<Text>> = [promised]
+// Everyone who's given or has a promise, with each possible number of the others from each role.
+fn Model.casts(self, section: Section, given: [Text]) -> List<Set<Text>> {
+  fixed = Set.of(given + @plan.promises.flat_map(promise => promise.people().map(id => "{id}")))
+  others = @names.filter(name => name.section == section.name and not fixed.has(name.id))
+  var casts: List<Set<Text>> = [fixed]
   for role in others.chunks_by(name => name.role) {
     casts = casts.flat_map(
       cast => List<Set<Text>>.filled_by(

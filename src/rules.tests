@@ -429,9 +429,7 @@ test "the policy credits exactly the people that the model does" (seed: u64) {
   for_each_case(seed, (case, credits) => {
     accepted = case.accepted()
     refused = case.plan_with(number => not accepted.has(number)).promises
-    if seat_by_policy(model_of(case), case.people, refused) is some(credited) {
-      expect credits.schedule.shown_ids() == credited
-    }
+    expect credits.schedule.shown_ids() == seat_by_policy(model_of(case), case.people, refused)
   })
 }
 
@@ -448,6 +446,30 @@ test "promised lines have a section's longest-serving, unless they don't fit bes
       members = case.people.filter(person => person.section == section.name)
       others = credited.difference(Set.of(members.map(person => "{person.id}")))
       expect model.obstacle(others.union(deserving)) == :no_room
+    }
+  })
+}
+
+test "nobody loses a promised line to fewer weeks, if the promises could be kept with them" (
+  seed: u64,
+) {
+  for_each_case(seed, (case, credits) => {
+    model = model_of(case)
+    for section in case.plan.sections {
+      owed = model.lines_owed(section, Set())
+      for omitted in credits.omissions {
+        if owed == 0 or omitted.person.section != section.name { continue }
+        juniors = case.people.filter(person => {
+          person.section == section.name
+            and person.weeks < omitted.person.weeks
+            and not is_promised(case, person.id)
+        })
+
+        rest = credits.schedule.shown_ids().difference(Set.of(juniors.map(each => "{each.id}")))
+        if model.filled_lines(section, rest) < owed {
+          expect not model.can_keep_promises(rest.keys() + ["{omitted.person.id}"])
+        }
+      }
     }
   })
 }

@@ -5,37 +5,31 @@ import ./model { Model }
 import ./plan { Person, Section }
 import ./promise { Promise }
 
-// `model` has the accepted promises, apart from those of lines, so that it fills every space.
+// `model` has the accepted promises.
 data Seating { model: Model, people: List<Person>, credited: Set<Text> }
 
 // Seats just those whom a promise names.
 fn Seating.new(model: Model, people: [Person]) -> Seating {
-  var seating = Seating {
+  Seating {
     model,
     people: people.sorted_by(person => -person.weeks),
     credited: Set.of(model.plan.promises.flat_map(promise => promise.people().map(id => "{id}"))),
   }
-
-  seating.model.plan.promises.retain(promise => promise is not :min_lines(_))
-  seating
 }
 
 // The ids of those who'd be in a section's promised lines if there were time for any headings.
 pub fn longest_serving(model: Model, people: [Person], section: Section) -> Set<Text> {
   var seating = Seating.new(model, people)
   seating.model.plan.timing.frames = 1_000_000
-  _ = seating.fill_lines(section.name, model.lines_owed(section, Set()))
+  seating.fill_lines(section.name, model.lines_owed(section, Set()))
   Set.of(seating.members(section.name).map(person => "{person.id}")).intersection(seating.credited)
 }
 
-// The ids of those who are credited, or none if promised lines can't be filled by weeks. `refused`
-// are the promises that the model doesn't have.
-pub fn seat_by_policy(model: Model, people: [Person], refused: [Promise]) -> Set<Text>? {
+// The ids of those who are credited. `refused` are the promises that the model doesn't have.
+pub fn seat_by_policy(model: Model, people: [Person], refused: [Promise]) -> Set<Text> {
   var seating = Seating.new(model, people)
   for promise in model.plan.promises {
-    if promise is :min_lines(terms) and not seating.fill_lines(terms.section, terms.lines) {
-      return none
-    }
+    if promise is :min_lines(terms) { seating.keep_lines(terms.section, terms.lines) }
   }
 
   for promise in refused {
@@ -43,7 +37,7 @@ pub fn seat_by_policy(model: Model, people: [Person], refused: [Promise]) -> Set
   }
 
   for promise in refused {
-    if promise is :min_lines(terms) { _ = seating.fill_lines(terms.section, terms.lines) }
+    if promise is :min_lines(terms) { seating.fill_lines(terms.section, terms.lines) }
   }
 
   match model.plan.policy {
@@ -65,18 +59,25 @@ fn Seating.members(self, section: Str) -> List<Person> {
   @people.filter(person => person.section == section)
 }
 
-fn Seating.lines(self, name: Str) -> Int {
-  section = @model.plan.sections.first_where(each => each.name == name) else panic("no {name}")
-  @model.extent(section, @credited).lines
+fn Seating.section(self, name: Str) -> Section {
+  @model.plan.sections.first_where(each => each.name == name) else panic("no {name}")
 }
 
-fn Seating.fill_lines(edit self, section: Str, lines: Int) -> Bool {
-  members = @members(section)
-  for person in members {
-    if @lines(section) < lines { @offer(person.id) }
-  }
+fn Seating.lines(self, name: Str) -> Int { @model.extent(@section(name), @credited).lines }
 
-  @lines(section) >= lines or members.all(person => @credited.has(person.id))
+fn Seating.fill_lines(edit self, section: Str, lines: Int) {
+  for person in @members(section) {
+    if @model.filled_lines(@section(section), @credited) < lines { @offer(person.id) }
+  }
+}
+
+// The same, but passes over anyone beside whom no choice of people would keep every promise.
+fn Seating.keep_lines(edit self, section: Str, lines: Int) {
+  for person in @members(section) {
+    if @model.filled_lines(@section(section), @credited) >= lines { return }
+    if @credited.has(person.id) { continue }
+    if @model.can_keep_promises(@credited.keys() + ["{person.id}"]) { @credited.add(person.id) }
+  }
 }
 
 // The next offer goes to the section with the most weeks for each line, counting half a line more
