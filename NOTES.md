@@ -13,9 +13,6 @@
 - May a section have fewer columns to keep a promise of lines? Today it doesn't. With three roles of
   three people, columns of 1 or 3, and time for one role's heading and three lines, a promise of
   three lines is a conflict, though one role in one column would keep it.
-- When only some of the role headings for a promise of lines fit, should those be used? Today it may
-  go straight to the fewest roles. Then a vendor's longest-serving can be left out for its allowance,
-  while there's time for their heading.
 
 ## Rules that must always hold
 
@@ -33,6 +30,8 @@
 10. Meeting part of a promise never breaks a kept promise, an allowance or the running time.
 11. The policy gives nobody room that a section needed, and could have used, toward its promised
     lines.
+12. Nobody is passed over for a promised line in favor of someone with fewer weeks, if the accepted
+    promises could still all be kept with them.
 
 ## Other rules
 
@@ -57,9 +56,9 @@
 - A promise never stretches an allowance. It's a conflict instead.
 - A promise that can only be kept with the help of later cards is kept with them, ahead of the
   promises that are listed in between. One that had to give way is tried again at the end.
-- Promised lines are filled by weeks. If the role headings for that don't fit, they're filled from as
-  few roles as possible. That's decided for each promise, the earliest first. Names are never spread
-  over fewer columns just to reach the number.
+- Promised lines go by weeks as far as the time allows, and the earliest promise chooses first. Until
+  the section has its lines, each of its people in turn gets a credit, unless the accepted promises
+  could then no longer all be kept, with their remaining lines filled from as few roles as possible.
 - Promised lines that filling spaces saves go to more of the section's people. Only if their role
   headings don't fit is a name passed over for a space, so that its line keeps the promise.
 - Someone who doesn't fit is passed over, and someone with fewer weeks in another role may then take

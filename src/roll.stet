@@ -275,6 +275,11 @@ fn Roll.is_interleaved(self, role: Size) -> Bool {
   @order.runs[role].count(run => not run.is_own_line) > 1
 }
 
+// Whether filling spaces might save a section any lines. If not, it has none to hold.
+pub fn Roll.could_save_lines(self, section: Size) -> Bool {
+  @order.roles[section].any(role => @is_interleaved(role))
+}
+
 // Adds the shared lines that a role needs beyond those that its seats would fill.
 fn Roll.add_extra_lines(edit self, role: Size) -> Obstacle? {
   proved require @is_lean()

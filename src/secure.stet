@@ -22,10 +22,11 @@ pub spec fn Reservation.is_for(self, production: Production) -> Bool {
     and @roll.room == timing.room(card_frames)
 }
 
-// Who fills the lines that a section was promised. Weeks are fairer, but every role that they bring
-// in takes a heading, so they may not fit where the fewest headings would. To save a heading,
-// `fewest_headings` may also hold lines: keep those that filling spaces would otherwise save.
+// Who fills the lines that a section was promised. The same promises fit either way. Weeks are
+// fairer, but take longer to work out, since every role that they bring in takes a heading.
 type Filling = by_weeks | fewest_headings
+
+data PromisedLines { section: Size, lines: Size }
 
 // Returns the promises that have to give way, by their positions in the plan's list.
 pub fn find_refusals(production: Production) -> Map<Size, Refusal> {
@@ -110,49 +111,41 @@ fn with_promise(promises: [Size], added: Size) -> List<Size> { (promises + [adde
 pub fn secure(production: Production, refusals: Map<Size, Refusal>) -> Reservation {
   claim result.is_for(production)
 
-  var accepted = List<Size>.filled_by(production.plan.promises.size, at => at)
-  accepted.retain(at => not refusals.has(at))
-  var reservation = reserve(production, accepted) catch _ { panic("these promises fitted before") }
-
-  // Each promise of lines in turn is filled by weeks, if the rest still fit.
-  var by_weeks = List<Size>()
-  for at in accepted {
-    if production.plan.promises[at] is not :min_lines(_) { continue }
-    trial = with_promise(by_weeks, at)
-    reservation = reserve(production, accepted, trial) catch _ { continue }
-    by_weeks = trial
-  }
-
-  // Holding lines is the last resort.
-  for section in 0..production.plan.sections.size {
-    fill_held_lines(production, edit reservation.roll, section, reservation.roll.room)
+  all = List<Size>.filled_by(production.plan.promises.size, at => at)
+  (accepted, refused) = (all.filter(at => not refusals.has(at)), all.filter(at => refusals.has(at)))
+  var reservation = reserve(production, accepted, :by_weeks) catch _ {
+    panic("these promises fitted before")
   }
 
   // Losing a card or a line shouldn't cost someone their credit too, so they come before the
   // policy.
-  for at, promise in production.plan.promises {
-    if refusals.has(at) and promise.people().first() is some(holder) {
+  for at in refused {
+    if production.plan.promises[at].people().first() is some(holder) {
       _ = reservation.roll.seat(production.person_at(holder))
     }
   }
 
   // Lines that can't all be given are still given as far as they can be.
-  for at, promise in production.plan.promises {
-    if refusals.has(at) and promise is :min_lines(terms) {
-      section = production.section_at(terms.section)
-      offer_lines(production, edit reservation.roll, section, terms.lines)
-    }
+  for promised in promised_lines(production, refused) {
+    offer_lines(production, edit reservation.roll, promised)
   }
 
   reservation
 }
 
-// Offers seats to a section's people, longest-serving first, until it has so many lines.
-fn offer_lines(production: Production, edit roll: Roll, section: Size, lines: Size) {
+fn promised_lines(production: Production, promises: [Size]) -> List<PromisedLines> {
+  promises.filter_map(at => {
+    :min_lines(terms) = production.plan.promises[at] else return none
+    PromisedLines { section: production.section_at(terms.section), lines: terms.lines }
+  })
+}
+
+// Offers seats to a section's people, longest-serving first, until it has its lines.
+fn offer_lines(production: Production, edit roll: Roll, promised: PromisedLines) {
   claim roll.follows_from(old roll)
 
-  for person in production.members[section] {
-    if roll.line_counts[section] >= lines { return }
+  for person in production.members[promised.section] {
+    if roll.line_counts[promised.section] >= promised.lines { return }
     _ = roll.seat(person)
   }
 }
@@ -162,12 +155,11 @@ fn refusal_of(production: Production, promises: [Size]) -> Refusal? {
     has_grounds(refusal.reason, production.plan, production.people)
   }
 
-  _ = reserve(production, promises) catch refusal { return refusal }
+  _ = reserve(production, promises, :fewest_headings) catch refusal { return refusal }
   none
 }
 
-// `by_weeks` are the promises of lines to fill that way. The others take the least room.
-fn reserve(production: Production, promises: [Size], by_weeks: [Size] = []) -> Reservation {
+fn reserve(production: Production, promises: [Size], filling: Filling) -> Reservation {
   claim if succeeds { result.is_for(production) }
   claim if fails refusal {
     has_grounds(refusal.reason, production.plan, production.people)
@@ -187,38 +179,63 @@ fn reserve(production: Production, promises: [Size], by_weeks: [Size] = []) -> R
   if roll.seat_promised(promised) is some(refusal) { fail refusal }
 
   // These come last, since the people who were promised a seat count toward their section's lines.
-  for at in promises {
-    if production.plan.promises[at] is :min_lines(terms) {
-      section = production.section_at(terms.section)
-      filling: Filling = if by_weeks.has(at) { :by_weeks } else { :fewest_headings }
-      queue = queue_for_lines(production, roll, section, filling)
-      reserve_lines(
-        production,
-        edit roll,
-        section,
-        queue,
-        terms.lines,
-        may_hold: filling is :fewest_headings,
-      )
-
-      // Crediting everyone keeps the promise too, and may take less room.
-      fill_held_lines(production, edit roll, section, roll.height)
-    }
-  }
+  owed = promised_lines(production, promises)
+  if filling is :by_weeks { seat_by_weeks(production, edit roll, owed) }
+  complete_lines(production, edit roll, owed)
 
   Reservation { cards, roll }
 }
 
-fn queue_for_lines(
+// Gives each promise's lines in turn to its section's longest-serving people, and passes over
+// anyone whose heading would leave too little room to complete them all.
+fn seat_by_weeks(production: Production, edit roll: Roll, owed: [PromisedLines]) {
+  claim roll.follows_from(old roll)
+
+  // The roll only gets fuller, so a heading that didn't fit once never will.
+  var passed_roles = Set<Size>()
+  for promised in owed {
+    for person in production.members[promised.section] {
+      if roll.line_counts[promised.section] >= promised.lines { break }
+      role = production.role_of[person]
+      if not roll.is_waiting(person) or passed_roles.has(role) { continue }
+
+      // Under a heading that's already there, they take at most a line that's owed anyway.
+      if roll.has_heading(role) or can_complete_with(production, roll, owed, person) {
+        if roll.seat(person) is not none { panic("there's room for the promised lines") }
+      } else {
+        passed_roles.add(role)
+      }
+    }
+  }
+}
+
+fn can_complete_with(
   production: Production,
   roll: Roll,
-  section: Size,
-  filling: Filling,
-) -> List<Size> {
-  waiting = production.members[section].filter(person => roll.is_waiting(person))
-  if filling is :by_weeks { return waiting }
+  owed: [PromisedLines],
+  person: Size,
+) -> Bool {
+  var trial = copy roll
+  if trial.seat(person) is not none { return false }
+  complete_lines(production, edit trial, owed) catch _ { return false }
+  true
+}
 
-  // The roles that already have a heading come first, and then the largest.
+// Fills the lines that are still owed in the least room.
+fn complete_lines(production: Production, edit roll: Roll, owed: [PromisedLines]) {
+  claim roll.follows_from(old roll)
+  claim if (old roll).is_settled() and fails refusal { roll.is_short_of(refusal.reason) }
+
+  for promised in owed {
+    may_hold = roll.could_save_lines(promised.section)
+    reserve_lines(production, edit roll, promised.section, promised.lines, may_hold)
+    fill_held_lines(production, edit roll, promised.section)
+  }
+}
+
+// The roles that already have a heading come first, and then the largest.
+fn queue_for_lines(production: Production, roll: Roll, section: Size) -> List<Size> {
+  waiting = production.members[section].filter(person => roll.is_waiting(person))
   var role_sizes = List.filled(production.roles.size, 0)
   for person in waiting { role_sizes[production.role_of[person]] += 1 }
   waiting.sorted_by(person => {
@@ -227,13 +244,13 @@ fn queue_for_lines(
   })
 }
 
-// Seats people from the queue until their section has so many lines, or nobody is left to seat.
-// With `may_hold`, it holds the rest of the lines if that saves bringing in a heading.
+// Seats people from as few roles as possible, until their section has so many lines or nobody is
+// left to seat. With `may_hold`, it saves a heading where it can by holding the rest of the lines:
+// keeping those that filling spaces would otherwise save.
 fn reserve_lines(
   production: Production,
   edit roll: Roll,
   section: Size,
-  queue: [Size],
   lines: Size,
   may_hold: Bool,
 ) {
@@ -243,7 +260,7 @@ fn reserve_lines(
   if roll.line_counts[section] < lines { roll.release_lines(section) }
 
   var obstacle: Obstacle? = none
-  for person in queue {
+  for person in queue_for_lines(production, roll, section) {
     if roll.line_counts[section] >= lines { return }
     needs_heading = not roll.has_heading(production.role_of[person])
     if may_hold and needs_heading and obstacle is none and roll.hold_lines(section, lines) {
@@ -258,26 +275,15 @@ fn reserve_lines(
   }
 }
 
-// Seats more of a section's people in place of its held lines, if the roll stays within
-// `max_height`.
-fn fill_held_lines(production: Production, edit roll: Roll, section: Size, max_height: Int) {
+// Crediting everyone keeps a promise of lines too, and may take less room than holding them.
+fn fill_held_lines(production: Production, edit roll: Roll, section: Size) {
   claim roll.follows_from(old roll)
 
   if roll.held_lines[section] == 0 { return }
 
   var filled = copy roll
   filled.release_lines(section)
-  queue = queue_for_lines(production, filled, section, :fewest_headings)
-  reserve_lines(
-    production,
-    edit filled,
-    section,
-    queue,
-    roll.line_counts[section],
-    may_hold: false,
-  ) catch _ {
-    return
-  }
-
-  if filled.height <= max_height { roll = filled }
+  lines = roll.line_counts[section]
+  reserve_lines(production, edit filled, section, lines, may_hold: false) catch _ { return }
+  if filled.height <= roll.height { roll = filled }
 }

@@ -145,12 +145,14 @@ test "a section's promised lines go by weeks, even if another section's can't" {
   }
 
   var promises: List<Promise> = [min_lines("Fx", 2), min_lines("Art", 3)]
-  if each(false, true) { promises.reverse() }
+  is_art_first = each(false, true)
+  if is_art_first { promises.reverse() }
 
-  // There's time for the supervisor's heading, but not for two more in Art.
+  // There's time for one more heading, which goes to the earlier promise.
   sections = [Section { name: "Fx", allowance: 2 }, Section { name: "Art", allowance: 3 }]
   credits = allocate(Plan { ..plan_of(200, sections), promises }, people)
-  expect credits.rows() == "s / x / a / b / c" and credits.conflicts.is_empty()
+  rows = if is_art_first { "x / y / a / b / lead a" } else { "s / x / a / b / c" }
+  expect credits.rows() == rows and credits.conflicts.is_empty()
 }
 
 test "a refused promise is kept if later ones clear the way for it" {
