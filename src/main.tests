@@ -110,3 +110,33 @@ test "a person in an unknown section is refused, and not dropped" with scenarios
     expect run_command("plan people") == refusal(`the plan has no section named "Sound"`)
   })
 }
+
+const story_json = `
+  {
+    "timing": {"frames": 1000, "max_pixels_per_second": 96},
+    "sections": [{"name": "Story", "columns": [3]}]
+  }
+  `
+
+const story_csv = """
+  id,name,section,role,weeks
+  a,Ann,Story,Artist,3
+  b,Bob,Story,Artist,2
+  c,Cy,Story,Artist,1
+  """
+
+test "an invisible space around a cell changes nothing" with scenarios {
+  pasted = each(
+    "b,Bob,Story,Artist\u{a0},2",
+    "b,Bob,Story\u{a0},Artist,2",
+    "b,Bob,Story,Artist,2\u{a0}",
+    "b,\u{a0}Bob,Story,Artist,2",
+    "b,Bob,Story,\u{3000}Artist\u{202f},2",
+  )
+  with_files(story_json, story_csv, () => {
+    scenarios.write_file("pasted", story_csv.replace("b,Bob,Story,Artist,2", pasted))
+    run = run_command("plan pasted")
+    expect run == run_command("plan people")
+    expect run.stdout.count("Artist") == 1 and run.stdout.contains(" Ann | Bob | Cy\n")
+  })
+}
