@@ -1,3 +1,5 @@
+import random
+
 const timing_json = `"timing": {"frames": 100, "max_pixels_per_second": 96}`
 
 fn plan_with(section: Str) -> Plan { read_plan("\{{timing_json}, \"sections\": [{section}]}") }
@@ -28,4 +30,45 @@ test "people are read by column name, as a spreadsheet exports them" {
 test "a bad row is refused with its line" {
   row = each("a,Ann,Story,Artist,-1", "a,,Story,Artist,1", "a,\"An\nn\",Story,Artist,1")
   expect read_people("id,name,section,role,weeks\n{row}\n") fails csv.RecordError { line: 2, .. }
+}
+
+// Unicode's White_Space property, from the standard's list.
+const white_space = "\t\n\u{b}\u{c}\r \u{85}\u{a0}\u{1680}\u{2000}\u{2001}\u{2002}\u{2003}\u{2004}"
+  + "\u{2005}\u{2006}\u{2007}\u{2008}\u{2009}\u{200a}\u{2028}\u{2029}\u{202f}\u{205f}\u{3000}"
+
+fn padding(edit rng: random.Rng) -> Text {
+  kinds = white_space.char_list()
+  var text = ""
+  for _ in 0..rng.below(3) { text.push_char(kinds[rng.below(kinds.size)]) }
+  text
+}
+
+fn padded_row(edit rng: random.Rng, cells: [Str]) -> Text {
+  var padded = List<Text>(), row = ""
+  for cell in cells { padded.push(padding(edit rng) + cell + padding(edit rng)) }
+  csv.add_exact_row(edit row, padded, ',')
+  row
+}
+
+test "any white space around any cell is trimmed, and what's inside stays" (seed: u64) {
+  var rng = random.new(seed)
+  (name, role) = ("Zoë\u{a0}\"Z\"  Ito, ACE", "Lead\u{3000}Editor")
+  source = "\u{feff}"
+    + padded_row(edit rng, ["id", "name", "section", "role", "weeks"])
+    + padded_row(edit rng, ["z", name, "Story", role, "12"])
+  expect read_people(source) == [Person { id: "z", name, section: "Story", role, weeks: 12 }]
+}
+
+test "a cell of only white space is refused, on the line where its row starts" (seed: u64) {
+  var rng = random.new(seed)
+  above = padded_row(edit rng, ["id", "name", "section", "role", "weeks", "note"])
+    + padded_row(edit rng, ["a", "Ann", "Story", "Artist", "3", "two\nlines"])
+    + "\n".repeat(rng.below(2))
+  source = above + padded_row(edit rng, ["b", "", "Story", "Artist", "2", ""])
+  _ = read_people(source) catch csv.RecordError(e) {
+    expect (e.column, e.line) == ("name", above.count("\n") + 1)
+    return
+  }
+
+  expect false
 }
