@@ -72,5 +72,6 @@
 - A role or a section that has nobody in the roll gets no heading.
 - The roll moves at the slowest whole number of pixels a frame that ends in time. Spare frames aren't
   filled, so the credits can end early.
-- Ids, sections and roles are compared exactly, after spaces around a CSV cell are trimmed.
+- Ids, sections and roles are compared exactly, after every kind of Unicode white space around a CSV
+  cell is trimmed. Nothing in the plan is trimmed.
 - Timecodes are non-drop-frame, so 23.976 frames a second is counted as 24.

@@ -64,5 +64,25 @@ pub Plan is Json
 pub fn read_plan(source: [u8]) -> Plan { json.decode_strict<Plan>(source) }
 
 pub fn read_people(source: Str) -> List<Person> {
-  csv.decode<Person>(source, ',', csv.RecordOptions { trim_cells: true })
+  csv.decode<Person>(with_plain_padding(source), ',', csv.RecordOptions { trim_cells: true })
+}
+
+// The CSV reader trims only spaces and tabs, so this turns all white space around cells to spaces.
+fn with_plain_padding(source: Str) -> Text {
+  var rows = csv.reader(source, ','), rewritten = "", line = 1
+  while rows.next() {
+    // Blank lines keep each row on the line that an error should name.
+    var row = "\n".repeat(rows.line - line)
+    csv.add_exact_row(edit row, rows.row.map(cell => pad_with_spaces(cell)), ',')
+    line += row.count("\n")
+    rewritten.add(row)
+  }
+
+  rewritten
+}
+
+fn pad_with_spaces(cell: Str) -> Text {
+  (before, rest) = unicode.split_prefix_where(cell, char => char.is_space())
+  (inside, after) = unicode.split_suffix_where(rest, char => char.is_space())
+  " ".repeat(before.char_count()) + inside + " ".repeat(after.char_count())
 }

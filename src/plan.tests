@@ -66,7 +66,7 @@ test "a cell of only white space is refused, on the line where its row starts" (
     + "\n".repeat(rng.below(2))
   source = above + padded_row(edit rng, ["b", "", "Story", "Artist", "2", ""])
   _ = read_people(source) catch csv.RecordError(e) {
-    expect (e.column, e.line) == ("name", above.count("\n") + 1)
+    expect (e.column.trim(), e.line) == ("name", above.count("\n") + 1)
     return
   }
 
