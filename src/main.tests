@@ -140,3 +140,18 @@ test "an invisible space around a cell changes nothing" with scenarios {
     expect run.stdout.count("Artist") == 1 and run.stdout.contains(" Ann | Bob | Cy\n")
   })
 }
+
+test "a name with a wrongly converted apostrophe is refused" with scenarios {
+  with_files(story_json, story_csv.replace("Ann", "Ann O\u{92}Neil"), () => {
+    expect run_command("plan people")
+      == refusal("in the people, name: can't be blank, or contain a control character, on line 2")
+  })
+}
+
+test "a name with a no-break space and a real apostrophe is shown unchanged" with scenarios {
+  name = "Zoë\u{a0}O’Neil"
+  with_files(story_json, story_csv.replace("Ann", name), () => {
+    run = run_command(each("plan people", "plan people --json"))
+    expect run.exit_code == 0 and run.stdout.contains(name)
+  })
+}

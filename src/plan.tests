@@ -72,3 +72,15 @@ test "a cell of only white space is refused, on the line where its row starts" (
 
   expect false
 }
+
+test "every control character is refused, in the people and in the plan" {
+  for code in 0..=0x9f {
+    if code is 0x20..=0x7e { continue }
+    for cell in ["p1", "Ann", "Story", "Artist"] {
+      row = "p1,Ann,Story,Artist,1".replace(cell, "\"a{Char(u8(code))}b\"")
+      expect read_people("id,name,section,role,weeks\n{row}") fails csv.RecordError { line: 2, .. }
+    }
+
+    expect plan_with("\{\"name\": \"a\\u{code.hex(4)}b\"}") fails json.Error { .. }
+  }
+}
