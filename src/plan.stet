@@ -11,7 +11,7 @@ pub type Label = Text where is_label(it), "can't be blank, or contain a control 
 
 // A line break or an escape in a name would corrupt the list that's printed.
 fn is_label(text: Str) -> Bool {
-  not unicode.trim(text).is_empty() and not text.bytes.any(byte => byte < ' ' or byte == 0x7f)
+  not unicode.trim(text).is_empty() and not text.has_controls()
 }
 
 // One credit. Someone who's credited for two roles is two of these, with different ids.
