@@ -106,6 +106,11 @@ These are **proved** of `allocate`, for every plan and list of people. They're i
   has no time left for one more line of theirs with a section's and a role's heading. That they
   wouldn't fit without those headings, in an empty space or in more columns is only tested.
 
+One more is proved of the step before the policy, `secure` in [src/secure.stet](src/secure.stet). When
+it ends, a section whose promise of lines was refused has those lines, or has nobody left who'd fit,
+counting in its tightest columns. Who got that room, and that they keep it in the finished list, is
+only tested.
+
 The proofs are about calls that return, and don't rule out every panic. They stop at the `Credits`
 value, so reading the files, the report and the JSON aren't covered.
 

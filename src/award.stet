@@ -19,7 +19,7 @@ pub fn award(production: Production, edit roll: Roll) {
   }
 }
 
-spec fn have_had_turns(roll: Roll, people: [Size]) -> Bool {
+pub spec fn have_had_turns(roll: Roll, people: [Size]) -> Bool {
   every person in people { person >= roll.is_seated.size or roll.has_had_turn(person) }
 }
 

@@ -71,6 +71,15 @@ pub spec fn Roll.follows_from(self, earlier: Roll) -> Bool {
     and if earlier.is_settled() { @is_settled() }
 }
 
+// No section has lost a line, and nobody who had no room has any now.
+pub spec fn Roll.is_as_full_as(self, earlier: Roll) -> Bool {
+  identical(@order, earlier.order)
+    and (every section, lines in earlier.line_counts { @line_counts[section] >= lines })
+    and every person in 0..@is_seated.size {
+      if earlier.has_had_turn(person) { @has_had_turn(person) }
+    }
+}
+
 // An empty roll that may grow to `room` pixels. `rules` are the promises of order within roles.
 pub fn Roll.new(take order: RunningOrder, room: Int, rules: [Precedence] = []) -> Roll {
   require room >= 0
@@ -152,7 +161,8 @@ pub fn Roll.seat(edit self, person: Size) -> Obstacle? {
     }
   }
 
-  // Nobody loses a seat.
+  // No section loses a line, and nobody loses a seat.
+  claim every section, lines in old @line_counts { @line_counts[section] >= lines }
   claim every other, was_seated in old @is_seated {
     if was_seated { @is_seated[other] }
   }

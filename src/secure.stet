@@ -2,9 +2,11 @@
 // be kept, one that's listed earlier wins.
 
 import ./arrange { Arrangement, are_the_rest, arrange }
+import ./award { have_had_turns }
 import ./causes { ample_height, has_grounds }
 import ./obstacle { Obstacle, Refusal }
 import ./production { Production }
+import ./promise { MinLines }
 import ./relief { CardPromise, helpful_cards, promised_cards }
 import ./roll { Roll }
 import ./schedule { UntimedCard, frames_of }
@@ -27,6 +29,10 @@ pub spec fn Reservation.is_for(self, production: Production) -> Bool {
 type Filling = by_weeks | fewest_headings
 
 data PromisedLines { section: Size, lines: Size }
+
+fn PromisedLines.new(production: Production, terms: MinLines) -> PromisedLines {
+  PromisedLines { section: production.section_at(terms.section), lines: terms.lines }
+}
 
 // Returns the promises that have to give way, by their positions in the plan's list.
 pub fn find_refusals(production: Production) -> Map<Size, Refusal> {
@@ -111,6 +117,13 @@ fn with_promise(promises: [Size], added: Size) -> List<Size> { (promises + [adde
 pub fn secure(production: Production, refusals: Map<Size, Refusal>) -> Reservation {
   claim result.is_for(production)
 
+  // The policy is left no room that could go toward lines that are in conflict.
+  claim every at, promise in production.plan.promises {
+    if refusals.has(at) and promise is :min_lines(terms) {
+      has_all_it_can(result.roll, PromisedLines.new(production, terms))
+    }
+  }
+
   all = List<Size>.filled_by(production.plan.promises.size, at => at)
   (accepted, refused) = (all.filter(at => not refusals.has(at)), all.filter(at => refusals.has(at)))
   var reservation = reserve(production, accepted, :by_weeks) catch _ {
@@ -126,7 +139,10 @@ pub fn secure(production: Production, refusals: Map<Size, Refusal>) -> Reservati
   }
 
   // Lines that can't all be given are still given as far as they can be.
-  for promised in promised_lines(production, refused) {
+  unmet = promised_lines(production, refused)
+  for at, promised in unmet {
+    invariant every done in unmet[..at] { has_all_it_can(reservation.roll, done) }
+
     offer_lines(production, edit reservation.roll, promised)
   }
 
@@ -136,15 +152,28 @@ pub fn secure(production: Production, refusals: Map<Size, Refusal>) -> Reservati
 fn promised_lines(production: Production, promises: [Size]) -> List<PromisedLines> {
   promises.filter_map(at => {
     :min_lines(terms) = production.plan.promises[at] else return none
-    PromisedLines { section: production.section_at(terms.section), lines: terms.lines }
+    PromisedLines.new(production, terms)
   })
+}
+
+// The section has its lines, or nobody who's still waiting there would fit.
+spec fn has_all_it_can(roll: Roll, promised: PromisedLines) -> Bool {
+  (roll.line_counts.get(promised.section) is some(lines) and lines >= promised.lines)
+    or (roll.order.production.members.get(promised.section) is some(members)
+      and have_had_turns(roll, members))
 }
 
 // Offers seats to a section's people, longest-serving first, until it has its lines.
 fn offer_lines(production: Production, edit roll: Roll, promised: PromisedLines) {
-  claim roll.follows_from(old roll)
+  proved require identical(roll.order.production, production) and roll.is_settled()
+  claim roll.follows_from(old roll) and has_all_it_can(roll, promised)
+  claim roll.is_as_full_as(old roll)
 
-  for person in production.members[promised.section] {
+  members = production.members[promised.section]
+  for at, person in members {
+    invariant roll.follows_from(old roll) and roll.is_as_full_as(old roll)
+    invariant have_had_turns(roll, members[..at])
+
     if roll.line_counts[promised.section] >= promised.lines { return }
     _ = roll.seat(person)
   }
