@@ -285,9 +285,9 @@ fn Roll.is_interleaved(self, role: Size) -> Bool {
   @order.runs[role].count(run => not run.is_own_line) > 1
 }
 
-// Whether filling spaces might save a section any lines. If not, it has none to hold.
-pub fn Roll.could_save_lines(self, section: Size) -> Bool {
-  @order.roles[section].any(role => @is_interleaved(role))
+// Filling spaces saves a role at most one line for each run of shared lines after its first.
+pub fn Roll.most_saved_lines(self, section: Size) -> Int {
+  @order.roles[section].sum(role => max(@order.runs[role].count(run => not run.is_own_line) - 1, 0))
 }
 
 // Adds the shared lines that a role needs beyond those that its seats would fill.

@@ -256,8 +256,7 @@ fn complete_lines(production: Production, edit roll: Roll, owed: [PromisedLines]
   claim if (old roll).is_settled() and fails refusal { roll.is_short_of(refusal.reason) }
 
   for promised in owed {
-    may_hold = roll.could_save_lines(promised.section)
-    reserve_lines(production, edit roll, promised.section, promised.lines, may_hold)
+    reserve_lines(production, edit roll, promised.section, promised.lines, may_hold: true)
     fill_held_lines(production, edit roll, promised.section)
   }
 }
@@ -288,14 +287,14 @@ fn reserve_lines(
 
   if roll.line_counts[section] < lines { roll.release_lines(section) }
 
+  // A try at holding lines counts the whole section again, so it waits until it might work.
+  most_held = roll.most_saved_lines(section)
   var obstacle: Obstacle? = none
   for person in queue_for_lines(production, roll, section) {
     if roll.line_counts[section] >= lines { return }
     needs_heading = not roll.has_heading(production.role_of[person])
-    if may_hold and needs_heading and obstacle is none and roll.hold_lines(section, lines) {
-      return
-    }
-
+    might_hold = may_hold and obstacle is none and roll.line_counts[section] + most_held >= lines
+    if needs_heading and might_hold and roll.hold_lines(section, lines) { return }
     if roll.seat(person) is some(reason) { obstacle = reason }
   }
 
