@@ -109,6 +109,7 @@ def check(title, promises, policy):
     broken = [at + 1 for at, promise in enumerate(promises) if not is_kept(promise, shown, lines)]
     assert broken == [conflict["number"] for conflict in credits["conflicts"]]
     print(f"{title}: {len(shown)} credited, {len(broken)} of {len(promises)} promises in conflict, {seconds:.2f} s")
+    return lines
 
 
 with open("people.csv", "w", newline="") as file:
@@ -126,3 +127,9 @@ crowded += [random_promise("solo_card", person) for person in people[:: 50]]
 check("usual contracts, in proportion", usual, "proportional")
 check("usual contracts, by most weeks", usual, "most_weeks")
 check("a promise for everyone", crowded, "proportional")
+
+# A vendor can't have so many lines, and a department can only have them by crediting everyone.
+too_much = [promise for promise in usual if promise["kind"] != "min_lines"]
+too_much += [{"kind": "min_lines", "section": section["name"], "lines": 99} for section in sections[4 * SCALE :]]
+lines = check("more lines than anyone can have", too_much, "most_weeks")
+assert all(lines[vendor["name"]] == vendor["allowance"] for vendor in vendors)
