@@ -2,17 +2,7 @@
 
 ## Open questions
 
-- How hard should the library look for a way to keep a promise? It counts on later cards, and tries
-  every choice among up to six that might help. It doesn't count on other later promises. So if a
-  vendor's promised lines only fit once two later promises give its people lines alone, a promise
-  that's listed between them can take the time first. Finding every such trade would take a search
-  among all sets of promises.
-- May lines alone change places to keep a promise? Today they don't. Say that B and C have lines
-  alone, A is before B, and C is before D, at a vendor with three columns and three lines. The last
-  promise is a conflict, though "C / A | D / B" would keep them all.
-- May a section have fewer columns to keep a promise of lines? Today it doesn't. With three roles of
-  three people, columns of 1 or 3, and time for one role's heading and three lines, a promise of
-  three lines is a conflict, though one role in one column would keep it.
+None.
 
 ## Rules that must always hold
 
@@ -56,9 +46,10 @@
 - A promise never stretches an allowance. It's a conflict instead.
 - A promise that can only be kept with the help of later cards is kept with them, ahead of the
   promises that are listed in between. One that had to give way is tried again at the end.
-- Promised lines go by weeks as far as the time allows, and the earliest promise chooses first. Until
-  the section has its lines, each of its people in turn gets a credit, unless the accepted promises
-  could then no longer all be kept, with their remaining lines filled from as few roles as possible.
+- Promised lines go by weeks as far as the time allows, and the earliest promise chooses first.
+  Until the section has its lines, each of its people in turn gets a credit, unless the accepted
+  promises could then no longer all be kept, with their remaining lines filled from as few roles as
+  possible.
 - Promised lines that filling spaces saves go to more of the section's people. Only if their role
   headings don't fit is a name passed over for a space, so that its line keeps the promise.
 - Someone who doesn't fit is passed over, and someone with fewer weeks in another role may then take
@@ -74,4 +65,6 @@
   filled, so the credits can end early.
 - Ids, sections and roles are compared exactly, after every kind of Unicode white space around a CSV
   cell is trimmed. Nothing in the plan is trimmed.
+- A control character, U+0080 to U+009F included, is refused in any id, name, section or role, in
+  the people and in the plan.
 - Timecodes are non-drop-frame, so 23.976 frames a second is counted as 24.

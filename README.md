@@ -33,7 +33,8 @@ bad input, and 3 if the output couldn't be written.
 ## What you supply
 
 **The people** are a CSV file with the columns `id`, `name`, `section`, `role` and `weeks`. Someone
-who's credited for two roles has two rows, with different ids.
+who's credited for two roles has two rows, with different ids. White space of any kind around a cell
+is trimmed, and a control character inside one is refused.
 
 **The plan** is JSON, like [example/plan.json](example/plan.json). Numbers are whole and at most
 1,000,000, and sizes are in pixels. Defaults are in parentheses.
@@ -57,14 +58,23 @@ who's credited for two roles has two rows, with different ids.
 | `first_in_section` | `person` | The first name under their section's heading, or a card |
 | `min_lines` | `section`, `lines` | At least that many lines of names, or else nobody there is left out |
 
-A promise of lines that can't be kept is reported as a conflict, but is still met as far as the time
-and the allowance permit, ahead of the policy.
+Promised lines go to the section's longest-serving people, as far as there's time for their role
+headings. A promise of lines that can't be kept is reported as a conflict, but is still met as far
+as the time and the allowance permit, ahead of the policy.
 
 Where a promise puts a shared line ahead of a line alone, the role's later names move up to fill it,
 as in "Ann | Cy | Di / Bob", unless that would break a promise.
 
-Widths aren't measured, so permit only as many columns as a section's names fit in.
 [NOTES.md](NOTES.md) has the finer rules.
+
+## Limits
+
+- Widths aren't measured, so permit only as many columns as a section's names fit in.
+- The search for a way to keep a promise counts on later cards only, and tries every choice among up
+  to six. A promise that needs some other later promise can lose to one that's listed between them.
+- Lines alone never change places just to make room, since their order is billing. If you want them
+  to, add a promise of order.
+- A section never takes fewer columns just to keep a promise of lines.
 
 ## Use the library
 
@@ -106,10 +116,10 @@ These are **proved** of `allocate`, for every plan and list of people. They're i
   has no time left for one more line of theirs with a section's and a role's heading. That they
   wouldn't fit without those headings, in an empty space or in more columns is only tested.
 
-One more is proved of the step before the policy, `secure` in [src/secure.stet](src/secure.stet). When
-it ends, a section whose promise of lines was refused has those lines, or has nobody left who'd fit,
-counting in its tightest columns. Who got that room, and that they keep it in the finished list, is
-only tested.
+One more is proved of the step before the policy, `secure` in [src/secure.stet](src/secure.stet).
+When it ends, a section whose promise of lines was refused has those lines, or has nobody left who'd
+fit, counting in the tightest columns. Who got that room, and that they keep it in the finished
+list, is only tested.
 
 The proofs are about calls that return, and don't rule out every panic. They stop at the `Credits`
 value, so reading the files, the report and the JSON aren't covered.
@@ -126,13 +136,12 @@ against a slow model that's written from the rules (src/lineup.tests, src/model.
 src/seating.tests):
 
 - The order and sizes of names, the cards' lengths, and who takes each empty space.
-- Who each policy credits, and that promised lines go by weeks wherever that fits. Where it doesn't,
-  the choice of people has only examples.
+- Who gets promised lines, whether the promise is kept or in conflict, and who each policy credits.
 - That a conflict couldn't have been kept. The model is told which promises the library accepted,
   and fails to keep the conflict beside those, and also beside just the earlier ones with any choice
   of the later cards. It tries every number of people from each role, but only in each section's
   tightest columns and in the one order that NOTES.md gives. Another order, a looser layout or some
-  other choice of later promises can sometimes keep a conflict (see the open questions in NOTES.md).
+  other choice of later promises can sometimes keep a conflict (see [Limits](#limits)).
 
 That no section has more columns than it needs, the gaps between lines, the frame at which each comes
 on screen, the roll's speed, the rivals of a conflict, the sections' shares, and reading and printing
