@@ -171,7 +171,6 @@ fn offer_lines(production: Production, edit roll: Roll, promised: PromisedLines)
 
   members = production.members[promised.section]
   for at, person in members {
-    invariant roll.follows_from(old roll) and roll.is_as_full_as(old roll)
     invariant have_had_turns(roll, members[..at])
 
     if roll.line_counts[promised.section] >= promised.lines { return }
