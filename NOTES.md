@@ -63,8 +63,8 @@ None.
 - A role or a section that has nobody in the roll gets no heading.
 - The roll moves at the slowest whole number of pixels a frame that ends in time. Spare frames aren't
   filled, so the credits can end early.
-- Ids, sections and roles are compared exactly, after every kind of Unicode white space around a CSV
-  cell is trimmed. Nothing in the plan is trimmed.
+- Ids, sections and roles are compared exactly, after every kind of Unicode white space around a
+  CSV cell is trimmed. Nothing in the plan is trimmed.
 - A control character, U+0080 to U+009F included, is refused in any id, name, section or role, in
   the people and in the plan.
 - Timecodes are non-drop-frame, so 23.976 frames a second is counted as 24.
