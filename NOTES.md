@@ -6,14 +6,14 @@ None.
 
 ## Rules that must always hold
 
-1. The credits never run past their allotted whole frames.
+1. The credits never run past their allotted whole frames, with their notices counted.
 2. The roll never scrolls faster than the reading limit.
 3. Every contractual promise is kept, or else reported as a conflict.
 4. Everyone who was submitted is in the credits or on the omissions list, and never on both.
 5. No vendor gets more lines than its allowance, and no department gets a column layout that it
    doesn't permit. A promised line alone is allowed in any layout.
-6. Nobody is left out while there's room for them. That includes an empty space in their role that
-   they could take without breaking a kept promise.
+6. Nobody is left out while there's room for them beside the notices. That includes an empty space
+   in their role that they could take without breaking a kept promise.
 7. No promise is reported as a conflict for want of a line that filling empty spaces would save.
 8. Filling a space never breaks a kept promise, an allowance or the running time.
 9. Only people who were submitted are shown, once each, and under their own section and role.
@@ -22,11 +22,14 @@ None.
     lines.
 12. Nobody is passed over for a promised line in favor of someone with fewer weeks, if the accepted
     promises could still all be kept with them.
+13. Every opening card, closing card and block is shown once, whole and in its place, or else the
+    plan is refused.
+14. A logo is shown once if its section has a line of names in the roll, and is otherwise reported.
 
 ## Other rules
 
 - A vendor's `allowance` is a ceiling on its lines of names. An entitlement is written as a
-  `min_lines` promise. Headings and cards count toward neither.
+  `min_lines` promise. Headings, cards and notices count toward neither.
 - When two promises can't both be kept, the one that's listed later gives way.
 - A promise of order may move a whole role or department. It never splits one, and never gives
   someone a card. Those that move ahead of the same one keep their own order as far as they can.
@@ -61,10 +64,22 @@ None.
 - Roles are in order of first appearance and names are as listed, but lines alone head their role
   unless a promise puts someone ahead of them.
 - A role or a section that has nobody in the roll gets no heading.
-- The roll moves at the slowest whole number of pixels a frame that ends in time. Spare frames aren't
-  filled, so the credits can end early.
-- Ids, sections and roles are compared exactly, after every kind of Unicode white space around a
-  CSV cell is trimmed. Nothing in the plan is trimmed.
-- A control character, U+0080 to U+009F included, is refused in any id, name, section or role, in
-  the people and in the plan.
+- Opening cards, closing cards and blocks take their time ahead of every promise. A promise that
+  doesn't fit beside them is a conflict for want of time.
+- A section's first line, promised or not, needs room for all of its logos as well as its headings.
+  A solo card brings no logo, and a logo that isn't shown takes no room.
+- Notices count toward no share of the policy and no number credited, and a promise of order ignores
+  them.
+- Notices of one kind in one place keep their listed order. A section's logos come ahead of its
+  blocks, and both move with it.
+- A block whose section has nobody in the roll stands where that section would have been. No promise
+  moves such a section, so it stays behind every section that's listed ahead of it.
+- The roll moves at the slowest whole number of pixels a frame that lets the closing cards end in
+  time, even if it has only blocks. They follow it with no pause, or the earlier cards if there's no
+  roll. Spare frames aren't filled, so the credits can end early.
+- Ids, sections, roles and titles are compared exactly, after every kind of Unicode white space
+  around a CSV cell is trimmed. Nothing in the plan is trimmed. No two notices share a title,
+  whatever their kinds.
+- A control character, U+0080 to U+009F included, is refused in any id, name, section, role or
+  title, in the people and in the plan.
 - Timecodes are non-drop-frame, so 23.976 frames a second is counted as 24.
