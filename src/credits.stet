@@ -165,7 +165,8 @@ fn time_credits(production: Production, reserved: Reservation, layouts: [Layout]
   }
 
   lines = typeset(reserved.roll, layouts)
-  timed = schedule(production.plan.timing, reserved.cards, lines)
+  notices = production.notices
+  timed = schedule(production.plan.timing, reserved.cards, lines, notices.opening, notices.closing)
   prove timed.reading() == reserved.cards.map(card => card.name) + names_in(contents_of(lines))
   prove every name in names_in(contents_of(lines)) { name.is_among(production.people) }
   prove every at, person in production.people {

@@ -81,6 +81,30 @@ test "a conflict is reported beside the list, and the exit code says so" with sc
   })
 }
 
+fn plan_with_notices(notices: Str) -> Text {
+  plan_json.replace(`"sections"`, "\"notices\": [{notices}], \"sections\"")
+}
+
+test "opening and closing cards are in the report and the JSON" with scenarios {
+  plan = plan_with_notices(`
+    {"kind": "closing_card", "title": "Studio"},
+    {"kind": "opening_card", "title": "For Jo", "frames": 24}
+    `)
+  with_files(plan, people_csv, () => {
+    list = """
+      Credit list:
+      00:00:00:00  00:00:01:00    [opening] For Jo
+      00:00:01:00  00:00:04:00    [closing] Studio
+
+      """
+    expect run_command("plan people").stdout.ends_with(list)
+
+    timed = json.parse(run_command("plan people --json").stdout)
+    expect timed.at("schedule").at("opening").json() == `[{"start":0,"end":24,"title":"For Jo"}]`
+    expect timed.at("schedule").at("closing").json() == `[{"start":24,"end":96,"title":"Studio"}]`
+  })
+}
+
 fn refusal(message: Str) -> CommandResult {
   CommandResult { exit_code: 2, stderr: "credits: {message}\n" }
 }

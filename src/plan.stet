@@ -4,6 +4,7 @@
 import csv
 import json { Json }
 import unicode
+import ./notice { Notice }
 import ./promise { Promise }
 import ./timing { Count, Positive, Timing }
 
@@ -56,6 +57,7 @@ pub data Plan {
   policy: Policy = :proportional,
   sections: List<Section>,       // in running order
   promises: List<Promise> = [],  // the most binding first
+  notices: List<Notice> = [],
 }
 
 pub Plan is Json

@@ -1,6 +1,7 @@
 // A plan and its people, once they've been checked against each other. The rest of the library
 // refers to a person, a role or a section by its position here.
 
+import ./placement { Placement }
 import ./plan { Person, Plan, Section }
 import ./promise { Promise }
 import ./timing { Positive }
@@ -15,6 +16,7 @@ pub type Production {
   pub readonly role_of: List<Size>,        // for each person
   pub readonly by_weeks: List<Size>,       // most weeks first, and then as listed
   pub readonly members: List<List<Size>>,  // for each section, in the same order
+  pub readonly notices: Placement,
   people_by_id: Map<Text, Size>,
   sections_by_name: Map<Text, Size>,
 }
@@ -41,18 +43,23 @@ pub type Production {
 pub type Mistake =
   | repeated_id(Text)
   | repeated_section(Text)
+  | repeated_title(Text)
   | unknown_section(Text)
   | unknown_person(Text)
   | type_taller_than_screen(Int)
+  | too_few_frames(needed: Int)
 
 pub Mistake is Shown {
   fn text(self) -> Text {
     match self {
       :repeated_id(id) => "two people have the id \"{id}\""
       :repeated_section(name) => "two sections are named \"{name}\""
+      :repeated_title(title) => "two notices have the title \"{title}\""
       :unknown_section(name) => "the plan has no section named \"{name}\""
       :unknown_person(id) => "a promise names \"{id}\", but nobody has that id"
       :type_taller_than_screen(size) => "type of {size} pixels is taller than the screen"
+      :too_few_frames(needed) =>
+        "the compulsory notices don't fit: \"frames\" has to be at least {needed}"
     }
   }
 }
@@ -142,6 +149,7 @@ pub fn Production.new(take plan: Plan, take people: List<Person>) -> Production 
   // This step keeps the proof quick.
   prove is_valid(plan, people)
 
+  notices = place_notices(plan)
   by_weeks = List<Size>.filled_by(people.size, at => at).sorted_by(at => -people[at].weeks)
   var members = List.filled(plan.sections.size, List<Size>())
   for at, person in by_weeks {
@@ -150,7 +158,29 @@ pub fn Production.new(take plan: Plan, take people: List<Person>) -> Production 
     members[roles[role_of[person]].section].push(person)
   }
 
-  Production { plan, people, roles, role_of, by_weeks, members, people_by_id, sections_by_name }
+  Production {
+    plan,
+    people,
+    roles,
+    role_of,
+    by_weeks,
+    members,
+    notices,
+    people_by_id,
+    sections_by_name,
+  }
+}
+
+fn place_notices(plan: Plan) -> Placement {
+  var titles = Set<Text>()
+  for notice in plan.notices {
+    if titles.has(notice.title()) { fail Mistake.repeated_title(notice.title()) }
+    titles.add(notice.title())
+  }
+
+  placed = Placement.new(plan)
+  if placed.still_frames > plan.timing.frames { fail Mistake.too_few_frames(placed.still_frames) }
+  placed
 }
 
 fn check_sizes(plan: Plan) {

@@ -2,7 +2,7 @@
 
 import unicode
 import ./credits { Conflict, Credits, Omission, Share }
-import ./schedule { Content, Schedule }
+import ./schedule { Content, Schedule, Still }
 import ./timing { FrameRate, Timing }
 
 pub fn report(credits: Credits, timing: Timing) -> Text {
@@ -67,7 +67,7 @@ fn shares_table(shares: [Share]) -> Text {
 }
 
 fn credit_list(timed: Schedule, rate: FrameRate) -> Text {
-  var rows = List<List<Text>>()
+  var rows = timed.opening.map(still => still_row("opening", still, rate))
   for card in timed.cards {
     text = "[card] {card.name.role}: {card.name.name}"
     rows.push([timecode(card.start, rate), timecode(card.end, rate), "{card.name.size} px", text])
@@ -78,7 +78,14 @@ fn credit_list(timed: Schedule, rate: FrameRate) -> Text {
     rows.push([timecode(line.start, rate), timecode(line.end, rate), "{line.size} px", text])
   }
 
+  for still in timed.closing { rows.push(still_row("closing", still, rate)) }
+
   titled("Credit list", rows)
+}
+
+// A still has no size.
+fn still_row(kind: Str, still: Still, rate: FrameRate) -> List<Text> {
+  [timecode(still.start, rate), timecode(still.end, rate), "", "[{kind}] {still.title}"]
 }
 
 fn line_text(content: Content) -> Text {

@@ -2,6 +2,7 @@
 // one pixel a frame, and every line and heading is 10 pixels tall. So a roll of n lines and
 // headings takes 100 + 10 n frames.
 
+import ./notice { Notice, NoticeCard }
 import ./plan { Label, Person, Plan, Section, Style }
 import ./promise { Holder, MinLines, MinSize, Pair, Promise, SoloCard }
 import ./schedule { Content }
@@ -50,6 +51,14 @@ pub fn first(take id: Label) -> Promise { :first_in_section(Holder { person: id 
 
 pub fn min_lines(take section: Label, lines: Positive) -> Promise {
   :min_lines(MinLines { section, lines })
+}
+
+pub fn opening(take title: Label, frames: Positive) -> Notice {
+  :opening_card(NoticeCard { title, frames })
+}
+
+pub fn closing(take title: Label, frames: Positive) -> Notice {
+  :closing_card(NoticeCard { title, frames })
 }
 
 // A roll in brief, such as "ART / Artist: / a b / c".

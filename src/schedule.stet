@@ -1,8 +1,10 @@
-// Gives frames to cards and lines. The cards come first, one after another, and then the roll
-// scrolls up from below the screen until its last line has left.
+// Gives frames to cards and lines. The opening cards and then the solo cards come first, one after
+// another. The roll then scrolls up from below the screen until its last line has left, and the
+// closing cards follow.
 
 import json { Json }
 import ./listing { names_in }
+import ./notice { NoticeCard }
 import ./plan { Person }
 import ./timing { Count, Positive, Speed, Timing }
 
@@ -34,14 +36,19 @@ pub data UntimedLine { content: Content, gap: Count, size: Positive }
 // Frames count from 0. A card or a line is on screen from `start` up to, but not including, `end`.
 pub data Card { start: Int, end: Int, name: Name }
 
+// An opening or a closing card.
+pub data Still { start: Int, end: Int, title: Text }
+
 // `top` is the distance in pixels from the top of the roll to the top of the line's type.
 pub data Line { start: Int, end: Int, top: Int, size: Positive, content: Content }
 
 pub data Schedule {
   frames: Int,
   pixels_per_frame: Int,  // 0 if there's no roll
+  opening: List<Still> = [],
   cards: List<Card>,
   roll: List<Line>,
+  closing: List<Still> = [],
 }
 
 // Nothing is on screen outside the allotted frames.
@@ -132,7 +139,13 @@ pub fn Schedule.names(self) -> List<read Name> {
   names
 }
 
-pub fn schedule(timing: Timing, cards: [UntimedCard], lines: [UntimedLine]) -> Schedule {
+pub fn schedule(
+  timing: Timing,
+  cards: [UntimedCard],
+  lines: [UntimedLine],
+  opening: [NoticeCard] = [],
+  closing: [NoticeCard] = [],
+) -> Schedule {
   proved require frames_of(cards) <= timing.frames
   proved require height_of(lines) <= timing.room(frames_of(cards))
   claim result.is_in_time(timing) and result.is_readable(timing)
@@ -142,18 +155,24 @@ pub fn schedule(timing: Timing, cards: [UntimedCard], lines: [UntimedLine]) -> S
   claim result.contents() == contents_of(lines)
   claim every at, line in result.roll { line.size == lines[at].size }
 
-  card_frames = cards.sum(card => card.frames)
-  if lines.is_empty() {
-    return Schedule { frames: card_frames, pixels_per_frame: 0, cards: time_cards(cards), roll: [] }
+  cards_start = opening.sum(card => card.frames)
+  roll_start = cards_start + cards.sum(card => card.frames)
+  closing_frames = closing.sum(card => card.frames)
+  var speed = 0, roll = List<Line>(), roll_end = roll_start
+  if not lines.is_empty() {
+    height = lines.sum(line => line.gap + line.size)
+    speed = timing.slowest_speed(roll_start + closing_frames, height)
+    roll = time_lines(timing, lines, roll_start, speed)
+    roll_end += timing.frames_to_clear(height, speed)
   }
 
-  height = lines.sum(line => line.gap + line.size)
-  speed = timing.slowest_speed(card_frames, height)
   Schedule {
-    frames: card_frames + timing.frames_to_clear(height, speed),
+    frames: roll_end + closing_frames,
     pixels_per_frame: speed,
-    cards: time_cards(cards),
-    roll: time_lines(timing, lines, card_frames, speed),
+    opening: time_stills(opening, 0),
+    cards: time_cards(cards, cards_start),
+    roll,
+    closing: time_stills(closing, roll_end),
   }
 }
 
@@ -163,13 +182,26 @@ pub spec fn frames_of(cards: [UntimedCard]) -> Int { cards.sum(card => card.fram
 
 pub spec fn height_of(lines: [UntimedLine]) -> Int { lines.sum(line => line.gap + line.size) }
 
-fn time_cards(cards: [UntimedCard]) -> List<Card> {
-  claim every card in result { 0 <= card.start < card.end <= frames_of(cards) }
+fn time_stills(cards: [NoticeCard], first_frame: Size) -> List<Still> {
+  var timed = List<Still>(), start: Int = first_frame
+  for card in cards {
+    timed.push(Still { start, end: start + card.frames, title: card.title })
+    start += card.frames
+  }
+
+  timed
+}
+
+fn time_cards(cards: [UntimedCard], first_frame: Size) -> List<Card> {
+  claim every card in result {
+    first_frame <= card.start < card.end <= first_frame + frames_of(cards)
+  }
+
   claim every at in 1..result.size { result[at - 1].end == result[at].start }
-  claim (result.last()?.end else 0) == frames_of(cards)
+  claim (result.last()?.end else first_frame) == first_frame + frames_of(cards)
   claim result.map(card => card.name) == cards.map(card => card.name)
 
-  var timed = List<Card>(), start = 0
+  var timed = List<Card>(), start: Int = first_frame
   for card in cards {
     timed.push(Card { start, end: start + card.frames, name: card.name })
     start += card.frames

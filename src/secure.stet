@@ -16,7 +16,7 @@ pub data Reservation { cards: List<UntimedCard>, roll: Roll }
 // Everyone has a card or a place in the roll, and the roll's room is the time that the cards leave.
 pub spec fn Reservation.is_for(self, production: Production) -> Bool {
   timing = production.plan.timing
-  card_frames = frames_of(@cards)
+  card_frames = production.notices.still_frames + frames_of(@cards)
   identical(@roll.order.production, production)
     and are_the_rest(@cards, @roll.order)
     and @roll.is_settled()
@@ -195,7 +195,7 @@ fn reserve(production: Production, promises: [Size], filling: Filling) -> Reserv
 
   Arrangement { cards, order, rules } = arrange(production, promises)
   timing = production.plan.timing
-  card_frames = cards.sum(card => card.frames)
+  card_frames = production.notices.still_frames + cards.sum(card => card.frames)
   if card_frames > timing.frames { fail Refusal { reason: :no_room } }
 
   var roll = Roll.new(order, timing.room(card_frames), rules)
