@@ -53,11 +53,11 @@ pub spec fn latest_section(contents: [Content]) -> Heading? {
   if last is :section(heading) { heading } else { latest_section(contents[..contents.size - 1]) }
 }
 
-// A section's heading ends the role before it.
+// A section's heading or a notice ends the role before it.
 pub spec fn latest_role(contents: [Content]) -> Heading? {
   last = contents.last() else return none
   match last {
-    :section(_) => none
+    :section(_) | :block(_) => none
     :role(heading) => heading
     :names(_) => latest_role(contents[..contents.size - 1])
   }

@@ -1,8 +1,10 @@
 import ./credits { Credits, allocate }
 import ./obstacle { Obstacle }
-import ./plan { Plan, Section }
+import ./plan { Label, Plan, Section }
 import ./promise { Promise }
-import ./samples { card, closing, credit, opening, outline, person, plan_of }
+import ./samples {
+  before, block, card, closing, credit, min_size, opening, outline, person, plan_of,
+}
 import ./schedule { Still }
 import ./timing { Count }
 
@@ -67,4 +69,56 @@ test "a plan with too few frames for its cards is refused, with the least that t
 
 test "no two notices share a title, whatever their kinds" {
   expect with_notices(999, [opening("A", 1), closing("A", 2)]) fails :repeated_title("A")
+}
+
+const blocks: List<Notice> = [
+  block("End 2", 10),
+  block("Fx 1", 10, "Fx"),
+  block("Art 2", 10, "Art"),
+  block("End 1", 10),
+  block("Art 1", 10, "Art"),
+]
+
+test "blocks are after their section or at the end, as listed, and move with their section" {
+  expect with_notices(999, blocks).lines()
+    == "a / b / [Art 2] / [Art 1] / x / y / [Fx 1] / [End 2] / [End 1]"
+  expect with_notices(999, blocks, [before("y", "b")]).lines()
+    == "x / y / [Fx 1] / a / b / [Art 2] / [Art 1] / [End 2] / [End 1]"
+}
+
+test "a block whose section has nobody in the roll stands where it would have been" {
+  expect with_notices(180, blocks, [credit("x")]).lines()
+    == "[Art 2] / [Art 1] / x / [Fx 1] / [End 2] / [End 1]"
+}
+
+test "a roll with only a block scrolls, even if it's taller than the screen" {
+  credits = with_notices(410, [block("Legal", 300), closing("Z", 10)])
+  expect credits.schedule.roll.map(line => (line.top, line.size, line.start, line.end))
+    == [(3, 297, 3, 400)]
+  expect times(credits.schedule.closing) == "Z 400-410" and credits.omissions.size == 4
+}
+
+test "a card that would crowd out a block is a conflict" {
+  notices = [block("Legal", 10)]
+  expect with_notices(160, notices, [card("a", 50)]).refused() == []
+  expect with_notices(159, notices, [card("a", 50)]).refused() == [(1, :no_room)]
+}
+
+test "the least frames include the time for the blocks to cross the screen" {
+  expect with_notices(each(0, 159), blocks + [opening("A", 10)]) fails :too_few_frames(160)
+}
+
+test "a block after an unknown section is refused" {
+  expect with_notices(999, [block("A", 10, "Sound")]) fails :unknown_section("Sound")
+}
+
+// Only the last card is shorter than the line that it saves, and the larger type would take its
+// time.
+test "beside a block, the search for a helpful card doesn't try to replace the roll" {
+  ids: List<Label> = ["a", "b", "c", "d", "e", "f", "g", "h", "i", "j", "k", "l"]
+  cards = ids.map(id => card(id, if id == "l" { 5 } else { 40 }))
+  promises = ids.map(id => credit(id)) + [min_size("a", 13)] + cards
+  plan = Plan { ..plan_of(245, [Section { name: "Art" }]), notices: [block("Legal", 10)], promises }
+
+  expect allocate(plan, ids.map(id => person(id, "Art"))).conflicts[0].number == 13
 }

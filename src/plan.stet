@@ -29,6 +29,7 @@ pub data Style {
   section_size: Positive = 32,
   section_gap: Count = 64,
   card_size: Positive = 48,
+  notice_gap: Count = 64,
 }
 
 // The height of a line of names in type of this size, with both of its headings.

@@ -149,7 +149,7 @@ pub fn Production.new(take plan: Plan, take people: List<Person>) -> Production 
   // This step keeps the proof quick.
   prove is_valid(plan, people)
 
-  notices = place_notices(plan)
+  notices = place_notices(plan, sections_by_name)
   by_weeks = List<Size>.filled_by(people.size, at => at).sorted_by(at => -people[at].weeks)
   var members = List.filled(plan.sections.size, List<Size>())
   for at, person in by_weeks {
@@ -171,15 +171,19 @@ pub fn Production.new(take plan: Plan, take people: List<Person>) -> Production 
   }
 }
 
-fn place_notices(plan: Plan) -> Placement {
+fn place_notices(plan: Plan, sections_by_name: Map<Text, Size>) -> Placement {
   var titles = Set<Text>()
   for notice in plan.notices {
     if titles.has(notice.title()) { fail Mistake.repeated_title(notice.title()) }
     titles.add(notice.title())
+    if notice.section() is some(name) and not sections_by_name.has(name) {
+      fail Mistake.unknown_section(name)
+    }
   }
 
-  placed = Placement.new(plan)
-  if placed.still_frames > plan.timing.frames { fail Mistake.too_few_frames(placed.still_frames) }
+  placed = Placement.new(plan, sections_by_name)
+  needed = placed.least_frames(plan.timing)
+  if needed > plan.timing.frames { fail Mistake.too_few_frames(needed) }
   placed
 }
 

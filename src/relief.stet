@@ -62,8 +62,10 @@ fn find_involved(production: Production, promises: [Size]) -> List<Bool> {
   is_involved
 }
 
-// That would save the time that any roll takes to cross the screen.
+// That would save the time that any roll takes to cross the screen. A roll with blocks has to stay.
 fn could_replace_roll(order: RunningOrder, is_involved: [Bool], cards: [CardPromise]) -> Bool {
+  if order.production.notices.block_height > 0 { return false }
+
   holders = Set.of(cards.map(card => card.holder))
   for person, run in order.run_of {
     if is_involved[person] and run is not none and not holders.has(person) { return false }

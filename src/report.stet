@@ -93,6 +93,7 @@ fn line_text(content: Content) -> Text {
     :section(heading) => heading.title
     :role(heading) => "  {heading.title}"
     :names(row) => "    " + row.names.map(name => name.name).join(" | ")
+    :block(block) => "[block] {block.title}"
   }
 }
 

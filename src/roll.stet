@@ -1,5 +1,6 @@
 // Keeps track of who has a seat in the roll, and how tall that makes it. Seats are counted in each
-// section's tightest layout, so that nobody is turned away for the sake of a looser one.
+// section's tightest layout, so that nobody is turned away for the sake of a looser one. Blocks are
+// there whoever is seated, so they're in neither the height nor the room.
 
 part proofs/roll
 

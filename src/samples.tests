@@ -2,7 +2,7 @@
 // one pixel a frame, and every line and heading is 10 pixels tall. So a roll of n lines and
 // headings takes 100 + 10 n frames.
 
-import ./notice { Notice, NoticeCard }
+import ./notice { Block, Notice, NoticeCard }
 import ./plan { Label, Person, Plan, Section, Style }
 import ./promise { Holder, MinLines, MinSize, Pair, Promise, SoloCard }
 import ./schedule { Content }
@@ -16,6 +16,7 @@ pub const style = Style {
   section_size: 9,
   section_gap: 1,
   card_size: 18,
+  notice_gap: 3,
 }
 
 pub fn plan_of(frames: Count, take sections: List<Section>) -> Plan {
@@ -61,6 +62,11 @@ pub fn closing(take title: Label, frames: Positive) -> Notice {
   :closing_card(NoticeCard { title, frames })
 }
 
+// `pixels` includes the gap above it.
+pub fn block(take title: Label, pixels: Positive, take after: Label? = none) -> Notice {
+  :block(Block { title, height: pixels - style.notice_gap, after })
+}
+
 // A roll in brief, such as "ART / Artist: / a b / c".
 pub fn outline(contents: [Content]) -> Text { contents.map(outline_of_line).join(" / ") }
 
@@ -69,5 +75,6 @@ fn outline_of_line(content: Content) -> Text {
     :section(heading) => heading.title.upper_ascii()
     :role(heading) => "{heading.title}:"
     :names(row) => row.names.map(name => name.id).join(" ")
+    :block(notice) => "[{notice.title}]"
   }
 }

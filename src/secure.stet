@@ -13,7 +13,8 @@ import ./schedule { UntimedCard, frames_of }
 
 pub data Reservation { cards: List<UntimedCard>, roll: Roll }
 
-// Everyone has a card or a place in the roll, and the roll's room is the time that the cards leave.
+// Everyone has a card or a place in the roll, and the roll's room is what the cards and the blocks
+// leave.
 pub spec fn Reservation.is_for(self, production: Production) -> Bool {
   timing = production.plan.timing
   card_frames = production.notices.still_frames + frames_of(@cards)
@@ -21,7 +22,7 @@ pub spec fn Reservation.is_for(self, production: Production) -> Bool {
     and are_the_rest(@cards, @roll.order)
     and @roll.is_settled()
     and card_frames <= timing.frames
-    and @roll.room == timing.room(card_frames)
+    and @roll.room == timing.room(card_frames) - production.notices.block_height
 }
 
 // Who fills the lines that a section was promised. The same promises fit either way. Weeks are
@@ -198,7 +199,10 @@ fn reserve(production: Production, promises: [Size], filling: Filling) -> Reserv
   card_frames = production.notices.still_frames + cards.sum(card => card.frames)
   if card_frames > timing.frames { fail Refusal { reason: :no_room } }
 
-  var roll = Roll.new(order, timing.room(card_frames), rules)
+  room = timing.room(card_frames) - production.notices.block_height
+  if room < 0 { fail Refusal { reason: :no_room } }
+
+  var roll = Roll.new(order, room, rules)
   var promised = List<Size>()
   for at in promises {
     for id in production.plan.promises[at].people() { promised.push(production.person_at(id)) }

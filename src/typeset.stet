@@ -48,7 +48,7 @@ pub fn typeset(roll: Roll, layouts: [Layout]) -> List<UntimedLine> {
   }
 
   var lines = List<UntimedLine>()
-  sections = roll.order.sections
+  (sections, notices) = (roll.order.sections, roll.order.production.notices)
   for at, section in sections {
     invariant height_of(lines)
       == sections[..at].sum(each => roll.counts().section_height(roll.order, each))
@@ -74,8 +74,10 @@ pub fn typeset(roll: Roll, layouts: [Layout]) -> List<UntimedLine> {
     }
 
     add_section(edit lines, roll, section, layouts[section])
+    lines.extend(notices.blocks[section])
   }
 
+  lines.extend(notices.last_blocks)
   lines
 }
 
