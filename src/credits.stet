@@ -9,6 +9,7 @@ import ./causes { has_grounds }
 import ./listing {
   are_under_own_headings, has_permitted_rows, keeps_allowances, lines_for, names_in,
 }
+import ./notice { Notice }
 import ./obstacle { Obstacle, Refusal }
 import ./plan { Person, Plan }
 import ./production { Production, is_valid }
@@ -32,7 +33,8 @@ pub data Credits {
   schedule: Schedule,
   shares: List<Share>,  // in the plan's order
   conflicts: List<Conflict>,
-  omissions: List<Omission>,  // most weeks first
+  omissions: List<Omission>,         // most weeks first
+  logos_not_shown: List<Text> = [],  // their titles, as listed
 }
 
 pub Credits is Json
@@ -138,6 +140,7 @@ pub fn allocate(plan: Plan, people: [Person]) -> Credits {
     shares: find_shares(production, reserved.roll, layouts),
     conflicts: find_conflicts(plan.promises, people, refusals, timed),
     omissions: find_omissions(people, reserved.roll, timed),
+    logos_not_shown: find_logos_not_shown(plan.notices, timed),
     schedule: timed,
   }
 }
@@ -241,4 +244,17 @@ fn find_omissions(people: [Person], roll: Roll, timed: Schedule) -> List<Omissio
   }
 
   omissions.sorted_by(omitted => -omitted.person.weeks)
+}
+
+fn find_logos_not_shown(notices: [Notice], timed: Schedule) -> List<Text> {
+  var shown = Set<Text>(), titles = List<Text>()
+  for line in timed.roll {
+    if line.content is :logo(logo) { shown.add(logo.title) }
+  }
+
+  for notice in notices {
+    if notice is :logo(logo) and not shown.has(logo.title) { titles.push(logo.title) }
+  }
+
+  titles
 }

@@ -57,7 +57,7 @@ pub spec fn latest_section(contents: [Content]) -> Heading? {
 pub spec fn latest_role(contents: [Content]) -> Heading? {
   last = contents.last() else return none
   match last {
-    :section(_) | :block(_) => none
+    :section(_) | :block(_) | :logo(_) => none
     :role(heading) => heading
     :names(_) => latest_role(contents[..contents.size - 1])
   }

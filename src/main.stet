@@ -45,7 +45,7 @@ fn main() -> u8 {
   people = load_people(options.people.path()) catch e { return stop(bad_input, e.message) }
   credits = allocate(plan, people) catch e { return stop(bad_input, e.text()) }
 
-  output = if options.json { json.encode(credits) + "\n" } else { report(credits, plan.timing) }
+  output = if options.json { json.encode(credits) + "\n" } else { report(credits, plan) }
   io.write_stdout(output) catch e { return stop(output_lost, "the output is incomplete: {e}") }
 
   if credits.conflicts.is_empty() { 0 } else { has_conflicts }

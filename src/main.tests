@@ -105,6 +105,41 @@ test "opening and closing cards are in the report and the JSON" with scenarios {
   })
 }
 
+test "logos that aren't shown follow those who are left out" with scenarios {
+  plan = plan_with_notices(`
+    {"kind": "logo", "title": "Spark", "height": 900, "section": "Fx"},
+    {"kind": "block", "title": "Legal", "height": 200},
+    {"kind": "logo", "title": "Lamp", "height": 1, "section": "Fx"}
+    `)
+  with_files(plan, people_csv, () => {
+    ending = """
+      no room in the running time
+
+      Logos not shown:
+      Spark  Fx
+      Lamp   Fx
+
+      Sections:
+      Fx  0 of 3 credited  0 lines  1 column
+
+      Credit list:
+      00:00:00:21  00:00:18:16  200 px  [block] Legal
+
+      """
+    expect run_command("plan people").stdout.ends_with(ending)
+    expect run_command("plan people --json").stdout
+      .ends_with(`"logos_not_shown":["Spark","Lamp"]}` + "\n")
+  })
+}
+
+test "a plan without notices has three empty lists in its JSON" with scenarios {
+  with_files(plan_json, people_csv, () => {
+    doc = json.parse(run_command("plan people --json").stdout)
+    expect doc.at("schedule").at(each("opening", "closing")).json() == "[]"
+    expect doc.at("logos_not_shown").json() == "[]"
+  })
+}
+
 fn refusal(message: Str) -> CommandResult {
   CommandResult { exit_code: 2, stderr: "credits: {message}\n" }
 }

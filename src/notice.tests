@@ -3,7 +3,8 @@ import ./obstacle { Obstacle }
 import ./plan { Label, Plan, Section }
 import ./promise { Promise }
 import ./samples {
-  before, block, card, closing, credit, min_size, opening, outline, person, plan_of,
+  before, block, card, closing, credit, logo, min_lines, min_size, opening, outline, person,
+  plan_of,
 }
 import ./schedule { Still }
 import ./timing { Count }
@@ -108,8 +109,10 @@ test "the least frames include the time for the blocks to cross the screen" {
   expect with_notices(each(0, 159), blocks + [opening("A", 10)]) fails :too_few_frames(160)
 }
 
-test "a block after an unknown section is refused" {
-  expect with_notices(999, [block("A", 10, "Sound")]) fails :unknown_section("Sound")
+test "a block or a logo for an unknown section is refused" {
+  expect with_notices(999, [
+    each(block("A", 10, "Sound"), logo("A", 10, "Sound")),
+  ]) fails :unknown_section("Sound")
 }
 
 // Only the last card is shorter than the line that it saves, and the larger type would take its
@@ -121,4 +124,44 @@ test "beside a block, the search for a helpful card doesn't try to replace the r
   plan = Plan { ..plan_of(245, [Section { name: "Art" }]), notices: [block("Legal", 10)], promises }
 
   expect allocate(plan, ids.map(id => person(id, "Art"))).conflicts[0].number == 13
+}
+
+const logos: List<Notice> = [logo("Fx 2", 10, "Fx"), logo("Fx 1", 20, "Fx")]
+
+test "logos are under their section's names and ahead of its blocks, and move with it" {
+  notices = [block("Song", 10, "Fx")] + logos
+  expect with_notices(999, notices).lines() == "a / b / x / y / (Fx 2) / (Fx 1) / [Song]"
+  expect with_notices(999, notices, [before("y", "b")]).lines()
+    == "x / y / (Fx 2) / (Fx 1) / [Song] / a / b"
+}
+
+test "a section's first line needs room for all of its logos, and its second doesn't" {
+  expect with_notices(210, logos).lines() == "a / b / x / y / (Fx 2) / (Fx 1)"
+  expect with_notices(200, logos).lines() == "a / b / x / (Fx 2) / (Fx 1)"
+  expect with_notices(200, logos).logos_not_shown.is_empty()
+  expect with_notices(199, logos).lines() == "a / b"
+  expect with_notices(199, logos).logos_not_shown == ["Fx 2", "Fx 1"]
+}
+
+test "a promised line needs room for the logos too" {
+  promise = each(credit("y"), min_lines("Fx", 1))
+  expect with_notices(160, logos, [promise]).refused() == []
+  expect with_notices(159, logos, [promise]).refused() == [(1, :no_room)]
+}
+
+test "a logo that isn't shown takes no room" {
+  credits = with_notices(140, [logo("Huge", 1_000_000, "Art")])
+  expect credits.lines() == "x / y" and credits.logos_not_shown == ["Huge"]
+}
+
+test "a solo card doesn't bring its section's logos" {
+  credits = with_notices(999, logos, [card("x"), card("y")])
+  expect credits.lines() == "a / b" and credits.logos_not_shown == ["Fx 2", "Fx 1"]
+}
+
+// The card is longer than x's line and headings, but shorter than those and the logos.
+test "a promise is kept by a later card that saves its section's logos" {
+  promises = [credit("a"), credit("x"), card("b", 40), card("x", 40)]
+  credits = with_notices(170, logos, promises)
+  expect credits.lines() == "a" and credits.refused() == [(3, :no_room)]
 }

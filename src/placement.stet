@@ -9,16 +9,23 @@ import ./timing { Timing }
 pub data Placement {
   opening: List<NoticeCard> = [],
   closing: List<NoticeCard> = [],
+  logos: List<List<UntimedLine>>,   // for each section
   blocks: List<List<UntimedLine>>,  // for each section, those after it
   last_blocks: List<UntimedLine> = [],
-  still_frames: Size = 0,  // of all the opening and closing cards
-  block_height: Size = 0,  // of all the blocks, with their gaps
+  still_frames: Size = 0,    // of all the opening and closing cards
+  logo_heights: List<Size>,  // for each section, with their gaps
+  block_height: Size = 0,    // of all the blocks, with their gaps
 }
 
 // `sections` has the position of each section that a notice names.
 pub fn Placement.new(plan: Plan, sections: Map<Text, Size>) -> Placement {
   gap = plan.style.notice_gap
-  var placed = Placement { blocks: List.filled(plan.sections.size, List<UntimedLine>()) }
+  var placed = Placement {
+    logos: List.filled(plan.sections.size, List<UntimedLine>()),
+    blocks: List.filled(plan.sections.size, List<UntimedLine>()),
+    logo_heights: List.filled(plan.sections.size, Size(0)),
+  }
+
   for notice in plan.notices {
     match notice {
       :opening_card(card) => {
@@ -43,6 +50,11 @@ pub fn Placement.new(plan: Plan, sections: Map<Text, Size>) -> Placement {
         }
 
         placed.block_height += gap + block.height
+      }
+      :logo(logo) => {
+        line = UntimedLine { content: :logo(Heading { title: logo.title }), gap, size: logo.height }
+        placed.logos[sections[logo.section]].push(line)
+        placed.logo_heights[sections[logo.section]] += gap + logo.height
       }
     }
   }

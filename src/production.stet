@@ -230,6 +230,11 @@ pub spec fn Production.type_size(self, section: Int) -> Int {
   @plan.sections.get(section)?.name_size else @plan.style.name_size
 }
 
+// What a section's first line brings with it: the section's heading, and all of its logos.
+pub fn Production.section_overhead(self, section: Size) -> Size {
+  @plan.style.section_gap + @plan.style.section_size + @notices.logo_heights[section]
+}
+
 // A shared line of names, with the gap above it.
 pub spec fn Production.line_height(self, section: Int) -> Int {
   @plan.style.name_gap + @type_size(section)

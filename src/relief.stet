@@ -74,14 +74,16 @@ fn could_replace_roll(order: RunningOrder, is_involved: [Bool], cards: [CardProm
   true
 }
 
-// Whether a card takes less time than its holder's line does, with both of its headings.
+// Whether a card takes less time than its holder's line does, with its headings and logos.
 fn is_shorter_than_line(order: RunningOrder, card: CardPromise) -> Bool {
   production = order.production
   style = production.plan.style
   run = order.run_of[card.holder] else return false
   line = style.name_gap + order.runs[production.role_of[card.holder]][run].size
-  headings = style.section_gap + style.section_size + style.role_gap + style.role_size
-  card.frames * production.plan.timing.top_speed() < line + headings
+  overhead = production.section_overhead(production.section_of(card.holder))
+    + style.role_gap
+    + style.role_size
+  card.frames * production.plan.timing.top_speed() < line + overhead
 }
 
 // If so, it also shrinks the type of anyone who has to match its holder, in any section.

@@ -2,17 +2,24 @@
 
 import unicode
 import ./credits { Conflict, Credits, Omission, Share }
+import ./notice { Notice }
+import ./plan { Plan }
 import ./schedule { Content, Schedule, Still }
 import ./timing { FrameRate, Timing }
 
-pub fn report(credits: Credits, timing: Timing) -> Text {
-  [
-    summary(credits, timing),
+pub fn report(credits: Credits, plan: Plan) -> Text {
+  var parts: List<Text> = [
+    summary(credits, plan.timing),
     conflicts_table(credits.conflicts),
     omissions_table(credits.omissions),
-    shares_table(credits.shares),
-    credit_list(credits.schedule, timing.frame_rate),
-  ].join("\n")
+  ]
+  if not credits.logos_not_shown.is_empty() {
+    parts.push(logos_table(credits.logos_not_shown, plan.notices))
+  }
+
+  parts.push(shares_table(credits.shares))
+  parts.push(credit_list(credits.schedule, plan.timing.frame_rate))
+  parts.join("\n")
 }
 
 fn summary(credits: Credits, timing: Timing) -> Text {
@@ -50,6 +57,16 @@ fn omissions_table(omissions: [Omission]) -> Text {
   }
 
   titled("Left out", rows)
+}
+
+fn logos_table(titles: [Text], notices: [Notice]) -> Text {
+  not_shown = Set.of(titles)
+  var rows = List<List<Text>>()
+  for notice in notices {
+    if notice is :logo(logo) and not_shown.has(logo.title) { rows.push([logo.title, logo.section]) }
+  }
+
+  titled("Logos not shown", rows)
 }
 
 fn shares_table(shares: [Share]) -> Text {
@@ -94,6 +111,7 @@ fn line_text(content: Content) -> Text {
     :role(heading) => "  {heading.title}"
     :names(row) => "    " + row.names.map(name => name.name).join(" | ")
     :block(block) => "[block] {block.title}"
+    :logo(logo) => "[logo] {logo.title}"
   }
 }
 

@@ -386,14 +386,14 @@ fn Roll.obstacle_to_line(self, role: Size, size: Positive) -> Obstacle? {
   if @height + @new_line_height(role, size) > @room { :no_room } else { none }
 }
 
-// A role's or a section's first line brings its heading with it.
+// A role's or a section's first line brings its heading with it, and a section's its logos too.
 fn Roll.new_line_height(self, role: Size, size: Positive) -> Int {
   style = @order.production.plan.style
   section = @section_of(role)
   var height = style.name_gap + size
   if @held_lines[section] > 0 { height -= @shared_line_height(section) }
   if not @has_heading(role) { height += style.role_gap + style.role_size }
-  if @line_counts[section] == 0 { height += style.section_gap + style.section_size }
+  if @line_counts[section] == 0 { height += @order.production.section_overhead(section) }
   height
 }
 

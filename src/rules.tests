@@ -261,7 +261,7 @@ test "everyone is listed exactly once, under their own headings" (seed: u64) {
           )
           listed.push(name.id)
         }
-        :block(_) => (section, role) = ("", "")
+        :block(_) | :logo(_) => (section, role) = ("", "")
       }
     }
 

@@ -2,7 +2,7 @@
 // one pixel a frame, and every line and heading is 10 pixels tall. So a roll of n lines and
 // headings takes 100 + 10 n frames.
 
-import ./notice { Block, Notice, NoticeCard }
+import ./notice { Block, Logo, Notice, NoticeCard }
 import ./plan { Label, Person, Plan, Section, Style }
 import ./promise { Holder, MinLines, MinSize, Pair, Promise, SoloCard }
 import ./schedule { Content }
@@ -67,6 +67,10 @@ pub fn block(take title: Label, pixels: Positive, take after: Label? = none) -> 
   :block(Block { title, height: pixels - style.notice_gap, after })
 }
 
+pub fn logo(take title: Label, pixels: Positive, take section: Label) -> Notice {
+  :logo(Logo { title, height: pixels - style.notice_gap, section })
+}
+
 // A roll in brief, such as "ART / Artist: / a b / c".
 pub fn outline(contents: [Content]) -> Text { contents.map(outline_of_line).join(" / ") }
 
@@ -76,5 +80,6 @@ fn outline_of_line(content: Content) -> Text {
     :role(heading) => "{heading.title}:"
     :names(row) => row.names.map(name => name.id).join(" ")
     :block(notice) => "[{notice.title}]"
+    :logo(notice) => "({notice.title})"
   }
 }

@@ -26,7 +26,7 @@ pub data Heading { title: Text }
 // Names that are read from left to right. The last row of a role may have fewer than its columns.
 pub data Row { columns: Positive, names: List<Name> }
 
-pub type Content = section(Heading) | role(Heading) | names(Row) | block(Heading)
+pub type Content = section(Heading) | role(Heading) | names(Row) | block(Heading) | logo(Heading)
 
 pub Content is Json { tag = :member("kind") }
 

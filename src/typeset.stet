@@ -74,6 +74,7 @@ pub fn typeset(roll: Roll, layouts: [Layout]) -> List<UntimedLine> {
     }
 
     add_section(edit lines, roll, section, layouts[section])
+    if roll.line_counts[section] > 0 { lines.extend(notices.logos[section]) }
     lines.extend(notices.blocks[section])
   }
 
