@@ -6,7 +6,7 @@ import ./plan { Person, Plan }
 import ./schedule { Name }
 
 // Everyone, as they'd be read in a single column with time to spare.
-pub data Lineup { cards: List<(Name, Int)>, names: List<Name> }
+pub data Lineup { cards: List<(Name, Int)>, sections: List<Text>, names: List<Name> }
 
 // Fails if no order or no size keeps the promises.
 pub fn Lineup.new(plan: Plan, people: [Person]) -> Lineup {
@@ -26,9 +26,12 @@ pub fn Lineup.new(plan: Plan, people: [Person]) -> Lineup {
 
   cards = in_order(holders, pairs.map(((a, b)) => ("{a.id}", "{b.id}")))
   in_roll = pairs.filter(((a, _)) => card_frames(plan, a.id) == 0)
+  listed = plan.sections.map(section => "{section.name}")
+  sections = in_order(listed, in_roll.map(((a, b)) => ("{a.section}", "{b.section}")))
   Lineup {
     cards: cards.map(id => (named(names, id), card_frames(plan, id))),
-    names: roll_order(plan, names, in_roll).map(id => named(names, id)),
+    names: roll_order(plan, sections, names, in_roll).map(id => named(names, id)),
+    sections,
   }
 }
 
@@ -107,10 +110,14 @@ fn promised_pairs(plan: Plan, people: [Person]) -> List<(Person, Person)> {
 }
 
 // Sections and roles move as a whole. Lines alone head their role, and the rest are as listed.
-fn roll_order(plan: Plan, names: [Name], pairs: [(Person, Person)]) -> List<Text> {
+fn roll_order(
+  plan: Plan,
+  sections: [Text],
+  names: [Name],
+  pairs: [(Person, Person)],
+) -> List<Text> {
   var ids = List<Text>()
-  sections = plan.sections.map(section => "{section.name}")
-  for section in in_order(sections, pairs.map(((a, b)) => ("{a.section}", "{b.section}"))) {
+  for section in sections {
     members = names.filter(name => name.section == section)
     within = pairs.filter(((a, b)) => a.section == section and b.section == section)
     roles = members.map(name => name.role)

@@ -7,12 +7,12 @@ import ./plan { Person, Plan, Section }
 import ./schedule { Name }
 
 // `names` has everyone without a card, in order. All of the plan's promises are to be kept.
-pub data Model { plan: Plan, cards: List<(Name, Int)>, names: List<Name> }
+pub data Model { plan: Plan, cards: List<(Name, Int)>, sections: List<Text>, names: List<Name> }
 
 // Fails if no order or no size keeps the promises.
 pub fn Model.new(take plan: Plan, people: [Person]) -> Model {
-  Lineup { cards, names } = Lineup.new(plan, people)
-  Model { plan, cards, names }
+  Lineup { cards, sections, names } = Lineup.new(plan, people)
+  Model { plan, cards, sections, names }
 }
 
 // The lines of a section in which the `credited` ids have seats. Each line takes the next name, and
@@ -51,8 +51,8 @@ pub fn Model.filled_lines(self, section: Section, credited: Set<Text>) -> Int {
 
 pub data Extent { lines: Int, height: Int }
 
-// The lines of names and the pixels that a section takes at its tightest. Filling spaces doesn't
-// take it below the lines that it's owed.
+// The lines of names and the pixels that a section takes at its tightest, with its logos. Filling
+// spaces doesn't take it below the lines that it's owed.
 pub fn Model.extent(self, section: Section, credited: Set<Text>) -> Extent {
   columns = section.columns.max() else 1
   rows = @rows(section, credited, columns)
@@ -63,7 +63,24 @@ pub fn Model.extent(self, section: Section, credited: Set<Text>) -> Extent {
   lines = max(rows.size, min(unfilled, @lines_owed(section, credited)))
   headings = if rows.is_empty() { 0 } else { 1 + rows.chunks_by(row => row[0].role).size }
   held_height = (lines - rows.size) * ((section.name_size else 8) + 2)
-  Extent { lines, height: 10 * headings + rows.sum(row => row[0].size + 2) + held_height }
+  logos = if rows.is_empty() { 0 } else { @logos(section.name).sum(logo => logo.1 + 3) }
+  Extent { lines, height: 10 * headings + rows.sum(row => row[0].size + 2) + held_height + logos }
+}
+
+// The title and the height of each.
+pub fn Model.logos(self, section: Str) -> List<(Text, Int)> {
+  @plan.notices.filter_map(notice => {
+    :logo(logo) = notice else return none
+    if logo.section == section { (logo.title, logo.height) } else { none }
+  })
+}
+
+// The same for the blocks after a section, or else at the roll's end.
+pub fn Model.blocks(self, after: Text?) -> List<(Text, Int)> {
+  @plan.notices.filter_map(notice => {
+    :block(block) = notice else return none
+    if block.after == after { (block.title, block.height) } else { none }
+  })
 }
 
 // Why the `credited` ids don't all fit, even with every section at its tightest.
@@ -78,8 +95,17 @@ pub fn Model.obstacle(self, credited: Set<Text>) -> Obstacle? {
   if @has_time_for(height) { none } else { :no_room }
 }
 
-fn Model.has_time_for(self, height: Int) -> Bool {
-  roll_frames = @plan.timing.frames - @cards.sum(card => card.1)
+// Whether sections of this height fit beside every card and block.
+pub fn Model.has_time_for(self, of_sections: Int) -> Bool {
+  var roll_frames = @plan.timing.frames - @cards.sum(card => card.1), height = of_sections
+  for notice in @plan.notices {
+    match notice {
+      :opening_card(card) | :closing_card(card) => roll_frames -= card.frames
+      :block(block) => height += block.height + 3
+      :logo(_) => {}
+    }
+  }
+
   roll_frames >= 0
     and (height == 0 or height + 100 <= roll_frames * (@plan.timing.max_pixels_per_second / 24))
 }

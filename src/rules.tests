@@ -4,11 +4,12 @@
 import random
 import ./credits { Credits, allocate }
 import ./model { Model }
+import ./notice { Notice }
 import ./plan { Label, Person, Plan, Policy, Section }
 import ./production { Production }
 import ./promise { Promise }
 import ./samples
-import ./schedule { Row }
+import ./schedule { Row, Still }
 import ./seating { longest_serving, seat_by_policy }
 import ./secure { find_refusals }
 import ./timing { Count, Positive, Timing }
@@ -218,19 +219,55 @@ fn dependent_cards_case(edit rng: random.Rng) -> Case {
   case
 }
 
+// `n` is below 85, and chooses the kind.
+fn numbered_case(edit rng: random.Rng, n: Int) -> Case {
+  match n {
+    0..=19 => random_case(edit rng)
+    20..=39 => interleaved_case(edit rng)
+    40..=54 => contested_case(edit rng)
+    55..=64 => dependent_cards_case(edit rng)
+    65..=74 => vendors_case(edit rng)
+    75..=79 => owed_lines_case(edit rng)
+    else => overpromised_case(edit rng)
+  }
+}
+
+fn random_notice(edit rng: random.Rng, title: Label, sections: [Section]) -> Notice {
+  section = sections[rng.below(sections.size)].name
+  size = draw(edit rng, 4, if rng.below(8) == 0 { 130 } else { 30 })
+  match rng.below(9) {
+    0 => samples.opening(title, size - 3)
+    1 => samples.closing(title, size - 3)
+    2 => samples.block(title, size)
+    3 | 4 => samples.block(title, size, section)
+    else => samples.logo(title, size, section)
+  }
+}
+
+// The fewest frames in which the model fits a plan's cards and blocks.
+fn least_frames(plan: Plan) -> Count {
+  var model = Model { plan, cards: [], sections: [], names: [] }
+  model.plan.timing.frames = 0
+  while not model.has_time_for(0) { model.plan.timing.frames += 1 }
+  model.plan.timing.frames
+}
+
+// Any kind of case, with notices. It gets up to the time that they take, so it's still crowded.
+fn case_with_notices(edit rng: random.Rng) -> Case {
+  var case = numbered_case(edit rng, rng.below(85))
+  for n in 0..draw(edit rng, 1, 7) {
+    case.plan.notices.push(random_notice(edit rng, "n{n}", case.plan.sections))
+  }
+
+  least = least_frames(case.plan)
+  case.plan.timing.frames = max(least, case.plan.timing.frames + draw(edit rng, 0, least + 30))
+  case
+}
+
 fn for_each_case(seed: u64, check: fn(Case, Credits)) {
   var rng = random.new(seed)
-  for n in 0..85 {
-    case = match n {
-      0..=19 => random_case(edit rng)
-      20..=39 => interleaved_case(edit rng)
-      40..=54 => contested_case(edit rng)
-      55..=64 => dependent_cards_case(edit rng)
-      65..=74 => vendors_case(edit rng)
-      75..=79 => owed_lines_case(edit rng)
-      else => overpromised_case(edit rng)
-    }
-
+  for n in 0..135 {
+    case = if n < 85 { numbered_case(edit rng, n) } else { case_with_notices(edit rng) }
     credits = allocate(case.plan, case.people) catch e { panic("the case is valid, but {e}") }
     check(case, credits)
   }
@@ -270,10 +307,10 @@ test "everyone is listed exactly once, under their own headings" (seed: u64) {
   })
 }
 
-test "nothing overlaps, and the last line is gone when the credits end" (seed: u64) {
+test "nothing overlaps, and the last line is gone before the closing cards or the end" (seed: u64) {
   for_each_case(seed, (case, credits) => {
     timed = credits.schedule
-    var frame = 0, bottom = 0
+    var frame = timed.opening.last()?.end else 0, bottom = 0
     for card in timed.cards {
       expect card.start == frame
       frame = card.end
@@ -287,7 +324,8 @@ test "nothing overlaps, and the last line is gone when the credits end" (seed: u
 
     expect frame <= timed.frames <= case.plan.timing.frames
     expect timed.pixels_per_frame * 24 <= case.plan.timing.max_pixels_per_second
-    expect bottom == 0 or (timed.frames - frame) * timed.pixels_per_frame >= bottom + 100
+    roll_end = timed.closing.first()?.start else timed.frames
+    expect bottom == 0 or (roll_end - frame) * timed.pixels_per_frame >= bottom + 100
   })
 }
 
@@ -558,5 +596,86 @@ test "a conflict is real: it doesn't go away when only the kept promises are bes
 
       expect not again.conflicts.is_empty()
     }
+  })
+}
+
+test "a plan is refused with the least frames that its compulsory notices need" (seed: u64) {
+  var rng = random.new(seed)
+  for _ in 0..20 {
+    var case = case_with_notices(edit rng)
+    least = least_frames(case.plan)
+    case.plan.timing.frames = least
+    expect allocate(case.plan, case.people).schedule.frames == least
+    if least == 0 { continue }
+
+    case.plan.timing.frames = if rng.below(2) == 0 { least - 1 } else { rng.below(least) }
+    expect allocate(case.plan, case.people) fails :too_few_frames(least)
+  }
+}
+
+test "each block and logo is whole and in the model's place, or the logo is reported" (seed: u64) {
+  for_each_case(seed, (case, credits) => {
+    // A section's headings and names are one item, which has no height.
+    var shown = List<(Text, Int)>(), bottom = 0
+    for line in credits.schedule.roll {
+      match line.content {
+        :section(heading) => shown.push((heading.title, 0))
+        :role(_) | :names(_) => expect shown.last()?.1 == 0
+        :block(notice) | :logo(notice) => {
+          shown.push((notice.title, line.size))
+          expect line.top == bottom + 3
+        }
+      }
+
+      bottom = line.top + line.size
+    }
+
+    model = model_of(case)
+    var expected = List<(Text, Int)>()
+    for section in model.sections {
+      if not rows_of(credits, section).is_empty() {
+        expected.push((section, 0))
+        expected.append(model.logos(section))
+      }
+
+      expected.append(model.blocks(section))
+    }
+
+    expect shown == expected + model.blocks(none)
+    expect credits.logos_not_shown == case.plan.notices.filter_map(notice => {
+      :logo(logo) = notice else return none
+      if rows_of(credits, logo.section).is_empty() { "{logo.title}" } else { none }
+    })
+  })
+}
+
+test "cards and the roll follow with no pause, at the slowest speed that ends in time" (seed: u64) {
+  for_each_case(seed, (case, credits) => {
+    timed = credits.schedule
+    var opening = List<Still>(), closing = List<Still>(), frame = 0
+    for notice in case.plan.notices {
+      :opening_card(card) = notice else continue
+      opening.push(Still { start: frame, end: frame + card.frames, title: card.title })
+      frame += card.frames
+    }
+
+    frame += timed.cards.sum(card => card.end - card.start)
+    var speed = 0
+    if timed.roll.last() is some(last) {
+      travel = last.top + last.size + 100
+      left = case.plan.timing.frames - frame - timed.closing.sum(still => still.end - still.start)
+      while speed * left < travel { speed += 1 }
+      expect timed.roll.all(line => line.start == frame + line.top / speed)
+      frame += travel.ceil_div(speed)
+    }
+
+    for notice in case.plan.notices {
+      :closing_card(card) = notice else continue
+      closing.push(Still { start: frame, end: frame + card.frames, title: card.title })
+      frame += card.frames
+    }
+
+    expect (timed.opening, timed.closing) == (opening, closing)
+    expect (timed.pixels_per_frame, timed.frames) == (speed, frame)
   })
 }
