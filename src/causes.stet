@@ -1,6 +1,7 @@
 // For claims only: what a plan must have for a promise to be refused for each reason. These are
 // loose, and only rule out a conflict that has no grounds at all.
 
+import ./notice { block_height, logo_height, still_frames }
 import ./obstacle { Obstacle }
 import ./plan { Person, Plan }
 import ./promise { Promise }
@@ -16,16 +17,21 @@ pub spec fn has_grounds(reason: Obstacle, plan: Plan, people: [Person]) -> Bool 
   }
 }
 
-// There's time for every promised card, and then for a roll of the ample height.
+// There's time for every card, and then for a roll of the ample height with every block.
 pub spec fn has_ample_time(plan: Plan, people: [Person]) -> Bool {
-  card_frames = people.sum(person => longest_card(plan.promises, person.id))
-  ample_height(plan, people.size) + plan.timing.screen_height
+  card_frames =
+    still_frames(plan.notices) + people.sum(person => longest_card(plan.promises, person.id))
+  ample_height(plan, people.size)
+      + block_height(plan.notices, plan.style.notice_gap)
+      + plan.timing.screen_height
     <= (plan.timing.frames - card_frames) * plan.timing.top_speed()
 }
 
-// A line for everyone and one to spare, each in the largest type and with headings of its own.
+// A line for everyone and one to spare, each in the largest type and with headings of its own, and
+// every logo.
 pub spec fn ample_height(plan: Plan, people: Int) -> Int {
   (people + 1) * plan.style.headed_line(largest_type(plan))
+    + plan.sections.sum(section => logo_height(plan.notices, plan.style.notice_gap, section.name))
 }
 
 // The frames of the longest card that this person was promised, or 0.

@@ -9,16 +9,16 @@ import ./causes { has_grounds }
 import ./listing {
   are_under_own_headings, has_permitted_rows, keeps_allowances, lines_for, names_in,
 }
-import ./notice { Notice }
+import ./notice { Notice, logo_height }
 import ./obstacle { Obstacle, Refusal }
 import ./plan { Person, Plan }
-import ./production { Production, is_valid }
+import ./production { Production, are_least_frames, is_valid }
 import ./promise { Promise }
 import ./roll { Layout, Roll, obstacle_is_real }
 import ./schedule { Schedule, contents_of, frames_of, schedule }
 import ./secure { Reservation, find_refusals, secure }
 import ./tighten { choose_layouts, is_usable }
-import ./typeset { typeset }
+import ./typeset { has_lines_if_counted, typeset }
 
 pub data Omission { person: Person, reason: Obstacle }
 
@@ -59,30 +59,36 @@ spec fn are_kept_or_reported(
 }
 
 // Their section has all the lines of its allowance, or there's no time left for a line of theirs
-// with its headings.
+// with its headings, and with the section's logos if it would be the first.
 spec fn Omission.is_forced(self, plan: Plan, timed: Schedule) -> Bool {
   any section in plan.sections {
     section.name == @person.section and match @reason {
       :over_allowance =>
         section.allowance is some(most) and lines_for(timed.contents(), section.name) == most
-      :no_room => not timed.has_time_for(
-        plan.timing,
-        plan.style.headed_line(section.name_size else plan.style.name_size),
-      )
+      :no_room => {
+        line = plan.style.headed_line(section.name_size else plan.style.name_size)
+        logos = logo_height(plan.notices, plan.style.notice_gap, section.name)
+        is_first = lines_for(timed.contents(), section.name) == 0
+        not timed.has_time_for(plan.timing, if is_first { line + logos } else { line })
+      }
       :taller_than_screen | :out_of_order => false
     }
   }
 }
 
-// Fails with a `production.Mistake` if the plan and the people don't match up.
+// Fails with a `production.Mistake` if the plan and the people don't match up, or the compulsory
+// notices don't fit.
 pub fn allocate(plan: Plan, people: [Person]) -> Credits {
   claim succeeds == is_valid(plan, people)
+  claim if fails :too_few_frames(needed) { are_least_frames(plan, needed) }
 
   // The credits end within their frames, and never scroll faster than the reading limit.
   claim if succeeds { result.schedule.is_in_time(plan.timing) }
   claim if succeeds { result.schedule.scrolls_clear(plan.timing) }
   claim if succeeds { result.schedule.is_readable(plan.timing) }
-  claim if succeeds { result.schedule.has_no_overlap() }
+  claim if succeeds {
+    result.schedule.has_no_overlap() and result.schedule.has_stills_apart()
+  }
 
   // Only submitted people are shown, once each, and under their own headings.
   claim if succeeds {
@@ -133,7 +139,9 @@ pub fn allocate(plan: Plan, people: [Person]) -> Credits {
       Omission { person, reason }.is_forced(plan, timed)
     }
   } by {
+    section = production.section_of(at)
     obstacle_is_real(reserved.roll, at)
+    has_lines_if_counted(reserved.roll, section, layouts[section])
   }
 
   Credits {
@@ -153,8 +161,9 @@ fn time_credits(production: Production, reserved: Reservation, layouts: [Layout]
   claim result.is_in_time(production.plan.timing)
     and result.is_readable(production.plan.timing)
     and result.has_no_overlap()
-  claim result.card_frames() == frames_of(reserved.cards)
-    and result.roll_height() == reserved.roll.height_in(layouts)
+    and result.has_stills_apart()
+  claim result.card_frames() == production.notices.still_frames + frames_of(reserved.cards)
+    and result.roll_height() == reserved.roll.height_in(layouts) + production.notices.block_height
   claim result.scrolls_clear(production.plan.timing)
   claim shows_only(result, production.people) and result.shows_nobody_twice()
   claim are_under_own_headings(result.contents())

@@ -1,8 +1,8 @@
 // What the credits hold besides names, such as a dedication or a studio's closing card.
 
 import json { Json }
-import ./plan { Label }
-import ./timing { Positive }
+import ./plan { Label, Plan }
+import ./timing { Count, Positive }
 
 pub data NoticeCard { title: Label, frames: Positive = 72 }
 
@@ -34,4 +34,36 @@ pub fn Notice.section(self) -> Str? {
     :block(block) => if block.after is some(name) { name } else { none }
     :logo(logo) => logo.section
   }
+}
+
+// The rest is for claims only: what the notices take, by the words of README.md.
+
+pub spec fn still_frames(notices: [Notice]) -> Int {
+  notices.sum(notice => if notice is :opening_card(card) | :closing_card(card) {
+    card.frames
+  } else {
+    0
+  })
+}
+
+pub spec fn block_height(notices: [Notice], gap: Int) -> Int {
+  notices.sum(notice => if notice is :block(block) { gap + block.height } else { 0 })
+}
+
+pub spec fn logo_height(notices: [Notice], gap: Count, section: Str) -> Int {
+  claim result >= 0
+
+  notices.sum(notice => if notice is :logo(logo) and logo.section == section {
+    gap + logo.height
+  } else {
+    0
+  })
+}
+
+// Whether the cards and blocks alone fit in so many frames, at the reading limit.
+pub spec fn notices_fit_in(plan: Plan, frames: Int) -> Bool {
+  left = frames - still_frames(plan.notices)
+  height = block_height(plan.notices, plan.style.notice_gap)
+  left >= 0
+    and (height == 0 or height + plan.timing.screen_height <= left * plan.timing.top_speed())
 }

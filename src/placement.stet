@@ -1,8 +1,8 @@
 // The plan's notices, sorted by where they go, with the time that they take.
 
-import ./notice { NoticeCard }
+import ./notice { Notice, NoticeCard, block_height, logo_height, still_frames }
 import ./plan { Plan }
-import ./schedule { Heading, UntimedLine }
+import ./schedule { Heading, UntimedLine, height_of }
 import ./timing { Timing }
 
 // Each list is in the plan's order.
@@ -17,8 +17,38 @@ pub data Placement {
   block_height: Size = 0,    // of all the blocks, with their gaps
 }
 
+// It has just these notices, and its totals are theirs.
+pub spec fn Placement.has(self, notices: [Notice], plan: Plan) -> Bool {
+  gap = plan.style.notice_gap
+  @logos.size == plan.sections.size
+    and @blocks.size == plan.sections.size
+    and @logo_heights.size == plan.sections.size
+    and @still_frames == still_frames(notices)
+    and @still_frames == @opening.sum(card => card.frames) + @closing.sum(card => card.frames)
+    and @block_height == block_height(notices, gap)
+    and @block_height == @blocks.sum(lines => height_of(lines)) + height_of(@last_blocks)
+    and are_notices(@last_blocks)
+    and every at, section in plan.sections {
+      are_notices(@logos[at])
+        and are_notices(@blocks[at])
+        and @logo_heights[at] == logo_height(notices, gap, section.name)
+        and @logo_heights[at] == height_of(@logos[at])
+    }
+}
+
+pub spec fn are_notices(lines: [UntimedLine]) -> Bool {
+  every line in lines { line.content is :block(_) | :logo(_) }
+}
+
 // `sections` has the position of each section that a notice names.
 pub fn Placement.new(plan: Plan, sections: Map<Text, Size>) -> Placement {
+  proved require every at, section in plan.sections { sections.get(section.name) == at }
+  proved require every name, at in sections {
+    at < plan.sections.size and plan.sections[at].name == name
+  }
+
+  claim result.has(plan.notices, plan)
+
   gap = plan.style.notice_gap
   var placed = Placement {
     logos: List.filled(plan.sections.size, List<UntimedLine>()),
@@ -26,7 +56,9 @@ pub fn Placement.new(plan: Plan, sections: Map<Text, Size>) -> Placement {
     logo_heights: List.filled(plan.sections.size, Size(0)),
   }
 
-  for notice in plan.notices {
+  for at, notice in plan.notices {
+    invariant placed.has(plan.notices[..at], plan)
+
     match notice {
       :opening_card(card) => {
         placed.opening.push(card)

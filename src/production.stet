@@ -1,6 +1,7 @@
 // A plan and its people, once they've been checked against each other. The rest of the library
 // refers to a person, a role or a section by its position here.
 
+import ./notice { notices_fit_in }
 import ./placement { Placement }
 import ./plan { Person, Plan, Section }
 import ./promise { Promise }
@@ -39,6 +40,7 @@ pub type Production {
       and @plan.sections.get(role.section) is some(section)
       and section.name == person.section
   }
+  claim @notices.has(@plan.notices, @plan)
 
 pub type Mistake =
   | repeated_id(Text)
@@ -64,7 +66,8 @@ pub Mistake is Shown {
   }
 }
 
-// The plan and the people match up, and all of the type fits on the screen.
+// The plan and the people match up, all of the type fits on the screen, and the compulsory notices
+// fit in the time.
 pub spec fn is_valid(plan: Plan, people: [Person]) -> Bool {
   (every later in 0..people.size {
     every earlier in 0..later { people[earlier].id != people[later].id }
@@ -75,6 +78,22 @@ pub spec fn is_valid(plan: Plan, people: [Person]) -> Bool {
     and (every person in people { has_section(plan, person.section) })
     and (every promise in plan.promises { has_known_parties(promise, plan, people) })
     and type_fits_screen(plan)
+    and has_valid_notices(plan)
+}
+
+spec fn has_valid_notices(plan: Plan) -> Bool {
+  (every later in 0..plan.notices.size {
+    every earlier in 0..later { plan.notices[earlier].title() != plan.notices[later].title() }
+  })
+    and (every notice in plan.notices {
+      if notice.section() is some(name) { has_section(plan, name) }
+    })
+    and notices_fit_in(plan, plan.timing.frames)
+}
+
+// The compulsory notices fit in so many frames, and in no fewer.
+pub spec fn are_least_frames(plan: Plan, frames: Int) -> Bool {
+  notices_fit_in(plan, frames) and not notices_fit_in(plan, frames - 1)
 }
 
 spec fn has_known_parties(promise: Promise, plan: Plan, people: [Person]) -> Bool {
@@ -97,6 +116,7 @@ spec fn type_fits_screen(plan: Plan) -> Bool {
 pub fn Production.new(take plan: Plan, take people: List<Person>) -> Production {
   claim if succeeds { result.plan == old plan and result.people == old people }
   claim succeeds == is_valid(old plan, old people)
+  claim if fails :too_few_frames(needed) { are_least_frames(old plan, needed) }
 
   check_sizes(plan)
 
@@ -146,10 +166,11 @@ pub fn Production.new(take plan: Plan, take people: List<Person>) -> Production 
     }
   }
 
+  notices = place_notices(plan, sections_by_name)
+
   // This step keeps the proof quick.
   prove is_valid(plan, people)
 
-  notices = place_notices(plan, sections_by_name)
   by_weeks = List<Size>.filled_by(people.size, at => at).sorted_by(at => -people[at].weeks)
   var members = List.filled(plan.sections.size, List<Size>())
   for at, person in by_weeks {
@@ -172,8 +193,23 @@ pub fn Production.new(take plan: Plan, take people: List<Person>) -> Production 
 }
 
 fn place_notices(plan: Plan, sections_by_name: Map<Text, Size>) -> Placement {
+  proved require every at, section in plan.sections { sections_by_name.get(section.name) == at }
+  proved require every name, at in sections_by_name {
+    at < plan.sections.size and plan.sections[at].name == name
+  }
+
+  claim succeeds == has_valid_notices(plan)
+  claim if succeeds { result.has(plan.notices, plan) }
+  claim if fails :too_few_frames(needed) { are_least_frames(plan, needed) }
+
   var titles = Set<Text>()
-  for notice in plan.notices {
+  for at, notice in plan.notices {
+    invariant every title in titles {
+      any done in 0..at { plan.notices[done].title() == title }
+    }
+
+    invariant every done in 0..at { titles.has(plan.notices[done].title()) }
+
     if titles.has(notice.title()) { fail Mistake.repeated_title(notice.title()) }
     titles.add(notice.title())
     if notice.section() is some(name) and not sections_by_name.has(name) {
@@ -233,6 +269,11 @@ pub spec fn Production.type_size(self, section: Int) -> Int {
 // What a section's first line brings with it: the section's heading, and all of its logos.
 pub fn Production.section_overhead(self, section: Size) -> Size {
   @plan.style.section_gap + @plan.style.section_size + @notices.logo_heights[section]
+}
+
+// For claims, with a value for any section.
+pub spec fn Production.logo_height(self, section: Int) -> Int {
+  @notices.logo_heights.get(section) else 0
 }
 
 // A shared line of names, with the gap above it.

@@ -5,8 +5,9 @@
 part proofs/roll
 
 import ./causes { ample_height, has_grounds, largest_type }
+import ./notice { logo_height }
 import ./obstacle { Obstacle, Refusal }
-import ./order { Precedence, is_there_once, sum_differs_once }
+import ./order { Precedence, is_there_once, sum_differs_once, sum_in_any_order }
 import ./packing { one_more_name, pack, places_add_up, places_taken }
 import ./running_order { Run, RunningOrder, count_lines, headcount, lines_in }
 import ./spaces { fill_spaces, is_refilled }
@@ -177,7 +178,7 @@ pub fn Roll.seat(edit self, person: Size) -> Obstacle? {
       }
     }
 
-    proof is_below_ample(self)
+    proof is_below_ample(self, @order.production.section_of(person))
     return obstacle
   }
 
@@ -308,7 +309,7 @@ fn Roll.add_extra_lines(edit self, role: Size) -> Obstacle? {
   while @role_lines[role] < needed {
     invariant @role_lines == (old @role_lines).with_item_at(role, @role_lines[role])
 
-    proof is_below_ample(self)
+    proof is_below_ample(self, section)
     if @obstacle_to_line(role, size) is some(obstacle) { return obstacle }
     @add_line(role)
   }

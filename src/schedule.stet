@@ -54,8 +54,10 @@ pub data Schedule {
 // Nothing is on screen outside the allotted frames.
 pub spec fn Schedule.is_in_time(self, timing: Timing) -> Bool {
   @frames <= timing.frames
+    and (every still in @opening { 0 <= still.start < still.end <= @frames })
     and (every card in @cards { 0 <= card.start < card.end <= @frames })
     and (every line in @roll { 0 <= line.start < line.end <= @frames })
+    and (every still in @closing { 0 <= still.start < still.end <= @frames })
 }
 
 // The roll is within the reading limit, and each line has the frames to cross the whole screen.
@@ -65,11 +67,12 @@ pub spec fn Schedule.is_readable(self, timing: Timing) -> Bool {
   }
 }
 
-// The roll starts below the screen when the cards end, and each line has left the top by its `end`.
+// The roll starts below the screen when the solo cards end, and each line has left the top by its
+// `end`.
 pub spec fn Schedule.scrolls_clear(self, timing: Timing) -> Bool {
   every line in @roll {
     line.top >= 0
-      and (line.end - @card_frames()) * @pixels_per_frame
+      and (line.end - @roll_start()) * @pixels_per_frame
         >= line.top + line.size + timing.screen_height
   }
 }
@@ -80,7 +83,12 @@ pub spec fn Schedule.has_time_for(self, timing: Timing, pixels: Int) -> Bool {
     <= (timing.frames - @card_frames()) * timing.top_speed()
 }
 
-pub spec fn Schedule.card_frames(self) -> Int { @cards.last()?.end else 0 }
+pub spec fn Schedule.roll_start(self) -> Int { @cards.last()?.end else @opening.last()?.end else 0 }
+
+// Those of every kind of card.
+pub spec fn Schedule.card_frames(self) -> Int {
+  @roll_start() + @closing.sum(still => still.end - still.start)
+}
 
 pub spec fn Schedule.roll_height(self) -> Int {
   if @roll.last() is some(line) { line.top + line.size } else { 0 }
@@ -93,6 +101,25 @@ pub spec fn Schedule.has_no_overlap(self) -> Bool {
       every line in @roll { card.end <= line.start }
     })
     and every at in 1..@roll.size { @roll[at - 1].top + @roll[at - 1].size <= @roll[at].top }
+}
+
+// The same for the stills: the opening ones are before all else, and the closing ones after it.
+pub spec fn Schedule.has_stills_apart(self) -> Bool {
+  are_back_to_back(@opening)
+    and are_back_to_back(@closing)
+    and (every still in @opening {
+      (every card in @cards { still.end <= card.start })
+        and (every line in @roll { still.end <= line.start })
+        and every last in @closing { still.end <= last.start }
+    })
+    and every still in @closing {
+      (every card in @cards { card.end <= still.start })
+        and every line in @roll { line.end <= still.start }
+    }
+}
+
+spec fn are_back_to_back(stills: [Still]) -> Bool {
+  every at in 1..stills.size { stills[at - 1].end == stills[at].start }
 }
 
 pub spec fn Content.shown(self) -> [Name] {
@@ -146,11 +173,12 @@ pub fn schedule(
   opening: [NoticeCard] = [],
   closing: [NoticeCard] = [],
 ) -> Schedule {
-  proved require frames_of(cards) <= timing.frames
-  proved require height_of(lines) <= timing.room(frames_of(cards))
+  spec card_frames =
+    opening.sum(card => card.frames) + frames_of(cards) + closing.sum(card => card.frames)
+  proved require card_frames <= timing.frames and height_of(lines) <= timing.room(card_frames)
   claim result.is_in_time(timing) and result.is_readable(timing)
-  claim result.scrolls_clear(timing) and result.has_no_overlap()
-  claim result.card_frames() == frames_of(cards) and result.roll_height() == height_of(lines)
+  claim result.scrolls_clear(timing) and result.has_no_overlap() and result.has_stills_apart()
+  claim result.card_frames() == card_frames and result.roll_height() == height_of(lines)
   claim result.cards.map(card => card.name) == cards.map(card => card.name)
   claim result.contents() == contents_of(lines)
   claim every at, line in result.roll { line.size == lines[at].size }
@@ -183,6 +211,11 @@ pub spec fn frames_of(cards: [UntimedCard]) -> Int { cards.sum(card => card.fram
 pub spec fn height_of(lines: [UntimedLine]) -> Int { lines.sum(line => line.gap + line.size) }
 
 fn time_stills(cards: [NoticeCard], first_frame: Size) -> List<Still> {
+  spec end = first_frame + cards.sum(card => card.frames)
+  claim every still in result { first_frame <= still.start < still.end <= end }
+  claim are_back_to_back(result) and (result.last()?.end else first_frame) == end
+  claim result.sum(still => still.end - still.start) == end - first_frame
+
   var timed = List<Still>(), start: Int = first_frame
   for card in cards {
     timed.push(Still { start, end: start + card.frames, title: card.title })

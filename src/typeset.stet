@@ -8,6 +8,8 @@ import ./listing {
   are_under_own_headings, has_permitted_rows, is_headed, is_permitted, latest_role, latest_section,
   lines_for, names_in,
 }
+import ./order { sum_in_any_order }
+import ./placement { are_notices }
 import ./production { Production }
 import ./roll { Layout, Roll, growth, no_seats_without_lines }
 import ./running_order { Run, headcount, lines_in, times_in }
@@ -36,8 +38,8 @@ pub spec fn times_shown(lines: [UntimedLine], id: Str) -> Int {
 pub fn typeset(roll: Roll, layouts: [Layout]) -> List<UntimedLine> {
   proved require layouts.size == roll.line_counts.size
     and every at, layout in layouts { is_usable(roll, at, layout) }
-  claim height_of(result) == roll.height_in(layouts)
   spec production = roll.order.production
+  claim height_of(result) == roll.height_in(layouts) + production.notices.block_height
   claim is_well_set(result, production)
   claim every at, person in production.people {
     times_shown(result, person.id) == Int(roll.is_seated[at])
@@ -57,6 +59,7 @@ pub fn typeset(roll: Roll, layouts: [Layout]) -> List<UntimedLine> {
         } else {
           0
         })
+        + sections[..at].sum(each => height_of(notices.blocks.get(each) else []))
 
     invariant is_well_set(lines, production)
     invariant every index, person in production.people {
@@ -74,12 +77,38 @@ pub fn typeset(roll: Roll, layouts: [Layout]) -> List<UntimedLine> {
     }
 
     add_section(edit lines, roll, section, layouts[section])
-    if roll.line_counts[section] > 0 { lines.extend(notices.logos[section]) }
-    lines.extend(notices.blocks[section])
+    if roll.line_counts[section] > 0 {
+      add_notices(edit lines, roll.order.production, notices.logos[section])
+    }
+
+    add_notices(edit lines, roll.order.production, notices.blocks[section])
   }
 
-  lines.extend(notices.last_blocks)
+  proof sum_in_any_order(
+    sections,
+    layouts.size,
+    each => height_of(notices.blocks.get(each) else []),
+  )
+  prove range_list(0, layouts.size).sum(each => height_of(notices.blocks.get(each) else []))
+    == notices.blocks.sum(blocks => height_of(blocks))
+  add_notices(edit lines, roll.order.production, notices.last_blocks)
   lines
+}
+
+fn add_notices(edit lines: List<UntimedLine>, production: Production, notices: [UntimedLine]) {
+  proved require are_notices(notices) and is_well_set(lines, production)
+  claim height_of(lines) == height_of(old lines) + height_of(notices)
+  claim is_well_set(lines, production)
+  claim names_in(contents_of(lines)) == names_in(contents_of(old lines))
+  claim adds_lines(lines, old lines, production, 0, 0)
+
+  for at, notice in notices {
+    invariant height_of(lines) == height_of(old lines) + height_of(notices[..at])
+    invariant is_well_set(lines, production) and adds_lines(lines, old lines, production, 0, 0)
+    invariant names_in(contents_of(lines)) == names_in(contents_of(old lines))
+
+    add_line(edit lines, production, notice)
+  }
 }
 
 fn add_section(edit lines: List<UntimedLine>, roll: Roll, section: Size, layout: Layout) {
@@ -88,6 +117,7 @@ fn add_section(edit lines: List<UntimedLine>, roll: Roll, section: Size, layout:
     == height_of(old lines)
       + roll.counts().section_height(roll.order, section)
       + roll.excess(section, layout)
+      - if roll.line_counts[section] > 0 { roll.order.production.logo_height(section) } else { 0 }
   claim is_well_set(lines, roll.order.production)
   claim every at, person in roll.order.production.people {
     times_shown(lines, person.id)

@@ -30,7 +30,11 @@ spec fn Roll.line_cost(self, role: Size) -> Int {
   section = production.roles.get(role)?.section else return 0
   (if @held_lines[section] > 0 { 0 } else { production.line_height(section) })
     + (if @role_lines[role] > 0 { 0 } else { style.role_gap + style.role_size })
-    + if @line_counts[section] > 0 { 0 } else { style.section_gap + style.section_size }
+    + if @line_counts[section] > 0 {
+      0
+    } else {
+      style.section_gap + style.section_size + production.logo_height(section)
+    }
 }
 
 spec fn Roll.is_full_for(self, role: Size) -> Bool {
@@ -59,7 +63,11 @@ spec fn Counts.height(self, order: RunningOrder) -> Int {
 pub spec fn Counts.section_height(self, order: RunningOrder, section: Size) -> Int {
   style = order.production.plan.style
   lines = @line_counts.get(section) else 0
-  (if lines > 0 { style.section_gap + style.section_size } else { 0 })
+  (if lines > 0 {
+    style.section_gap + style.section_size + order.production.logo_height(section)
+  } else {
+    0
+  })
     + lines * order.production.line_height(section)
     + order.roles_in(section).sum(role => @overhead(order, section, role))
 }
@@ -186,14 +194,16 @@ proof fn only_role_changed(
   }
 
   spec style = order.production.plan.style
+  spec with_first_line =
+    style.section_gap + style.section_size + order.production.logo_height(section)
   spec lines_was = was.line_counts.get(section) else 0
   spec lines_now = now.line_counts.get(section) else 0
   claim now.height(order) - was.height(order)
     == now.overhead(order, section, role)
       - was.overhead(order, section, role)
       + (lines_now - lines_was) * order.production.line_height(section)
-      + (if lines_now > 0 { style.section_gap + style.section_size } else { 0 })
-      - (if lines_was > 0 { style.section_gap + style.section_size } else { 0 })
+      + (if lines_now > 0 { with_first_line } else { 0 })
+      - (if lines_was > 0 { with_first_line } else { 0 })
   claim every other in 0..order.roles.size {
     now.lines_in_roles(order, other) - was.lines_in_roles(order, other)
       == if other == section { now.lines_of(role) - was.lines_of(role) } else { 0 }
@@ -366,6 +376,11 @@ proof fn dense_is_least(roll: Roll, role: Size) {
   prove (roll.role_lines[role] - roll.packed_lines(role)) * width == roll.spaces[role] - spaces
 }
 
+// The height of a section's logos, unless they're counted already.
+pub spec fn Roll.logos_to_come(self, section: Int) -> Int {
+  if (@line_counts.get(section) else 0) > 0 { 0 } else { @order.production.logo_height(section) }
+}
+
 pub proof fn obstacle_is_real(roll: Roll, person: Size) {
   require roll.is_settled() and person < roll.is_seated.size and roll.is_waiting(person)
 
@@ -375,8 +390,10 @@ pub proof fn obstacle_is_real(roll: Roll, person: Size) {
     none => true
     some(:over_allowance) =>
       production.plan.sections[section].allowance == roll.line_counts[section]
-    some(:no_room) =>
-      roll.height + production.plan.style.headed_line(production.type_size(section)) > roll.room
+    some(:no_room) => roll.height
+        + production.plan.style.headed_line(production.type_size(section))
+        + roll.logos_to_come(section)
+      > roll.room
     else => false
   }
 }
@@ -431,30 +448,56 @@ spec fn Roll.is_lean(self) -> Bool {
   every role, lines in @role_lines { lines <= @packed_lines(role) }
 }
 
-// Each seat accounts for a line and its headings at most, which leaves the ample height one more.
-proof fn is_below_ample(roll: Roll) {
+// Each seat accounts for a line and its headings at most, which leaves the ample height one more,
+// and the logos that it would bring to this section.
+proof fn is_below_ample(roll: Roll, section: Size) {
+  require section < roll.line_counts.size
+
   spec plan = roll.order.production.plan
   spec most = plan.style.headed_line(largest_type(plan))
   claim if roll.is_lean() {
-    roll.height + most <= ample_height(plan, roll.order.production.people.size)
+    roll.height + most + roll.logos_to_come(section)
+      <= ample_height(plan, roll.order.production.people.size)
   }
 
   if roll.is_lean() {
     order = roll.order
-    prove every section in order.sections {
-      roll.counts().section_height(order, section)
-        <= most * seats_in_section(order, roll.is_seated, section)
+    prove every each in order.sections {
+      height_without_logos(roll, each) <= most * seats_in_section(order, roll.is_seated, each)
     } by {
-      section_is_below_ample(roll, section)
+      section_is_below_ample(roll, each)
     }
 
     sum_within(
       order.sections,
-      section => roll.counts().section_height(order, section),
-      section => seats_in_section(order, roll.is_seated, section),
+      each => height_without_logos(roll, each),
+      each => seats_in_section(order, roll.is_seated, each),
       most,
     )
+    logos_add_up(roll, section)
   }
+}
+
+spec fn height_without_logos(roll: Roll, section: Size) -> Int {
+  roll.counts().section_height(roll.order, section)
+    + roll.logos_to_come(section)
+    - roll.order.production.logo_height(section)
+}
+
+proof fn logos_add_up(roll: Roll, section: Size) {
+  require section < roll.line_counts.size
+
+  spec plan = roll.order.production.plan
+  spec sections = roll.order.sections
+  spec all = plan.sections.sum(each => logo_height(plan.notices, plan.style.notice_gap, each.name))
+  claim roll.height + roll.logos_to_come(section)
+    <= sections.sum(each => height_without_logos(roll, each)) + all
+
+  production = roll.order.production
+  is_there_once(sections, plan.sections.size, section)
+  sum_in_any_order(sections, plan.sections.size, each => production.logo_height(each))
+  prove range_list(0, plan.sections.size).sum(each => production.logo_height(each)) == all
+  prove roll.logos_to_come(section) <= sections.sum(each => roll.logos_to_come(each))
 }
 
 proof fn section_is_below_ample(roll: Roll, section: Size) {
@@ -463,8 +506,7 @@ proof fn section_is_below_ample(roll: Roll, section: Size) {
   spec order = roll.order
   spec plan = order.production.plan
   spec seats = seats_in_section(order, roll.is_seated, section)
-  claim roll.counts().section_height(order, section)
-    <= plan.style.headed_line(largest_type(plan)) * seats
+  claim height_without_logos(roll, section) <= plan.style.headed_line(largest_type(plan)) * seats
 
   roles = order.roles[section]
   size = order.production.type_size(section)

@@ -122,3 +122,15 @@ proof fn fits_its_role(roll: Roll, section: Size, layout: Layout, at: Size) {
 
   prove has_same_runs(runs, seated)
 }
+
+// A section has lines in a layout exactly when the roll counted some.
+pub proof fn has_lines_if_counted(roll: Roll, section: Size, layout: Layout) {
+  require is_usable(roll, section, layout)
+  claim (layout.lines > 0) == (roll.line_counts[section] > 0)
+
+  if roll.line_counts[section] == 0 {
+    prove every at, runs in layout.roles { lines_in(runs, layout.columns) == 0 } by {
+      has_its_people(roll, section, layout, at)
+    }
+  }
+}
