@@ -6,6 +6,7 @@ part proofs/credits
 import json { Json }
 import ./award { award }
 import ./causes { has_grounds }
+import ./landmarks { landmarks_in, landmarks_of, missing_logos, shows_logo, shows_notices }
 import ./listing {
   are_under_own_headings, has_permitted_rows, keeps_allowances, lines_for, names_in,
 }
@@ -15,7 +16,7 @@ import ./plan { Person, Plan }
 import ./production { Production, are_least_frames, is_valid }
 import ./promise { Promise }
 import ./roll { Layout, Roll, obstacle_is_real }
-import ./schedule { Schedule, contents_of, frames_of, schedule }
+import ./schedule { Line, Schedule, UntimedLine, contents_of, frames_of, schedule }
 import ./secure { Reservation, find_refusals, secure }
 import ./tighten { choose_layouts, is_usable }
 import ./typeset { has_lines_if_counted, typeset }
@@ -101,6 +102,13 @@ pub fn allocate(plan: Plan, people: [Person]) -> Credits {
   claim if succeeds { keeps_allowances(result.schedule.contents(), plan) }
   claim if succeeds { has_permitted_rows(result.schedule.contents(), plan) }
 
+  // Each card and block is shown once, whole and in its place. So is each logo whose section has
+  // names in the roll, and the other logos are reported.
+  claim if succeeds { shows_notices(result.schedule, plan) }
+  claim if succeeds {
+    result.logos_not_shown == missing_logos(plan.notices, result.schedule)
+  }
+
   // Each promise is kept, or else reported as a conflict.
   claim if succeeds {
     are_kept_or_reported(plan.promises, people, result.schedule, result.conflicts)
@@ -164,7 +172,7 @@ fn time_credits(production: Production, reserved: Reservation, layouts: [Layout]
     and result.has_stills_apart()
   claim result.card_frames() == production.notices.still_frames + frames_of(reserved.cards)
     and result.roll_height() == reserved.roll.height_in(layouts) + production.notices.block_height
-  claim result.scrolls_clear(production.plan.timing)
+  claim result.scrolls_clear(production.plan.timing) and shows_notices(result, production.plan)
   claim shows_only(result, production.people) and result.shows_nobody_twice()
   claim are_under_own_headings(result.contents())
     and has_permitted_rows(result.contents(), production.plan)
@@ -185,6 +193,9 @@ fn time_credits(production: Production, reserved: Reservation, layouts: [Layout]
     timed.reading().count(name => name.id == person.id) == Int(not reserved.roll.is_waiting(at))
   }
 
+  proof same_landmarks(timed.roll, lines)
+  prove production.plan.sections.map(section => lines_for(timed.contents(), section.name) > 0)
+    == layouts.map(layout => layout.lines > 0)
   proof none_twice(timed, production.people)
   timed
 }
@@ -256,12 +267,18 @@ fn find_omissions(people: [Person], roll: Roll, timed: Schedule) -> List<Omissio
 }
 
 fn find_logos_not_shown(notices: [Notice], timed: Schedule) -> List<Text> {
+  claim result == missing_logos(notices, timed)
+
   var shown = Set<Text>(), titles = List<Text>()
-  for line in timed.roll {
+  for at, line in timed.roll {
+    invariant every title: Text { shown.has(title) == shows_logo(timed.roll[..at], title) }
+
     if line.content is :logo(logo) { shown.add(logo.title) }
   }
 
-  for notice in notices {
+  for at, notice in notices {
+    invariant titles == missing_logos(notices[..at], timed)
+
     if notice is :logo(logo) and not shown.has(logo.title) { titles.push(logo.title) }
   }
 

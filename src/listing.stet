@@ -48,9 +48,14 @@ pub spec fn is_headed(contents: [Content], section: Str, role: Str) -> Bool {
     and of_role.title == role
 }
 
+// A notice ends the section before it, so no name comes between a notice and the next heading.
 pub spec fn latest_section(contents: [Content]) -> Heading? {
   last = contents.last() else return none
-  if last is :section(heading) { heading } else { latest_section(contents[..contents.size - 1]) }
+  match last {
+    :section(heading) => heading
+    :block(_) | :logo(_) => none
+    :role(_) | :names(_) => latest_section(contents[..contents.size - 1])
+  }
 }
 
 // A section's heading or a notice ends the role before it.

@@ -1,5 +1,6 @@
 // The plan's notices, sorted by where they go, with the time that they take.
 
+import ./landmarks { blocks_after, closing_cards, landmarks_in, logos_for, opening_cards }
 import ./notice { Notice, NoticeCard, block_height, logo_height, still_frames }
 import ./plan { Plan }
 import ./schedule { Heading, UntimedLine, height_of }
@@ -27,10 +28,15 @@ pub spec fn Placement.has(self, notices: [Notice], plan: Plan) -> Bool {
     and @still_frames == @opening.sum(card => card.frames) + @closing.sum(card => card.frames)
     and @block_height == block_height(notices, gap)
     and @block_height == @blocks.sum(lines => height_of(lines)) + height_of(@last_blocks)
+    and @opening == opening_cards(notices)
+    and @closing == closing_cards(notices)
     and are_notices(@last_blocks)
+    and landmarks_in(@last_blocks) == blocks_after(notices, none)
     and every at, section in plan.sections {
       are_notices(@logos[at])
         and are_notices(@blocks[at])
+        and landmarks_in(@logos[at]) == logos_for(notices, section.name)
+        and landmarks_in(@blocks[at]) == blocks_after(notices, section.name)
         and @logo_heights[at] == logo_height(notices, gap, section.name)
         and @logo_heights[at] == height_of(@logos[at])
     }

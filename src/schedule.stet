@@ -3,6 +3,7 @@
 // closing cards follow.
 
 import json { Json }
+import ./landmarks { are_stills_of }
 import ./listing { names_in }
 import ./notice { NoticeCard }
 import ./plan { Person }
@@ -180,6 +181,7 @@ pub fn schedule(
   claim result.scrolls_clear(timing) and result.has_no_overlap() and result.has_stills_apart()
   claim result.card_frames() == card_frames and result.roll_height() == height_of(lines)
   claim result.cards.map(card => card.name) == cards.map(card => card.name)
+  claim are_stills_of(result.opening, opening) and are_stills_of(result.closing, closing)
   claim result.contents() == contents_of(lines)
   claim every at, line in result.roll { line.size == lines[at].size }
 
@@ -213,6 +215,7 @@ pub spec fn height_of(lines: [UntimedLine]) -> Int { lines.sum(line => line.gap 
 fn time_stills(cards: [NoticeCard], first_frame: Size) -> List<Still> {
   spec end = first_frame + cards.sum(card => card.frames)
   claim every still in result { first_frame <= still.start < still.end <= end }
+  claim are_stills_of(result, cards)
   claim are_back_to_back(result) and (result.last()?.end else first_frame) == end
   claim result.sum(still => still.end - still.start) == end - first_frame
 

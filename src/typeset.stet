@@ -4,6 +4,7 @@
 
 part proofs/typeset
 
+import ./landmarks { Landmark, blocks_after, landmarks_for, landmarks_in }
 import ./listing {
   are_under_own_headings, has_permitted_rows, is_headed, is_permitted, latest_role, latest_section,
   lines_for, names_in,
@@ -49,6 +50,11 @@ pub fn typeset(roll: Roll, layouts: [Layout]) -> List<UntimedLine> {
     lines_for(contents_of(result), section.name) == layouts[at].lines
   }
 
+  spec has_names = layouts.map(layout => layout.lines > 0)
+  claim landmarks_in(result)
+    == landmarks_for(production.plan, roll.order.sections, has_names)
+      + blocks_after(production.plan.notices, none)
+
   var lines = List<UntimedLine>()
   (sections, notices) = (roll.order.sections, roll.order.production.notices)
   for at, section in sections {
@@ -76,6 +82,9 @@ pub fn typeset(roll: Roll, layouts: [Layout]) -> List<UntimedLine> {
         == sections[..at].count(each => each == index) * layouts[index].lines
     }
 
+    invariant landmarks_in(lines) == landmarks_for(production.plan, sections[..at], has_names)
+
+    proof has_lines_if_counted(roll, section, layouts[section])
     add_section(edit lines, roll, section, layouts[section])
     if roll.line_counts[section] > 0 {
       add_notices(edit lines, roll.order.production, notices.logos[section])
@@ -101,6 +110,7 @@ fn add_notices(edit lines: List<UntimedLine>, production: Production, notices: [
   claim is_well_set(lines, production)
   claim names_in(contents_of(lines)) == names_in(contents_of(old lines))
   claim adds_lines(lines, old lines, production, 0, 0)
+  claim landmarks_in(lines) == landmarks_in(old lines) + landmarks_in(notices)
 
   for at, notice in notices {
     invariant height_of(lines) == height_of(old lines) + height_of(notices[..at])
@@ -126,6 +136,19 @@ fn add_section(edit lines: List<UntimedLine>, roll: Roll, section: Size, layout:
   }
 
   claim adds_lines(lines, old lines, roll.order.production, section, layout.lines)
+  spec plan = roll.order.production.plan
+  claim landmarks_in(lines)
+    == landmarks_in(old lines)
+      + if roll.line_counts[section] > 0 {
+        [
+          Landmark {
+            content: :section(Heading { title: plan.sections[section].name }),
+            size: plan.style.section_size,
+          },
+        ]
+      } else {
+        []
+      }
 
   production = roll.order.production
   style = production.plan.style
@@ -149,6 +172,7 @@ fn add_section(edit lines: List<UntimedLine>, roll: Roll, section: Size, layout:
         + roles[..at].sum(each => roll.counts().overhead(roll.order, section, each))
     invariant is_well_set(lines, production)
     invariant latest_section(contents_of(lines)) == latest_section(contents_of(headed))
+    invariant landmarks_in(lines) == landmarks_in(headed)
     invariant every index, person in production.people {
       times_shown(lines, person.id)
         == times_shown(old lines, person.id)

@@ -18,6 +18,7 @@ spec fn is_under(lines: [UntimedLine], production: Production, role: Size) -> Bo
 spec fn has_same_headings(lines: [UntimedLine], earlier: [UntimedLine]) -> Bool {
   latest_section(contents_of(lines)) == latest_section(contents_of(earlier))
     and latest_role(contents_of(lines)) == latest_role(contents_of(earlier))
+    and landmarks_in(lines) == landmarks_in(earlier)
 }
 
 // One section has so many more lines of names, and the others have no more.
