@@ -72,10 +72,34 @@ def is_kept(promise, shown, lines):
     }[promise["kind"]]()
 
 
-def check(title, promises, policy):
+def check_notices(notices, credits, lines):
+    schedule = credits["schedule"]
+    for key in ("opening", "closing"):
+        stills = [(still["title"], still["end"] - still["start"]) for still in schedule[key]]
+        assert stills == [(each["title"], 72) for each in notices if each["kind"] == key + "_card"]
+
+    not_shown = [each["title"] for each in notices if each["kind"] == "logo" and not lines[each["section"]]]
+    assert credits["logos_not_shown"] == not_shown
+
+    by_title = {each["title"]: each for each in notices}
+    shown, section = [], None
+    for line in schedule["roll"]:
+        content = line["content"]
+        if content["kind"] == "section":
+            section = content["title"]
+        if content["kind"] in ("block", "logo"):
+            notice = by_title[content["title"]]
+            owner = notice.get("section", notice.get("after"))
+            assert line["size"] == notice["height"] and (owner in (None, section) or not lines[owner])
+            shown.append(content["title"])
+    assert sorted(shown + not_shown) == sorted(each["title"] for each in notices if "height" in each)
+
+
+def check(title, promises, policy, notices=()):
     timing = {"frames": 10080 * SCALE, "max_pixels_per_second": 80}
     with open("plan.json", "w") as file:
-        json.dump({"timing": timing, "policy": policy, "sections": sections, "promises": promises}, file)
+        plan = {"timing": timing, "policy": policy, "sections": sections, "promises": promises}
+        json.dump({**plan, "notices": notices} if notices else plan, file)
 
     began = time.monotonic()
     run = subprocess.run([os.environ["PROGRAM"], "plan.json", "people.csv", "--json"], capture_output=True)
@@ -85,7 +109,8 @@ def check(title, promises, policy):
     schedule = credits["schedule"]
     assert run.returncode == (1 if credits["conflicts"] else 0)
 
-    assert schedule["roll"][-1]["end"] == schedule["frames"] <= timing["frames"]
+    closing_frames = sum(still["end"] - still["start"] for still in schedule["closing"])
+    assert schedule["roll"][-1]["end"] + closing_frames == schedule["frames"] <= timing["frames"]
     assert schedule["pixels_per_frame"] * 24 <= timing["max_pixels_per_second"]
 
     shown = readings(schedule)
@@ -101,6 +126,7 @@ def check(title, promises, policy):
         if line["content"]["kind"] == "names":
             lines[line["content"]["names"][0]["section"]] += 1
     assert all(lines[vendor["name"]] <= vendor["allowance"] for vendor in vendors)
+    check_notices(notices, credits, lines)
 
     rows = [line["content"] for line in schedule["roll"] if line["content"]["kind"] == "names"]
     with_space = {(row["names"][0]["section"], row["names"][0]["role"]) for row in rows if len(row["names"]) < row["columns"]}
@@ -133,3 +159,13 @@ too_much = [promise for promise in usual if promise["kind"] != "min_lines"]
 too_much += [{"kind": "min_lines", "section": section["name"], "lines": 99} for section in sections[4 * SCALE :]]
 lines = check("more lines than anyone can have", too_much, "most_weeks")
 assert all(lines[vendor["name"]] == vendor["allowance"] for vendor in vendors)
+
+# The last vendor's second logo would take the whole running time, so it loses its promised lines.
+notices = [{"kind": "opening_card", "title": "Dedication"}, {"kind": "closing_card", "title": "Studio"}]
+notices += [{"kind": "block", "title": "Legal", "height": 1500}]
+notices += [{"kind": "block", "title": f"Song {n}", "height": 150, "after": rng.choice(sections)["name"]} for n in range(12 * SCALE)]
+notices += [{"kind": "logo", "title": f"Logo {n}", "height": 120, "section": vendor["name"]} for n, vendor in enumerate(vendors)]
+notices += [{"kind": "logo", "title": "Banner", "height": 30000 * SCALE, "section": vendors[-1]["name"]}]
+lines = check("usual contracts, with notices", usual, "proportional", notices)
+assert [vendor for vendor in vendors if not lines[vendor["name"]]] == vendors[-1:]
+check("a promise for everyone, with notices", crowded, "proportional", notices)
