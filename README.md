@@ -3,7 +3,8 @@
 A library, with a small command, that shares the fixed running time of a film's credits among its
 departments and outside studios. It secures the contractual promises, awards the remaining lines by
 policy, and tightens departments into more columns only as far as it has to. It returns a timed
-credit list, the promises in conflict, and everyone who was left out.
+credit list, the promises in conflict, and everyone who was left out. Dedications, songs, logos and
+legal text are timed along with the names.
 
 ## Run it
 
@@ -44,8 +45,9 @@ is trimmed, and a control character inside one is refused.
 | `timing` | `frames` allotted, the reading limit `max_pixels_per_second`, `screen_height` (1080) and `frame_rate` (`{"frames": 24}`, and 23.976 is `{"frames": 24000, "seconds": 1001}`) |
 | `sections` | The departments and outside studios, in running order. Each has a `name` and its permitted `columns` (`[1]`), and may have an `allowance` of lines and its own `name_size` |
 | `policy` | `proportional` (the default) shares lines among sections by their total weeks, and each seats its longest-serving people. `most_weeks` seats the longest-serving of the whole film |
-| `style` | Type sizes, and the gaps above them: `name_size` (24), `name_gap` (10), `role_size` (20), `role_gap` (24), `section_size` (32), `section_gap` (64) and `card_size` (48) |
+| `style` | Type sizes, and the gaps above them: `name_size` (24), `name_gap` (10), `role_size` (20), `role_gap` (24), `section_size` (32), `section_gap` (64), `card_size` (48) and `notice_gap` (64) |
 | `promises` | The contract promises, with the most binding first |
+| `notices` | What the credits hold besides names, if anything. Each has a `kind` and a `title` of its own |
 
 | A promise's `kind` | Its fields | What's promised |
 |-|-|-|
@@ -64,6 +66,22 @@ as the time and the allowance permit, ahead of the policy.
 
 Where a promise puts a shared line ahead of a line alone, the role's later names move up to fill it,
 as in "Ann | Cy | Di / Bob", unless that would break a promise.
+
+| A notice's `kind` | Its fields | Where it goes |
+|-|-|-|
+| `opening_card` | `frames` (72) | A still, before the solo cards |
+| `closing_card` | `frames` (72) | A still, once the roll has left the screen |
+| `block` | `height`, and optionally `after`, a section | In the roll, after that section. Without `after`, at the roll's very end |
+| `logo` | `height`, `section` | In the roll, directly under that section's last line of names, ahead of its blocks |
+
+`frames` and `height` are at least 1, and a block or a logo may be taller than the screen. Cards and
+blocks are compulsory, and take their time ahead of every promise. If they don't fit by themselves,
+the plan is bad input, and the message gives the least `frames` that they need. A logo is shown
+exactly when its section has a line of names in the roll. The report lists any others under "Logos
+not shown", which doesn't change the exit code.
+
+In the JSON, `schedule` has the stills in `opening` and `closing`. Blocks and logos are lines of
+`roll`, with their height as `size`, and `logos_not_shown` has the titles of the other logos.
 
 [NOTES.md](NOTES.md) has the finer rules.
 
@@ -96,14 +114,22 @@ fn left_out(plan_json: Str, people_csv: Str) -> List<Text> {
 These are **proved** of `allocate`, for every plan and list of people. They're its claims in
 [src/credits.stet](src/credits.stet).
 
-- It refuses its input only for a repeated id or section name, an unknown person or section, or a
-  style or section whose names, headings or cards are taller than the screen. It refuses all of
-  those.
-- The cards and the roll fit in the allotted frames. Each card has the screen to itself, no line
-  overlaps the one above it, and the last has scrolled off by the end. No check at run time is
-  behind this: the count that gives out seats is proved to match the lines that are set.
+- It refuses its input only for a repeated id, section name or title, an unknown person or section,
+  a style or section whose names, headings or cards are taller than the screen, or compulsory
+  notices that don't fit. It refuses all of those. Where it says how many frames the notices need,
+  that's the least that they fit in.
+- The cards and the roll fit in the allotted frames, notices included. Each card of any kind has the
+  screen to itself, no line overlaps the one above it, and the last has scrolled off before the
+  closing cards or the end. No check at run time is behind this: the count that gives out seats is
+  proved to match the lines that are set.
 - The roll is never faster than the reading limit, and each line has the frames to cross the whole
   screen at that speed.
+- Each opening and closing card is shown once, at its full length and as listed. The opening ones
+  are before everything else, and the closing ones after it.
+- Each block is in the roll once and at its full height. So is each logo whose section has a line of
+  names, and just the other logos are reported. A section's names are followed by its logos and then
+  its blocks, each as listed, and blocks without `after` come last. The order of the sections, and
+  so the place of a block whose section has nobody in the roll, is only tested.
 - A promise is listed as a conflict exactly when the finished list doesn't keep it, by the table
   above.
 - Every submitted person is in the credits or on the omissions list, and never on both.
@@ -113,8 +139,9 @@ These are **proved** of `allocate`, for every plan and list of people. They're i
   row has columns that its section permits, or is a line alone for someone who has a promise of a
   line alone or of size. That a promise of size needed that line is only tested.
 - Someone is left out only if their section shows every line of its allowance, or the finished list
-  has no time left for one more line of theirs with a section's and a role's heading. That they
-  wouldn't fit without those headings, in an empty space or in more columns is only tested.
+  has no time left for one more line of theirs with a section's and a role's heading, and with the
+  section's logos if it would be the first. That they wouldn't fit without those headings, in an
+  empty space or in more columns is only tested.
 
 One more is proved of the step before the policy, `secure` in [src/secure.stet](src/secure.stet).
 When it ends, a section whose promise of lines was refused has those lines, or has nobody left who'd
@@ -127,15 +154,16 @@ value, so reading the files, the report and the JSON aren't covered.
 This is **checked on every call**, which panics if a bug ever breaks it: a promise that the library
 accepted fits when it's reserved, and is kept in the finished list. Given that check, it's proved
 that a conflict has some grounds for its reason: the plan has an allowance, a promise of order, or a
-promised size that's taller than the screen, or else it lacks the time for every promised card and a
-roll with a line for everyone and one to spare, each in the plan's largest type and with headings of
-its own. That rules out refusing promises for nothing, but says little about a crowded film.
+promised size that's taller than the screen, or else it lacks the time for every notice, every
+promised card and a roll with a line for everyone and one to spare, each in the plan's largest type
+and with headings of its own. That rules out refusing promises for nothing, but says little about a
+crowded film.
 
 The rest is **only tested**, with examples and a whole feature, and on small random productions
 against a slow model that's written from the rules (src/lineup.tests, src/model.tests and
 src/seating.tests):
 
-- The order and sizes of names, the cards' lengths, and who takes each empty space.
+- The order and sizes of names, the solo cards' lengths, and who takes each empty space.
 - Who gets promised lines, whether the promise is kept or in conflict, and who each policy credits.
 - That a conflict couldn't have been kept. The model is told which promises the library accepted,
   and fails to keep the conflict beside those, and also beside just the earlier ones with any choice
@@ -144,8 +172,8 @@ src/seating.tests):
   other choice of later promises can sometimes keep a conflict (see [Limits](#limits)).
 
 That no section has more columns than it needs, the gaps between lines, the frame at which each comes
-on screen, the roll's speed, the rivals of a conflict, the sections' shares, and reading and printing
-are tested without that model.
+on screen, the roll's speed, that closing cards follow with no pause, the rivals of a conflict, the
+sections' shares, and reading and printing are tested without that model.
 
 A feature of 1,400 names takes about 0.03 s, or 1 s if everyone has a promise and half of those
 conflict. When there are conflicts, the time grows with the names times the promises. Hundreds of
