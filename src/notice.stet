@@ -14,7 +14,7 @@ pub data Logo { title: Label, height: Positive, section: Label }
 pub type Notice =
   | opening_card(NoticeCard)  // a still before the solo cards
   | closing_card(NoticeCard)  // a still once the roll has left the screen
-  | block(Block)              // in the roll, whoever else is
+  | block(Block)              // in the roll, even if nobody has a seat
   | logo(Logo)                // under its section's names, if the roll has any
 
 pub Notice is Json { tag = :member("kind") }

@@ -19,7 +19,7 @@ pub data Placement {
 }
 
 // It has just these notices, and its totals are theirs.
-pub spec fn Placement.has(self, notices: [Notice], plan: Plan) -> Bool {
+pub spec fn Placement.is_of(self, notices: [Notice], plan: Plan) -> Bool {
   gap = plan.style.notice_gap
   @logos.size == plan.sections.size
     and @blocks.size == plan.sections.size
@@ -53,7 +53,7 @@ pub fn Placement.new(plan: Plan, sections: Map<Text, Size>) -> Placement {
     at < plan.sections.size and plan.sections[at].name == name
   }
 
-  claim result.has(plan.notices, plan)
+  claim result.is_of(plan.notices, plan)
 
   gap = plan.style.notice_gap
   var placed = Placement {
@@ -63,7 +63,7 @@ pub fn Placement.new(plan: Plan, sections: Map<Text, Size>) -> Placement {
   }
 
   for at, notice in plan.notices {
-    invariant placed.has(plan.notices[..at], plan)
+    invariant placed.is_of(plan.notices[..at], plan)
 
     match notice {
       :opening_card(card) => {

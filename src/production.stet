@@ -40,7 +40,7 @@ pub type Production {
       and @plan.sections.get(role.section) is some(section)
       and section.name == person.section
   }
-  claim @notices.has(@plan.notices, @plan)
+  claim @notices.is_of(@plan.notices, @plan)
 
 pub type Mistake =
   | repeated_id(Text)
@@ -199,7 +199,7 @@ fn place_notices(plan: Plan, sections_by_name: Map<Text, Size>) -> Placement {
   }
 
   claim succeeds == has_valid_notices(plan)
-  claim if succeeds { result.has(plan.notices, plan) }
+  claim if succeeds { result.is_of(plan.notices, plan) }
   claim if fails :too_few_frames(needed) { are_least_frames(plan, needed) }
 
   var titles = Set<Text>()
