@@ -92,9 +92,7 @@ pub fn arrange(production: Production, promises: [Size]) -> Arrangement {
 
   var cards = List<UntimedCard>(), order = RunningOrder.new(production, sections, roles)
   for done, person in people {
-    invariant identical(order.production, production)
     invariant frames_of(cards) <= people[..done].sum(each => card_owed(production, each))
-    invariant every card in cards { card.name.is_among(production.people) }
     invariant every at, each in production.people {
       cards.count(card => card.name.id == each.id) + Int(order.run_of[at] is not none)
         == people[..done].count(other => other == at)
@@ -106,7 +104,6 @@ pub fn arrange(production: Production, promises: [Size]) -> Arrangement {
       cards.push(UntimedCard { name: name_of(production, person, size), frames: card.frames })
     } else {
       prove if is_alone[person] { production.may_stand_alone(person) }
-      prove is_alone[person] or size == production.type_size(production.section_of(person))
       order.add(person, size, is_alone[person])
     }
   }

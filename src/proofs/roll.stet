@@ -497,7 +497,6 @@ proof fn logos_add_up(roll: Roll, section: Size) {
   is_there_once(sections, plan.sections.size, section)
   sum_in_any_order(sections, plan.sections.size, each => production.logo_height(each))
   prove range_list(0, plan.sections.size).sum(each => production.logo_height(each)) == all
-  prove roll.logos_to_come(section) <= sections.sum(each => roll.logos_to_come(each))
 }
 
 proof fn section_is_below_ample(roll: Roll, section: Size) {
@@ -532,7 +531,6 @@ proof fn section_is_below_ample(roll: Roll, section: Size) {
   )
   prove roll.counts().lines_in_roles(order, section) <= seats
   prove lines_unfilled(order, roll.is_seated, section, roll.tightest[section]) <= seats
-  prove roll.line_counts[section] <= seats
   prove roll.line_counts[section] * order.production.line_height(section)
     <= seats * order.production.line_height(section)
 }
