@@ -203,6 +203,14 @@ fn type_sizes(production: Production, demands: Demands) -> List<Positive> {
     sizes[person] = max(sizes[person], size)
   }
 
+  // This step keeps the proof quick.
+  prove every person, size in sizes {
+    demands.cards.has(person)
+      or size == production.type_size(production.section_of(person))
+      or (production.may_stand_alone(person)
+        and size > production.type_size(production.section_of(person)))
+  }
+
   raise_to_parity(edit sizes, demands.parities)
   sizes
 }
