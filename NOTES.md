@@ -2,7 +2,11 @@
 
 ## Open questions
 
-None.
+- Should a role that has its section's name lose its heading even below another role's names? The
+  ticket makes no exception, and keeps roles in their order. But "Thanks / Consultant / Xi / Vi"
+  would credit Vi as a consultant, against rule 9. So there the heading stays, and takes its room:
+  "Thanks / Consultant / Xi / Thanks / Vi". To be rid of it, list that role first. Moving the role to
+  the top by itself would do too, but would change the billing.
 
 ## Rules that must always hold
 
@@ -25,6 +29,8 @@ None.
 13. Every opening card, closing card and block is shown once, whole and in its place, or else the
     plan is refused.
 14. A logo is shown once if its section has a line of names in the roll, and is otherwise reported.
+15. The roll never shows the same heading twice running.
+16. A heading that isn't shown takes no room.
 
 ## Other rules
 
@@ -51,7 +57,7 @@ None.
   promises that are listed in between. One that had to give way is tried again at the end.
 - Promised lines go by weeks as far as the time allows, and the earliest promise chooses first.
   Until the section has its lines, each of its people in turn gets a credit, unless the accepted
-  promises could then no longer all be kept, with their remaining lines filled from as few roles as
+  promises could then no longer all be kept, with their remaining lines filled under as few headings as
   possible.
 - Promised lines that filling spaces saves go to more of the section's people. Only if their role
   headings don't fit is a name passed over for a space, so that its line keeps the promise.
@@ -64,6 +70,10 @@ None.
 - Roles are in order of first appearance and names are as listed, but lines alone head their role
   unless a promise puts someone ahead of them.
 - A role or a section that has nobody in the roll gets no heading.
+- A role that has exactly its own section's name gets no heading if its names are the section's
+  first in the roll. Roles ahead of it don't count if their people all have cards or are left out.
+- So the first line ahead of such a role's names needs room for two role headings: its own, and the
+  one that it brings back.
 - Opening cards, closing cards and blocks take their time ahead of every promise. A promise that
   doesn't fit beside them is a conflict for want of time.
 - A section's first line, promised or not, needs room for all of its logos as well as its headings.
