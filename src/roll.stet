@@ -120,7 +120,7 @@ pub fn Roll.is_waiting(self, person: Size) -> Bool {
   @order.run_of[person] is not none and not @is_seated[person]
 }
 
-pub fn Roll.has_heading(self, role: Size) -> Bool { @role_lines[role] > 0 }
+pub fn Roll.has_lines(self, role: Size) -> Bool { @role_lines[role] > 0 }
 
 // They have a card or a seat, or else their role has no space, and no line can be added to it.
 pub spec fn Roll.has_had_turn(self, person: Size) -> Bool {
@@ -393,7 +393,7 @@ fn Roll.new_line_height(self, role: Size, size: Positive) -> Int {
   section = @section_of(role)
   var height = style.name_gap + size
   if @held_lines[section] > 0 { height -= @shared_line_height(section) }
-  if not @has_heading(role) { height += style.role_gap + style.role_size }
+  if not @has_lines(role) { height += style.role_gap + style.role_size }
   if @line_counts[section] == 0 { height += @order.production.section_overhead(section) }
   height
 }

@@ -232,7 +232,7 @@ fn seat_by_weeks(production: Production, edit roll: Roll, owed: [PromisedLines])
       if not roll.is_waiting(person) or passed_roles.has(role) { continue }
 
       // Under a heading that's already there, they take at most a line that's owed anyway.
-      if roll.has_heading(role) or can_complete_with(production, roll, owed, person) {
+      if roll.has_lines(role) or can_complete_with(production, roll, owed, person) {
         if roll.seat(person) is not none { panic("there's room for the promised lines") }
       } else {
         passed_roles.add(role)
@@ -271,7 +271,7 @@ fn queue_for_lines(production: Production, roll: Roll, section: Size) -> List<Si
   for person in waiting { role_sizes[production.role_of[person]] += 1 }
   waiting.sorted_by(person => {
     role = production.role_of[person]
-    (not roll.has_heading(role), -role_sizes[role], role)
+    (not roll.has_lines(role), -role_sizes[role], role)
   })
 }
 
@@ -295,7 +295,7 @@ fn reserve_lines(
   var obstacle: Obstacle? = none
   for person in queue_for_lines(production, roll, section) {
     if roll.line_counts[section] >= lines { return }
-    needs_heading = not roll.has_heading(production.role_of[person])
+    needs_heading = not roll.has_lines(production.role_of[person])
     might_hold = may_hold and obstacle is none and roll.line_counts[section] + most_held >= lines
     if needs_heading and might_hold and roll.hold_lines(section, lines) { return }
     if roll.seat(person) is some(reason) { obstacle = reason }

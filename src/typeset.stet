@@ -193,7 +193,7 @@ fn add_section(edit lines: List<UntimedLine>, roll: Roll, section: Size, layout:
 
     proof fits_its_role(roll, section, layout, at)
     proof has_its_people(roll, section, layout, at)
-    if roll.has_heading(role) {
+    if roll.has_lines(role) {
       heading = Heading { title: production.roles[role].title }
       add_line(edit lines, production, UntimedLine {
         content: :role(heading),

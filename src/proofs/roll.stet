@@ -161,13 +161,13 @@ pub proof fn no_seats_without_lines(roll: Roll, section: Size, columns: Positive
 
   spec unfilled = lines_unfilled(roll.order, roll.is_seated, section, columns)
   claim every role in roll.order.roles[section] {
-    if not roll.has_heading(role) {
+    if not roll.has_lines(role) {
       every run in roll.order.seated(role, roll.is_seated) { run.people.is_empty() }
     }
   }
 
   claim if roll.line_counts[section] == roll.held_lines[section] {
-    unfilled == 0 and every role in roll.order.roles[section] { not roll.has_heading(role) }
+    unfilled == 0 and every role in roll.order.roles[section] { not roll.has_lines(role) }
   }
 
   if roll.line_counts[section] == roll.held_lines[section] {

@@ -48,7 +48,7 @@ proof fn has_its_people(roll: Roll, section: Size, layout: Layout, at: Size) {
 
   claim every run in runs { belongs(run, production, role, layout.columns) }
   claim every run in runs {
-    run.people.is_empty() or (roll.has_heading(role) and roll.line_counts[section] > 0)
+    run.people.is_empty() or (roll.has_lines(role) and roll.line_counts[section] > 0)
   }
 
   seated = roll.order.seated(role, roll.is_seated)
@@ -75,7 +75,7 @@ proof fn has_its_people(roll: Roll, section: Size, layout: Layout, at: Size) {
   }
 
   no_seats_without_lines(roll, section, layout.columns)
-  prove roll.has_heading(role) or headcount(seated) == 0
+  prove roll.has_lines(role) or headcount(seated) == 0
   prove every run in runs { run.people.size <= headcount(runs) }
 }
 
