@@ -14,6 +14,7 @@ pub type Production {
   pub readonly plan: Plan,
   pub readonly people: List<Person>,
   pub readonly roles: List<Role>,          // in order of their first appearance
+  pub readonly namesakes: List<Size?>,     // for each section, its role that has the same name
   pub readonly role_of: List<Size>,        // for each person
   pub readonly by_weeks: List<Size>,       // most weeks first, and then as listed
   pub readonly members: List<List<Size>>,  // for each section, in the same order
@@ -179,10 +180,16 @@ pub fn Production.new(take plan: Plan, take people: List<Person>) -> Production 
     members[roles[role_of[person]].section].push(person)
   }
 
+  namesakes = List<Size?>.filled_by(
+    plan.sections.size,
+    at => roles_by_title.get((at, plan.sections[at].name)),
+  )
+
   Production {
     plan,
     people,
     roles,
+    namesakes,
     role_of,
     by_weeks,
     members,

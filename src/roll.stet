@@ -122,6 +122,13 @@ pub fn Roll.is_waiting(self, person: Size) -> Bool {
 
 pub fn Roll.has_lines(self, role: Size) -> Bool { @role_lines[role] > 0 }
 
+// The role whose heading would come straight after the section's and repeat it. Below another
+// role's names it does need its heading, or its people would seem to have that role.
+pub fn Roll.unheaded_role(self, section: Size) -> Size? {
+  if @order.ahead_of_namesake(section).any(role => @has_lines(role)) { return none }
+  @order.production.namesakes[section]
+}
+
 // They have a card or a seat, or else their role has no space, and no line can be added to it.
 pub spec fn Roll.has_had_turn(self, person: Size) -> Bool {
   not @is_waiting(person)
@@ -393,9 +400,19 @@ fn Roll.new_line_height(self, role: Size, size: Positive) -> Int {
   section = @section_of(role)
   var height = style.name_gap + size
   if @held_lines[section] > 0 { height -= @shared_line_height(section) }
-  if not @has_lines(role) { height += style.role_gap + style.role_size }
+  height += @new_role_headings(role) * (style.role_gap + style.role_size)
   if @line_counts[section] == 0 { height += @order.production.section_overhead(section) }
   height
+}
+
+// A first line that goes ahead of names without a heading brings theirs as well as its own.
+fn Roll.new_role_headings(self, role: Size) -> Size {
+  if @has_lines(role) { return 0 }
+
+  section = @section_of(role)
+  unheaded = @unheaded_role(section) else return 1
+  if role == unheaded { return 0 }
+  if @has_lines(unheaded) and @order.ahead_of_namesake(section).has(role) { 2 } else { 1 }
 }
 
 // A section's seated names in so many columns, with their spaces filled. It has the runs of each

@@ -120,6 +120,13 @@ pub fn RunningOrder.new(
   }
 }
 
+// A section's roles that are ahead of the one with its name. There are none without such a role.
+pub fn RunningOrder.ahead_of_namesake(self, section: Size) -> [Size] {
+  namesake = @production.namesakes[section] else return []
+  roles = @roles[section]
+  roles[..roles.find(namesake) else panic("each role is in its own section")]
+}
+
 pub fn RunningOrder.all_roles(self) -> List<Size> {
   claim every role in 0..@runs.size { result.has(role) }
 

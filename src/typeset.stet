@@ -162,7 +162,7 @@ fn add_section(edit lines: List<UntimedLine>, roll: Roll, section: Size, layout:
   }
 
   spec headed = lines
-  roles = roll.order.roles[section]
+  (roles, unheaded) = (roll.order.roles[section], roll.unheaded_role(section))
   for at, role in roles {
     invariant height_of(lines)
       == height_of(headed)
@@ -193,7 +193,7 @@ fn add_section(edit lines: List<UntimedLine>, roll: Roll, section: Size, layout:
 
     proof fits_its_role(roll, section, layout, at)
     proof has_its_people(roll, section, layout, at)
-    if roll.has_lines(role) {
+    if roll.has_lines(role) and role != unheaded {
       heading = Heading { title: production.roles[role].title }
       add_line(edit lines, production, UntimedLine {
         content: :role(heading),

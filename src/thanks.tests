@@ -1,0 +1,161 @@
+// One small film with a role that has its section's name, run through the command in the default
+// style.
+
+import json { Json }
+import server/scenarios { CommandResult, run_command }
+import ./credits { Credits }
+import ./main
+import ./samples { outline }
+
+const story = "id,name,section,role,weeks\nann,Ann,Story,Artist,90\nbob,Bob,Story,Artist,80\n"
+const story_lines = "STORY / Artist: / ann / bob"
+const xi = "xi,Xi,Thanks,Consultant,7\n"
+
+fn vi_and_wu(role: Str = "Thanks") -> Text { "vi,Vi,Thanks,{role},9\nwu,Wu,Thanks,{role},8\n" }
+
+// `thanked` has rows of the CSV, and each other text is a piece of the plan's JSON.
+data Film {
+  frames: Int,
+  columns: Text = "1",
+  promises: Text = "",
+  notices: Text = "",
+  thanked: Text = vi_and_wu(),
+}
+
+fn Film.run(self, options: Str = "") -> CommandResult {
+  plan = """
+    \{
+      "timing": \{"frames": {@frames}, "max_pixels_per_second": 96},
+      "sections": [\{"name": "Story"}, \{"name": "Thanks", "columns": [{@columns}]}],
+      "promises": [{@promises}],
+      "notices": [{@notices}]
+    }
+    """
+  people = story + @thanked
+  var result = CommandResult {}
+  scenarios.run(main.main, autostart: false, files: [("plan", plan), ("people", people)], () => {
+    result = run_command("plan people {options}")
+  })
+
+  result
+}
+
+fn Film.credits(self, exit_code: Int = 0) -> Credits {
+  run = @run("--json")
+  expect run.exit_code == exit_code and run.stderr == ""
+  json.decode_strict<Credits>(run.stdout)
+}
+
+fn Credits.lines(self) -> Text { outline(@schedule.roll.map(line => line.content)) }
+
+fn Credits.last_tops(self, count: Size) -> List<Int> {
+  @schedule.roll.last_items(count).map(line => line.top)
+}
+
+// When the roll's last line starts and ends.
+fn Credits.last_span(self) -> (Int, Int)? {
+  @schedule.roll.last().map(line => (line.start, line.end))
+}
+
+fn Credits.short_of_time(self) -> Text {
+  expect @omissions.all(omitted => omitted.reason is :no_room)
+  @omissions.map(omitted => omitted.person.id).join(" ")
+}
+
+test "a role with its section's name has no heading, and its names move up" with scenarios {
+  credits = Film { frames: 363 }.credits()
+  expect credits.lines() == "{story_lines} / THANKS / vi / wu"
+  expect credits.schedule.pixels_per_frame == 4 and credits.schedule.frames == 363
+  expect credits.last_tops(3) == [272, 314, 348] and credits.last_span() == (87, 363)
+  expect credits.schedule.names().map(name => name.role) == ["Artist", "Artist", "Thanks", "Thanks"]
+}
+
+test "the report has no line for the heading, and gives the role of those left out" with scenarios {
+  stdout = Film { frames: 362 }.run().stdout
+  expect stdout.contains("wu  Wu  Thanks  Thanks  8 weeks")
+  expect stdout.ends_with("32 px  Thanks\n00:00:03:06  00:00:14:19  24 px      Vi\n")
+}
+
+test "the role's first name needs room for only the section's heading" with scenarios {
+  credits = Film { frames: each(362, 355) }.credits()
+  expect credits.short_of_time() == "wu" and credits.schedule.frames == 355
+
+  shorter = Film { frames: 354 }.credits()
+  expect shorter.short_of_time() == "vi wu"
+  expect shorter.lines() == story_lines and shorter.schedule.frames == 322
+}
+
+test "the room that's saved spares a section from tightening" with scenarios {
+  expect Film { frames: 363, columns: "1, 2" }.credits().shares[1].columns == 1
+
+  credits = Film { frames: 362, columns: "1, 2" }.credits()
+  expect credits.lines() == "{story_lines} / THANKS / vi wu" and credits.schedule.frames == 355
+}
+
+test "the room that's saved slows the roll" with scenarios {
+  expect Film { frames: 484 }.credits().schedule.pixels_per_frame == 3
+  expect Film { frames: 483 }.credits().schedule.pixels_per_frame == 4
+}
+
+test "the room that's saved keeps a promise" with scenarios {
+  promises = `{"kind": "min_lines", "section": "Thanks", "lines": 2}`
+  expect Film { frames: 311, promises }.credits().lines() == "THANKS / vi / wu"
+
+  credits = Film { frames: 310, promises }.credits(exit_code: 1)
+  expect credits.conflicts.map(conflict => (conflict.number, conflict.reason)) == [(1, :no_room)]
+  expect credits.lines() == "THANKS / vi" and credits.schedule.frames == 303
+}
+
+test "a later role keeps its heading" with scenarios {
+  credits = Film { frames: 383, thanked: vi_and_wu() + xi }.credits()
+  expect credits.lines() == "{story_lines} / THANKS / vi / wu / Consultant: / xi"
+  expect credits.last_tops(2) == [396, 426]
+}
+
+test "a role in another case, or with another section's name, keeps its heading" with scenarios {
+  role = each("thanks", "Story")
+  expect Film { frames: 374, thanked: vi_and_wu(role) }.credits().lines()
+    == "{story_lines} / THANKS / {role}: / vi / wu"
+  expect Film { frames: 373, thanked: vi_and_wu(role) }.credits().short_of_time() == "wu"
+}
+
+test "a solo card still gives the role, and a logo moves up with the names" with scenarios {
+  film = Film {
+    frames: 468,
+    promises: `{"kind": "solo_card", "person": "vi"}`,
+    notices: `{"kind": "logo", "title": "Lamp", "height": 100, "section": "Thanks"}`,
+  }
+
+  credits = film.credits()
+  expect credits.schedule.cards.map(card => (card.start, card.end)) == [(0, 72)]
+  expect film.run().stdout.contains("[card] Thanks: Vi\n")
+  expect credits.lines() == "{story_lines} / THANKS / wu / (Lamp)"
+  expect credits.last_tops(2) == [314, 402] and credits.last_span() == (172, 468)
+}
+
+test "a blank role is still refused" with scenarios {
+  run = Film { frames: 999, thanked: vi_and_wu(" ") }.run()
+  expect run.exit_code == 2 and run.stderr.contains("can't be blank")
+}
+
+test "below another role's names, the heading stays and takes its room" with scenarios {
+  film = each(
+    Film { frames: 394, thanked: xi + vi_and_wu() },
+    Film {
+      frames: 394,
+      thanked: vi_and_wu() + xi,
+      promises: `{"kind": "first_in_section", "person": "xi"}`,
+    },
+  )
+  expect film.credits().lines() == "{story_lines} / THANKS / Consultant: / xi / Thanks: / vi / wu"
+  expect film.credits().schedule.frames == 394
+}
+
+test "an earlier role with nobody in the roll doesn't bring the heading back" with scenarios {
+  thanked = xi + vi_and_wu()
+  credits = Film { frames: each(363, 393), thanked }.credits()
+  expect credits.lines() == "{story_lines} / THANKS / vi / wu" and credits.short_of_time() == "xi"
+
+  promises = `{"kind": "solo_card", "person": "xi"}`
+  expect Film { frames: 435, thanked, promises }.credits().lines() == credits.lines()
+}
