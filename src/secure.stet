@@ -9,6 +9,7 @@ import ./production { Production }
 import ./promise { MinLines }
 import ./relief { CardPromise, helpful_cards, promised_cards }
 import ./roll { Roll }
+import ./running_order { count_lines }
 import ./schedule { UntimedCard, frames_of }
 
 pub data Reservation { cards: List<UntimedCard>, roll: Roll }
@@ -231,7 +232,7 @@ fn seat_by_weeks(production: Production, edit roll: Roll, owed: [PromisedLines])
       role = production.role_of[person]
       if not roll.is_waiting(person) or passed_roles.has(role) { continue }
 
-      // Under a heading that's already there, they take at most a line that's owed anyway.
+      // In a role that's already there, they take at most a line that's owed anyway.
       if roll.has_lines(role) or can_complete_with(production, roll, owed, person) {
         if roll.seat(person) is not none { panic("there's room for the promised lines") }
       } else {
@@ -259,30 +260,70 @@ fn complete_lines(production: Production, edit roll: Roll, owed: [PromisedLines]
   claim if (old roll).is_settled() and fails refusal { roll.is_short_of(refusal.reason) }
 
   for promised in owed {
-    reserve_lines(production, edit roll, promised.section, promised.lines, may_hold: true)
-    fill_held_lines(production, edit roll, promised.section)
+    queue = queue_for_lines(production, roll, promised.section, owed)
+    reserve_lines(production, edit roll, promised.section, promised.lines, queue, may_hold: true)
+    fill_held_lines(production, edit roll, promised.section, queue)
   }
 }
 
-// The roles that already have a heading come first, and then the largest.
-fn queue_for_lines(production: Production, roll: Roll, section: Size) -> List<Size> {
+// A section's waiting people, in the order that gives it all that it's owed under the fewest
+// headings. As a rule, the roles that already have lines come first, and then the largest.
+fn queue_for_lines(
+  production: Production,
+  roll: Roll,
+  section: Size,
+  owed: [PromisedLines],
+) -> List<Size> {
   waiting = production.members[section].filter(person => roll.is_waiting(person))
   var role_sizes = List.filled(production.roles.size, 0)
   for person in waiting { role_sizes[production.role_of[person]] += 1 }
-  waiting.sorted_by(person => {
+  largest_first = waiting.sorted_by(person => {
     role = production.role_of[person]
     (not roll.has_lines(role), -role_sizes[role], role)
   })
+
+  // A role without a heading is cheaper, but only while the roles ahead of it can be done without.
+  unheaded = roll.unheaded_role(section) else return largest_first
+  ahead = Set.of(roll.order.ahead_of_namesake(section))
+  unheaded_first = largest_first.sorted_by(person => {
+    role = production.role_of[person]
+    (not roll.has_lines(role), role != unheaded, ahead.has(role))
+  })
+
+  most = owed.filter(promised => promised.section == section).max_by(promised => promised.lines)
+    else panic("the section is owed lines")
+  is_cheaper =
+    count_headings(roll, most, unheaded_first) < count_headings(roll, most, largest_first)
+  if is_cheaper { unheaded_first } else { largest_first }
 }
 
-// Seats people from as few roles as possible, until their section has so many lines or nobody is
-// left to seat. With `may_hold`, it saves a heading where it can by holding the rest of the lines:
-// keeping those that filling spaces would otherwise save.
+// The role headings that a section would have if its promised lines were reserved from this queue.
+fn count_headings(roll: Roll, promised: PromisedLines, queue: [Size]) -> Int {
+  (order, columns) = (roll.order, roll.tightest[promised.section])
+  roles = order.roles[promised.section]
+  var shown = Set.of(roles.filter(role => roll.has_lines(role)))
+  var lines = shown.keys().sum(role => count_lines(order.runs[role], columns))
+  for person in queue {
+    if lines >= promised.lines { break }
+    role = order.production.role_of[person]
+    if shown.has(role) { continue }
+    shown.add(role)
+    lines += count_lines(order.runs[role], columns)
+  }
+
+  first = roles.first_where(role => shown.has(role))
+  shown.size - Int(first is some(role) and role == order.production.namesakes[promised.section])
+}
+
+// Seats people from the queue, until their section has so many lines or nobody is left to seat.
+// With `may_hold`, it saves a heading where it can by holding the rest of the lines: keeping those
+// that filling spaces would otherwise save.
 fn reserve_lines(
   production: Production,
   edit roll: Roll,
   section: Size,
   lines: Size,
+  queue: [Size],
   may_hold: Bool,
 ) {
   claim roll.follows_from(old roll)
@@ -293,7 +334,7 @@ fn reserve_lines(
   // A try at holding lines counts the whole section again, so it waits until it might work.
   most_held = roll.most_saved_lines(section)
   var obstacle: Obstacle? = none
-  for person in queue_for_lines(production, roll, section) {
+  for person in queue {
     if roll.line_counts[section] >= lines { return }
     needs_heading = not roll.has_lines(production.role_of[person])
     might_hold = may_hold and obstacle is none and roll.line_counts[section] + most_held >= lines
@@ -307,7 +348,7 @@ fn reserve_lines(
 }
 
 // Crediting everyone keeps a promise of lines too, and may take less room than holding them.
-fn fill_held_lines(production: Production, edit roll: Roll, section: Size) {
+fn fill_held_lines(production: Production, edit roll: Roll, section: Size, queue: [Size]) {
   claim roll.follows_from(old roll)
 
   if roll.held_lines[section] == 0 { return }
@@ -315,6 +356,6 @@ fn fill_held_lines(production: Production, edit roll: Roll, section: Size) {
   var filled = copy roll
   filled.release_lines(section)
   lines = roll.line_counts[section]
-  reserve_lines(production, edit filled, section, lines, may_hold: false) catch _ { return }
+  reserve_lines(production, edit filled, section, lines, queue, may_hold: false) catch _ { return }
   if filled.height <= roll.height { roll = filled }
 }

@@ -330,3 +330,26 @@ test "the earliest promise of lines has first choice of the time for headings" {
   expect credits.rows() == "Sue / Ann / Bob / Sue K / Pat K / Ann K"
   expect credits.schedule.frames == 424 and credits.conflicts.is_empty()
 }
+
+// Fx has one person for each of these roles, with ids from p0 and falling weeks.
+fn fx_roll(frames: Count, roles: [Label], take promises: List<Promise>) -> Text {
+  people = List.filled_by(roles.size, n => person("p{n}", "Fx", 9 - n, roles[n]))
+  credits = allocate(Plan { ..plan_of(frames, [Section { name: "Fx" }]), promises }, people)
+  expect credits.conflicts.is_empty()
+  outline(credits.schedule.roll.map(line => line.content))
+}
+
+test "promised lines come from a role without a heading, if a larger one's doesn't fit" {
+  expect fx_roll(130, ["Lead", "Lead", "Lead", "Fx", "Fx"], [min_lines("Fx", 2)]) == "FX / p3 / p4"
+}
+
+test "promised lines come from a later role, if an earlier one would bring back a heading" {
+  expect fx_roll(150, ["Lead", "Lead", "Fx", "Fx", "Artist"], [min_lines("Fx", 3)])
+    == "FX / p2 / p3 / Artist: / p4"
+}
+
+test "promised lines pass over a role without a heading, if an earlier one is needed anyway" {
+  // The first promise alone would be cheapest with p3.
+  promises: List<Promise> = [min_lines("Fx", each(1, 3)), min_lines("Fx", 3)]
+  expect fx_roll(150, ["Lead", "Lead", "Lead", "Fx"], promises) == "FX / Lead: / p0 / p1 / p2"
+}
