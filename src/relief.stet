@@ -80,9 +80,11 @@ fn is_shorter_than_line(order: RunningOrder, card: CardPromise) -> Bool {
   style = production.plan.style
   run = order.run_of[card.holder] else return false
   line = style.name_gap + order.runs[production.role_of[card.holder]][run].size
-  overhead = production.section_overhead(production.section_of(card.holder))
-    + style.role_gap
-    + style.role_size
+  (section, role_heading) = (production.section_of(card.holder), style.role_gap + style.role_size)
+
+  // If the section keeps other names, a role with its name may come first and lose its heading.
+  namesake_heading = if production.namesakes[section] is none { 0 } else { role_heading }
+  overhead = role_heading + max(production.section_overhead(section), namesake_heading)
   card.frames * production.plan.timing.top_speed() < line + overhead
 }
 

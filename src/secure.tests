@@ -353,3 +353,12 @@ test "promised lines pass over a role without a heading, if an earlier one is ne
   promises: List<Promise> = [min_lines("Fx", each(1, 3)), min_lines("Fx", 3)]
   expect fx_roll(150, ["Lead", "Lead", "Lead", "Fx"], promises) == "FX / Lead: / p0 / p1 / p2"
 }
+
+test "a later card keeps a promise by saving two role headings, ahead of a promise in between" {
+  var plan = plan_of(190, [Section { name: "Fx" }])
+  plan.style.role_gap = 34
+  plan.promises = [credit("x"), credit("l"), card("y", 60), card("l", 70)]
+  people = [person("l", "Fx", 1, "Lead"), person("x", "Fx", 1, "Fx"), person("y", "Fx")]
+  credits = allocate(plan, people)
+  expect credits.cards() == [("l", 70)] and credits.refused() == [(3, :no_room)]
+}
