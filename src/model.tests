@@ -61,7 +61,12 @@ pub fn Model.extent(self, section: Section, credited: Set<Text>) -> Extent {
     .chunks_by(name => (name.role, if is_alone(@plan, name) { name.id } else { "" }))
     .sum(names => names.size.ceil_div(columns))
   lines = max(rows.size, min(unfilled, @lines_owed(section, credited)))
-  headings = if rows.is_empty() { 0 } else { 1 + rows.chunks_by(row => row[0].role).size }
+
+  // The section's heading serves for any names directly under it whose role has the same name.
+  var titles: List<Text> = [section.name]
+  titles.append(rows.map(row => row[0].role))
+  titles.dedup()
+  headings = if rows.is_empty() { 0 } else { titles.size }
   held_height = (lines - rows.size) * ((section.name_size else 8) + 2)
   logos = if rows.is_empty() { 0 } else { @logos(section.name).sum(logo => logo.1 + 3) }
   Extent { lines, height: 10 * headings + rows.sum(row => row[0].size + 2) + held_height + logos }

@@ -264,10 +264,39 @@ fn case_with_notices(edit rng: random.Rng) -> Case {
   case
 }
 
+// Any kind of case, in which most sections have a role with their own name, and some have one with
+// another section's. That role may be anywhere in its section.
+fn case_with_namesakes(edit rng: random.Rng) -> Case {
+  var case = match rng.below(5) {
+    0 => vendors_case(edit rng)
+    1 => owed_lines_case(edit rng)
+    2 => case_with_notices(edit rng)
+    else => numbered_case(edit rng, rng.below(85))
+  }
+
+  for section in case.plan.sections {
+    roles = case.people.filter(person => person.section == section.name).map(person => person.role)
+    renamed = rng.choice(roles) else continue
+    name = if rng.below(4) == 0 { section_names[rng.below(3)] } else { section.name }
+    for edit person in case.people {
+      if person.section == section.name and person.role == renamed { person.role = name }
+    }
+  }
+
+  if rng.below(2) == 0 { rng.shuffle(edit case.people) }
+  case.plan.timing.frames = max(least_frames(case.plan), case.plan.timing.frames - rng.below(21))
+  case
+}
+
 fn for_each_case(seed: u64, check: fn(Case, Credits)) {
   var rng = random.new(seed)
-  for n in 0..135 {
-    case = if n < 85 { numbered_case(edit rng, n) } else { case_with_notices(edit rng) }
+  for n in 0..195 {
+    case = match n {
+      0..=84 => numbered_case(edit rng, n)
+      85..=134 => case_with_notices(edit rng)
+      else => case_with_namesakes(edit rng)
+    }
+
     credits = allocate(case.plan, case.people) catch e { panic("the case is valid, but {e}") }
     check(case, credits)
   }
@@ -285,7 +314,7 @@ test "everyone is listed exactly once, under their own headings" (seed: u64) {
     var headings = List<(Text, Text)>(), section = "", role = ""
     for line in credits.schedule.roll {
       match line.content {
-        :section(heading) => (section, role) = (heading.title, "")
+        :section(heading) => (section, role) = (heading.title, heading.title)
         :role(heading) => {
           role = heading.title
           expect not headings.has((section, role))
@@ -304,6 +333,30 @@ test "everyone is listed exactly once, under their own headings" (seed: u64) {
 
     for omitted in credits.omissions { listed.push(omitted.person.id) }
     expect listed.sorted() == case.people.map(person => "{person.id}").sorted()
+  })
+}
+
+test "no heading is shown twice running, and only what's shown takes room" (seed: u64) {
+  for_each_case(seed, (case, credits) => {
+    style = case.plan.style
+    var bottom = 0, heading_above: Text? = none
+    for line in credits.schedule.roll {
+      if line.content is :section(heading) | :role(heading) {
+        expect heading_above != heading.title
+        heading_above = heading.title
+      } else {
+        heading_above = none
+      }
+
+      expect line.top - bottom == match line.content {
+        :section(_) => style.section_gap
+        :role(_) => style.role_gap
+        :names(_) => style.name_gap
+        :block(_) | :logo(_) => style.notice_gap
+      }
+
+      bottom = line.top + line.size
+    }
   })
 }
 
