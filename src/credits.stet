@@ -15,7 +15,7 @@ import ./obstacle { Obstacle, Refusal }
 import ./plan { Person, Plan }
 import ./production { Production, are_least_frames, is_valid }
 import ./promise { Promise }
-import ./roll { Layout, Roll, obstacle_is_real }
+import ./roll { Layout, Roll, obstacle_is_real, saving_is_real }
 import ./schedule { Line, Schedule, UntimedLine, contents_of, frames_of, schedule }
 import ./secure { Reservation, find_refusals, secure }
 import ./tighten { choose_layouts, is_usable }
@@ -59,9 +59,17 @@ spec fn are_kept_or_reported(
   }) and every conflict in conflicts { promises.get(conflict.number - 1) == conflict.promise }
 }
 
+// Someone is credited whose role has the name of this section, which is theirs.
+spec fn shows_namesake(timed: Schedule, people: [Person], section: Str) -> Bool {
+  any person in people {
+    person.section == section and person.role == section and timed.shows(person.id)
+  }
+}
+
 // Their section has all the lines of its allowance, or there's no time left for a line of theirs
-// with its headings, and with the section's logos if it would be the first.
-spec fn Omission.is_forced(self, plan: Plan, timed: Schedule) -> Bool {
+// with its headings, and with the section's logos if it would be the first. If a role has the
+// section's name, the line may bring that role's heading back too.
+spec fn Omission.is_forced(self, plan: Plan, people: [Person], timed: Schedule) -> Bool {
   any section in plan.sections {
     section.name == @person.section and match @reason {
       :over_allowance =>
@@ -70,7 +78,13 @@ spec fn Omission.is_forced(self, plan: Plan, timed: Schedule) -> Bool {
         line = plan.style.headed_line(section.name_size else plan.style.name_size)
         logos = logo_height(plan.notices, plan.style.notice_gap, section.name)
         is_first = lines_for(timed.contents(), section.name) == 0
-        not timed.has_time_for(plan.timing, if is_first { line + logos } else { line })
+        heading = if shows_namesake(timed, people, section.name) {
+          plan.style.role_gap + plan.style.role_size
+        } else {
+          0
+        }
+
+        not timed.has_time_for(plan.timing, line + if is_first { logos } else { heading })
       }
       :taller_than_screen | :out_of_order => false
     }
@@ -125,7 +139,7 @@ pub fn allocate(plan: Plan, people: [Person]) -> Credits {
   // Nobody is left out until the time or their allowance has run out.
   claim if succeeds {
     every omitted in result.omissions {
-      people.has(omitted.person) and omitted.is_forced(plan, result.schedule)
+      people.has(omitted.person) and omitted.is_forced(plan, people, result.schedule)
     }
   }
 
@@ -144,11 +158,17 @@ pub fn allocate(plan: Plan, people: [Person]) -> Credits {
   timed = time_credits(production, reserved, layouts)
   prove every at, person in people {
     if reserved.roll.is_waiting(at) and reserved.roll.obstacle(at) is some(reason) {
-      Omission { person, reason }.is_forced(plan, timed)
+      Omission { person, reason }.is_forced(plan, people, timed)
     }
   } by {
     section = production.section_of(at)
     obstacle_is_real(reserved.roll, at)
+    prove if reserved.roll.counts().saved_height(reserved.roll.order, section) > 0 {
+      shows_namesake(timed, people, plan.sections[section].name)
+    } by {
+      saving_is_real(reserved.roll, section)
+    }
+
     has_lines_if_counted(reserved.roll, section, layouts[section])
   }
 

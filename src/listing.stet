@@ -40,12 +40,12 @@ pub spec fn are_under_own_headings(contents: [Content]) -> Bool {
   }
 }
 
-// The latest headings are this section's, and then this role's.
+// The latest headings are this section's, and then this role's. Until another role's heading, the
+// section's does for a role of the same name.
 pub spec fn is_headed(contents: [Content], section: Str, role: Str) -> Bool {
   latest_section(contents) is some(of_section)
     and of_section.title == section
-    and latest_role(contents) is some(of_role)
-    and of_role.title == role
+    and (latest_role(contents) else of_section).title == role
 }
 
 // A notice ends the section before it, so no name comes between a notice and the next heading.

@@ -41,6 +41,12 @@ pub type Production {
       and @plan.sections.get(role.section) is some(section)
       and section.name == person.section
   }
+  claim @namesakes.size == @plan.sections.size and every at, role in @roles {
+    (@namesakes[role.section] == at) == (role.title == @plan.sections[role.section].name)
+  }
+  claim every section, namesake in @namesakes {
+    if namesake is some(role) { @roles.get(role)?.section == section }
+  }
   claim @notices.is_of(@plan.notices, @plan)
 
 pub type Mistake =
@@ -142,6 +148,7 @@ pub fn Production.new(take plan: Plan, take people: List<Person>) -> Production 
       role < roles.size and roles[role].section == key.0 and roles[role].title == key.1
     }
 
+    invariant every index, role in roles { roles_by_title.get((role.section, role.title)) == index }
     invariant role_of.size == at and every done in 0..at {
       role_of[done] < roles.size
         and roles[role_of[done]].title == people[done].role

@@ -125,6 +125,8 @@ pub fn Roll.has_lines(self, role: Size) -> Bool { @role_lines[role] > 0 }
 // The role whose heading would come straight after the section's and repeat it. Below another
 // role's names it does need its heading, or its people would seem to have that role.
 pub fn Roll.unheaded_role(self, section: Size) -> Size? {
+  claim result == @counts().unheaded_role(@order, section)
+
   if @order.ahead_of_namesake(section).any(role => @has_lines(role)) { return none }
   @order.production.namesakes[section]
 }
@@ -407,6 +409,8 @@ fn Roll.new_line_height(self, role: Size, size: Positive) -> Int {
 
 // A first line that goes ahead of names without a heading brings theirs as well as its own.
 fn Roll.new_role_headings(self, role: Size) -> Size {
+  claim result == @counts().new_headings(@order, @section_of(role), role)
+
   if @has_lines(role) { return 0 }
 
   section = @section_of(role)

@@ -1,7 +1,7 @@
 // Where each person would stand in the roll, whether or not they'll get a seat.
 
 import ./causes { largest_type }
-import ./order { is_each_once }
+import ./order { is_each_once, is_there_once }
 import ./production { Production }
 import ./timing { Positive }
 
@@ -122,9 +122,18 @@ pub fn RunningOrder.new(
 
 // A section's roles that are ahead of the one with its name. There are none without such a role.
 pub fn RunningOrder.ahead_of_namesake(self, section: Size) -> [Size] {
+  claim result == @roles_ahead(section)
+
   namesake = @production.namesakes[section] else return []
   roles = @roles[section]
   roles[..roles.find(namesake) else panic("each role is in its own section")]
+}
+
+// The same for claims, with a value for any section.
+pub spec fn RunningOrder.roles_ahead(self, section: Int) -> [Size] {
+  some(some(namesake)) = @production.namesakes.get(section) else return []
+  roles = @roles_in(section)
+  roles[..roles.find(namesake) else 0]
 }
 
 pub fn RunningOrder.all_roles(self) -> List<Size> {
@@ -141,6 +150,8 @@ pub fn RunningOrder.all_roles(self) -> List<Size> {
 
   prove every role in @production.roles {
     @sections.count(each => each == role.section) == 1 and @sections.has(role.section)
+  } by {
+    is_there_once(@sections, @production.plan.sections.size, role.section)
   }
 
   prove every at, role in @production.roles { @roles[role.section].has(at) and all.has(at) }

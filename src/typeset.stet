@@ -9,7 +9,7 @@ import ./listing {
   are_under_own_headings, has_permitted_rows, is_headed, is_permitted, latest_role, latest_section,
   lines_for, names_in,
 }
-import ./order { sum_in_any_order }
+import ./order { sum_differs_once, sum_in_any_order }
 import ./placement { are_notices }
 import ./production { Production }
 import ./roll { Layout, Roll, growth, no_seats_without_lines }
@@ -169,7 +169,12 @@ fn add_section(edit lines: List<UntimedLine>, roll: Roll, section: Size, layout:
         + layout.roles[..at].sum(runs => lines_in(runs, layout.columns)) * production.line_height(
           section
         )
-        + roles[..at].sum(each => roll.counts().overhead(roll.order, section, each))
+        + roles[..at].sum(each => shown_overhead(roll, section, each))
+    invariant if roll.line_counts[section] > 0
+        and every done in roles[..at] { not roll.has_lines(done) } {
+      latest_role(contents_of(lines)) is none
+    }
+
     invariant is_well_set(lines, production)
     invariant latest_section(contents_of(lines)) == latest_section(contents_of(headed))
     invariant landmarks_in(lines) == landmarks_in(headed)
@@ -193,6 +198,7 @@ fn add_section(edit lines: List<UntimedLine>, roll: Roll, section: Size, layout:
 
     proof fits_its_role(roll, section, layout, at)
     proof has_its_people(roll, section, layout, at)
+    proof is_unheaded_if_first(roll, section, at)
     if roll.has_lines(role) and role != unheaded {
       heading = Heading { title: production.roles[role].title }
       add_line(edit lines, production, UntimedLine {
@@ -205,6 +211,7 @@ fn add_section(edit lines: List<UntimedLine>, roll: Roll, section: Size, layout:
     add_runs(edit lines, production, role, layout.roles[at], layout.columns)
   }
 
+  proof overheads_add_up(roll, section)
   prove every index, role in production.role_of {
     roles.count(each => each == role) == Int(production.section_of(index) == section)
   }

@@ -29,7 +29,7 @@ spec fn Roll.line_cost(self, role: Size) -> Int {
   style = production.plan.style
   section = production.roles.get(role)?.section else return 0
   (if @held_lines[section] > 0 { 0 } else { production.line_height(section) })
-    + (if @role_lines[role] > 0 { 0 } else { style.role_gap + style.role_size })
+    + @counts().new_headings(@order, section, role) * (style.role_gap + style.role_size)
     + if @line_counts[section] > 0 {
       0
     } else {
@@ -70,9 +70,28 @@ pub spec fn Counts.section_height(self, order: RunningOrder, section: Size) -> I
   })
     + lines * order.production.line_height(section)
     + order.roles_in(section).sum(role => @overhead(order, section, role))
+    - @saved_height(order, section)
 }
 
-// A role's heading, and the height that its larger type adds to its lines.
+// That of a role heading which is left out of the section.
+pub spec fn Counts.saved_height(self, order: RunningOrder, section: Int) -> Int {
+  style = order.production.plan.style
+  role = @unheaded_role(order, section) else return 0
+  if @lines_of(role) > 0 { style.role_gap + style.role_size } else { 0 }
+}
+
+pub spec fn Counts.unheaded_role(self, order: RunningOrder, section: Int) -> Size? {
+  if any role in order.roles_ahead(section) { @lines_of(role) > 0 } { return none }
+  try order.production.namesakes.get(section)
+}
+
+// How many more role headings would be shown with one more line in this role.
+spec fn Counts.new_headings(self, order: RunningOrder, section: Int, role: Size) -> Int {
+  if @lines_of(role) > 0 or @unheaded_role(order, section) == role { return 0 }
+  if @saved_height(order, section) > 0 and order.roles_ahead(section).has(role) { 2 } else { 1 }
+}
+
+// A role's heading, even if it's left out, and the height that its larger type adds to its lines.
 pub spec fn Counts.overhead(self, order: RunningOrder, section: Int, role: Size) -> Int {
   style = order.production.plan.style
   (if @lines_of(role) > 0 { style.role_gap + style.role_size } else { 0 })
@@ -133,7 +152,7 @@ proof fn only_section_changed(order: RunningOrder, was: Counts, now: Counts, sec
     each => now.section_height(order, each),
     each => was.section_height(order, each),
   )
-  prove order.sections.count(each => each == section) == 1
+  is_there_once(order.sections, order.production.plan.sections.size, section)
 }
 
 proof fn only_lines_changed(order: RunningOrder, was: Counts, now: Counts, section: Size) {
@@ -201,6 +220,8 @@ proof fn only_role_changed(
   claim now.height(order) - was.height(order)
     == now.overhead(order, section, role)
       - was.overhead(order, section, role)
+      + was.saved_height(order, section)
+      - now.saved_height(order, section)
       + (lines_now - lines_was) * order.production.line_height(section)
       + (if lines_now > 0 { with_first_line } else { 0 })
       - (if lines_was > 0 { with_first_line } else { 0 })
@@ -393,8 +414,34 @@ pub proof fn obstacle_is_real(roll: Roll, person: Size) {
     some(:no_room) => roll.height
         + production.plan.style.headed_line(production.type_size(section))
         + roll.logos_to_come(section)
+        + roll.counts().saved_height(roll.order, section)
       > roll.room
     else => false
+  }
+}
+
+// A heading is only left out above someone who's seated, and whose role has their section's name.
+pub proof fn saving_is_real(roll: Roll, section: Size) {
+  require roll.is_settled() and section < roll.line_counts.size
+
+  spec production = roll.order.production
+  spec name = production.plan.sections[section].name
+  claim if roll.counts().saved_height(roll.order, section) > 0 {
+    roll.line_counts[section] > 0 and any at, person in production.people {
+      roll.is_seated[at] and person.section == name and person.role == name
+    }
+  }
+
+  no_seats_without_lines(roll, section, 1)
+  if production.namesakes[section] is some(role) and roll.has_lines(role) {
+    runs = roll.order.seated(role, roll.is_seated)
+    prove headcount(runs) > 0
+    prove any run in runs { run.people.size > 0 }
+    if runs.find_where(run => run.people.size > 0) is some(at) {
+      person = runs[at].people[0]
+      prove roll.order.runs[role][at].people.has(person) and roll.is_seated[person]
+      prove production.people[person].section == name and production.people[person].role == name
+    }
   }
 }
 
@@ -449,14 +496,17 @@ spec fn Roll.is_lean(self) -> Bool {
 }
 
 // Each seat accounts for a line and its headings at most, which leaves the ample height one more,
-// and the logos that it would bring to this section.
+// and the logos or the heading that it would bring to this section.
 proof fn is_below_ample(roll: Roll, section: Size) {
   require section < roll.line_counts.size
 
   spec plan = roll.order.production.plan
   spec most = plan.style.headed_line(largest_type(plan))
   claim if roll.is_lean() {
-    roll.height + most + roll.logos_to_come(section)
+    roll.height
+        + most
+        + roll.logos_to_come(section)
+        + roll.counts().saved_height(roll.order, section)
       <= ample_height(plan, roll.order.production.people.size)
   }
 
@@ -478,8 +528,10 @@ proof fn is_below_ample(roll: Roll, section: Size) {
   }
 }
 
+// This counts a heading for each role that has lines.
 spec fn height_without_logos(roll: Roll, section: Size) -> Int {
   roll.counts().section_height(roll.order, section)
+    + roll.counts().saved_height(roll.order, section)
     + roll.logos_to_come(section)
     - roll.order.production.logo_height(section)
 }
@@ -490,7 +542,7 @@ proof fn logos_add_up(roll: Roll, section: Size) {
   spec plan = roll.order.production.plan
   spec sections = roll.order.sections
   spec all = plan.sections.sum(each => logo_height(plan.notices, plan.style.notice_gap, each.name))
-  claim roll.height + roll.logos_to_come(section)
+  claim roll.height + roll.logos_to_come(section) + roll.counts().saved_height(roll.order, section)
     <= sections.sum(each => height_without_logos(roll, each)) + all
 
   production = roll.order.production

@@ -135,3 +135,46 @@ pub proof fn has_lines_if_counted(roll: Roll, section: Size, layout: Layout) {
     }
   }
 }
+
+// A role's heading if that's shown, and the height that its larger type adds to its lines.
+spec fn shown_overhead(roll: Roll, section: Size, role: Size) -> Int {
+  (order, counts) = (roll.order, roll.counts())
+  counts.overhead(order, section, role)
+    - if counts.unheaded_role(order, section) == role {
+      counts.saved_height(order, section)
+    } else {
+      0
+    }
+}
+
+proof fn overheads_add_up(roll: Roll, section: Size) {
+  require section < roll.line_counts.size
+
+  spec roles = roll.order.roles[section]
+  claim roles.sum(role => shown_overhead(roll, section, role))
+    == roles.sum(role => roll.counts().overhead(roll.order, section, role))
+      - roll.counts().saved_height(roll.order, section)
+
+  if roll.counts().unheaded_role(roll.order, section) is some(unheaded) {
+    sum_differs_once(
+      roles,
+      unheaded,
+      role => shown_overhead(roll, section, role),
+      role => roll.counts().overhead(roll.order, section, role),
+    )
+  }
+}
+
+// A role goes without a heading exactly if it has its section's name, and no names are above it.
+proof fn is_unheaded_if_first(roll: Roll, section: Size, at: Size) {
+  require section < roll.line_counts.size and at < roll.order.roles[section].size
+
+  spec production = roll.order.production
+  spec roles = roll.order.roles[section]
+  claim (roll.counts().unheaded_role(roll.order, section) == roles[at])
+    == (production.roles[roles[at]].title == production.plan.sections[section].name
+      and every role in roles[..at] { not roll.has_lines(role) })
+
+  prove roles.count(each => each == roles[at]) == 1
+  prove roles.find(roles[at]) == at
+}
