@@ -9,6 +9,7 @@ import ./causes { has_grounds }
 import ./landmarks { landmarks_in, landmarks_of, missing_logos, shows_logo, shows_notices }
 import ./listing {
   are_under_own_headings, has_permitted_rows, keeps_allowances, lines_for, names_in,
+  repeats_no_heading,
 }
 import ./notice { Notice, logo_height }
 import ./obstacle { Obstacle, Refusal }
@@ -112,6 +113,9 @@ pub fn allocate(plan: Plan, people: [Person]) -> Credits {
 
   claim if succeeds { are_under_own_headings(result.schedule.contents()) }
 
+  // The roll never shows the same heading twice running.
+  claim if succeeds { repeats_no_heading(result.schedule.contents()) }
+
   // No section has more lines than its allowance, or columns that it doesn't permit.
   claim if succeeds { keeps_allowances(result.schedule.contents(), plan) }
   claim if succeeds { has_permitted_rows(result.schedule.contents(), plan) }
@@ -195,6 +199,7 @@ fn time_credits(production: Production, reserved: Reservation, layouts: [Layout]
   claim result.scrolls_clear(production.plan.timing) and shows_notices(result, production.plan)
   claim shows_only(result, production.people) and result.shows_nobody_twice()
   claim are_under_own_headings(result.contents())
+    and repeats_no_heading(result.contents())
     and has_permitted_rows(result.contents(), production.plan)
   claim every at, section in production.plan.sections {
     lines_for(result.contents(), section.name) == layouts[at].lines

@@ -48,6 +48,16 @@ pub spec fn is_headed(contents: [Content], section: Str, role: Str) -> Bool {
     and (latest_role(contents) else of_section).title == role
 }
 
+pub spec fn repeats_no_heading(contents: [Content]) -> Bool {
+  every at in 1..contents.size {
+    if heading_of(contents[at]) is some(heading) { heading_of(contents[at - 1]) != heading }
+  }
+}
+
+pub spec fn heading_of(content: Content) -> Heading? {
+  if content is :section(heading) | :role(heading) { heading } else { none }
+}
+
 // A notice ends the section before it, so no name comes between a notice and the next heading.
 pub spec fn latest_section(contents: [Content]) -> Heading? {
   last = contents.last() else return none

@@ -6,13 +6,13 @@ part proofs/typeset
 
 import ./landmarks { Landmark, blocks_after, landmarks_for, landmarks_in }
 import ./listing {
-  are_under_own_headings, has_permitted_rows, is_headed, is_permitted, latest_role, latest_section,
-  lines_for, names_in,
+  are_under_own_headings, has_permitted_rows, heading_of, is_headed, is_permitted, latest_role,
+  latest_section, lines_for, names_in, repeats_no_heading,
 }
 import ./order { sum_differs_once, sum_in_any_order }
 import ./placement { are_notices }
 import ./production { Production }
-import ./roll { Layout, Roll, growth, no_seats_without_lines }
+import ./roll { Layout, Roll, growth, no_seats_without_lines, someone_is_seated }
 import ./running_order { Run, headcount, lines_in, times_in }
 import ./schedule { Heading, Name, Row, UntimedLine, contents_of, height_of }
 import ./spaces { has_same_runs }
@@ -20,7 +20,7 @@ import ./tighten { is_usable }
 import ./timing { Positive }
 
 // Each name is a submitted person's, under their own headings, in a row that's permitted and as
-// tall as their type.
+// tall as their type. No heading is there twice running.
 pub spec fn is_well_set(lines: [UntimedLine], production: Production) -> Bool {
   (every line in lines {
     every name in line.content.shown() {
@@ -28,6 +28,7 @@ pub spec fn is_well_set(lines: [UntimedLine], production: Production) -> Bool {
     }
   })
     and are_under_own_headings(contents_of(lines))
+    and repeats_no_heading(contents_of(lines))
     and has_permitted_rows(contents_of(lines), production.plan)
 }
 
@@ -37,6 +38,7 @@ pub spec fn times_shown(lines: [UntimedLine], id: Str) -> Int {
 
 // `layouts` has one for each section.
 pub fn typeset(roll: Roll, layouts: [Layout]) -> List<UntimedLine> {
+  proved require roll.is_settled()
   proved require layouts.size == roll.line_counts.size
     and every at, layout in layouts { is_usable(roll, at, layout) }
   spec production = roll.order.production
@@ -67,7 +69,7 @@ pub fn typeset(roll: Roll, layouts: [Layout]) -> List<UntimedLine> {
         })
         + sections[..at].sum(each => height_of(notices.blocks.get(each) else []))
 
-    invariant is_well_set(lines, production)
+    invariant is_well_set(lines, production) and bare_heading(lines) is none
     invariant every index, person in production.people {
       times_shown(lines, person.id)
         == if roll.is_seated[index] {
@@ -108,6 +110,7 @@ fn add_notices(edit lines: List<UntimedLine>, production: Production, notices: [
   proved require are_notices(notices) and is_well_set(lines, production)
   claim height_of(lines) == height_of(old lines) + height_of(notices)
   claim is_well_set(lines, production)
+  claim if bare_heading(old lines) is none { bare_heading(lines) is none }
   claim names_in(contents_of(lines)) == names_in(contents_of(old lines))
   claim adds_lines(lines, old lines, production, 0, 0)
   claim landmarks_in(lines) == landmarks_in(old lines) + landmarks_in(notices)
@@ -115,6 +118,7 @@ fn add_notices(edit lines: List<UntimedLine>, production: Production, notices: [
   for at, notice in notices {
     invariant height_of(lines) == height_of(old lines) + height_of(notices[..at])
     invariant is_well_set(lines, production) and adds_lines(lines, old lines, production, 0, 0)
+    invariant if bare_heading(old lines) is none { bare_heading(lines) is none }
     invariant names_in(contents_of(lines)) == names_in(contents_of(old lines))
 
     add_line(edit lines, production, notice)
@@ -123,12 +127,13 @@ fn add_notices(edit lines: List<UntimedLine>, production: Production, notices: [
 
 fn add_section(edit lines: List<UntimedLine>, roll: Roll, section: Size, layout: Layout) {
   proved require is_usable(roll, section, layout) and is_well_set(lines, roll.order.production)
+  proved require roll.is_settled() and bare_heading(lines) is none
   claim height_of(lines)
     == height_of(old lines)
       + roll.counts().section_height(roll.order, section)
       + roll.excess(section, layout)
       - if roll.line_counts[section] > 0 { roll.order.production.logo_height(section) } else { 0 }
-  claim is_well_set(lines, roll.order.production)
+  claim is_well_set(lines, roll.order.production) and bare_heading(lines) is none
   claim every at, person in roll.order.production.people {
     times_shown(lines, person.id)
       == times_shown(old lines, person.id)
@@ -172,7 +177,9 @@ fn add_section(edit lines: List<UntimedLine>, roll: Roll, section: Size, layout:
         + roles[..at].sum(each => shown_overhead(roll, section, each))
     invariant if roll.line_counts[section] > 0
         and every done in roles[..at] { not roll.has_lines(done) } {
-      latest_role(contents_of(lines)) is none
+      latest_role(contents_of(lines)) is none and bare_heading(lines) == bare_heading(headed)
+    } else {
+      bare_heading(lines) is none
     }
 
     invariant is_well_set(lines, production)
@@ -198,6 +205,7 @@ fn add_section(edit lines: List<UntimedLine>, roll: Roll, section: Size, layout:
 
     proof fits_its_role(roll, section, layout, at)
     proof has_its_people(roll, section, layout, at)
+    proof role_has_lines_if_counted(roll, section, layout, at)
     proof is_unheaded_if_first(roll, section, at)
     if roll.has_lines(role) and role != unheaded {
       heading = Heading { title: production.roles[role].title }
@@ -209,6 +217,11 @@ fn add_section(edit lines: List<UntimedLine>, roll: Roll, section: Size, layout:
     }
 
     add_runs(edit lines, production, role, layout.roles[at], layout.columns)
+  }
+
+  proof no_seats_without_lines(roll, section, roll.tightest[section])
+  prove if roll.line_counts[section] > 0 {
+    any role in roles { roll.has_lines(role) }
   }
 
   proof overheads_add_up(roll, section)
@@ -242,6 +255,8 @@ fn add_runs(
   }
 
   claim adds_lines(lines, old lines, production, section, lines_in(runs, columns))
+  claim bare_heading(lines)
+    == if lines_in(runs, columns) > 0 { none } else { bare_heading(old lines) }
 
   for at, run in runs {
     invariant height_of(lines)
@@ -249,6 +264,8 @@ fn add_runs(
         + lines_in(runs[..at], columns) * production.line_height(section)
         + growth(runs[..at], production.type_size(section))
     invariant is_well_set(lines, production) and has_same_headings(lines, old lines)
+    invariant bare_heading(lines)
+      == if lines_in(runs[..at], columns) > 0 { none } else { bare_heading(old lines) }
 
     add_rows(edit lines, production, proof_only(role), run, columns)
   }
@@ -274,6 +291,7 @@ fn add_rows(
   }
 
   claim adds_lines(lines, old lines, production, section, run.lines(columns))
+  claim bare_heading(lines) == if run.lines(columns) > 0 { none } else { bare_heading(old lines) }
 
   width = run.columns(columns)
   for at in 0..run.lines(columns) {
@@ -287,6 +305,7 @@ fn add_rows(
     }
 
     invariant adds_lines(lines, old lines, production, section, at)
+    invariant bare_heading(lines) == if at > 0 { none } else { bare_heading(old lines) }
 
     prove at * width < run.people.size
     people = run.people[at * width..].first_items(width)
@@ -324,6 +343,7 @@ fn row_of(production: Production, role: ProofOnly<Size>, run: Run, columns: Posi
 
 fn add_line(edit lines: List<UntimedLine>, production: Production, take line: UntimedLine) {
   proved require is_well_set(lines, production)
+  proved require if heading_of(line.content) is some(heading) { bare_heading(lines) != heading }
   proved require if line.content is :names(row) {
     is_permitted(row, production.plan) and every name in row.names {
       name.is_among(production.people)

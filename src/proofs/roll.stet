@@ -434,14 +434,22 @@ pub proof fn saving_is_real(roll: Roll, section: Size) {
 
   no_seats_without_lines(roll, section, 1)
   if production.namesakes[section] is some(role) and roll.has_lines(role) {
-    runs = roll.order.seated(role, roll.is_seated)
-    prove headcount(runs) > 0
-    prove any run in runs { run.people.size > 0 }
-    if runs.find_where(run => run.people.size > 0) is some(at) {
-      person = runs[at].people[0]
-      prove roll.order.runs[role][at].people.has(person) and roll.is_seated[person]
-      prove production.people[person].section == name and production.people[person].role == name
-    }
+    someone_is_seated(roll, role)
+  }
+}
+
+pub proof fn someone_is_seated(roll: Roll, role: Size) {
+  require roll.is_settled() and role < roll.order.runs.size and roll.has_lines(role)
+  claim any person, is_seated in roll.is_seated {
+    is_seated and roll.order.production.role_of[person] == role
+  }
+
+  runs = roll.order.seated(role, roll.is_seated)
+  prove headcount(runs) > 0
+  prove any run in runs { run.people.size > 0 }
+  if runs.find_where(run => run.people.size > 0) is some(at) {
+    person = runs[at].people[0]
+    prove roll.order.runs[role][at].people.has(person) and roll.is_seated[person]
   }
 }
 

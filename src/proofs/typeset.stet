@@ -21,6 +21,9 @@ spec fn has_same_headings(lines: [UntimedLine], earlier: [UntimedLine]) -> Bool 
     and landmarks_in(lines) == landmarks_in(earlier)
 }
 
+// The last line, if it's a heading that has no names under it yet.
+spec fn bare_heading(lines: [UntimedLine]) -> Heading? { heading_of(try contents_of(lines).last()) }
+
 // One section has so many more lines of names, and the others have no more.
 spec fn adds_lines(
   lines: [UntimedLine],
@@ -122,6 +125,20 @@ proof fn fits_its_role(roll: Roll, section: Size, layout: Layout, at: Size) {
   claim growth(runs, size) == growth(seated, size)
 
   prove has_same_runs(runs, seated)
+}
+
+// A role has lines in a layout exactly when a settled roll counted some.
+proof fn role_has_lines_if_counted(roll: Roll, section: Size, layout: Layout, at: Size) {
+  require roll.is_settled() and is_usable(roll, section, layout) and at < layout.roles.size
+
+  spec role = roll.order.roles[section][at]
+  claim (lines_in(layout.roles[at], layout.columns) > 0) == roll.has_lines(role)
+
+  has_its_people(roll, section, layout, at)
+  if roll.has_lines(role) {
+    someone_is_seated(roll, role)
+    prove any run in layout.roles[at] { run.people.size > 0 }
+  }
 }
 
 // A section has lines in a layout exactly when the roll counted some.
