@@ -95,11 +95,28 @@ def check_notices(notices, credits, lines):
     assert sorted(shown + not_shown) == sorted(each["title"] for each in notices if "height" in each)
 
 
+def check_headings(roll):
+    """Each name is under its own section and role, and no heading repeats the line above it."""
+    section = role = above = None
+    for line in roll:
+        content = line["content"]
+        heading = content["title"] if content["kind"] in ("section", "role") else None
+        assert heading is None or heading != above
+        if content["kind"] == "section":
+            section = heading
+        role, above = heading or role, heading
+        assert all((name["section"], name["role"]) == (section, role) for name in content.get("names", []))
+
+
 def check(title, promises, policy, notices=()):
     timing = {"frames": 10080 * SCALE, "max_pixels_per_second": 80}
     with open("plan.json", "w") as file:
         plan = {"timing": timing, "policy": policy, "sections": sections, "promises": promises}
         json.dump({**plan, "notices": notices} if notices else plan, file)
+    with open("people.csv", "w", newline="") as file:
+        writer = csv.DictWriter(file, people[0].keys())
+        writer.writeheader()
+        writer.writerows(people)
 
     began = time.monotonic()
     run = subprocess.run([os.environ["PROGRAM"], "plan.json", "people.csv", "--json"], capture_output=True)
@@ -127,6 +144,7 @@ def check(title, promises, policy, notices=()):
             lines[line["content"]["names"][0]["section"]] += 1
     assert all(lines[vendor["name"]] <= vendor["allowance"] for vendor in vendors)
     check_notices(notices, credits, lines)
+    check_headings(schedule["roll"])
 
     rows = [line["content"] for line in schedule["roll"] if line["content"]["kind"] == "names"]
     with_space = {(row["names"][0]["section"], row["names"][0]["role"]) for row in rows if len(row["names"]) < row["columns"]}
@@ -137,11 +155,6 @@ def check(title, promises, policy, notices=()):
     print(f"{title}: {len(shown)} credited, {len(broken)} of {len(promises)} promises in conflict, {seconds:.2f} s")
     return lines
 
-
-with open("people.csv", "w", newline="") as file:
-    writer = csv.DictWriter(file, people[0].keys())
-    writer.writeheader()
-    writer.writerows(people)
 
 KINDS = ["credit", "own_line", "min_size", "as_large_as", "before", "first_in_section"]
 usual = [random_promise("solo_card", person) for person in people[: 12 * SCALE]]
@@ -169,3 +182,11 @@ notices += [{"kind": "logo", "title": "Banner", "height": 30000 * SCALE, "sectio
 lines = check("usual contracts, with notices", usual, "proportional", notices)
 assert [vendor for vendor in vendors if not lines[vendor["name"]]] == vendors[-1:]
 check("a promise for everyone, with notices", crowded, "proportional", notices)
+
+# One role in each section, wherever it stands, takes the section's name.
+for person in people:
+    if person["role"] == "Role 0":
+        person["role"] = person["section"]
+check("usual contracts, with roles named after sections", usual, "proportional", notices)
+check("a promise for everyone, with roles named after sections", crowded, "proportional")
+check("too many lines, with roles named after sections", too_much, "most_weeks")
