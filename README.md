@@ -37,6 +37,10 @@ bad input, and 3 if the output couldn't be written.
 who's credited for two roles has two rows, with different ids. White space of any kind around a cell
 is trimmed, and a control character inside one is refused.
 
+For a list with no job titles, such as Special Thanks, give the section's exact name as the role.
+That role's heading is then left out of the roll, and takes no room. List those people first in their
+section: below another role's names the heading stays, so that they aren't credited with that role.
+
 **The plan** is JSON, like [example/plan.json](example/plan.json). Numbers are whole and at most
 1,000,000, and sizes are in pixels. Defaults are in parentheses.
 
@@ -134,14 +138,17 @@ These are **proved** of `allocate`, for every plan and list of people. They're i
   above.
 - Every submitted person is in the credits or on the omissions list, and never on both.
 - Each name that's shown is a submitted person's, and is shown once. In the roll it's under their
-  own section's and role's headings.
+  own section's and role's headings. The section's heading does for a role of the same name, if no
+  other role's comes in between.
+- The roll never has the same heading on two lines running.
 - No section has more lines of names than its allowance, and no row has more names than columns. A
   row has columns that its section permits, or is a line alone for someone who has a promise of a
   line alone or of size. That a promise of size needed that line is only tested.
 - Someone is left out only if their section shows every line of its allowance, or the finished list
   has no time left for one more line of theirs with a section's and a role's heading, and with the
-  section's logos if it would be the first. That they wouldn't fit without those headings, in an
-  empty space or in more columns is only tested.
+  section's logos if it would be the first. If someone there is credited in a role with the
+  section's name, a later line counts that role's heading too. That they wouldn't fit without those
+  headings, in an empty space or in more columns is only tested.
 
 One more is proved of the step before the policy, `secure` in [src/secure.stet](src/secure.stet).
 When it ends, a section whose promise of lines was refused has those lines, or has nobody left who'd
@@ -171,9 +178,10 @@ src/seating.tests):
   tightest columns and in the one order that NOTES.md gives. Another order, a looser layout or some
   other choice of later promises can sometimes keep a conflict (see [Limits](#limits)).
 
-That no section has more columns than it needs, the gaps between lines, the frame at which each comes
-on screen, the roll's speed, that closing cards follow with no pause, the rivals of a conflict, the
-sections' shares, and reading and printing are tested without that model.
+That no section has more columns than it needs, the gaps between lines (and so that a heading that's
+left out leaves none), the frame at which each comes on screen, the roll's speed, that closing cards
+follow with no pause, the rivals of a conflict, the sections' shares, and reading and printing are
+tested without that model.
 
 A feature of 1,400 names takes about 0.03 s, or 1 s if everyone has a promise and half of those
 conflict. When there are conflicts, the time grows with the names times the promises. Hundreds of
