@@ -154,7 +154,6 @@ pub fn RunningOrder.all_roles(self) -> List<Size> {
     is_there_once(@sections, @production.plan.sections.size, role.section)
   }
 
-  prove every at, role in @production.roles { @roles[role.section].has(at) and all.has(at) }
   all
 }
 

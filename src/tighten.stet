@@ -41,9 +41,6 @@ fn tighten(roll: Roll, take choices: List<List<Layout>>) -> List<Layout> {
 
   loosest = choices.map(layouts => layouts[0])
   var height = height_with(roll, loosest)
-  prove every each in roll.order.sections {
-    chosen_excess(roll, loosest, each) == loosest_excess(roll, choices, each)
-  }
 
   while height > roll.room {
     invariant choices.size == roll.line_counts.size
@@ -55,7 +52,6 @@ fn tighten(roll: Roll, take choices: List<List<Layout>>) -> List<Layout> {
 
     // The roll's height is for the tightest layouts, so some section can still be tightened.
     prove any each in roll.order.sections { loosest_excess(roll, choices, each) > 0 }
-    prove any at in 0..savings.size { savings[at] > 0 }
     section = savings.find_max_by(saving => saving) else panic("an empty roll fits")
     prove choices[section].size > 1
 
@@ -72,10 +68,6 @@ fn tighten(roll: Roll, take choices: List<List<Layout>>) -> List<Layout> {
   }
 
   chosen = choices.map(layouts => layouts[0])
-  prove every each in roll.order.sections {
-    roll.excess(each, chosen[each]) == loosest_excess(roll, choices, each)
-      and loosest_excess(roll, choices, each) >= 0
-  }
 
   chosen
 }

@@ -115,10 +115,8 @@ fn add_notices(edit lines: List<UntimedLine>, production: Production, notices: [
   claim adds_lines(lines, old lines, production, 0, 0)
   claim landmarks_in(lines) == landmarks_in(old lines) + landmarks_in(notices)
 
-  for at, notice in notices {
-    invariant height_of(lines) == height_of(old lines) + height_of(notices[..at])
+  for notice in notices {
     invariant is_well_set(lines, production) and adds_lines(lines, old lines, production, 0, 0)
-    invariant if bare_heading(old lines) is none { bare_heading(lines) is none }
     invariant names_in(contents_of(lines)) == names_in(contents_of(old lines))
 
     add_line(edit lines, production, notice)

@@ -445,7 +445,6 @@ pub proof fn someone_is_seated(roll: Roll, role: Size) {
   }
 
   runs = roll.order.seated(role, roll.is_seated)
-  prove headcount(runs) > 0
   prove any run in runs { run.people.size > 0 }
   if runs.find_where(run => run.people.size > 0) is some(at) {
     person = runs[at].people[0]

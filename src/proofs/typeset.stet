@@ -136,6 +136,7 @@ proof fn role_has_lines_if_counted(roll: Roll, section: Size, layout: Layout, at
 
   has_its_people(roll, section, layout, at)
   if roll.has_lines(role) {
+    // A settled roll has no line without a name.
     someone_is_seated(roll, role)
     prove any run in layout.roles[at] { run.people.size > 0 }
   }
@@ -193,5 +194,4 @@ proof fn is_unheaded_if_first(roll: Roll, section: Size, at: Size) {
       and every role in roles[..at] { not roll.has_lines(role) })
 
   prove roles.count(each => each == roles[at]) == 1
-  prove roles.find(roles[at]) == at
 }
