@@ -124,8 +124,7 @@ These are **proved** of `allocate`, for every plan and list of people. They're i
   that's the least that they fit in.
 - The cards and the roll fit in the allotted frames, notices included. Each card of any kind has the
   screen to itself, no line overlaps the one above it, and the last has scrolled off before the
-  closing cards or the end. No check at run time is behind this: the count that gives out seats is
-  proved to match the lines that are set.
+  closing cards or the end.
 - The roll is never faster than the reading limit, and each line has the frames to cross the whole
   screen at that speed.
 - Each opening and closing card is shown once, at its full length and as listed. The opening ones
@@ -135,7 +134,7 @@ These are **proved** of `allocate`, for every plan and list of people. They're i
   its blocks, each as listed, and blocks without `after` come last. The order of the sections, and
   so the place of a block whose section has nobody in the roll, is only tested.
 - A promise is listed as a conflict exactly when the finished list doesn't keep it, by the table
-  above.
+  above. That it couldn't have been kept is only tested.
 - Every submitted person is in the credits or on the omissions list, and never on both.
 - Each name that's shown is a submitted person's, and is shown once. In the roll it's under their
   own section's and role's headings. The section's heading does for a role of the same name, if no
@@ -144,27 +143,34 @@ These are **proved** of `allocate`, for every plan and list of people. They're i
 - No section has more lines of names than its allowance, and no row has more names than columns. A
   row has columns that its section permits, or is a line alone for someone who has a promise of a
   line alone or of size. That a promise of size needed that line is only tested.
-- Someone is left out only if their section shows every line of its allowance, or the finished list
-  has no time left for one more line of theirs with a section's and a role's heading, and with the
-  section's logos if it would be the first. If someone there is credited in a role with the
-  section's name, a later line counts that role's heading too. That they wouldn't fit without those
-  headings, in an empty space or in more columns is only tested.
+- Someone is left out only if their section has used its whole allowance, or the finished list has
+  no time for one more line of theirs. That line is counted with a section's and a role's heading.
+  A section's first line also counts its logos, and a later one counts a second role heading if
+  someone there is credited in a role with the section's name. That they wouldn't fit with fewer
+  headings, in an empty space or in more columns is only tested. So is that the list wastes no time
+  on gaps, type or cards that are larger than they need be.
 
 One more is proved of the step before the policy, `secure` in [src/secure.stet](src/secure.stet).
-When it ends, a section whose promise of lines was refused has those lines, or has nobody left who'd
-fit, counting in the tightest columns. Who got that room, and that they keep it in the finished
-list, is only tested.
+When it ends, a section whose promise of lines had to give way either has those lines anyway, or has
+nobody left who'd fit in its tightest columns. Who got that room, and that they keep it in the
+finished list, is only tested.
 
-The proofs are about calls that return, and don't rule out every panic. They stop at the `Credits`
-value, so reading the files, the report and the JSON aren't covered.
+The proofs don't rule out every panic. They also don't cover reading the files, or printing the
+report and the JSON. So a "submitted person" is one who was read from the file, and that each row
+becomes a person is only tested.
 
 This is **checked on every call**, which panics if a bug ever breaks it: a promise that the library
-accepted fits when it's reserved, and is kept in the finished list. Given that check, it's proved
-that a conflict has some grounds for its reason: the plan has an allowance, a promise of order, or a
-promised size that's taller than the screen, or else it lacks the time for every notice, every
-promised card and a roll with a line for everyone and one to spare, each in the plan's largest type
-and with headings of its own. That rules out refusing promises for nothing, but says little about a
-crowded film.
+accepted fits when it's reserved, and is kept in the finished list.
+
+Given that check, it's proved that a conflict's reason is at least possible for the plan:
+
+- An allowance is blamed only if some section has one, and the order only if some promise is about
+  order. Neither has to bear on the promise that's in conflict.
+- The screen is blamed only if some promised size is taller than it.
+- The time is blamed only if it's too short for every notice, every promised card, and a line for
+  everyone and one to spare, each in the plan's largest type and with headings of its own.
+
+Nearly any real film meets one of those, so this proof doesn't rule out a needless conflict.
 
 The rest is **only tested**, with examples and a whole feature, and on small random productions
 against a slow model that's written from the rules (src/lineup.tests, src/model.tests and
@@ -178,10 +184,14 @@ src/seating.tests):
   tightest columns and in the one order that NOTES.md gives. Another order, a looser layout or some
   other choice of later promises can sometimes keep a conflict (see [Limits](#limits)).
 
-That no section has more columns than it needs, the gaps between lines (and so that a heading that's
-left out leaves none), the frame at which each comes on screen, the roll's speed, that closing cards
-follow with no pause, the rivals of a conflict, the sections' shares, and reading and printing are
-tested without that model.
+These are tested without that model:
+
+- That no section has more columns than it needs.
+- The gaps between lines, and so that a heading that's left out takes no room.
+- The frame at which each line comes on screen, that the roll is as slow as the time allows, and
+  that closing cards follow with no pause.
+- Which promises a conflict is said to contradict, and each section's totals.
+- Reading the files, and printing the report and the JSON.
 
 A feature of 1,400 names takes about 0.03 s, or 1 s if everyone has a promise and half of those
 conflict. When there are conflicts, the time grows with the names times the promises. Hundreds of
