@@ -84,3 +84,39 @@ test "every control character is refused, in the people and in the plan" {
     expect plan_with("\{\"name\": \"a\\u{code.hex(4)}b\"}") fails json.Error { .. }
   }
 }
+
+// Rows of cells for the people p0 and up, under a header that has its columns in any order.
+fn random_sheet(edit rng: random.Rng, people: Size) -> List<List<Text>> {
+  var header: List<Text> = ["id", "name", "section", "role", "weeks"]
+  for n in 0..rng.below(3) { header.push("note {n}") }
+  rng.shuffle(edit header)
+
+  var sheet: List<List<Text>> = [header]
+  for n in 0..people {
+    sheet.push(header.map(column => if column == "id" { "p{n}" } else { "7" }))
+  }
+
+  sheet
+}
+
+test "wherever two stray quotes are typed, every row is a person or the file is refused" (
+  seed: u64,
+) {
+  var rng = random.new(seed)
+  for _ in 0..50 {
+    var sheet = random_sheet(edit rng, 3)
+    for _ in 0..2 {
+      (row, column) = (1 + rng.below(3), rng.below(sheet[0].size))
+      edit cell = sheet[row][column]
+      cell = match rng.below(3) {
+        0 => "\""
+        1 => "\"{cell}"
+        else => "{cell}\""
+      }
+    }
+
+    source = sheet.map(row => row.join(",")).join(if rng.below(2) == 0 { "\n" } else { "\r\n" })
+    people = read_people(source) catch _ { continue }
+    expect people.size == 3
+  }
+}
