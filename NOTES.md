@@ -2,6 +2,10 @@
 
 ## Open questions
 
+- Should more cells of several lines be refused? The one rule in README.md stops any two stray
+  quotes, but more can pair up within a line. With three unused columns at the end, and `",","` for
+  three dittos on both Bob's row and Cy's, Cy's row is read as a note with too few commas to be
+  refused. That's against rule 17, but the ticket says that such notes are accepted, so they are.
 - Should a role that has its section's name lose its heading even below another role's names? The
   ticket makes no exception, and keeps roles in their order. But "Thanks / Consultant / Xi / Vi"
   would credit Vi as a consultant, against rule 9. So there the heading stays, and takes its room:
@@ -31,6 +35,7 @@
 14. A logo is shown once if its section has a line of names in the roll, and is otherwise reported.
 15. The roll never shows the same heading twice running.
 16. A heading that isn't shown takes no room.
+17. Every person's row is credited or listed as left out, or else the file is refused.
 
 ## Other rules
 

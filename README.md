@@ -37,6 +37,11 @@ bad input, and 3 if the output couldn't be written.
 who's credited for two roles has two rows, with different ids. White space of any kind around a cell
 is trimmed, and a control character inside one is refused.
 
+Two stray quotes, such as those typed for "ditto", can turn someone's row into part of a cell. So a
+cell in any column, used or not, is bad input if it holds a line break and at least as many commas as
+there are between the header row's cells. The message names the line where its row begins. Other
+notes of several lines are accepted.
+
 For a list with no job titles, such as Special Thanks, give the section's exact name as the role.
 That role's heading is then left out of the roll, and takes no room. List those people first in their
 section: below another role's names the heading stays, so that they aren't credited with that role.
@@ -91,6 +96,7 @@ In the JSON, `schedule` has the stills in `opening` and `closing`. Blocks and lo
 
 ## Limits
 
+- Four or more stray quotes can still hide a row, if some of them pair up within a line.
 - Widths aren't measured, so permit only as many columns as a section's names fit in.
 - The search for a way to keep a promise counts on later cards only, and tries every choice among up
   to six. A promise that needs some other later promise can lose to one that's listed between them.

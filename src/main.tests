@@ -164,6 +164,13 @@ test "a mistake in the people is located" with scenarios {
   })
 }
 
+test "a cell that could hide a row is located" with scenarios {
+  with_files(plan_json, people_csv.replace("Artist,1", "\",1"), () => {
+    message = "in the people, column 4: has a line break and enough commas to hide a row"
+    expect run_command("plan people") == refusal("{message} (look for a stray quote), on line 3")
+  })
+}
+
 test "a person in an unknown section is refused, and not dropped" with scenarios {
   with_files(plan_json, people_csv + "\nc,Cy,Sound,Mixer,3", () => {
     expect run_command("plan people") == refusal(`the plan has no section named "Sound"`)

@@ -72,8 +72,11 @@ pub fn read_people(source: Str) -> List<Person> {
 
 // The CSV reader trims only spaces and tabs, so this turns all white space around cells to spaces.
 fn with_plain_padding(source: Str) -> Text {
-  var rows = csv.reader(source, ','), rewritten = "", line = 1
+  var rows = csv.reader(source, ','), rewritten = "", line = 1, columns = 0
   while rows.next() {
+    if columns == 0 { columns = rows.row.size }
+    refuse_hidden_rows(rows, columns)
+
     // Blank lines keep each row on the line that an error should name.
     var row = "\n".repeat(rows.line - line)
     csv.add_exact_row(edit row, rows.row.map(cell => pad_with_spaces(cell)), ',')
@@ -82,6 +85,21 @@ fn with_plain_padding(source: Str) -> Text {
   }
 
   rewritten
+}
+
+// Two stray quotes make one cell of all that's between them, which can be someone's whole row. This
+// has to see the cells untrimmed, since the line break may be at either end.
+fn refuse_hidden_rows(rows: csv.Reader, columns: Size) {
+  at = rows.row.find_where(cell => {
+    (cell.has('\n') or cell.has('\r')) and cell.count(",") >= columns - 1
+  }) else return
+
+  fail csv.RecordError {
+    column: "column {at + 1}",
+    line: rows.line,
+    message: "has a line break and enough commas to hide a row",
+    hint: "look for a stray quote",
+  }
 }
 
 fn pad_with_spaces(cell: Str) -> Text {

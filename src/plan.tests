@@ -120,3 +120,19 @@ test "wherever two stray quotes are typed, every row is a person or the file is 
     expect people.size == 3
   }
 }
+
+test "a cell of several lines needs fewer commas than there are between the header's cells" {
+  (line_break, title) = (each("\n", "\r\n", "\r"), each("note", `"note, if any"`))
+  above = "id,name,section,role,weeks,{title}\na,Ann,Story,Artist,9,\"two\nlines\"\n"
+  expect read_people(above + "b,Bob,Story,Artist,8,\",,,,{line_break}\"").size == 2
+  expect read_people(above + "b,Bob,Story,Artist,8,\",,,,,{line_break}\"") fails csv.RecordError {
+    line: 4,
+    ..,
+  }
+}
+
+test "a stray quote in the header can't hide the first row" {
+  expect read_people(
+    "id,name,section,role,weeks,\"\na,Ann,Story,Artist,9,\""
+  ) fails csv.RecordError { line: 1, .. }
+}
