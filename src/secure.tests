@@ -1,7 +1,7 @@
 import random
 import ./credits { Credits, allocate }
 import ./obstacle { Obstacle }
-import ./plan { Label, Person, Plan, Section }
+import ./plan { Label, Person, Plan, Section, Style }
 import ./promise { Promise }
 import ./samples {
   as_large_as, before, card, credit, min_lines, min_size, outline, own_line, person, plan_of,
@@ -361,4 +361,27 @@ test "a later card keeps a promise by saving two role headings, ahead of a promi
   people = [person("l", "Fx", 1, "Lead"), person("x", "Fx", 1, "Fx"), person("y", "Fx")]
   credits = allocate(plan, people)
   expect credits.cards() == [("l", 70)] and credits.refused() == [(3, :no_room)]
+}
+
+test "a later card keeps a promise by letting a name move up, ahead of a promise in between" {
+  promises: List<Promise> = [
+    own_line("Bob"),
+    own_line("Cy"),
+    before("Ann", "Bob"),
+    before("Cy", "Di"),
+    before("Ann", "Cy"),
+    card("Cy", 72),
+  ]
+  plan = Plan {
+    timing: Timing { frames: 451, max_pixels_per_second: 96 },
+    style: Style { name_size: 138, card_size: 138 },
+    sections: [Section { name: "Cast", columns: [2] }],
+    promises,
+  }
+
+  ids: List<Label> = ["Ann", "Bob", "Cy", "Di"]
+  credits = allocate(plan, ids.map(id => person(id, "Cast", 9, "Voice")))
+  expect credits.refused() == [(5, :out_of_order)]
+  expect credits.cards() == [("Cy", 72)] and credits.rows() == "Ann Di / Bob"
+  expect credits.schedule.frames == 451
 }
