@@ -180,7 +180,7 @@ fn offer_lines(production: Production, edit roll: Roll, promised: PromisedLines)
   }
 }
 
-fn refusal_of(production: Production, promises: [Size]) -> Refusal? {
+pub fn refusal_of(production: Production, promises: [Size]) -> Refusal? {
   claim if result is some(refusal) {
     has_grounds(refusal.reason, production.plan, production.people)
   }
