@@ -99,7 +99,7 @@ In the JSON, `schedule` has the stills in `opening` and `closing`. Blocks and lo
 - Four or more stray quotes can still hide a row, if some of them pair up within a line.
 - Widths aren't measured, so permit only as many columns as a section's names fit in.
 - The search for a way to keep a promise counts on later cards only, and tries every choice among up
-  to six. A promise that needs some other later promise can lose to one that's listed between them.
+  to six that might help. A promise that needs some other later promise can lose to one that's listed between them.
 - Lines alone never change places just to make room, since their order is billing. If you want them
   to, add a promise of order.
 - A section never takes fewer columns just to keep a promise of lines.
@@ -192,6 +192,7 @@ src/seating.tests):
 
 These are tested without that model:
 
+- That the search for later cards passes over none that would help.
 - That no section has more columns than it needs.
 - The gaps between lines, and so that a heading that's left out takes no room.
 - The frame at which each line comes on screen, that the roll is as slow as the time allows, and

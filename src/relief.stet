@@ -1,10 +1,12 @@
 // Which cards might clear the way for promises that were refused, by taking their holders out of
-// the roll. This only narrows a search, so it may name a card that turns out not to help.
+// the roll. This only narrows a search, so it may name a card that turns out not to help. But if
+// some of the cards would clear the way together, it has to name one of those.
 
 import ./arrange { arrange }
 import ./obstacle { Refusal }
 import ./production { Production }
 import ./running_order { RunningOrder }
+import ./ties { Ties }
 
 // A promise of a card, by its position in the plan's list.
 pub data CardPromise { promise: Size, holder: Size, frames: Int }
@@ -20,29 +22,65 @@ pub fn promised_cards(production: Production) -> List<CardPromise> {
   cards
 }
 
+// The `likely` cards may save enough by themselves. The `long_shots` could only help by moving
+// other people too, which is rare.
+pub data HelpfulCards { likely: List<CardPromise> = [], long_shots: List<CardPromise> = [] }
+
 // `promises` are positions in the plan's list, and `refusal` is why they don't fit.
 pub fn helpful_cards(
   production: Production,
   promises: [Size],
   refusal: Refusal,
   cards: [CardPromise],
-) -> List<CardPromise> {
-  if cards.is_empty() { return [] }
+) -> HelpfulCards {
+  if cards.is_empty() { return HelpfulCards {} }
 
   at_issue = if refusal.reason is :out_of_order { refusal.promises[..] } else { promises }
   is_involved = find_involved(production, at_issue)
   involved = cards.filter(card => is_involved[card.holder])
   match refusal.reason {
-    :taller_than_screen => []
-    :out_of_order => involved
-    :over_allowance => involved.filter(card => {
-      production.section_of(card.holder) == refusal.section or shrinks_type(production, card)
-    })
+    :taller_than_screen => HelpfulCards {}
+    :out_of_order => HelpfulCards { likely: involved }
+    :over_allowance => {
+      (ties, section) = (Ties.new(production, promises), refusal.section)
+      choose_cards(
+        involved,
+        card => production.section_of(card.holder) == section or shrinks_type(production, card),
+        card => ties.reordered_roles(card.holder)
+          .any(role => production.roles[role].section == section),
+      )
+    }
     :no_room => {
       order = arrange(production, promises).order catch _ { panic("only time was short") }
-      if could_replace_roll(order, is_involved, involved) { return involved }
-      involved.filter(card => is_shorter_than_line(order, card) or shrinks_type(production, card))
+      staying = sections_that_stay(order, is_involved, involved)
+
+      // With no roll, no time goes to crossing the screen. A roll with blocks has to stay.
+      if staying.is_empty() and production.notices.block_height == 0 {
+        return HelpfulCards { likely: involved }
+      }
+
+      (ties, short) = (Ties.new(production, promises), short_sections(order, promises))
+      choose_cards(
+        involved,
+        card => net_cost(order, card, may_empty_section: true) < 0
+          or shrinks_type(production, card),
+        card => {
+          may_empty_section = not staying.has(production.section_of(card.holder))
+          net_cost(order, card, may_empty_section) < ties.most_saved(card.holder, order, short)
+        },
+      )
     }
+  }
+}
+
+fn choose_cards(
+  cards: [CardPromise],
+  is_likely: fn(CardPromise) -> Bool,
+  is_possible: fn(CardPromise) -> Bool,
+) -> HelpfulCards {
+  HelpfulCards {
+    likely: cards.filter(is_likely),
+    long_shots: cards.filter(card => not is_likely(card) and is_possible(card)),
   }
 }
 
@@ -62,30 +100,55 @@ fn find_involved(production: Production, promises: [Size]) -> List<Bool> {
   is_involved
 }
 
-// That would save the time that any roll takes to cross the screen. A roll with blocks has to stay.
-fn could_replace_roll(order: RunningOrder, is_involved: [Bool], cards: [CardPromise]) -> Bool {
-  if order.production.notices.block_height > 0 { return false }
-
+// Those that have someone in the roll, whichever of the cards are given.
+fn sections_that_stay(order: RunningOrder, is_involved: [Bool], cards: [CardPromise]) -> Set<Size> {
   holders = Set.of(cards.map(card => card.holder))
+  var staying = Set<Size>()
   for person, run in order.run_of {
-    if is_involved[person] and run is not none and not holders.has(person) { return false }
+    if is_involved[person] and run is not none and not holders.has(person) {
+      staying.add(order.production.section_of(person))
+    }
   }
 
-  true
+  staying
 }
 
-// Whether a card takes less time than its holder's line does, with its headings and logos.
-fn is_shorter_than_line(order: RunningOrder, card: CardPromise) -> Bool {
+// Those that are promised more lines than the people whom the promises name are sure to fill.
+fn short_sections(order: RunningOrder, promises: [Size]) -> Set<Size> {
+  production = order.production
+  is_named = find_involved(
+    production,
+    promises.filter(at => production.plan.promises[at] is not :min_lines(_)),
+  )
+  var short = Set<Size>()
+  for at in promises {
+    :min_lines(terms) = production.plan.promises[at] else continue
+    section = production.section_at(terms.section)
+    columns = production.plan.sections[section].columns.max() else panic("no layout")
+    filled = order.roles[section].sum(role => {
+      order.runs[role].sum(run => run.people.count(person => is_named[person])).ceil_div(columns)
+    })
+
+    if filled < terms.lines { short.add(section) }
+  }
+
+  short
+}
+
+// The pixels that could scroll by during a card, less the most that its holder's own line takes
+// with its headings and logos.
+fn net_cost(order: RunningOrder, card: CardPromise, may_empty_section: Bool) -> Int {
   production = order.production
   style = production.plan.style
-  run = order.run_of[card.holder] else return false
+  cost = card.frames * production.plan.timing.top_speed()
+  run = order.run_of[card.holder] else return cost
   line = style.name_gap + order.runs[production.role_of[card.holder]][run].size
   (section, role_heading) = (production.section_of(card.holder), style.role_gap + style.role_size)
 
   // If the section keeps other names, a role with its name may come first and lose its heading.
   namesake_heading = if production.namesakes[section] is none { 0 } else { role_heading }
-  overhead = role_heading + max(production.section_overhead(section), namesake_heading)
-  card.frames * production.plan.timing.top_speed() < line + overhead
+  section_heading = if may_empty_section { production.section_overhead(section) } else { 0 }
+  cost - line - role_heading - max(section_heading, namesake_heading)
 }
 
 // If so, it also shrinks the type of anyone who has to match its holder, in any section.

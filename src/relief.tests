@@ -116,7 +116,7 @@ fn Case.misses_cards_for(self, holders: [Label]) -> Bool {
   production = @production(frames, cards)
   promises = List<Size>.filled_by(@plan.promises.size, at => at)
   refusal = refusal_of(production, promises) else panic("they need another frame")
-  helpful_cards(production, promises, refusal, promised_cards(production)).is_empty()
+  helpful_cards(production, promises, refusal, promised_cards(production)) == HelpfulCards {}
 }
 
 test "if some later cards would keep the promises, one of them is thought worth a try" (seed: u64) {

@@ -296,9 +296,9 @@ fn Roll.is_interleaved(self, role: Size) -> Bool {
   @order.runs[role].count(run => not run.is_own_line) > 1
 }
 
-// Filling spaces saves a role at most one line for each run of shared lines after its first.
+// The most lines that filling spaces saves a section.
 pub fn Roll.most_saved_lines(self, section: Size) -> Int {
-  @order.roles[section].sum(role => max(@order.runs[role].count(run => not run.is_own_line) - 1, 0))
+  @order.roles[section].sum(role => @order.most_unfilled_lines(role))
 }
 
 // Adds the shared lines that a role needs beyond those that its seats would fill.

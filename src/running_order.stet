@@ -136,6 +136,11 @@ pub spec fn RunningOrder.roles_ahead(self, section: Int) -> [Size] {
   roles[..roles.find(namesake) else 0]
 }
 
+// Empty spaces cost a role at most one line for each run of shared lines after its first.
+pub fn RunningOrder.most_unfilled_lines(self, role: Size) -> Int {
+  max(@runs[role].count(run => not run.is_own_line) - 1, 0)
+}
+
 pub fn RunningOrder.all_roles(self) -> List<Size> {
   claim every role in 0..@runs.size { result.has(role) }
 

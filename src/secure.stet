@@ -79,10 +79,9 @@ fn accept_in_order(production: Production) -> List<Size> {
       continue
     }
 
-    var tries_left = max_tries
     so_far = trial.filter(at => at <= next)
     later_cards = cards.filter(card => card.promise > next)
-    accepted = fit_with_cards(production, so_far, later_cards, edit tries_left) else continue
+    accepted = fit_with_cards(production, so_far, later_cards) else continue
   }
 
   accepted
@@ -91,22 +90,40 @@ fn accept_in_order(production: Production) -> List<Size> {
 // Each card that might help doubles the search, so it stops at every choice among six.
 const max_tries = 64
 
-// Returns the promises with as many of the cards as it took to make them fit.
-fn fit_with_cards(
+// Promises to try together, and the cards that may still be added to them.
+data Attempt { promises: List<Size>, cards: List<CardPromise> }
+
+// Returns the promises with as many of the cards as it took to make them fit. Long shots are put
+// off, so that they get only the tries that the likely cards leave.
+fn fit_with_cards(production: Production, promises: [Size], cards: [CardPromise]) -> List<Size>? {
+  var tries_left = max_tries, put_off: List<Attempt> = [Attempt { promises, cards }]
+  while tries_left > 0 and put_off.pop() is some(attempt) {
+    if try_cards(production, attempt, edit tries_left, edit put_off) is some(found) { return found }
+  }
+
+  none
+}
+
+fn try_cards(
   production: Production,
-  promises: [Size],
-  cards: [CardPromise],
+  attempt: Attempt,
   edit tries_left: Int,
+  edit put_off: List<Attempt>,
 ) -> List<Size>? {
   tries_left -= 1
-  refusal = refusal_of(production, promises) else return copy promises
+  refusal = refusal_of(production, attempt.promises) else return attempt.promises
 
-  var untried = copy cards
-  for card in helpful_cards(production, promises, refusal, cards) {
+  helpful = helpful_cards(production, attempt.promises, refusal, attempt.cards)
+  var untried = copy attempt.cards
+  for at, card in helpful.likely + helpful.long_shots {
     if tries_left == 0 { break }
     untried.retain(other => other != card)
-    trial = with_promise(promises, card.promise)
-    if fit_with_cards(production, trial, untried, edit tries_left) is some(found) { return found }
+    trial = Attempt { promises: with_promise(attempt.promises, card.promise), cards: untried }
+    if at >= helpful.likely.size {
+      put_off.push(trial)
+    } else if try_cards(production, trial, edit tries_left, edit put_off) is some(found) {
+      return found
+    }
   }
 
   none

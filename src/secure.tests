@@ -385,3 +385,50 @@ test "a later card keeps a promise by letting a name move up, ahead of a promise
   expect credits.cards() == [("Cy", 72)] and credits.rows() == "Ann Di / Bob"
   expect credits.schedule.frames == 451
 }
+
+// Matching the star's card takes x ahead of the other lines alone, and a can then join b.
+test "a later card keeps a promise within another section's allowance" {
+  promises: List<Promise> = [
+    own_line("A"),
+    own_line("B"),
+    own_line("C"),
+    before("C", "b"),
+    before("b", "B"),
+    before("B", "x"),
+    as_large_as("x", "star"),
+    before("a", "A"),
+    before("x", "star"),
+    card("star"),
+  ]
+  ids: List<Label> = ["x", "A", "B", "C", "a", "b"]
+  sections = [Section { name: "Art", columns: [2], allowance: 5 }, Section { name: "Fx" }]
+  people = ids.map(id => person(id, "Art")) + [person("star", "Fx")]
+  credits = allocate(Plan { ..plan_of(999, sections), promises }, people)
+  expect credits.rows() == "C / b a / B / x / A" and credits.refused() == [(9, :out_of_order)]
+}
+
+// Matching the star's card takes a line each, so Art can do without its other roles.
+test "a later card keeps a promise of lines under fewer headings" {
+  ids: List<Label> = ["a", "b", "c", "d"]
+  var plan = plan_of(300, [Section { name: "Art", columns: [4] }, Section { name: "Fx" }])
+  (plan.style.role_gap, plan.style.card_size) = (34, 9)
+  plan.promises = ids.map(id => as_large_as(id, "star"))
+  plan.promises.append([min_lines("Art", 4), before("a", "star"), card("star", 100)])
+
+  var people = ids.map(id => person(id, "Art")) + [person("star", "Fx")]
+  for n in 0..3 { people.push(person("extra {n}", "Art", role: "Role {n}")) }
+  credits = allocate(plan, people)
+  expect credits.rows() == "a / b / c / d" and credits.refused() == [(6, :out_of_order)]
+}
+
+// The star's card might reorder Fx, but only takes the time that the other cards need.
+test "a card that's unlikely to help doesn't use up the tries of those that do" {
+  people = List.filled_by(12, n => person("p{n}", "Fx"))
+  var promises: List<Promise> = [before("p10", "p11"), as_large_as("p11", "star")]
+  promises.append(people[..10].map(each => credit(each.id)))
+  promises.append([card("star", 400)] + people[..10].map(each => card(each.id)))
+
+  sections = [Section { name: "Fx", allowance: 2 }, Section { name: "Art" }]
+  plan = Plan { ..plan_of(670, sections), promises }
+  expect allocate(plan, people + [person("star", "Art")]).refused() == [(13, :no_room)]
+}
