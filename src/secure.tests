@@ -4,7 +4,7 @@ import ./obstacle { Obstacle }
 import ./plan { Label, Person, Plan, Section, Style }
 import ./promise { Promise }
 import ./samples {
-  as_large_as, before, card, credit, min_lines, min_size, outline, own_line, person, plan_of,
+  as_large_as, before, card, credit, first, min_lines, min_size, outline, own_line, person, plan_of,
 }
 import ./timing { Count, Timing }
 
@@ -431,4 +431,46 @@ test "a card that's unlikely to help doesn't use up the tries of those that do" 
   sections = [Section { name: "Fx", allowance: 2 }, Section { name: "Art" }]
   plan = Plan { ..plan_of(670, sections), promises }
   expect allocate(plan, people + [person("star", "Art")]).refused() == [(13, :no_room)]
+}
+
+// Ann's role has to come first, so Cy can't be before Bob.
+fn leads_and_artists(frames: Count, later: [Promise] = []) -> Credits {
+  promises: List<Promise> = [first("Ann"), before("Cy", "Bob")]
+  in_default_style(frames, [Section { name: "Story" }], promises + later, [
+    person("Ann", "Story", 9, "Lead"),
+    person("Bob", "Story", 1, "Lead"),
+    person("Cy", "Story", 8),
+    person("Di", "Story", 7),
+  ])
+}
+
+test "both people in a comparison that's in conflict come before the policy, if they fit" {
+  credits = leads_and_artists(342)
+  expect credits.rows() == "Ann / Bob / Cy" and credits.schedule.frames == 342
+  expect credits.refused() == [(2, :out_of_order)]
+
+  shorter = leads_and_artists(341)
+  expect shorter.rows() == "Ann / Cy" and shorter.schedule.frames == 333
+}
+
+test "a comparison's other person comes after the holder of a later conflict" {
+  credits = leads_and_artists(342, [min_size("Di", 2000)])
+  expect credits.rows() == "Ann / Cy / Di"
+  expect credits.refused() == [(2, :out_of_order), (3, :taller_than_screen)]
+}
+
+test "a comparison's other person comes before lines that are in conflict" {
+  credits = leads_and_artists(342, [min_lines("Story", 4)])
+  expect credits.rows() == "Ann / Bob / Cy"
+  expect credits.refused() == [(2, :out_of_order), (3, :no_room)]
+}
+
+test "the other people in comparisons go in the order of their promises" {
+  // There's time for one name besides a, but not for a to match the larger type of Fx.
+  (earlier, later): (Label, Label) = each(("x", "y"), ("y", "x"))
+  sections = [Section { name: "Art" }, Section { name: "Fx", name_size: 20 }]
+  promises: List<Promise> = [as_large_as("a", earlier), as_large_as("a", later)]
+  people = [person("a", "Art"), person("b", "Art", 9), person("x", "Fx"), person("y", "Fx")]
+  credits = allocate(Plan { ..plan_of(172, sections), promises }, people)
+  expect credits.rows() == "a / {earlier}" and credits.refused() == [(1, :no_room), (2, :no_room)]
 }
