@@ -37,6 +37,10 @@ pub fn seat_by_policy(model: Model, people: [Person], refused: [Promise]) -> Set
   }
 
   for promise in refused {
+    if promise is :before(terms) | :as_large_as(terms) { seating.offer(terms.other) }
+  }
+
+  for promise in refused {
     if promise is :min_lines(terms) { seating.fill_lines(terms.section, terms.lines) }
   }
 

@@ -136,7 +136,12 @@ fn with_promise(promises: [Size], added: Size) -> List<Size> { (promises + [adde
 pub fn secure(production: Production, refusals: Map<Size, Refusal>) -> Reservation {
   claim result.is_for(production)
 
-  // The policy is left no room that could go toward lines that are in conflict.
+  // The policy is left no room that could go to anyone who's named in a conflict.
+  claim every at, promise in production.plan.promises {
+    if refusals.has(at) { have_had_offers(result.roll, promise.people()) }
+  }
+
+  // Nor any that could go toward lines that are in conflict.
   claim every at, promise in production.plan.promises {
     if refusals.has(at) and promise is :min_lines(terms) {
       has_all_it_can(result.roll, PromisedLines.new(production, terms))
@@ -173,6 +178,13 @@ fn promised_lines(production: Production, promises: [Size]) -> List<PromisedLine
     :min_lines(terms) = production.plan.promises[at] else return none
     PromisedLines.new(production, terms)
   })
+}
+
+// Each of those with these ids has a card or a seat, or wouldn't fit.
+spec fn have_had_offers(roll: Roll, ids: [Str]) -> Bool {
+  every at, person in roll.order.production.people {
+    if ids.has(person.id) { roll.has_had_turn(at) }
+  }
 }
 
 // The section has its lines, or nobody who's still waiting there would fit.
