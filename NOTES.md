@@ -36,6 +36,7 @@
 15. The roll never shows the same heading twice running.
 16. A heading that isn't shown takes no room.
 17. Every person's row is credited or listed as left out, or else the file is refused.
+18. Everyone named in a conflicting promise is offered a credit ahead of the policy.
 
 ## Other rules
 
@@ -52,7 +53,9 @@
   who has a line alone, or who couldn't stand there without breaking a kept promise, is passed over.
 - Such a space counts as room for promises and for seats, and the policy still decides who's
   credited. Filling it never reorders lines alone, and roles never share a line.
-- Someone whose promise is in conflict is still offered a plain credit, ahead of the policy.
+- Someone whose promise is in conflict is still offered a plain credit, ahead of the policy. After
+  all of those, so is the `other` of each comparison that's in conflict. Both kinds of offer go in the
+  order of their promises, and anyone who doesn't fit is passed over.
 - When a promise of lines is in conflict, its section's people are offered credits, longest-serving
   first, until it has those lines or all have had their turn. That comes after kept promises and
   those plain credits, and ahead of the policy. Several such sections go in the order of their

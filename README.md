@@ -69,6 +69,9 @@ section: below another role's names the heading stays, so that they aren't credi
 | `first_in_section` | `person` | The first name under their section's heading, or a card |
 | `min_lines` | `section`, `lines` | At least that many lines of names, or else nobody there is left out |
 
+Everyone who's named in a conflict is still offered a plain credit ahead of the policy: first each
+`person`, and then each `other`.
+
 Promised lines go to the section's longest-serving people, as far as there's time for their role
 headings. A promise of lines that can't be kept is reported as a conflict, but is still met as far
 as the time and the allowance permit, ahead of the policy.
@@ -156,9 +159,10 @@ These are **proved** of `allocate`, for every plan and list of people. They're i
   headings, in an empty space or in more columns is only tested. So is that the list wastes no time
   on gaps, type or cards that are larger than they need be.
 
-One more is proved of the step before the policy, `secure` in [src/secure.stet](src/secure.stet).
-When it ends, a section whose promise of lines had to give way either has those lines anyway, or has
-nobody left who'd fit in its tightest columns. Who got that room, and that they keep it in the
+Two more are proved of the step before the policy, `secure` in [src/secure.stet](src/secure.stet).
+When it ends, everyone who's named in a promise that had to give way has a credit, or wouldn't fit in
+their section's tightest columns. And a section whose promise of lines had to give way either has
+those lines anyway, or has nobody left who'd fit. Who got that room, and that they keep it in the
 finished list, is only tested.
 
 The proofs don't rule out every panic. They also don't cover reading the files, or printing the

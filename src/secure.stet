@@ -138,7 +138,9 @@ pub fn secure(production: Production, refusals: Map<Size, Refusal>) -> Reservati
 
   // The policy is left no room that could go to anyone who's named in a conflict.
   claim every at, promise in production.plan.promises {
-    if refusals.has(at) { have_had_offers(result.roll, promise.people()) }
+    if refusals.has(at) {
+      every id in promise.people() { has_had_offer(result.roll, id) }
+    }
   }
 
   // Nor any that could go toward lines that are in conflict.
@@ -155,12 +157,9 @@ pub fn secure(production: Production, refusals: Map<Size, Refusal>) -> Reservati
   }
 
   // Losing a card or a line shouldn't cost someone their credit too, so they come before the
-  // policy.
-  for at in refused {
-    if production.plan.promises[at].people().first() is some(holder) {
-      _ = reservation.roll.seat(production.person_at(holder))
-    }
-  }
+  // policy. A comparison also promised that its other person appears.
+  offer_credits(production, edit reservation.roll, refused, party: 0)
+  offer_credits(production, edit reservation.roll, refused, party: 1)
 
   // Lines that can't all be given are still given as far as they can be.
   unmet = promised_lines(production, refused)
@@ -180,10 +179,25 @@ fn promised_lines(production: Production, promises: [Size]) -> List<PromisedLine
   })
 }
 
-// Each of those with these ids has a card or a seat, or wouldn't fit.
-spec fn have_had_offers(roll: Roll, ids: [Str]) -> Bool {
+// Whoever has this id has a card or a seat, or wouldn't fit.
+spec fn has_had_offer(roll: Roll, id: Str) -> Bool {
   every at, person in roll.order.production.people {
-    if ids.has(person.id) { roll.has_had_turn(at) }
+    if person.id == id { roll.has_had_turn(at) }
+  }
+}
+
+// Offers a seat to one person from each promise: its holder if `party` is 0, or its other if
+// it's 1.
+fn offer_credits(production: Production, edit roll: Roll, promises: [Size], party: Size) {
+  proved require identical(roll.order.production, production) and roll.is_settled()
+  claim roll.follows_from(old roll) and roll.is_as_full_as(old roll)
+  claim every at in promises {
+    if production.plan.promises.get(at)?.people().get(party) is some(id) { has_had_offer(roll, id) }
+  }
+
+  for at in promises {
+    id = production.plan.promises[at].people().get(party) else continue
+    _ = roll.seat(production.person_at(id))
   }
 }
 
