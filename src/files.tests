@@ -65,3 +65,35 @@ test "a note may have several lines or many commas" with scenarios {
     """
   expect Files { people }.roll() == ("Story / Artist / Ann / Bob / Cy", 331)
 }
+
+const header = "id,name,section,role,weeks\n"
+const composed = "D\u{e9}cor"
+const decomposed = "De\u{301}cor"
+
+test "a role that's typed in two ways has one heading" with scenarios {
+  people = header + "a,Ann,Story,{composed},9\nb,Bob,Story,{decomposed},8\n"
+  expect Files { people, frames: 322 }.roll() == ("Story / {composed} / Ann / Bob", 322)
+}
+
+test "a section that's typed in two ways is one section, and its role has no heading"
+    with scenarios {
+  people = header + "a,Ann,{composed},{composed},9\nb,Bob,{decomposed},{decomposed},8\n"
+  sections = "\{\"name\": \"{decomposed}\"}"
+  expect Files { people, frames: 322, sections }.roll() == ("{composed} / Ann / Bob", 311)
+}
+
+fn ann_and(row: Str) -> Files { Files { people: header + "a,Ann,Story,Artist,9\n{row}\n" } }
+
+test "an invisible mark in a role or a name is refused" with scenarios {
+  row = each(
+    "b,Bob,Story,Artist\u{200b},8",
+    "b,\u{200b},Story,Artist,8",
+    "b,\u{202a}Bob,Story,Artist,8",
+  )
+  expect ann_and(row).is_refused_on(3)
+}
+
+test "a name with a non-joiner or a combining accent is shown unchanged" with scenarios {
+  name = each("Bo\u{200c}b", "Be\u{301}b")
+  expect ann_and("b,{name},Story,Artist,8").roll().0 == "Story / Artist / Ann / {name}"
+}
