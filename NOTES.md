@@ -96,8 +96,9 @@
   time, even if it has only blocks. They follow it with no pause, or the earlier cards if there's no
   roll. Spare frames aren't filled, so the credits can end early.
 - Ids, sections, roles and titles are compared exactly, after every kind of Unicode white space
-  around a CSV cell is trimmed. Nothing in the plan is trimmed. No two notices share a title,
-  whatever their kinds.
-- A control character, U+0080 to U+009F included, is refused in any id, name, section, role or
-  title, in the people and in the plan.
+  around a CSV cell is trimmed, and sections and roles are composed. Nothing in the plan is trimmed.
+  No two notices share a title, whatever their kinds.
+- The control characters that are refused include U+0080 to U+009F. The marks that README.md lists
+  get the same message. Trimming comes first, a byte-order mark may begin the people's file, and an
+  unused column may hold any of them.
 - Timecodes are non-drop-frame, so 23.976 frames a second is counted as 24.

@@ -35,7 +35,7 @@ bad input, and 3 if the output couldn't be written.
 
 **The people** are a CSV file with the columns `id`, `name`, `section`, `role` and `weeks`. Someone
 who's credited for two roles has two rows, with different ids. White space of any kind around a cell
-is trimmed, and a control character inside one is refused.
+is trimmed.
 
 Two stray quotes, such as those typed for "ditto", can turn someone's row into part of a cell. So a
 cell in any column, used or not, is bad input if it holds a line break and at least as many commas as
@@ -95,6 +95,11 @@ not shown", which doesn't change the exit code.
 In the JSON, `schedule` has the stills in `opening` and `closing`. Blocks and logos are lines of
 `roll`, with their height as `size`, and `logos_not_shown` has the titles of the other logos.
 
+**In both files,** sections and roles are read in Unicode's composed form (NFC), so "Décor" is the same
+however its accent was typed. Ids, names and titles are left as they are. None of these may hold a
+control character, or U+200B, U+2028, U+2029, U+202A to U+202E, U+2060, U+2066 to U+2069 or U+FEFF.
+Other look-alikes still differ, such as a Latin and a Cyrillic "A", or a space and a no-break space.
+
 [NOTES.md](NOTES.md) has the finer rules.
 
 ## Limits
@@ -110,7 +115,7 @@ In the JSON, `schedule` has the stills in `opening` and `closing`. Blocks and lo
 ## Use the library
 
 `allocate` in [src/credits.stet](src/credits.stet) takes a `Plan` and the people, and does no input
-or output. Build those as values, or read them:
+or output. Build those as values, or read them, which also composes their sections and roles:
 
 ```stet
 import ./credits { allocate }

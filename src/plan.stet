@@ -12,7 +12,13 @@ pub type Label = Text where is_label(it), "can't be blank, or contain a control 
 
 // A line break or an escape in a name would corrupt the list that's printed.
 fn is_label(text: Str) -> Bool {
-  not unicode.trim(text).is_empty() and not text.has_controls()
+  not unicode.trim(text).is_empty() and not text.has_controls() and not text.chars.any(is_unseen)
+}
+
+// Spaces of no width, separators of lines, and marks that reorder text. The joiners, U+200C and
+// U+200D, are allowed because some names are spelled with them.
+fn is_unseen(char: Char) -> Bool {
+  Int(char) is 0x200b | 0x2028..=0x202e | 0x2060 | 0x2066..=0x2069 | 0xfeff
 }
 
 // One credit. Someone who's credited for two roles is two of these, with different ids.
@@ -64,11 +70,37 @@ pub data Plan {
 pub Plan is Json
 
 // An unknown field is refused, since a misspelled allowance would otherwise be ignored.
-pub fn read_plan(source: [u8]) -> Plan { json.decode_strict<Plan>(source) }
+pub fn read_plan(source: [u8]) -> Plan {
+  var plan = json.decode_strict<Plan>(source)
+  for edit section in plan.sections { compose(edit section.name) }
+  for edit promise in plan.promises {
+    if edit promise is :min_lines(terms) { compose(edit terms.section) }
+  }
+
+  for edit notice in plan.notices {
+    match edit notice {
+      :opening_card(_) | :closing_card(_) => {}
+      :block(block) => if edit block.after is some(section) { compose(edit section) }
+      :logo(logo) => compose(edit logo.section)
+    }
+  }
+
+  plan
+}
 
 pub fn read_people(source: Str) -> List<Person> {
-  csv.decode<Person>(with_plain_padding(source), ',', csv.RecordOptions { trim_cells: true })
+  var people =
+    csv.decode<Person>(with_plain_padding(source), ',', csv.RecordOptions { trim_cells: true })
+  for edit person in people {
+    compose(edit person.section)
+    compose(edit person.role)
+  }
+
+  people
 }
+
+// An accent can be typed in two ways, which mustn't make two sections or roles of one.
+fn compose(edit label: Label) { label = unicode.nfc(label) }
 
 // The CSV reader trims only spaces and tabs, so this turns all white space around cells to spaces.
 fn with_plain_padding(source: Str) -> Text {
