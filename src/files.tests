@@ -97,3 +97,16 @@ test "a name with a non-joiner or a combining accent is shown unchanged" with sc
   name = each("Bo\u{200c}b", "Be\u{301}b")
   expect ann_and("b,{name},Story,Artist,8").roll().0 == "Story / Artist / Ann / {name}"
 }
+
+test "white space outside quotes and rows of white space are passed over" with scenarios {
+  row = `a, "Ann Lee, ACE", Story, Editor, 9`
+  rows = each(
+    row,
+    row.replace(`",`, `" ,`),
+    row.replace(` "`, "\u{a0}\""),
+    row + "\n   ",
+    row + "\n\u{a0}",
+    row + "\n , , , ,\u{a0}",
+  )
+  expect Files { people: header + rows }.roll() == ("Story / Editor / Ann Lee, ACE", 314)
+}
