@@ -213,3 +213,56 @@ test "of the marks and spaces, just the listed ones are refused, in the people a
     }
   }
 }
+
+fn padding_within_line(edit rng: random.Rng) -> Text {
+  padding(edit rng).replace("\n", "").replace("\r", "")
+}
+
+// The row as someone might type it, with needless quotes and white space, and blank rows above it.
+fn typed_row(edit rng: random.Rng, cells: [Text]) -> Text {
+  var lines = List<List<Text>>()
+  for _ in 0..rng.below(3) { lines.push(List.filled(1 + rng.below(9), "")) }
+
+  var quoted = List<Text>()
+  for cell in cells {
+    is_bare = not cell.has(',') and not cell.has('"') and not cell.has('\n') and rng.below(2) == 0
+    quoted.push(if is_bare { cell } else { "\"" + cell.replace("\"", "\"\"") + "\"" })
+  }
+
+  var text = ""
+  for line in lines + [quoted] {
+    var padded = List<Text>()
+    for cell in line {
+      padded.push(padding_within_line(edit rng) + cell + padding_within_line(edit rng))
+    }
+
+    text.add(padded.join(",") + if rng.below(2) == 0 { "\n" } else { "\r\n" })
+  }
+
+  text
+}
+
+test "spare white space changes neither who's read nor the line that a message names" (seed: u64) {
+  var rng = random.new(seed)
+  name = "\"Z\" , \"Y\" \"X\" Ito, ACE"
+  source = "\u{feff}".repeat(rng.below(2))
+    + typed_row(edit rng, ["id", "", "name", "section", "role", "weeks", "note", ""])
+    + typed_row(edit rng, ["z", "", name, "Story", "Editor", "12", "two\n , \nlines", ""])
+  expect read_people(source)
+    == [Person { id: "z", name, section: "Story", role: "Editor", weeks: 12 }]
+
+  with_bad_row = source + typed_row(edit rng, ["y", "", "Yu", "Story", "Editor", "many", "", ""])
+  _ = read_people(with_bad_row) catch csv.RecordError(e) {
+    expect (e.column.trim(), e.line) == ("weeks", with_bad_row.count("\n"))
+    return
+  }
+
+  expect false
+}
+
+test "white space doesn't excuse a misplaced quote" {
+  name = each(`"Ann" "Lee"`, `Ann "Lee"`, `"Ann" Lee`, "\r\"Ann\"")
+  expect read_people(
+    "id,name,section,role,weeks\n , \na, {name} ,Story,Artist,1"
+  ) fails csv.ParseError { line: 3, .. }
+}
