@@ -98,6 +98,8 @@
 - Ids, sections, roles and titles are compared exactly, after every kind of Unicode white space
   around a CSV cell is trimmed, and sections and roles are composed. Nothing in the plan is trimmed.
   No two notices share a title, whatever their kinds.
+- A row of the people whose cells are all blank is skipped, quoted or not and however many they are,
+  even above the header.
 - The control characters that are refused include U+0080 to U+009F. The marks that README.md lists
   get the same message. Trimming comes first, a byte-order mark may begin the people's file, and an
   unused column may hold any of them.

@@ -35,7 +35,8 @@ bad input, and 3 if the output couldn't be written.
 
 **The people** are a CSV file with the columns `id`, `name`, `section`, `role` and `weeks`. Someone
 who's credited for two roles has two rows, with different ids. White space of any kind around a cell
-is trimmed.
+is trimmed, inside or outside its quotes, though a line break outside them ends the row. A row with
+nothing but white space and commas is skipped.
 
 Two stray quotes, such as those typed for "ditto", can turn someone's row into part of a cell. So a
 cell in any column, used or not, is bad input if it holds a line break and at least as many commas as
