@@ -6,11 +6,6 @@
   quotes, but more can pair up within a line. With three unused columns at the end, and `",","` for
   three dittos on both Bob's row and Cy's, Cy's row is read as a note with too few commas to be
   refused. That's against rule 17, but the ticket says that such notes are accepted, so they are.
-- Should a role that has its section's name lose its heading even below another role's names? The
-  ticket makes no exception, and keeps roles in their order. But "Thanks / Consultant / Xi / Vi"
-  would credit Vi as a consultant, against rule 9. So there the heading stays, and takes its room:
-  "Thanks / Consultant / Xi / Thanks / Vi". To be rid of it, list that role first. Moving the role to
-  the top by itself would do too, but would change the billing.
 
 ## Rules that must always hold
 
@@ -80,6 +75,7 @@
 - A role or a section that has nobody in the roll gets no heading.
 - A role that has exactly its own section's name gets no heading if its names are the section's
   first in the roll. Roles ahead of it don't count if their people all have cards or are left out.
+  Below another role's names its heading stays and takes its room, and the role doesn't move.
 - So the first line ahead of such a role's names needs room for two role headings: its own, and the
   one that it brings back.
 - Opening cards, closing cards and blocks take their time ahead of every promise. A promise that
