@@ -160,8 +160,8 @@ These are **proved** of `allocate`, for every plan and list of people. They're i
   line alone or of size. That a promise of size needed that line is only tested.
 - Someone is left out only if their section has used its whole allowance, or the finished list has
   no time for one more line of theirs. That line is counted with a section's and a role's heading.
-  A section's first line also counts its logos, and a later one counts a second role heading if
-  someone there is credited in a role with the section's name. That they wouldn't fit with fewer
+  A section's first line also counts its logos, and a later one counts a second role heading only
+  if the roll leaves out a role's heading in that section. That they wouldn't fit with fewer
   headings, in an empty space or in more columns is only tested. So is that the list wastes no time
   on gaps, type or cards that are larger than they need be.
 

@@ -9,7 +9,7 @@ import ./causes { has_grounds }
 import ./landmarks { landmarks_in, landmarks_of, missing_logos, shows_logo, shows_notices }
 import ./listing {
   are_under_own_headings, has_permitted_rows, keeps_allowances, lines_for, names_in,
-  repeats_no_heading,
+  omits_role_heading, repeats_no_heading,
 }
 import ./notice { Notice, logo_height }
 import ./obstacle { Obstacle, Refusal }
@@ -60,17 +60,10 @@ spec fn are_kept_or_reported(
   }) and every conflict in conflicts { promises.get(conflict.number - 1) == conflict.promise }
 }
 
-// Someone is credited whose role has the name of this section, which is theirs.
-spec fn shows_namesake(timed: Schedule, people: [Person], section: Str) -> Bool {
-  any person in people {
-    person.section == section and person.role == section and timed.shows(person.id)
-  }
-}
-
 // Their section has all the lines of its allowance, or there's no time left for a line of theirs
-// with its headings, and with the section's logos if it would be the first. If a role has the
-// section's name, the line may bring that role's heading back too.
-spec fn Omission.is_forced(self, plan: Plan, people: [Person], timed: Schedule) -> Bool {
+// with its headings, and with the section's logos if it would be the first. If the roll leaves out
+// a role's heading there, the line may bring that back too.
+spec fn Omission.is_forced(self, plan: Plan, timed: Schedule) -> Bool {
   any section in plan.sections {
     section.name == @person.section and match @reason {
       :over_allowance =>
@@ -79,7 +72,7 @@ spec fn Omission.is_forced(self, plan: Plan, people: [Person], timed: Schedule) 
         line = plan.style.headed_line(section.name_size else plan.style.name_size)
         logos = logo_height(plan.notices, plan.style.notice_gap, section.name)
         is_first = lines_for(timed.contents(), section.name) == 0
-        heading = if shows_namesake(timed, people, section.name) {
+        heading = if omits_role_heading(timed.contents(), section.name) {
           plan.style.role_gap + plan.style.role_size
         } else {
           0
@@ -143,7 +136,7 @@ pub fn allocate(plan: Plan, people: [Person]) -> Credits {
   // Nobody is left out until the time or their allowance has run out.
   claim if succeeds {
     every omitted in result.omissions {
-      people.has(omitted.person) and omitted.is_forced(plan, people, result.schedule)
+      people.has(omitted.person) and omitted.is_forced(plan, result.schedule)
     }
   }
 
@@ -162,17 +155,12 @@ pub fn allocate(plan: Plan, people: [Person]) -> Credits {
   timed = time_credits(production, reserved, layouts)
   prove every at, person in people {
     if reserved.roll.is_waiting(at) and reserved.roll.obstacle(at) is some(reason) {
-      Omission { person, reason }.is_forced(plan, people, timed)
+      Omission { person, reason }.is_forced(plan, timed)
     }
   } by {
     section = production.section_of(at)
     obstacle_is_real(reserved.roll, at)
-    prove if reserved.roll.counts().saved_height(reserved.roll.order, section) > 0 {
-      shows_namesake(timed, people, plan.sections[section].name)
-    } by {
-      saving_is_real(reserved.roll, section)
-    }
-
+    saving_is_real(reserved.roll, section)
     has_lines_if_counted(reserved.roll, section, layouts[section])
   }
 
@@ -203,6 +191,10 @@ fn time_credits(production: Production, reserved: Reservation, layouts: [Layout]
     and has_permitted_rows(result.contents(), production.plan)
   claim every at, section in production.plan.sections {
     lines_for(result.contents(), section.name) == layouts[at].lines
+  }
+
+  claim every at, section in production.plan.sections {
+    if reserved.roll.saves_heading(at) { omits_role_heading(result.contents(), section.name) }
   }
 
   claim every at, person in production.people {

@@ -48,6 +48,16 @@ pub spec fn is_headed(contents: [Content], section: Str, role: Str) -> Bool {
     and (latest_role(contents) else of_section).title == role
 }
 
+// Some names are under this section's heading with no role's heading in between.
+pub spec fn omits_role_heading(contents: [Content], section: Str) -> Bool {
+  any at, content in contents {
+    content is :names(_)
+      and latest_section(contents[..at]) is some(heading)
+      and heading.title == section
+      and latest_role(contents[..at]) is none
+  }
+}
+
 pub spec fn repeats_no_heading(contents: [Content]) -> Bool {
   every at in 1..contents.size {
     if heading_of(contents[at]) is some(heading) { heading_of(contents[at - 1]) != heading }

@@ -7,7 +7,7 @@ part proofs/typeset
 import ./landmarks { Landmark, blocks_after, landmarks_for, landmarks_in }
 import ./listing {
   are_under_own_headings, has_permitted_rows, heading_of, is_headed, is_permitted, latest_role,
-  latest_section, lines_for, names_in, repeats_no_heading,
+  latest_section, lines_for, names_in, omits_role_heading, repeats_no_heading,
 }
 import ./order { sum_differs_once, sum_in_any_order }
 import ./placement { are_notices }
@@ -52,6 +52,10 @@ pub fn typeset(roll: Roll, layouts: [Layout]) -> List<UntimedLine> {
     lines_for(contents_of(result), section.name) == layouts[at].lines
   }
 
+  claim every at, section in production.plan.sections {
+    if roll.saves_heading(at) { omits_role_heading(contents_of(result), section.name) }
+  }
+
   spec has_names = layouts.map(layout => layout.lines > 0)
   claim landmarks_in(result)
     == landmarks_for(production.plan, roll.order.sections, has_names)
@@ -82,6 +86,12 @@ pub fn typeset(roll: Roll, layouts: [Layout]) -> List<UntimedLine> {
     invariant every index, listed in production.plan.sections {
       lines_for(contents_of(lines), listed.name)
         == sections[..at].count(each => each == index) * layouts[index].lines
+    }
+
+    invariant every index, listed in production.plan.sections {
+      if sections[..at].has(index) and roll.saves_heading(index) {
+        omits_role_heading(contents_of(lines), listed.name)
+      }
     }
 
     invariant landmarks_in(lines) == landmarks_for(production.plan, sections[..at], has_names)
@@ -140,6 +150,10 @@ fn add_section(edit lines: List<UntimedLine>, roll: Roll, section: Size, layout:
 
   claim adds_lines(lines, old lines, roll.order.production, section, layout.lines)
   spec plan = roll.order.production.plan
+  claim if roll.saves_heading(section) {
+    omits_role_heading(contents_of(lines), plan.sections[section].name)
+  }
+
   claim landmarks_in(lines)
     == landmarks_in(old lines)
       + if roll.line_counts[section] > 0 {
@@ -180,6 +194,10 @@ fn add_section(edit lines: List<UntimedLine>, roll: Roll, section: Size, layout:
       bare_heading(lines) is none
     }
 
+    invariant if unheaded is some(first) and roles[..at].has(first) and roll.has_lines(first) {
+      omits_role_heading(contents_of(lines), plan.sections[section].name)
+    }
+
     invariant is_well_set(lines, production)
     invariant latest_section(contents_of(lines)) == latest_section(contents_of(headed))
     invariant landmarks_in(lines) == landmarks_in(headed)
@@ -215,6 +233,7 @@ fn add_section(edit lines: List<UntimedLine>, roll: Roll, section: Size, layout:
     }
 
     add_runs(edit lines, production, role, layout.roles[at], layout.columns)
+    proof ends_without_role_heading(lines)
   }
 
   proof no_seats_without_lines(roll, section, roll.tightest[section])

@@ -420,22 +420,16 @@ pub proof fn obstacle_is_real(roll: Roll, person: Size) {
   }
 }
 
-// A heading is only left out above someone who's seated, and whose role has their section's name.
-pub proof fn saving_is_real(roll: Roll, section: Size) {
-  require roll.is_settled() and section < roll.line_counts.size
+pub spec fn Roll.saves_heading(self, section: Int) -> Bool {
+  @counts().saved_height(@order, section) > 0
+}
 
-  spec production = roll.order.production
-  spec name = production.plan.sections[section].name
-  claim if roll.counts().saved_height(roll.order, section) > 0 {
-    roll.line_counts[section] > 0 and any at, person in production.people {
-      roll.is_seated[at] and person.section == name and person.role == name
-    }
-  }
+// A heading is only left out of a section that has lines.
+pub proof fn saving_is_real(roll: Roll, section: Size) {
+  require section < roll.line_counts.size
+  claim if roll.saves_heading(section) { roll.line_counts[section] > 0 }
 
   no_seats_without_lines(roll, section, 1)
-  if production.namesakes[section] is some(role) and roll.has_lines(role) {
-    someone_is_seated(roll, role)
-  }
 }
 
 pub proof fn someone_is_seated(roll: Roll, role: Size) {

@@ -24,7 +24,8 @@ spec fn has_same_headings(lines: [UntimedLine], earlier: [UntimedLine]) -> Bool 
 // The last line, if it's a heading that has no names under it yet.
 spec fn bare_heading(lines: [UntimedLine]) -> Heading? { heading_of(try contents_of(lines).last()) }
 
-// One section has so many more lines of names, and the others have no more.
+// One section has so many more lines of names, and the others have no more. A role heading that was
+// left out still is.
 spec fn adds_lines(
   lines: [UntimedLine],
   earlier: [UntimedLine],
@@ -34,7 +35,10 @@ spec fn adds_lines(
 ) -> Bool {
   every at, listed in production.plan.sections {
     lines_for(contents_of(lines), listed.name)
-      == lines_for(contents_of(earlier), listed.name) + if at == section { added } else { 0 }
+        == lines_for(contents_of(earlier), listed.name) + if at == section { added } else { 0 }
+      and if omits_role_heading(contents_of(earlier), listed.name) {
+        omits_role_heading(contents_of(lines), listed.name)
+      }
   }
 }
 
@@ -194,4 +198,19 @@ proof fn is_unheaded_if_first(roll: Roll, section: Size, at: Size) {
       and every role in roles[..at] { not roll.has_lines(role) })
 
   prove roles.count(each => each == roles[at]) == 1
+}
+
+// If no heading or notice has come since a section's heading, the last line is of names under it.
+proof fn ends_without_role_heading(lines: [UntimedLine]) {
+  spec contents = contents_of(lines)
+  claim if latest_section(contents) is some(heading)
+      and latest_role(contents) is none
+      and bare_heading(lines) is none {
+    omits_role_heading(contents, heading.title)
+  }
+
+  if contents.last() is some(:names(_)) {
+    prove latest_section(contents[..contents.size - 1]) == latest_section(contents)
+      and latest_role(contents[..contents.size - 1]) == latest_role(contents)
+  }
 }
