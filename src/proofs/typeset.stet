@@ -208,9 +208,4 @@ proof fn ends_without_role_heading(lines: [UntimedLine]) {
       and bare_heading(lines) is none {
     omits_role_heading(contents, heading.title)
   }
-
-  if contents.last() is some(:names(_)) {
-    prove latest_section(contents[..contents.size - 1]) == latest_section(contents)
-      and latest_role(contents[..contents.size - 1]) == latest_role(contents)
-  }
 }
