@@ -167,6 +167,10 @@ check("usual contracts, in proportion", usual, "proportional")
 check("usual contracts, by most weeks", usual, "most_weeks")
 check("a promise for everyone", crowded, "proportional")
 
+# Others have to match these people's type, so each conflict has to weigh what their cards would move.
+matched = crowded[: len(people)] + usual[: 12 * SCALE]
+check("a promise for everyone, and then cards that others match", matched, "proportional")
+
 # A vendor can't have so many lines, and a department can only have them by crediting everyone.
 too_much = [promise for promise in usual if promise["kind"] != "min_lines"]
 too_much += [{"kind": "min_lines", "section": section["name"], "lines": 99} for section in sections[4 * SCALE :]]
