@@ -3,9 +3,10 @@
 ## Open questions
 
 - Should more cells of several lines be refused? The one rule in README.md stops any two stray
-  quotes, but more can pair up within a line. With three unused columns at the end, and `",","` for
-  three dittos on both Bob's row and Cy's, Cy's row is read as a note with too few commas to be
-  refused. That's against rule 17, but the ticket says that such notes are accepted, so they are.
+  quotes in the people's rows, but more can pair up within a line. With three unused columns at the
+  end, and `",","` for three dittos on both Bob's row and Cy's, Cy's row is read as a note with too
+  few commas to be refused. That's against rule 17, but the ticket says that such notes are
+  accepted, so they are.
 
 ## Rules that must always hold
 
@@ -49,8 +50,8 @@
 - Such a space counts as room for promises and for seats, and the policy still decides who's
   credited. Filling it never reorders lines alone, and roles never share a line.
 - Someone whose promise is in conflict is still offered a plain credit, ahead of the policy. After
-  all of those, so is the `other` of each comparison that's in conflict. Both kinds of offer go in the
-  order of their promises, and anyone who doesn't fit is passed over.
+  all of those, so is the `other` of each comparison that's in conflict. Both kinds of offer go in
+  the order of their promises, and anyone who doesn't fit is passed over.
 - When a promise of lines is in conflict, its section's people are offered credits, longest-serving
   first, until it has those lines or all have had their turn. That comes after kept promises and
   those plain credits, and ahead of the policy. Several such sections go in the order of their

@@ -39,8 +39,8 @@ is trimmed, inside or outside its quotes, though a line break outside them ends 
 nothing but white space and commas is skipped.
 
 Two stray quotes, such as those typed for "ditto", can turn someone's row into part of a cell. So a
-cell in any column, used or not, is bad input if it holds a line break and at least as many commas as
-there are between the header row's cells. The message names the line where its row begins. Other
+cell in any column, used or not, is bad input if it holds a line break and at least as many commas
+as there are between the header row's cells. The message names the line where its row begins. Other
 notes of several lines are accepted.
 
 For a list with no job titles, such as Special Thanks, give the section's exact name as the role.
@@ -96,19 +96,22 @@ not shown", which doesn't change the exit code.
 In the JSON, `schedule` has the stills in `opening` and `closing`. Blocks and logos are lines of
 `roll`, with their height as `size`, and `logos_not_shown` has the titles of the other logos.
 
-**In both files,** sections and roles are read in Unicode's composed form (NFC), so "Décor" is the same
-however its accent was typed. Ids, names and titles are left as they are. None of these may hold a
-control character, or U+200B, U+2028, U+2029, U+202A to U+202E, U+2060, U+2066 to U+2069 or U+FEFF.
-Other look-alikes still differ, such as a Latin and a Cyrillic "A", or a space and a no-break space.
+**In both files,** sections and roles are read in Unicode's composed form (NFC), so "Décor" is the
+same however its accent was typed. Ids, names and titles are left as they are. None of these may
+hold a control character, or U+200B, U+2028, U+2029, U+202A to U+202E, U+2060, U+2066 to U+2069 or
+U+FEFF. Other look-alikes still differ, such as a Latin and a Cyrillic "A", or a space and a
+no-break space.
 
 [NOTES.md](NOTES.md) has the finer rules.
 
 ## Limits
 
-- Four or more stray quotes can still hide a row, if some of them pair up within a line.
+- The rule about stray quotes doesn't catch them all. Four or more can still hide a row, if some of
+  them pair up within a line.
 - Widths aren't measured, so permit only as many columns as a section's names fit in.
 - The search for a way to keep a promise counts on later cards only, and tries every choice among up
-  to six that might help. A promise that needs some other later promise can lose to one that's listed between them.
+  to six that might help. A promise that needs some other later promise can lose to one that's
+  listed between them.
 - Lines alone never change places just to make room, since their order is billing. If you want them
   to, add a promise of order.
 - A section never takes fewer columns just to keep a promise of lines.
@@ -166,8 +169,8 @@ These are **proved** of `allocate`, for every plan and list of people. They're i
   on gaps, type or cards that are larger than they need be.
 
 Two more are proved of the step before the policy, `secure` in [src/secure.stet](src/secure.stet).
-When it ends, everyone who's named in a promise that had to give way has a credit, or wouldn't fit in
-their section's tightest columns. And a section whose promise of lines had to give way either has
+When it ends, everyone who's named in a promise that had to give way has a credit, or wouldn't fit
+in their section's tightest columns. And a section whose promise of lines had to give way either has
 those lines anyway, or has nobody left who'd fit. Who got that room, and that they keep it in the
 finished list, is only tested.
 
