@@ -1,7 +1,8 @@
 import ./credits { Credits, allocate }
 import ./plan { Plan, Section }
 import ./promise { Promise }
-import ./samples { before, card, first, outline, own_line, person, plan_of }
+import ./readouts { whole_roll }
+import ./samples { before, card, first, own_line, person, plan_of }
 
 // Art has a lead and three artists, and Fx has two artists. There's time for everyone.
 fn with_promises(take promises: List<Promise>) -> Credits {
@@ -35,8 +36,7 @@ test "first position moves both the name and its role" {
 
 test "a name can be promised a place ahead of a line alone" {
   credits = with_promises([own_line("a"), before("c", "a")])
-  expect outline(credits.schedule.roll.map(line => line.content))
-    == "ART / Lead: / l / Artist: / c b / a / FX / Artist: / x y"
+  expect whole_roll(credits) == "ART / Lead: / l / Artist: / c b / a / FX / Artist: / x y"
 }
 
 test "cards are reordered, whichever promise is listed first" {

@@ -1,12 +1,7 @@
 import ./plan { Section }
-import ./samples { outline, person, plan_of }
+import ./readouts { omitted, whole_roll }
+import ./samples { person, plan_of }
 import ./timing { FrameRate, Timing }
-
-fn Credits.outline(self) -> Text { outline(@schedule.roll.map(line => line.content)) }
-
-fn Credits.omitted(self) -> List<(Text, Obstacle)> {
-  @omissions.map(omission => (omission.person.id, omission.reason))
-}
 
 const art = Section { name: "Art" }
 
@@ -16,7 +11,7 @@ test "sections are in the plan's order, and names in the order that they were li
     person("b", "Story"),
     person("c", "Art", 50),
   ])
-  expect credits.outline() == "STORY / Artist: / b / ART / Artist: / a / c"
+  expect whole_roll(credits) == "STORY / Artist: / b / ART / Artist: / a / c"
   expect credits.schedule.frames == 170 and credits.omissions.is_empty()
 }
 
@@ -28,13 +23,13 @@ test "those with the fewest weeks are left out, and a tie goes to whoever was li
     person("d", "Art", 5),
   ]
   credits = allocate(plan_of(each(140, 149), [art]), people)
-  expect credits.outline() == "ART / Artist: / b / c"
-  expect credits.omitted() == [("d", :no_room), ("a", :no_room)]
+  expect whole_roll(credits) == "ART / Artist: / b / c"
+  expect omitted(credits) == [("d", :no_room), ("a", :no_room)]
 }
 
 test "someone who needs a heading is passed over for someone who only needs a line" {
   people = [person("a", "Art", 9), person("b", "Art", 5, "Lead"), person("c", "Art", 1)]
-  expect allocate(plan_of(140, [art]), people).omitted() == [("b", :no_room)]
+  expect omitted(allocate(plan_of(140, [art]), people)) == [("b", :no_room)]
 }
 
 test "a vendor's allowance holds however much time there is" {
@@ -43,13 +38,13 @@ test "a vendor's allowance holds however much time there is" {
     person("b", "Fx", 2),
     person("c", "Fx", 3),
   ])
-  expect credits.outline() == "FX / Artist: / b c"
-  expect credits.omitted() == [("a", :over_allowance)]
+  expect whole_roll(credits) == "FX / Artist: / b c"
+  expect omitted(credits) == [("a", :over_allowance)]
 }
 
 test "with too few frames for one line, everyone is on the omissions list" {
   credits = allocate(plan_of(each(0, 129), [art]), [person("a", "Art")])
-  expect credits.schedule.frames == 0 and credits.omitted() == [("a", :no_room)]
+  expect credits.schedule.frames == 0 and omitted(credits) == [("a", :no_room)]
 }
 
 test "the largest numbers don't overflow" {
@@ -64,7 +59,7 @@ test "the largest numbers don't overflow" {
   sections = [Section { name: "Art", columns: [1, most], allowance: most, name_size: most }]
   credits =
     allocate(Plan { timing, sections }, [person("a", "Art", most), person("b", "Art", most)])
-  expect credits.outline() == "ART / Artist: / a / b"
+  expect whole_roll(credits) == "ART / Artist: / a / b"
 }
 
 test "nobody at all makes empty credits" {

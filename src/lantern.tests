@@ -1,10 +1,10 @@
 // One small film with every kind of notice, run through the command in the default style.
 
-import json { Json }
+import json
 import server/scenarios { CommandResult, run_command }
 import ./credits { Credits }
 import ./main
-import ./samples { outline }
+import ./readouts { refused, short_of_time, without_headings }
 import ./schedule { Content }
 
 const header = "id,name,section,role,weeks\n"
@@ -59,12 +59,6 @@ fn Film.credits(self, exit_code: Int = 0) -> Credits {
   json.decode_strict<Credits>(run.stdout)
 }
 
-// The roll without its headings.
-fn Credits.lines(self) -> Text {
-  contents = @schedule.roll.map(line => line.content)
-  outline(contents.filter(content => content is not :section(_) | :role(_)))
-}
-
 fn Credits.top(self, title: Str) -> Int? {
   @schedule.roll.first_where(line => is_titled(line.content, title))?.top
 }
@@ -81,11 +75,6 @@ fn Credits.span(self, title: Str) -> (Int, Int)? {
 
 fn is_titled(content: Content, title: Str) -> Bool {
   content is :block(notice) | :logo(notice) and notice.title == title
-}
-
-fn Credits.short_of_time(self) -> Text {
-  expect @omissions.all(omitted => omitted.reason is :no_room)
-  @omissions.map(omitted => omitted.person.id).join(" ")
 }
 
 test "the report has each notice in its place" with scenarios {
@@ -141,33 +130,34 @@ test "spare time slows the roll, and the closing card follows it at once" with s
 
 test "one frame less costs a name, unless a section can tighten" with scenarios {
   short = Film { frames: 763 }.credits()
-  expect short.short_of_time() == "wu" and short.span("Studio") == (684, 756)
+  expect short_of_time(short) == "wu" and short.span("Studio") == (684, 756)
 
   sections = `{"name": "Story", "columns": [1, 2]}, {"name": "Lantern"}`
   tight = Film { frames: 763, sections }.credits()
-  expect tight.lines() == "bob cy / [Songs] / vi / wu / (Lamp) / [Legal]"
+  expect without_headings(tight) == "bob cy / [Songs] / vi / wu / (Lamp) / [Legal]"
   expect tight.top("Songs") == 238 and tight.span("Studio") == (684, 756)
 }
 
 test "a vendor and its logo are left out together" with scenarios {
-  expect Film { frames: 756 }.credits().lines() == "bob / cy / [Songs] / vi / (Lamp) / [Legal]"
+  expect without_headings(Film { frames: 756 }.credits())
+    == "bob / cy / [Songs] / vi / (Lamp) / [Legal]"
 
   credits = Film { frames: 755 }.credits()
-  expect credits.short_of_time() == "vi wu" and credits.logos_not_shown == ["Lamp"]
+  expect short_of_time(credits) == "vi wu" and credits.logos_not_shown == ["Lamp"]
   expect credits.top("Legal") == 636 and credits.span("Studio") == (599, 671)
 }
 
 test "a promised credit brings its logo" with scenarios {
   promises = card_for_ann + `, {"kind": "credit", "person": "vi"}`
   credits = Film { frames: 755, promises }.credits()
-  expect credits.lines() == "bob / [Songs] / vi / (Lamp) / [Legal]"
+  expect without_headings(credits) == "bob / [Songs] / vi / (Lamp) / [Legal]"
   expect credits.span("Studio") == (675, 747)
 }
 
 test "the compulsory notices can take all of the time, but no more" with scenarios {
   credits = Film { frames: 547 }.credits(exit_code: 1)
-  expect credits.short_of_time() == "ann bob cy vi wu"
-  expect credits.conflicts.map(conflict => (conflict.number, conflict.reason)) == [(1, :no_room)]
+  expect short_of_time(credits) == "ann bob cy vi wu"
+  expect refused(credits) == [(1, :no_room)]
   expect credits.span("Dedication") == (0, 48) and credits.span("Songs") == (64, 409)
   expect credits.span("Legal") == (155, 475) and credits.span("Studio") == (475, 547)
 
@@ -178,7 +168,7 @@ test "the compulsory notices can take all of the time, but no more" with scenari
 test "a promise of order moves a section with its notices" with scenarios {
   promises = card_for_ann + `, {"kind": "before", "person": "vi", "other": "bob"}`
   credits = Film { frames: 764, promises }.credits()
-  expect credits.lines() == "vi / wu / (Lamp) / bob / cy / [Songs] / [Legal]"
+  expect without_headings(credits) == "vi / wu / (Lamp) / bob / cy / [Songs] / [Legal]"
   expect (credits.top("Lamp"), credits.top("Songs"), credits.top("Legal")) == (272, 644, 1008)
 }
 
@@ -190,7 +180,7 @@ test "notices count toward no allowance or promise of lines" with scenarios {
     promises: `{"kind": "min_lines", "section": "Lantern", "lines": 1}`,
   }.credits()
 
-  expect credits.lines() == "[Songs] / vi / (Lamp) / [Legal]"
+  expect without_headings(credits) == "[Songs] / vi / (Lamp) / [Legal]"
   expect (credits.top("Songs"), credits.top("Lamp"), credits.top("Legal")) == (20, 514, 634)
   expect credits.schedule.pixels_per_frame == 3 and credits.span("Studio") == (686, 758)
   expect credits.shares[1].lines == 1
@@ -206,7 +196,7 @@ test "with time for only the cards, there's no roll" with scenarios {
   credits = Film { frames: 120, promises: "", notices: "{studio}, {lamp}, {dedication}" }.credits()
   expect credits.schedule.roll.is_empty() and credits.logos_not_shown == ["Lamp"]
   expect credits.span("Dedication") == (0, 48) and credits.span("Studio") == (48, 120)
-  expect credits.short_of_time() == "ann bob cy vi wu"
+  expect short_of_time(credits) == "ann bob cy vi wu"
 }
 
 test "a bad notice is refused, and the message says why" with scenarios {

@@ -1,10 +1,9 @@
 import ./credits { Credits, allocate }
-import ./obstacle { Obstacle }
 import ./plan { Label, Plan, Section }
 import ./promise { Promise }
+import ./readouts { refused, without_headings }
 import ./samples {
-  before, block, card, closing, credit, logo, min_lines, min_size, opening, outline, person,
-  plan_of,
+  before, block, card, closing, credit, logo, min_lines, min_size, opening, person, plan_of,
 }
 import ./schedule { Still }
 import ./timing { Count }
@@ -22,16 +21,6 @@ fn with_notices(
     person("x", "Fx", 2),
     person("y", "Fx", 1),
   ])
-}
-
-// The roll without its headings.
-fn Credits.lines(self) -> Text {
-  contents = @schedule.roll.map(line => line.content)
-  outline(contents.filter(content => content is not :section(_) | :role(_)))
-}
-
-fn Credits.refused(self) -> List<(Int, Obstacle)> {
-  @conflicts.map(conflict => (conflict.number, conflict.reason))
 }
 
 fn times(stills: [Still]) -> Text {
@@ -55,11 +44,11 @@ test "with no roll, closing cards follow the earlier cards" {
 
 test "opening and closing cards take their time ahead of the policy and the promises" {
   notices = [opening("A", 10), closing("Z", 20)]
-  expect with_notices(210, notices).lines() == "a / b / x / y"
-  expect with_notices(209, notices).lines() == "a / b / x"
-  expect with_notices(159, notices, [credit("y")]).refused() == [(1, :no_room)]
-  expect with_notices(79, notices, [card("a", 50)]).refused() == [(1, :no_room)]
-  expect with_notices(80, notices, [card("a", 50)]).refused() == []
+  expect without_headings(with_notices(210, notices)) == "a / b / x / y"
+  expect without_headings(with_notices(209, notices)) == "a / b / x"
+  expect refused(with_notices(159, notices, [credit("y")])) == [(1, :no_room)]
+  expect refused(with_notices(79, notices, [card("a", 50)])) == [(1, :no_room)]
+  expect refused(with_notices(80, notices, [card("a", 50)])) == []
 }
 
 test "a plan with too few frames for its cards is refused, with the least that they need" {
@@ -81,14 +70,14 @@ const blocks: List<Notice> = [
 ]
 
 test "blocks are after their section or at the end, as listed, and move with their section" {
-  expect with_notices(999, blocks).lines()
+  expect without_headings(with_notices(999, blocks))
     == "a / b / [Art 2] / [Art 1] / x / y / [Fx 1] / [End 2] / [End 1]"
-  expect with_notices(999, blocks, [before("y", "b")]).lines()
+  expect without_headings(with_notices(999, blocks, [before("y", "b")]))
     == "x / y / [Fx 1] / a / b / [Art 2] / [Art 1] / [End 2] / [End 1]"
 }
 
 test "a block whose section has nobody in the roll stands where it would have been" {
-  expect with_notices(180, blocks, [credit("x")]).lines()
+  expect without_headings(with_notices(180, blocks, [credit("x")]))
     == "[Art 2] / [Art 1] / x / [Fx 1] / [End 2] / [End 1]"
 }
 
@@ -101,8 +90,8 @@ test "a roll with only a block scrolls, even if it's taller than the screen" {
 
 test "a card that would crowd out a block is a conflict" {
   notices = [block("Legal", 10)]
-  expect with_notices(160, notices, [card("a", 50)]).refused() == []
-  expect with_notices(159, notices, [card("a", 50)]).refused() == [(1, :no_room)]
+  expect refused(with_notices(160, notices, [card("a", 50)])) == []
+  expect refused(with_notices(159, notices, [card("a", 50)])) == [(1, :no_room)]
 }
 
 test "the least frames include the time for the blocks to cross the screen" {
@@ -130,38 +119,38 @@ const logos: List<Notice> = [logo("Fx 2", 10, "Fx"), logo("Fx 1", 20, "Fx")]
 
 test "logos are under their section's names and ahead of its blocks, and move with it" {
   notices = [block("Song", 10, "Fx")] + logos
-  expect with_notices(999, notices).lines() == "a / b / x / y / (Fx 2) / (Fx 1) / [Song]"
-  expect with_notices(999, notices, [before("y", "b")]).lines()
+  expect without_headings(with_notices(999, notices)) == "a / b / x / y / (Fx 2) / (Fx 1) / [Song]"
+  expect without_headings(with_notices(999, notices, [before("y", "b")]))
     == "x / y / (Fx 2) / (Fx 1) / [Song] / a / b"
 }
 
 test "a section's first line needs room for all of its logos, and its second doesn't" {
-  expect with_notices(210, logos).lines() == "a / b / x / y / (Fx 2) / (Fx 1)"
-  expect with_notices(200, logos).lines() == "a / b / x / (Fx 2) / (Fx 1)"
+  expect without_headings(with_notices(210, logos)) == "a / b / x / y / (Fx 2) / (Fx 1)"
+  expect without_headings(with_notices(200, logos)) == "a / b / x / (Fx 2) / (Fx 1)"
   expect with_notices(200, logos).logos_not_shown.is_empty()
-  expect with_notices(199, logos).lines() == "a / b"
+  expect without_headings(with_notices(199, logos)) == "a / b"
   expect with_notices(199, logos).logos_not_shown == ["Fx 2", "Fx 1"]
 }
 
 test "a promised line needs room for the logos too" {
   promise = each(credit("y"), min_lines("Fx", 1))
-  expect with_notices(160, logos, [promise]).refused() == []
-  expect with_notices(159, logos, [promise]).refused() == [(1, :no_room)]
+  expect refused(with_notices(160, logos, [promise])) == []
+  expect refused(with_notices(159, logos, [promise])) == [(1, :no_room)]
 }
 
 test "a logo that isn't shown takes no room" {
   credits = with_notices(140, [logo("Huge", 1_000_000, "Art")])
-  expect credits.lines() == "x / y" and credits.logos_not_shown == ["Huge"]
+  expect without_headings(credits) == "x / y" and credits.logos_not_shown == ["Huge"]
 }
 
 test "a solo card doesn't bring its section's logos" {
   credits = with_notices(999, logos, [card("x"), card("y")])
-  expect credits.lines() == "a / b" and credits.logos_not_shown == ["Fx 2", "Fx 1"]
+  expect without_headings(credits) == "a / b" and credits.logos_not_shown == ["Fx 2", "Fx 1"]
 }
 
 // The card is longer than x's line and headings, but shorter than those and the logos.
 test "a promise is kept by a later card that saves its section's logos" {
   promises = [credit("a"), credit("x"), card("b", 40), card("x", 40)]
   credits = with_notices(170, logos, promises)
-  expect credits.lines() == "a" and credits.refused() == [(3, :no_room)]
+  expect without_headings(credits) == "a" and refused(credits) == [(3, :no_room)]
 }

@@ -1,6 +1,7 @@
 import ./plan { Section }
 import ./production { Production }
-import ./samples { outline, person, plan_of }
+import ./readouts { outline }
+import ./samples { person, plan_of }
 import ./typeset { typeset }
 
 // Art has three artists and a lead, and then a vendor has two artists and one line.

@@ -5,7 +5,6 @@
 import ./notice { Block, Logo, Notice, NoticeCard }
 import ./plan { Label, Person, Plan, Section, Style }
 import ./promise { Holder, MinLines, MinSize, Pair, Promise, SoloCard }
-import ./schedule { Content }
 import ./timing { Count, Positive, Timing }
 
 pub const style = Style {
@@ -69,17 +68,4 @@ pub fn block(take title: Label, pixels: Positive, take after: Label? = none) -> 
 
 pub fn logo(take title: Label, pixels: Positive, take section: Label) -> Notice {
   :logo(Logo { title, height: pixels - style.notice_gap, section })
-}
-
-// A roll in brief, such as "ART / Artist: / a b / c".
-pub fn outline(contents: [Content]) -> Text { contents.map(outline_of_line).join(" / ") }
-
-fn outline_of_line(content: Content) -> Text {
-  match content {
-    :section(heading) => heading.title.upper_ascii()
-    :role(heading) => "{heading.title}:"
-    :names(row) => row.names.map(name => name.id).join(" ")
-    :block(notice) => "[{notice.title}]"
-    :logo(notice) => "({notice.title})"
-  }
 }

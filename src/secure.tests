@@ -1,10 +1,10 @@
 import random
 import ./credits { Credits, allocate }
-import ./obstacle { Obstacle }
 import ./plan { Label, Person, Plan, Section, Style }
 import ./promise { Promise }
+import ./readouts { name_rows, refused, solo_cards, whole_roll }
 import ./samples {
-  as_large_as, before, card, credit, first, min_lines, min_size, outline, own_line, person, plan_of,
+  as_large_as, before, card, credit, first, min_lines, min_size, own_line, person, plan_of,
 }
 import ./timing { Count, Timing }
 
@@ -21,65 +21,53 @@ fn with_promises(frames: Count, take promises: List<Promise>) -> Credits {
   ])
 }
 
-fn Credits.rows(self) -> Text {
-  outline(@schedule.roll.map(line => line.content).filter(content => content is :names(_)))
-}
-
-fn Credits.cards(self) -> List<(Text, Int)> {
-  @schedule.cards.map(each => (each.name.id, each.end - each.start))
-}
-
 fn Credits.sizes(self) -> Text {
   @schedule.names().map(name => "{name.id}={name.size}").join(" ")
 }
 
-fn Credits.refused(self) -> List<(Int, Obstacle)> {
-  @conflicts.map(conflict => (conflict.number, conflict.reason))
-}
-
 test "a promised credit comes before longer service" {
   credits = with_promises(160, [credit("d"), credit("y")])
-  expect credits.rows() == "a d / y" and credits.conflicts.is_empty()
+  expect name_rows(credits) == "a d / y" and credits.conflicts.is_empty()
 }
 
 test "cards are in the order of their promises, and take time from the roll" {
   credits = with_promises(229, [card("d", 20), card("a", 30), card("d", 60), own_line("a")])
-  expect credits.cards() == [("d", 60), ("a", 30)]
-  expect credits.rows() == "b c" and credits.conflicts.is_empty()
+  expect solo_cards(credits) == [("d", 60), ("a", 30)]
+  expect name_rows(credits) == "b c" and credits.conflicts.is_empty()
 }
 
 test "a line alone heads its role" {
-  expect with_promises(999, [own_line("c")]).rows() == "c / a b / d / x"
+  expect name_rows(with_promises(999, [own_line("c")])) == "c / a b / d / x"
 }
 
 test "of two promises that don't both fit, the later is the conflict" {
   credits = with_promises(100, [card("a", 60), card("b", 60), card("c", 40)])
-  expect credits.cards() == [("a", 60), ("c", 40)] and credits.refused() == [(2, :no_room)]
+  expect solo_cards(credits) == [("a", 60), ("c", 40)] and refused(credits) == [(2, :no_room)]
 }
 
 test "a promise doesn't stretch an allowance" {
   credits = with_promises(999, [credit("y"), credit("x")])
-  expect credits.rows() == "a b / c d / y" and credits.refused() == [(2, :over_allowance)]
+  expect name_rows(credits) == "a b / c d / y" and refused(credits) == [(2, :over_allowance)]
 }
 
 test "someone whose card is refused still gets a credit ahead of the policy" {
   credits = with_promises(130, [card("y", 131)])
-  expect credits.rows() == "y" and credits.refused() == [(1, :no_room)]
+  expect name_rows(credits) == "y" and refused(credits) == [(1, :no_room)]
 }
 
 test "a card frees a line for an earlier promise, ahead of a later one" {
   credits = with_promises(180, [credit("x"), credit("y"), card("x", 50), card("a", 50)])
-  expect credits.rows() == "y" and credits.refused() == [(4, :no_room)]
+  expect name_rows(credits) == "y" and refused(credits) == [(4, :no_room)]
 }
 
 test "promises that only fit all together are all kept" {
   credits = with_promises(130, [credit("a"), credit("b"), card("a"), card("b")])
-  expect credits.cards() == [("a", 50), ("b", 50)] and credits.conflicts.is_empty()
+  expect solo_cards(credits) == [("a", 50), ("b", 50)] and credits.conflicts.is_empty()
 }
 
 test "larger type takes a line alone, and type that's large enough stays as it is" {
   credits = with_promises(999, [min_size("b", 12), min_size("c", 8), min_size("d", 3)])
-  expect credits.rows() == "b / a c / d / x" and credits.sizes() == "b=12 a=8 c=8 d=8 x=8"
+  expect name_rows(credits) == "b / a c / d / x" and credits.sizes() == "b=12 a=8 c=8 d=8 x=8"
 }
 
 test "size follows a chain of promises back to a card" {
@@ -94,27 +82,27 @@ test "two people who are promised each other's size are equal" {
 
 test "one person's larger type is refused if there's no room for the other to match it" {
   credits = with_promises(163, [as_large_as("d", "c"), min_size("c", 20)])
-  expect credits.refused() == [(2, :no_room)] and credits.sizes() == "a=8 b=8 c=8 d=8"
+  expect refused(credits) == [(2, :no_room)] and credits.sizes() == "a=8 b=8 c=8 d=8"
 }
 
 test "type can fill the screen, but no more" {
   credits = with_promises(999, [min_size("a", 101), min_size("b", 100)])
-  expect credits.refused() == [(1, :taller_than_screen)]
+  expect refused(credits) == [(1, :taller_than_screen)]
 }
 
 test "promised lines go to a section's longest-serving, ahead of the policy" {
-  expect with_promises(160, []).rows() == "a b / c d"
-  expect with_promises(160, [min_lines("Fx", 1)]).rows() == "a b / x"
-  expect with_promises(160, [min_lines("Fx", 1), credit("y")]).rows() == "a b / y"
+  expect name_rows(with_promises(160, [])) == "a b / c d"
+  expect name_rows(with_promises(160, [min_lines("Fx", 1)])) == "a b / x"
+  expect name_rows(with_promises(160, [min_lines("Fx", 1), credit("y")])) == "a b / y"
 }
 
 test "promised lines aren't needed once everyone in the section is credited" {
   expect with_promises(140, [min_lines("Art", 9)]).conflicts.is_empty()
-  expect with_promises(139, [min_lines("Art", 9)]).refused() == [(1, :no_room)]
+  expect refused(with_promises(139, [min_lines("Art", 9)])) == [(1, :no_room)]
 }
 
 test "promised lines can't exceed an allowance" {
-  expect with_promises(999, [min_lines("Fx", 2)]).refused() == [(1, :over_allowance)]
+  expect refused(with_promises(999, [min_lines("Fx", 2)])) == [(1, :over_allowance)]
 }
 
 // The lead has the most weeks, but shares a role with nobody.
@@ -128,10 +116,10 @@ fn with_two_roles(frames: Count, take promises: List<Promise>) -> Credits {
 }
 
 test "promised lines are filled from fewer roles if that's the only way that they fit" {
-  expect with_two_roles(150, [min_lines("Fx", 2)]).rows() == "l / x y"
+  expect name_rows(with_two_roles(150, [min_lines("Fx", 2)])) == "l / x y"
 
   credits = with_two_roles(149, [min_lines("Fx", 2)])
-  expect credits.rows() == "x y / z" and credits.conflicts.is_empty()
+  expect name_rows(credits) == "x y / z" and credits.conflicts.is_empty()
 }
 
 test "a section's promised lines go by weeks, even if another section's can't" {
@@ -152,24 +140,24 @@ test "a section's promised lines go by weeks, even if another section's can't" {
   sections = [Section { name: "Fx", allowance: 2 }, Section { name: "Art", allowance: 3 }]
   credits = allocate(Plan { ..plan_of(200, sections), promises }, people)
   rows = if is_art_first { "x / y / a / b / lead a" } else { "s / x / a / b / c" }
-  expect credits.rows() == rows and credits.conflicts.is_empty()
+  expect name_rows(credits) == rows and credits.conflicts.is_empty()
 }
 
 test "a refused promise is kept if later ones clear the way for it" {
   promises: List<Promise> = [min_lines("Fx", 3), own_line("x"), own_line("y"), card("l", 999)]
   credits = with_two_roles(150, promises)
-  expect credits.rows() == "x / y / z" and credits.refused() == [(4, :no_room)]
+  expect name_rows(credits) == "x / y / z" and refused(credits) == [(4, :no_room)]
 }
 
 test "a promise that needs a later card is ahead of the promises between them" {
   credits = with_promises(180, [credit("x"), credit("y"), card("a", 50), card("x", 50)])
-  expect credits.cards() == [("x", 50)] and credits.rows() == "y"
-  expect credits.refused() == [(3, :no_room)]
+  expect solo_cards(credits) == [("x", 50)] and name_rows(credits) == "y"
+  expect refused(credits) == [(3, :no_room)]
 }
 
 test "a card that has to follow a later card doesn't give way to a later promise of order" {
   credits = with_promises(999, [before("a", "b"), card("b"), before("c", "b"), card("a")])
-  expect credits.cards() == [("a", 50), ("b", 50)]
+  expect solo_cards(credits) == [("a", 50), ("b", 50)]
   expect credits.conflicts.map(conflict => (conflict.number, conflict.rivals)) == [(3, [2])]
 }
 
@@ -186,8 +174,8 @@ test "two cards that need each other aren't lost to an unrelated conflict" {
   sections = [Section { name: "Fx", columns: [3], allowance: 1 }, Section { name: "Art" }]
   people = [person("a", "Fx"), person("b", "Fx"), person("c", "Fx"), person("z", "Art")]
   credits = allocate(Plan { ..plan_of(999, sections), promises }, people)
-  expect credits.cards() == [("a", 50), ("b", 50)]
-  expect credits.refused() == [(6, :taller_than_screen)]
+  expect solo_cards(credits) == [("a", 50), ("b", 50)]
+  expect refused(credits) == [(6, :taller_than_screen)]
 }
 
 type Allowance = Count where it <= 4
@@ -245,26 +233,26 @@ fn story_and_lantern(frames: Count, allowance: Count?, later: [Promise] = []) ->
 
 test "a vendor that's promised more than its allowance still gets its allowance" {
   credits = story_and_lantern(375, allowance: 2)
-  expect credits.rows() == "Ann / Bob / Vi / Wu" and credits.schedule.frames == 374
-  expect credits.refused() == [(1, :over_allowance)]
+  expect name_rows(credits) == "Ann / Bob / Vi / Wu" and credits.schedule.frames == 374
+  expect refused(credits) == [(1, :over_allowance)]
 }
 
 test "a vendor that's promised more than there's time for gets the time that there is" {
   credits = story_and_lantern(330, allowance: none)
-  expect credits.rows() == "Vi / Wu" and credits.schedule.frames == 322
-  expect credits.refused() == [(1, :no_room)]
+  expect name_rows(credits) == "Vi / Wu" and credits.schedule.frames == 322
+  expect refused(credits) == [(1, :no_room)]
 }
 
 test "someone whose own promise is in conflict comes before lines that are" {
   credits = story_and_lantern(365, allowance: 2, later: [min_size("Ed", 2000)])
-  expect credits.rows() == "Ed / Vi" and credits.schedule.frames == 357
-  expect credits.refused() == [(1, :over_allowance), (2, :taller_than_screen)]
+  expect name_rows(credits) == "Ed / Vi" and credits.schedule.frames == 357
+  expect refused(credits) == [(1, :over_allowance), (2, :taller_than_screen)]
 }
 
 test "sections whose lines are in conflict go in the order of their promises" {
   (art, fx) = (min_lines("Art", 2), min_lines("Fx", 2))
-  expect with_promises(139, [art, fx]).rows() == "a b"
-  expect with_promises(139, [fx, art]).rows() == "x"
+  expect name_rows(with_promises(139, [art, fx])) == "a b"
+  expect name_rows(with_promises(139, [fx, art])) == "x"
 }
 
 test "lines in conflict pass over someone whose heading doesn't fit" {
@@ -278,7 +266,7 @@ test "lines in conflict pass over someone whose heading doesn't fit" {
     person("y", "Fx", 1),
     person("z", "Fx", 1),
   ])
-  expect credits.rows() == "a / x / y" and credits.refused() == [(2, :no_room)]
+  expect name_rows(credits) == "a / x / y" and refused(credits) == [(2, :no_room)]
 }
 
 // The longest-serving have roles of their own. Each id ends with `mark`.
@@ -302,7 +290,7 @@ test "promised lines go by weeks as far as there's time for the headings" {
     (353, "Sue / Pat / Ann", 353),
   ] {
     credits = in_default_style(frames, [lantern], [min_lines("Lantern", 3)], crew("Lantern"))
-    expect credits.rows() == rows and credits.schedule.frames == used
+    expect name_rows(credits) == rows and credits.schedule.frames == used
     expect credits.conflicts.is_empty()
   }
 }
@@ -316,7 +304,7 @@ test "the next in weeks is tried when someone's heading would cost a promised li
   ])
 
   credits = in_default_style(331, [lantern], [min_lines("Lantern", 3)], people)
-  expect credits.rows() == "Pat / Quin / Ray" and credits.schedule.frames == 331
+  expect name_rows(credits) == "Pat / Quin / Ray" and credits.schedule.frames == 331
   expect credits.conflicts.is_empty()
 }
 
@@ -327,7 +315,7 @@ test "the earliest promise of lines has first choice of the time for headings" {
     [min_lines("Kite", 3), min_lines("Lantern", 3)],
     crew("Lantern") + crew("Kite", " K"),
   )
-  expect credits.rows() == "Sue / Ann / Bob / Sue K / Pat K / Ann K"
+  expect name_rows(credits) == "Sue / Ann / Bob / Sue K / Pat K / Ann K"
   expect credits.schedule.frames == 424 and credits.conflicts.is_empty()
 }
 
@@ -336,7 +324,7 @@ fn fx_roll(frames: Count, roles: [Label], take promises: List<Promise>) -> Text 
   people = List.filled_by(roles.size, n => person("p{n}", "Fx", 9 - n, roles[n]))
   credits = allocate(Plan { ..plan_of(frames, [Section { name: "Fx" }]), promises }, people)
   expect credits.conflicts.is_empty()
-  outline(credits.schedule.roll.map(line => line.content))
+  whole_roll(credits)
 }
 
 test "promised lines come from a role without a heading, if a larger one's doesn't fit" {
@@ -360,7 +348,7 @@ test "a later card keeps a promise by saving two role headings, ahead of a promi
   plan.promises = [credit("x"), credit("l"), card("y", 60), card("l", 70)]
   people = [person("l", "Fx", 1, "Lead"), person("x", "Fx", 1, "Fx"), person("y", "Fx")]
   credits = allocate(plan, people)
-  expect credits.cards() == [("l", 70)] and credits.refused() == [(3, :no_room)]
+  expect solo_cards(credits) == [("l", 70)] and refused(credits) == [(3, :no_room)]
 }
 
 test "a later card keeps a promise by letting a name move up, ahead of a promise in between" {
@@ -381,8 +369,8 @@ test "a later card keeps a promise by letting a name move up, ahead of a promise
 
   ids: List<Label> = ["Ann", "Bob", "Cy", "Di"]
   credits = allocate(plan, ids.map(id => person(id, "Cast", 9, "Voice")))
-  expect credits.refused() == [(5, :out_of_order)]
-  expect credits.cards() == [("Cy", 72)] and credits.rows() == "Ann Di / Bob"
+  expect refused(credits) == [(5, :out_of_order)]
+  expect solo_cards(credits) == [("Cy", 72)] and name_rows(credits) == "Ann Di / Bob"
   expect credits.schedule.frames == 451
 }
 
@@ -404,7 +392,7 @@ test "a later card keeps a promise within another section's allowance" {
   sections = [Section { name: "Art", columns: [2], allowance: 5 }, Section { name: "Fx" }]
   people = ids.map(id => person(id, "Art")) + [person("star", "Fx")]
   credits = allocate(Plan { ..plan_of(999, sections), promises }, people)
-  expect credits.rows() == "C / b a / B / x / A" and credits.refused() == [(9, :out_of_order)]
+  expect name_rows(credits) == "C / b a / B / x / A" and refused(credits) == [(9, :out_of_order)]
 }
 
 // Matching the star's card takes a line each, so Art can do without its other roles.
@@ -418,7 +406,7 @@ test "a later card keeps a promise of lines under fewer headings" {
   var people = ids.map(id => person(id, "Art")) + [person("star", "Fx")]
   for n in 0..3 { people.push(person("extra {n}", "Art", role: "Role {n}")) }
   credits = allocate(plan, people)
-  expect credits.rows() == "a / b / c / d" and credits.refused() == [(6, :out_of_order)]
+  expect name_rows(credits) == "a / b / c / d" and refused(credits) == [(6, :out_of_order)]
 }
 
 // The star's card might reorder Fx, but only takes the time that the other cards need.
@@ -430,7 +418,7 @@ test "a card that's unlikely to help doesn't use up the tries of those that do" 
 
   sections = [Section { name: "Fx", allowance: 2 }, Section { name: "Art" }]
   plan = Plan { ..plan_of(670, sections), promises }
-  expect allocate(plan, people + [person("star", "Art")]).refused() == [(13, :no_room)]
+  expect refused(allocate(plan, people + [person("star", "Art")])) == [(13, :no_room)]
 }
 
 // Ann's role has to come first, so Cy can't be before Bob.
@@ -446,23 +434,23 @@ fn leads_and_artists(frames: Count, later: [Promise] = []) -> Credits {
 
 test "both people in a comparison that's in conflict come before the policy, if they fit" {
   credits = leads_and_artists(342)
-  expect credits.rows() == "Ann / Bob / Cy" and credits.schedule.frames == 342
-  expect credits.refused() == [(2, :out_of_order)]
+  expect name_rows(credits) == "Ann / Bob / Cy" and credits.schedule.frames == 342
+  expect refused(credits) == [(2, :out_of_order)]
 
   shorter = leads_and_artists(341)
-  expect shorter.rows() == "Ann / Cy" and shorter.schedule.frames == 333
+  expect name_rows(shorter) == "Ann / Cy" and shorter.schedule.frames == 333
 }
 
 test "a comparison's other person comes after the holder of a later conflict" {
   credits = leads_and_artists(342, [min_size("Di", 2000)])
-  expect credits.rows() == "Ann / Cy / Di"
-  expect credits.refused() == [(2, :out_of_order), (3, :taller_than_screen)]
+  expect name_rows(credits) == "Ann / Cy / Di"
+  expect refused(credits) == [(2, :out_of_order), (3, :taller_than_screen)]
 }
 
 test "a comparison's other person comes before lines that are in conflict" {
   credits = leads_and_artists(342, [min_lines("Story", 4)])
-  expect credits.rows() == "Ann / Bob / Cy"
-  expect credits.refused() == [(2, :out_of_order), (3, :no_room)]
+  expect name_rows(credits) == "Ann / Bob / Cy"
+  expect refused(credits) == [(2, :out_of_order), (3, :no_room)]
 }
 
 test "the other people in comparisons go in the order of their promises" {
@@ -472,5 +460,6 @@ test "the other people in comparisons go in the order of their promises" {
   promises: List<Promise> = [as_large_as("a", earlier), as_large_as("a", later)]
   people = [person("a", "Art"), person("b", "Art", 9), person("x", "Fx"), person("y", "Fx")]
   credits = allocate(Plan { ..plan_of(172, sections), promises }, people)
-  expect credits.rows() == "a / {earlier}" and credits.refused() == [(1, :no_room), (2, :no_room)]
+  expect name_rows(credits) == "a / {earlier}"
+    and refused(credits) == [(1, :no_room), (2, :no_room)]
 }

@@ -1,8 +1,8 @@
 import ./credits { Credits, allocate }
-import ./obstacle { Obstacle }
 import ./plan { Label, Layouts, Plan, Section }
 import ./promise { Promise }
-import ./samples { before, credit, first, min_lines, min_size, outline, own_line, person, plan_of }
+import ./readouts { name_rows, omitted, refused }
+import ./samples { before, credit, first, min_lines, min_size, own_line, person, plan_of }
 import ./timing { Count, Positive, Timing }
 
 // A vendor with five people, in the default style.
@@ -28,59 +28,47 @@ fn lantern(
   ])
 }
 
-fn Credits.rows(self) -> Text {
-  outline(@schedule.roll.map(line => line.content).filter(content => content is :names(_)))
-}
-
-fn Credits.omitted(self) -> List<(Text, Obstacle)> {
-  @omissions.map(omission => (omission.person.id, omission.reason))
-}
-
-fn Credits.refused(self) -> List<(Int, Obstacle)> {
-  @conflicts.map(conflict => (conflict.number, conflict.reason))
-}
-
 test "spaces ahead of a line alone are filled when the allowance is used up" {
   credits = lantern([first("Ann"), own_line("Bob")], allowance: 2)
-  expect credits.rows() == "Ann Cy Di / Bob" and credits.conflicts.is_empty()
-  expect credits.omitted() == [("Ed", :over_allowance)]
+  expect name_rows(credits) == "Ann Cy Di / Bob" and credits.conflicts.is_empty()
+  expect omitted(credits) == [("Ed", :over_allowance)]
 }
 
 test "spaces ahead of a line alone are filled when time runs short" {
   credits = lantern([before("Ann", "Bob"), own_line("Bob")], frames: 322)
-  expect credits.rows() == "Ann Cy Di / Bob" and credits.conflicts.is_empty()
+  expect name_rows(credits) == "Ann Cy Di / Bob" and credits.conflicts.is_empty()
   expect credits.schedule.frames == 322 and credits.schedule.pixels_per_frame == 4
-  expect credits.omitted() == [("Ed", :no_room)]
+  expect omitted(credits) == [("Ed", :no_room)]
 }
 
 test "a space is room for a promised credit" {
   credits = lantern([own_line("Bob"), credit("Ed"), first("Ann")], allowance: 2)
-  expect credits.rows() == "Ann Cy Ed / Bob" and credits.conflicts.is_empty()
-  expect credits.omitted() == [("Di", :over_allowance)]
+  expect name_rows(credits) == "Ann Cy Ed / Bob" and credits.conflicts.is_empty()
+  expect omitted(credits) == [("Di", :over_allowance)]
 }
 
 test "someone who has to follow the line alone is passed over" {
   credits = lantern([own_line("Bob"), before("Ann", "Bob"), before("Bob", "Cy")])
-  expect credits.rows() == "Ann Di Ed / Bob / Cy"
+  expect name_rows(credits) == "Ann Di Ed / Bob / Cy"
   expect credits.conflicts.is_empty() and credits.omissions.is_empty()
 }
 
 test "a promise that's in conflict keeps nobody from a space" {
   credits = lantern([own_line("Bob"), before("Ann", "Bob"), before("Bob", "Cy")], allowance: 2)
-  expect credits.rows() == "Ann Cy Di / Bob" and credits.refused() == [(3, :over_allowance)]
-  expect credits.omitted() == [("Ed", :over_allowance)]
+  expect name_rows(credits) == "Ann Cy Di / Bob" and refused(credits) == [(3, :over_allowance)]
+  expect omitted(credits) == [("Ed", :over_allowance)]
 }
 
 test "spaces ahead of larger type are filled, in a loose layout and with time to spare" {
   credits = lantern([first("Ann"), min_size("Bob", 48)], columns: [2, 3])
-  expect credits.rows() == "Ann Cy / Bob / Di Ed" and credits.shares[0].columns == 2
+  expect name_rows(credits) == "Ann Cy / Bob / Di Ed" and credits.shares[0].columns == 2
   expect credits.conflicts.is_empty() and credits.omissions.is_empty()
 }
 
 test "a space doesn't go to another role" {
   credits = lantern([first("Ann"), own_line("Bob")], allowance: 2, role_of_di: "Coordinator")
-  expect credits.rows() == "Ann Cy Ed / Bob" and credits.conflicts.is_empty()
-  expect credits.omitted() == [("Di", :over_allowance)]
+  expect name_rows(credits) == "Ann Cy Ed / Bob" and credits.conflicts.is_empty()
+  expect omitted(credits) == [("Di", :over_allowance)]
 }
 
 test "filling a space saves the line between two lines alone" {
@@ -88,7 +76,7 @@ test "filling a space saves the line between two lines alone" {
     [own_line("Bob"), own_line("Di"), before("Ann", "Bob"), before("Cy", "Di")],
     allowance: 3,
   )
-  expect credits.rows() == "Ann Cy Ed / Bob / Di"
+  expect name_rows(credits) == "Ann Cy Ed / Bob / Di"
   expect credits.conflicts.is_empty() and credits.omissions.is_empty()
 }
 
@@ -110,7 +98,7 @@ fn with_promised_lines(frames: Count, lines: Positive, roles: [Label]) -> Credit
 
 test "promised lines go to more people, when filling spaces has saved some" {
   credits = with_promised_lines(190, 5, ["x", "y", "z"])
-  expect credits.rows() == "a c e / b / d / x / y" and credits.conflicts.is_empty()
+  expect name_rows(credits) == "a c e / b / d / x / y" and credits.conflicts.is_empty()
 }
 
 test "a name is passed over if nobody else fits in the promised line that it would give up" {
@@ -120,19 +108,19 @@ test "a name is passed over if nobody else fits in the promised line that it wou
     (180, 5, "a c / b / d / e / x"),
   ] {
     credits = with_promised_lines(frames, lines, ["x", "y", "z"])
-    expect credits.rows() == rows and credits.conflicts.is_empty()
+    expect name_rows(credits) == rows and credits.conflicts.is_empty()
     expect credits.omissions.all(omission => omission.reason is :no_room)
   }
 }
 
 test "nobody is passed over for promised lines once the whole section fits" {
   credits = with_promised_lines(170, 5, ["x"])
-  expect credits.rows() == "a c e / b / d / x" and credits.conflicts.is_empty()
+  expect name_rows(credits) == "a c e / b / d / x" and credits.conflicts.is_empty()
 }
 
 test "nobody is passed over for promised lines that are in conflict" {
   credits = with_promised_lines(169, 5, ["x", "y"])
-  expect credits.rows() == "a c e / b / d" and credits.refused() == [(5, :no_room)]
+  expect name_rows(credits) == "a c e / b / d" and refused(credits) == [(5, :no_room)]
 }
 
 test "lines held for one promise are given up when another needs the whole section credited" {
@@ -149,5 +137,5 @@ test "lines held for one promise are given up when another needs the whole secti
 
   plan = Plan { ..plan_of(200, [Section { name: "Fx", columns: [4] }]), promises }
   credits = allocate(plan, people)
-  expect credits.rows() == "a c e g / b / d / f / x / y" and credits.refused() == [(9, :no_room)]
+  expect name_rows(credits) == "a c e g / b / d / f / x / y" and refused(credits) == [(9, :no_room)]
 }

@@ -1,11 +1,11 @@
 // One small film with a role that has its section's name, run through the command in the default
 // style.
 
-import json { Json }
+import json
 import server/scenarios { CommandResult, run_command }
 import ./credits { Credits }
 import ./main
-import ./samples { outline }
+import ./readouts { refused, short_of_time, whole_roll }
 
 const story = "id,name,section,role,weeks\nann,Ann,Story,Artist,90\nbob,Bob,Story,Artist,80\n"
 const story_lines = "STORY / Artist: / ann / bob"
@@ -46,8 +46,6 @@ fn Film.credits(self, exit_code: Int = 0) -> Credits {
   json.decode_strict<Credits>(run.stdout)
 }
 
-fn Credits.lines(self) -> Text { outline(@schedule.roll.map(line => line.content)) }
-
 fn Credits.last_tops(self, count: Size) -> List<Int> {
   @schedule.roll.last_items(count).map(line => line.top)
 }
@@ -57,14 +55,9 @@ fn Credits.last_span(self) -> (Int, Int)? {
   @schedule.roll.last().map(line => (line.start, line.end))
 }
 
-fn Credits.short_of_time(self) -> Text {
-  expect @omissions.all(omitted => omitted.reason is :no_room)
-  @omissions.map(omitted => omitted.person.id).join(" ")
-}
-
 test "a role with its section's name has no heading, and its names move up" with scenarios {
   credits = Film { frames: 363 }.credits()
-  expect credits.lines() == "{story_lines} / THANKS / vi / wu"
+  expect whole_roll(credits) == "{story_lines} / THANKS / vi / wu"
   expect credits.schedule.pixels_per_frame == 4 and credits.schedule.frames == 363
   expect credits.last_tops(3) == [272, 314, 348] and credits.last_span() == (87, 363)
   expect credits.schedule.names().map(name => name.role) == ["Artist", "Artist", "Thanks", "Thanks"]
@@ -78,18 +71,18 @@ test "the report has no line for the heading, and gives the role of those left o
 
 test "the role's first name needs room for only the section's heading" with scenarios {
   credits = Film { frames: each(362, 355) }.credits()
-  expect credits.short_of_time() == "wu" and credits.schedule.frames == 355
+  expect short_of_time(credits) == "wu" and credits.schedule.frames == 355
 
   shorter = Film { frames: 354 }.credits()
-  expect shorter.short_of_time() == "vi wu"
-  expect shorter.lines() == story_lines and shorter.schedule.frames == 322
+  expect short_of_time(shorter) == "vi wu"
+  expect whole_roll(shorter) == story_lines and shorter.schedule.frames == 322
 }
 
 test "the room that's saved spares a section from tightening" with scenarios {
   expect Film { frames: 363, columns: "1, 2" }.credits().shares[1].columns == 1
 
   credits = Film { frames: 362, columns: "1, 2" }.credits()
-  expect credits.lines() == "{story_lines} / THANKS / vi wu" and credits.schedule.frames == 355
+  expect whole_roll(credits) == "{story_lines} / THANKS / vi wu" and credits.schedule.frames == 355
 }
 
 test "the room that's saved slows the roll" with scenarios {
@@ -99,24 +92,24 @@ test "the room that's saved slows the roll" with scenarios {
 
 test "the room that's saved keeps a promise" with scenarios {
   promises = `{"kind": "min_lines", "section": "Thanks", "lines": 2}`
-  expect Film { frames: 311, promises }.credits().lines() == "THANKS / vi / wu"
+  expect whole_roll(Film { frames: 311, promises }.credits()) == "THANKS / vi / wu"
 
   credits = Film { frames: 310, promises }.credits(exit_code: 1)
-  expect credits.conflicts.map(conflict => (conflict.number, conflict.reason)) == [(1, :no_room)]
-  expect credits.lines() == "THANKS / vi" and credits.schedule.frames == 303
+  expect refused(credits) == [(1, :no_room)]
+  expect whole_roll(credits) == "THANKS / vi" and credits.schedule.frames == 303
 }
 
 test "a later role keeps its heading" with scenarios {
   credits = Film { frames: 383, thanked: vi_and_wu() + xi }.credits()
-  expect credits.lines() == "{story_lines} / THANKS / vi / wu / Consultant: / xi"
+  expect whole_roll(credits) == "{story_lines} / THANKS / vi / wu / Consultant: / xi"
   expect credits.last_tops(2) == [396, 426]
 }
 
 test "a role in another case, or with another section's name, keeps its heading" with scenarios {
   role = each("thanks", "Story")
-  expect Film { frames: 374, thanked: vi_and_wu(role) }.credits().lines()
+  expect whole_roll(Film { frames: 374, thanked: vi_and_wu(role) }.credits())
     == "{story_lines} / THANKS / {role}: / vi / wu"
-  expect Film { frames: 373, thanked: vi_and_wu(role) }.credits().short_of_time() == "wu"
+  expect short_of_time(Film { frames: 373, thanked: vi_and_wu(role) }.credits()) == "wu"
 }
 
 test "a solo card still gives the role, and a logo moves up with the names" with scenarios {
@@ -129,7 +122,7 @@ test "a solo card still gives the role, and a logo moves up with the names" with
   credits = film.credits()
   expect credits.schedule.cards.map(card => (card.start, card.end)) == [(0, 72)]
   expect film.run().stdout.contains("[card] Thanks: Vi\n")
-  expect credits.lines() == "{story_lines} / THANKS / wu / (Lamp)"
+  expect whole_roll(credits) == "{story_lines} / THANKS / wu / (Lamp)"
   expect credits.last_tops(2) == [314, 402] and credits.last_span() == (172, 468)
 }
 
@@ -147,15 +140,17 @@ test "below another role's names, the heading stays and takes its room" with sce
       promises: `{"kind": "first_in_section", "person": "xi"}`,
     },
   )
-  expect film.credits().lines() == "{story_lines} / THANKS / Consultant: / xi / Thanks: / vi / wu"
+  expect whole_roll(film.credits())
+    == "{story_lines} / THANKS / Consultant: / xi / Thanks: / vi / wu"
   expect film.credits().schedule.frames == 394
 }
 
 test "an earlier role with nobody in the roll doesn't bring the heading back" with scenarios {
   thanked = xi + vi_and_wu()
   credits = Film { frames: each(363, 393), thanked }.credits()
-  expect credits.lines() == "{story_lines} / THANKS / vi / wu" and credits.short_of_time() == "xi"
+  expect whole_roll(credits) == "{story_lines} / THANKS / vi / wu"
+    and short_of_time(credits) == "xi"
 
   promises = `{"kind": "solo_card", "person": "xi"}`
-  expect Film { frames: 435, thanked, promises }.credits().lines() == credits.lines()
+  expect whole_roll(Film { frames: 435, thanked, promises }.credits()) == whole_roll(credits)
 }

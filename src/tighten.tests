@@ -1,7 +1,8 @@
 import random
 import ./credits { allocate }
 import ./plan { Person, Section }
-import ./samples { outline, person, plan_of }
+import ./readouts { name_rows }
+import ./samples { person, plan_of }
 import ./timing { Count, Positive }
 
 // Story has two people, and Art has six. Their headings take 40 frames.
@@ -9,7 +10,7 @@ fn laid_out(frames: Count, art: Section) -> Text {
   var people: List<Person> = [person("s", "Story"), person("t", "Story")]
   for id in ["a", "b", "c", "d", "e", "f"] { people.push(person(id, "Art")) }
   credits = allocate(plan_of(frames, [Section { name: "Story", columns: [1, 2] }, art]), people)
-  outline(credits.schedule.roll.map(line => line.content).filter(content => content is :names(_)))
+  name_rows(credits)
 }
 
 test "the section that saves the most is tightened, and only as far as is needed" {
