@@ -1,30 +1,11 @@
 // Files as people type and paste them, run through the command in the default style.
 
-import json { Json }
-import server/scenarios { CommandResult, run_command }
-import ./credits { Credits }
-import ./main
-
-// `sections` is a piece of the plan's JSON.
-data Files { people: Text, frames: Int = 400, sections: Text = `{"name": "Story"}` }
-
-fn Files.run(self) -> CommandResult {
-  plan = """
-    \{"timing": \{"frames": {@frames}, "max_pixels_per_second": 96}, "sections": [{@sections}]}
-    """
-  var result = CommandResult {}
-  scenarios.run(main.main, autostart: false, files: [("plan", plan), ("people", @people)], () => {
-    result = run_command("plan people --json")
-  })
-
-  result
-}
+import server/scenarios
+import ./command { Film, header }
 
 // The text of the roll, and its frames. Everyone has to be in it.
-fn Files.roll(self) -> (Text, Int) {
-  run = @run()
-  expect run.exit_code == 0 and run.stderr == ""
-  credits = json.decode_strict<Credits>(run.stdout)
+fn Film.roll(self) -> (Text, Int) {
+  credits = @credits()
   expect credits.omissions.is_empty()
   lines = credits.schedule.roll.map(line => match line.content {
     :section(heading) | :role(heading) | :block(heading) | :logo(heading) => heading.title
@@ -34,8 +15,8 @@ fn Files.roll(self) -> (Text, Int) {
   (lines.join(" / "), credits.schedule.frames)
 }
 
-fn Files.is_refused_on(self, line: Int) -> Bool {
-  run = @run()
+fn Film.is_refused_on(self, line: Int) -> Bool {
+  run = @run_for_json()
   run.exit_code == 2 and run.stdout == "" and run.stderr.contains(", on line {line}")
 }
 
@@ -52,7 +33,7 @@ test "two quotes that are typed for ditto are refused, in any column" with scena
     b,Bob,Story,8,"
     c,Cy,Story,7,"
     """
-  expect Files { people: each(in_notes, in_roles) }.is_refused_on(3)
+  expect Film { frames: 400, people: each(in_notes, in_roles) }.is_refused_on(3)
 }
 
 test "a note may have several lines or many commas" with scenarios {
@@ -63,26 +44,27 @@ test "a note may have several lines or many commas" with scenarios {
     back for reels 2, 3, 4, 5"
     c,Cy,Story,Artist,7,"Reels 1, 2, 3, 4, 5, 6"
     """
-  expect Files { people }.roll() == ("Story / Artist / Ann / Bob / Cy", 331)
+  expect Film { frames: 400, people }.roll() == ("Story / Artist / Ann / Bob / Cy", 331)
 }
 
-const header = "id,name,section,role,weeks\n"
 const composed = "D\u{e9}cor"
 const decomposed = "De\u{301}cor"
 
 test "a role that's typed in two ways has one heading" with scenarios {
   people = header + "a,Ann,Story,{composed},9\nb,Bob,Story,{decomposed},8\n"
-  expect Files { people, frames: 322 }.roll() == ("Story / {composed} / Ann / Bob", 322)
+  expect Film { frames: 322, people }.roll() == ("Story / {composed} / Ann / Bob", 322)
 }
 
 test "a section that's typed in two ways is one section, and its role has no heading"
     with scenarios {
   people = header + "a,Ann,{composed},{composed},9\nb,Bob,{decomposed},{decomposed},8\n"
   sections = "\{\"name\": \"{decomposed}\"}"
-  expect Files { people, frames: 322, sections }.roll() == ("{composed} / Ann / Bob", 311)
+  expect Film { frames: 322, people, sections }.roll() == ("{composed} / Ann / Bob", 311)
 }
 
-fn ann_and(row: Str) -> Files { Files { people: header + "a,Ann,Story,Artist,9\n{row}\n" } }
+fn ann_and(row: Str) -> Film {
+  Film { frames: 400, people: header + "a,Ann,Story,Artist,9\n{row}\n" }
+}
 
 test "an invisible mark in a role or a name is refused" with scenarios {
   row = each(
@@ -108,5 +90,6 @@ test "white space outside quotes and rows of white space are passed over" with s
     row + "\n\u{a0}",
     row + "\n , , , ,\u{a0}",
   )
-  expect Files { people: header + rows }.roll() == ("Story / Editor / Ann Lee, ACE", 314)
+  expect Film { frames: 400, people: header + rows }.roll()
+    == ("Story / Editor / Ann Lee, ACE", 314)
 }

@@ -1,13 +1,10 @@
 // One small film with every kind of notice, run through the command in the default style.
 
-import json
-import server/scenarios { CommandResult, run_command }
+import server/scenarios { CommandResult }
+import ./command { Film, header }
 import ./credits { Credits }
-import ./main
 import ./readouts { refused, short_of_time, without_headings }
 import ./schedule { Content }
-
-const header = "id,name,section,role,weeks\n"
 
 const five_people = header + """
   ann,Ann,Story,Artist,90
@@ -25,38 +22,12 @@ const dedication = `{"kind": "opening_card", "title": "Dedication", "frames": 48
 const five_notices = "{studio}, {legal}, {songs}, {lamp}, {dedication}"
 const card_for_ann = `{"kind": "solo_card", "person": "ann"}`
 
-// Each text but `people` is a piece of the plan's JSON.
-data Film {
-  frames: Int,
-  style: Text = "",
-  sections: Text = `{"name": "Story"}, {"name": "Lantern"}`,
-  promises: Text = card_for_ann,
-  notices: Text = five_notices,
-  people: Text = five_people,
-}
-
-fn Film.run(self, options: Str = "") -> CommandResult {
-  plan = """
-    \{
-      "timing": \{"frames": {@frames}, "max_pixels_per_second": 96},
-      "style": \{{@style}},
-      "sections": [{@sections}],
-      "promises": [{@promises}],
-      "notices": [{@notices}]
-    }
-    """
-  var result = CommandResult {}
-  scenarios.run(main.main, autostart: false, files: [("plan", plan), ("people", @people)], () => {
-    result = run_command("plan people {options}")
-  })
-
-  result
-}
-
-fn Film.credits(self, exit_code: Int = 0) -> Credits {
-  run = @run("--json")
-  expect run.exit_code == exit_code and run.stderr == ""
-  json.decode_strict<Credits>(run.stdout)
+const lantern = Film {
+  frames: 764,
+  sections: `{"name": "Story"}, {"name": "Lantern"}`,
+  promises: card_for_ann,
+  notices: five_notices,
+  people: five_people,
 }
 
 fn Credits.top(self, title: Str) -> Int? {
@@ -108,11 +79,11 @@ test "the report has each notice in its place" with scenarios {
     00:00:28:20  00:00:31:20          [closing] Studio
 
     """
-  expect Film { frames: 764 }.run() == CommandResult { stdout }
+  expect lantern.run() == CommandResult { stdout }
 }
 
 test "blocks and logos are lines of the roll in the JSON" with scenarios {
-  stdout = Film { frames: 764 }.run("--json").stdout
+  stdout = lantern.run_for_json().stdout
   expect stdout.contains(
     each(
       `{"start":188,"end":533,"top":272,"size":300,"content":{"kind":"block","title":"Songs"}}`,
@@ -123,58 +94,58 @@ test "blocks and logos are lines of the roll in the JSON" with scenarios {
 }
 
 test "spare time slows the roll, and the closing card follows it at once" with scenarios {
-  credits = Film { frames: 1000 }.credits()
+  credits = Film { ..lantern, frames: 1000 }.credits()
   expect credits.schedule.pixels_per_frame == 3 and credits.schedule.frames == 955
   expect credits.span("Legal") == (456, 883) and credits.span("Studio") == (883, 955)
 }
 
 test "one frame less costs a name, unless a section can tighten" with scenarios {
-  short = Film { frames: 763 }.credits()
+  short = Film { ..lantern, frames: 763 }.credits()
   expect short_of_time(short) == "wu" and short.span("Studio") == (684, 756)
 
   sections = `{"name": "Story", "columns": [1, 2]}, {"name": "Lantern"}`
-  tight = Film { frames: 763, sections }.credits()
+  tight = Film { ..lantern, frames: 763, sections }.credits()
   expect without_headings(tight) == "bob cy / [Songs] / vi / wu / (Lamp) / [Legal]"
   expect tight.top("Songs") == 238 and tight.span("Studio") == (684, 756)
 }
 
 test "a vendor and its logo are left out together" with scenarios {
-  expect without_headings(Film { frames: 756 }.credits())
+  expect without_headings(Film { ..lantern, frames: 756 }.credits())
     == "bob / cy / [Songs] / vi / (Lamp) / [Legal]"
 
-  credits = Film { frames: 755 }.credits()
+  credits = Film { ..lantern, frames: 755 }.credits()
   expect short_of_time(credits) == "vi wu" and credits.logos_not_shown == ["Lamp"]
   expect credits.top("Legal") == 636 and credits.span("Studio") == (599, 671)
 }
 
 test "a promised credit brings its logo" with scenarios {
   promises = card_for_ann + `, {"kind": "credit", "person": "vi"}`
-  credits = Film { frames: 755, promises }.credits()
+  credits = Film { ..lantern, frames: 755, promises }.credits()
   expect without_headings(credits) == "bob / [Songs] / vi / (Lamp) / [Legal]"
   expect credits.span("Studio") == (675, 747)
 }
 
 test "the compulsory notices can take all of the time, but no more" with scenarios {
-  credits = Film { frames: 547 }.credits(exit_code: 1)
+  credits = Film { ..lantern, frames: 547 }.credits(exit_code: 1)
   expect short_of_time(credits) == "ann bob cy vi wu"
   expect refused(credits) == [(1, :no_room)]
   expect credits.span("Dedication") == (0, 48) and credits.span("Songs") == (64, 409)
   expect credits.span("Legal") == (155, 475) and credits.span("Studio") == (475, 547)
 
   stderr = "credits: the compulsory notices don't fit: \"frames\" has to be at least 547\n"
-  expect Film { frames: 546 }.run() == CommandResult { exit_code: 2, stderr }
+  expect Film { ..lantern, frames: 546 }.run() == CommandResult { exit_code: 2, stderr }
 }
 
 test "a promise of order moves a section with its notices" with scenarios {
   promises = card_for_ann + `, {"kind": "before", "person": "vi", "other": "bob"}`
-  credits = Film { frames: 764, promises }.credits()
+  credits = Film { ..lantern, promises }.credits()
   expect without_headings(credits) == "vi / wu / (Lamp) / bob / cy / [Songs] / [Legal]"
   expect (credits.top("Lamp"), credits.top("Songs"), credits.top("Legal")) == (272, 644, 1008)
 }
 
 test "notices count toward no allowance or promise of lines" with scenarios {
   credits = Film {
-    frames: 764,
+    ..lantern,
     style: `"notice_gap": 20`,
     sections: `{"name": "Story", "allowance": 0}, {"name": "Lantern", "allowance": 1}`,
     promises: `{"kind": "min_lines", "section": "Lantern", "lines": 1}`,
@@ -188,12 +159,18 @@ test "notices count toward no allowance or promise of lines" with scenarios {
 
 test "a tall block scrolls with no people at all" with scenarios {
   notices = `{"kind": "block", "title": "Tall", "height": 3000}`
-  credits = Film { frames: 1036, promises: "", notices, people: header }.credits()
+  credits = Film { ..lantern, frames: 1036, promises: "", notices, people: header }.credits()
   expect credits.span("Tall") == (16, 1036) and credits.schedule.pixels_per_frame == 4
 }
 
 test "with time for only the cards, there's no roll" with scenarios {
-  credits = Film { frames: 120, promises: "", notices: "{studio}, {lamp}, {dedication}" }.credits()
+  credits = Film {
+    ..lantern,
+    frames: 120,
+    promises: "",
+    notices: "{studio}, {lamp}, {dedication}",
+  }.credits()
+
   expect credits.schedule.roll.is_empty() and credits.logos_not_shown == ["Lamp"]
   expect credits.span("Dedication") == (0, 48) and credits.span("Studio") == (48, 120)
   expect short_of_time(credits) == "ann bob cy vi wu"
@@ -214,6 +191,6 @@ test "a bad notice is refused, and the message says why" with scenarios {
     (`"kind": "block", "title": "X", "height": 1, "frames": 1`, `"notices[5].frames"`),
     (`"kind": "song", "title": "X"`, `"notices[5].kind"`),
   )
-  run = Film { frames: 2000, notices: "{five_notices}, \{{sixth}}" }.run()
+  run = Film { ..lantern, frames: 2000, notices: "{five_notices}, \{{sixth}}" }.run()
   expect run.exit_code == 2 and run.stdout == "" and run.stderr.contains(reason)
 }

@@ -1,11 +1,5 @@
-import server/scenarios { CommandResult, run_command }
-
-const plan_json = `
-  {
-    "timing": {"frames": 450, "max_pixels_per_second": 80},
-    "sections": [{"name": "Fx", "columns": [1, 2], "allowance": 1}]
-  }
-  `
+import server/scenarios { CommandResult }
+import ./command { Film }
 
 const people_csv = """
   id,name,section,role,weeks
@@ -14,130 +8,116 @@ const people_csv = """
   z,Zoë Ito,Fx,Artist,12
   """
 
-fn with_files(plan: Str, people: Str, scene: fn()) {
-  scenarios.run(main, autostart: false, files: [("plan", plan), ("people", people)], scene)
+const fx = Film {
+  frames: 450,
+  max_pixels_per_second: 80,
+  sections: `{"name": "Fx", "columns": [1, 2], "allowance": 1}`,
+  people: people_csv,
 }
 
 test "the producer's report" with scenarios {
-  with_files(plan_json, people_csv, () => {
-    stdout = """
-      Running time  00:00:17:10, 418 of 450 frames
-      Scroll speed  3 pixels a frame, of at most 3
-      Credited      2 of 3
+  stdout = """
+    Running time  00:00:17:10, 418 of 450 frames
+    Scroll speed  3 pixels a frame, of at most 3
+    Credited      2 of 3
 
-      Conflicts: none
+    Conflicts: none
 
-      Left out:
-      b  Bo Diaz  Fx  Artist  1 week  the section's line allowance is used up
+    Left out:
+    b  Bo Diaz  Fx  Artist  1 week  the section's line allowance is used up
 
-      Sections:
-      Fx  2 of 3 credited  1 line  2 columns
+    Sections:
+    Fx  2 of 3 credited  1 line  2 columns
 
-      Credit list:
-      00:00:00:21  00:00:16:08  32 px  Fx
-      00:00:01:16  00:00:16:23  20 px    Artist
-      00:00:02:02  00:00:17:10  24 px      Ann Lee | Zoë Ito
+    Credit list:
+    00:00:00:21  00:00:16:08  32 px  Fx
+    00:00:01:16  00:00:16:23  20 px    Artist
+    00:00:02:02  00:00:17:10  24 px      Ann Lee | Zoë Ito
 
-      """
-    expect run_command("plan people") == CommandResult { stdout }
-  })
+    """
+  expect fx.run() == CommandResult { stdout }
 }
 
 test "the same credits as JSON" with scenarios {
-  with_files(plan_json, people_csv, () => {
-    doc = json.parse(run_command("plan people --json").stdout)
-    expect doc.at("schedule").at("frames").int() == 418
+  doc = json.parse(fx.run_for_json().stdout)
+  expect doc.at("schedule").at("frames").int() == 418
 
-    line = doc.at("schedule").at("roll").item(2)
-    expect (line.at("start").int(), line.at("end").int(), line.at("top").int()) == (50, 418, 150)
-    expect line.at("content").at("kind").text() == "names"
-    expect line.at("content").at("names").item(1).json()
-      == `{"id":"z","name":"Zoë Ito","role":"Artist","section":"Fx","size":24}`
+  line = doc.at("schedule").at("roll").item(2)
+  expect (line.at("start").int(), line.at("end").int(), line.at("top").int()) == (50, 418, 150)
+  expect line.at("content").at("kind").text() == "names"
+  expect line.at("content").at("names").item(1).json()
+    == `{"id":"z","name":"Zoë Ito","role":"Artist","section":"Fx","size":24}`
 
-    omitted = doc.at("omissions").item(0)
-    expect omitted.at("person").at("id").text() == "b"
-    expect omitted.at("reason").text() == "over_allowance"
-  })
+  omitted = doc.at("omissions").item(0)
+  expect omitted.at("person").at("id").text() == "b"
+  expect omitted.at("reason").text() == "over_allowance"
 }
 
 test "a conflict is reported beside the list, and the exit code says so" with scenarios {
   promises = `
-    "promises": [
-      {"kind": "solo_card", "person": "a", "frames": 24},
-      {"kind": "solo_card", "person": "b", "frames": 450},
-      {"kind": "before", "person": "z", "other": "a"}
-    ],
-    "sections"
+    {"kind": "solo_card", "person": "a", "frames": 24},
+    {"kind": "solo_card", "person": "b", "frames": 450},
+    {"kind": "before", "person": "z", "other": "a"}
     `
-  with_files(plan_json.replace(`"sections"`, promises), people_csv, () => {
-    run = run_command("plan people")
-    expect run.exit_code == 1
-    expect run.stdout.contains(
-      "promise 2  a solo card of 450 frames for b  there's no room in the running time\n"
-    )
-    expect run.stdout.contains("the order contradicts a promise that's kept (promise 1)\n")
-    expect run.stdout.contains("00:00:00:00  00:00:01:00  48 px  [card] Artist: Ann Lee\n")
-    expect run.stdout.contains("Bo Diaz | Zoë Ito\n")
-  })
-}
-
-fn plan_with_notices(notices: Str) -> Text {
-  plan_json.replace(`"sections"`, "\"notices\": [{notices}], \"sections\"")
+  film = Film { ..fx, promises }
+  run = film.run()
+  expect run.exit_code == 1
+  expect run.stdout.contains(
+    "promise 2  a solo card of 450 frames for b  there's no room in the running time\n"
+  )
+  expect run.stdout.contains("the order contradicts a promise that's kept (promise 1)\n")
+  expect run.stdout.contains("00:00:00:00  00:00:01:00  48 px  [card] Artist: Ann Lee\n")
+  expect run.stdout.contains("Bo Diaz | Zoë Ito\n")
 }
 
 test "opening and closing cards are in the report and the JSON" with scenarios {
-  plan = plan_with_notices(`
+  notices = `
     {"kind": "closing_card", "title": "Studio"},
     {"kind": "opening_card", "title": "For Jo", "frames": 24}
-    `)
-  with_files(plan, people_csv, () => {
-    list = """
-      Credit list:
-      00:00:00:00  00:00:01:00    [opening] For Jo
-      00:00:01:00  00:00:04:00    [closing] Studio
+    `
+  film = Film { ..fx, notices }
+  list = """
+    Credit list:
+    00:00:00:00  00:00:01:00    [opening] For Jo
+    00:00:01:00  00:00:04:00    [closing] Studio
 
-      """
-    expect run_command("plan people").stdout.ends_with(list)
+    """
+  expect film.run().stdout.ends_with(list)
 
-    timed = json.parse(run_command("plan people --json").stdout)
-    expect timed.at("schedule").at("opening").json() == `[{"start":0,"end":24,"title":"For Jo"}]`
-    expect timed.at("schedule").at("closing").json() == `[{"start":24,"end":96,"title":"Studio"}]`
-  })
+  timed = json.parse(film.run_for_json().stdout)
+  expect timed.at("schedule").at("opening").json() == `[{"start":0,"end":24,"title":"For Jo"}]`
+  expect timed.at("schedule").at("closing").json() == `[{"start":24,"end":96,"title":"Studio"}]`
 }
 
 test "logos that aren't shown follow those who are left out" with scenarios {
-  plan = plan_with_notices(`
+  notices = `
     {"kind": "logo", "title": "Spark", "height": 900, "section": "Fx"},
     {"kind": "block", "title": "Legal", "height": 200},
     {"kind": "logo", "title": "Lamp", "height": 1, "section": "Fx"}
-    `)
-  with_files(plan, people_csv, () => {
-    ending = """
-      no room in the running time
+    `
+  film = Film { ..fx, notices }
+  ending = """
+    no room in the running time
 
-      Logos not shown:
-      Spark  Fx
-      Lamp   Fx
+    Logos not shown:
+    Spark  Fx
+    Lamp   Fx
 
-      Sections:
-      Fx  0 of 3 credited  0 lines  1 column
+    Sections:
+    Fx  0 of 3 credited  0 lines  1 column
 
-      Credit list:
-      00:00:00:21  00:00:18:16  200 px  [block] Legal
+    Credit list:
+    00:00:00:21  00:00:18:16  200 px  [block] Legal
 
-      """
-    expect run_command("plan people").stdout.ends_with(ending)
-    expect run_command("plan people --json").stdout
-      .ends_with(`"logos_not_shown":["Spark","Lamp"]}` + "\n")
-  })
+    """
+  expect film.run().stdout.ends_with(ending)
+  expect film.run_for_json().stdout.ends_with(`"logos_not_shown":["Spark","Lamp"]}` + "\n")
 }
 
 test "a plan without notices has three empty lists in its JSON" with scenarios {
-  with_files(plan_json, people_csv, () => {
-    doc = json.parse(run_command("plan people --json").stdout)
-    expect doc.at("schedule").at(each("opening", "closing")).json() == "[]"
-    expect doc.at("logos_not_shown").json() == "[]"
-  })
+  doc = json.parse(fx.run_for_json().stdout)
+  expect doc.at("schedule").at(each("opening", "closing")).json() == "[]"
+  expect doc.at("logos_not_shown").json() == "[]"
 }
 
 fn refusal(message: Str) -> CommandResult {
@@ -145,44 +125,29 @@ fn refusal(message: Str) -> CommandResult {
 }
 
 test "a missing file is named" with scenarios {
-  with_files(plan_json, people_csv, () => {
-    expect run_command("plan x") == refusal(`"x": no such file or folder`)
-  })
+  expect fx.run("plan x") == refusal(`"x": no such file or folder`)
 }
 
 test "a mistake in the plan is located" with scenarios {
-  with_files(plan_json.replace("450", "-1"), people_csv, () => {
-    expect run_command("plan people")
-      == refusal(`in the plan, "timing.frames": must be 0 to 1000000`)
-  })
+  film = Film { ..fx, frames: -1 }
+  expect film.run() == refusal(`in the plan, "timing.frames": must be 0 to 1000000`)
 }
 
 test "a mistake in the people is located" with scenarios {
-  with_files(plan_json, people_csv.replace("40", "many"), () => {
-    expect run_command("plan people")
-      == refusal("in the people, weeks: must be a whole number, on line 2")
-  })
+  film = Film { ..fx, people: people_csv.replace("40", "many") }
+  expect film.run() == refusal("in the people, weeks: must be a whole number, on line 2")
 }
 
 test "a cell that could hide a row is located" with scenarios {
-  with_files(plan_json, people_csv.replace("Artist,1", "\",1"), () => {
-    message = "in the people, column 4: has a line break and enough commas to hide a row"
-    expect run_command("plan people") == refusal("{message} (look for a stray quote), on line 3")
-  })
+  film = Film { ..fx, people: people_csv.replace("Artist,1", "\",1") }
+  message = "in the people, column 4: has a line break and enough commas to hide a row"
+  expect film.run() == refusal("{message} (look for a stray quote), on line 3")
 }
 
 test "a person in an unknown section is refused, and not dropped" with scenarios {
-  with_files(plan_json, people_csv + "\nc,Cy,Sound,Mixer,3", () => {
-    expect run_command("plan people") == refusal(`the plan has no section named "Sound"`)
-  })
+  film = Film { ..fx, people: people_csv + "\nc,Cy,Sound,Mixer,3" }
+  expect film.run() == refusal(`the plan has no section named "Sound"`)
 }
-
-const story_json = `
-  {
-    "timing": {"frames": 1000, "max_pixels_per_second": 96},
-    "sections": [{"name": "Story", "columns": [3]}]
-  }
-  `
 
 const story_csv = """
   id,name,section,role,weeks
@@ -190,6 +155,12 @@ const story_csv = """
   b,Bob,Story,Artist,2
   c,Cy,Story,Artist,1
   """
+
+const story = Film {
+  frames: 1000,
+  sections: `{"name": "Story", "columns": [3]}`,
+  people: story_csv,
+}
 
 test "an invisible space around a cell changes nothing" with scenarios {
   pasted = each(
@@ -199,25 +170,20 @@ test "an invisible space around a cell changes nothing" with scenarios {
     "b,\u{a0}Bob,Story,Artist,2",
     "b,Bob,Story,\u{3000}Artist\u{202f},2",
   )
-  with_files(story_json, story_csv, () => {
-    scenarios.write_file("pasted", story_csv.replace("b,Bob,Story,Artist,2", pasted))
-    run = run_command("plan pasted")
-    expect run == run_command("plan people")
-    expect run.stdout.count("Artist") == 1 and run.stdout.contains(" Ann | Bob | Cy\n")
-  })
+  run = Film { ..story, people: story_csv.replace("b,Bob,Story,Artist,2", pasted) }.run()
+  expect run == story.run()
+  expect run.stdout.count("Artist") == 1 and run.stdout.contains(" Ann | Bob | Cy\n")
 }
 
 test "a name with a wrongly converted apostrophe is refused" with scenarios {
-  with_files(story_json, story_csv.replace("Ann", "Ann O\u{92}Neil"), () => {
-    expect run_command("plan people")
-      == refusal("in the people, name: can't be blank, or contain a control character, on line 2")
-  })
+  film = Film { ..story, people: story_csv.replace("Ann", "Ann O\u{92}Neil") }
+  expect film.run()
+    == refusal("in the people, name: can't be blank, or contain a control character, on line 2")
 }
 
 test "a name with a no-break space and a real apostrophe is shown unchanged" with scenarios {
   name = "Zoë\u{a0}O’Neil"
-  with_files(story_json, story_csv.replace("Ann", name), () => {
-    run = run_command(each("plan people", "plan people --json"))
-    expect run.exit_code == 0 and run.stdout.contains(name)
-  })
+  film = Film { ..story, people: story_csv.replace("Ann", name) }
+  run = film.run(each("plan people", "plan people --json"))
+  expect run.exit_code == 0 and run.stdout.contains(name)
 }

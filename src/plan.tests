@@ -9,6 +9,12 @@ test "a section has one column and no allowance unless it says otherwise" {
     == [Section { name: "Story", columns: [1], allowance: none, name_size: none }]
 }
 
+test "an empty style or list is the same as none" {
+  fields = "{timing_json}, \"sections\": []"
+  expect read_plan("\{{fields}, \"style\": \{}, \"promises\": [], \"notices\": []}")
+    == read_plan("\{{fields}}")
+}
+
 test "a misspelled field or an impossible layout is refused" {
   section = each(
     `{"name": "Story", "alowance": 3}`,
