@@ -1,5 +1,5 @@
-// One small film with a role that has its section's name, run through the command in the default
-// style.
+// Checks when a role with its section's name goes without a heading, and what that room is used
+// for. One small film is run through the command, in the default style.
 
 import server/scenarios
 import ./command { Film, header }

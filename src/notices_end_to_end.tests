@@ -1,4 +1,5 @@
-// One small film with every kind of notice, run through the command in the default style.
+// Checks how the command places, times, reports and refuses notices, on one small film that has
+// every kind, in the default style.
 
 import server/scenarios { CommandResult }
 import ./command { Film, header }
