@@ -2,6 +2,7 @@
 // that its cards only just pay for themselves, since those are the easiest to pass over.
 
 import random
+import ./cases { Case, draw }
 import ./plan { Label, Person, Plan, Section, Style }
 import ./promise { Promise }
 import ./samples { as_large_as, before, card, credit, first, min_lines, min_size, own_line, person }
@@ -9,10 +10,6 @@ import ./secure { refusal_of }
 import ./timing { Count, Timing }
 
 const ample_frames = 4095
-
-data Case { plan: Plan, people: List<Person> }
-
-fn draw(edit rng: random.Rng, low: Count, high: Count) -> Count { low + rng.below(high - low + 1) }
 
 // Any of a line, a role's heading and a section's may be much the tallest.
 fn random_style(edit rng: random.Rng) -> Style {
