@@ -12,6 +12,7 @@ pub const header = "id,name,section,role,weeks\n"
 pub data Film {
   frames: Int,
   max_pixels_per_second: Int = 96,
+  frame_rate: Text = "",
   style: Text = "",
   sections: Text = `{"name": "Story"}`,
   promises: Text = "",
@@ -20,7 +21,9 @@ pub data Film {
 }
 
 fn Film.plan(self) -> Text {
-  timing = "\"frames\": {@frames}, \"max_pixels_per_second\": {@max_pixels_per_second}"
+  var timing = "\"frames\": {@frames}, \"max_pixels_per_second\": {@max_pixels_per_second}"
+  if not @frame_rate.is_empty() { timing.add(", \"frame_rate\": \{{@frame_rate}}") }
+
   var plan = "\"timing\": \{{timing}}, \"sections\": [{@sections}]"
   if not @style.is_empty() { plan.add(", \"style\": \{{@style}}") }
   if not @promises.is_empty() { plan.add(", \"promises\": [{@promises}]") }
