@@ -2,6 +2,7 @@
 // one pixel a frame, and every line and heading is 10 pixels tall. So a roll of n lines and
 // headings takes 100 + 10 n frames.
 
+import ./credits { Credits, allocate }
 import ./notice { Block, Logo, Notice, NoticeCard }
 import ./plan { Label, Person, Plan, Section, Style }
 import ./promise { Holder, MinLines, MinSize, Pair, Promise, SoloCard }
@@ -68,4 +69,37 @@ pub fn block(take title: Label, pixels: Positive, take after: Label? = none) -> 
 
 pub fn logo(take title: Label, pixels: Positive, take section: Label) -> Notice {
   :logo(Logo { title, height: pixels - style.notice_gap, section })
+}
+
+pub fn in_default_style(
+  frames: Count,
+  take sections: List<Section>,
+  take promises: List<Promise>,
+  people: [Person],
+) -> Credits {
+  timing = Timing { frames, max_pixels_per_second: 96 }
+  allocate(Plan { timing, sections, promises }, people)
+}
+
+// Art has four people in two columns, and Fx has two people and one line. Weeks fall from a to y.
+pub fn art_and_fx(frames: Count, take promises: List<Promise>) -> Credits {
+  sections = [Section { name: "Art", columns: [2] }, Section { name: "Fx", allowance: 1 }]
+  allocate(Plan { ..plan_of(frames, sections), promises, policy: :most_weeks }, [
+    person("a", "Art", 9),
+    person("b", "Art", 8),
+    person("c", "Art", 7),
+    person("d", "Art", 6),
+    person("x", "Fx", 2),
+    person("y", "Fx", 1),
+  ])
+}
+
+// The lead has the most weeks, but shares a role with nobody.
+pub fn with_two_roles(frames: Count, take promises: List<Promise>) -> Credits {
+  allocate(Plan { ..plan_of(frames, [Section { name: "Fx", columns: [2] }]), promises }, [
+    person("l", "Fx", 9, "Lead"),
+    person("x", "Fx", 3),
+    person("y", "Fx", 2),
+    person("z", "Fx", 1),
+  ])
 }

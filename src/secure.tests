@@ -1,146 +1,81 @@
 import random
 import ./credits { Credits, allocate }
-import ./plan { Label, Person, Plan, Section, Style }
+import ./plan { Label, Plan, Section, Style }
 import ./promise { Promise }
-import ./readouts { name_rows, refused, solo_cards, whole_roll }
+import ./readouts { name_rows, refused, solo_cards }
 import ./samples {
-  as_large_as, before, card, credit, first, min_lines, min_size, own_line, person, plan_of,
+  art_and_fx, as_large_as, before, card, credit, first, in_default_style, min_lines, min_size,
+  own_line, person, plan_of, with_two_roles,
 }
 import ./timing { Count, Timing }
-
-// Art has four people in two columns, and Fx has two people and one line. Weeks fall from a to y.
-fn with_promises(frames: Count, take promises: List<Promise>) -> Credits {
-  sections = [Section { name: "Art", columns: [2] }, Section { name: "Fx", allowance: 1 }]
-  allocate(Plan { ..plan_of(frames, sections), promises, policy: :most_weeks }, [
-    person("a", "Art", 9),
-    person("b", "Art", 8),
-    person("c", "Art", 7),
-    person("d", "Art", 6),
-    person("x", "Fx", 2),
-    person("y", "Fx", 1),
-  ])
-}
 
 fn Credits.sizes(self) -> Text {
   @schedule.names().map(name => "{name.id}={name.size}").join(" ")
 }
 
 test "a promised credit comes before longer service" {
-  credits = with_promises(160, [credit("d"), credit("y")])
+  credits = art_and_fx(160, [credit("d"), credit("y")])
   expect name_rows(credits) == "a d / y" and credits.conflicts.is_empty()
 }
 
 test "cards are in the order of their promises, and take time from the roll" {
-  credits = with_promises(229, [card("d", 20), card("a", 30), card("d", 60), own_line("a")])
+  credits = art_and_fx(229, [card("d", 20), card("a", 30), card("d", 60), own_line("a")])
   expect solo_cards(credits) == [("d", 60), ("a", 30)]
   expect name_rows(credits) == "b c" and credits.conflicts.is_empty()
 }
 
 test "a line alone heads its role" {
-  expect name_rows(with_promises(999, [own_line("c")])) == "c / a b / d / x"
+  expect name_rows(art_and_fx(999, [own_line("c")])) == "c / a b / d / x"
 }
 
 test "of two promises that don't both fit, the later is the conflict" {
-  credits = with_promises(100, [card("a", 60), card("b", 60), card("c", 40)])
+  credits = art_and_fx(100, [card("a", 60), card("b", 60), card("c", 40)])
   expect solo_cards(credits) == [("a", 60), ("c", 40)] and refused(credits) == [(2, :no_room)]
 }
 
 test "a promise doesn't stretch an allowance" {
-  credits = with_promises(999, [credit("y"), credit("x")])
+  credits = art_and_fx(999, [credit("y"), credit("x")])
   expect name_rows(credits) == "a b / c d / y" and refused(credits) == [(2, :over_allowance)]
 }
 
 test "someone whose card is refused still gets a credit ahead of the policy" {
-  credits = with_promises(130, [card("y", 131)])
+  credits = art_and_fx(130, [card("y", 131)])
   expect name_rows(credits) == "y" and refused(credits) == [(1, :no_room)]
 }
 
 test "a card frees a line for an earlier promise, ahead of a later one" {
-  credits = with_promises(180, [credit("x"), credit("y"), card("x", 50), card("a", 50)])
+  credits = art_and_fx(180, [credit("x"), credit("y"), card("x", 50), card("a", 50)])
   expect name_rows(credits) == "y" and refused(credits) == [(4, :no_room)]
 }
 
 test "promises that only fit all together are all kept" {
-  credits = with_promises(130, [credit("a"), credit("b"), card("a"), card("b")])
+  credits = art_and_fx(130, [credit("a"), credit("b"), card("a"), card("b")])
   expect solo_cards(credits) == [("a", 50), ("b", 50)] and credits.conflicts.is_empty()
 }
 
 test "larger type takes a line alone, and type that's large enough stays as it is" {
-  credits = with_promises(999, [min_size("b", 12), min_size("c", 8), min_size("d", 3)])
+  credits = art_and_fx(999, [min_size("b", 12), min_size("c", 8), min_size("d", 3)])
   expect name_rows(credits) == "b / a c / d / x" and credits.sizes() == "b=12 a=8 c=8 d=8 x=8"
 }
 
 test "size follows a chain of promises back to a card" {
-  credits = with_promises(999, [as_large_as("y", "c"), as_large_as("c", "a"), card("a")])
+  credits = art_and_fx(999, [as_large_as("y", "c"), as_large_as("c", "a"), card("a")])
   expect credits.sizes() == "a=18 c=18 b=8 d=8 y=18" and credits.conflicts.is_empty()
 }
 
 test "two people who are promised each other's size are equal" {
-  credits = with_promises(999, [as_large_as("a", "b"), as_large_as("b", "a"), min_size("a", 30)])
+  credits = art_and_fx(999, [as_large_as("a", "b"), as_large_as("b", "a"), min_size("a", 30)])
   expect credits.sizes() == "a=30 b=30 c=8 d=8 x=8" and credits.conflicts.is_empty()
 }
 
 test "one person's larger type is refused if there's no room for the other to match it" {
-  credits = with_promises(163, [as_large_as("d", "c"), min_size("c", 20)])
+  credits = art_and_fx(163, [as_large_as("d", "c"), min_size("c", 20)])
   expect refused(credits) == [(2, :no_room)] and credits.sizes() == "a=8 b=8 c=8 d=8"
 }
 
 test "type can fill the screen, but no more" {
-  credits = with_promises(999, [min_size("a", 101), min_size("b", 100)])
+  credits = art_and_fx(999, [min_size("a", 101), min_size("b", 100)])
   expect refused(credits) == [(1, :taller_than_screen)]
-}
-
-test "promised lines go to a section's longest-serving, ahead of the policy" {
-  expect name_rows(with_promises(160, [])) == "a b / c d"
-  expect name_rows(with_promises(160, [min_lines("Fx", 1)])) == "a b / x"
-  expect name_rows(with_promises(160, [min_lines("Fx", 1), credit("y")])) == "a b / y"
-}
-
-test "promised lines aren't needed once everyone in the section is credited" {
-  expect with_promises(140, [min_lines("Art", 9)]).conflicts.is_empty()
-  expect refused(with_promises(139, [min_lines("Art", 9)])) == [(1, :no_room)]
-}
-
-test "promised lines can't exceed an allowance" {
-  expect refused(with_promises(999, [min_lines("Fx", 2)])) == [(1, :over_allowance)]
-}
-
-// The lead has the most weeks, but shares a role with nobody.
-fn with_two_roles(frames: Count, take promises: List<Promise>) -> Credits {
-  allocate(Plan { ..plan_of(frames, [Section { name: "Fx", columns: [2] }]), promises }, [
-    person("l", "Fx", 9, "Lead"),
-    person("x", "Fx", 3),
-    person("y", "Fx", 2),
-    person("z", "Fx", 1),
-  ])
-}
-
-test "promised lines are filled from fewer roles if that's the only way that they fit" {
-  expect name_rows(with_two_roles(150, [min_lines("Fx", 2)])) == "l / x y"
-
-  credits = with_two_roles(149, [min_lines("Fx", 2)])
-  expect name_rows(credits) == "x y / z" and credits.conflicts.is_empty()
-}
-
-test "a section's promised lines go by weeks, even if another section's can't" {
-  var people: List<Person> = [
-    person("s", "Fx", 90, "Supervisor"),
-    person("x", "Fx", 2),
-    person("y", "Fx", 1),
-  ]
-  for id in ["a", "b", "c"] {
-    people.append([person(id, "Art"), person("lead {id}", "Art", 9, "Lead {id}")])
-  }
-
-  var promises: List<Promise> = [min_lines("Fx", 2), min_lines("Art", 3)]
-  is_art_first = each(false, true)
-  if is_art_first { promises.reverse() }
-
-  // There's time for one more heading, which goes to the earlier promise.
-  sections = [Section { name: "Fx", allowance: 2 }, Section { name: "Art", allowance: 3 }]
-  credits = allocate(Plan { ..plan_of(200, sections), promises }, people)
-  rows = if is_art_first { "x / y / a / b / lead a" } else { "s / x / a / b / c" }
-  expect name_rows(credits) == rows and credits.conflicts.is_empty()
 }
 
 test "a refused promise is kept if later ones clear the way for it" {
@@ -150,13 +85,13 @@ test "a refused promise is kept if later ones clear the way for it" {
 }
 
 test "a promise that needs a later card is ahead of the promises between them" {
-  credits = with_promises(180, [credit("x"), credit("y"), card("a", 50), card("x", 50)])
+  credits = art_and_fx(180, [credit("x"), credit("y"), card("a", 50), card("x", 50)])
   expect solo_cards(credits) == [("x", 50)] and name_rows(credits) == "y"
   expect refused(credits) == [(3, :no_room)]
 }
 
 test "a card that has to follow a later card doesn't give way to a later promise of order" {
-  credits = with_promises(999, [before("a", "b"), card("b"), before("c", "b"), card("a")])
+  credits = art_and_fx(999, [before("a", "b"), card("b"), before("c", "b"), card("a")])
   expect solo_cards(credits) == [("a", 50), ("b", 50)]
   expect credits.conflicts.map(conflict => (conflict.number, conflict.rivals)) == [(3, [2])]
 }
@@ -204,142 +139,6 @@ test "with far too many cards to try every choice, those that are needed are sti
   plan = Plan { ..plan_of(9999, [Section { name: "Fx", allowance: 2 }]), promises }
   expect allocate(plan, people).conflicts.map(conflict => conflict.promise)
     == people[52..].map(each => credit(each.id))
-}
-
-fn in_default_style(
-  frames: Count,
-  take sections: List<Section>,
-  take promises: List<Promise>,
-  people: [Person],
-) -> Credits {
-  timing = Timing { frames, max_pixels_per_second: 96 }
-  allocate(Plan { timing, sections, promises }, people)
-}
-
-// Lantern is promised three lines, and the policy would give all of the room to Story.
-fn story_and_lantern(frames: Count, allowance: Count?, later: [Promise] = []) -> Credits {
-  sections = [Section { name: "Story" }, Section { name: "Lantern", allowance }]
-  in_default_style(frames, sections, [min_lines("Lantern", 3)] + later, [
-    person("Ann", "Story", 90),
-    person("Bob", "Story", 80),
-    person("Cy", "Story", 70),
-    person("Di", "Story", 60),
-    person("Ed", "Story", 50),
-    person("Vi", "Lantern", 9),
-    person("Wu", "Lantern", 8),
-    person("Xi", "Lantern", 7),
-  ])
-}
-
-test "a vendor that's promised more than its allowance still gets its allowance" {
-  credits = story_and_lantern(375, allowance: 2)
-  expect name_rows(credits) == "Ann / Bob / Vi / Wu" and credits.schedule.frames == 374
-  expect refused(credits) == [(1, :over_allowance)]
-}
-
-test "a vendor that's promised more than there's time for gets the time that there is" {
-  credits = story_and_lantern(330, allowance: none)
-  expect name_rows(credits) == "Vi / Wu" and credits.schedule.frames == 322
-  expect refused(credits) == [(1, :no_room)]
-}
-
-test "someone whose own promise is in conflict comes before lines that are" {
-  credits = story_and_lantern(365, allowance: 2, later: [min_size("Ed", 2000)])
-  expect name_rows(credits) == "Ed / Vi" and credits.schedule.frames == 357
-  expect refused(credits) == [(1, :over_allowance), (2, :taller_than_screen)]
-}
-
-test "sections whose lines are in conflict go in the order of their promises" {
-  (art, fx) = (min_lines("Art", 2), min_lines("Fx", 2))
-  expect name_rows(with_promises(139, [art, fx])) == "a b"
-  expect name_rows(with_promises(139, [fx, art])) == "x"
-}
-
-test "lines in conflict pass over someone whose heading doesn't fit" {
-  sections = [Section { name: "Art" }, Section { name: "Fx" }]
-  plan = Plan { ..plan_of(170, sections), promises: [credit("a"), min_lines("Fx", 3)] }
-  credits = allocate(plan, [
-    person("a", "Art", 90),
-    person("b", "Art", 80),
-    person("x", "Fx", 3),
-    person("l", "Fx", 2, "Lead"),
-    person("y", "Fx", 1),
-    person("z", "Fx", 1),
-  ])
-  expect name_rows(credits) == "a / x / y" and refused(credits) == [(2, :no_room)]
-}
-
-// The longest-serving have roles of their own. Each id ends with `mark`.
-fn crew(section: Label, mark: Str = "") -> List<Person> {
-  [
-    person("Sue{mark}", section, 90, "Supervisor"),
-    person("Pat{mark}", section, 80, "Producer"),
-    person("Ann{mark}", section, 3),
-    person("Bob{mark}", section, 2),
-    person("Cy{mark}", section, 1),
-  ]
-}
-
-const lantern = Section { name: "Lantern", allowance: 3 }
-
-test "promised lines go by weeks as far as there's time for the headings" {
-  for (frames, rows, used) in [
-    (341, "Ann / Bob / Cy", 331),
-    (342, "Sue / Ann / Bob", 342),
-    (352, "Sue / Ann / Bob", 342),
-    (353, "Sue / Pat / Ann", 353),
-  ] {
-    credits = in_default_style(frames, [lantern], [min_lines("Lantern", 3)], crew("Lantern"))
-    expect name_rows(credits) == rows and credits.schedule.frames == used
-    expect credits.conflicts.is_empty()
-  }
-}
-
-test "the next in weeks is tried when someone's heading would cost a promised line" {
-  var people = crew("Lantern")
-  people.append([
-    person("Quin", "Lantern", 70, "Producer"),
-    person("Ray", "Lantern", 60, "Producer"),
-    person("Di", "Lantern", 1),
-  ])
-
-  credits = in_default_style(331, [lantern], [min_lines("Lantern", 3)], people)
-  expect name_rows(credits) == "Pat / Quin / Ray" and credits.schedule.frames == 331
-  expect credits.conflicts.is_empty()
-}
-
-test "the earliest promise of lines has first choice of the time for headings" {
-  credits = in_default_style(
-    424,
-    [lantern, Section { name: "Kite", allowance: 3 }],
-    [min_lines("Kite", 3), min_lines("Lantern", 3)],
-    crew("Lantern") + crew("Kite", " K"),
-  )
-  expect name_rows(credits) == "Sue / Ann / Bob / Sue K / Pat K / Ann K"
-  expect credits.schedule.frames == 424 and credits.conflicts.is_empty()
-}
-
-// Fx has one person for each of these roles, with ids from p0 and falling weeks.
-fn fx_roll(frames: Count, roles: [Label], take promises: List<Promise>) -> Text {
-  people = List.filled_by(roles.size, n => person("p{n}", "Fx", 9 - n, roles[n]))
-  credits = allocate(Plan { ..plan_of(frames, [Section { name: "Fx" }]), promises }, people)
-  expect credits.conflicts.is_empty()
-  whole_roll(credits)
-}
-
-test "promised lines come from a role without a heading, if a larger one's doesn't fit" {
-  expect fx_roll(130, ["Lead", "Lead", "Lead", "Fx", "Fx"], [min_lines("Fx", 2)]) == "FX / p3 / p4"
-}
-
-test "promised lines come from a later role, if an earlier one would bring back a heading" {
-  expect fx_roll(150, ["Lead", "Lead", "Fx", "Fx", "Artist"], [min_lines("Fx", 3)])
-    == "FX / p2 / p3 / Artist: / p4"
-}
-
-test "promised lines pass over a role without a heading, if an earlier one is needed anyway" {
-  // The first promise alone would be cheapest with p3.
-  promises: List<Promise> = [min_lines("Fx", each(1, 3)), min_lines("Fx", 3)]
-  expect fx_roll(150, ["Lead", "Lead", "Lead", "Fx"], promises) == "FX / Lead: / p0 / p1 / p2"
 }
 
 test "a later card keeps a promise by saving two role headings, ahead of a promise in between" {
