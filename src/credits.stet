@@ -16,9 +16,10 @@ import ./obstacle { Obstacle, Refusal }
 import ./plan { Person, Plan }
 import ./production { Production, are_least_frames, is_valid }
 import ./promise { Promise }
+import ./refusals { find_refusals }
 import ./roll { Layout, Roll, obstacle_is_real, saving_is_real }
 import ./schedule { Line, Schedule, UntimedLine, contents_of, frames_of, schedule }
-import ./secure { Reservation, find_refusals, secure }
+import ./secure { Reservation, secure }
 import ./tighten { choose_layouts, is_usable }
 import ./typeset { has_lines_if_counted, typeset }
 

@@ -37,6 +37,11 @@ pub fn solo_cards(credits: Credits) -> List<(Text, Int)> {
   credits.schedule.cards.map(card => (card.name.id, card.end - card.start))
 }
 
+// Each name's type, such as "a=18 b=8".
+pub fn type_sizes(credits: Credits) -> Text {
+  credits.schedule.names().map(name => "{name.id}={name.size}").join(" ")
+}
+
 // Each conflict's number and reason.
 pub fn refused(credits: Credits) -> List<(Int, Obstacle)> {
   credits.conflicts.map(conflict => (conflict.number, conflict.reason))

@@ -8,9 +8,9 @@ import ./model { Model }
 import ./plan { Plan, Section }
 import ./production { Production }
 import ./promise { Promise }
+import ./refusals { find_refusals }
 import ./schedule { Row, Still }
 import ./seating { longest_serving, seat_by_policy }
-import ./secure { find_refusals }
 
 fn for_each_case(seed: u64, check: fn(Case, Credits)) {
   for case in draw_cases(seed) {

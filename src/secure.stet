@@ -1,5 +1,4 @@
-// Decides which promises can be kept, and reserves their cards and seats. Where promises can't all
-// be kept, one that's listed earlier wins.
+// Reserves the cards and seats that promises need, ahead of the policy.
 
 import ./arrange { Arrangement, are_the_rest, arrange }
 import ./causes { has_grounds }
@@ -8,7 +7,6 @@ import ./production { Production }
 import ./promised_lines {
   PromisedLines, complete_lines, has_all_it_can, lines_promised_by, offer_lines, seat_by_weeks,
 }
-import ./relief { CardPromise, helpful_cards, promised_cards }
 import ./roll { Roll }
 import ./schedule { UntimedCard, frames_of }
 
@@ -29,101 +27,6 @@ pub spec fn Reservation.is_for(self, production: Production) -> Bool {
 // Who fills the lines that a section was promised. The same promises fit either way. Weeks are
 // fairer, but take longer to work out, since every role that they bring in takes a heading.
 type Filling = by_weeks | fewest_headings
-
-// Returns the promises that have to give way, by their positions in the plan's list.
-pub fn find_refusals(production: Production) -> Map<Size, Refusal> {
-  claim every _, refusal in result {
-    has_grounds(refusal.reason, production.plan, production.people)
-  }
-
-  all = List<Size>.filled_by(production.plan.promises.size, at => at)
-  if refusal_of(production, all) is none { return Map() }
-
-  // The refused ones are tried again beside all of the rest. That gives each its reason, and keeps
-  // any whose way was cleared by something other than a card.
-  var accepted = accept_in_order(production)
-  loop {
-    var refusals = Map<Size, Refusal>()
-    count = accepted.size
-    for next in all {
-      if accepted.has(next) { continue }
-      trial = with_promise(accepted, next)
-      if refusal_of(production, trial) is some(refusal) {
-        refusals[next] = refusal
-      } else {
-        accepted = trial
-      }
-    }
-
-    if accepted.size == count { return refusals }
-  }
-}
-
-// Accepts each promise that fits beside the earlier ones, if need be with the help of later cards.
-fn accept_in_order(production: Production) -> List<Size> {
-  cards = promised_cards(production)
-
-  // These always fit together. Any that come after `next` are cards that the others count on.
-  var accepted = List<Size>()
-  for next in 0..production.plan.promises.size {
-    if accepted.has(next) { continue }
-    trial = with_promise(accepted, next)
-    if trial.last() != next and refusal_of(production, trial) is none {
-      accepted = trial
-      continue
-    }
-
-    so_far = trial.filter(at => at <= next)
-    later_cards = cards.filter(card => card.promise > next)
-    accepted = fit_with_cards(production, so_far, later_cards) else continue
-  }
-
-  accepted
-}
-
-// Each card that might help doubles the search, so it stops at every choice among six.
-const max_tries = 64
-
-// Promises to try together, and the cards that may still be added to them.
-data Attempt { promises: List<Size>, cards: List<CardPromise> }
-
-// Returns the promises with as many of the cards as it took to make them fit. Long shots are put
-// off, so that they get only the tries that the likely cards leave.
-fn fit_with_cards(production: Production, promises: [Size], cards: [CardPromise]) -> List<Size>? {
-  var tries_left = max_tries, put_off: List<Attempt> = [Attempt { promises, cards }]
-  while tries_left > 0 and put_off.pop() is some(attempt) {
-    if try_cards(production, attempt, edit tries_left, edit put_off) is some(found) { return found }
-  }
-
-  none
-}
-
-fn try_cards(
-  production: Production,
-  attempt: Attempt,
-  edit tries_left: Int,
-  edit put_off: List<Attempt>,
-) -> List<Size>? {
-  tries_left -= 1
-  refusal = refusal_of(production, attempt.promises) else return attempt.promises
-
-  helpful = helpful_cards(production, attempt.promises, refusal, attempt.cards)
-  var untried = copy attempt.cards
-  for at, card in helpful.likely + helpful.long_shots {
-    if tries_left == 0 { break }
-    untried.retain(other => other != card)
-    trial = Attempt { promises: with_promise(attempt.promises, card.promise), cards: untried }
-    if at >= helpful.likely.size {
-      put_off.push(trial)
-    } else if try_cards(production, trial, edit tries_left, edit put_off) is some(found) {
-      return found
-    }
-  }
-
-  none
-}
-
-fn with_promise(promises: [Size], added: Size) -> List<Size> { (promises + [added]).sorted() }
 
 // Reserves what the accepted promises need, and then what can be done for those that
 // `find_refusals` returned.
@@ -188,6 +91,7 @@ fn offer_credits(production: Production, edit roll: Roll, promises: [Size], part
   }
 }
 
+// Why these promises can't all be kept, if they can't. They're positions in the plan's list.
 pub fn refusal_of(production: Production, promises: [Size]) -> Refusal? {
   claim if result is some(refusal) {
     has_grounds(refusal.reason, production.plan, production.people)

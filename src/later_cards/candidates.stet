@@ -2,11 +2,11 @@
 // the roll. This only narrows a search, so it may name a card that turns out not to help. But if
 // some of the cards would clear the way together, it has to name one of those.
 
-import ./arrange { arrange }
-import ./obstacle { Refusal }
-import ./production { Production }
-import ./running_order { RunningOrder }
-import ./ties { Ties }
+import ../arrange { arrange }
+import ../obstacle { Refusal }
+import ../production { Production }
+import ../running_order { RunningOrder }
+import ./side_effects { SideEffects }
 
 // A promise of a card, by its position in the plan's list.
 pub data CardPromise { promise: Size, holder: Size, frames: Int }
@@ -42,11 +42,11 @@ pub fn helpful_cards(
     :taller_than_screen => HelpfulCards {}
     :out_of_order => HelpfulCards { likely: involved }
     :over_allowance => {
-      (ties, section) = (Ties.new(production, promises), refusal.section)
+      (effects, section) = (SideEffects.new(production, promises), refusal.section)
       choose_cards(
         involved,
         card => production.section_of(card.holder) == section or shrinks_type(production, card),
-        card => ties.reordered_roles(card.holder)
+        card => effects.reordered_roles(card.holder)
           .any(role => production.roles[role].section == section),
       )
     }
@@ -59,14 +59,14 @@ pub fn helpful_cards(
         return HelpfulCards { likely: involved }
       }
 
-      (ties, short) = (Ties.new(production, promises), short_sections(order, promises))
+      (effects, short) = (SideEffects.new(production, promises), short_sections(order, promises))
       choose_cards(
         involved,
         card => net_cost(order, card, may_empty_section: true) < 0
           or shrinks_type(production, card),
         card => {
           may_empty_section = not staying.has(production.section_of(card.holder))
-          net_cost(order, card, may_empty_section) < ties.most_saved(card.holder, order, short)
+          net_cost(order, card, may_empty_section) < effects.most_saved(card.holder, order, short)
         },
       )
     }

@@ -2,12 +2,14 @@
 // that its cards only just pay for themselves, since those are the easiest to pass over.
 
 import random
-import ./cases { Case, draw }
-import ./plan { Label, Person, Plan, Section, Style }
-import ./promise { Promise }
-import ./samples { as_large_as, before, card, credit, first, min_lines, min_size, own_line, person }
-import ./secure { refusal_of }
-import ./timing { Count, Timing }
+import ../cases { Case, draw }
+import ../plan { Label, Person, Plan, Section, Style }
+import ../promise { Promise }
+import ../samples {
+  as_large_as, before, card, credit, first, min_lines, min_size, own_line, person,
+}
+import ../secure { refusal_of }
+import ../timing { Count, Timing }
 
 const ample_frames = 4095
 

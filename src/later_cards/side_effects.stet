@@ -1,42 +1,42 @@
-// How promises tie people together, so that one person's card can change the lines of others. It
-// may free someone to fill a space, or set them apart in larger type, which reorders their role.
+// How one person's card can change the lines of others, whom promises tie to them. It may free
+// someone to fill a space, or give them a line alone in larger type, which reorders their role.
 
-import ./production { Production }
-import ./running_order { RunningOrder }
+import ../production { Production }
+import ../running_order { RunningOrder }
 
-pub type Ties {
+pub type SideEffects {
   production: read Production,
   leaders: Map<Size, Set<Size>> = Map(),    // for each role, those promised a place ahead in it
   matchers: Map<Size, List<Size>> = Map(),  // for each person, those promised type as large
 }
 
 // `promises` are positions in the plan's list.
-pub fn Ties.new(production: Production, promises: [Size]) -> Ties {
-  var ties = Ties { production }
+pub fn SideEffects.new(production: Production, promises: [Size]) -> SideEffects {
+  var effects = SideEffects { production }
   for at in promises {
     match production.plan.promises[at] {
       :before(terms) => {
         (person, other) = (production.person_at(terms.person), production.person_at(terms.other))
-        if production.role_of[person] == production.role_of[other] { ties.add_leader(person) }
+        if production.role_of[person] == production.role_of[other] { effects.add_leader(person) }
       }
-      :first_in_section(terms) => ties.add_leader(production.person_at(terms.person))
+      :first_in_section(terms) => effects.add_leader(production.person_at(terms.person))
       :as_large_as(terms) => {
         (person, other) = (production.person_at(terms.person), production.person_at(terms.other))
-        ties.matchers.get_or_insert(other, []).push(person)
+        effects.matchers.get_or_insert(other, []).push(person)
       }
       :credit(_) | :solo_card(_) | :own_line(_) | :min_size(_) | :min_lines(_) => {}
     }
   }
 
-  ties
+  effects
 }
 
-fn Ties.add_leader(edit self, person: Size) {
+fn SideEffects.add_leader(edit self, person: Size) {
   @leaders.get_or_insert(@production.role_of[person], Set()).add(person)
 }
 
 // The roles whose spaces may be filled differently once the holder has a card.
-pub fn Ties.reordered_roles(self, holder: Size) -> List<Size> {
+pub fn SideEffects.reordered_roles(self, holder: Size) -> List<Size> {
   role_of = @production.role_of
   var roles = Set.of(@set_apart(holder).map(person => role_of[person]))
   if @leaders.get(role_of[holder]) is some(leaders) and leaders.has(holder) {
@@ -47,7 +47,7 @@ pub fn Ties.reordered_roles(self, holder: Size) -> List<Size> {
 }
 
 // Those who'd need a line alone to match the holder's card, directly or through others.
-fn Ties.set_apart(self, holder: Size) -> List<Size> {
+fn SideEffects.set_apart(self, holder: Size) -> List<Size> {
   var found = Set<Size>(), pending: List<Size> = [holder]
   while pending.pop() is some(other) {
     people = @matchers.get(other) else continue
@@ -62,13 +62,13 @@ fn Ties.set_apart(self, holder: Size) -> List<Size> {
 }
 
 // How much larger a card's type is than that of someone's section.
-fn Ties.growth(self, person: Size) -> Int {
+fn SideEffects.growth(self, person: Size) -> Int {
   @production.plan.style.card_size - @production.name_size(@production.section_of(person))
 }
 
 // The most pixels that the holder's card can save in other people's lines and headings. The `short`
 // sections may need more people for their promised lines, so there an added line saves room too.
-pub fn Ties.most_saved(self, holder: Size, order: RunningOrder, short: Set<Size>) -> Int {
+pub fn SideEffects.most_saved(self, holder: Size, order: RunningOrder, short: Set<Size>) -> Int {
   // Only a leader's shared line can be ahead of a line alone, so a new order adds at most one line
   // for each leader.
   by_order = @reordered_roles(holder).sum(role => {
@@ -87,7 +87,7 @@ pub fn Ties.most_saved(self, holder: Size, order: RunningOrder, short: Set<Size>
 
 // The section may do without another role and its heading. That can spare the role with the
 // section's name its heading too.
-fn Ties.saved_by_added_line(self, section: Size, short: Set<Size>) -> Int {
+fn SideEffects.saved_by_added_line(self, section: Size, short: Set<Size>) -> Int {
   if not short.has(section) { return 0 }
 
   style = @production.plan.style
