@@ -35,42 +35,58 @@ pub fn helpful_cards(
 ) -> HelpfulCards {
   if cards.is_empty() { return HelpfulCards {} }
 
-  at_issue = if refusal.reason is :out_of_order { refusal.promises[..] } else { promises }
-  is_involved = find_involved(production, at_issue)
-  involved = cards.filter(card => is_involved[card.holder])
   match refusal.reason {
     :taller_than_screen => HelpfulCards {}
-    :out_of_order => HelpfulCards { likely: involved }
-    :over_allowance => {
-      (effects, section) = (SideEffects.new(production, promises), refusal.section)
-      choose_cards(
-        involved,
-        card => production.section_of(card.holder) == section or shrinks_type(production, card),
-        card => effects.reordered_roles(card.holder)
-          .any(role => production.roles[role].section == section),
-      )
-    }
-    :no_room => {
-      order = arrange(production, promises).order catch _ { panic("only time was short") }
-      staying = sections_that_stay(order, is_involved, involved)
-
-      // With no roll, no time goes to crossing the screen. A roll with blocks has to stay.
-      if staying.is_empty() and production.notices.block_height == 0 {
-        return HelpfulCards { likely: involved }
-      }
-
-      (effects, short) = (SideEffects.new(production, promises), short_sections(order, promises))
-      choose_cards(
-        involved,
-        card => net_cost(order, card, may_empty_section: true) < 0
-          or shrinks_type(production, card),
-        card => {
-          may_empty_section = not staying.has(production.section_of(card.holder))
-          net_cost(order, card, may_empty_section) < effects.most_saved(card.holder, order, short)
-        },
-      )
-    }
+    :out_of_order => cards_for_order(production, refusal.promises, cards)
+    :over_allowance => cards_for_allowance(production, promises, refusal.section, cards)
+    :no_room => cards_for_time(production, promises, cards)
   }
+}
+
+// A card can only break a contradiction if its holder is in it.
+fn cards_for_order(production: Production, rivals: [Size], cards: [CardPromise]) -> HelpfulCards {
+  is_involved = find_involved(production, rivals)
+  HelpfulCards { likely: cards.filter(card => is_involved[card.holder]) }
+}
+
+// A card has to save a line in the section whose allowance ran out.
+fn cards_for_allowance(
+  production: Production,
+  promises: [Size],
+  section: Size?,
+  cards: [CardPromise],
+) -> HelpfulCards {
+  is_involved = find_involved(production, promises)
+  effects = SideEffects.new(production, promises)
+  choose_cards(
+    cards.filter(card => is_involved[card.holder]),
+    card => production.section_of(card.holder) == section or shrinks_type(production, card),
+    card => effects.reordered_roles(card.holder)
+      .any(role => production.roles[role].section == section),
+  )
+}
+
+// A card has to save more time than it takes.
+fn cards_for_time(production: Production, promises: [Size], cards: [CardPromise]) -> HelpfulCards {
+  is_involved = find_involved(production, promises)
+  involved = cards.filter(card => is_involved[card.holder])
+  order = arrange(production, promises).order catch _ { panic("only time was short") }
+  staying = sections_that_stay(order, is_involved, involved)
+
+  // With no roll, no time goes to crossing the screen. A roll with blocks has to stay.
+  if staying.is_empty() and production.notices.block_height == 0 {
+    return HelpfulCards { likely: involved }
+  }
+
+  (effects, short) = (SideEffects.new(production, promises), short_sections(order, promises))
+  choose_cards(
+    involved,
+    card => net_cost(order, card, may_empty_section: true) < 0 or shrinks_type(production, card),
+    card => {
+      may_empty_section = not staying.has(production.section_of(card.holder))
+      net_cost(order, card, may_empty_section) < effects.most_saved(card.holder, order, short)
+    },
+  )
 }
 
 fn choose_cards(

@@ -11,6 +11,13 @@ const max_tries = 64
 // Promises to try together, and the cards that may still be added to them.
 data Attempt { promises: List<Size>, cards: List<CardPromise> }
 
+// Returns the attempt with this card added. That one covers every choice that has the card, so it's
+// no longer among this one's.
+fn Attempt.branch(edit self, card: CardPromise) -> Attempt {
+  @cards.retain(other => other != card)
+  Attempt { promises: with_promise(@promises, card.promise), cards: @cards }
+}
+
 // Returns the promises with as many of the cards as it took to make them fit. Long shots are put
 // off, so that they get only the tries that the likely cards leave.
 pub fn fit_with_cards(
@@ -28,26 +35,22 @@ pub fn fit_with_cards(
 
 fn try_cards(
   production: Production,
-  attempt: Attempt,
+  take attempt: Attempt,
   edit tries_left: Int,
   edit put_off: List<Attempt>,
 ) -> List<Size>? {
   tries_left -= 1
   refusal = refusal_of(production, attempt.promises) else return attempt.promises
+  if tries_left == 0 { return none }
 
   helpful = helpful_cards(production, attempt.promises, refusal, attempt.cards)
-  var untried = copy attempt.cards
-  for at, card in helpful.likely + helpful.long_shots {
-    if tries_left == 0 { break }
-    untried.retain(other => other != card)
-    trial = Attempt { promises: with_promise(attempt.promises, card.promise), cards: untried }
-    if at >= helpful.likely.size {
-      put_off.push(trial)
-    } else if try_cards(production, trial, edit tries_left, edit put_off) is some(found) {
-      return found
-    }
+  for card in helpful.likely {
+    trial = attempt.branch(card)
+    if try_cards(production, trial, edit tries_left, edit put_off) is some(found) { return found }
+    if tries_left == 0 { return none }
   }
 
+  for card in helpful.long_shots { put_off.push(attempt.branch(card)) }
   none
 }
 
