@@ -38,6 +38,17 @@ pub fn Promise.people(self) -> List<Str> {
   }
 }
 
+// The two places where a promise can name someone. Only a comparison has an `other`.
+pub type Party = person | other
+
+// The id of that party, if the promise has one.
+pub fn Promise.id_of(self, party: Party) -> Str? {
+  match party {
+    :person => @people().first()
+    :other => if self is :as_large_as(terms) | :before(terms) { terms.other } else { none }
+  }
+}
+
 // Whether a promise can give this person a line alone. Type above the section's size takes one too.
 pub spec fn Promise.may_set_apart(self, id: Str) -> Bool {
   match self {

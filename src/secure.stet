@@ -4,6 +4,7 @@ import ./arrange { Arrangement, are_the_rest, arrange }
 import ./causes { has_grounds }
 import ./obstacle { Refusal }
 import ./production { Production }
+import ./promise { Party }
 import ./promised_lines {
   PromisedLines, complete_lines, has_all_it_can, lines_promised_by, offer_lines, seat_by_weeks,
 }
@@ -55,8 +56,8 @@ pub fn secure(production: Production, refusals: Map<Size, Refusal>) -> Reservati
 
   // Losing a card or a line shouldn't cost someone their credit too, so they come before the
   // policy. A comparison also promised that its other person appears.
-  offer_credits(production, edit reservation.roll, refused, party: 0)
-  offer_credits(production, edit reservation.roll, refused, party: 1)
+  offer_credits(production, edit reservation.roll, refused, :person)
+  offer_credits(production, edit reservation.roll, refused, :other)
 
   // Lines that can't all be given are still given as far as they can be.
   unmet = lines_promised_by(production, refused)
@@ -76,17 +77,16 @@ spec fn has_had_offer(roll: Roll, id: Str) -> Bool {
   }
 }
 
-// Offers a seat to one person from each promise: its holder if `party` is 0, or its other if
-// it's 1.
-fn offer_credits(production: Production, edit roll: Roll, promises: [Size], party: Size) {
+// Offers a seat to this party of each promise.
+fn offer_credits(production: Production, edit roll: Roll, promises: [Size], party: Party) {
   proved require identical(roll.order.production, production) and roll.is_settled()
   claim roll.follows_from(old roll) and roll.is_as_full_as(old roll)
   claim every at in promises {
-    if production.plan.promises.get(at)?.people().get(party) is some(id) { has_had_offer(roll, id) }
+    if production.plan.promises.get(at)?.id_of(party) is some(id) { has_had_offer(roll, id) }
   }
 
   for at in promises {
-    id = production.plan.promises[at].people().get(party) else continue
+    id = production.plan.promises[at].id_of(party) else continue
     _ = roll.seat(production.person_at(id))
   }
 }
