@@ -4,6 +4,7 @@
 import csv
 import json { Json }
 import unicode
+import ./csv_repair { repair_csv }
 import ./notice { Notice }
 import ./promise { Promise }
 import ./timing { Count, Positive, Timing }
@@ -89,7 +90,7 @@ pub fn read_plan(source: [u8]) -> Plan {
 }
 
 pub fn read_people(source: Str) -> List<Person> {
-  var people = csv.decode<Person>(tidy_rows(source), ',', csv.RecordOptions { trim_cells: true })
+  var people = csv.decode<Person>(repair_csv(source), ',', csv.RecordOptions { trim_cells: true })
   for edit person in people {
     compose(edit person.section)
     compose(edit person.role)
@@ -102,67 +103,4 @@ pub fn read_people(source: Str) -> List<Person> {
 fn compose(edit label: Label) {
   // allow(slow-guard): composing reads the whole label anyway
   label = unicode.nfc(label)
-}
-
-// The CSV reader trims only spaces and tabs, so this turns all white space around cells to spaces.
-// It also drops the rows that have nothing else, and refuses a cell that could hide a row.
-fn tidy_rows(source: Str) -> Text {
-  trimmed = trim_outside_quotes(source)
-  var rows = csv.reader(trimmed, ','), rewritten = "", line = 1, columns = 0
-  while rows.next() {
-    if rows.row.all(cell => unicode.trim(cell).is_empty()) { continue }
-    if columns == 0 { columns = rows.row.size }
-    refuse_hidden_rows(rows, columns)
-
-    // Blank lines keep each row on the line that an error should name.
-    var row = "\n".repeat(rows.line - line)
-    csv.add_exact_row(edit row, rows.row.map(cell => pad_with_spaces(cell)), ',')
-    line += row.count("\n")
-    rewritten.add(row)
-  }
-
-  rewritten
-}
-
-// Line breaks stay, so every row keeps its line.
-fn trim_outside_quotes(source: Str) -> Text {
-  // Every other part is outside the quotes, or is the empty one within a doubled quote.
-  var parts = source.split('"').list()
-  last = parts.size - 1
-  for at in 0..=last by 2 {
-    var part = parts[at]
-    if at > 0 { part = unicode.split_prefix_where(part, is_padding).1 }
-    if at < last { part = unicode.split_suffix_where(part, is_padding).0 }
-
-    // Two quotes with only white space between them mustn't become a doubled one.
-    if not part.is_empty() or at == 0 or at == last { parts[at] = part }
-  }
-
-  parts.join("\"")
-}
-
-fn is_padding(char: Char) -> Bool { char.is_space() and char is not '\n' | '\r' }
-
-// Two stray quotes make one cell of all that's between them, which can be someone's whole row. This
-// has to see the cells untrimmed, since the line break may be at either end.
-fn refuse_hidden_rows(rows: csv.Reader, columns: Size) {
-  at = rows.row.find_where(cell => {
-    (cell.has('\n') or cell.has('\r')) and cell.count(",") >= columns - 1
-  }) else return
-
-  fail csv.RecordError {
-    column: "column {at + 1}",
-    line: rows.line,
-    message: "has a line break and enough commas to hide a row",
-    hint: "look for a stray quote",
-  }
-}
-
-// A blank cell is left empty, since only then may several columns go without a name.
-fn pad_with_spaces(cell: Str) -> Text {
-  (before, rest) = unicode.split_prefix_where(cell, char => char.is_space())
-  if rest.is_empty() { return "" }
-
-  (inside, after) = unicode.split_suffix_where(rest, char => char.is_space())
-  " ".repeat(before.char_count()) + inside + " ".repeat(after.char_count())
 }
