@@ -39,6 +39,9 @@ pub data Style {
   notice_gap: Count = 64,
 }
 
+// With the gap above it.
+pub fn Style.role_heading_height(self) -> Size { @role_gap + @role_size }
+
 // The height of a line of names in type of this size, with both of its headings.
 pub spec fn Style.headed_line(self, size: Int) -> Int {
   @section_gap + @section_size + @role_gap + @role_size + @name_gap + size

@@ -3,7 +3,7 @@
 
 import ./notice { notices_fit_in }
 import ./placement { Placement }
-import ./plan { Person, Plan, Section }
+import ./plan { Person, Plan }
 import ./promise { Promise }
 import ./timing { Positive }
 
@@ -291,6 +291,11 @@ pub spec fn Production.logo_height(self, section: Int) -> Int {
 }
 
 // A shared line of names, with the gap above it.
+pub fn Production.shared_line_height(self, section: Size) -> Size {
+  @plan.style.name_gap + @name_size(section)
+}
+
+// The same for claims, with a value for any section.
 pub spec fn Production.line_height(self, section: Int) -> Int {
   @plan.style.name_gap + @type_size(section)
 }

@@ -340,7 +340,7 @@ pub fn Roll.hold_lines(edit self, section: Size, lines: Size) -> Bool {
   }
 
   added = lines - @line_counts[section]
-  height = @height + added * @shared_line_height(section)
+  height = @height + added * @order.production.shared_line_height(section)
   if height > @room { return false }
 
   @height = height
@@ -356,14 +356,10 @@ pub fn Roll.release_lines(edit self, section: Size) {
 
   proof no_seats_without_lines(self, section, @tightest[section])
   spec before = @counts()
-  @height -= @held_lines[section] * @shared_line_height(section)
+  @height -= @held_lines[section] * @order.production.shared_line_height(section)
   @line_counts[section] -= @held_lines[section]
   @held_lines[section] = 0
   proof only_lines_changed(@order, before, @counts(), section)
-}
-
-pub fn Roll.shared_line_height(self, section: Size) -> Size {
-  @order.production.plan.style.name_gap + @order.production.name_size(section)
 }
 
 // Adds an empty line to a role. It takes the place of a held line, if the section has any.
@@ -401,8 +397,8 @@ fn Roll.new_line_height(self, role: Size, size: Positive) -> Int {
   style = @order.production.plan.style
   section = @section_of(role)
   var height = style.name_gap + size
-  if @held_lines[section] > 0 { height -= @shared_line_height(section) }
-  height += @new_role_headings(role) * (style.role_gap + style.role_size)
+  if @held_lines[section] > 0 { height -= @order.production.shared_line_height(section) }
+  height += @new_role_headings(role) * style.role_heading_height()
   if @line_counts[section] == 0 { height += @order.production.section_overhead(section) }
   height
 }

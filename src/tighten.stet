@@ -83,7 +83,8 @@ fn loosen(roll: Roll, choices: [List<Layout>], edit layouts: List<Layout>) {
   for section, useful in choices {
     invariant fits_with(roll, layouts) and height == roll.height_in(layouts)
 
-    (lines, line_height) = (layouts[section].lines, roll.shared_line_height(section))
+    (lines, line_height) =
+      (layouts[section].lines, roll.order.production.shared_line_height(section))
     loosest = useful.first_where(
       layout => height + (layout.lines - lines) * line_height <= roll.room
     ) else panic("the layout that it has is one of them")
@@ -121,7 +122,7 @@ fn height_with(roll: Roll, layouts: [Layout]) -> Int {
       == roll.height + roll.order.sections[..at].sum(each => chosen_excess(roll, layouts, each))
 
     height += (layouts[section].lines - roll.line_counts[section])
-      * roll.shared_line_height(section)
+      * roll.order.production.shared_line_height(section)
   }
 
   height
@@ -169,5 +170,5 @@ fn useful_layouts(roll: Roll, at: Size) -> List<Layout> {
 
 fn next_saving(roll: Roll, section: Size, layouts: [Layout]) -> Int {
   if layouts.size < 2 { return 0 }
-  (layouts[0].lines - layouts[1].lines) * roll.shared_line_height(section)
+  (layouts[0].lines - layouts[1].lines) * roll.order.production.shared_line_height(section)
 }

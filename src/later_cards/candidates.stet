@@ -159,7 +159,7 @@ fn net_cost(order: RunningOrder, card: CardPromise, may_empty_section: Bool) -> 
   cost = card.frames * production.plan.timing.top_speed()
   run = order.run_of[card.holder] else return cost
   line = style.name_gap + order.runs[production.role_of[card.holder]][run].size
-  (section, role_heading) = (production.section_of(card.holder), style.role_gap + style.role_size)
+  (section, role_heading) = (production.section_of(card.holder), style.role_heading_height())
 
   // If the section keeps other names, a role with its name may come first and lose its heading.
   namesake_heading = if production.namesakes[section] is none { 0 } else { role_heading }

@@ -73,8 +73,7 @@ pub fn SideEffects.most_saved(self, holder: Size, order: RunningOrder, short: Se
   // for each leader.
   by_order = @reordered_roles(holder).sum(role => {
     section = @production.roles[role].section
-    line = @production.plan.style.name_gap + @production.name_size(section)
-    order.most_unfilled_lines(role) * line
+    order.most_unfilled_lines(role) * @production.shared_line_height(section)
       + @leaders[role].size * @saved_by_added_line(section, short)
   })
 
@@ -90,7 +89,6 @@ pub fn SideEffects.most_saved(self, holder: Size, order: RunningOrder, short: Se
 fn SideEffects.saved_by_added_line(self, section: Size, short: Set<Size>) -> Int {
   if not short.has(section) { return 0 }
 
-  style = @production.plan.style
   headings = if @production.namesakes[section] is none { 1 } else { 2 }
-  headings * (style.role_gap + style.role_size)
+  headings * @production.plan.style.role_heading_height()
 }
