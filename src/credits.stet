@@ -17,7 +17,7 @@ import ./plan { Person, Plan }
 import ./production { Production, are_least_frames, is_valid }
 import ./promise { Promise }
 import ./refusals { find_refusals }
-import ./roll { Layout, Roll, obstacle_is_real, saving_is_real }
+import ./roll { Layout, Roll, obstacle_is_real, omitted_heading_is_real }
 import ./schedule { Line, Schedule, UntimedLine, contents_of, frames_of, schedule }
 import ./secure { Reservation, secure }
 import ./tighten { choose_layouts, is_usable }
@@ -161,7 +161,7 @@ pub fn allocate(plan: Plan, people: [Person]) -> Credits {
   } by {
     section = production.section_of(at)
     obstacle_is_real(reserved.roll, at)
-    saving_is_real(reserved.roll, section)
+    omitted_heading_is_real(reserved.roll, section)
     has_lines_if_counted(reserved.roll, section, layouts[section])
   }
 
@@ -195,7 +195,7 @@ fn time_credits(production: Production, reserved: Reservation, layouts: [Layout]
   }
 
   claim every at, section in production.plan.sections {
-    if reserved.roll.saves_heading(at) { omits_role_heading(result.contents(), section.name) }
+    if reserved.roll.omits_heading(at) { omits_role_heading(result.contents(), section.name) }
   }
 
   claim every at, person in production.people {

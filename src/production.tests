@@ -1,7 +1,8 @@
+import ./plan { Section }
 import ./samples { credit, min_lines, person, plan_of }
 
 const two_sections =
-  plan_of(500, [plan.Section { name: "Story" }, plan.Section { name: "Art", name_size: 7 }])
+  plan_of(500, [Section { name: "Story" }, Section { name: "Art", name_size: 7 }])
 
 test "people are grouped by section and role" {
   production = Production.new(two_sections, [
@@ -27,7 +28,7 @@ test "people and sections have to match up" {
   ]) fails :repeated_id("a")
   expect Production.new(two_sections, [person("a", "Sound")]) fails :unknown_section("Sound")
   expect Production.new(
-    plan_of(500, [plan.Section { name: "Art" }, plan.Section { name: "Art" }]),
+    plan_of(500, [Section { name: "Art" }, Section { name: "Art" }]),
     [],
   ) fails :repeated_section("Art")
 }
@@ -43,9 +44,9 @@ test "a promise to an unknown person or section is refused" {
 }
 
 test "type has to fit on the screen" {
-  expect Production.new(plan_of(500, [plan.Section { name: "Art", name_size: 100 }]), []) succeeds
+  expect Production.new(plan_of(500, [Section { name: "Art", name_size: 100 }]), []) succeeds
   expect Production.new(
-    plan_of(500, [plan.Section { name: "Art", name_size: 101 }]),
+    plan_of(500, [Section { name: "Art", name_size: 101 }]),
     [],
   ) fails :type_taller_than_screen(101)
 }

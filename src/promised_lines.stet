@@ -5,6 +5,7 @@ import ./award { have_had_turns }
 import ./obstacle { Obstacle, Refusal }
 import ./production { Production }
 import ./promise { MinLines }
+import ./role_headings { count_headings, favor_namesake }
 import ./roll { Roll }
 import ./running_order { count_lines }
 
@@ -85,25 +86,18 @@ fn queue_for_lines(
   })
 
   // A role without a heading is cheaper, but only while the roles ahead of it can be done without.
-  unheaded = roll.unheaded_role(section) else return largest_first
-  ahead = Set.of(roll.order.ahead_of_namesake(section))
-  unheaded_first = largest_first.sorted_by(person => {
-    role = production.role_of[person]
-    (not roll.has_lines(role), role != unheaded, ahead.has(role))
-  })
-
+  namesake_first = favor_namesake(roll, section, largest_first) else return largest_first
   most = owed.filter(promised => promised.section == section).max_by(promised => promised.lines)
     else panic("the section is owed lines")
   is_cheaper =
-    count_headings(roll, most, unheaded_first) < count_headings(roll, most, largest_first)
-  if is_cheaper { unheaded_first } else { largest_first }
+    headings_needed(roll, most, namesake_first) < headings_needed(roll, most, largest_first)
+  if is_cheaper { namesake_first } else { largest_first }
 }
 
 // The role headings that a section would have if its promised lines were reserved from this queue.
-fn count_headings(roll: Roll, promised: PromisedLines, queue: [Size]) -> Int {
+fn headings_needed(roll: Roll, promised: PromisedLines, queue: [Size]) -> Int {
   (order, columns) = (roll.order, roll.tightest[promised.section])
-  roles = order.roles[promised.section]
-  var shown = Set.of(roles.filter(role => roll.has_lines(role)))
+  var shown = Set.of(order.roles[promised.section].filter(role => roll.has_lines(role)))
   var lines = shown.keys().sum(role => count_lines(order.runs[role], columns))
   for person in queue {
     if lines >= promised.lines { break }
@@ -113,8 +107,7 @@ fn count_headings(roll: Roll, promised: PromisedLines, queue: [Size]) -> Int {
     lines += count_lines(order.runs[role], columns)
   }
 
-  first = roles.first_where(role => shown.has(role))
-  shown.size - Int(first is some(role) and role == order.production.namesakes[promised.section])
+  count_headings(order, promised.section, shown)
 }
 
 // Seats people from the queue, until their section has so many lines or nobody is left to seat.

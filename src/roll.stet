@@ -9,6 +9,7 @@ import ./notice { logo_height }
 import ./obstacle { Obstacle, Refusal }
 import ./order { Precedence, is_there_once, sum_differs_once, sum_in_any_order }
 import ./packing { one_more_name, pack, places_add_up, places_taken }
+import ./role_headings { headings_added_by_line }
 import ./running_order { Run, RunningOrder, count_lines, headcount, lines_in }
 import ./spaces { fill_spaces, is_refilled }
 import ./timing { Positive }
@@ -121,15 +122,6 @@ pub fn Roll.is_waiting(self, person: Size) -> Bool {
 }
 
 pub fn Roll.has_lines(self, role: Size) -> Bool { @role_lines[role] > 0 }
-
-// The role whose heading would come straight after the section's and repeat it. Below another
-// role's names it does need its heading, or its people would seem to have that role.
-pub fn Roll.unheaded_role(self, section: Size) -> Size? {
-  claim result == @counts().unheaded_role(@order, section)
-
-  if @order.ahead_of_namesake(section).any(role => @has_lines(role)) { return none }
-  @order.production.namesakes[section]
-}
 
 // They have a card or a seat, or else their role has no space, and no line can be added to it.
 pub spec fn Roll.has_had_turn(self, person: Size) -> Bool {
@@ -398,21 +390,9 @@ fn Roll.new_line_height(self, role: Size, size: Positive) -> Int {
   section = @section_of(role)
   var height = style.name_gap + size
   if @held_lines[section] > 0 { height -= @order.production.shared_line_height(section) }
-  height += @new_role_headings(role) * style.role_heading_height()
+  height += headings_added_by_line(self, role) * style.role_heading_height()
   if @line_counts[section] == 0 { height += @order.production.section_overhead(section) }
   height
-}
-
-// A first line that goes ahead of names without a heading brings theirs as well as its own.
-fn Roll.new_role_headings(self, role: Size) -> Size {
-  claim result == @counts().new_headings(@order, @section_of(role), role)
-
-  if @has_lines(role) { return 0 }
-
-  section = @section_of(role)
-  unheaded = @unheaded_role(section) else return 1
-  if role == unheaded { return 0 }
-  if @has_lines(unheaded) and @order.ahead_of_namesake(section).has(role) { 2 } else { 1 }
 }
 
 // A section's seated names in so many columns, with their spaces filled. It has the runs of each

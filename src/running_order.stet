@@ -120,16 +120,7 @@ pub fn RunningOrder.new(
   }
 }
 
-// A section's roles that are ahead of the one with its name. There are none without such a role.
-pub fn RunningOrder.ahead_of_namesake(self, section: Size) -> [Size] {
-  claim result == @roles_ahead(section)
-
-  namesake = @production.namesakes[section] else return []
-  roles = @roles[section]
-  roles[..roles.find(namesake) else panic("each role is in its own section")]
-}
-
-// The same for claims, with a value for any section.
+// The roles that are ahead of a section's namesake, for claims, with a value for any section.
 pub spec fn RunningOrder.roles_ahead(self, section: Int) -> [Size] {
   some(some(namesake)) = @production.namesakes.get(section) else return []
   roles = @roles_in(section)

@@ -12,6 +12,7 @@ import ./listing {
 import ./order { sum_differs_once, sum_in_any_order }
 import ./placement { are_notices }
 import ./production { Production }
+import ./role_headings { unheaded_namesake }
 import ./roll { Layout, Roll, growth, no_seats_without_lines, someone_is_seated }
 import ./running_order { Run, headcount, lines_in, times_in }
 import ./schedule { Heading, Name, Row, UntimedLine, contents_of, height_of }
@@ -53,7 +54,7 @@ pub fn typeset(roll: Roll, layouts: [Layout]) -> List<UntimedLine> {
   }
 
   claim every at, section in production.plan.sections {
-    if roll.saves_heading(at) { omits_role_heading(contents_of(result), section.name) }
+    if roll.omits_heading(at) { omits_role_heading(contents_of(result), section.name) }
   }
 
   spec has_names = layouts.map(layout => layout.lines > 0)
@@ -89,7 +90,7 @@ pub fn typeset(roll: Roll, layouts: [Layout]) -> List<UntimedLine> {
     }
 
     invariant every index, listed in production.plan.sections {
-      if sections[..at].has(index) and roll.saves_heading(index) {
+      if sections[..at].has(index) and roll.omits_heading(index) {
         omits_role_heading(contents_of(lines), listed.name)
       }
     }
@@ -150,7 +151,7 @@ fn add_section(edit lines: List<UntimedLine>, roll: Roll, section: Size, layout:
 
   claim adds_lines(lines, old lines, roll.order.production, section, layout.lines)
   spec plan = roll.order.production.plan
-  claim if roll.saves_heading(section) {
+  claim if roll.omits_heading(section) {
     omits_role_heading(contents_of(lines), plan.sections[section].name)
   }
 
@@ -179,7 +180,7 @@ fn add_section(edit lines: List<UntimedLine>, roll: Roll, section: Size, layout:
   }
 
   spec headed = lines
-  (roles, unheaded) = (roll.order.roles[section], roll.unheaded_role(section))
+  (roles, unheaded) = (roll.order.roles[section], unheaded_namesake(roll, section))
   for at, role in roles {
     invariant height_of(lines)
       == height_of(headed)

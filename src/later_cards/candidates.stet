@@ -5,6 +5,7 @@
 import ../arrange { arrange }
 import ../obstacle { Refusal }
 import ../production { Production }
+import ../role_headings { most_headings_for_role }
 import ../running_order { RunningOrder }
 import ./side_effects { SideEffects }
 
@@ -161,10 +162,15 @@ fn net_cost(order: RunningOrder, card: CardPromise, may_empty_section: Bool) -> 
   line = style.name_gap + order.runs[production.role_of[card.holder]][run].size
   (section, role_heading) = (production.section_of(card.holder), style.role_heading_height())
 
-  // If the section keeps other names, a role with its name may come first and lose its heading.
-  namesake_heading = if production.namesakes[section] is none { 0 } else { role_heading }
-  section_heading = if may_empty_section { production.section_overhead(section) } else { 0 }
-  cost - line - role_heading - max(section_heading, namesake_heading)
+  // Either the section keeps other names, or its own heading goes with that of its last role.
+  if_kept = most_headings_for_role(production, section) * role_heading
+  if_emptied = if may_empty_section {
+    role_heading + production.section_overhead(section)
+  } else {
+    0
+  }
+
+  cost - line - max(if_kept, if_emptied)
 }
 
 // If so, it also shrinks the type of anyone who has to match its holder, in any section.

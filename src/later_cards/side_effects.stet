@@ -2,6 +2,7 @@
 // someone to fill a space, or give them a line alone in larger type, which reorders their role.
 
 import ../production { Production }
+import ../role_headings { most_headings_for_role }
 import ../running_order { RunningOrder }
 
 pub type SideEffects {
@@ -84,11 +85,8 @@ pub fn SideEffects.most_saved(self, holder: Size, order: RunningOrder, short: Se
   by_order + by_size
 }
 
-// The section may do without another role and its heading. That can spare the role with the
-// section's name its heading too.
+// The section may do without another role, and so without the headings that it would add.
 fn SideEffects.saved_by_added_line(self, section: Size, short: Set<Size>) -> Int {
   if not short.has(section) { return 0 }
-
-  headings = if @production.namesakes[section] is none { 1 } else { 2 }
-  headings * @production.plan.style.role_heading_height()
+  most_headings_for_role(@production, section) * @production.plan.style.role_heading_height()
 }

@@ -70,25 +70,26 @@ pub spec fn Counts.section_height(self, order: RunningOrder, section: Size) -> I
   })
     + lines * order.production.line_height(section)
     + order.roles_in(section).sum(role => @overhead(order, section, role))
-    - @saved_height(order, section)
+    - @omitted_height(order, section)
 }
 
-// That of a role heading which is left out of the section.
-pub spec fn Counts.saved_height(self, order: RunningOrder, section: Int) -> Int {
+// The height of the namesake's heading if that's omitted, or else 0.
+pub spec fn Counts.omitted_height(self, order: RunningOrder, section: Int) -> Int {
   style = order.production.plan.style
-  role = @unheaded_role(order, section) else return 0
+  role = @unheaded_namesake(order, section) else return 0
   if @lines_of(role) > 0 { style.role_gap + style.role_size } else { 0 }
 }
 
-pub spec fn Counts.unheaded_role(self, order: RunningOrder, section: Int) -> Size? {
+// The section's namesake, unless a role ahead of it has lines.
+pub spec fn Counts.unheaded_namesake(self, order: RunningOrder, section: Int) -> Size? {
   if any role in order.roles_ahead(section) { @lines_of(role) > 0 } { return none }
   try order.production.namesakes.get(section)
 }
 
 // How many more role headings would be shown with one more line in this role.
-spec fn Counts.new_headings(self, order: RunningOrder, section: Int, role: Size) -> Int {
-  if @lines_of(role) > 0 or @unheaded_role(order, section) == role { return 0 }
-  if @saved_height(order, section) > 0 and order.roles_ahead(section).has(role) { 2 } else { 1 }
+pub spec fn Counts.new_headings(self, order: RunningOrder, section: Int, role: Size) -> Int {
+  if @lines_of(role) > 0 or @unheaded_namesake(order, section) == role { return 0 }
+  if @omitted_height(order, section) > 0 and order.roles_ahead(section).has(role) { 2 } else { 1 }
 }
 
 // A role's heading, even if it's left out, and the height that its larger type adds to its lines.
@@ -220,8 +221,8 @@ proof fn only_role_changed(
   claim now.height(order) - was.height(order)
     == now.overhead(order, section, role)
       - was.overhead(order, section, role)
-      + was.saved_height(order, section)
-      - now.saved_height(order, section)
+      + was.omitted_height(order, section)
+      - now.omitted_height(order, section)
       + (lines_now - lines_was) * order.production.line_height(section)
       + (if lines_now > 0 { with_first_line } else { 0 })
       - (if lines_was > 0 { with_first_line } else { 0 })
@@ -414,20 +415,21 @@ pub proof fn obstacle_is_real(roll: Roll, person: Size) {
     some(:no_room) => roll.height
         + production.plan.style.headed_line(production.type_size(section))
         + roll.logos_to_come(section)
-        + roll.counts().saved_height(roll.order, section)
+        + roll.counts().omitted_height(roll.order, section)
       > roll.room
     else => false
   }
 }
 
-pub spec fn Roll.saves_heading(self, section: Int) -> Bool {
-  @counts().saved_height(@order, section) > 0
+// The section's namesake has lines, and no heading above them.
+pub spec fn Roll.omits_heading(self, section: Int) -> Bool {
+  @counts().omitted_height(@order, section) > 0
 }
 
 // A heading is only left out of a section that has lines.
-pub proof fn saving_is_real(roll: Roll, section: Size) {
+pub proof fn omitted_heading_is_real(roll: Roll, section: Size) {
   require section < roll.line_counts.size
-  claim if roll.saves_heading(section) { roll.line_counts[section] > 0 }
+  claim if roll.omits_heading(section) { roll.line_counts[section] > 0 }
 
   no_seats_without_lines(roll, section, 1)
 }
@@ -507,7 +509,7 @@ proof fn is_below_ample(roll: Roll, section: Size) {
     roll.height
         + most
         + roll.logos_to_come(section)
-        + roll.counts().saved_height(roll.order, section)
+        + roll.counts().omitted_height(roll.order, section)
       <= ample_height(plan, roll.order.production.people.size)
   }
 
@@ -532,7 +534,7 @@ proof fn is_below_ample(roll: Roll, section: Size) {
 // This counts a heading for each role that has lines.
 spec fn height_without_logos(roll: Roll, section: Size) -> Int {
   roll.counts().section_height(roll.order, section)
-    + roll.counts().saved_height(roll.order, section)
+    + roll.counts().omitted_height(roll.order, section)
     + roll.logos_to_come(section)
     - roll.order.production.logo_height(section)
 }
@@ -543,7 +545,9 @@ proof fn logos_add_up(roll: Roll, section: Size) {
   spec plan = roll.order.production.plan
   spec sections = roll.order.sections
   spec all = plan.sections.sum(each => logo_height(plan.notices, plan.style.notice_gap, each.name))
-  claim roll.height + roll.logos_to_come(section) + roll.counts().saved_height(roll.order, section)
+  claim roll.height
+      + roll.logos_to_come(section)
+      + roll.counts().omitted_height(roll.order, section)
     <= sections.sum(each => height_without_logos(roll, each)) + all
 
   production = roll.order.production

@@ -162,8 +162,8 @@ pub proof fn has_lines_if_counted(roll: Roll, section: Size, layout: Layout) {
 spec fn shown_overhead(roll: Roll, section: Size, role: Size) -> Int {
   (order, counts) = (roll.order, roll.counts())
   counts.overhead(order, section, role)
-    - if counts.unheaded_role(order, section) == role {
-      counts.saved_height(order, section)
+    - if counts.unheaded_namesake(order, section) == role {
+      counts.omitted_height(order, section)
     } else {
       0
     }
@@ -175,9 +175,9 @@ proof fn overheads_add_up(roll: Roll, section: Size) {
   spec roles = roll.order.roles[section]
   claim roles.sum(role => shown_overhead(roll, section, role))
     == roles.sum(role => roll.counts().overhead(roll.order, section, role))
-      - roll.counts().saved_height(roll.order, section)
+      - roll.counts().omitted_height(roll.order, section)
 
-  if roll.counts().unheaded_role(roll.order, section) is some(unheaded) {
+  if roll.counts().unheaded_namesake(roll.order, section) is some(unheaded) {
     sum_differs_once(
       roles,
       unheaded,
@@ -193,7 +193,7 @@ proof fn is_unheaded_if_first(roll: Roll, section: Size, at: Size) {
 
   spec production = roll.order.production
   spec roles = roll.order.roles[section]
-  claim (roll.counts().unheaded_role(roll.order, section) == roles[at])
+  claim (roll.counts().unheaded_namesake(roll.order, section) == roles[at])
     == (production.roles[roles[at]].title == production.plan.sections[section].name
       and every role in roles[..at] { not roll.has_lines(role) })
 
