@@ -133,10 +133,11 @@ fn find_lines_alone(production: Production, demands: Demands, sizes: [Positive])
 fn find_demands(production: Production, promises: [Size]) -> Demands {
   claim result.are_promised(production)
 
-  var demands = Demands {}, leaders = List<(Size, Size)>()
+  var demands = Demands {}, first_places = List<(Size, Size)>()
   for at in promises {
     invariant demands.are_promised(production)
-    invariant leaders.is_empty() or has_grounds(:out_of_order, production.plan, production.people)
+    invariant first_places.is_empty()
+      or has_grounds(:out_of_order, production.plan, production.people)
 
     match production.plan.promises[at] {
       :credit(_) | :min_lines(_) => {}
@@ -156,12 +157,12 @@ fn find_demands(production: Production, promises: [Size]) -> Demands {
         later: production.person_at(terms.other),
         promise: at,
       })
-      :first_in_section(terms) => leaders.push((production.person_at(terms.person), at))
+      :first_in_section(terms) => first_places.push((production.person_at(terms.person), at))
     }
   }
 
   // A card isn't under a section's heading, so this has to wait until all of the cards are known.
-  for (earlier, promise) in leaders {
+  for (earlier, promise) in first_places {
     for later in production.members[production.section_of(earlier)] {
       if later != earlier and not demands.cards.has(later) {
         demands.precedences.push(Precedence { earlier, later, promise })

@@ -23,31 +23,31 @@ pub fn put_in_order(count: Size, rules: [Precedence], favored: [Size] = []) -> L
   var rank = List<Int>.filled_by(count, item => favored.size + item)
   for at, item in reverse favored { rank[item] = at }
 
-  // `followers` counts each item's rules whose later item has no place yet.
-  var leaders = List.filled(count, List<Size>()), followers = List.filled(count, Size(0))
+  // `successors` counts each item's rules whose later item has no place yet.
+  var predecessors = List.filled(count, List<Size>()), successors = List.filled(count, Size(0))
   for rule in rules {
-    leaders[rule.later].push(rule.earlier)
-    followers[rule.earlier] += 1
+    predecessors[rule.later].push(rule.earlier)
+    successors[rule.earlier] += 1
   }
 
   // The order is built from its end, each time with the last item that needn't precede any other.
   var backward = List<Size>()
-  var ready = List<Size>.filled_by(count, item => item).filter(item => followers[item] == 0)
+  var ready = List<Size>.filled_by(count, item => item).filter(item => successors[item] == 0)
   ready.sort_by(item => rank[item])
   while ready.pop() is some(item) {
-    invariant has_free_items(backward + ready, followers) and followers.size == count
+    invariant has_free_items(backward + ready, successors) and successors.size == count
 
     backward.push(item)
-    for leader in leaders[item] {
-      followers[leader] -= 1
-      if followers[leader] == 0 {
-        ready.insert(ready.partition_point(other => rank[other] < rank[leader]), leader)
+    for predecessor in predecessors[item] {
+      successors[predecessor] -= 1
+      if successors[predecessor] == 0 {
+        ready.insert(ready.partition_point(other => rank[other] < rank[predecessor]), predecessor)
       }
     }
   }
 
-  if followers.any(left => left > 0) {
-    fail contradiction(rules.filter(rule => followers[rule.later] > 0))
+  if successors.any(left => left > 0) {
+    fail contradiction(rules.filter(rule => successors[rule.later] > 0))
   }
 
   backward.reversed()
@@ -66,7 +66,7 @@ fn contradiction(rules: [Precedence]) -> Refusal {
       return Refusal { reason: :out_of_order, promises: path[start..].reversed() }
     }
 
-    rule = rule_from.get(item) else panic("an item without a place has a follower without one")
+    rule = rule_from.get(item) else panic("an item without a place has a successor without one")
     step_at[item] = path.size
     path.push(rule.promise)
     item = rule.later

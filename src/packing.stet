@@ -16,17 +16,22 @@ pub spec data Packing {
   run_of: SpecMap<Size, Place>,
 }
 
-pub spec fn pack(runs: [Run], columns: Positive, leaders: [List<Size>]) -> Packing {
+pub spec fn pack(runs: [Run], columns: Positive, predecessors: [List<Size>]) -> Packing {
   claim result.spaces.size == runs.size and result.own_spaces == 0
   claim result.lines <= headcount(runs)
 
   run = runs.last()
     else return Packing { spaces: [], own_spaces: 0, lines: 0, run_of: SpecMap<Size, Place>() }
-  pack(runs[..runs.size - 1], columns, leaders).with_run(run, columns, leaders)
+  pack(runs[..runs.size - 1], columns, predecessors).with_run(run, columns, predecessors)
 }
 
-pub spec fn Packing.with_run(self, run: Run, columns: Positive, leaders: [List<Size>]) -> Packing {
-  packed = @with_people(run.people, run.is_own_line, columns, leaders)
+pub spec fn Packing.with_run(
+  self,
+  run: Run,
+  columns: Positive,
+  predecessors: [List<Size>],
+) -> Packing {
+  packed = @with_people(run.people, run.is_own_line, columns, predecessors)
   Packing { ..packed, spaces: packed.spaces + [packed.own_spaces], own_spaces: 0 }
 }
 
@@ -35,15 +40,15 @@ pub spec fn Packing.with_people(
   people: [Size],
   is_own_line: Bool,
   columns: Positive,
-  leaders: [List<Size>],
+  predecessors: [List<Size>],
 ) -> Packing {
   claim result.spaces.size == @spaces.size
   claim result.lines <= @lines + people.size
   decreases people.size
 
   person = people.last() else return self
-  @with_people(people[..people.size - 1], is_own_line, columns, leaders)
-    .with_person(person, is_own_line, columns, leaders.get(person) else [])
+  @with_people(people[..people.size - 1], is_own_line, columns, predecessors)
+    .with_person(person, is_own_line, columns, predecessors.get(person) else [])
 }
 
 // They take the first space that they may, or else start a line.
@@ -52,9 +57,9 @@ pub spec fn Packing.with_person(
   person: Size,
   is_own_line: Bool,
   columns: Positive,
-  leaders: [Size],
+  predecessors: [Size],
 ) -> Packing {
-  at = if is_own_line { @spaces.size } else { @first_space(leaders, @spaces.size) }
+  at = if is_own_line { @spaces.size } else { @first_space(predecessors, @spaces.size) }
   placed = Packing { ..self, run_of: @run_of.with_entry(person, Place { run: at }) }
   if at < @spaces.size {
     Packing { ..placed, spaces: @spaces.with_item_at(at, @spaces[at] - 1) }
@@ -67,20 +72,21 @@ pub spec fn Packing.with_person(
   }
 }
 
-// The first run before `end` that has a space for someone with these leaders, or else `end`.
-pub spec fn Packing.first_space(self, leaders: [Size], end: Int) -> Int {
+// The first run before `end` that has a space for someone with these predecessors, or else `end`.
+pub spec fn Packing.first_space(self, predecessors: [Size], end: Int) -> Int {
   require 0 <= end <= @spaces.size
-  claim 0 <= result <= end and (result == end or @has_space_for(leaders, result))
-  claim every at in 0..result { not @has_space_for(leaders, at) }
+  claim 0 <= result <= end and (result == end or @has_space_for(predecessors, result))
+  claim every at in 0..result { not @has_space_for(predecessors, at) }
   decreases end
 
   if end == 0 { return 0 }
-  found = @first_space(leaders, end - 1)
-  if @has_space_for(leaders, found) { found } else { end }
+  found = @first_space(predecessors, end - 1)
+  if @has_space_for(predecessors, found) { found } else { end }
 }
 
-pub spec fn Packing.has_space_for(self, leaders: [Size], at: Int) -> Bool {
-  (@spaces.get(at) else 0) > 0 and every leader in leaders { @place_of(leader) <= at }
+pub spec fn Packing.has_space_for(self, predecessors: [Size], at: Int) -> Bool {
+  (@spaces.get(at) else 0) > 0
+    and every predecessor in predecessors { @place_of(predecessor) <= at }
 }
 
 pub spec fn Packing.place_of(self, person: Size) -> Int { @run_of.get(person)?.run else 0 }
@@ -91,28 +97,34 @@ pub spec fn places_taken(runs: [Run], columns: Positive) -> Int {
 }
 
 // Each place in a line is taken or empty, and only a shared run's last line has empty ones.
-pub proof fn places_add_up(runs: [Run], columns: Positive, leaders: [List<Size>]) {
-  spec packed = pack(runs, columns, leaders)
+pub proof fn places_add_up(runs: [Run], columns: Positive, predecessors: [List<Size>]) {
+  spec packed = pack(runs, columns, predecessors)
   claim packed.lines * columns == places_taken(runs, columns) + packed.spaces.sum()
   claim packed.is_sound(columns)
   claim packed.spaces.sum() <= (columns - 1) * runs.count(run => not run.is_own_line)
 
   if runs.last() is some(run) {
     earlier = runs[..runs.size - 1]
-    places_add_up(earlier, columns, leaders)
-    run_adds_up(pack(earlier, columns, leaders), run.people, run.is_own_line, columns, leaders)
+    places_add_up(earlier, columns, predecessors)
+    run_adds_up(
+      pack(earlier, columns, predecessors),
+      run.people,
+      run.is_own_line,
+      columns,
+      predecessors,
+    )
   }
 }
 
-// Why the roll can seat someone by counting. If they're in the role's last run and have no leaders,
-// they cost a line exactly when the role has no empty space, even though they may take the space
-// that a promised name had.
+// Why the roll can seat someone by counting. If they're in the role's last run and have no
+// predecessors, they cost a line exactly when the role has no empty space, even though they may
+// take the space that a promised name had.
 pub proof fn one_more_name(
   runs: [Run],
   more: [Run],
   person: Size,
   columns: Positive,
-  leaders: [List<Size>],
+  predecessors: [List<Size>],
 ) {
   require runs.size == more.size and runs.size > 0
 
@@ -124,28 +136,28 @@ pub proof fn one_more_name(
   require runs[last].people == more[last].people.filter(each => each != person)
   require more[last].people.size == runs[last].people.size + 1
   require every run in runs[..last] { not run.people.has(person) }
-  require (leaders.get(person) else []).is_empty()
+  require (predecessors.get(person) else []).is_empty()
 
-  spec lines = pack(runs, columns, leaders).lines
-  claim pack(more, columns, leaders).lines
+  spec lines = pack(runs, columns, predecessors).lines
+  claim pack(more, columns, predecessors).lines
     == lines + Int(lines * columns == places_taken(runs, columns))
 
-  start = pack(runs[..last], columns, leaders)
-  places_add_up(runs[..last], columns, leaders)
-  places_add_up(runs, columns, leaders)
-  places_add_up(more, columns, leaders)
-  is_not_placed(runs[..last], person, columns, leaders)
-  keeps_in_step(start, more[last].people, person, columns, leaders)
+  start = pack(runs[..last], columns, predecessors)
+  places_add_up(runs[..last], columns, predecessors)
+  places_add_up(runs, columns, predecessors)
+  places_add_up(more, columns, predecessors)
+  is_not_placed(runs[..last], person, columns, predecessors)
+  keeps_in_step(start, more[last].people, person, columns, predecessors)
   prove places_taken(more, columns) == places_taken(runs, columns) + 1
-  fuller = start.with_people(more[last].people, false, columns, leaders)
-  run_adds_up(start, more[last].people, false, columns, leaders)
-  prove pack(more, columns, leaders).lines == fuller.lines and fuller.lines >= lines
+  fuller = start.with_people(more[last].people, false, columns, predecessors)
+  run_adds_up(start, more[last].people, false, columns, predecessors)
+  prove pack(more, columns, predecessors).lines == fuller.lines and fuller.lines >= lines
   prove if fuller.lines != lines {
     fuller.front() == last and every count in fuller.spaces { count == 0 }
   }
 
   prove if fuller.lines != lines { fuller.spaces.sum() == 0 }
-  prove fuller.lines == lines or pack(more, columns, leaders).spaces.sum() < columns
+  prove fuller.lines == lines or pack(more, columns, predecessors).spaces.sum() < columns
   prove fuller.lines * columns > places_taken(runs, columns)
   prove fuller.lines == lines or (fuller.lines - 1) * columns <= places_taken(runs, columns)
 }

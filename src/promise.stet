@@ -126,7 +126,7 @@ pub fn Promise.is_kept(self, timed: Schedule, people: [Person]) -> Bool {
     :before(terms) => position(timed, terms.person) is some(at)
       and position(timed, terms.other) is some(other)
       and at < other
-    :first_in_section(terms) => leads_section(timed, terms.person)
+    :first_in_section(terms) => is_first_in_section(timed, terms.person)
     :min_lines(terms) => line_count(timed, terms.section) >= terms.lines
       or shows_everyone(timed, people, terms.section)
   }
@@ -135,7 +135,7 @@ pub fn Promise.is_kept(self, timed: Schedule, people: [Person]) -> Bool {
 // How many names the audience sees before this one.
 fn position(timed: Schedule, id: Str) -> Size? { timed.names().find_where(name => name.id == id) }
 
-fn leads_section(timed: Schedule, id: Str) -> Bool {
+fn is_first_in_section(timed: Schedule, id: Str) -> Bool {
   names = timed.names()
   at = names.find_where(name => name.id == id) else return false
   at < timed.cards.size

@@ -19,7 +19,7 @@ pub type Roll {
   pub readonly room: Int,
   pub readonly tightest: List<Positive>,  // for each section
   pub readonly is_seated: List<Bool>,     // for each person
-  leaders: List<List<Size>>,              // for each person, those who have to be ahead in the role
+  predecessors: List<List<Size>>,         // for each person, those to be read earlier in the role
   spaces: List<Size>,                     // for each role, the empty ones in all of its lines
   role_lines: List<Size>,                 // for each role, without its heading
   pub readonly line_counts: List<Size>,   // for each section, without headings
@@ -89,10 +89,10 @@ pub fn Roll.new(take order: RunningOrder, room: Int, rules: [Precedence] = []) -
   claim identical(result.order, old order) and result.room == room and result.is_dense()
 
   production = order.production
-  var leaders = List.filled(production.people.size, List<Size>())
+  var predecessors = List.filled(production.people.size, List<Size>())
   for rule in rules {
     // No space is ahead of a role's first run.
-    if order.run_of[rule.earlier] != 0 { leaders[rule.later].push(rule.earlier) }
+    if order.run_of[rule.earlier] != 0 { predecessors[rule.later].push(rule.earlier) }
   }
 
   proof empty_adds_up(order, Counts {
@@ -107,7 +107,7 @@ pub fn Roll.new(take order: RunningOrder, room: Int, rules: [Precedence] = []) -
       section => section.columns.max() else panic("no layout")
     ),
     is_seated: List.filled(production.people.size, false),
-    leaders,
+    predecessors,
     spaces: List.filled(production.roles.size, Size(0)),
     role_lines: List.filled(production.roles.size, Size(0)),
     line_counts: List.filled(production.plan.sections.size, Size(0)),
@@ -144,7 +144,7 @@ pub fn Roll.obstacle(self, person: Size) -> Obstacle? {
 fn Roll.is_bound(self, person: Size) -> Bool {
   at = @order.run_of[person] else return false
   runs = @order.runs[@order.production.role_of[person]]
-  at < runs.size - 1 or runs[at].is_own_line or not @leaders[person].is_empty()
+  at < runs.size - 1 or runs[at].is_own_line or not @predecessors[person].is_empty()
 }
 
 // Gives a seat to someone who's waiting, or returns why they can't have one. Any space in their
@@ -306,7 +306,7 @@ fn Roll.add_extra_lines(edit self, role: Size) -> Obstacle? {
   (columns, size) = (@tightest[section], @order.production.name_size(section))
   runs = @seated_runs(role)
   var spare_lines: Size = count_lines(runs, columns)
-  needed = count_lines(fill_spaces(runs, columns, @leaders, edit spare_lines), columns)
+  needed = count_lines(fill_spaces(runs, columns, @predecessors, edit spare_lines), columns)
   while @role_lines[role] < needed {
     invariant @role_lines == (old @role_lines).with_item_at(role, @role_lines[role])
 
@@ -454,7 +454,7 @@ pub fn Roll.lay_out(self, section: Size, columns: Positive) -> Layout {
     prove roles[..at + 1].sum(each => lines_in(@order.seated(each, @is_seated), columns))
       <= lines_unfilled(@order, @is_seated, section, columns)
     prove @width(role) == @tightest[section]
-    runs = fill_spaces(@seated_runs(role), columns, @leaders, edit spare_lines)
+    runs = fill_spaces(@seated_runs(role), columns, @predecessors, edit spare_lines)
     layout.lines += count_lines(runs, columns)
     layout.roles.push(runs)
   }

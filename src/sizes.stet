@@ -9,24 +9,25 @@ pub data Parity { person: Size, other: Size }
 pub fn raise_to_parity(edit sizes: List<Positive>, parities: [Parity]) {
   claim is_raised(sizes, old sizes, parities)
 
-  var followers = Map<Size, List<Size>>()
+  // For each person, those who have to match their type.
+  var matchers = Map<Size, List<Size>>()
   for parity in parities {
-    invariant every _, people in followers {
+    invariant every _, people in matchers {
       every person in people { has_parity(parities, person) }
     }
 
-    followers.get_or_insert(parity.other, []).push(parity.person)
+    matchers.get_or_insert(parity.other, []).push(parity.person)
   }
 
   // The largest is taken first, so that nobody is raised twice.
-  var pending = followers.keys().sorted_by(person => sizes[person])
-  while pending.pop() is some(leader) {
+  var pending = matchers.keys().sorted_by(person => sizes[person])
+  while pending.pop() is some(other) {
     invariant is_raised(sizes, old sizes, parities)
 
-    people = followers.get(leader) else continue
+    people = matchers.get(other) else continue
     for person in people {
-      if sizes[person] >= sizes[leader] { continue }
-      sizes[person] = sizes[leader]
+      if sizes[person] >= sizes[other] { continue }
+      sizes[person] = sizes[other]
       pending.push(person)
     }
   }

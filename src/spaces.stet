@@ -7,20 +7,20 @@ import ./running_order { Run, headcount, lines_in, times_in }
 import ./timing { Positive }
 
 // Moves each name of a role up to the first space that it may take, which can leave a run empty.
-// `leaders` has, for each person, those in their role who were promised a place ahead of them. Each
-// line that this saves comes out of `spare_lines`, and once those are gone, a name stays where it
-// is if moving it would save another.
+// `predecessors` has, for each person, those in their role who were promised a place ahead of them.
+// Each line that this saves comes out of `spare_lines`, and once those are gone, a name stays where
+// it is if moving it would save another.
 pub fn fill_spaces(
   runs: [Run],
   columns: Positive,
-  leaders: [List<Size>],
+  predecessors: [List<Size>],
   edit spare_lines: Size,
 ) -> List<Run> {
   claim is_refilled(result, runs)
   claim lines_in(result, columns) == lines_in(runs, columns) - (old spare_lines - spare_lines)
   claim spare_lines <= old spare_lines
   claim if spare_lines > 0 or old spare_lines >= lines_in(runs, columns) {
-    lines_in(result, columns) == pack(runs, columns, leaders).lines
+    lines_in(result, columns) == pack(runs, columns, predecessors).lines
   }
 
   var filler = Filler { columns, spare_lines }
@@ -29,11 +29,11 @@ pub fn fill_spaces(
     invariant lines_in(filler.runs, columns)
       == lines_in(runs[..at], columns) - (spare_lines - filler.spare_lines)
     invariant if filler.spare_lines > 0 or spare_lines >= lines_in(runs, columns) {
-      filler.follows(pack(runs[..at], columns, leaders), 0, 1)
+      filler.follows(pack(runs[..at], columns, predecessors), 0, 1)
     }
 
     prove lines_in(runs, columns) >= lines_in(runs[..at], columns) + run.lines(columns)
-    filler.add(run, leaders, proof_only(pack(runs[..at], columns, leaders)))
+    filler.add(run, predecessors, proof_only(pack(runs[..at], columns, predecessors)))
   }
 
   spare_lines = filler.spare_lines
@@ -72,7 +72,7 @@ type Filler {
   }
 
 // Adds the next run, without those of its people who move up. `start` is the packing so far.
-fn Filler.add(edit self, run: Run, leaders: [List<Size>], start: ProofOnly<Packing>) {
+fn Filler.add(edit self, run: Run, predecessors: [List<Size>], start: ProofOnly<Packing>) {
   claim @columns == old @columns and @spare_lines <= old @spare_lines
   claim has_same_runs(@runs, old @runs + [run])
   claim headcount(@runs) == headcount(old @runs) + run.people.size
@@ -85,7 +85,7 @@ fn Filler.add(edit self, run: Run, leaders: [List<Size>], start: ProofOnly<Packi
     == lines_in(old @runs, @columns) + run.lines(@columns) - (old @spare_lines - @spare_lines)
   claim if (old self).follows(start, 0, 1)
       and (@spare_lines > 0 or old @spare_lines >= run.lines(@columns)) {
-    @follows(start.with_run(run, @columns, leaders), 0, 1)
+    @follows(start.with_run(run, @columns, predecessors), 0, 1)
   }
 
   var rest = Run { ..run, people: [] }, staying = run.people.size
@@ -107,22 +107,22 @@ fn Filler.add(edit self, run: Run, leaders: [List<Size>], start: ProofOnly<Packi
     invariant if (old self).follows(start, 0, 1)
         and (@spare_lines > 0 or old @spare_lines >= run.lines(@columns)) {
       @follows(
-        start.with_people(run.people[..at], run.is_own_line, @columns, leaders),
+        start.with_people(run.people[..at], run.is_own_line, @columns, predecessors),
         rest.people.size,
         width,
       )
     }
 
-    spec packed = start.with_people(run.people[..at], run.is_own_line, @columns, leaders)
+    spec packed = start.with_people(run.people[..at], run.is_own_line, @columns, predecessors)
     prove identical(
-      start.with_people(run.people[..at + 1], run.is_own_line, @columns, leaders),
-      packed.with_person(person, run.is_own_line, @columns, leaders.get(person) else []),
+      start.with_people(run.people[..at + 1], run.is_own_line, @columns, predecessors),
+      packed.with_person(person, run.is_own_line, @columns, predecessors.get(person) else []),
     )
     proof one_more(staying - 1, width)
     proof one_more(rest.people.size, width)
     saves_line = (staying - 1) % @columns == 0
     may_move = not run.is_own_line and not (saves_line and @spare_lines == 0)
-    if may_move and @move_up(person, leaders[person], proof_only(packed)) {
+    if may_move and @move_up(person, predecessors[person], proof_only(packed)) {
       staying -= 1
       if saves_line { @spare_lines -= 1 }
     } else {
@@ -135,8 +135,13 @@ fn Filler.add(edit self, run: Run, leaders: [List<Size>], start: ProofOnly<Packi
   @runs.push(rest)
 }
 
-// Returns false if every space is ahead of one of their leaders.
-fn Filler.move_up(edit self, person: Size, leaders: [Size], packed: ProofOnly<Packing>) -> Bool {
+// Returns false if every space is ahead of one of their predecessors.
+fn Filler.move_up(
+  edit self,
+  person: Size,
+  predecessors: [Size],
+  packed: ProofOnly<Packing>,
+) -> Bool {
   claim result or identical(self, old self)
   claim @columns == old @columns and @spare_lines == old @spare_lines
   claim has_same_runs(@runs, old @runs)
@@ -147,13 +152,13 @@ fn Filler.move_up(edit self, person: Size, leaders: [Size], packed: ProofOnly<Pa
 
   claim lines_in(@runs, @columns) == lines_in(old @runs, @columns)
   claim if (old self).has_places_of(packed) {
-    result == (packed.first_space(leaders, @runs.size) < @runs.size)
+    result == (packed.first_space(predecessors, @runs.size) < @runs.size)
       and if result {
-        @has_places_of(packed.with_person(person, false, @columns, leaders))
+        @has_places_of(packed.with_person(person, false, @columns, predecessors))
       }
   }
 
-  earliest = leaders.map(leader => @run_of[leader]).max() else 0
+  earliest = predecessors.map(predecessor => @run_of[predecessor]).max() else 0
   next = @open.partition_point(each => each < earliest)
   prove every run in @runs {
     (spaces_in(run.people.size, run.columns(@columns)) > 0) == run.has_space(@columns)
@@ -163,13 +168,13 @@ fn Filler.move_up(edit self, person: Size, leaders: [Size], packed: ProofOnly<Pa
 
   prove if @has_places_of(packed) {
     every at in 0..@runs.size {
-      packed.has_space_for(leaders, at) == (at >= earliest and @runs[at].has_space(@columns))
+      packed.has_space_for(predecessors, at) == (at >= earliest and @runs[at].has_space(@columns))
     }
   }
 
   prove every at in @open { at < earliest or (next < @open.size and at >= @open[next]) }
   prove if @has_places_of(packed) {
-    packed.first_space(leaders, @runs.size) == (@open.get(next) else @runs.size)
+    packed.first_space(predecessors, @runs.size) == (@open.get(next) else @runs.size)
   }
 
   target = @open.get(next) else return false

@@ -7,8 +7,8 @@ import ../running_order { RunningOrder }
 
 pub type SideEffects {
   production: read Production,
-  leaders: Map<Size, Set<Size>> = Map(),    // for each role, those promised a place ahead in it
-  matchers: Map<Size, List<Size>> = Map(),  // for each person, those promised type as large
+  predecessors: Map<Size, Set<Size>> = Map(),  // for each role, those promised an earlier place
+  matchers: Map<Size, List<Size>> = Map(),     // for each person, those promised type as large
 }
 
 // `promises` are positions in the plan's list.
@@ -18,9 +18,11 @@ pub fn SideEffects.new(production: Production, promises: [Size]) -> SideEffects 
     match production.plan.promises[at] {
       :before(terms) => {
         (person, other) = (production.person_at(terms.person), production.person_at(terms.other))
-        if production.role_of[person] == production.role_of[other] { effects.add_leader(person) }
+        if production.role_of[person] == production.role_of[other] {
+          effects.add_predecessor(person)
+        }
       }
-      :first_in_section(terms) => effects.add_leader(production.person_at(terms.person))
+      :first_in_section(terms) => effects.add_predecessor(production.person_at(terms.person))
       :as_large_as(terms) => {
         (person, other) = (production.person_at(terms.person), production.person_at(terms.other))
         effects.matchers.get_or_insert(other, []).push(person)
@@ -32,19 +34,19 @@ pub fn SideEffects.new(production: Production, promises: [Size]) -> SideEffects 
   effects
 }
 
-fn SideEffects.add_leader(edit self, person: Size) {
-  @leaders.get_or_insert(@production.role_of[person], Set()).add(person)
+fn SideEffects.add_predecessor(edit self, person: Size) {
+  @predecessors.get_or_insert(@production.role_of[person], Set()).add(person)
 }
 
 // The roles whose spaces may be filled differently once the holder has a card.
 pub fn SideEffects.reordered_roles(self, holder: Size) -> List<Size> {
   role_of = @production.role_of
   var roles = Set.of(@set_apart(holder).map(person => role_of[person]))
-  if @leaders.get(role_of[holder]) is some(leaders) and leaders.has(holder) {
+  if @predecessors.get(role_of[holder]) is some(predecessors) and predecessors.has(holder) {
     roles.add(role_of[holder])
   }
 
-  roles.keys().filter(role => @leaders.has(role))
+  roles.keys().filter(role => @predecessors.has(role))
 }
 
 // Those who'd need a line alone to match the holder's card, directly or through others.
@@ -70,12 +72,12 @@ fn SideEffects.growth(self, person: Size) -> Int {
 // The most pixels that the holder's card can save in other people's lines and headings. The `short`
 // sections may need more people for their promised lines, so there an added line saves room too.
 pub fn SideEffects.most_saved(self, holder: Size, order: RunningOrder, short: Set<Size>) -> Int {
-  // Only a leader's shared line can be ahead of a line alone, so a new order adds at most one line
-  // for each leader.
+  // Only a predecessor's shared line can be ahead of a line alone, so a new order adds at most one
+  // line for each predecessor.
   by_order = @reordered_roles(holder).sum(role => {
     section = @production.roles[role].section
     order.most_unfilled_lines(role) * @production.shared_line_height(section)
-      + @leaders[role].size * @saved_by_added_line(section, short)
+      + @predecessors[role].size * @saved_by_added_line(section, short)
   })
 
   by_size = @set_apart(holder).sum(person => {

@@ -45,8 +45,8 @@ pub proof fn is_next_once(items: [Size], at: Size, count: Int) {
   prove items.count(each => each == item) == 1
 }
 
-// The list has just the items with no followers, once each.
-spec fn has_free_items(items: [Size], followers: [Size]) -> Bool {
-  (every item in items { item < followers.size })
-    and every item, left in followers { items.count(each => each == item) == Int(left == 0) }
+// The list has just the items with no successors, once each.
+spec fn has_free_items(items: [Size], successors: [Size]) -> Bool {
+  (every item in items { item < successors.size })
+    and every item, left in successors { items.count(each => each == item) == Int(left == 0) }
 }

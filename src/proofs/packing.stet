@@ -9,11 +9,11 @@ proof fn run_adds_up(
   people: [Size],
   is_own_line: Bool,
   columns: Positive,
-  leaders: [List<Size>],
+  predecessors: [List<Size>],
 ) {
   require start.is_sound(columns)
 
-  spec packed = start.with_people(people, is_own_line, columns, leaders)
+  spec packed = start.with_people(people, is_own_line, columns, predecessors)
   claim packed.is_sound(columns) and packed.spaces.sum() <= start.spaces.sum()
   claim if is_own_line { packed.own_spaces == start.own_spaces }
   claim (packed.lines - start.lines) * columns
@@ -26,24 +26,24 @@ proof fn run_adds_up(
   decreases people.size
 
   if people.size > 0 {
-    run_adds_up(start, people[..people.size - 1], is_own_line, columns, leaders)
+    run_adds_up(start, people[..people.size - 1], is_own_line, columns, predecessors)
   }
 }
 
-proof fn is_not_placed(runs: [Run], person: Size, columns: Positive, leaders: [List<Size>]) {
+proof fn is_not_placed(runs: [Run], person: Size, columns: Positive, predecessors: [List<Size>]) {
   require every run in runs { not run.people.has(person) }
-  claim pack(runs, columns, leaders).place_of(person) == 0
+  claim pack(runs, columns, predecessors).place_of(person) == 0
 
   if runs.last() is some(run) {
     earlier = runs[..runs.size - 1]
-    is_not_placed(earlier, person, columns, leaders)
+    is_not_placed(earlier, person, columns, predecessors)
     keeps_place(
-      pack(earlier, columns, leaders),
+      pack(earlier, columns, predecessors),
       run.people,
       person,
       run.is_own_line,
       columns,
-      leaders,
+      predecessors,
     )
   }
 }
@@ -54,23 +54,23 @@ proof fn keeps_place(
   person: Size,
   is_own_line: Bool,
   columns: Positive,
-  leaders: [List<Size>],
+  predecessors: [List<Size>],
 ) {
   require not people.has(person)
-  claim start.with_people(people, is_own_line, columns, leaders).place_of(person)
+  claim start.with_people(people, is_own_line, columns, predecessors).place_of(person)
     == start.place_of(person)
   decreases people.size
 
   if people.size > 0 {
-    keeps_place(start, people[..people.size - 1], person, is_own_line, columns, leaders)
+    keeps_place(start, people[..people.size - 1], person, is_own_line, columns, predecessors)
   }
 }
 
 // The first run that has a space for anyone, or else the current one.
 spec fn Packing.front(self) -> Int { @first_space([], @spaces.size) }
 
-// `fuller` has packed the same names as `plain`, and some that have no leaders. Those went to the
-// front, so the two only differ up to there.
+// `fuller` has packed the same names as `plain`, and some that have no predecessors. Those went to
+// the front, so the two only differ up to there.
 spec fn is_in_step(fuller: Packing, plain: Packing, front: Int) -> Bool {
   fuller.spaces.size == plain.spaces.size
     and 0 <= front <= plain.spaces.size
@@ -99,14 +99,14 @@ proof fn keeps_in_step(
   people: [Size],
   extra: Size,
   columns: Positive,
-  leaders: [List<Size>],
+  predecessors: [List<Size>],
 ) {
   require start.is_sound(columns)
     and start.place_of(extra) == 0
-    and (leaders.get(extra) else []).is_empty()
+    and (predecessors.get(extra) else []).is_empty()
 
-  spec fuller = start.with_people(people, false, columns, leaders)
-  spec plain = start.with_people(people.filter(each => each != extra), false, columns, leaders)
+  spec fuller = start.with_people(people, false, columns, predecessors)
+  spec plain = start.with_people(people.filter(each => each != extra), false, columns, predecessors)
   claim is_in_step(fuller, plain, fuller.front())
 
   decreases people.size
@@ -114,16 +114,16 @@ proof fn keeps_in_step(
   if people.last() is some(person) {
     earlier = people[..people.size - 1]
     others = earlier.filter(each => each != extra)
-    keeps_in_step(start, earlier, extra, columns, leaders)
-    run_adds_up(start, earlier, false, columns, leaders)
-    run_adds_up(start, others, false, columns, leaders)
-    keeps_place(start, others, extra, false, columns, leaders)
-    was_fuller = start.with_people(earlier, false, columns, leaders)
-    was_plain = start.with_people(others, false, columns, leaders)
+    keeps_in_step(start, earlier, extra, columns, predecessors)
+    run_adds_up(start, earlier, false, columns, predecessors)
+    run_adds_up(start, others, false, columns, predecessors)
+    keeps_place(start, others, extra, false, columns, predecessors)
+    was_fuller = start.with_people(earlier, false, columns, predecessors)
+    was_plain = start.with_people(others, false, columns, predecessors)
 
     // The extra name goes to the front, which leaves the two in step. Any other goes to both.
     if person != extra {
-      shared_step(was_fuller, was_plain, person, columns, leaders.get(person) else [])
+      shared_step(was_fuller, was_plain, person, columns, predecessors.get(person) else [])
     }
 
     move_front(fuller, plain, was_fuller.front(), columns)
@@ -135,14 +135,14 @@ proof fn shared_step(
   plain: Packing,
   person: Size,
   columns: Positive,
-  leaders: [Size],
+  predecessors: [Size],
 ) {
   require fuller.is_sound(columns)
     and plain.is_sound(columns)
     and is_in_step(fuller, plain, fuller.front())
   claim is_in_step(
-    fuller.with_person(person, false, columns, leaders),
-    plain.with_person(person, false, columns, leaders),
+    fuller.with_person(person, false, columns, predecessors),
+    plain.with_person(person, false, columns, predecessors),
     fuller.front(),
   )
 
@@ -150,7 +150,7 @@ proof fn shared_step(
 
   // From the front on, the same spaces are open to this person in both.
   prove every at in front..end {
-    fuller.has_space_for(leaders, at) == plain.has_space_for(leaders, at)
+    fuller.has_space_for(predecessors, at) == plain.has_space_for(predecessors, at)
   }
 }
 

@@ -4,7 +4,7 @@ spec fn Roll.has_an_entry_for_each(self) -> Bool {
   production = @order.production
   (sections, roles) = (production.plan.sections, production.roles)
   @is_seated.size == production.people.size
-    and @leaders.size == production.people.size
+    and @predecessors.size == production.people.size
     and @spaces.size == roles.size
     and @role_lines.size == roles.size
     and @line_counts.size == sections.size
@@ -20,7 +20,7 @@ spec fn Roll.width(self, role: Int) -> Positive {
 }
 
 spec fn Roll.packed_lines(self, role: Int) -> Int {
-  pack(@order.seated(role, @is_seated), @width(role), @leaders).lines
+  pack(@order.seated(role, @is_seated), @width(role), @predecessors).lines
 }
 
 // The height that one more shared line would add.
@@ -357,7 +357,7 @@ proof fn seat_adds_up(
 proof fn stays_settled(was: Roll, now: Roll, person: Size, role: Size, at: Size) {
   require was.is_settled()
     and identical(now.order, was.order)
-    and identical(now.leaders, was.leaders)
+    and identical(now.predecessors, was.predecessors)
     and identical(now.tightest, was.tightest)
   require person < was.is_seated.size
     and not was.is_seated[person]
@@ -378,7 +378,7 @@ proof fn stays_settled(was: Roll, now: Roll, person: Size, role: Size, at: Size)
     not order.runs[role][earlier].people.has(person) and not runs[earlier].people.has(person)
   }
 
-  one_more_name(runs, more, person, was.width(role), was.leaders)
+  one_more_name(runs, more, person, was.width(role), was.predecessors)
   prove now.role_lines[role] == now.packed_lines(role)
   prove every other in 0..now.role_lines.size { now.role_lines[other] == now.packed_lines(other) }
 }
@@ -390,8 +390,8 @@ proof fn dense_is_least(roll: Roll, role: Size) {
   claim roll.is_interleaved(role) or roll.role_lines[role] == roll.packed_lines(role)
 
   (runs, width) = (roll.order.seated(role, roll.is_seated), roll.width(role))
-  places_add_up(runs, width, roll.leaders)
-  spaces = pack(runs, width, roll.leaders).spaces.sum()
+  places_add_up(runs, width, roll.predecessors)
+  spaces = pack(runs, width, roll.predecessors).spaces.sum()
   prove spaces >= 0
   prove runs.count(run => not run.is_own_line)
     == roll.order.runs[role].count(run => not run.is_own_line)
