@@ -41,12 +41,12 @@ data Demands {
 // Each demand comes from a promise in the plan.
 spec fn Demands.are_promised(self, production: Production) -> Bool {
   plan = production.plan
-  (every person in @own_lines { production.may_stand_alone(person) })
+  (every person in @own_lines { production.may_have_line_alone(person) })
     and (every demand in @min_sizes {
-      production.may_stand_alone(demand.0)
+      production.may_have_line_alone(demand.0)
         and any promise in plan.promises { promise is :min_size(terms) and terms.size == demand.1 }
     })
-    and (every parity in @parities { production.may_stand_alone(parity.person) })
+    and (every parity in @parities { production.may_have_line_alone(parity.person) })
     and (every person, card in @cards { card.frames <= card_owed(production, person) })
     and (@precedences.is_empty() or has_grounds(:out_of_order, plan, production.people))
 }
@@ -81,11 +81,11 @@ pub fn arrange(production: Production, promises: [Size]) -> Arrangement {
   demands = find_demands(production, promises)
   sizes = type_sizes(production, demands)
   rules = rules_by_level(production, demands)
-  is_alone = find_lines_alone(production, demands, sizes)
+  has_line_alone = find_lines_alone(production, demands, sizes)
 
   // Lines alone head their role, so that everyone who has no promise is in its last run.
   favored = demands.cards.keys()
-    + List<Size>.filled_by(sizes.size, person => person).filter(person => is_alone[person])
+    + List<Size>.filled_by(sizes.size, person => person).filter(person => has_line_alone[person])
   people = put_in_order(sizes.size, rules.people, favored)
   roles = put_in_order(production.roles.size, rules.roles)
   sections = put_in_order(production.plan.sections.size, rules.sections)
@@ -103,8 +103,8 @@ pub fn arrange(production: Production, promises: [Size]) -> Arrangement {
     if demands.cards.get(person) is some(card) {
       cards.push(UntimedCard { name: name_of(production, person, size), frames: card.frames })
     } else {
-      prove if is_alone[person] { production.may_stand_alone(person) }
-      order.add(person, size, is_alone[person])
+      prove if has_line_alone[person] { production.may_have_line_alone(person) }
+      order.add(person, size, has_line_alone[person])
     }
   }
 
@@ -122,12 +122,12 @@ fn find_lines_alone(production: Production, demands: Demands, sizes: [Positive])
         or size > production.type_size(production.section_of(person)))
   }
 
-  var is_alone = List.filled_by(
+  var has_line_alone = List.filled_by(
     sizes.size,
     person => sizes[person] > production.name_size(production.section_of(person)),
   )
-  for person in demands.own_lines { is_alone[person] = true }
-  is_alone
+  for person in demands.own_lines { has_line_alone[person] = true }
+  has_line_alone
 }
 
 fn find_demands(production: Production, promises: [Size]) -> Demands {
@@ -186,7 +186,7 @@ fn type_sizes(production: Production, demands: Demands) -> List<Positive> {
   claim if succeeds {
     result.size == production.people.size and every person, size in result {
       demands.cards.has(person)
-        or production.may_stand_alone(person)
+        or production.may_have_line_alone(person)
         or size == production.type_size(production.section_of(person))
     }
   }
@@ -208,7 +208,7 @@ fn type_sizes(production: Production, demands: Demands) -> List<Positive> {
   prove every person, size in sizes {
     demands.cards.has(person)
       or size == production.type_size(production.section_of(person))
-      or (production.may_stand_alone(person)
+      or (production.may_have_line_alone(person)
         and size > production.type_size(production.section_of(person)))
   }
 

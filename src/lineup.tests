@@ -36,7 +36,7 @@ pub fn Lineup.new(plan: Plan, people: [Person]) -> Lineup {
 }
 
 // Larger type than the section's takes a line alone too.
-pub fn is_alone(plan: Plan, name: Name) -> Bool {
+pub fn has_line_alone(plan: Plan, name: Name) -> Bool {
   name.size > section_size(plan, name.section)
     or plan.promises.any(promise => promise is :own_line(terms) and terms.person == name.id)
 }
@@ -124,7 +124,7 @@ fn roll_order(
     for role in in_order(roles, within.map(((a, b)) => ("{a.role}", "{b.role}"))) {
       cast = members
         .filter(name => name.role == role and card_frames(plan, name.id) == 0)
-        .sorted_by(name => not is_alone(plan, name))
+        .sorted_by(name => not has_line_alone(plan, name))
       ids.append(in_order(cast.map(name => name.id), within.map(((a, b)) => ("{a.id}", "{b.id}"))))
     }
   }

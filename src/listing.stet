@@ -30,7 +30,9 @@ pub spec fn is_permitted(row: Row, plan: Plan) -> Bool {
   1 <= row.names.size <= row.columns and every name in row.names {
     (any section in plan.sections {
       section.name == name.section and section.columns.has(row.columns)
-    }) or (row.columns == 1 and any promise in plan.promises { promise.may_set_apart(name.id) })
+    })
+      or (row.columns == 1
+        and any promise in plan.promises { promise.may_give_line_alone(name.id) })
   }
 }
 

@@ -1,7 +1,7 @@
 // A slow, plain account of how names are set in lines, written from the rules and for plans in the
 // samples' style. The order and size of the names come from lineup.tests, and not from the library.
 
-import ./lineup { Lineup, is_alone }
+import ./lineup { Lineup, has_line_alone }
 import ./obstacle { Obstacle }
 import ./plan { Person, Plan, Section }
 import ./schedule { Name }
@@ -22,10 +22,10 @@ pub fn Model.rows(self, section: Section, credited: Set<Text>, columns: Int) -> 
   var rows = List<List<Name>>()
   while not rest.is_empty() {
     var row: List<Name> = [rest.remove(0)]
-    while row.size < columns and not is_alone(@plan, row[0]) {
+    while row.size < columns and not has_line_alone(@plan, row[0]) {
       next = rest.find_where(name => {
         name.role == row[0].role
-          and not is_alone(@plan, name)
+          and not has_line_alone(@plan, name)
           and not rest.any(other => @is_promised_ahead(other, name))
       }) else break
 
@@ -58,7 +58,7 @@ pub fn Model.extent(self, section: Section, credited: Set<Text>) -> Extent {
   rows = @rows(section, credited, columns)
   unfilled = @names
     .filter(name => name.section == section.name and credited.has(name.id))
-    .chunks_by(name => (name.role, if is_alone(@plan, name) { name.id } else { "" }))
+    .chunks_by(name => (name.role, if has_line_alone(@plan, name) { name.id } else { "" }))
     .sum(names => names.size.ceil_div(columns))
   lines = max(rows.size, min(unfilled, @lines_owed(section, credited)))
 

@@ -31,14 +31,14 @@ pub spec fn Packing.with_run(
   columns: Positive,
   predecessors: [List<Size>],
 ) -> Packing {
-  packed = @with_people(run.people, run.is_own_line, columns, predecessors)
+  packed = @with_people(run.people, run.is_line_alone, columns, predecessors)
   Packing { ..packed, spaces: packed.spaces + [packed.own_spaces], own_spaces: 0 }
 }
 
 pub spec fn Packing.with_people(
   self,
   people: [Size],
-  is_own_line: Bool,
+  is_line_alone: Bool,
   columns: Positive,
   predecessors: [List<Size>],
 ) -> Packing {
@@ -47,23 +47,23 @@ pub spec fn Packing.with_people(
   decreases people.size
 
   person = people.last() else return self
-  @with_people(people[..people.size - 1], is_own_line, columns, predecessors)
-    .with_person(person, is_own_line, columns, predecessors.get(person) else [])
+  @with_people(people[..people.size - 1], is_line_alone, columns, predecessors)
+    .with_person(person, is_line_alone, columns, predecessors.get(person) else [])
 }
 
 // They take the first space that they may, or else start a line.
 pub spec fn Packing.with_person(
   self,
   person: Size,
-  is_own_line: Bool,
+  is_line_alone: Bool,
   columns: Positive,
   predecessors: [Size],
 ) -> Packing {
-  at = if is_own_line { @spaces.size } else { @first_space(predecessors, @spaces.size) }
+  at = if is_line_alone { @spaces.size } else { @first_space(predecessors, @spaces.size) }
   placed = Packing { ..self, run_of: @run_of.with_entry(person, Place { run: at }) }
   if at < @spaces.size {
     Packing { ..placed, spaces: @spaces.with_item_at(at, @spaces[at] - 1) }
-  } else if is_own_line {
+  } else if is_line_alone {
     Packing { ..placed, lines: @lines + 1 }
   } else if @own_spaces > 0 {
     Packing { ..placed, own_spaces: @own_spaces - 1 }
@@ -93,7 +93,7 @@ pub spec fn Packing.place_of(self, person: Size) -> Int { @run_of.get(person)?.r
 
 // How many places in lines the people take. A line alone takes all of its own.
 pub spec fn places_taken(runs: [Run], columns: Positive) -> Int {
-  runs.sum(run => if run.is_own_line { run.people.size * columns } else { run.people.size })
+  runs.sum(run => if run.is_line_alone { run.people.size * columns } else { run.people.size })
 }
 
 // Each place in a line is taken or empty, and only a shared run's last line has empty ones.
@@ -101,7 +101,7 @@ pub proof fn places_add_up(runs: [Run], columns: Positive, predecessors: [List<S
   spec packed = pack(runs, columns, predecessors)
   claim packed.lines * columns == places_taken(runs, columns) + packed.spaces.sum()
   claim packed.is_sound(columns)
-  claim packed.spaces.sum() <= (columns - 1) * runs.count(run => not run.is_own_line)
+  claim packed.spaces.sum() <= (columns - 1) * runs.count(run => not run.is_line_alone)
 
   if runs.last() is some(run) {
     earlier = runs[..runs.size - 1]
@@ -109,7 +109,7 @@ pub proof fn places_add_up(runs: [Run], columns: Positive, predecessors: [List<S
     run_adds_up(
       pack(earlier, columns, predecessors),
       run.people,
-      run.is_own_line,
+      run.is_line_alone,
       columns,
       predecessors,
     )
@@ -131,8 +131,8 @@ pub proof fn one_more_name(
   spec last = runs.size - 1
 
   require identical(runs[..last], more[..last])
-    and not runs[last].is_own_line
-    and not more[last].is_own_line
+    and not runs[last].is_line_alone
+    and not more[last].is_line_alone
   require runs[last].people == more[last].people.filter(each => each != person)
   require more[last].people.size == runs[last].people.size + 1
   require every run in runs[..last] { not run.people.has(person) }

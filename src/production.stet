@@ -263,9 +263,9 @@ pub fn Production.section_at(self, name: Str) -> Size {
   @sections_by_name.get(name) else panic("the sections in promises were checked")
 }
 
-pub spec fn Production.may_stand_alone(self, person: Size) -> Bool {
+pub spec fn Production.may_have_line_alone(self, person: Size) -> Bool {
   @people.get(person) is some(holder)
-    and any promise in @plan.promises { promise.may_set_apart(holder.id) }
+    and any promise in @plan.promises { promise.may_give_line_alone(holder.id) }
 }
 
 pub fn Production.section_of(self, person: Size) -> Size { @roles[@role_of[person]].section }

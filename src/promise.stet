@@ -50,7 +50,7 @@ pub fn Promise.id_of(self, party: Party) -> Str? {
 }
 
 // Whether a promise can give this person a line alone. Type above the section's size takes one too.
-pub spec fn Promise.may_set_apart(self, id: Str) -> Bool {
+pub spec fn Promise.may_give_line_alone(self, id: Str) -> Bool {
   match self {
     :own_line(terms) => terms.person == id
     :min_size(terms) => terms.person == id
@@ -118,7 +118,7 @@ pub fn Promise.is_kept(self, timed: Schedule, people: [Person]) -> Bool {
   match self {
     :credit(terms) => position(timed, terms.person) is not none
     :solo_card(terms) => card_frames(timed, terms.person) >= terms.frames
-    :own_line(terms) => card_frames(timed, terms.person) > 0 or has_own_line(timed, terms.person)
+    :own_line(terms) => card_frames(timed, terms.person) > 0 or has_line_alone(timed, terms.person)
     :min_size(terms) => type_size(timed, terms.person) is some(size) and size >= terms.size
     :as_large_as(terms) => type_size(timed, terms.person) is some(size)
       and type_size(timed, terms.other) is some(other)
@@ -152,7 +152,7 @@ fn card_frames(timed: Schedule, id: Str) -> Int {
 }
 
 // The last name of a role may be alone in one of several columns, which doesn't count.
-fn has_own_line(timed: Schedule, id: Str) -> Bool {
+fn has_line_alone(timed: Schedule, id: Str) -> Bool {
   timed.roll.any(line => {
     line.content is :names(row) and row.columns == 1 and row.names is [name] and name.id == id
   })

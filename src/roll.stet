@@ -137,14 +137,14 @@ pub fn Roll.obstacle(self, person: Size) -> Obstacle? {
 
   role = @order.production.role_of[person]
   run = @order.runs[role][@order.run_of[person] else panic("they aren't in the roll")]
-  if run.is_own_line or @spaces[role] == 0 { @obstacle_to_line(role, run.size) } else { none }
+  if run.is_line_alone or @spaces[role] == 0 { @obstacle_to_line(role, run.size) } else { none }
 }
 
 // Whether someone is in the roll, and may be kept out of a space in their role.
 fn Roll.is_bound(self, person: Size) -> Bool {
   at = @order.run_of[person] else return false
   runs = @order.runs[@order.production.role_of[person]]
-  at < runs.size - 1 or runs[at].is_own_line or not @predecessors[person].is_empty()
+  at < runs.size - 1 or runs[at].is_line_alone or not @predecessors[person].is_empty()
 }
 
 // Gives a seat to someone who's waiting, or returns why they can't have one. Any space in their
@@ -186,7 +186,7 @@ pub fn Roll.seat(edit self, person: Size) -> Obstacle? {
   spec before = self
   role = @order.production.role_of[person]
   run = @order.runs[role][at]
-  if run.is_own_line or @spaces[role] == 0 { @add_line(role) }
+  if run.is_line_alone or @spaces[role] == 0 { @add_line(role) }
   @take_place(person, role, at)
   prove if before.is_settled() {
     every other in 0..@is_seated.size {
@@ -217,7 +217,7 @@ fn Roll.take_place(edit self, person: Size, role: Size, at: Size) {
       == (old @spaces)[other]
         - if other != role {
           0
-        } else if @order.runs[role][at].is_own_line {
+        } else if @order.runs[role][at].is_line_alone {
           @width(role)
         } else {
           1
@@ -229,7 +229,7 @@ fn Roll.take_place(edit self, person: Size, role: Size, at: Size) {
   proof seat_is_counted(@order, @is_seated, person, role, at)
   proof seat_adds_up(@order, @is_seated, person, role, at, @tightest[section])
   @height += run.size - @order.production.name_size(section)
-  @spaces[role] -= if run.is_own_line { @tightest[section] } else { 1 }
+  @spaces[role] -= if run.is_line_alone { @tightest[section] } else { 1 }
   @is_seated[person] = true
   proof only_role_changed(@order, before, @counts(), role, section)
 }
@@ -285,7 +285,7 @@ pub fn Roll.seat_promised(edit self, people: [Size]) -> Refusal? {
 
 // Whether a role has shared lines on both sides of a line alone.
 fn Roll.is_interleaved(self, role: Size) -> Bool {
-  @order.runs[role].count(run => not run.is_own_line) > 1
+  @order.runs[role].count(run => not run.is_line_alone) > 1
 }
 
 // The most lines that filling spaces saves a section.

@@ -7,10 +7,10 @@ import ./timing { Positive }
 
 // People of one role who are next to each other in the running order, and share lines, or one
 // person who has a line alone.
-pub data Run { size: Positive, people: List<Size>, is_own_line: Bool = false }
+pub data Run { size: Positive, people: List<Size>, is_line_alone: Bool = false }
 
 pub fn Run.columns(self, of_section: Positive) -> Positive {
-  if @is_own_line { 1 } else { of_section }
+  if @is_line_alone { 1 } else { of_section }
 }
 
 pub fn Run.has_space(self, columns: Positive) -> Bool { @people.size % @columns(columns) != 0 }
@@ -73,9 +73,9 @@ pub type RunningOrder {
   // A line alone comes from a promise, and shared lines are in their section's type.
   claim every role, runs in @runs {
     every run in runs {
-      if run.is_own_line {
+      if run.is_line_alone {
         run.size >= @production.type_size(@production.roles[role].section)
-          and every person in run.people { @production.may_stand_alone(person) }
+          and every person in run.people { @production.may_have_line_alone(person) }
       } else {
         run.size == @production.type_size(@production.roles[role].section)
       }
@@ -129,7 +129,7 @@ pub spec fn RunningOrder.roles_ahead(self, section: Int) -> [Size] {
 
 // Empty spaces cost a role at most one line for each run of shared lines after its first.
 pub fn RunningOrder.most_unfilled_lines(self, role: Size) -> Int {
-  max(@runs[role].count(run => not run.is_own_line) - 1, 0)
+  max(@runs[role].count(run => not run.is_line_alone) - 1, 0)
 }
 
 pub fn RunningOrder.all_roles(self) -> List<Size> {
@@ -154,11 +154,11 @@ pub fn RunningOrder.all_roles(self) -> List<Size> {
 }
 
 // Puts someone at the end of their role, in its last run if they can share its lines.
-pub fn RunningOrder.add(edit self, person: Size, size: Positive, is_own_line: Bool) {
+pub fn RunningOrder.add(edit self, person: Size, size: Positive, is_line_alone: Bool) {
   proved require person < @run_of.size and @run_of[person] is none
   proved require size <= largest_type(@production.plan)
-  proved require if is_own_line {
-    @production.may_stand_alone(person)
+  proved require if is_line_alone {
+    @production.may_have_line_alone(person)
       and size >= @production.type_size(@production.section_of(person))
   } else {
     size == @production.type_size(@production.section_of(person))
@@ -170,10 +170,10 @@ pub fn RunningOrder.add(edit self, person: Size, size: Positive, is_own_line: Bo
   }
 
   edit runs = @runs[@production.role_of[person]]
-  if not is_own_line and runs.last() is some(last) and not last.is_own_line {
+  if not is_line_alone and runs.last() is some(last) and not last.is_line_alone {
     runs[runs.size - 1].people.push(person)
   } else {
-    runs.push(Run { size, people: [person], is_own_line })
+    runs.push(Run { size, people: [person], is_line_alone })
   }
 
   @run_of[person] = runs.size - 1

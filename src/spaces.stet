@@ -50,8 +50,8 @@ pub spec fn is_refilled(filled: [Run], runs: [Run]) -> Bool {
 pub spec fn has_same_runs(filled: [Run], runs: [Run]) -> Bool {
   filled.size == runs.size and every at, run in runs {
     filled[at].size == run.size
-      and filled[at].is_own_line == run.is_own_line
-      and if run.is_own_line { filled[at].people == run.people }
+      and filled[at].is_line_alone == run.is_line_alone
+      and if run.is_line_alone { filled[at].people == run.people }
   }
 }
 
@@ -92,8 +92,8 @@ fn Filler.add(edit self, run: Run, predecessors: [List<Size>], start: ProofOnly<
   spec width = run.columns(@columns)
   for at, person in run.people {
     invariant @columns == old @columns and @spare_lines <= old @spare_lines
-    invariant rest.size == run.size and rest.is_own_line == run.is_own_line
-    invariant if run.is_own_line { rest.people == run.people[..at] }
+    invariant rest.size == run.size and rest.is_line_alone == run.is_line_alone
+    invariant if run.is_line_alone { rest.people == run.people[..at] }
     invariant has_same_runs(@runs, old @runs)
     invariant staying == rest.people.size + run.people.size - at
     invariant headcount(@runs) + rest.people.size == headcount(old @runs) + at
@@ -107,21 +107,21 @@ fn Filler.add(edit self, run: Run, predecessors: [List<Size>], start: ProofOnly<
     invariant if (old self).follows(start, 0, 1)
         and (@spare_lines > 0 or old @spare_lines >= run.lines(@columns)) {
       @follows(
-        start.with_people(run.people[..at], run.is_own_line, @columns, predecessors),
+        start.with_people(run.people[..at], run.is_line_alone, @columns, predecessors),
         rest.people.size,
         width,
       )
     }
 
-    spec packed = start.with_people(run.people[..at], run.is_own_line, @columns, predecessors)
+    spec packed = start.with_people(run.people[..at], run.is_line_alone, @columns, predecessors)
     prove identical(
-      start.with_people(run.people[..at + 1], run.is_own_line, @columns, predecessors),
-      packed.with_person(person, run.is_own_line, @columns, predecessors.get(person) else []),
+      start.with_people(run.people[..at + 1], run.is_line_alone, @columns, predecessors),
+      packed.with_person(person, run.is_line_alone, @columns, predecessors.get(person) else []),
     )
     proof one_more(staying - 1, width)
     proof one_more(rest.people.size, width)
     saves_line = (staying - 1) % @columns == 0
-    may_move = not run.is_own_line and not (saves_line and @spare_lines == 0)
+    may_move = not run.is_line_alone and not (saves_line and @spare_lines == 0)
     if may_move and @move_up(person, predecessors[person], proof_only(packed)) {
       staying -= 1
       if saves_line { @spare_lines -= 1 }

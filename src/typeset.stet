@@ -257,7 +257,10 @@ fn add_runs(
 ) {
   proved require role < production.roles.size and is_well_set(lines, production)
   spec section = production.roles[role].section
-  proved require every run in runs { run.is_own_line or run.size == production.type_size(section) }
+  proved require every run in runs {
+    run.is_line_alone or run.size == production.type_size(section)
+  }
+
   proved require every run in runs {
     belongs(run, production, role, columns)
       and (run.people.is_empty() or is_under(lines, production, role))

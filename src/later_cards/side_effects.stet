@@ -41,7 +41,7 @@ fn SideEffects.add_predecessor(edit self, person: Size) {
 // The roles whose spaces may be filled differently once the holder has a card.
 pub fn SideEffects.reordered_roles(self, holder: Size) -> List<Size> {
   role_of = @production.role_of
-  var roles = Set.of(@set_apart(holder).map(person => role_of[person]))
+  var roles = Set.of(@given_lines_alone(holder).map(person => role_of[person]))
   if @predecessors.get(role_of[holder]) is some(predecessors) and predecessors.has(holder) {
     roles.add(role_of[holder])
   }
@@ -50,7 +50,7 @@ pub fn SideEffects.reordered_roles(self, holder: Size) -> List<Size> {
 }
 
 // Those who'd need a line alone to match the holder's card, directly or through others.
-fn SideEffects.set_apart(self, holder: Size) -> List<Size> {
+fn SideEffects.given_lines_alone(self, holder: Size) -> List<Size> {
   var found = Set<Size>(), pending: List<Size> = [holder]
   while pending.pop() is some(other) {
     people = @matchers.get(other) else continue
@@ -80,7 +80,7 @@ pub fn SideEffects.most_saved(self, holder: Size, order: RunningOrder, short: Se
       + @predecessors[role].size * @saved_by_added_line(section, short)
   })
 
-  by_size = @set_apart(holder).sum(person => {
+  by_size = @given_lines_alone(holder).sum(person => {
     max(@saved_by_added_line(@production.section_of(person), short) - @growth(person), 0)
   })
 

@@ -7,17 +7,17 @@ spec fn Packing.is_sound(self, columns: Positive) -> Bool {
 proof fn run_adds_up(
   start: Packing,
   people: [Size],
-  is_own_line: Bool,
+  is_line_alone: Bool,
   columns: Positive,
   predecessors: [List<Size>],
 ) {
   require start.is_sound(columns)
 
-  spec packed = start.with_people(people, is_own_line, columns, predecessors)
+  spec packed = start.with_people(people, is_line_alone, columns, predecessors)
   claim packed.is_sound(columns) and packed.spaces.sum() <= start.spaces.sum()
-  claim if is_own_line { packed.own_spaces == start.own_spaces }
+  claim if is_line_alone { packed.own_spaces == start.own_spaces }
   claim (packed.lines - start.lines) * columns
-    == (if is_own_line { people.size * columns } else { people.size })
+    == (if is_line_alone { people.size * columns } else { people.size })
       + packed.spaces.sum()
       + packed.own_spaces
       - start.spaces.sum()
@@ -26,7 +26,7 @@ proof fn run_adds_up(
   decreases people.size
 
   if people.size > 0 {
-    run_adds_up(start, people[..people.size - 1], is_own_line, columns, predecessors)
+    run_adds_up(start, people[..people.size - 1], is_line_alone, columns, predecessors)
   }
 }
 
@@ -41,7 +41,7 @@ proof fn is_not_placed(runs: [Run], person: Size, columns: Positive, predecessor
       pack(earlier, columns, predecessors),
       run.people,
       person,
-      run.is_own_line,
+      run.is_line_alone,
       columns,
       predecessors,
     )
@@ -52,17 +52,17 @@ proof fn keeps_place(
   start: Packing,
   people: [Size],
   person: Size,
-  is_own_line: Bool,
+  is_line_alone: Bool,
   columns: Positive,
   predecessors: [List<Size>],
 ) {
   require not people.has(person)
-  claim start.with_people(people, is_own_line, columns, predecessors).place_of(person)
+  claim start.with_people(people, is_line_alone, columns, predecessors).place_of(person)
     == start.place_of(person)
   decreases people.size
 
   if people.size > 0 {
-    keeps_place(start, people[..people.size - 1], person, is_own_line, columns, predecessors)
+    keeps_place(start, people[..people.size - 1], person, is_line_alone, columns, predecessors)
   }
 }
 

@@ -327,7 +327,7 @@ proof fn seat_adds_up(
 
   claim places_taken(order.seated(role, seats), columns)
     == places_taken(order.seated(role, is_seated), columns)
-      + (if run.is_own_line { columns } else { 1 })
+      + (if run.is_line_alone { columns } else { 1 })
   claim growth(order.seated(role, seats), size)
     == growth(order.seated(role, is_seated), size) + run.size - size
   claim every other in 0..order.roles.size {
@@ -373,7 +373,7 @@ proof fn stays_settled(was: Roll, now: Roll, person: Size, role: Size, at: Size)
   (runs, more) = (order.seated(role, was.is_seated), order.seated(role, now.is_seated))
   one_more_seat(order, was.is_seated, person, role, at)
   prove not was.is_bound(person)
-  prove at == runs.size - 1 and not runs[at].is_own_line and identical(runs[..at], more[..at])
+  prove at == runs.size - 1 and not runs[at].is_line_alone and identical(runs[..at], more[..at])
   prove every earlier in 0..at {
     not order.runs[role][earlier].people.has(person) and not runs[earlier].people.has(person)
   }
@@ -393,8 +393,8 @@ proof fn dense_is_least(roll: Roll, role: Size) {
   places_add_up(runs, width, roll.predecessors)
   spaces = pack(runs, width, roll.predecessors).spaces.sum()
   prove spaces >= 0
-  prove runs.count(run => not run.is_own_line)
-    == roll.order.runs[role].count(run => not run.is_own_line)
+  prove runs.count(run => not run.is_line_alone)
+    == roll.order.runs[role].count(run => not run.is_line_alone)
   prove (roll.role_lines[role] - roll.packed_lines(role)) * width == roll.spaces[role] - spaces
 }
 

@@ -6,7 +6,7 @@ spec fn belongs(run: Run, production: Production, role: Size, columns: Positive)
     and production.plan.sections[heading.section].columns.has(columns)
     and every person in run.people {
       production.role_of.get(person) == role
-        and if run.is_own_line { production.may_stand_alone(person) }
+        and if run.is_line_alone { production.may_have_line_alone(person) }
     }
 }
 
@@ -74,9 +74,9 @@ proof fn has_its_people(roll: Roll, section: Size, layout: Layout, at: Size) {
 
   prove has_same_runs(runs, seated)
   prove every index, run in runs {
-    if run.is_own_line {
+    if run.is_line_alone {
       every person in run.people {
-        roll.order.runs[role][index].people.has(person) and production.may_stand_alone(person)
+        roll.order.runs[role][index].people.has(person) and production.may_have_line_alone(person)
       }
     }
   }
@@ -125,7 +125,7 @@ proof fn fits_its_role(roll: Roll, section: Size, layout: Layout, at: Size) {
   spec seated = roll.order.seated(role, roll.is_seated)
   spec size = production.type_size(section)
   claim role < production.roles.size and production.roles[role].section == section
-  claim every run in runs { run.is_own_line or run.size == size }
+  claim every run in runs { run.is_line_alone or run.size == size }
   claim growth(runs, size) == growth(seated, size)
 
   prove has_same_runs(runs, seated)
