@@ -8,7 +8,7 @@ fn Film.roll(self) -> (Text, Int) {
   credits = @credits()
   expect credits.omissions.is_empty()
   lines = credits.schedule.roll.map(line => match line.content {
-    :section(heading) | :role(heading) | :block(heading) | :logo(heading) => heading.title
+    :section(titled) | :role(titled) | :block(titled) | :logo(titled) => titled.title
     :names(row) => row.names.map(name => name.name).join(" | ")
   })
 

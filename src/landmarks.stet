@@ -4,7 +4,7 @@ import ./listing { lines_for }
 import ./notice { Notice, NoticeCard }
 import ./order { is_each_once }
 import ./plan { Plan }
-import ./schedule { Content, Heading, Line, Schedule, Still, UntimedLine }
+import ./schedule { Content, Line, Schedule, Still, Titled, UntimedLine }
 
 // A section's heading, a block or a logo, with its height.
 pub spec data Landmark { content: Content, size: Int }
@@ -26,7 +26,7 @@ pub spec fn shows_notices(timed: Schedule, plan: Plan) -> Bool {
 pub spec fn landmarks_for(plan: Plan, order: [Size], has_names: [Bool]) -> [Landmark] {
   at = order.last() else return []
   name = plan.sections.get(at)?.name else return []
-  heading = Landmark { content: :section(Heading { title: name }), size: plan.style.section_size }
+  heading = Landmark { content: :section(Titled { title: name }), size: plan.style.section_size }
   landmarks_for(plan, order[..order.size - 1], has_names)
     + (if has_names.get(at) == true { [heading] + logos_for(plan.notices, name) } else { [] })
     + blocks_after(plan.notices, name)
@@ -34,7 +34,7 @@ pub spec fn landmarks_for(plan: Plan, order: [Size], has_names: [Bool]) -> [Land
 
 pub spec fn logos_for(notices: [Notice], section: Str) -> [Landmark] {
   notices.filter_map(notice => if notice is :logo(logo) and logo.section == section {
-    Landmark { content: :logo(Heading { title: logo.title }), size: logo.height }
+    Landmark { content: :logo(Titled { title: logo.title }), size: logo.height }
   } else {
     none
   })
@@ -42,7 +42,7 @@ pub spec fn logos_for(notices: [Notice], section: Str) -> [Landmark] {
 
 pub spec fn blocks_after(notices: [Notice], section: Text?) -> [Landmark] {
   notices.filter_map(notice => if notice is :block(block) and block.after == section {
-    Landmark { content: :block(Heading { title: block.title }), size: block.height }
+    Landmark { content: :block(Titled { title: block.title }), size: block.height }
   } else {
     none
   })

@@ -1,7 +1,7 @@
 // For claims only: what has to be true of the roll's headings and rows, whatever their timing.
 
 import ./plan { Plan }
-import ./schedule { Content, Heading, Name, Row }
+import ./schedule { Content, Name, Row, Titled }
 
 pub spec fn names_in(contents: [Content]) -> [Name] {
   contents.flat_map(content => content.shown())
@@ -66,12 +66,12 @@ pub spec fn repeats_no_heading(contents: [Content]) -> Bool {
   }
 }
 
-pub spec fn heading_of(content: Content) -> Heading? {
+pub spec fn heading_of(content: Content) -> Titled? {
   if content is :section(heading) | :role(heading) { heading } else { none }
 }
 
 // A notice ends the section before it, so no name comes between a notice and the next heading.
-pub spec fn latest_section(contents: [Content]) -> Heading? {
+pub spec fn latest_section(contents: [Content]) -> Titled? {
   last = contents.last() else return none
   match last {
     :section(heading) => heading
@@ -81,7 +81,7 @@ pub spec fn latest_section(contents: [Content]) -> Heading? {
 }
 
 // A section's heading or a notice ends the role before it.
-pub spec fn latest_role(contents: [Content]) -> Heading? {
+pub spec fn latest_role(contents: [Content]) -> Titled? {
   last = contents.last() else return none
   match last {
     :section(_) | :block(_) | :logo(_) => none

@@ -3,7 +3,7 @@
 import ./landmarks { blocks_after, closing_cards, landmarks_in, logos_for, opening_cards }
 import ./notice { Notice, NoticeCard, block_height, logo_height, still_frames }
 import ./plan { Plan }
-import ./schedule { Heading, UntimedLine, height_of }
+import ./schedule { Titled, UntimedLine, height_of }
 import ./timing { Timing }
 
 // Each list is in the plan's order.
@@ -76,7 +76,7 @@ pub fn Placement.new(plan: Plan, sections: Map<Text, Size>) -> Placement {
       }
       :block(block) => {
         line = UntimedLine {
-          content: :block(Heading { title: block.title }),
+          content: :block(Titled { title: block.title }),
           gap,
           size: block.height,
         }
@@ -90,7 +90,7 @@ pub fn Placement.new(plan: Plan, sections: Map<Text, Size>) -> Placement {
         placed.block_height += gap + block.height
       }
       :logo(logo) => {
-        line = UntimedLine { content: :logo(Heading { title: logo.title }), gap, size: logo.height }
+        line = UntimedLine { content: :logo(Titled { title: logo.title }), gap, size: logo.height }
         placed.logos[sections[logo.section]].push(line)
         placed.logo_heights[sections[logo.section]] += gap + logo.height
       }

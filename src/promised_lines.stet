@@ -1,5 +1,4 @@
-// Fills the lines that sections were promised, or as many of them as it can if the promise is in
-// conflict.
+// Fills the lines that sections were promised, and offers seats toward those that are in conflict.
 
 import ./award { have_had_turns }
 import ./obstacle { Obstacle, Refusal }
@@ -127,7 +126,7 @@ fn reserve_lines(
   if roll.line_counts[section] < lines { roll.release_lines(section) }
 
   // A try at holding lines counts the whole section again, so it waits until it might work.
-  most_held = roll.most_saved_lines(section)
+  most_held = roll.most_saved_by_filling(section)
   var obstacle: Obstacle? = none
   for person in queue {
     if roll.line_counts[section] >= lines { return }

@@ -57,8 +57,8 @@ pub fn count_headings(order: RunningOrder, section: Size, roles: Set<Size>) -> I
 }
 
 // Reorders a section's waiting people to keep its namesake unheaded for as long as it can be, or
-// returns none if it isn't. Roles that have lines stay first. Then comes the namesake, then the
-// roles behind it, and last those that would bring its heading back.
+// returns none if there's no unheaded one. Roles that have lines stay first. Then come the
+// namesake, the roles behind it, and last those that would bring its heading back.
 pub fn favor_namesake(roll: Roll, section: Size, queue: [Size]) -> List<Size>? {
   unheaded = try unheaded_namesake(roll, section)
   ahead = Set.of(ahead_of_namesake(roll.order, section))

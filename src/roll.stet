@@ -40,7 +40,8 @@ pub type Roll {
   }
   claim every section, held in @held_lines {
     held == 0
-      or @line_counts[section] <= lines_unfilled(@order, @is_seated, section, @tightest[section])
+      or @line_counts[section]
+        <= lines_before_filling(@order, @is_seated, section, @tightest[section])
   }
   claim @height == @counts().height(@order)
   claim @is_seated.count(is_seated => is_seated) == seats_in(@order, @is_seated)
@@ -289,8 +290,8 @@ fn Roll.is_interleaved(self, role: Size) -> Bool {
 }
 
 // The most lines that filling spaces saves a section.
-pub fn Roll.most_saved_lines(self, section: Size) -> Int {
-  @order.roles[section].sum(role => @order.most_unfilled_lines(role))
+pub fn Roll.most_saved_by_filling(self, section: Size) -> Int {
+  @order.roles[section].sum(role => @order.most_saved_by_filling(role))
 }
 
 // Adds the shared lines that a role needs beyond those that its seats would fill.
@@ -326,7 +327,7 @@ pub fn Roll.hold_lines(edit self, section: Size, lines: Size) -> Bool {
 
   proof no_seats_without_lines(self, section, @tightest[section])
   spec before = @counts()
-  if lines > @unfilled_lines(section, @tightest[section]) { return false }
+  if lines > @lines_before_filling(section, @tightest[section]) { return false }
   if @order.production.plan.sections[section].allowance is some(most) and lines > most {
     return false
   }
@@ -429,7 +430,7 @@ pub fn Roll.lay_out(self, section: Size, columns: Positive) -> Layout {
   claim if @is_settled() and columns == @tightest[section] { result.lines == @line_counts[section] }
 
   min_lines = if @held_lines[section] > 0 { @line_counts[section] } else { 0 }
-  var spare_lines: Size = max(@unfilled_lines(section, columns) - min_lines, 0)
+  var spare_lines: Size = max(@lines_before_filling(section, columns) - min_lines, 0)
   var layout = Layout { columns, roles: [], lines: 0 }
   spec spare_at_first = spare_lines
   roles = @order.roles[section]
@@ -452,7 +453,7 @@ pub fn Roll.lay_out(self, section: Size, columns: Positive) -> Layout {
     }
 
     prove roles[..at + 1].sum(each => lines_in(@order.seated(each, @is_seated), columns))
-      <= lines_unfilled(@order, @is_seated, section, columns)
+      <= lines_before_filling(@order, @is_seated, section, columns)
     prove @width(role) == @tightest[section]
     runs = fill_spaces(@seated_runs(role), columns, @predecessors, edit spare_lines)
     layout.lines += count_lines(runs, columns)
@@ -462,8 +463,9 @@ pub fn Roll.lay_out(self, section: Size, columns: Positive) -> Layout {
   layout
 }
 
-fn Roll.unfilled_lines(self, section: Size, columns: Positive) -> Int {
-  claim result == lines_unfilled(@order, @is_seated, section, columns)
+// All of a section's lines of names, as they stand before any spaces are filled.
+fn Roll.lines_before_filling(self, section: Size, columns: Positive) -> Int {
+  claim result == lines_before_filling(@order, @is_seated, section, columns)
 
   @order.roles[section].sum(role => count_lines(@seated_runs(role), columns))
 }

@@ -127,8 +127,9 @@ pub spec fn RunningOrder.roles_ahead(self, section: Int) -> [Size] {
   roles[..roles.find(namesake) else 0]
 }
 
-// Empty spaces cost a role at most one line for each run of shared lines after its first.
-pub fn RunningOrder.most_unfilled_lines(self, role: Size) -> Int {
+// The most lines that filling spaces saves a role: one for each run of shared lines after its
+// first.
+pub fn RunningOrder.most_saved_by_filling(self, role: Size) -> Int {
   max(@runs[role].count(run => not run.is_line_alone) - 1, 0)
 }
 

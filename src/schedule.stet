@@ -22,12 +22,13 @@ pub spec fn Name.is_among(self, people: [Person]) -> Bool {
   }
 }
 
-pub data Heading { title: Text }
+// A section's or a role's heading, a block or a logo.
+pub data Titled { title: Text }
 
 // Names that are read from left to right. The last row of a role may have fewer than its columns.
 pub data Row { columns: Positive, names: List<Name> }
 
-pub type Content = section(Heading) | role(Heading) | names(Row) | block(Heading) | logo(Heading)
+pub type Content = section(Titled) | role(Titled) | names(Row) | block(Titled) | logo(Titled)
 
 pub Content is Json { tag = :member("kind") }
 

@@ -7,7 +7,7 @@ fn card(frames: Positive) -> UntimedCard {
   UntimedCard { name: Name { id: "a", name: "Ann", role: "Lead", section: "Art", size: 9 }, frames }
 }
 
-const heading = UntimedLine { content: :section(Heading { title: "Art" }), gap: 5, size: 10 }
+const heading = UntimedLine { content: :section(Titled { title: "Art" }), gap: 5, size: 10 }
 
 test "the roll follows the cards" {
   timed = schedule(timing_of(63), [card(10), card(20)], [heading, heading])

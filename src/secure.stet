@@ -59,7 +59,7 @@ pub fn secure(production: Production, refusals: Map<Size, Refusal>) -> Reservati
   offer_credits(production, edit reservation.roll, refused, :person)
   offer_credits(production, edit reservation.roll, refused, :other)
 
-  // Lines that can't all be given are still given as far as they can be.
+  // A section whose lines are in conflict is still offered seats toward them.
   unmet = lines_promised_by(production, refused)
   for at, promised in unmet {
     invariant every done in unmet[..at] { has_all_it_can(reservation.roll, done) }

@@ -1,6 +1,6 @@
-// Sets the people who have seats in rows, under their headings. Each function claims the same four
-// things of the lines that it adds: their height, that they're well set, who's shown in them, and
-// which section they count toward.
+// Sets the people who have seats in rows, under their headings, with the logos and blocks in their
+// places. The claims on `typeset` describe the finished lines, and those on its helpers lead up to
+// them.
 
 part proofs/typeset
 
@@ -15,7 +15,7 @@ import ./production { Production }
 import ./role_headings { unheaded_namesake }
 import ./roll { Layout, Roll, growth, no_seats_without_lines, someone_is_seated }
 import ./running_order { Run, headcount, lines_in, times_in }
-import ./schedule { Heading, Name, Row, UntimedLine, contents_of, height_of }
+import ./schedule { Name, Row, Titled, UntimedLine, contents_of, height_of }
 import ./spaces { has_same_runs }
 import ./tighten { is_usable }
 import ./timing { Positive }
@@ -160,7 +160,7 @@ fn add_section(edit lines: List<UntimedLine>, roll: Roll, section: Size, layout:
       + if roll.line_counts[section] > 0 {
         [
           Landmark {
-            content: :section(Heading { title: plan.sections[section].name }),
+            content: :section(Titled { title: plan.sections[section].name }),
             size: plan.style.section_size,
           },
         ]
@@ -171,7 +171,7 @@ fn add_section(edit lines: List<UntimedLine>, roll: Roll, section: Size, layout:
   production = roll.order.production
   style = production.plan.style
   if roll.line_counts[section] > 0 {
-    heading = Heading { title: production.plan.sections[section].name }
+    heading = Titled { title: production.plan.sections[section].name }
     add_line(edit lines, production, UntimedLine {
       content: :section(heading),
       gap: style.section_gap,
@@ -225,7 +225,7 @@ fn add_section(edit lines: List<UntimedLine>, roll: Roll, section: Size, layout:
     proof role_has_lines_if_counted(roll, section, layout, at)
     proof is_unheaded_if_first(roll, section, at)
     if roll.has_lines(role) and role != unheaded {
-      heading = Heading { title: production.roles[role].title }
+      heading = Titled { title: production.roles[role].title }
       add_line(edit lines, production, UntimedLine {
         content: :role(heading),
         gap: style.role_gap,

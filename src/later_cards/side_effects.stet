@@ -76,7 +76,7 @@ pub fn SideEffects.most_saved(self, holder: Size, order: RunningOrder, short: Se
   // line for each predecessor.
   by_order = @reordered_roles(holder).sum(role => {
     section = @production.roles[role].section
-    order.most_unfilled_lines(role) * @production.shared_line_height(section)
+    order.most_saved_by_filling(role) * @production.shared_line_height(section)
       + @predecessors[role].size * @saved_by_added_line(section, short)
   })
 

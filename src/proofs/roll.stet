@@ -109,7 +109,7 @@ spec fn Counts.lines_in_roles(self, order: RunningOrder, section: Int) -> Int {
   order.roles_in(section).sum(role => @lines_of(role))
 }
 
-spec fn lines_unfilled(
+spec fn lines_before_filling(
   order: RunningOrder,
   is_seated: [Bool],
   section: Int,
@@ -179,7 +179,7 @@ proof fn only_lines_changed(order: RunningOrder, was: Counts, now: Counts, secti
 pub proof fn no_seats_without_lines(roll: Roll, section: Size, columns: Positive) {
   require section < roll.line_counts.size
 
-  spec unfilled = lines_unfilled(roll.order, roll.is_seated, section, columns)
+  spec unfilled = lines_before_filling(roll.order, roll.is_seated, section, columns)
   claim every role in roll.order.roles[section] {
     if not roll.has_lines(role) {
       every run in roll.order.seated(role, roll.is_seated) { run.people.is_empty() }
@@ -332,7 +332,8 @@ proof fn seat_adds_up(
     == growth(order.seated(role, is_seated), size) + run.size - size
   claim every other in 0..order.roles.size {
     every width: Positive {
-      lines_unfilled(order, seats, other, width) >= lines_unfilled(order, is_seated, other, width)
+      lines_before_filling(order, seats, other, width)
+        >= lines_before_filling(order, is_seated, other, width)
     }
   }
 
@@ -343,7 +344,8 @@ proof fn seat_adds_up(
 
   prove every other in 0..order.roles.size {
     every width: Positive {
-      lines_unfilled(order, seats, other, width) >= lines_unfilled(order, is_seated, other, width)
+      lines_before_filling(order, seats, other, width)
+        >= lines_before_filling(order, is_seated, other, width)
     }
   } by {
     sum_le(
@@ -587,7 +589,7 @@ proof fn section_is_below_ample(roll: Roll, section: Size) {
     most_overhead,
   )
   prove roll.counts().lines_in_roles(order, section) <= seats
-  prove lines_unfilled(order, roll.is_seated, section, roll.tightest[section]) <= seats
+  prove lines_before_filling(order, roll.is_seated, section, roll.tightest[section]) <= seats
   prove roll.line_counts[section] * order.production.line_height(section)
     <= seats * order.production.line_height(section)
 }

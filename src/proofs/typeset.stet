@@ -22,7 +22,7 @@ spec fn has_same_headings(lines: [UntimedLine], earlier: [UntimedLine]) -> Bool 
 }
 
 // The last line, if it's a heading that has no names under it yet.
-spec fn bare_heading(lines: [UntimedLine]) -> Heading? { heading_of(try contents_of(lines).last()) }
+spec fn bare_heading(lines: [UntimedLine]) -> Titled? { heading_of(try contents_of(lines).last()) }
 
 // One section has so many more lines of names, and the others have no more. A role heading that was
 // left out still is.
